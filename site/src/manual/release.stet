@@ -1,0 +1,36 @@
+// The six releases, oldest first.
+pub table Release | number: Str | nickname: Str | year: Int {
+  v1              | "1.0"       | "Alder"       | 2019
+  v2              | "2.0"       | "Birch"       | 2020
+  v3              | "3.0"       | "Cedar"       | 2022
+  v4              | "4.0"       | "Damson"      | 2023
+  v5              | "5.0"       | "Elder"       | 2025
+  v6              | "6.0"       | "Fig"         | 2026
+}
+
+pub fn Release.is_before(self, other: Release) -> Bool { Int(self) < Int(other) }
+
+pub fn Release.previous(self) -> Release? { Release.all.get(Int(self) - 1) }
+
+// Finds the candidate that's closest to this release. A tie goes to the newer one, since people
+// upgrade more often than they go back.
+pub fn Release.nearest(self, candidates: [Release]) -> Release? {
+  candidates.min_by(other => ((Int(other) - Int(self)).abs(), -Int(other)))
+}
+
+// An unbroken run of releases, which includes both of its ends.
+pub data Run { first: Release, last: Release }
+
+pub fn Run.has(self, release: Release) -> Bool { Int(@first) <= Int(release) <= Int(@last) }
+
+pub fn Run.label(self) -> Text {
+  if @first == @last { @first.number } else { "{@first.number}–{@last.number}" }
+}
+
+expect Release.v1.previous() is none and Release.v4.previous() == Release.v3
+expect Release.v3.nearest([:v1, :v4, :v6]) == Release.v4
+expect Release.v3.nearest([:v2, :v5]) == Release.v2
+expect Release.v3.nearest([:v1, :v5]) == Release.v5
+expect Release.v3.nearest([]) is none
+expect Run { first: :v2, last: :v2 }.label() == "2.0"
+expect Run { first: :v2, last: :v5 }.label() == "2.0–5.0"

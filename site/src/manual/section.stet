@@ -1,0 +1,64 @@
+// A section of the manual, and what it says in each release.
+import ./release { Release, Run }
+
+// A range of bytes in some text.
+pub data Span { start: Size, end: Size }
+
+pub fn Span.has(self, at: Int) -> Bool { @start <= at < @end }
+
+pub type BlockKind = paragraph | bullet | example
+
+// `text` is exactly what a reader sees, and `code` is the parts of it that are set as code.
+pub data Block { kind: BlockKind = :paragraph, text: Text, code: List<Span> = [] }
+
+pub data Wording { heading: Block, body: List<Block> }
+
+// One wording, shared by all the releases in a row that left it alone.
+pub data Edition { run: Run, wording: Wording }
+
+pub type Section {
+  pub readonly id: Text,
+  pub readonly chapter: Text,
+  pub readonly editions: List<Edition>,
+}
+
+// Takes the wording in each release, or none where the section is absent, and collapses each run
+// of equal wordings into one edition.
+pub fn Section.new(id: Str, chapter: Str, wordings: [Wording?]) -> Section {
+  require wordings.size == Release.all.size
+
+  // Collapsing never gives a release another one's text, or a section that it doesn't have.
+  claim every release: Release { result.wording_in(release) == wordings[Int(release)] }
+
+  var editions = List<Edition>()
+  for at, release in Release.all {
+    wording = wordings[at] else continue
+    if at > 0 and wordings[at - 1] == wording {
+      editions[editions.size - 1].run.last = release
+    } else {
+      editions.push(Edition { run: Run { first: release, last: release }, wording })
+    }
+  }
+
+  Section { id, chapter, editions }
+}
+
+pub fn Section.edition_in(self, release: Release) -> read Edition? {
+  @editions.first_where(edition => edition.run.has(release))
+}
+
+pub fn Section.wording_in(self, release: Release) -> read Wording? {
+  (try @edition_in(release)).wording
+}
+
+pub fn Section.exists_in(self, release: Release) -> Bool { @edition_in(release) is not none }
+
+pub fn Section.never_changed(self) -> Bool {
+  claim if result {
+    every release: Release {
+      @exists_in(release) and @wording_in(release) == @wording_in(:v1)
+    }
+  }
+
+  @editions.size == 1 and Release.all.all(release => @exists_in(release))
+}
