@@ -1,0 +1,44 @@
+// Something in the product that has a name, which may change from one release to the next.
+import ./release { Release }
+
+pub type Kind = setting | command | flag | feature
+
+// From `release` on, the feature is called `name`, or is gone if that's none.
+pub data Naming { release: Release, name: Text?, reason: Text = "" }
+
+// The history is in order of release. `id` is how the manual's source refers to the feature.
+pub data Feature { key id: Text, kind: Kind, history: List<Naming> }
+
+pub fn Feature.name_in(self, release: Release) -> Str? {
+  naming = try @history.last_where(naming => not release.is_before(naming.release))
+  try naming.name
+}
+
+pub fn Feature.releases(self) -> List<Release> {
+  Release.all.filter(release => @name_in(release) is not none)
+}
+
+pub fn Feature.releases_called(self, name: Str) -> List<Release> {
+  Release.all.filter(release => @name_in(release) == name)
+}
+
+// A name that people type is set as code, and one that they only read isn't.
+pub fn Feature.is_code(self) -> Bool { @kind != :feature }
+
+test "a feature has each name from its release until the next change" {
+  feature = Feature {
+    id: "dry",
+    kind: :setting,
+    history: [
+      Naming { release: :v2, name: "dry" },
+      Naming { release: :v3, name: "parched" },
+      Naming { release: :v5, name: "dry" },
+      Naming { release: :v6, name: none },
+    ],
+  }
+
+  names = Release.all.map(release => feature.name_in(release) else "-")
+  expect names == ["-", "dry", "parched", "parched", "dry", "-"]
+  expect feature.releases() == [:v2, :v3, :v4, :v5]
+  expect feature.releases_called("dry") == [:v2, :v5]
+}
