@@ -6,6 +6,12 @@ pub type Kind = setting | command | flag | feature
 // From `release` on, the feature is called `name`, or is gone if that's none.
 pub data Naming { release: Release, name: Text?, reason: Text = "" }
 
+pub fn named(release: Release, name: Str, reason: Str = "") -> Naming {
+  Naming { release, name, reason }
+}
+
+pub fn removed(release: Release, reason: Str) -> Naming { Naming { release, name: none, reason } }
+
 // The history is in order of release. `id` is how the manual's source refers to the feature.
 pub data Feature { key id: Text, kind: Kind, history: List<Naming> }
 

@@ -1,0 +1,16 @@
+import ../manual/release { Release }
+
+test "each release has the sections that were written for it" {
+  sizes = Release.all.map(release => handbook.sections.count(section => section.exists_in(release)))
+  expect sizes == [34, 40, 42, 44, 46, 48]
+}
+
+test "each feature's history is in order, and each step changes its name" {
+  for feature in handbook.features {
+    expect handbook.features.count(other => other.id == feature.id) == 1
+    for at in 1..feature.history.size {
+      (earlier, later) = (feature.history[at - 1], feature.history[at])
+      expect earlier.release.is_before(later.release) and earlier.name != later.name
+    }
+  }
+}
