@@ -1,0 +1,34 @@
+test "compound identifiers are split into their words" {
+  expect split("soilDryLevel") == ["soil", "dry", "level"]
+  expect split("watering.start_below") == ["watering", "start", "below"]
+  expect split("--dry-run") == ["dry", "run"]
+  expect split("SMSGatewayURL") == ["sms", "gateway", "url"]
+  expect split("maxCO2Level") == ["max", "co2", "level"]
+  expect split("QUIET_HOURS") == ["quiet", "hours"]
+}
+
+test "anything but a letter or a digit of English only separates words" {
+  expect split("“At 2 °C” — cold!") == ["at", "2", "c", "cold"]
+  expect split(each("", "  ", "?!", "温室")) == []
+}
+
+test "words keep every letter and digit, and say where they were" (text: Text) {
+  expect split(text).join("").bytes == text.lower_ascii().bytes.filter(is_in_word)
+  for word in find_words(text) {
+    expect text[word.span.start..word.span.end].lower_ascii() == word.text
+  }
+}
+
+test "the forms of a word share a stem" {
+  expect stem(each("calibrating", "calibrated", "calibrates")) == stem("calibrate")
+  expect stem(each("dripping", "drips")) == stem("drip")
+  expect stem(each("passes", "passing")) == stem("pass")
+  expect stem("readings") == stem("reading")
+  expect stem("batteries") == stem("battery")
+  expect stem("tomatoes") == stem("tomato")
+}
+
+test "short words and numbers aren't worn down" {
+  word = each("bed", "red", "gas", "ring", "6000")
+  expect stem(word) == word
+}
