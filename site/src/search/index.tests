@@ -1,0 +1,34 @@
+import ../manual/source
+
+fn sample() -> Index {
+  lines = [
+    "## vents: Opening vents",
+    "Set `ventOpenTemp`.",
+    "[4-] Fans help.",
+    "## wind: Wind",
+    "Ventilation stops.",
+  ]
+  Index(source.parse(lines.join("\n"), []))
+}
+
+fn editions_with(typed: Str) -> List<Text> {
+  sample().look_up(typed).scores.keys().map(id => "{id.section} {id.first.number}")
+}
+
+test "a word finds its other forms, and the words that it begins" {
+  expect sample().look_up("vent").forms == Set.of(["vents", "vent", "ventilation"])
+  expect sample().look_up("vents").forms == Set.of(["vents", "vent"])
+  expect sample().look_up("ents").forms.is_empty()
+}
+
+test "a word is found inside an identifier, once for each edition" {
+  expect editions_with("temp") == ["vents 1.0", "vents 4.0"]
+  expect editions_with("fan") == ["vents 4.0"]
+  expect editions_with("wind") == ["wind 1.0"]
+}
+
+test "a score says whether the word is in the heading" {
+  scores = sample().look_up("vent").scores
+  expect scores.get(EditionId { section: "vents", first: :v1 })?.is_in_heading == true
+  expect scores.get(EditionId { section: "wind", first: :v1 })?.is_in_heading == false
+}
