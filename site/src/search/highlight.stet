@@ -1,0 +1,83 @@
+// Marks what a search found in a block, without changing a letter of it.
+import ../manual/section { Block, Span }
+import ./words
+
+// What to mark: words in lower case, and the names of features just as they're written.
+pub data Highlights { forms: Set<Text> = Set(), names: List<Text> = [] }
+
+// Returns the matches in order of where they start. They may overlap.
+pub fn Highlights.find_in(self, text: Str) -> List<Span> {
+  var spans = words.find_words(text).filter(word => @forms.has(word.text)).map(word => word.span)
+  for name in @names { spans.append(find_name(text, name)) }
+
+  spans.sorted_by(span => span.start)
+}
+
+fn continues_name(text: Str, at: Int) -> Bool {
+  0 <= at < text.size and (words.is_in_word(text[at]) or text[at] == '_')
+}
+
+// Whether the name is here by itself, and not as a part of a longer one.
+fn is_name_at(text: Str, name: Str, at: Size) -> Bool {
+  not continues_name(text, at - 1)
+    and text.bytes[at..].starts_with(name.bytes)
+    and not continues_name(text, at + name.size)
+}
+
+pub spec fn has_name(text: Str, name: Str) -> Bool {
+  any at in 0..text.size { is_name_at(text, name, at) }
+}
+
+pub fn find_name(text: Str, name: Str) -> List<Span> {
+  claim result.is_empty() == not has_name(text, name)
+
+  var spans = List<Span>()
+  for start in 0..text.size {
+    invariant spans.is_empty() == every at in 0..start { not is_name_at(text, name, at) }
+
+    if is_name_at(text, name, start) { spans.push(Span { start, end: start + name.size }) }
+  }
+
+  spans
+}
+
+pub data Style { is_match: Bool, is_code: Bool }
+
+// A stretch of text that's drawn in one style.
+pub data Piece { text: Text, style: Style }
+
+// What a reader sees when the pieces are drawn one after another.
+pub spec fn text_of(pieces: [Piece]) -> [u8] { pieces.flat_map(piece => piece.text.bytes) }
+
+fn style_at(at: Int, block: Block, matches: [Span]) -> Style {
+  Style {
+    is_match: matches.any(span => span.has(at)),
+    is_code: block.code.any(span => span.has(at)),
+  }
+}
+
+// Cuts a part of a block wherever its style changes.
+pub fn cut_pieces(block: Block, part: Span, matches: [Span]) -> List<Piece> {
+  require part.start <= part.end <= block.text.size
+  claim text_of(result) == block.text.bytes[part.start..part.end]
+
+  var pieces = List<Piece>(), start = part.start
+  for at in part.start..part.end {
+    invariant part.start <= start <= at and (at < part.end or start == at)
+    invariant text_of(pieces) == block.text.bytes[part.start..start]
+
+    style = style_at(at, block, matches)
+    if at + 1 == part.end or style_at(at + 1, block, matches) != style {
+      pieces.push(Piece { text: block.text[start..at + 1], style })
+      start = at + 1
+    }
+  }
+
+  pieces
+}
+
+pub fn Highlights.mark(self, block: Block) -> List<Piece> {
+  claim text_of(result) == block.text.bytes
+
+  cut_pieces(block, Span { start: 0, end: block.text.size }, @find_in(block.text))
+}
