@@ -1,0 +1,108 @@
+// Recognizes features in a query, by any name that they've had.
+import ../manual/feature { Feature }
+import ../manual/section { Span }
+import ./words
+
+// `words` says which of the query's words stand for the name.
+pub data Place { name: Text, words: Span }
+
+// A feature that the query names, and each place where it does.
+pub data Mention { feature: Feature, places: List<Place> }
+
+pub fn Mention.covers(self, position: Int) -> Bool {
+  @places.any(place => place.words.has(position))
+}
+
+// The name that the reader meant. In soilDryLevel that's the whole, though dryLevel is a name too.
+pub fn Mention.name(self) -> Text {
+  longest = @places.max_by(place => place.words.end - place.words.start)
+  longest?.name else panic("A mention has at least one place.")
+}
+
+pub spec fn is_mentioned_throughout(mentions: [Mention], feature: Feature, size: Int) -> Bool {
+  any mention in mentions {
+    mention.feature == feature and has_whole(mention.places, size)
+  }
+}
+
+pub spec fn has_whole(places: [Place], size: Int) -> Bool {
+  any place in places { place.words.start == 0 and place.words.end == size }
+}
+
+pub spec fn is_a_name_of(typed: [Text], feature: Feature) -> Bool {
+  any naming in feature.history { naming.name is some(name) and words.split(name) == typed }
+}
+
+// Finds whole names. Case and separators don't count, so soilDryLevel can be typed as
+// "soil dry level" or as "soildrylevel".
+pub fn find_whole(typed: [Text], features: [Feature]) -> List<Mention> {
+  claim every feature in features {
+    if typed.size > 0 and is_a_name_of(typed, feature) {
+      is_mentioned_throughout(result, feature, typed.size)
+    }
+  }
+
+  features
+    .map(feature => Mention { feature, places: places_of(feature, typed) })
+    .filter(mention => not mention.places.is_empty())
+}
+
+fn places_of(feature: Feature, typed: [Text]) -> List<Place> {
+  claim if typed.size > 0 and is_a_name_of(typed, feature) { has_whole(result, typed.size) }
+
+  var places = List<Place>()
+  for naming in feature.history {
+    if naming.name is some(name) { places.append(places_of_name(name, typed)) }
+  }
+
+  places
+}
+
+fn places_of_name(name: Str, typed: [Text]) -> List<Place> {
+  claim if typed.size > 0 and words.split(name) == typed { has_whole(result, typed.size) }
+
+  parts = words.split(name)
+  var places = List<Place>()
+  for start in 0..typed.size {
+    invariant if start > 0 and parts == typed { has_whole(places, typed.size) }
+
+    if words_spelling(parts, typed[start..]) is some(size) {
+      places.push(Place { name, words: Span { start, end: start + size } })
+    }
+  }
+
+  places
+}
+
+// Returns how many words at the start of `typed` have just the letters of `parts`.
+fn words_spelling(parts: [Text], typed: [Text]) -> Size? {
+  claim if typed.size > 0 and parts == typed { result == typed.size }
+
+  letters = parts.join("")
+  for size in reverse 1..=min(parts.size, typed.size) {
+    if typed[..size].join("") == letters { return size }
+  }
+
+  none
+}
+
+// Fewer letters than this would be a part of too many names.
+const least_partial_size = 3
+
+// Finds names of which the query is only a part, as "holiday" is of "Holiday mode".
+pub fn find_partial(typed: [Text], features: [Feature]) -> List<Mention> {
+  wanted = typed.filter(word => not words.is_filler(word))
+  if wanted.join("").size < least_partial_size { return [] }
+
+  features.filter_map(feature => {
+    names = feature.history.filter_map(naming => naming.name)
+    name = try names.first_where(name => begins_words_of(wanted, name))
+    Mention { feature, places: [Place { name, words: Span { start: 0, end: typed.size } }] }
+  })
+}
+
+fn begins_words_of(typed: [Text], name: Str) -> Bool {
+  parts = words.split(name)
+  typed.all(word => parts.any(part => part.starts_with(word)))
+    or parts.join("").starts_with(typed.join(""))
+}
