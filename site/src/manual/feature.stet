@@ -12,8 +12,9 @@ pub fn named(release: Release, name: Str, reason: Str = "") -> Naming {
 
 pub fn removed(release: Release, reason: Str) -> Naming { Naming { release, name: none, reason } }
 
-// The history is in order of release. `id` is how the manual's source refers to the feature.
-pub data Feature { key id: Text, kind: Kind, history: List<Naming> }
+// The history is in order of release. `id` is how the manual's source refers to the feature, and
+// `home` is the id of the section that explains it.
+pub data Feature { key id: Text, kind: Kind, home: Text = "", history: List<Naming> }
 
 pub fn Feature.name_in(self, release: Release) -> Str? {
   naming = try @history.last_where(naming => not release.is_before(naming.release))

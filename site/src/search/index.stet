@@ -39,7 +39,7 @@ fn Index.add(edit self, id: EditionId, text: Str, is_heading: Bool = false) {
 }
 
 // How well one typed word fits an edition.
-pub data Score { is_in_heading: Bool = false, weight: F64 = 0.0 }
+pub data Score { is_in_heading: Bool = false, weight: Int = 0 }
 
 // `forms` are the manual's words that a typed word can stand for.
 pub data Lookup { forms: Set<Text> = Set(), scores: Map<EditionId, Score> = Map() }
@@ -48,26 +48,22 @@ pub fn Index.look_up(self, typed: Str) -> Lookup {
   stem = words.stem(typed)
   var lookup = Lookup {}
   for word, entry in @entries {
-    // A word that's only half typed matches too, but counts for less.
-    closeness = if entry.stem == stem {
-      1.0
-    } else if word.starts_with(typed) {
-      0.4
-    } else {
-      continue
-    }
+    if entry.stem != stem and not word.starts_with(typed) { continue }
 
+    // A word that's only half typed counts for less.
+    closeness = if entry.stem == stem { 5 } else { 2 }
     lookup.forms.add(word)
     for id, count in entry.counts {
       edit score = lookup.scores.get_or_insert(id, Score {})
       score.is_in_heading = score.is_in_heading or count.in_heading > 0
-      score.weight += closeness * F64(count.in_heading + count.in_body)
+      score.weight += closeness * (count.in_heading + count.in_body)
     }
   }
 
   // A rare word says more than a common one, and each repeat says less than the one before.
-  spread = F64(lookup.scores.size)
-  for _, edit score in lookup.scores { score.weight = (score.weight / spread).sqrt() }
+  // A word that the whole manual has just once weighs 100.
+  spread = lookup.scores.size
+  for _, edit score in lookup.scores { score.weight = (2000 * score.weight / spread).isqrt() }
 
   lookup
 }

@@ -5,6 +5,7 @@ pub const features: List<Feature> = [
   Feature {
     id: "dry",
     kind: :setting,
+    home: "dry-beds",
     history: [
       named(:v1, "dryLevel"),
       named(:v2, "soilDryLevel", reason: "It was being mistaken for a setting about dry air."),
@@ -15,6 +16,7 @@ pub const features: List<Feature> = [
   Feature {
     id: "run_time",
     kind: :setting,
+    home: "run-time",
     history: [
       named(:v1, "pumpMinutes"),
       named(
@@ -28,6 +30,7 @@ pub const features: List<Feature> = [
   Feature {
     id: "rain",
     kind: :setting,
+    home: "rain",
     history: [
       named(:v3, "rainSkipMm"), named(:v4, "rain_skip_depth"),
       named(:v6, "watering.skip_after_rain"),
@@ -36,11 +39,13 @@ pub const features: List<Feature> = [
   Feature {
     id: "tank",
     kind: :setting,
+    home: "tank",
     history: [named(:v2, "tankLowMark"), named(:v5, "reservoir_reserve")],
   },
   Feature {
     id: "away",
     kind: :feature,
+    home: "away",
     history: [
       named(:v1, "Holiday mode"),
       named(:v3, "Away mode", reason: "People used it for weekends too."),
@@ -50,11 +55,13 @@ pub const features: List<Feature> = [
   Feature {
     id: "pulse",
     kind: :feature,
+    home: "pulse",
     history: [named(:v4, "Pulse watering"), named(:v6, "Cycle and soak")],
   },
   Feature {
     id: "vent",
     kind: :setting,
+    home: "vents",
     history: [
       named(:v1, "ventTemp"),
       named(:v2, "ventOpenTemp"),
@@ -66,11 +73,13 @@ pub const features: List<Feature> = [
   Feature {
     id: "wind",
     kind: :setting,
+    home: "wind",
     history: [named(:v2, "windLockSpeed"), named(:v5, "storm_limit")],
   },
   Feature {
     id: "frost",
     kind: :feature,
+    home: "frost",
     history: [
       named(:v1, "Frost guard"),
       named(:v3, "Cold snap protection"),
@@ -80,6 +89,7 @@ pub const features: List<Feature> = [
   Feature {
     id: "heat",
     kind: :setting,
+    home: "heating",
     history: [
       named(:v1, "minNightTemp"), named(:v4, "heating_setpoint"), named(:v6, "climate.heat_below"),
     ],
@@ -87,26 +97,30 @@ pub const features: List<Feature> = [
   Feature {
     id: "mist",
     kind: :setting,
+    home: "misting",
     history: [named(:v2, "targetRHPercent"), named(:v4, "humidity_target")],
   },
   Feature {
     id: "co2",
     kind: :setting,
+    home: "co2",
     history: [named(:v5, "maxCO2Level"), named(:v6, "climate.co2_ceiling")],
   },
   Feature {
     id: "day",
     kind: :setting,
+    home: "lamps",
     history: [
       named(:v2, "lampHours"),
       named(:v3, "dayLength", reason: "Daylight counts toward it, so the lamps run for less time."),
       named(:v6, "light.photoperiod"),
     ],
   },
-  Feature { id: "shade", kind: :setting, history: [named(:v4, "shade_above_lux")] },
+  Feature { id: "shade", kind: :setting, home: "shade", history: [named(:v4, "shade_above_lux")] },
   Feature {
     id: "moon",
     kind: :feature,
+    home: "moon",
     history: [
       named(:v1, "Moon calendar"),
       removed(:v4, "Three seasons of trials found that the radishes didn't care."),
@@ -115,6 +129,7 @@ pub const features: List<Feature> = [
   Feature {
     id: "poll",
     kind: :setting,
+    home: "sampling",
     history: [
       named(:v1, "pollRate"), named(:v3, "sampleInterval"), named(:v6, "sensors.read_every"),
     ],
@@ -122,17 +137,25 @@ pub const features: List<Feature> = [
   Feature {
     id: "pair",
     kind: :command,
+    home: "wireless",
     history: [named(:v2, "sprig pair"), named(:v5, "sprig adopt")],
   },
-  Feature { id: "calibrate", kind: :command, history: [named(:v1, "sprig calibrate")] },
+  Feature {
+    id: "calibrate",
+    kind: :command,
+    home: "calibrating",
+    history: [named(:v1, "sprig calibrate")],
+  },
   Feature {
     id: "quiet",
     kind: :setting,
+    home: "quiet",
     history: [named(:v2, "muteBetween"), named(:v4, "quiet_hours")],
   },
   Feature {
     id: "sms",
     kind: :setting,
+    home: "sms",
     history: [
       named(:v1, "SMSGatewayURL"),
       removed(:v5, "Push notifications took the place of text messages."),
@@ -141,31 +164,41 @@ pub const features: List<Feature> = [
   Feature {
     id: "keep",
     kind: :setting,
+    home: "history",
     history: [named(:v1, "logDays"), named(:v4, "history_retention")],
   },
   Feature {
     id: "export",
     kind: :command,
+    home: "exporting",
     history: [named(:v1, "sprig dump"), named(:v2, "sprig export")],
   },
   Feature {
     id: "backup",
     kind: :command,
+    home: "backups",
     history: [
       named(:v1, "sprig save"),
       named(:v3, "sprig backup"),
       named(:v6, "sprig snapshot", reason: "It includes the sensors' history."),
     ],
   },
-  Feature { id: "trial", kind: :flag, history: [named(:v2, "--pretend"), named(:v4, "--dry-run")] },
+  Feature {
+    id: "trial",
+    kind: :flag,
+    home: "upgrading",
+    history: [named(:v2, "--pretend"), named(:v4, "--dry-run")],
+  },
   Feature {
     id: "port",
     kind: :setting,
+    home: "dashboard",
     history: [named(:v1, "HTTPPort"), named(:v3, "dashboardPort"), named(:v6, "network.listen_on")],
   },
   Feature {
     id: "restart",
     kind: :command,
+    home: "restarting",
     history: [
       named(:v1, "sprig reset"),
       named(
@@ -178,6 +211,7 @@ pub const features: List<Feature> = [
   Feature {
     id: "erase",
     kind: :command,
+    home: "erasing",
     history: [
       named(:v1, "sprig wipe"),
       named(:v5, "sprig reset", reason: "Take care with old scripts: this erases every setting."),

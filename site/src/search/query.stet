@@ -1,0 +1,138 @@
+// What a reader typed, worked out into the words and the features to look for.
+import ../manual/feature { Feature }
+import ../manual/release { Release }
+import ../manual/section { Section }
+import ./highlight { Highlights }
+import ./index { EditionId, Index, Lookup }
+import ./mention { Mention }
+import ./words
+
+// A word to look for, which is at `position` among the words that were typed.
+pub data Term { position: Size, lookup: Lookup }
+
+pub data Query { terms: List<Term>, mentions: List<Mention> }
+
+// Whether every word of the query stands for this feature.
+pub spec fn Query.is_about(self, feature: Feature) -> Bool {
+  @terms.size > 0 and any mention in @mentions {
+    mention.feature == feature and every term in @terms { mention.covers(term.position) }
+  }
+}
+
+// Whether this is the feature's name in any release. A name needs a letter or a digit.
+pub spec fn is_ever_called(feature: Feature, name: Str) -> Bool {
+  words.split(name).size > 0 and any naming in feature.history { naming.name == name }
+}
+
+// Whether the section, as it's written in this release, has the feature's name in this release.
+pub spec fn documents(section: Section, feature: Feature, release: Release) -> Bool {
+  wording = section.wording_in(release) else return false
+  name = feature.name_in(release) else return false
+  highlight.has_name(wording.heading.text, name)
+    or any block in wording.body { highlight.has_name(block.text, name) }
+}
+
+pub fn Query.new(index: Index, text: Str, release: Release) -> Query {
+  claim every feature in index.manual.features {
+    if is_ever_called(feature, text) { result.is_about(feature) }
+  }
+
+  typed = words.split(text)
+  terms = terms_of(typed, index)
+  var mentions = mention.find_whole(typed, index.manual.features)
+
+  // A part of a name is only a guess, so it's kept for when the words themselves find nothing.
+  if mentions.is_empty()
+      and not index.manual.sections.any(section => has_all(section, release, terms)) {
+    mentions = mention.find_partial(typed, index.manual.features)
+  }
+
+  Query { terms, mentions }
+}
+
+fn terms_of(typed: [Text], index: Index) -> List<Term> {
+  claim result.is_empty() == typed.is_empty()
+  claim every term in result { term.position < typed.size }
+
+  has_only_fillers = typed.all(word => words.is_filler(word))
+  var terms = List<Term>()
+  for position, word in typed {
+    invariant terms.is_empty()
+      == every at in 0..position { not has_only_fillers and words.is_filler(typed[at]) }
+
+    if has_only_fillers or not words.is_filler(word) {
+      terms.push(Term { position, lookup: index.look_up(word) })
+    }
+  }
+
+  terms
+}
+
+fn has_all(section: Section, release: Release, terms: [Term]) -> Bool {
+  edition = section.edition_in(release) else return false
+  terms.all(term => term.lookup.scores.has(EditionId(section, edition)))
+}
+
+// How well a section answers a query. The first three fields count terms.
+pub data Fit { missing: Size, by_name: Size, in_heading: Size, weight: Int }
+
+// Lower is better. Any match in a heading outranks any number of them in a body.
+pub fn Fit.rank(self) -> (Int, Int, Int, Int) { (@missing, -@by_name, -@in_heading, -@weight) }
+
+pub fn Query.fit(self, section: Section, release: Release) -> Fit? {
+  claim (result is not none) == section.exists_in(release)
+  claim every feature: Feature {
+    if @is_about(feature) and documents(section, feature, release) { result?.missing == 0 }
+  }
+
+  id = EditionId(section, try section.edition_in(release))
+  named = @mentions_in(section, release)
+  unnamed = @terms_outside(named)
+  scores = @terms.filter_map(term => term.lookup.scores.get(id))
+
+  Fit {
+    missing: unnamed.count(term => not term.lookup.scores.has(id)),
+    by_name: @terms.size - unnamed.size,
+    in_heading: scores.count(score => score.is_in_heading),
+    weight: scores.sum(score => score.weight)
+      + named.sum(mention => weight_of(mention, section, release)),
+  }
+}
+
+pub fn Query.highlights(self, section: Section, release: Release) -> Highlights {
+  named = @mentions_in(section, release)
+  var highlights = Highlights {}
+  for mention in named {
+    if mention.feature.name_in(release) is some(name) { highlights.names.push(name) }
+  }
+
+  for term in @terms_outside(named) {
+    for form in term.lookup.forms { highlights.forms.add(form) }
+  }
+
+  highlights
+}
+
+fn Query.mentions_in(self, section: Section, release: Release) -> List<Mention> {
+  @mentions.filter(mention => has_feature(section, mention.feature, release))
+}
+
+fn Query.terms_outside(self, mentions: [Mention]) -> List<Term> {
+  @terms.filter(term => not mentions.any(mention => mention.covers(term.position)))
+}
+
+fn has_feature(section: Section, feature: Feature, release: Release) -> Bool {
+  claim result == documents(section, feature, release)
+
+  wording = section.wording_in(release) else return false
+  name = feature.name_in(release) else return false
+  not highlight.find_name(wording.heading.text, name).is_empty()
+    or wording.body.any(block => not highlight.find_name(block.text, name).is_empty())
+}
+
+// The section that explains a feature comes before those that only mention it. If two features have
+// had the typed name, the one that has it in this release comes first.
+fn weight_of(mention: Mention, section: Section, release: Release) -> Int {
+  if section.id != mention.feature.home { return 0 }
+  if mention.feature.name_in(release) == mention.name() { 2000 } else { 1000 }
+}

@@ -1,0 +1,130 @@
+// The search itself. The page's three rules are claims on `search`.
+import ../manual/release { Release }
+import ../manual/section { Section }
+import ./excerpt { Excerpt }
+import ./highlight { Highlights, Piece }
+import ./index { Index }
+import ./query { Fit, Query }
+
+pub data Hit { section: Section, heading: List<Piece>, excerpt: Excerpt?, fit: Fit }
+
+pub data Chapter { key title: Text, hits: List<Hit> }
+
+// The best hit is the first of the first chapter. `is_partial` says that no section of any release
+// has every word, so these are the ones that have the most.
+pub data Results { chapters: List<Chapter>, is_partial: Bool }
+
+pub fn Results.size(self) -> Int { @chapters.sum(chapter => chapter.hits.size) }
+
+// Whether the hit's heading and excerpt are its section's own words in this release.
+spec fn Hit.is_word_for_word(self, release: Release) -> Bool {
+  wording = @section.wording_in(release) else return false
+  highlight.text_of(@heading) == wording.heading.text.bytes and match @excerpt {
+    some(excerpt) => excerpt.is_quoted_from(wording)
+    none => wording.body.is_empty()
+  }
+}
+
+spec fn is_listed(chapters: [Chapter], section: Section) -> Bool {
+  any chapter in chapters {
+    any hit in chapter.hits { hit.section == section }
+  }
+}
+
+pub fn search(index: Index, text: Str, release: Release) -> Results {
+  // The results contain only sections that exist in the chosen release, each under its chapter.
+  claim every chapter in result.chapters {
+    every hit in chapter.hits {
+      index.manual.sections.has(hit.section)
+        and hit.section.exists_in(release)
+        and hit.section.chapter == chapter.title
+    }
+  }
+
+  // A feature is found by any name that it has had, or will have.
+  claim every feature in index.manual.features {
+    every section in index.manual.sections {
+      if query.is_ever_called(feature, text) and query.documents(section, feature, release) {
+        is_listed(result.chapters, section)
+      }
+    }
+  }
+
+  // Every excerpt is word for word from the section that it points to.
+  claim every chapter in result.chapters {
+    every hit in chapter.hits { hit.is_word_for_word(release) }
+  }
+
+  asked = Query(index, text, release)
+  allowance = fewest_missing(asked, index.manual.sections)
+  hits = find_hits(asked, index.manual.sections, release, allowance)
+
+  Results { chapters: group_by_chapter(hits), is_partial: allowance > 0 }
+}
+
+// This goes by every release. If only a newer one has the answer, saying so helps more than a list
+// of near misses would.
+fn fewest_missing(asked: Query, sections: [Section]) -> Size {
+  fits =
+    sections.flat_map(section => Release.all.filter_map(release => asked.fit(section, release)))
+  fits.map(fit => fit.missing).filter(missing => missing < asked.terms.size).min() else 0
+}
+
+fn close_fit(asked: Query, section: Section, release: Release, allowance: Size) -> Fit? {
+  fit = try asked.fit(section, release)
+  if asked.terms.is_empty() or fit.missing > allowance { none } else { fit }
+}
+
+fn find_hits(asked: Query, sections: [Section], release: Release, allowance: Size) -> List<Hit> {
+  claim every hit in result { sections.has(hit.section) and hit.is_word_for_word(release) }
+  claim every section in sections {
+    if close_fit(asked, section, release, allowance) is not none {
+      any hit in result { hit.section == section }
+    }
+  }
+
+  var hits = List<Hit>()
+  for at, section in sections {
+    invariant every done in sections[..at] {
+      if close_fit(asked, done, release, allowance) is not none {
+        any hit in hits { hit.section == done }
+      }
+    }
+
+    fit = close_fit(asked, section, release, allowance) else continue
+    hits.push(quote(section, release, asked.highlights(section, release), fit))
+  }
+
+  hits.sorted_by(hit => hit.fit.rank())
+}
+
+fn quote(section: Section, release: Release, highlights: Highlights, fit: Fit) -> Hit {
+  proved require section.exists_in(release)
+  claim result.section == section and result.is_word_for_word(release)
+
+  wording = section.wording_in(release) else panic("Only a section that exists is quoted.")
+  Hit {
+    section,
+    heading: highlights.mark(wording.heading),
+    excerpt: excerpt.pick(wording, highlights),
+    fit,
+  }
+}
+
+// Chapters come in the order of their first hits.
+fn group_by_chapter(hits: [Hit]) -> List<Chapter> {
+  claim every chapter in result {
+    every hit in chapter.hits { hits.has(hit) and hit.section.chapter == chapter.title }
+  }
+
+  claim every hit in hits { is_listed(result, hit.section) }
+
+  var chapters = List<Chapter>()
+  for first in hits {
+    title = first.section.chapter
+    if chapters.any(chapter => chapter.title == title) { continue }
+    chapters.push(Chapter { title, hits: hits.filter(hit => hit.section.chapter == title) })
+  }
+
+  chapters
+}

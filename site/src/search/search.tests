@@ -1,0 +1,92 @@
+import ../manual/source
+import ../sprig/sprig { handbook }
+
+// Writes each chapter as its title and the ids of its hits.
+fn outline(results: Results) -> List<Text> {
+  results.chapters.map(
+    chapter => "{chapter.title}: {chapter.hits.map(hit => hit.section.id).join(" ")}"
+  )
+}
+
+fn in_sprig(text: Str, release: Release) -> List<Text> {
+  outline(search(Index(handbook), text, release))
+}
+
+fn in_lines(lines: [Str], text: Str) -> Results {
+  search(Index(source.parse(lines.join("\n"), [])), text, :v1)
+}
+
+fn marked(pieces: [Piece]) -> List<Text> {
+  pieces.filter(piece => piece.style.is_match).map(piece => piece.text)
+}
+
+test "one match in a heading outranks many in a body, and takes its chapter to the top" {
+  lines = [
+    "# A", "## once: X", "A fan.", "## often: X", "Fan, fan, fan, fans.",
+    "# B", "## body: X", "A fan.", "## heading: Fans", "They spin.", "## neither: X", "No.",
+  ]
+  expect outline(in_lines(lines, "fan")) == ["B: heading body", "A: often once"]
+}
+
+test "a section needs every word, unless none has them all" {
+  lines = ["# A", "## both: X", "Fan and vent.", "## one: X", "Vent only."]
+  expect outline(in_lines(lines, "how do I vent the fan?")) == ["A: both"]
+  expect not in_lines(lines, "vent fan").is_partial
+  expect outline(in_lines(lines, "vent fan zebra")) == ["A: both"]
+  expect in_lines(lines, "vent fan zebra").is_partial
+}
+
+test "a query with no words, or with unknown ones, finds nothing" {
+  results = search(Index(handbook), each("", " ", "?!", "温室", "zebra", "zebra yak"), :v3)
+  expect results.chapters.is_empty() and not results.is_partial
+}
+
+test "a section is found only from when it's added until it's removed" {
+  expect in_sprig("webhook", :v3) == []
+  expect in_sprig("webhook", :v4) == ["Alerts: webhooks"]
+  expect in_sprig("moon", :v3) == ["Light and seasons: moon"]
+  expect in_sprig("moon", :v4) == []
+}
+
+test "a sentence that a later release adds doesn't match in an earlier one" {
+  expect in_sprig("forecast", :v5) == []
+  expect in_sprig("forecast", :v6) == ["Watering: rain"]
+}
+
+test "the section that explains a setting comes before those that only mention it" {
+  expected: List<Text> = [
+    "Watering: dry-beds",
+    "Troubleshooting: stays-dry",
+    "Getting started: settings-file",
+  ]
+  expect in_sprig("dryLevel", :v6) == expected
+  expect in_sprig("watering.start_below", :v1)[0] == "Watering: dry-beds"
+}
+
+test "a name can be mixed with other words, or only partly typed" {
+  expect in_sprig("dryLevel cucumbers", :v5) == ["Watering: dry-beds"]
+  expect in_sprig("holiday", :v5) == ["Watering: away", "Alerts: push"]
+}
+
+test "when two features have had a name, the one that has it now comes first" {
+  expect in_sprig("sprig reset", :v2)[0] == "Troubleshooting: restarting erasing"
+  expect in_sprig("sprig reset", :v6) == ["Troubleshooting: erasing restarting"]
+}
+
+// The proof says that every section with the name is found. This adds that there always is one.
+test "each of Sprig's names, in each release, leads to its name there, highlighted" {
+  index = Index(handbook)
+  for feature in handbook.features {
+    for typed in feature.history.filter_map(naming => naming.name) {
+      // Where two features have had a name, they share the first two places.
+      bearers = if typed == "sprig reset" { 2 } else { 1 }
+      for release in Release.all {
+        name = feature.name_in(release) else continue
+        best = search(index, typed, release).chapters[0].hits[..bearers]
+        expect best.any(
+          hit => hit.section.id == feature.home and marked(hit.excerpt?.pieces else []).has(name)
+        )
+      }
+    }
+  }
+}
