@@ -1,5 +1,5 @@
 // Something in the product that has a name, which may change from one release to the next.
-import ./release { Release }
+import ./release { Release, Run }
 
 pub type Kind = setting | command | flag | feature
 
@@ -29,6 +29,12 @@ pub fn Feature.releases_called(self, name: Str) -> List<Release> {
   Release.all.filter(release => @name_in(release) == name)
 }
 
+// The releases for which this step of the history holds.
+pub fn Feature.run_of(self, naming: Naming) -> Run {
+  next = @history.first_where(other => naming.release.is_before(other.release))
+  Run { first: naming.release, last: next?.release.previous() else :v6 }
+}
+
 // A name that people type is set as code, and one that they only read isn't.
 pub fn Feature.is_code(self) -> Bool { @kind != :feature }
 
@@ -48,4 +54,6 @@ test "a feature has each name from its release until the next change" {
   expect names == ["-", "dry", "parched", "parched", "dry", "-"]
   expect feature.releases() == [:v2, :v3, :v4, :v5]
   expect feature.releases_called("dry") == [:v2, :v5]
+  runs = feature.history.map(naming => feature.run_of(naming).label())
+  expect runs == ["2.0", "3.0–4.0", "5.0", "6.0"]
 }

@@ -1,14 +1,14 @@
 // What a reader typed, worked out into the words and the features to look for.
 import ../manual/feature { Feature }
 import ../manual/release { Release }
-import ../manual/section { Section }
+import ../manual/section { Section, Span }
 import ./highlight { Highlights }
 import ./index { EditionId, Index, Lookup }
 import ./mention { Mention }
 import ./words
 
 // A word to look for, which is at `position` among the words that were typed.
-pub data Term { position: Size, lookup: Lookup }
+pub data Term { position: Size, lookup: Lookup, is_in_identifier: Bool }
 
 pub data Query { terms: List<Term>, mentions: List<Mention> }
 
@@ -38,8 +38,8 @@ pub fn Query.new(index: Index, text: Str, release: Release) -> Query {
   }
 
   typed = words.split(text)
-  terms = terms_of(typed, index)
   var mentions = mention.find_whole(typed, index.manual.features)
+  terms = terms_of(typed, identifiers_in(text, mentions), index)
 
   // A part of a name is only a guess, so it's kept for when the words themselves find nothing.
   if mentions.is_empty()
@@ -50,7 +50,17 @@ pub fn Query.new(index: Index, text: Str, release: Release) -> Query {
   Query { terms, mentions }
 }
 
-fn terms_of(typed: [Text], index: Index) -> List<Term> {
+// Finds the names that were typed with no spaces. Someone who types ventTemp means that setting,
+// and not every section about vents and temperatures, so its words only count toward the order.
+fn identifiers_in(text: Str, mentions: [Mention]) -> List<Span> {
+  found = words.find_words(text)
+  names = mentions.flat_map(mention => mention.places.map(place => place.words))
+  names.filter(
+    name => not text[found[name.start].span.start..found[name.end - 1].span.end].has(' ')
+  )
+}
+
+fn terms_of(typed: [Text], identifiers: [Span], index: Index) -> List<Term> {
   claim result.is_empty() == typed.is_empty()
   claim every term in result { term.position < typed.size }
 
@@ -61,7 +71,8 @@ fn terms_of(typed: [Text], index: Index) -> List<Term> {
       == every at in 0..position { not has_only_fillers and words.is_filler(typed[at]) }
 
     if has_only_fillers or not words.is_filler(word) {
-      terms.push(Term { position, lookup: index.look_up(word) })
+      is_in_identifier = identifiers.any(span => span.has(position))
+      terms.push(Term { position, lookup: index.look_up(word), is_in_identifier })
     }
   }
 
@@ -91,7 +102,7 @@ pub fn Query.fit(self, section: Section, release: Release) -> Fit? {
   scores = @terms.filter_map(term => term.lookup.scores.get(id))
 
   Fit {
-    missing: unnamed.count(term => not term.lookup.scores.has(id)),
+    missing: unnamed.count(term => term.is_in_identifier or not term.lookup.scores.has(id)),
     by_name: @terms.size - unnamed.size,
     in_heading: scores.count(score => score.is_in_heading),
     weight: scores.sum(score => score.weight)

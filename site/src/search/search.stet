@@ -4,6 +4,7 @@ import ../manual/section { Section }
 import ./excerpt { Excerpt }
 import ./highlight { Highlights, Piece }
 import ./index { Index }
+import ./note { Note }
 import ./query { Fit, Query }
 
 pub data Hit { section: Section, heading: List<Piece>, excerpt: Excerpt?, fit: Fit }
@@ -12,7 +13,7 @@ pub data Chapter { key title: Text, hits: List<Hit> }
 
 // The best hit is the first of the first chapter. `is_partial` says that no section of any release
 // has every word, so these are the ones that have the most.
-pub data Results { chapters: List<Chapter>, is_partial: Bool }
+pub data Results { chapters: List<Chapter>, notes: List<Note>, is_partial: Bool }
 
 pub fn Results.size(self) -> Int { @chapters.sum(chapter => chapter.hits.size) }
 
@@ -50,6 +51,11 @@ pub fn search(index: Index, text: Str, release: Release) -> Results {
     }
   }
 
+  // It also gets a note, which has its name in the chosen release, or says that it has none there.
+  claim every feature in index.manual.features {
+    if query.is_ever_called(feature, text) { note.has_name_of(result.notes, feature, release) }
+  }
+
   // Every excerpt is word for word from the section that it points to.
   claim every chapter in result.chapters {
     every hit in chapter.hits { hit.is_word_for_word(release) }
@@ -59,7 +65,11 @@ pub fn search(index: Index, text: Str, release: Release) -> Results {
   allowance = fewest_missing(asked, index.manual.sections)
   hits = find_hits(asked, index.manual.sections, release, allowance)
 
-  Results { chapters: group_by_chapter(hits), is_partial: allowance > 0 }
+  Results {
+    chapters: group_by_chapter(hits),
+    notes: note.explain(asked.mentions, release),
+    is_partial: allowance > 0,
+  }
 }
 
 // This goes by every release. If only a newer one has the answer, saying so helps more than a list

@@ -68,6 +68,11 @@ test "a name can be mixed with other words, or only partly typed" {
   expect in_sprig("holiday", :v5) == ["Watering: away", "Alerts: push"]
 }
 
+test "a known identifier means just its feature, but its words with spaces are searched for too" {
+  expect in_sprig("ventTemp", :v5)[0] == "Heat and air: vents"
+  expect in_sprig("vent temp", :v5)[0] == "Heat and air: vents frost"
+}
+
 test "when two features have had a name, the one that has it now comes first" {
   expect in_sprig("sprig reset", :v2)[0] == "Troubleshooting: restarting erasing"
   expect in_sprig("sprig reset", :v6) == ["Troubleshooting: erasing restarting"]

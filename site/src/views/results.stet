@@ -3,9 +3,11 @@ import ../manual/release { Release }
 import ../search/excerpt { Excerpt }
 import ../search/search { Hit, Results }
 import ./marked { Marked }
+import ./name_note { NameNote }
 
 pub view ResultList(results: Results, release: Release) {
   <div id="results">
+    for note in results.notes key note.feature.id { <NameNote note={note} release={release}/> }
     <p role="status" class.nothing={results.size() == 0}>{summary(results, release)}</p>
     for chapter in results.chapters {
       <section>

@@ -1,0 +1,62 @@
+// What the page says about names that have changed.
+import test_tabs { css, open_tab }
+
+with test_tabs
+
+test "an old name finds today's, with every name between and the reasons for the changes" {
+  tab = open_tab("/?release=v5")
+  tab.type("Search", "ventTemp")
+  expect tab.texts(css(".note p")) == [
+    "In 5.0, this setting is called cooling_setpoint",
+    "ventTemp is an older name for it, used in 1.0.",
+    "Renamed in 5.0. It starts the fans too.",
+  ]
+  expect tab.texts(css(".lineage li")) == [
+    "1.0 ventTemp",
+    "2.0–3.0 ventOpenTemp",
+    "4.0 vent_setpoint",
+    "5.0 cooling_setpoint",
+    "6.0 climate.cool_above",
+  ]
+  expect tab.texts(css(".lineage [aria-current]")) == ["5.0 cooling_setpoint"]
+  expect tab.texts(css(".hit h3")) == ["Opening the roof vents", "Editing the settings file"]
+  expect tab.texts(css(".hit mark")) == ["cooling_setpoint", "cooling_setpoint"]
+}
+
+test "a future name finds the one that an old release uses" {
+  tab = open_tab("/?release=v2&q=climate.cool_above")
+  expect tab.texts(css(".headline")) == ["In 2.0, this setting is called ventOpenTemp"]
+  expect tab.texts(css(".detail")) == ["climate.cool_above is a later name for it, used in 6.0."]
+  expect tab.texts(css(".hit mark")) == ["ventOpenTemp", "ventOpenTemp"]
+}
+
+test "a setting that hasn't come yet gets a note and no results" {
+  tab = open_tab("/?release=v2&q=rain_skip_depth")
+  expect tab.texts(css(".headline")) == ["Sprig 2.0 doesn’t have this setting"]
+  expect tab.texts(css(".detail"))
+    == ["rain_skip_depth is its name in 4.0–5.0. It first appears in 3.0."]
+  expect tab.count(css(".hit")) == 0
+}
+
+test "a setting that was removed gets a note that says why" {
+  tab = open_tab("/?release=v6&q=smsgatewayurl")
+  expect tab.texts(css(".note p")) == [
+    "Sprig 6.0 doesn’t have this setting",
+    "SMSGatewayURL was its name in 1.0–4.0. It was removed after 4.0.",
+    "Removed in 5.0. Push notifications took the place of text messages.",
+  ]
+}
+
+test "a name that passed to another command gets a note for each meaning" {
+  tab = open_tab("/?release=v6&q=sprig+reset")
+  expect tab.texts(css(".headline")) == [
+    "In 6.0, this command is called sprig reset",
+    "In 6.0, this command is called sprig restart",
+  ]
+}
+
+test "a name that came back lists both of its runs" {
+  tab = open_tab("/?q=frost+guard")
+  expect tab.texts(css(".detail"))
+    == ["Frost guard is an older name for it, used in 1.0–2.0 and 5.0–6.0."]
+}

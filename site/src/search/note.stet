@@ -1,0 +1,59 @@
+// What to tell a reader about a name that they typed.
+import ../manual/feature { Feature }
+import ../manual/release { Release }
+import ./mention { Mention }
+
+// How the typed name stands in the reader's release.
+pub type Standing =
+  | current
+  | old_name(now: Text)
+  | future_name(now: Text)
+  | not_yet(arrives: Release)
+  | removed(last_seen: Release)
+
+pub data Note { feature: Feature, typed: Text, standing: Standing }
+
+pub fn Note.name_now(self) -> Str? {
+  match @standing {
+    :current => @typed
+    :old_name(now) | :future_name(now) => now
+    :not_yet(_) | :removed(_) => none
+  }
+}
+
+pub fn Note.new(feature: Feature, typed: Str, release: Release) -> Note {
+  claim result.feature == feature and result.name_now() == feature.name_in(release)
+
+  Note { feature, typed, standing: standing_of(feature, typed, release) }
+}
+
+fn standing_of(feature: Feature, typed: Str, release: Release) -> Standing {
+  now = feature.name_in(release) else return absence_of(feature, release)
+  if now == typed {
+    :current
+  } else if feature.releases_called(typed).any(other => other.is_before(release)) {
+    :old_name(now)
+  } else {
+    :future_name(now)
+  }
+}
+
+fn absence_of(feature: Feature, release: Release) -> Standing {
+  releases = feature.releases()
+  if releases.last_where(other => other.is_before(release)) is some(last) { return :removed(last) }
+  :not_yet(releases.first() else panic("A feature with a name is in some release."))
+}
+
+pub spec fn has_name_of(notes: [Note], feature: Feature, release: Release) -> Bool {
+  any note in notes {
+    note.feature == feature and note.name_now() == feature.name_in(release)
+  }
+}
+
+// If two features have had the typed name, the one that has it now comes first.
+pub fn explain(mentions: [Mention], release: Release) -> List<Note> {
+  claim every mention in mentions { has_name_of(result, mention.feature, release) }
+
+  notes = mentions.map(mention => Note(mention.feature, mention.name(), release))
+  notes.sorted_by(note => note.standing != :current)
+}

@@ -1,0 +1,20 @@
+import ../manual/feature { named, removed }
+
+fn standings_of(typed: Str) -> List<Standing> {
+  fan = Feature {
+    id: "fan",
+    kind: :setting,
+    history: [named(:v2, "fan"), named(:v3, "blower"), named(:v5, "fan"), removed(:v6, "")],
+  }
+
+  Release.all.map(release => Note(fan, typed, release).standing)
+}
+
+test "a name is absent, future, current, old and then gone" {
+  expect standings_of("blower")
+    == [:not_yet(:v2), :future_name("fan"), :current, :current, :old_name("fan"), :removed(:v5)]
+}
+
+test "a name that comes back counts as old in between" {
+  expect standings_of("fan")[1..5] == [:current, :old_name("blower"), :old_name("blower"), :current]
+}
