@@ -20,7 +20,10 @@ body { background: var(--paper); }
 .frame { box-sizing: border-box; max-width: 72rem; margin-inline: auto; padding-inline: clamp(1rem, 3vw, 2rem); }
 main.frame { padding-block: 1.75rem 4rem; }
 
-.sheet { border: 1px solid var(--border); border-radius: 0.8rem; background: var(--card); }
+.with-margin { display: grid; grid-template-columns: minmax(0, 1fr); gap: 2rem 2.5rem; align-items: start; }
+@media (width >= 58rem) { .with-margin { grid-template-columns: minmax(0, 1fr) 17rem; } }
+
+.panel { border: 1px solid var(--border); border-radius: 0.8rem; background: var(--card); }
 
 .eyebrow {
   margin: 0 0 0.5rem;

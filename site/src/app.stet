@@ -1,7 +1,9 @@
 import ./manual/release { Release }
 import ./search/index { Index }
+import ./search/reach
 import ./search/search
 import ./sprig/sprig { handbook }
+import ./views/elsewhere { ElsewhereList }
 import ./views/masthead { Masthead }
 import ./views/results { ResultList }
 
@@ -13,9 +15,19 @@ view Page(edit q: Text = "", edit release: Release = :v3) at "/" {
 
   <title>"Sprig {@release.number} · Search the Right Manual"</title>
   <div class="page">
-    <Masthead text={edit @q} release={@release} on.pick={@release = value}/>
+    <Masthead
+      text={edit @q}
+      release={@release}
+      found={if @q.is_blank() { [] } else { @found.sizes() }}
+      on.pick={@release = value}
+    />
     <main class="frame">
-      if not @q.is_blank() { <ResultList results={@found} release={@release}/> }
+      if not @q.is_blank() {
+        <div class="with-margin">
+          <ResultList results={@found} release={@release}/>
+          <ElsewhereList misses={reach.misses(@found.reaches, @release)} release={@release}/>
+        </div>
+      }
     </main>
   </div>
 }

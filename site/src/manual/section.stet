@@ -51,6 +51,10 @@ pub fn Section.wording_in(self, release: Release) -> read Wording? {
   (try @edition_in(release)).wording
 }
 
+pub fn Section.heading_in(self, release: Release) -> Str {
+  @wording_in(release)?.heading.text else panic("{@id} isn't in {release.number}.")
+}
+
 pub fn Section.exists_in(self, release: Release) -> Bool { @edition_in(release) is not none }
 
 pub fn Section.never_changed(self) -> Bool {

@@ -10,7 +10,14 @@ import ./words
 // A word to look for, which is at `position` among the words that were typed.
 pub data Term { position: Size, lookup: Lookup, is_in_identifier: Bool }
 
-pub data Query { terms: List<Term>, mentions: List<Mention> }
+// `mentions` are whole names, and `guesses` are parts of names. `unanswered` are the releases in
+// which no section has every term.
+pub data Query {
+  terms: List<Term>,
+  mentions: List<Mention>,
+  guesses: List<Mention>,
+  unanswered: List<Release>,
+}
 
 // Whether every word of the query stands for this feature.
 pub spec fn Query.is_about(self, feature: Feature) -> Bool {
@@ -32,22 +39,27 @@ pub spec fn documents(section: Section, feature: Feature, release: Release) -> B
     or any block in wording.body { highlight.has_name(block.text, name) }
 }
 
-pub fn Query.new(index: Index, text: Str, release: Release) -> Query {
+pub fn Query.new(index: Index, text: Str) -> Query {
   claim every feature in index.manual.features {
     if is_ever_called(feature, text) { result.is_about(feature) }
   }
 
   typed = words.split(text)
-  var mentions = mention.find_whole(typed, index.manual.features)
+  mentions = mention.find_whole(typed, index.manual.features)
   terms = terms_of(typed, identifiers_in(text, mentions), index)
 
-  // A part of a name is only a guess, so it's kept for when the words themselves find nothing.
-  if mentions.is_empty()
-      and not index.manual.sections.any(section => has_all(section, release, terms)) {
-    mentions = mention.find_partial(typed, index.manual.features)
-  }
+  guesses = mention.find_partial(typed, index.manual.features)
+  unanswered = Release.all.filter(
+    release => not index.manual.sections.any(section => has_all(section, release, terms))
+  )
 
-  Query { terms, mentions }
+  Query { terms, mentions, guesses, unanswered }
+}
+
+// A part of a name is only a guess, so it's kept for releases where the words themselves find
+// nothing.
+pub fn Query.mentions_for(self, release: Release) -> [Mention] {
+  if @mentions.is_empty() and @unanswered.has(release) { @guesses } else { @mentions }
 }
 
 // Finds the names that were typed with no spaces. Someone who types ventTemp means that setting,
@@ -125,7 +137,7 @@ pub fn Query.highlights(self, section: Section, release: Release) -> Highlights 
 }
 
 fn Query.mentions_in(self, section: Section, release: Release) -> List<Mention> {
-  @mentions.filter(mention => has_feature(section, mention.feature, release))
+  @mentions_for(release).filter(mention => has_feature(section, mention.feature, release))
 }
 
 fn Query.terms_outside(self, mentions: [Mention]) -> List<Term> {

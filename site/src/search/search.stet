@@ -6,6 +6,7 @@ import ./highlight { Highlights, Piece }
 import ./index { Index }
 import ./note { Note }
 import ./query { Fit, Query }
+import ./reach { Reach }
 
 pub data Hit { section: Section, heading: List<Piece>, excerpt: Excerpt?, fit: Fit }
 
@@ -13,9 +14,19 @@ pub data Chapter { key title: Text, hits: List<Hit> }
 
 // The best hit is the first of the first chapter. `is_partial` says that no section of any release
 // has every word, so these are the ones that have the most.
-pub data Results { chapters: List<Chapter>, notes: List<Note>, is_partial: Bool }
+pub data Results {
+  chapters: List<Chapter>,
+  notes: List<Note>,
+  reaches: List<Reach>,
+  is_partial: Bool,
+}
 
 pub fn Results.size(self) -> Int { @chapters.sum(chapter => chapter.hits.size) }
+
+// How many sections the same query finds in each release.
+pub fn Results.sizes(self) -> List<Int> {
+  Release.all.map(release => @reaches.count(reach => reach.releases.has(release)))
+}
 
 // Whether the hit's heading and excerpt are its section's own words in this release.
 spec fn Hit.is_word_for_word(self, release: Release) -> Bool {
@@ -61,13 +72,14 @@ pub fn search(index: Index, text: Str, release: Release) -> Results {
     every hit in chapter.hits { hit.is_word_for_word(release) }
   }
 
-  asked = Query(index, text, release)
+  asked = Query(index, text)
   allowance = fewest_missing(asked, index.manual.sections)
   hits = find_hits(asked, index.manual.sections, release, allowance)
 
   Results {
     chapters: group_by_chapter(hits),
-    notes: note.explain(asked.mentions, release),
+    notes: note.explain(asked.mentions_for(release), release),
+    reaches: index.manual.sections.map(section => reach_of(asked, section, allowance)),
     is_partial: allowance > 0,
   }
 }
@@ -83,6 +95,12 @@ fn fewest_missing(asked: Query, sections: [Section]) -> Size {
 fn close_fit(asked: Query, section: Section, release: Release, allowance: Size) -> Fit? {
   fit = try asked.fit(section, release)
   if asked.terms.is_empty() or fit.missing > allowance { none } else { fit }
+}
+
+fn reach_of(asked: Query, section: Section, allowance: Size) -> Reach {
+  releases =
+    Release.all.filter(release => close_fit(asked, section, release, allowance) is not none)
+  Reach { section, releases }
 }
 
 fn find_hits(asked: Query, sections: [Section], release: Release, allowance: Size) -> List<Hit> {

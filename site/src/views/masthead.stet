@@ -3,14 +3,14 @@ import icons { Icon }
 import ../manual/release { Release }
 import ./release_picker { ReleasePicker }
 
-pub view Masthead(edit text: Text, release: Release, on.pick: Release) {
+pub view Masthead(edit text: Text, release: Release, found: [Int], on.pick: Release) {
   <header>
     <div class="frame">
       <hgroup>
         <p class="product"><Icon name={icons.sprout}/>"Sprig greenhouse controller"</p>
         <h1>"Search the " <em>"right"</em> " manual"</h1>
       </hgroup>
-      <ReleasePicker chosen={release} on.pick={on.pick(value)}/>
+      <ReleasePicker chosen={release} found={found} on.pick={on.pick(value)}/>
       <div role="search" class="box">
         <Icon name={icons.search}/>
         <input

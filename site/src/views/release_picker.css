@@ -35,6 +35,7 @@ strong { font-size: 1.1rem; }
 
 svg { width: auto; height: 4.6rem; overflow: visible; fill: currentColor; }
 label:not(:has(:checked)) svg { color: #6fab80; }
+.bare svg { opacity: 0.3; }
 line { stroke: currentColor; stroke-width: 2; stroke-linecap: round; }
 circle { fill: #e58a6b; }
 

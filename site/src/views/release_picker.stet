@@ -1,11 +1,12 @@
 // The six releases, drawn as one plant growing up.
 import ../manual/release { Release }
 
-pub view ReleasePicker(chosen: Release, on.pick: Release) {
+// During a search, `found` has the number of results in each release. Otherwise it's empty.
+pub view ReleasePicker(chosen: Release, found: [Int], on.pick: Release) {
   <fieldset>
     <legend>"Which release do you run?"</legend>
     for release in Release.all {
-      <label>
+      <label class.bare={found.get(Int(release)) == 0}>
         <input
           class="sr-only"
           type="radio"
@@ -16,7 +17,9 @@ pub view ReleasePicker(chosen: Release, on.pick: Release) {
         />
         <Plant leaves={Int(release) + 2} is_in_flower={release == Release.all.last()}/>
         <strong>{release.number}</strong>
-        <span class="caption">{release.nickname}</span>
+        <span class="caption">
+          if found.get(Int(release)) is some(count) { "{count} found" } else { {release.nickname} }
+        </span>
       </label>
     }
   </fieldset>

@@ -12,7 +12,7 @@ pub view ResultList(results: Results, release: Release) {
     for chapter in results.chapters {
       <section>
         <h2 class="eyebrow">{chapter.title}</h2>
-        <div class="sheet">
+        <div class="panel">
           for hit in chapter.hits key hit.section.id { <HitRow hit={hit}/> }
         </div>
       </section>

@@ -1,0 +1,49 @@
+// What the page says about the releases that weren't chosen.
+import test_tabs { css, open_tab }
+import ./manual/release { Release }
+
+with test_tabs
+
+test "sections from the future are listed apart from the results" {
+  tab = open_tab("/?release=v3&q=phone")
+  expect tab.texts(css(".hit h3")) == ["Getting alerts by text message"]
+  expect tab.texts(css("#elsewhere li > :first-child")) == [
+    "Joining your network",
+    "Using the phone app",
+    "Getting push notifications",
+    "Writing a garden journal",
+  ]
+  reworded = "You have this section, but it’s the 5.0 wording that matches"
+  expect tab.texts(css("#elsewhere small"))
+    == [reworded, "Arrives in 5.0", "Arrives in 5.0", reworded]
+}
+
+test "a section that was removed says when" {
+  tab = open_tab("/?release=v6&q=moon")
+  expect tab.texts(css("#elsewhere li > *")) == ["Sowing by the Moon calendar", "Removed after 3.0"]
+  tab.click("3.0 Cedar")
+  expect tab.texts(css("#elsewhere p"))
+    == ["No other release has a matching section that you’re missing in 3.0."]
+}
+
+test "the picker counts the results in each release, and shows nicknames when there's no search" {
+  tab = open_tab("/?q=phone")
+  expect tab.texts(css(".caption"))
+    == ["1 found", "1 found", "1 found", "1 found", "4 found", "4 found"]
+  tab.click("Clear")
+  expect tab.texts(css(".caption")) == ["Alder", "Birch", "Cedar", "Damson", "Elder", "Fig"]
+}
+
+test "each count is what picking that release then finds" {
+  tab = open_tab("/")
+  tab.type(
+    "Search",
+    each("alert", "dryLevel", "holiday", "setpoint", "moon zebra", "rain phone", "cold"),
+  )
+  promised = tab.texts(css(".caption"))
+  for at, release in Release.all {
+    tab.click("{release.number} {release.nickname}")
+    expect "{tab.count(css(".hit"))} found" == promised[at]
+    expect tab.texts(css(".caption")) == promised
+  }
+}

@@ -1,0 +1,26 @@
+// What a query would find in the releases that the reader didn't choose.
+import ../manual/release { Release }
+import ../manual/section { Section }
+
+// The releases in which a section matches.
+pub data Reach { section: Section, releases: List<Release> }
+
+pub type MissReason = added_later(first: Release) | removed(last: Release) | worded_differently
+
+// A section that matches only in other releases, of which `nearest` is the closest.
+pub data Miss { section: Section, nearest: Release, reason: MissReason }
+
+pub fn misses(reaches: [Reach], release: Release) -> List<Miss> {
+  reaches.filter(reach => not reach.releases.has(release)).filter_map(reach => {
+    nearest = try release.nearest(reach.releases)
+    Miss { section: reach.section, nearest, reason: reason_for(reach.section, release) }
+  })
+}
+
+fn reason_for(section: Section, release: Release) -> MissReason {
+  if section.exists_in(release) { return :worded_differently }
+  match section.editions.last_where(edition => edition.run.last.is_before(release)) {
+    some(edition) => :removed(edition.run.last)
+    none => :added_later(section.editions[0].run.first)
+  }
+}

@@ -1,0 +1,30 @@
+// Matches in other releases, kept apart so that nobody takes one for something that they have.
+import ../manual/release { Release }
+import ../search/reach { Miss }
+
+pub view ElsewhereList(misses: [Miss], release: Release) {
+  <aside id="elsewhere" aria-label="Only in other releases">
+    <h2 class="eyebrow">"Only in other releases"</h2>
+    if misses.is_empty() {
+      <p>"No other release has a matching section that you’re missing in {release.number}."</p>
+    } else {
+      <ul>
+        for miss in misses key miss.section.id {
+          <li>
+            <span>{miss.section.heading_in(miss.nearest)}</span>
+            <small>{explanation(miss)}</small>
+          </li>
+        }
+      </ul>
+    }
+  </aside>
+}
+
+fn explanation(miss: Miss) -> Text {
+  match miss.reason {
+    :added_later(first) => "Arrives in {first.number}"
+    :removed(last) => "Removed after {last.number}"
+    :worded_differently =>
+      "You have this section, but it’s the {miss.nearest.number} wording that matches"
+  }
+}
