@@ -41,3 +41,27 @@ test "Clear empties the field and goes back to it" {
   tab.click("Clear")
   expect tab.value("Search") == "" and tab.is_focused("Search") and tab.count(css(".hit")) == 0
 }
+
+test "a section that never changed is collapsed, unless it's the best match" {
+  tab = open_tab("/?q=leaf+button")
+  expect tab.texts(css(".hit:not(.collapsed) h3")).sorted()
+    == ["A bed stays dry", "Joining your network"]
+  expect tab.texts(css(".collapsed h3")) == ["Watering by hand"]
+  expect tab.texts(css(".tag")) == ["Wording of 3.0–4.0", "Never changed", "Wording of 3.0"]
+  expect tab.count(css(".excerpt")) == 2
+  tab.type("Search", "slugs")
+  expect tab.texts(css(".tag")) == ["Never changed"] and tab.count(css(".excerpt")) == 1
+}
+
+test "a collapsed section opens and closes, and the switch starts them all over" {
+  tab = open_tab("/?q=leaf+button")
+  for (control, excerpts) in [
+    ("Never changed: Watering by hand", 3),
+    ("Never changed: Watering by hand", 2),
+    ("Collapse unchanged", 3),
+    ("Collapse unchanged", 2),
+  ] {
+    tab.click(control)
+    expect tab.count(css(".excerpt")) == excerpts
+  }
+}

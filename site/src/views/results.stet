@@ -1,19 +1,38 @@
 // The main results: highlighted excerpts, grouped by chapter.
 import ../manual/release { Release }
-import ../search/excerpt { Excerpt }
-import ../search/search { Hit, Results }
-import ./marked { Marked }
+import ../search/search { Results }
+import ./hit_row { HitRow }
 import ./name_note { NameNote }
 
 pub view ResultList(results: Results, release: Release) {
+  var collapses = true
+  live best_id = results.chapters.first()?.hits.first()?.section.id
+  live has_unchanged =
+    results.chapters.any(chapter => chapter.hits.any(hit => hit.section.never_changed()))
+
   <div id="results">
     for note in results.notes key note.feature.id { <NameNote note={note} release={release}/> }
-    <p role="status" class.nothing={results.size() == 0}>{summary(results, release)}</p>
+    <div class="summary">
+      <p role="status" class.nothing={results.size() == 0}>{summary(results, release)}</p>
+      if @has_unchanged {
+        <label>
+          <input type="checkbox" role="switch" checked={edit @collapses}/>"Collapse unchanged"
+        </label>
+      }
+    </div>
     for chapter in results.chapters {
       <section>
         <h2 class="eyebrow">{chapter.title}</h2>
         <div class="panel">
-          for hit in chapter.hits key hit.section.id { <HitRow hit={hit}/> }
+          for hit in chapter.hits key hit.section.id {
+            // The best match is what the reader came for, so it's open even if it never changed.
+            <HitRow
+              key={@collapses}
+              hit={hit}
+              starts_open={not @collapses or hit.section.id == @best_id}
+              release={release}
+            />
+          }
         </div>
       </section>
     }
@@ -29,23 +48,4 @@ fn summary(results: Results, release: Release) -> Text {
   } else {
     "Found {sections} in Sprig {release.number}."
   }
-}
-
-view HitRow(hit: Hit) {
-  <article class="hit">
-    <h3><Marked pieces={hit.heading}/></h3>
-    if hit.excerpt is some(quoted) { <Quotation excerpt={quoted}/> }
-  </article>
-}
-
-// The style sheet draws the ellipses, so that what's copied from here is the manual's text alone.
-view Quotation(excerpt: Excerpt) {
-  <p
-    class="excerpt"
-    class.example={excerpt.is_example}
-    class.cut-before={excerpt.is_cut_before}
-    class.cut-after={excerpt.is_cut_after}
-  >
-    <Marked pieces={excerpt.pieces}/>
-  </p>
 }
