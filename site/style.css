@@ -25,6 +25,9 @@ main.frame { padding-block: 1.75rem 4rem; }
 
 .panel { border: 1px solid var(--border); border-radius: 0.8rem; background: var(--card); }
 
+.section-link { color: inherit; text-decoration: none; }
+.section-link:hover { color: var(--primary-text); text-decoration: underline; }
+
 .eyebrow {
   margin: 0 0 0.5rem;
   color: var(--muted-foreground);
@@ -43,4 +46,4 @@ main.frame { padding-block: 1.75rem 4rem; }
   overflow-wrap: anywhere;
 }
 
-mark { padding: 0.08em 0; border-radius: 0.15em; color: var(--foreground); background: var(--highlighter); }
+mark { padding: 1px 0; border-radius: 0.15em; color: var(--foreground); background: var(--highlighter); }

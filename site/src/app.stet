@@ -1,16 +1,24 @@
+import router
 import ./manual/release { Release }
 import ./search/index { Index }
+import ./search/query { Query }
 import ./search/reach
 import ./search/search
 import ./sprig/sprig { handbook }
 import ./views/elsewhere { ElsewhereList }
 import ./views/masthead { Masthead }
+import ./views/reader { Reader }
 import ./views/results { ResultList }
 
 live sprig_index = Index(handbook)
 
 // The query and the release are in the address, so a link shows others the same results.
-view Page(edit q: Text = "", edit release: Release = :v3) at "/" {
+view Page(
+  edit q: Text = "",
+  edit release: Release = :v3,
+  section: Text = "",
+  as_of: Release? = none,
+) at "/" {
   live found = search.search(@sprig_index, @q, @release)
 
   <title>"Sprig {@release.number} · Search the Right Manual"</title>
@@ -29,5 +37,15 @@ view Page(edit q: Text = "", edit release: Release = :v3) at "/" {
         </div>
       }
     </main>
+    if handbook.sections.first_where(other => other.id == section) is some(open) {
+      <Reader
+        key={open.id}
+        section={open}
+        asked={Query(@sprig_index, @q)}
+        release={@release}
+        as_of={as_of else @release}
+        on.close={router.return_to("/?q={@q}&release={@release.name}")}
+      />
+    }
   </div>
 }

@@ -23,6 +23,10 @@ pub data Run { first: Release, last: Release }
 
 pub fn Run.has(self, release: Release) -> Bool { Int(@first) <= Int(release) <= Int(@last) }
 
+pub fn Run.nearest_to(self, release: Release) -> Release {
+  Release.all[Int(release).clamp(Int(@first), Int(@last))]
+}
+
 pub fn Run.label(self) -> Text {
   if @first == @last { @first.number } else { "{@first.number}–{@last.number}" }
 }

@@ -47,6 +47,12 @@ pub fn Section.edition_in(self, release: Release) -> read Edition? {
   @editions.first_where(edition => edition.run.has(release))
 }
 
+// The edition in this release, or failing that in the closest release that has the section.
+pub fn Section.edition_nearest(self, release: Release) -> Edition {
+  nearest = release.nearest(Release.all.filter(other => @exists_in(other))) else release
+  @edition_in(nearest) else panic("{@id} isn't in any release.")
+}
+
 pub fn Section.wording_in(self, release: Release) -> read Wording? {
   (try @edition_in(release)).wording
 }

@@ -1,6 +1,7 @@
 // Matches in other releases, kept apart so that nobody takes one for something that they have.
 import ../manual/release { Release }
 import ../search/reach { Miss }
+import ./section_link { SectionLink }
 
 pub view ElsewhereList(misses: [Miss], release: Release) {
   <aside id="elsewhere" aria-label="Only in other releases">
@@ -11,7 +12,9 @@ pub view ElsewhereList(misses: [Miss], release: Release) {
       <ul>
         for miss in misses key miss.section.id {
           <li>
-            <span>{miss.section.heading_in(miss.nearest)}</span>
+            <SectionLink id={miss.section.id} as_of={miss.nearest}>
+              {miss.section.heading_in(miss.nearest)}
+            </SectionLink>
             <small>{explanation(miss)}</small>
           </li>
         }

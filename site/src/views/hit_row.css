@@ -1,7 +1,7 @@
 .hit { position: relative; padding: 0.85rem 1.15rem; }
 .hit + .hit { border-top: 1px solid var(--border); }
 
-h3 { margin: 0; font: 600 1.25rem/1.3 var(--font-heading); }
+h3 { margin: 0; color: var(--primary-text); font: 600 1.25rem/1.3 var(--font-heading); }
 
 .excerpt { margin: 0.3rem 0 0; line-height: 1.6; }
 .example { font-family: var(--font-mono); font-size: 0.9em; white-space: pre-wrap; }

@@ -4,6 +4,7 @@ import ../manual/release { Release }
 import ../search/excerpt { Excerpt }
 import ../search/search { Hit }
 import ./marked { Marked }
+import ./section_link { SectionLink }
 
 pub view HitRow(hit: Hit, release: Release, starts_open: Bool) {
   var choice: Bool? = none
@@ -11,7 +12,11 @@ pub view HitRow(hit: Hit, release: Release, starts_open: Bool) {
 
   <article class="hit" class.collapsed={not @is_open}>
     <div class="top">
-      <h3><Marked pieces={hit.heading}/></h3>
+      <h3>
+        <SectionLink id={hit.section.id} as_of={release}>
+          <Marked pieces={hit.heading}/>
+        </SectionLink>
+      </h3>
       if hit.section.never_changed() {
         <button
           class="ghost small tag"

@@ -14,8 +14,9 @@ legend { margin-bottom: 0.4rem; padding: 0; color: inherit; font-size: 0.9rem; f
 
 label {
   position: relative;
-  display: grid;
-  justify-items: center;
+  display: flex;
+  flex-direction: column;
+  align-items: center;
   gap: 0;
   width: auto;
   margin: 0;
@@ -31,7 +32,7 @@ label:has(:checked) { color: var(--glass); background: var(--shoot); }
 label:has(:focus-visible) { outline: 2px solid var(--on-glass); outline-offset: 2px; }
 
 strong { font-size: 1.1rem; }
-.caption { justify-self: center; text-align: center; font-size: 0.78rem; font-weight: 400; white-space: nowrap; }
+.caption { font-size: 0.78rem; font-weight: 400; white-space: nowrap; }
 
 svg { width: auto; height: 4.6rem; overflow: visible; fill: currentColor; }
 label:not(:has(:checked)) svg { color: #6fab80; }

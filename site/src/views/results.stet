@@ -7,14 +7,12 @@ import ./name_note { NameNote }
 pub view ResultList(results: Results, release: Release) {
   var collapses = true
   live best_id = results.chapters.first()?.hits.first()?.section.id
-  live has_unchanged =
-    results.chapters.any(chapter => chapter.hits.any(hit => hit.section.never_changed()))
 
   <div id="results">
     for note in results.notes key note.feature.id { <NameNote note={note} release={release}/> }
     <div class="summary">
       <p role="status" class.nothing={results.size() == 0}>{summary(results, release)}</p>
-      if @has_unchanged {
+      if results.size() > 0 {
         <label>
           <input type="checkbox" role="switch" checked={edit @collapses}/>"Collapse unchanged"
         </label>
