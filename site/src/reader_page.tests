@@ -76,3 +76,16 @@ test "an address that was edited by hand still shows something sensible" {
   tab.visit("/?q=slugs&section=nonsense&release=v9&as_of=x")
   expect tab.count(role(:dialog)) == 0 and tab.count(css(".hit")) == 1
 }
+
+test "a wording is compared with the one before it" {
+  tab = open_tab("/?release=v6&section=wireless")
+  tab.click("What changed from 4.0 to 5.0")
+  expect tab.texts(css("del")) == ["pair", "pair"] and tab.texts(css("ins")) == ["adopt", "adopt"]
+  tab.click(role(:tab, "4.0"))
+  expect tab.texts(css("summary")) == ["What changed from 3.0 to 4.0"]
+  expect tab.texts(css("del")) == ["eight"] and tab.texts(css("ins")) == ["thirty-two"]
+  tab.click(role(:tab, "2.0–3.0"))
+  expect tab.texts(css("#section-changes")) == ["This section first appeared in 2.0."]
+  tab.visit("/?section=slugs")
+  expect tab.texts(css("#section-changes")) == ["This section is the same in all six releases."]
+}

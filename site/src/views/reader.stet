@@ -5,6 +5,7 @@ import widgets/tabs
 import ../manual/release { Release }
 import ../manual/section { Section }
 import ../search/query { Query }
+import ./section_changes { SectionChanges }
 import ./section_text { SectionText }
 
 // `release` is the one that the reader runs, and `as_of` is the one whose wording is shown first.
@@ -49,6 +50,7 @@ pub view Reader(section: Section, asked: Query, release: Release, as_of: Release
         </p>
       }
       <SectionText wording={@edition.wording} highlights={asked.highlights(section, @shown)}/>
+      <SectionChanges section={section} edition={@edition}/>
     </tabs.Panel>
   </dialog.Sheet>
 }

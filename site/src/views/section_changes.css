@@ -1,0 +1,1 @@
+#section-changes { margin-top: 2rem; }
