@@ -11,11 +11,12 @@
   --on-glass: #f4f7ec;
   --shoot: #cbe88b;
   --paper: light-dark(#f7f5ed, #121512);
+  --seedbed: light-dark(#e7f1d6, #1c2b1e);
   --highlighter: light-dark(#fbe992, #5d5312);
 }
 
 html { overflow-y: scroll; }
-body { background: var(--paper); }
+html, body { background: var(--paper); }
 
 .frame { box-sizing: border-box; max-width: 72rem; margin-inline: auto; padding-inline: clamp(1rem, 3vw, 2rem); }
 main.frame { padding-block: 1.75rem 4rem; }

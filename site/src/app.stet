@@ -9,6 +9,7 @@ import ./views/elsewhere { ElsewhereList }
 import ./views/masthead { Masthead }
 import ./views/reader { Reader }
 import ./views/results { ResultList }
+import ./views/home { Home }
 
 live sprig_index = Index(handbook)
 
@@ -30,7 +31,13 @@ view Page(
       on.pick={@release = value}
     />
     <main class="frame">
-      if not @q.is_blank() {
+      if @q.is_blank() {
+        <Home
+          manual={handbook}
+          release={@release}
+          on.search={router.push("/?q={value}&release={@release.name}")}
+        />
+      } else {
         <div class="with-margin">
           <ResultList results={@found} release={@release}/>
           <ElsewhereList misses={reach.misses(@found.reaches, @release)} release={@release}/>

@@ -82,7 +82,7 @@ test "a wording is compared with the one before it" {
   tab.click("What changed from 4.0 to 5.0")
   expect tab.texts(css("del")) == ["pair", "pair"] and tab.texts(css("ins")) == ["adopt", "adopt"]
   tab.click(role(:tab, "4.0"))
-  expect tab.texts(css("summary")) == ["What changed from 3.0 to 4.0"]
+  expect tab.texts(css("dialog summary")) == ["What changed from 3.0 to 4.0"]
   expect tab.texts(css("del")) == ["eight"] and tab.texts(css("ins")) == ["thirty-two"]
   tab.click(role(:tab, "2.0–3.0"))
   expect tab.texts(css("#section-changes")) == ["This section first appeared in 2.0."]

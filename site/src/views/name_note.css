@@ -2,7 +2,7 @@
   --edge: var(--primary-text);
   padding: 1rem 1.15rem;
   border-radius: 0.8rem;
-  background: light-dark(#e7f1d6, #1c2b1e);
+  background: var(--seedbed);
 }
 
 .absent { --edge: var(--warning); background: light-dark(#f9ebcd, #302615); }

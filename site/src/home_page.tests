@@ -1,0 +1,33 @@
+// The page before anything is typed.
+import test_tabs { css, open_tab }
+
+with test_tabs
+
+test "the contents are those of the chosen release, and say what it added and changed" {
+  tab = open_tab("/?release=v1")
+  expect tab.count(css("#contents h2")) == 8 and tab.count(css("#contents .badge")) == 0
+  tab.click("3.0 Cedar")
+  expect tab.texts(css("li:has(.success) a"))
+    == ["Skipping outdoor beds after rain", "Writing a garden journal"]
+
+  light = css("#contents section:nth-child(4) > ul > li > *")
+  expect tab.texts(light) == ["Running grow lamps", "Changed", "Sowing by the Moon calendar"]
+  tab.click("4.0 Damson")
+  expect tab.texts(light) == ["Running grow lamps", "Drawing the shade cloth", "New"]
+}
+
+test "the contents collapse the sections that never changed" {
+  tab = open_tab("/")
+  expect not tab.is_visible("Slugs in the case")
+  tab.click("4 more that never changed")
+  tab.click("Slugs in the case")
+  expect tab.texts(css("#section-text h2")) == ["Slugs in the case"]
+}
+
+test "an example fills in the search" {
+  tab = open_tab("/")
+  tab.click("Search for cooling_setpoint")
+  expect tab.value("Search") == "cooling_setpoint" and tab.count(css(".lineage li")) == 5
+  tab.back()
+  expect tab.value("Search") == "" and tab.is_visible("Try a search")
+}
