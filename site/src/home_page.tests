@@ -31,3 +31,17 @@ test "an example fills in the search" {
   tab.back()
   expect tab.value("Search") == "" and tab.is_visible("Try a search")
 }
+
+test "the table of names follows each feature across the releases, and searches for any of them" {
+  tab = open_tab("/")
+  tab.click("Every name in every release")
+  expect tab.count(css("tbody tr:has(button)")) == 27
+  expect tab.texts(css("td"))[12..18]
+    == ["–", "–", "rainSkipMm", "rain_skip_depth", "rain_skip_depth", "watering.skip_after_rain"]
+  expect tab.texts(css(".fresh"))[..4]
+    == ["dryLevel", "soilDryLevel", "moisture_threshold", "watering.start_below"]
+  tab.click("5.0 Elder")
+  expect tab.texts(css("td.chosen-release"))[0] == "moisture_threshold"
+  tab.click("rainSkipMm")
+  expect tab.texts(css(".headline")) == ["In 5.0, this setting is called rain_skip_depth"]
+}

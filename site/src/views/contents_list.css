@@ -1,6 +1,6 @@
-#contents { columns: 19rem; column-gap: 1rem; }
+#contents { display: grid; grid-template-columns: repeat(auto-fill, minmax(min(19rem, 100%), 1fr)); gap: 1rem; }
 
-section { margin-bottom: 1rem; padding: 1rem 1.15rem 0.75rem; break-inside: avoid; }
+section { padding: 1rem 1.15rem 0.75rem; }
 h2 { margin: 0 0 0.5rem; color: var(--primary-text); font: 600 1.3rem var(--font-heading); }
 
 ul { margin: 0; padding: 0; list-style: none; }

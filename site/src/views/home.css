@@ -2,7 +2,7 @@
 
 .examples button {
   display: grid;
-  align-content: start;
+  place-content: start;
   gap: 0.15rem;
   padding: 0.8rem 1rem;
   border-radius: 0.8rem;
@@ -13,6 +13,7 @@
 
 .examples button:hover { box-shadow: 0 0 0 2px var(--primary-text); }
 .examples button code { font-size: 1rem; font-weight: 700; }
+.listing { margin-top: 1rem; }
 small { color: var(--muted-foreground); font-size: 0.82rem; }
 
 @media (width < 58rem) {

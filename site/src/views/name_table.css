@@ -1,0 +1,6 @@
+button { color: var(--muted-foreground); font: 0.78rem var(--font-mono); }
+button:hover { text-decoration: underline; }
+.fresh { color: var(--primary-text); font-weight: 700; }
+
+.names { --background: var(--card); padding: 0.5rem 1.15rem; }
+.names :global(.chosen-release) { background: var(--seedbed); }
