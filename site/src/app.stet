@@ -4,12 +4,13 @@ import ./search/index { Index }
 import ./search/query { Query }
 import ./search/reach
 import ./search/search
+import ./search/spelling
 import ./sprig/sprig { handbook }
 import ./views/elsewhere { ElsewhereList }
+import ./views/home { Home }
 import ./views/masthead { Masthead }
 import ./views/reader { Reader }
 import ./views/results { ResultList }
-import ./views/home { Home }
 
 live sprig_index = Index(handbook)
 
@@ -39,7 +40,15 @@ view Page(
         />
       } else {
         <div class="with-margin">
-          <ResultList results={@found} release={@release}/>
+          <ResultList
+            results={@found}
+            release={@release}
+            suggestion={spelling.suggest(@sprig_index, @q)}
+            on.search={
+              @q = value
+              Window.focus("query")
+            }
+          />
           <ElsewhereList misses={reach.misses(@found.reaches, @release)} release={@release}/>
         </div>
       }

@@ -65,3 +65,18 @@ test "a collapsed section opens and closes, and the switch starts them all over"
     expect tab.count(css(".excerpt")) == excerpts
   }
 }
+
+test "a misspelled name gets a suggestion, which can be taken" {
+  tab = open_tab("/?q=moisture_treshold")
+  tab.click("moisture_threshold")
+  expect tab.texts(css(".headline")) == ["In 3.0, this setting is called soilDryLevel"]
+  expect tab.count(css(".advice")) == 0
+}
+
+test "with no results, the page says whether another release has any" {
+  tab = open_tab("/?q=webhook")
+  expect tab.texts(css(".advice")) == ["There are matches only in 4.0, 5.0, 6.0."]
+  tab.type("Search", each("zebra", "???", "温室"))
+  expect tab.texts(css(".advice"))
+    == ["Nor does anything in the other releases. Try another word, or the name of a setting."]
+}

@@ -38,6 +38,8 @@ fn Index.add(edit self, id: EditionId, text: Str, is_heading: Bool = false) {
   }
 }
 
+pub fn Index.vocabulary(self) -> List<Text> { @entries.keys() }
+
 // How well one typed word fits an edition.
 pub data Score { is_in_heading: Bool = false, weight: Int = 0 }
 

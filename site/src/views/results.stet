@@ -4,7 +4,7 @@ import ../search/search { Results }
 import ./hit_row { HitRow }
 import ./name_note { NameNote }
 
-pub view ResultList(results: Results, release: Release) {
+pub view ResultList(results: Results, release: Release, suggestion: Text?, on.search: Text) {
   var collapses = true
   live best_id = results.chapters.first()?.hits.first()?.section.id
 
@@ -18,6 +18,13 @@ pub view ResultList(results: Results, release: Release) {
         </label>
       }
     </div>
+    if suggestion is some(better) {
+      <p class="advice">
+        "Did you mean " <button class="link" on.click={on.search(better)}>{better}</button> "?"
+      </p>
+    } else if results.size() == 0 {
+      <p class="advice">{advice(results)}</p>
+    }
     for chapter in results.chapters {
       <section>
         <h2 class="eyebrow">{chapter.title}</h2>
@@ -45,5 +52,15 @@ fn summary(results: Results, release: Release) -> Text {
     "No section has all of those words. Found {sections} with some of them in Sprig {release.number}."
   } else {
     "Found {sections} in Sprig {release.number}."
+  }
+}
+
+fn advice(results: Results) -> Text {
+  sizes = results.sizes()
+  others = Release.all.filter(release => sizes[Int(release)] > 0).map(release => release.number)
+  if others.is_empty() {
+    "Nor does anything in the other releases. Try another word, or the name of a setting."
+  } else {
+    "There are matches only in {others.join(", ")}."
   }
 }

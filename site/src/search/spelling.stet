@@ -1,0 +1,42 @@
+// Offers a correction for words that no release of the manual has.
+import ./index { Index }
+import ./mention
+import ./words
+
+// A shorter word is one slip away from too many others.
+const least_size = 4
+
+// Returns the query with its unknown words corrected, or none if there's nothing to correct.
+pub fn suggest(index: Index, text: Str) -> Text? {
+  mentions = mention.find_whole(words.split(text), index.manual.features)
+  var corrected = "", done = 0
+  for position, word in words.find_words(text) {
+    if mentions.any(mention => mention.covers(position)) { continue }
+    better = correction(index, word.text) else continue
+    corrected.add(text[done..word.span.start])
+    corrected.add(in_case_of(text[word.span.start..word.span.end], better))
+    done = word.span.end
+  }
+
+  if done == 0 { none } else { corrected + text[done..] }
+}
+
+fn correction(index: Index, typed: Str) -> Text? {
+  if typed.size < least_size or not index.look_up(typed).forms.is_empty() { return none }
+  candidates = index.vocabulary().filter(word => is_one_slip(typed, word))
+  candidates.max_by(word => index.look_up(word).scores.size)
+}
+
+// Capitals are kept because they're what divides an identifier into words.
+fn in_case_of(typed: Str, word: Str) -> Text {
+  if typed == typed.upper_ascii() { return word.upper_ascii() }
+  if typed[0] is 'A'..='Z' { word[..1].upper_ascii() + word[1..] } else { word }
+}
+
+// Whether one letter was added, dropped or changed, or two neighbors were swapped.
+fn is_one_slip(typed: Str, word: Str) -> Bool {
+  start = typed.common_prefix(word).size
+  end = typed[start..].common_suffix(word[start..]).size
+  (wrong, right) = (typed[start..typed.size - end], word[start..word.size - end])
+  max(wrong.size, right.size) == 1 or (wrong.size == 2 and wrong.bytes.reversed() == right.bytes)
+}

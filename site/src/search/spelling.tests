@@ -1,0 +1,14 @@
+import ../sprig/sprig { handbook }
+
+test "each kind of slip is corrected" {
+  expect suggest(Index(handbook), each("humidty", "humiddity", "humidaty", "humidtiy"))
+    == "humidity"
+}
+
+test "a correction keeps the rest of the query, and its capitals" {
+  expect suggest(Index(handbook), "“soilDryLevle” FRSOT tnak?") == "“soilDryLevel” FROST tank?"
+}
+
+test "known, half-typed, short and hopeless words are left alone" {
+  expect suggest(Index(handbook), each("", "webhook", "humi", "drylevel", "tnk", "hmdty")) is none
+}
