@@ -1,4 +1,5 @@
 import router
+import ./keys
 import ./manual/release { Release }
 import ./search/index { Index }
 import ./search/query { Query }
@@ -24,7 +25,7 @@ view Page(
   live found = search.search(@sprig_index, @q, @release)
 
   <title>"Sprig {@release.number} · Search the Right Manual"</title>
-  <div class="page">
+  <div class="page" on.keydown={keys.press(event)}>
     <Masthead
       text={edit @q}
       release={@release}

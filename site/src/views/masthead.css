@@ -44,6 +44,7 @@ h1 em { color: var(--shoot); }
 }
 
 .box:has(input:focus) { outline: 3px solid var(--shoot); }
+.box:has(input:focus) .hint { display: none; }
 
 input {
   flex: 1;

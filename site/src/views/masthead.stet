@@ -1,5 +1,6 @@
 // The top of the page, where the reader picks a release and types.
 import icons { Icon }
+import widgets/shortcuts
 import ../manual/release { Release }
 import ./release_picker { ReleasePicker }
 
@@ -24,6 +25,7 @@ pub view Masthead(edit text: Text, release: Release, found: [Int], on.pick: Rele
           autofocus
           value={edit @text}
         />
+        <span class="wide-only hint"><shortcuts.KeyCaps keys="/"/></span>
         if not @text.is_empty() {
           <button
             class="ghost icon"

@@ -1,0 +1,38 @@
+// The keyboard: / goes to the search field, and the arrows go from there through the results.
+import widgets/list_keys
+import widgets/shortcuts
+
+type Shortcut = search
+
+const result_links = "#results h3 a"
+
+live commands = [
+  shortcuts.Command { id: Shortcut.search, label: "Search", keys: "/" },
+  shortcuts.Command { id: Shortcut.search, label: "Search", keys: "mod+k" },
+]
+
+var listener = shortcuts.Listener()
+
+pub fn press(key: KeyEvent) {
+  if @listener.press(key, @commands) is not none {
+    Window.focus("query")
+  } else if key.key == "Enter" and key.in_text_field {
+    key.prevent_default()
+    Window.focus_match(result_links, 0)
+  } else if list_keys.move_for(key.key, :column) is some(move) and move is :next | :previous {
+    step_through_results(key, move)
+  }
+}
+
+// The field comes before the first result and after the last. Elsewhere the arrows are left alone.
+fn step_through_results(key: KeyEvent, move: list_keys.Move) {
+  links = Window.find(result_links, "href")
+  current = links.find_where(((_, is_focused)) => is_focused)
+  if links.is_empty() or (current is none and not key.in_text_field) { return }
+
+  key.prevent_default()
+  match list_keys.item_after(move, current, links.size, :leave, _ => true) {
+    some(position) => Window.focus_match(result_links, position)
+    none => Window.focus("query")
+  }
+}
