@@ -1,4 +1,5 @@
 import router
+import storage
 import ./keys
 import ./manual/release { Release }
 import ./search/index { Index }
@@ -15,42 +16,59 @@ import ./views/results { ResultList }
 
 live sprig_index = Index(handbook)
 
+// A first visit starts in the middle, where there are both older and newer names to find.
+live last_pick = storage.slot<Text>("release", "")
+live own_release = Release.from_name(@last_pick.value) else :v3
+
 // The query and the release are in the address, so a link shows others the same results.
 view Page(
   edit q: Text = "",
-  edit release: Release = :v3,
+  edit release: Release? = none,
   section: Text = "",
   as_of: Release? = none,
 ) at "/" {
-  live found = search.search(@sprig_index, @q, @release)
+  live chosen = @release else @own_release
+  live found = search.search(@sprig_index, @q, @chosen)
 
-  <title>"Sprig {@release.number} · Search the Right Manual"</title>
+  task put_release_in_address {
+    run while @release is none
+
+    @release = @own_release
+  }
+
+  // Only a pick is remembered. Following someone's link says nothing of what the reader runs.
+  fn pick(picked: Release) {
+    @release = picked
+    @last_pick.set(picked.name)
+  }
+
+  <title>"Sprig {@chosen.number} · Search the Right Manual"</title>
   <div class="page" on.keydown={keys.press(event)}>
     <Masthead
       text={edit @q}
-      release={@release}
+      release={@chosen}
       found={if @q.is_blank() { [] } else { @found.sizes() }}
-      on.pick={@release = value}
+      on.pick={pick(value)}
     />
     <main class="frame">
       if @q.is_blank() {
         <Home
           manual={handbook}
-          release={@release}
-          on.search={router.push("/?q={value}&release={@release.name}")}
+          release={@chosen}
+          on.search={router.push("/?q={value}&release={@chosen.name}")}
         />
       } else {
         <div class="with-margin">
           <ResultList
             results={@found}
-            release={@release}
+            release={@chosen}
             suggestion={spelling.suggest(@sprig_index, @q)}
             on.search={
               @q = value
               Window.focus("query")
             }
           />
-          <ElsewhereList misses={reach.misses(@found.reaches, @release)} release={@release}/>
+          <ElsewhereList misses={reach.misses(@found.reaches, @chosen)} release={@chosen}/>
         </div>
       }
     </main>
@@ -59,9 +77,9 @@ view Page(
         key={open.id}
         section={open}
         asked={Query(@sprig_index, @q)}
-        release={@release}
-        as_of={as_of else @release}
-        on.close={router.return_to("/?q={@q}&release={@release.name}")}
+        release={@chosen}
+        as_of={as_of else @chosen}
+        on.close={router.return_to("/?q={@q}&release={@chosen.name}")}
       />
     }
   </div>

@@ -80,3 +80,20 @@ test "with no results, the page says whether another release has any" {
   expect tab.texts(css(".advice"))
     == ["Nor does anything in the other releases. Try another word, or the name of a setting."]
 }
+
+test "the release that was picked is remembered, and someone else's link doesn't replace it" {
+  tab = open_tab("/")
+  expect tab.address() == "/?release=v3"
+  tab.click("2.0 Birch")
+  expect open_tab("/?release=v6&q=tank").is_checked("6.0 Fig")
+  later = open_tab("/")
+  expect later.is_checked("2.0 Birch") and later.address() == "/?release=v2"
+}
+
+test "two tabs can each stay on a release of their own" {
+  (first, second) = (open_tab("/"), open_tab("/"))
+  first.click("1.0 Alder")
+  expect second.is_checked("3.0 Cedar")
+  second.click("5.0 Elder")
+  expect first.is_checked("1.0 Alder")
+}
