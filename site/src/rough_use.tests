@@ -1,0 +1,38 @@
+// Odd input, aimless clicking and a small screen.
+import test_tabs { css, open_tab }
+import ./manual/release { Release }
+import ./search/index { Index }
+import ./search/search
+import ./search/spelling
+import ./sprig/sprig { handbook }
+
+const sprig_index = Index(handbook)
+
+test "a name is recognized whatever is typed around it" (
+  before: Text,
+  after: Text,
+  release: Release,
+) {
+  text = "{before} ventTemp {after}"
+  expect search.search(sprig_index, text, release).notes.any(note => note.feature.id == "vent")
+  expect (spelling.suggest(sprig_index, text) else text).contains(" ventTemp ")
+}
+
+test "aimless use never breaks the page" with test_tabs {
+  set_time_limit(120s)
+  tab = open_tab(each("/", "/?q=sprig+reset", "/?q=vent&section=vents"))
+  tab.run_random_steps(60)
+}
+
+test "every screen fits a phone" with test_tabs {
+  set_time_limit(120s)
+  tab = open_tab("/")
+  tab.resize(340, 700)
+  expect not tab.overflows_horizontally(css("html"))
+  tab.click("Every name in every release")
+  expect not tab.overflows_horizontally(css("html"))
+  tab.type("Search", "climate.cool_above")
+  expect not tab.overflows_horizontally(css("html"))
+  tab.click("Opening the roof vents")
+  expect not tab.overflows_horizontally(css("dialog"))
+}
