@@ -1,6 +1,6 @@
 @import "stet/look";
 
-@palette { color: #2c7a4b; gray: warm }
+@palette { color: #2c7a4b }
 
 /* What several views share is here. The rest is in a sheet beside each view. */
 :root {
@@ -10,7 +10,7 @@
   --glass: #14352a;
   --on-glass: #f4f7ec;
   --shoot: #cbe88b;
-  --paper: light-dark(#f7f5ed, #121512);
+  --paper: light-dark(#f7f5ed, #0e120f);
   --seedbed: light-dark(#e7f1d6, #1c2b1e);
   --highlighter: light-dark(#fbe992, #5d5312);
 }

@@ -60,9 +60,11 @@ view Page(
       } else {
         <div class="with-margin">
           <ResultList
+            manual={handbook}
             results={@found}
             release={@chosen}
             suggestion={spelling.suggest(@sprig_index, @q)}
+            on.look_in={router.step("/?q={@q}&release={value.name}")}
             on.search={
               @q = value
               Window.focus("query")
@@ -72,7 +74,7 @@ view Page(
         </div>
       }
     </main>
-    if handbook.sections.first_where(other => other.id == section) is some(open) {
+    if handbook.find_section(section) is some(open) {
       <Reader
         key={open.id}
         section={open}

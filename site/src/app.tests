@@ -76,6 +76,10 @@ test "a misspelled name gets a suggestion, which can be taken" {
 test "with no results, the page says whether another release has any" {
   tab = open_tab("/?q=webhook")
   expect tab.texts(css(".advice")) == ["There are matches only in 4.0, 5.0, 6.0."]
+  tab.click("Look in the 4.0 manual")
+  expect tab.texts(role(:status)) == ["Found 1 section in Sprig 4.0."]
+  tab.back()
+  expect tab.is_checked("3.0 Cedar")
   tab.type("Search", each("zebra", "???", "温室"))
   expect tab.texts(css(".advice"))
     == ["Nor does anything in the other releases. Try another word, or the name of a setting."]

@@ -49,6 +49,9 @@ test "a setting that was removed gets a note that says why" {
 
 test "a name that passed to another command gets a note for each meaning" {
   tab = open_tab("/?release=v6&q=sprig+reset")
+  expect tab.texts(css(".alert"))
+    == ["Take care: “sprig reset” means different things in different releases."]
+  expect tab.texts(css(".topic")) == ["Erasing everything", "Restarting a stuck controller"]
   expect tab.texts(css(".headline")) == [
     "In 6.0, this command is called sprig reset",
     "In 6.0, this command is called sprig restart",

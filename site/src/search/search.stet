@@ -28,6 +28,16 @@ pub fn Results.sizes(self) -> List<Int> {
   Release.all.map(release => @reaches.count(reach => reach.releases.has(release)))
 }
 
+pub fn Results.answering_releases(self) -> List<Release> {
+  Release.all.filter(release => @reaches.any(reach => reach.releases.has(release)))
+}
+
+// A typed name that more than one feature has had.
+pub fn Results.shared_name(self) -> Text? {
+  names = @notes.map(note => note.typed)
+  names.first_where(name => names.count(other => other == name) > 1)
+}
+
 // Whether the hit's heading and excerpt are its section's own words in this release.
 spec fn Hit.is_word_for_word(self, release: Release) -> Bool {
   wording = @section.wording_in(release) else return false

@@ -8,6 +8,7 @@
 .absent { --edge: var(--warning); background: light-dark(#f9ebcd, #302615); }
 
 p { margin: 0; }
+.topic { margin-bottom: 0.2rem; }
 .headline { font: 1.4rem/1.3 var(--font-heading); }
 .note .headline code { font-size: 0.82em; font-weight: 700; }
 .detail { margin-top: 0.25rem; }

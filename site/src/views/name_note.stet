@@ -3,8 +3,9 @@ import ../manual/feature { Feature }
 import ../manual/release { Release }
 import ../search/note { Note }
 
-pub view NameNote(note: Note, release: Release) {
+pub view NameNote(note: Note, topic: Str, release: Release) {
   <aside class="note" class.absent={note.name_now() is none} aria-label="About {note.typed}">
+    <div class="eyebrow topic">{topic}</div>
     <p class="headline">
       if note.name_now() is some(now) {
         "In {release.number}, this {note.feature.kind.name} is called "

@@ -1,4 +1,4 @@
-button { color: var(--muted-foreground); font: 0.78rem var(--font-mono); }
+button { color: var(--muted-foreground); font: 0.78rem var(--font-mono); white-space: nowrap; }
 button:hover { text-decoration: underline; }
 .fresh { color: var(--primary-text); font-weight: 700; }
 

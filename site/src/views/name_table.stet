@@ -30,7 +30,7 @@ pub view NameTable(features: [Feature], release: Release, on.search: Text) {
     page_size: features.size,
   })
 
-  <data_table.Table table={@table} label="Names in each release" class="names panel">
+  <data_table.Table table={@table} label="Names in each release" cards={false} class="names panel">
     view cell(row, field) {
       name = @table.cell_text(row, field)
       is_same = Release.from_name(field)?.previous() is some(previous)

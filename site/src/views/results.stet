@@ -1,15 +1,30 @@
 // The main results: highlighted excerpts, grouped by chapter.
+import ../manual/manual { Manual }
 import ../manual/release { Release }
 import ../search/search { Results }
 import ./hit_row { HitRow }
 import ./name_note { NameNote }
 
-pub view ResultList(results: Results, release: Release, suggestion: Text?, on.search: Text) {
+pub view ResultList(
+  manual: Manual,
+  results: Results,
+  release: Release,
+  suggestion: Text?,
+  on.search: Text,
+  on.look_in: Release,
+) {
   var collapses = true
   live best_id = results.chapters.first()?.hits.first()?.section.id
 
   <div id="results">
-    for note in results.notes key note.feature.id { <NameNote note={note} release={release}/> }
+    if results.shared_name() is some(name) {
+      <p class="alert warning">
+        "Take care: “{name}” means different things in different releases."
+      </p>
+    }
+    for note in results.notes key note.feature.id {
+      <NameNote note={note} topic={manual.topic_of(note.feature, release)} release={release}/>
+    }
     <div class="summary">
       <p role="status" class.nothing={results.size() == 0}>{summary(results, release)}</p>
       if results.size() > 0 {
@@ -23,7 +38,11 @@ pub view ResultList(results: Results, release: Release, suggestion: Text?, on.se
         "Did you mean " <button class="link" on.click={on.search(better)}>{better}</button> "?"
       </p>
     } else if results.size() == 0 {
-      <p class="advice">{advice(results)}</p>
+      <Advice
+        others={results.answering_releases()}
+        release={release}
+        on.look_in={on.look_in(value)}
+      />
     }
     for chapter in results.chapters {
       <section>
@@ -55,12 +74,16 @@ fn summary(results: Results, release: Release) -> Text {
   }
 }
 
-fn advice(results: Results) -> Text {
-  sizes = results.sizes()
-  others = Release.all.filter(release => sizes[Int(release)] > 0).map(release => release.number)
-  if others.is_empty() {
-    "Nor does anything in the other releases. Try another word, or the name of a setting."
+// What to do when there are no results. `others` are the releases that do have some.
+view Advice(others: [Release], release: Release, on.look_in: Release) {
+  if release.nearest(others) is some(nearest) {
+    <p class="advice">
+      "There are matches only in {others.map(other => other.number).join(", ")}."
+    </p>
+    <div><button on.click={on.look_in(nearest)}>"Look in the {nearest.number} manual"</button></div>
   } else {
-    "There are matches only in {others.join(", ")}."
+    <p class="advice">
+      "Nor does anything in the other releases. Try another word, or the name of a setting."
+    </p>
   }
 }
