@@ -1,11 +1,11 @@
 // The six releases, oldest first.
-pub table Release | number: Str | nickname: Str | year: Int {
-  v1              | "1.0"       | "Alder"       | 2019
-  v2              | "2.0"       | "Birch"       | 2020
-  v3              | "3.0"       | "Cedar"       | 2022
-  v4              | "4.0"       | "Damson"      | 2023
-  v5              | "5.0"       | "Elder"       | 2025
-  v6              | "6.0"       | "Fig"         | 2026
+pub table Release | number: Str | nickname: Str {
+  v1              | "1.0"       | "Alder"
+  v2              | "2.0"       | "Birch"
+  v3              | "3.0"       | "Cedar"
+  v4              | "4.0"       | "Damson"
+  v5              | "5.0"       | "Elder"
+  v6              | "6.0"       | "Fig"
 }
 
 pub fn Release.is_before(self, other: Release) -> Bool { Int(self) < Int(other) }
