@@ -78,9 +78,13 @@ fn places_of_name(name: Str, typed: [Text]) -> List<Place> {
 fn words_spelling(parts: [Text], typed: [Text]) -> Size? {
   claim if typed.size > 0 and parts == typed { result == typed.size }
 
+  if parts == typed { return typed.size }
+
   letters = parts.join("")
-  for size in reverse 1..=min(parts.size, typed.size) {
-    if typed[..size].join("") == letters { return size }
+  var rest: Str = letters
+  for at, word in typed {
+    rest = try rest.strip_prefix(word)
+    if rest.is_empty() { return at + 1 }
   }
 
   none

@@ -14,6 +14,10 @@ test "a name is recognized however it's capitalized or separated" {
   expect whole(query) == ["dry: soilDryLevel"]
 }
 
+test "a name can be typed as more words than it has" {
+  expect whole(each("AutoPilot", "turn on auto pilot", "aUtOpIlOt")) == ["away: Autopilot"]
+}
+
 test "a name is recognized among other words, and covers only its own" {
   mentions = find_whole(words.split("raise ventTemp today"), features)
   expect describe(mentions) == ["vent: ventTemp"]
