@@ -2,5 +2,5 @@ button { color: var(--muted-foreground); font: 0.78rem var(--font-mono); white-s
 button:hover { text-decoration: underline; }
 .fresh { color: var(--primary-text); font-weight: 700; }
 
-.names { --background: var(--card); padding: 0.5rem 1.15rem; }
+.names { margin-inline: 0; background: var(--background); padding: 0.5rem 1.15rem; }
 .names :global(.chosen-release) { background: var(--seedbed); }
