@@ -101,3 +101,10 @@ test "two tabs can each stay on a release of their own" {
   second.click("5.0 Elder")
   expect first.is_checked("1.0 Alder")
 }
+
+test "an excerpt has an ellipsis at just the end that was cut" {
+  tab = open_tab("/?release=v4&q=clay")
+  expect tab.has_text(css(".cut-after"), "Clay and") and tab.count(css(".cut-before")) == 0
+  tab.type("Search", "path")
+  expect tab.has_text(css(".cut-before"), "down the path.") and tab.count(css(".cut-after")) == 0
+}

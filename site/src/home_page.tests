@@ -45,3 +45,9 @@ test "the table of names follows each feature across the releases, and searches 
   tab.click("rainSkipMm")
   expect tab.texts(css(".headline")) == ["In 5.0, this setting is called rain_skip_depth"]
 }
+
+test "a link in the contents opens the chosen release's wording" {
+  tab = open_tab("/?release=v4")
+  tab.click("Opening the roof vents")
+  expect tab.texts(css("#section-text p code")) == ["vent_setpoint"]
+}
