@@ -41,6 +41,10 @@ test "a long block is cut between words, around the busiest place" {
   expect quote(body, ["fan", "vent"]) == "…{before}[fan] [vent]{after}…"
 }
 
+test "an empty name matches nowhere, not even inside a character" {
+  expect quote([Block { text: "…" }], [], names: [""]) == "…"
+}
+
 test "any text can be quoted without cutting a character in two" (text: Text, name: Text) {
   long = "{text}{name} ".repeat(9)
   expect quote([Block { text: long }], words.split(text), names: [name]) != "none"

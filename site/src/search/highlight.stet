@@ -19,7 +19,8 @@ fn continues_name(text: Str, at: Int) -> Bool {
 
 // Whether the name is here by itself, and not as a part of a longer one.
 fn is_name_at(text: Str, name: Str, at: Size) -> Bool {
-  not continues_name(text, at - 1)
+  not name.is_empty()
+    and not continues_name(text, at - 1)
     and text.bytes[at..].starts_with(name.bytes)
     and not continues_name(text, at + name.size)
 }
