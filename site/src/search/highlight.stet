@@ -8,6 +8,10 @@ pub data Highlights { forms: Set<Text> = Set(), names: List<Text> = [] }
 // Returns the matches in order of where they start. They may overlap.
 pub fn Highlights.find_in(self, text: Str) -> List<Span> {
   var spans = words.find_words(text).filter(word => @forms.has(word.text)).map(word => word.span)
+  for word in words.find_hyphenated(text) {
+    if @forms.has(word.text) { spans.append(word.parts.map(part => part.span)) }
+  }
+
   for name in @names { spans.append(find_name(text, name)) }
 
   spans.sorted_by(span => span.start)

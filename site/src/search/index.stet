@@ -2,7 +2,8 @@
 import ../manual/manual { Manual }
 import ../manual/release { Release }
 import ../manual/section { Edition, Section }
-import ./words
+import ./mention
+import ./words { Word }
 
 pub data EditionId { section: Text, first: Release }
 
@@ -13,12 +14,24 @@ pub fn EditionId.new(section: Section, edition: Edition) -> EditionId {
 // How often an edition has some word.
 pub data Count { in_heading: Int = 0, in_body: Int = 0 }
 
+// Only a hyphenated word has a `first_part`.
+type Headword { text: Text, first_part: Text = "" }
+
+// What begins a first part finds that part, and shouldn't count again for the whole word.
+fn Headword.is_begun_by(self, typed: Str) -> Bool {
+  @text.starts_with(typed) and not @first_part.starts_with(typed)
+}
+
 type Entry { stem: Text, counts: Map<EditionId, Count> = Map() }
 
-pub type Index { pub readonly manual: Manual, entries: Map<Text, Entry> }
+pub type Index {
+  pub readonly manual: Manual,
+  entries: Map<Headword, Entry> = Map(),
+  hyphenated: Set<Text> = Set(),
+}
 
 pub fn Index.new(manual: Manual) -> Index {
-  var index = Index { manual, entries: Map() }
+  var index = Index { manual }
   for section in manual.sections {
     for edition in section.editions {
       id = EditionId(section, edition)
@@ -31,14 +44,55 @@ pub fn Index.new(manual: Manual) -> Index {
 }
 
 fn Index.add(edit self, id: EditionId, text: Str, is_heading: Bool = false) {
-  for word in words.split(text) {
-    edit entry = @entries.get_or_insert(word, Entry { stem: words.stem(word) })
+  var headwords = words.split(text).map(word => Headword { text: word })
+  for word in words.find_hyphenated(text) {
+    // A name such as --dry-run means its feature, and isn't a word of its own.
+    if not mention.find_whole([word.text], @manual.features).is_empty() { continue }
+    @hyphenated.add(word.text)
+    headwords.push(Headword { text: word.text, first_part: word.parts[0].text })
+  }
+
+  for word in headwords {
+    edit entry = @entries.get_or_insert(word, Entry { stem: words.stem(word.text) })
     edit count = entry.counts.get_or_insert(id, Count {})
     if is_heading { count.in_heading += 1 } else { count.in_body += 1 }
   }
 }
 
-pub fn Index.vocabulary(self) -> List<Text> { @entries.keys() }
+pub fn Index.vocabulary(self) -> List<Text> { @entries.keys().map(word => word.text) }
+
+// Cuts typed text into words, but keeps whole those that the manual hyphenates, as in WiFi or
+// wi-fi.
+pub fn Index.find_words(self, text: Str) -> List<Word> {
+  claim words.letters_of(result.map(word => word.text)) == words.letters_of(words.split(text))
+
+  parts = words.find_words(text)
+  var found = List<Word>(), start = 0
+  while start < parts.size {
+    invariant start <= parts.size
+    invariant words.letters_of(found.map(word => word.text))
+      == words.letters_of(parts[..start].map(part => part.text))
+
+    end = start + @first_word_size(parts[start..], text)
+    found.push(words.join(parts[start..end]))
+    start = end
+  }
+
+  found
+}
+
+// Counts the parts of the longest hyphenated word that these begin with, or 1 if there's none.
+fn Index.first_word_size(self, parts: [Word], text: Str) -> Size {
+  var letters = parts[0].text, size = 1
+  for at in 1..parts.size {
+    if not parts[at - 1].runs_into(parts[at], text) { break }
+    letters.add(parts[at].text)
+    if not @hyphenated.any(word => word.starts_with(letters)) { break }
+    if @hyphenated.has(letters) { size = at + 1 }
+  }
+
+  size
+}
 
 // How well one typed word fits an edition.
 pub data Score { is_in_heading: Bool = false, weight: Int = 0 }
@@ -48,13 +102,14 @@ pub data Lookup { forms: Set<Text> = Set(), scores: Map<EditionId, Score> = Map(
 
 pub fn Index.look_up(self, typed: Str) -> Lookup {
   stem = words.stem(typed)
+  is_hyphenated = @hyphenated.has(typed)
   var lookup = Lookup {}
   for word, entry in @entries {
-    if entry.stem != stem and not word.starts_with(typed) { continue }
+    if entry.stem != stem and (is_hyphenated or not word.is_begun_by(typed)) { continue }
 
     // A word that's only half typed counts for less.
     closeness = if entry.stem == stem { 5 } else { 2 }
-    lookup.forms.add(word)
+    lookup.forms.add(word.text)
     for id, count in entry.counts {
       edit score = lookup.scores.get_or_insert(id, Score {})
       score.is_in_heading = score.is_in_heading or count.in_heading > 0

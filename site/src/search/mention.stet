@@ -29,8 +29,15 @@ pub spec fn has_whole(places: [Place], size: Int) -> Bool {
   any place in places { place.words.start == 0 and place.words.end == size }
 }
 
+// Whether `typed` has just the letters of `parts`, wherever it divides them.
+spec fn spells(typed: [Text], parts: [Text]) -> Bool {
+  words.letters_of(typed) == words.letters_of(parts) and every word in typed { word.size > 0 }
+}
+
 pub spec fn is_a_name_of(typed: [Text], feature: Feature) -> Bool {
-  any naming in feature.history { naming.name is some(name) and words.split(name) == typed }
+  any naming in feature.history {
+    naming.name is some(name) and spells(typed, words.split(name))
+  }
 }
 
 // Finds whole names. Case and separators don't count, so soilDryLevel can be typed as
@@ -59,12 +66,12 @@ fn places_of(feature: Feature, typed: [Text]) -> List<Place> {
 }
 
 fn places_of_name(name: Str, typed: [Text]) -> List<Place> {
-  claim if typed.size > 0 and words.split(name) == typed { has_whole(result, typed.size) }
+  claim if typed.size > 0 and spells(typed, words.split(name)) { has_whole(result, typed.size) }
 
   parts = words.split(name)
   var places = List<Place>()
   for start in 0..typed.size {
-    invariant if start > 0 and parts == typed { has_whole(places, typed.size) }
+    invariant if start > 0 and spells(typed, parts) { has_whole(places, typed.size) }
 
     if words_spelling(parts, typed[start..]) is some(size) {
       places.push(Place { name, words: Span { start, end: start + size } })
@@ -76,13 +83,19 @@ fn places_of_name(name: Str, typed: [Text]) -> List<Place> {
 
 // Returns how many words at the start of `typed` have just the letters of `parts`.
 fn words_spelling(parts: [Text], typed: [Text]) -> Size? {
-  claim if typed.size > 0 and parts == typed { result == typed.size }
-
-  if parts == typed { return typed.size }
+  claim if typed.size > 0 and spells(typed, parts) { result == typed.size }
 
   letters = parts.join("")
   var rest: Str = letters
   for at, word in typed {
+    invariant if spells(typed, parts) { rest.bytes == words.letters_of(typed[at..]) }
+    invariant at == 0 or not rest.is_empty()
+
+    prove words.letters_of(typed[at..]) == word.bytes + words.letters_of(typed[at + 1..])
+    prove if spells(typed, parts) {
+      rest.bytes[..word.size] == word.bytes and rest.bytes.starts_with(word.bytes)
+    }
+
     rest = try rest.strip_prefix(word)
     if rest.is_empty() { return at + 1 }
   }

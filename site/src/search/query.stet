@@ -5,7 +5,7 @@ import ../manual/section { Section, Span }
 import ./highlight { Highlights }
 import ./index { EditionId, Index, Lookup }
 import ./mention { Mention }
-import ./words
+import ./words { Word }
 
 // A word to look for, which is at `position` among the words that were typed.
 pub data Term { position: Size, lookup: Lookup, is_in_identifier: Bool }
@@ -44,9 +44,10 @@ pub fn Query.new(index: Index, text: Str) -> Query {
     if is_ever_called(feature, text) { result.is_about(feature) }
   }
 
-  typed = words.split(text)
+  found = index.find_words(text)
+  typed = found.map(word => word.text)
   mentions = mention.find_whole(typed, index.manual.features)
-  terms = terms_of(typed, identifiers_in(text, mentions), index)
+  terms = terms_of(typed, identifiers_in(text, found, mentions), index)
 
   guesses = mention.find_partial(typed, index.manual.features)
   unanswered = Release.all.filter(
@@ -64,8 +65,7 @@ pub fn Query.mentions_for(self, release: Release) -> [Mention] {
 
 // Finds the names that were typed with no spaces. Someone who types ventTemp means that setting,
 // and not every section about vents and temperatures, so its words only count toward the order.
-fn identifiers_in(text: Str, mentions: [Mention]) -> List<Span> {
-  found = words.find_words(text)
+fn identifiers_in(text: Str, found: [Word], mentions: [Mention]) -> List<Span> {
   names = mentions.flat_map(mention => mention.places.map(place => place.words))
   names.filter(
     name => not text[found[name.start].span.start..found[name.end - 1].span.end].has(' ')

@@ -1,16 +1,16 @@
 // Offers a correction for words that no release of the manual has.
 import ./index { Index }
 import ./mention
-import ./words
 
 // A shorter word is one slip away from too many others.
 const least_size = 4
 
 // Returns the query with its unknown words corrected, or none if there's nothing to correct.
 pub fn suggest(index: Index, text: Str) -> Text? {
-  mentions = mention.find_whole(words.split(text), index.manual.features)
+  typed = index.find_words(text)
+  mentions = mention.find_whole(typed.map(word => word.text), index.manual.features)
   var corrected = "", done = 0
-  for position, word in words.find_words(text) {
+  for position, word in typed {
     if mentions.any(mention => mention.covers(position)) { continue }
     better = correction(index, word.text) else continue
     corrected.add(text[done..word.span.start])

@@ -2,7 +2,10 @@
 import ../manual/section { Span }
 
 // `text` is in lower case, and `span` is where the word was found.
-pub data Word { text: Text, span: Span }
+pub data Word { text: Text, span: Span } where text.size > 0
+
+// What the words spell when they're run together.
+pub spec fn letters_of(words: [Text]) -> [u8] { words.flat_map(word => word.bytes) }
 
 fn is_upper(byte: u8) -> Bool { byte is 'A'..='Z' }
 
@@ -33,6 +36,43 @@ pub fn find_words(text: Str) -> List<Word> {
 }
 
 pub fn split(text: Str) -> List<Text> { find_words(text).map(word => word.text) }
+
+// Whether `next` follows with nothing between them, or with just a hyphen between two letters.
+pub fn Word.runs_into(self, next: Word, text: Str) -> Bool {
+  gap = text[@span.end..next.span.start]
+  gap == "" or (gap == "-" and not text[@span.end - 1].is_digit() and not next.text[0].is_digit())
+}
+
+pub fn join(parts: [Word]) -> Word {
+  claim result.text.bytes == letters_of(parts.map(part => part.text))
+
+  Word {
+    text: parts.map(part => part.text).join(""),
+    span: Span { start: parts[0].span.start, end: parts[parts.size - 1].span.end },
+  }
+}
+
+// A word with hyphens between its letters. For Wi-Fi, `text` is "wifi".
+pub data Hyphenated { text: Text, parts: List<Word> }
+
+pub fn find_hyphenated(text: Str) -> List<Hyphenated> {
+  if not text.has('-') { return [] }
+
+  all = find_words(text)
+  var found = List<Hyphenated>(), start = 0
+  for end in 1..=all.size {
+    if end < all.size and all[end - 1].runs_into(all[end], text) { continue }
+
+    whole = join(all[start..end])
+    if text[whole.span.start..whole.span.end].has('-') {
+      found.push(Hyphenated { text: whole.text, parts: all[start..end] })
+    }
+
+    start = end
+  }
+
+  found
+}
 
 // Drops common English endings, so that "calibrate" and "calibrating" meet. A stem is only ever
 // compared with another, so it needn't be a word.
