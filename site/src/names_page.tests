@@ -1,5 +1,5 @@
 // What the page says about names that have changed.
-import test_tabs { css, open_tab }
+import test_tabs { css, open_tab, role }
 
 with test_tabs
 
@@ -62,4 +62,43 @@ test "a name that came back lists both of its runs" {
   tab = open_tab("/?q=frost+guard")
   expect tab.texts(css(".detail"))
     == ["Frost guard is an older name for it, used in 1.0–2.0 and 5.0–6.0."]
+}
+
+test "a word of an old name finds its feature among other words" {
+  tab = open_tab("/?release=v5&q=holiday+watering")
+  expect tab.texts(css(".hit h3")) == ["Leaving the greenhouse in Autopilot"]
+  expect tab.texts(role(:status)) == ["Found 1 section in Sprig 5.0."]
+  expect tab.texts(css(".headline")) == ["In 5.0, this feature is called Autopilot"]
+  expect tab.texts(css(".detail")) == ["Holiday mode is an older name for it, used in 1.0–2.0."]
+  expect tab.texts(css(".hit mark")) == ["Autopilot", "Autopilot", "waters", "water"]
+  expect tab.texts(css(".caption")) == List.filled(6, "1 found")
+}
+
+test "a word of a name counts toward a partial match" {
+  tab = open_tab("/?release=v3&q=going+on+holiday")
+  expect tab.texts(css(".hit h3")) == ["Leaving the greenhouse in Away mode"]
+  expect tab.texts(css(".headline")) == ["In 3.0, this feature is called Away mode"]
+  expect tab.texts(role(:status))
+    == ["No section has all of those words. Found 1 section with some of them in Sprig 3.0."]
+}
+
+test "a word of a later name finds its feature among other words" {
+  tab = open_tab("/?release=v2&q=snapshot+settings")
+  expect tab.texts(css(".hit h3")) == ["Backing up your settings", "Upgrading to a new release"]
+  expect tab.texts(css(".headline")) == ["In 2.0, this command is called sprig save"]
+  expect tab.texts(css(".caption")) == [1, 2, 2, 2, 2, 2].map(count => "{count} found")
+}
+
+test "a feature that's typed whole and in part gets one note, about the whole name" {
+  tab = open_tab("/?release=v5")
+  tab.type("Search", each("holiday Autopilot", "Autopilot holiday"))
+  expect tab.texts(css(".detail")) == ["Autopilot is the right name in 5.0–6.0."]
+  expect tab.texts(role(:status)) == ["Found 2 sections in Sprig 5.0."]
+}
+
+test "a word of a whole name, or of a query that's all one part, stands for no other feature" {
+  tab = open_tab("/?release=v2")
+  tab.type("Search", each("cooling setpoint", "cooling_setpoint roof", "cool setpoint"))
+  expect tab.texts(css(".headline")) == ["In 2.0, this setting is called ventOpenTemp"]
+  expect not tab.texts(css(".hit h3")).has("Heating at night")
 }
