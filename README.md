@@ -34,8 +34,16 @@ remembered, and a link to another doesn't replace it. A first visit starts at 3.
 - A section needs every word. If none in any release has them all, those with the most are shown,
   and the page says so. A word that's one slip from a known one gets a "Did you mean".
 - A whole name is recognized in any case, with any separators, and among other words. Typed without
-  spaces, it means only that feature. A part of a name, such as `holiday`, is tried where the words
-  themselves find nothing.
+  spaces, it means only that feature.
+- What a part of a name means is a guess. A query that's altogether a part of one, such as `holi`,
+  means that feature in releases where no section has all its words. In any other query, a word
+  stands for a feature if it matches no section of the chosen release, and is a whole word of a name
+  that the feature has in any release, as in `holiday watering`. Sections with the feature's name
+  then count as having the word, the name is highlighted, and the feature gets its note. If several
+  features fit, the word stands for each.
+- That rule has limits. It doesn't apply to ignored words, to the words of a whole name that was
+  typed, or to another form of the word, such as `holidays`. And one match anywhere in the release
+  turns it off: 5.0 has "away" in other senses, so there `away watering` doesn't find Autopilot.
 - Sections with a feature that you named come first, then those with more words in their headings,
   and then those with more and rarer matches. Each chapter goes where its best result does.
 - The brief doesn't define "never changed". Here it means present and identical in all six releases.

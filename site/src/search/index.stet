@@ -59,6 +59,10 @@ fn Index.add(edit self, id: EditionId, text: Str, is_heading: Bool = false) {
   }
 }
 
+pub fn Index.editions_in(self, release: Release) -> List<EditionId> {
+  @manual.sections.filter_map(section => EditionId(section, try section.edition_in(release)))
+}
+
 pub fn Index.vocabulary(self) -> List<Text> { @entries.keys().map(word => word.text) }
 
 // Cuts typed text into words, but keeps whole those that the manual hyphenates, as in WiFi or

@@ -123,3 +123,40 @@ fn begins_words_of(typed: [Text], name: Str) -> Bool {
   typed.all(word => parts.any(part => part.starts_with(word)))
     or parts.join("").starts_with(typed.join(""))
 }
+
+// Finds names that have, as a whole word, the typed word at one of these positions.
+pub fn find_by_word(typed: [Text], positions: [Size], features: [Feature]) -> List<Mention> {
+  if positions.is_empty() { return [] }
+
+  features.filter_map(feature => {
+    var places = List<Place>()
+    for name in feature.history.filter_map(naming => naming.name) {
+      parts = words.split(name) + words.find_hyphenated(name).map(word => word.text)
+      for at in positions {
+        if parts.has(typed[at]) {
+          places.push(Place { name, words: Span { start: at, end: at + 1 } })
+        }
+      }
+    }
+
+    if places.is_empty() { none } else { Mention { feature, places } }
+  })
+}
+
+// Gives each feature one mention, and so one note. Its whole names come before any guesses.
+pub fn merge(whole: [Mention], guesses: [Mention]) -> List<Mention> {
+  claim every feature: Feature {
+    every size: Int {
+      if is_mentioned_throughout(whole, feature, size) {
+        is_mentioned_throughout(result, feature, size)
+      }
+    }
+  }
+
+  merged = whole.map(mention => {
+    same = guesses.filter(guess => guess.feature == mention.feature)
+    Mention { ..mention, places: mention.places + same.flat_map(guess => guess.places) }
+  })
+
+  merged + guesses.filter(guess => not whole.any(mention => mention.feature == guess.feature))
+}

@@ -84,6 +84,17 @@ fn names_in(section: Section, features: [Feature], release: Release) -> List<Tex
   names
 }
 
+fn sections_found_by(typed: Str, release: Release) -> List<Section> {
+  meant = features_meant_by(typed, release)
+  if meant.is_empty() { return sections_with(typed, release) }
+  handbook.sections.filter(section => not names_in(section, meant, release).is_empty())
+}
+
+fn has_both(typed: Str, other: Str, release: Release) -> Bool {
+  sections_found_by(typed, release)
+    .any(section => section.wording_in(release) is some(wording) and has_word(wording, other))
+}
+
 // A word from the section that explains the feature, which isn't a part of any name.
 fn word_near(feature: Feature) -> Text {
   home = handbook.find_section(feature.home) else panic("Each feature has a home.")
@@ -102,16 +113,17 @@ test "each word of each name, beside another word, finds its features if it find
     candidates = sections_with(other, release)
     for typed in Set.of(words_of(feature).filter(word => not words.is_filler(word))) {
       text = "{typed} {other}"
-      (plain, meant) = (sections_with(typed, release), features_meant_by(typed, release))
-      expected = candidates.filter(
-        section => plain.has(section) or not names_in(section, meant, release).is_empty()
-      )
+      meant = features_meant_by(typed, release)
+      found = sections_found_by(typed, release)
+      both = found.filter(section => candidates.has(section))
+      is_partial = both.is_empty() and not Release.all.any(one => has_both(typed, other, one))
+      expected = if is_partial { found + candidates } else { both }
 
       results = search.search(sprig_index, text, release)
       expect (text, ids_of(results).sorted())
         == (text, expected.map(section => section.id).sorted())
       expect results.notes.map(note => note.feature.id) == meant.map(one => one.id)
-      expect not results.is_partial
+      expect results.is_partial == is_partial
       asked = Query(sprig_index, text)
       for hit in hits_of(results) {
         expect asked.highlights(hit.section, release).names == names_in(hit.section, meant, release)

@@ -10,18 +10,15 @@ import ./words { Word }
 // A word to look for, which is at `position` among the words that were typed.
 pub data Term { position: Size, lookup: Lookup, is_in_identifier: Bool }
 
-// `mentions` are whole names, and `guesses` are parts of names. `unanswered` are the releases in
-// which no section has every term.
-pub data Query {
-  terms: List<Term>,
-  mentions: List<Mention>,
-  guesses: List<Mention>,
-  unanswered: List<Release>,
-}
+fn Term.is_in(self, id: EditionId) -> Bool { @lookup.scores.has(id) }
+
+// `mentions` has a list for each release, since what a part of a name means depends on the release.
+pub data Query { terms: List<Term>, mentions: List<List<Mention>> }
+  where mentions.size == Release.all.size
 
 // Whether every word of the query stands for this feature.
-pub spec fn Query.is_about(self, feature: Feature) -> Bool {
-  @terms.size > 0 and any mention in @mentions {
+pub spec fn Query.is_about(self, feature: Feature, release: Release) -> Bool {
+  @terms.size > 0 and any mention in @mentions_for(release) {
     mention.feature == feature and every term in @terms { mention.covers(term.position) }
   }
 }
@@ -41,27 +38,50 @@ pub spec fn documents(section: Section, feature: Feature, release: Release) -> B
 
 pub fn Query.new(index: Index, text: Str) -> Query {
   claim every feature in index.manual.features {
-    if is_ever_called(feature, text) { result.is_about(feature) }
+    if is_ever_called(feature, text) {
+      every release: Release { result.is_about(feature, release) }
+    }
   }
 
   found = index.find_words(text)
   typed = found.map(word => word.text)
-  mentions = mention.find_whole(typed, index.manual.features)
-  terms = terms_of(typed, identifiers_in(text, found, mentions), index)
+  features = index.manual.features
+  whole = mention.find_whole(typed, features)
+  partial = if whole.is_empty() { mention.find_partial(typed, features) } else { [] }
+  terms = terms_of(typed, identifiers_in(text, found, whole), index)
+  loose = terms_outside(whole, terms).filter(term => not words.is_filler(typed[term.position]))
 
-  guesses = mention.find_partial(typed, index.manual.features)
-  unanswered = Release.all.filter(
-    release => not index.manual.sections.any(section => has_all(section, release, terms))
-  )
+  // A part of a name is only a guess, so it's kept for where the words themselves find nothing.
+  // The query is tried as one such part, and failing that word by word.
+  mentions = Release.all.map(release => {
+    editions = index.editions_in(release)
+    if not partial.is_empty() and not editions.any(id => terms.all(term => term.is_in(id))) {
+      return partial
+    }
 
-  Query { terms, mentions, guesses, unanswered }
+    unmatched = loose.filter(term => not editions.any(id => term.is_in(id)))
+    mention.merge(
+      whole,
+      mention.find_by_word(typed, unmatched.map(term => term.position), features),
+    )
+  })
+
+  prove every feature in features {
+    if is_ever_called(feature, text) {
+      typed.size > 0 and mention.is_mentioned_throughout(whole, feature, typed.size)
+    }
+  }
+
+  prove every feature in features {
+    if is_ever_called(feature, text) {
+      every list in mentions { mention.is_mentioned_throughout(list, feature, typed.size) }
+    }
+  }
+
+  Query { terms, mentions }
 }
 
-// A part of a name is only a guess, so it's kept for releases where the words themselves find
-// nothing.
-pub fn Query.mentions_for(self, release: Release) -> [Mention] {
-  if @mentions.is_empty() and @unanswered.has(release) { @guesses } else { @mentions }
-}
+pub fn Query.mentions_for(self, release: Release) -> [Mention] { @mentions[Int(release)] }
 
 // Finds the names that were typed with no spaces. Someone who types ventTemp means that setting,
 // and not every section about vents and temperatures, so its words only count toward the order.
@@ -91,11 +111,6 @@ fn terms_of(typed: [Text], identifiers: [Span], index: Index) -> List<Term> {
   terms
 }
 
-fn has_all(section: Section, release: Release, terms: [Term]) -> Bool {
-  edition = section.edition_in(release) else return false
-  terms.all(term => term.lookup.scores.has(EditionId(section, edition)))
-}
-
 // How well a section answers a query. The first three fields count terms.
 pub data Fit { missing: Size, by_name: Size, in_heading: Size, weight: Int }
 
@@ -105,16 +120,16 @@ pub fn Fit.rank(self) -> (Int, Int, Int, Int) { (@missing, -@by_name, -@in_headi
 pub fn Query.fit(self, section: Section, release: Release) -> Fit? {
   claim (result is not none) == section.exists_in(release)
   claim every feature: Feature {
-    if @is_about(feature) and documents(section, feature, release) { result?.missing == 0 }
+    if @is_about(feature, release) and documents(section, feature, release) { result?.missing == 0 }
   }
 
   id = EditionId(section, try section.edition_in(release))
   named = @mentions_in(section, release)
-  unnamed = @terms_outside(named)
+  unnamed = terms_outside(named, @terms)
   scores = @terms.filter_map(term => term.lookup.scores.get(id))
 
   Fit {
-    missing: unnamed.count(term => term.is_in_identifier or not term.lookup.scores.has(id)),
+    missing: unnamed.count(term => term.is_in_identifier or not term.is_in(id)),
     by_name: @terms.size - unnamed.size,
     in_heading: scores.count(score => score.is_in_heading),
     weight: scores.sum(score => score.weight)
@@ -129,7 +144,7 @@ pub fn Query.highlights(self, section: Section, release: Release) -> Highlights 
     if mention.feature.name_in(release) is some(name) { highlights.names.push(name) }
   }
 
-  for term in @terms_outside(named) {
+  for term in terms_outside(named, @terms) {
     for form in term.lookup.forms { highlights.forms.add(form) }
   }
 
@@ -140,8 +155,8 @@ fn Query.mentions_in(self, section: Section, release: Release) -> List<Mention> 
   @mentions_for(release).filter(mention => has_feature(section, mention.feature, release))
 }
 
-fn Query.terms_outside(self, mentions: [Mention]) -> List<Term> {
-  @terms.filter(term => not mentions.any(mention => mention.covers(term.position)))
+fn terms_outside(mentions: [Mention], terms: [Term]) -> List<Term> {
+  terms.filter(term => not mentions.any(mention => mention.covers(term.position)))
 }
 
 fn has_feature(section: Section, feature: Feature, release: Release) -> Bool {

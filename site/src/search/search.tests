@@ -1,3 +1,4 @@
+import ../manual/feature { Feature, named }
 import ../manual/source
 import ../sprig/sprig { handbook }
 
@@ -94,4 +95,13 @@ test "each of Sprig's names, in each release, leads to its name there, highlight
       }
     }
   }
+}
+
+test "only a whole word of a name stands for it, and not an ignored one" {
+  history = [named(:v1, "Link to Wi-Fi bridge"), named(:v2, "Relay")]
+  lines = ["# A", "## relay: X", `Start the {relay}.`, "## other: X", "Start here."]
+  index = Index(source.parse(lines.join("\n"), [Feature { id: "relay", kind: :feature, history }]))
+  expect outline(search(index, each("bridge start", "wifi start", "start link bridge"), :v2))
+    == ["A: relay"]
+  expect search(index, each("bridges start", "bri start", "to start"), :v2).notes.is_empty()
 }
