@@ -1,0 +1,88 @@
+// Draws a small manual and a query, and works out by hand which chapters the query names.
+import ../manual/release { Release }
+import ../manual/source
+import ./helpers { hits_of, ids_of }
+import ./index { Index }
+import ./search { search }
+import ./spelling
+
+table Word | stem: Str {
+  fan      | "fan"
+  fans     | "fan"
+  fancy    | "fancy"
+  cans     | "can"
+  the      | ""
+}
+
+type Phrase = List<Word> where 1 <= it.size <= 3
+
+// Each section opens with an example, which an excerpt would otherwise pass over.
+data Draft { is_in_second: Bool, is_new: Bool, heading: Word, body: Phrase }
+type Drafts = List<Draft> where it.size <= 8
+
+fn text_of(phrase: [Word]) -> Text { phrase.map(word => word.name).join(" ") }
+
+fn index_of(titles: [Str], drafts: [Draft]) -> Index {
+  var text = ""
+  for at, draft in drafts {
+    text.add("# {titles[if draft.is_in_second { 1 } else { 0 }]}\n")
+    text.add("[{if draft.is_new { 4 } else { 1 }}-] ## {at}: {draft.heading.name}\n")
+    text.add("> opening\n{text_of(draft.body)}\n")
+  }
+
+  Index(source.parse(text, []))
+}
+
+fn names(query: [Word], title: [Word]) -> Bool {
+  (typed, wanted) = (query.filter(word => word != :the), title.filter(word => word != :the))
+  if typed.is_empty() or typed.size != wanted.size { return false }
+  for at, word in wanted {
+    if word.stem != typed[at].stem and not word.name.starts_with(typed[at].name) { return false }
+  }
+
+  true
+}
+
+test "a query lists the chapters that it names first and in full, and finds the rest as ever" (
+  first: Phrase,
+  second: Phrase,
+  other: Phrase,
+  drafts: Drafts,
+  release: Release,
+) {
+  // The marks keep the two titles apart, whatever their words are.
+  index = index_of(["{text_of(first)}!", "{text_of(second)}?"], drafts)
+  untitled = index_of(["!", "?"], drafts)
+  for query in [first, second, other] {
+    var listed = List<Text>(), names_any = false
+    for at, draft in drafts {
+      if not names(query, if draft.is_in_second { second } else { first }) { continue }
+      names_any = true
+      if not (draft.is_new and release.is_before(:v4)) { listed.push("{at}") }
+    }
+
+    results = search(index, text_of(query), release)
+    usual = search(untitled, text_of(query), release)
+    if not names_any {
+      expect ids_of(results) == ids_of(usual) and results.is_partial == usual.is_partial
+      expect spelling.suggest(index, text_of(query)) == spelling.suggest(untitled, text_of(query))
+      continue
+    }
+
+    by_words: List<Text> = if usual.is_partial { [] } else { ids_of(usual) }
+    by_title = listed.filter(id => not by_words.has(id))
+    expect ids_of(results).sorted() == (by_words + by_title).sorted()
+    expect ids_of(results)[..listed.size].sorted() == listed
+    for chapter in results.chapters {
+      ids = chapter.hits.map(hit => hit.section.id)
+      expect ids == (by_words + by_title).filter(id => ids.has(id))
+    }
+
+    for hit in hits_of(results).filter(hit => by_title.has(hit.section.id)) {
+      expect (hit.excerpt?.pieces else []).map(piece => piece.text) == ["opening"]
+    }
+
+    expect not results.is_partial and spelling.suggest(index, text_of(query)) is none
+    expect results.sizes() == Release.all.map(one => search(index, text_of(query), one).size())
+  }
+}
