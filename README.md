@@ -44,7 +44,12 @@ remembered, and a link to another doesn't replace it. A first visit starts at 3.
 - That rule has limits. It doesn't apply to ignored words, to the words of a whole name that was
   typed, or to another form of the word, such as `holidays`. And one match anywhere in the release
   turns it off: 5.0 has "away" in other senses, so there `away watering` doesn't find Autopilot.
-- Sections with a feature that you named come first, then those with more words in their headings,
+- A query names a chapter when its words match the title's one for one, in order, leaving out ignored
+  words on both sides. That chapter comes first, with its title highlighted, and lists all its
+  sections in the release: those that have every word, and then the rest in reading order, with their
+  opening words. They're all full matches, so no spelling is suggested, and other chapters' sections
+  need every word.
+- Otherwise, sections with a feature that you named come first, then those with more words in their headings,
   and then those with more and rarer matches. Each chapter goes where its best result does.
 - The brief doesn't define "never changed". Here it means present and identical in all six releases.
   The best result starts open even so.

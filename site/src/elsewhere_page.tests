@@ -38,7 +38,19 @@ test "each count is what picking that release then finds" {
   tab = open_tab("/")
   tab.type(
     "Search",
-    each("alert", "dryLevel", "holiday", "setpoint", "moon zebra", "rain phone", "cold"),
+    each(
+      "alert",
+      "dryLevel",
+      "holiday",
+      "setpoint",
+      "moon zebra",
+      "rain phone",
+      "cold",
+      "wifi",
+      "going on holiday",
+      "snapshot settings",
+      "getting started",
+    ),
   )
   promised = tab.texts(css(".caption"))
   for at, release in Release.all {

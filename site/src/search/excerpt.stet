@@ -40,9 +40,22 @@ pub fn pick(wording: Wording, highlights: Highlights) -> Excerpt? {
 
   merits = wording.body.map(block => merit(block, highlights))
   position = try merits.find(try merits.max())
+  text = wording.body[position].text
+  matches = highlights.find_in(text)
+  cut_around(wording, position, busiest_start(text, matches), matches)
+}
+
+pub fn opening(wording: Wording, highlights: Highlights) -> Excerpt? {
+  claim (result is none) == wording.body.is_empty()
+  claim if result is some(excerpt) { excerpt.is_quoted_from(wording) }
+
+  first = try wording.body.first()
+  cut_around(wording, 0, 0, highlights.find_in(first.text))
+}
+
+fn cut_around(wording: Wording, position: Size, focus: Size, matches: [Span]) -> Excerpt {
   block = wording.body[position]
-  matches = highlights.find_in(block.text)
-  span = span_around(block.text, busiest_start(block.text, matches))
+  span = span_around(block.text, focus)
 
   Excerpt {
     block: position,

@@ -22,10 +22,12 @@ fn Headword.is_begun_by(self, typed: Str) -> Bool {
   @text.starts_with(typed) and not @first_part.starts_with(typed)
 }
 
+// A word that's only in a chapter's title has no counts, so it finds no section by itself.
 type Entry { stem: Text, counts: Map<EditionId, Count> = Map() }
 
 pub type Index {
   pub readonly manual: Manual,
+  pub readonly titles: List<Text> = [],
   entries: Map<Headword, Entry> = Map(),
   hyphenated: Set<Text> = Set(),
 }
@@ -33,6 +35,11 @@ pub type Index {
 pub fn Index.new(manual: Manual) -> Index {
   var index = Index { manual }
   for section in manual.sections {
+    if not index.titles.has(section.chapter) {
+      index.titles.push(section.chapter)
+      _ = index.learn(section.chapter)
+    }
+
     for edition in section.editions {
       id = EditionId(section, edition)
       index.add(id, edition.wording.heading.text, is_heading: true)
@@ -44,6 +51,14 @@ pub fn Index.new(manual: Manual) -> Index {
 }
 
 fn Index.add(edit self, id: EditionId, text: Str, is_heading: Bool = false) {
+  for word in @learn(text) {
+    edit count = @entries[word].counts.get_or_insert(id, Count {})
+    if is_heading { count.in_heading += 1 } else { count.in_body += 1 }
+  }
+}
+
+// Gives each of the text's words an entry, and returns them.
+fn Index.learn(edit self, text: Str) -> List<Headword> {
   var headwords = words.split(text).map(word => Headword { text: word })
   for word in words.find_hyphenated(text) {
     // A name such as --dry-run means its feature, and isn't a word of its own.
@@ -53,17 +68,19 @@ fn Index.add(edit self, id: EditionId, text: Str, is_heading: Bool = false) {
   }
 
   for word in headwords {
-    edit entry = @entries.get_or_insert(word, Entry { stem: words.stem(word.text) })
-    edit count = entry.counts.get_or_insert(id, Count {})
-    if is_heading { count.in_heading += 1 } else { count.in_body += 1 }
+    if not @entries.has(word) { @entries[word] = Entry { stem: words.stem(word.text) } }
   }
+
+  headwords
 }
 
 pub fn Index.editions_in(self, release: Release) -> List<EditionId> {
   @manual.sections.filter_map(section => EditionId(section, try section.edition_in(release)))
 }
 
-pub fn Index.vocabulary(self) -> List<Text> { @entries.keys().map(word => word.text) }
+pub fn Index.vocabulary(self) -> List<Text> {
+  @entries.keys().filter(word => not @entries[word].counts.is_empty()).map(word => word.text)
+}
 
 // Cuts typed text into words, but keeps whole those that the manual hyphenates, as in WiFi or
 // wi-fi.

@@ -1,4 +1,4 @@
-// What a reader typed, worked out into the words and the features to look for.
+// What a reader typed, worked out into the words, features and chapters to look for.
 import ../manual/feature { Feature }
 import ../manual/release { Release }
 import ../manual/section { Section, Span }
@@ -13,7 +13,8 @@ pub data Term { position: Size, lookup: Lookup, is_in_identifier: Bool }
 fn Term.is_in(self, id: EditionId) -> Bool { @lookup.scores.has(id) }
 
 // `mentions` has a list for each release, since what a part of a name means depends on the release.
-pub data Query { terms: List<Term>, mentions: List<List<Mention>> }
+// `chapters` are the titles that the query names.
+pub data Query { terms: List<Term>, mentions: List<List<Mention>>, chapters: List<Text> }
   where mentions.size == Release.all.size
 
 // Whether every word of the query stands for this feature.
@@ -49,7 +50,9 @@ pub fn Query.new(index: Index, text: Str) -> Query {
   whole = mention.find_whole(typed, features)
   partial = if whole.is_empty() { mention.find_partial(typed, features) } else { [] }
   terms = terms_of(typed, identifiers_in(text, found, whole), index)
-  loose = terms_outside(whole, terms).filter(term => not words.is_filler(typed[term.position]))
+  heeded = terms.filter(term => not words.is_filler(typed[term.position]))
+  loose = terms_outside(whole, heeded)
+  chapters = index.titles.filter(title => match_title(heeded, title, index))
 
   // A part of a name is only a guess, so it's kept for where the words themselves find nothing.
   // The query is tried as one such part, and failing that word by word.
@@ -78,7 +81,7 @@ pub fn Query.new(index: Index, text: Str) -> Query {
     }
   }
 
-  Query { terms, mentions }
+  Query { terms, mentions, chapters }
 }
 
 pub fn Query.mentions_for(self, release: Release) -> [Mention] { @mentions[Int(release)] }
@@ -111,11 +114,35 @@ fn terms_of(typed: [Text], identifiers: [Span], index: Index) -> List<Term> {
   terms
 }
 
-// How well a section answers a query. The first three fields count terms.
-pub data Fit { missing: Size, by_name: Size, in_heading: Size, weight: Int }
+// A hyphenated word in a title can be typed whole, or as its parts.
+fn match_title(terms: [Term], title: Str, index: Index) -> Bool {
+  not terms.is_empty() and [index.find_words(title), words.find_words(title)].any(reading => {
+    wanted = reading.filter(word => not words.is_filler(word.text))
+    if wanted.size != terms.size { return false }
+    for at, term in terms {
+      if not term.lookup.forms.has(wanted[at].text) { return false }
+    }
+
+    true
+  })
+}
+
+// A section is found by its chapter's title, its own words or both. These are in order of rank.
+pub type Ground = title_and_words | title | words
+
+// How well a section answers a query. The three sizes count terms.
+pub data Fit {
+  ground: Ground,
+  missing: Size = 0,
+  by_name: Size = 0,
+  in_heading: Size = 0,
+  weight: Int = 0,
+}
 
 // Lower is better. Any match in a heading outranks any number of them in a body.
-pub fn Fit.rank(self) -> (Int, Int, Int, Int) { (@missing, -@by_name, -@in_heading, -@weight) }
+pub fn Fit.rank(self) -> (Int, Int, Int, Int, Int) {
+  (Int(@ground), @missing, -@by_name, -@in_heading, -@weight)
+}
 
 pub fn Query.fit(self, section: Section, release: Release) -> Fit? {
   claim (result is not none) == section.exists_in(release)
@@ -126,10 +153,16 @@ pub fn Query.fit(self, section: Section, release: Release) -> Fit? {
   id = EditionId(section, try section.edition_in(release))
   named = @mentions_in(section, release)
   unnamed = terms_outside(named, @terms)
-  scores = @terms.filter_map(term => term.lookup.scores.get(id))
+  missing = unnamed.count(term => term.is_in_identifier or not term.is_in(id))
+  is_in_named_chapter = @chapters.has(section.chapter)
 
+  // These all tie, so they stay in reading order.
+  if is_in_named_chapter and missing > 0 { return Fit { ground: :title } }
+
+  scores = @terms.filter_map(term => term.lookup.scores.get(id))
   Fit {
-    missing: unnamed.count(term => term.is_in_identifier or not term.is_in(id)),
+    ground: if is_in_named_chapter { :title_and_words } else { :words },
+    missing,
     by_name: @terms.size - unnamed.size,
     in_heading: scores.count(score => score.is_in_heading),
     weight: scores.sum(score => score.weight)

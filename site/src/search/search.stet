@@ -12,6 +12,8 @@ pub data Hit { section: Section, heading: List<Piece>, excerpt: Excerpt?, fit: F
 
 pub data Chapter { key title: Text, hits: List<Hit> }
 
+pub fn Chapter.is_named(self) -> Bool { @hits.any(hit => hit.fit.ground != :words) }
+
 // The best hit is the first of the first chapter. `is_partial` says that no section of any release
 // has every word, so these are the ones that have the most.
 pub data Results {
@@ -144,7 +146,11 @@ fn quote(section: Section, release: Release, highlights: Highlights, fit: Fit) -
   Hit {
     section,
     heading: highlights.mark(wording.heading),
-    excerpt: excerpt.pick(wording, highlights),
+    excerpt: if fit.ground == :title {
+      excerpt.opening(wording, highlights)
+    } else {
+      excerpt.pick(wording, highlights)
+    },
     fit,
   }
 }

@@ -105,3 +105,14 @@ test "only a whole word of a name stands for it, and not an ignored one" {
     == ["A: relay"]
   expect search(index, each("bridges start", "bri start", "to start"), :v2).notes.is_empty()
 }
+
+test "a named chapter takes the place of partial matches" {
+  expect in_sprig(each("Records and backups", "record backup"), :v3)
+    == ["Records and backups: history exporting backups upgrading journal"]
+}
+
+test "a hyphenated word in a title can be typed whole or in parts" {
+  lines = ["# Wi-Fi setup", "## radio: X", "# Winter fire setup", "## stove: X"]
+  expect outline(in_lines(lines, each("wifi set", "Wi-Fi setup"))) == ["Wi-Fi setup: radio"]
+  expect in_lines(lines, "wi fi setup").size() == 2
+}

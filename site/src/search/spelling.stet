@@ -1,6 +1,7 @@
 // Offers a correction for words that no release of the manual has.
 import ./index { Index }
 import ./mention
+import ./query { Query }
 
 // A shorter word is one slip away from too many others.
 const least_size = 4
@@ -18,11 +19,16 @@ pub fn suggest(index: Index, text: Str) -> Text? {
     done = word.span.end
   }
 
-  if done == 0 { none } else { corrected + text[done..] }
+  // A query that names a chapter is spelled well enough.
+  if done == 0 or not Query(index, text).chapters.is_empty() {
+    none
+  } else {
+    corrected + text[done..]
+  }
 }
 
 fn correction(index: Index, typed: Str) -> Text? {
-  if typed.size < least_size or not index.look_up(typed).forms.is_empty() { return none }
+  if typed.size < least_size or not index.look_up(typed).scores.is_empty() { return none }
   candidates = index.vocabulary().filter(word => is_one_slip(typed, word))
   candidates.max_by(word => index.look_up(word).scores.size)
 }

@@ -46,7 +46,9 @@ pub view ResultList(
     }
     for chapter in results.chapters {
       <section>
-        <h2 class="eyebrow">{chapter.title}</h2>
+        <h2 class="eyebrow">
+          if chapter.is_named() { <mark>{chapter.title}</mark> } else { {chapter.title} }
+        </h2>
         <div class="panel">
           for hit in chapter.hits key hit.section.id {
             // The best match is what the reader came for, so it's open even if it never changed.
