@@ -56,18 +56,19 @@ remembered, and a link to another doesn't replace it. A first visit starts at 3.
 
 ## The rules, and what's proved
 
-The first three are claims on `search`, in site/src/search/search.stet. They're proved for any
+The first four are claims on `search`, in site/src/search/search.stet. They're proved for any
 manual, query and release, provided that the search ends without a panic, which is only tested.
 
-1. **The main results contain only sections that exist in the chosen release,** each under its own
-   chapter.
+1. **The main results contain only sections that exist in the chosen release,** each once, and
+   under its own chapter.
 2. **A renamed feature is found by any name it has had,** or will have. If the query is exactly one
    of its names, every section that has its name in the chosen release is listed, and there's a note
    with that name, or that says it has none there. A name needs a letter or a digit.
 3. **Every excerpt is word for word from the section it points to,** as the chosen release words it.
    It's one unbroken stretch of one paragraph, bullet or example, cuts no word in two, and records
    which ends were cut. Highlighting changes no letter of it, or of the heading.
-4. **Collapsing loses nothing.** Storing a wording once for several releases gives each its own text
+4. **The count under each release is the number of results that you get when you pick it.**
+5. **Collapsing loses nothing.** Storing a wording once for several releases gives each its own text
    back, and a section that's called "never changed" is the same in all six.
 
 These are only tested:
@@ -77,7 +78,9 @@ These are only tested:
 - That each of Sprig's names does lead somewhere. A test tries every name in every release that has
   the feature, and expects the section that explains it at the top, with the right name highlighted.
 - Names in another case, partly typed or among other words, and whether a note says older or later.
-- Matching ordinary words, which is compared with a slow search that has no index.
+- Matching ordinary words, and each word of each name beside another word. These are compared with a
+  slow search that has no index.
+- Hyphenated words and chapters' titles, which are tried on generated manuals and queries.
 - The order, the choice of excerpt, what's highlighted, spelling, and matches in other releases.
 - Everything that's drawn. Page tests read it back, and use the keys, Back and a phone's screen.
 

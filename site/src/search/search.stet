@@ -1,4 +1,4 @@
-// The search itself. The page's three rules are claims on `search`.
+// The search itself. The page's main rules are claims on `search`.
 import ../manual/release { Release }
 import ../manual/section { Section }
 import ./excerpt { Excerpt }
@@ -55,6 +55,14 @@ spec fn is_listed(chapters: [Chapter], section: Section) -> Bool {
   }
 }
 
+spec fn times_listed(chapters: [Chapter], id: Str) -> Int {
+  chapters.flat_map(chapter => chapter.hits).count(hit => hit.section.id == id)
+}
+
+spec fn reaches_of(asked: Query, sections: [Section]) -> [Reach] {
+  sections.map(section => reach_of(asked, section, fewest_missing(asked, sections)))
+}
+
 pub fn search(index: Index, text: Str, release: Release) -> Results {
   // The results contain only sections that exist in the chosen release, each under its chapter.
   claim every chapter in result.chapters {
@@ -64,6 +72,16 @@ pub fn search(index: Index, text: Str, release: Release) -> Results {
         and hit.section.chapter == chapter.title
     }
   }
+
+  // No section is listed twice.
+  claim every id: Text {
+    times_listed(result.chapters, id) <= index.manual.sections.count(section => section.id == id)
+  }
+
+  // The count under each release is the number of results that picking it gives: it's right for the
+  // chosen one, and what's counted doesn't depend on the choice.
+  claim result.size() == result.sizes()[Int(release)]
+  claim result.reaches == reaches_of(Query(index, text), index.manual.sections)
 
   // A feature is found by any name that it has had, or will have.
   claim every feature in index.manual.features {
@@ -87,11 +105,13 @@ pub fn search(index: Index, text: Str, release: Release) -> Results {
   asked = Query(index, text)
   allowance = fewest_missing(asked, index.manual.sections)
   hits = find_hits(asked, index.manual.sections, release, allowance)
+  reaches = index.manual.sections.map(section => reach_of(asked, section, allowance))
+  prove hits.size == reaches.count(reach => reach.releases.has(release))
 
   Results {
     chapters: group_by_chapter(hits),
     notes: note.explain(asked.mentions_for(release), release),
-    reaches: index.manual.sections.map(section => reach_of(asked, section, allowance)),
+    reaches,
     is_partial: allowance > 0,
   }
 }
@@ -110,6 +130,10 @@ fn close_fit(asked: Query, section: Section, release: Release, allowance: Size) 
 }
 
 fn reach_of(asked: Query, section: Section, allowance: Size) -> Reach {
+  claim every release: Release {
+    result.releases.has(release) == (close_fit(asked, section, release, allowance) is not none)
+  }
+
   releases =
     Release.all.filter(release => close_fit(asked, section, release, allowance) is not none)
   Reach { section, releases }
@@ -123,8 +147,20 @@ fn find_hits(asked: Query, sections: [Section], release: Release, allowance: Siz
     }
   }
 
+  claim result.size
+    == sections.count(section => close_fit(asked, section, release, allowance) is not none)
+  claim every id: Text {
+    result.count(hit => hit.section.id == id) <= sections.count(section => section.id == id)
+  }
+
   var hits = List<Hit>()
   for at, section in sections {
+    invariant hits.size
+      == sections[..at].count(done => close_fit(asked, done, release, allowance) is not none)
+    invariant every id: Text {
+      hits.count(hit => hit.section.id == id) <= sections[..at].count(done => done.id == id)
+    }
+
     invariant every done in sections[..at] {
       if close_fit(asked, done, release, allowance) is not none {
         any hit in hits { hit.section == done }
@@ -163,8 +199,18 @@ fn group_by_chapter(hits: [Hit]) -> List<Chapter> {
 
   claim every hit in hits { is_listed(result, hit.section) }
 
+  claim is_permutation(result.flat_map(chapter => chapter.hits), hits)
+  claim result.sum(chapter => chapter.hits.size) == hits.size
+
   var chapters = List<Chapter>()
   for first in hits {
+    invariant chapters.sum(chapter => chapter.hits.size)
+      == chapters.flat_map(chapter => chapter.hits).size
+    invariant is_permutation(
+      chapters.flat_map(chapter => chapter.hits),
+      hits.filter(hit => chapters.any(chapter => chapter.title == hit.section.chapter)),
+    )
+
     title = first.section.chapter
     if chapters.any(chapter => chapter.title == title) { continue }
     chapters.push(Chapter { title, hits: hits.filter(hit => hit.section.chapter == title) })
