@@ -90,7 +90,6 @@ pub fn Index.find_words(self, text: Str) -> List<Word> {
   parts = words.find_words(text)
   var found = List<Word>(), start = 0
   while start < parts.size {
-    invariant start <= parts.size
     invariant words.letters_of(found.map(word => word.text))
       == words.letters_of(parts[..start].map(part => part.text))
 

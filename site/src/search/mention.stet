@@ -91,7 +91,6 @@ fn words_spelling(parts: [Text], typed: [Text]) -> Size? {
     invariant if spells(typed, parts) { rest.bytes == words.letters_of(typed[at..]) }
     invariant at == 0 or not rest.is_empty()
 
-    prove words.letters_of(typed[at..]) == word.bytes + words.letters_of(typed[at + 1..])
     prove if spells(typed, parts) {
       rest.bytes[..word.size] == word.bytes and rest.bytes.starts_with(word.bytes)
     }

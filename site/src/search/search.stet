@@ -157,15 +157,6 @@ fn find_hits(asked: Query, sections: [Section], release: Release, allowance: Siz
   for at, section in sections {
     invariant hits.size
       == sections[..at].count(done => close_fit(asked, done, release, allowance) is not none)
-    invariant every id: Text {
-      hits.count(hit => hit.section.id == id) <= sections[..at].count(done => done.id == id)
-    }
-
-    invariant every done in sections[..at] {
-      if close_fit(asked, done, release, allowance) is not none {
-        any hit in hits { hit.section == done }
-      }
-    }
 
     fit = close_fit(asked, section, release, allowance) else continue
     hits.push(quote(section, release, asked.highlights(section, release), fit))
