@@ -44,13 +44,14 @@ remembered, and a link to another doesn't replace it. A first visit starts at 3.
 - That rule has limits. It doesn't apply to ignored words, to the words of a whole name that was
   typed, or to another form of the word, such as `holidays`. And one match anywhere in the release
   turns it off: 5.0 has "away" in other senses, so there `away watering` doesn't find Autopilot.
-- A query names a chapter when its words match the title's one for one, in order, leaving out ignored
-  words on both sides. That chapter comes first, with its title highlighted, and lists all its
-  sections in the release: those that have every word, and then the rest in reading order, with their
-  opening words. They're all full matches, so no spelling is suggested, and other chapters' sections
-  need every word.
-- Otherwise, sections with a feature that you named come first, then those with more words in their headings,
-  and then those with more and rarer matches. Each chapter goes where its best result does.
+- A query names a chapter when its words match the title's one for one, in order, leaving out
+  ignored words on both sides. That chapter comes first, with its title highlighted, and lists all
+  its sections in the release: those that have every word, and then the rest in reading order, with
+  their opening words. They're all full matches, so no spelling is suggested, and other chapters'
+  sections need every word.
+- Otherwise, sections with a feature that you named come first, then those with more words in their
+  headings, and then those with more and rarer matches. Each chapter goes where its best result
+  does.
 - The brief doesn't define "never changed". Here it means present and identical in all six releases.
   The best result starts open even so.
 
@@ -60,7 +61,7 @@ The first four are claims on `search`, in site/src/search/search.stet. They're p
 manual, query and release, provided that the search ends without a panic, which is only tested.
 
 1. **The main results contain only sections that exist in the chosen release,** each once, and
-   under its own chapter.
+   under its own chapter. That the manual itself repeats no section is checked as it's read.
 2. **A renamed feature is found by any name it has had,** or will have. If the query is exactly one
    of its names, every section that has its name in the chosen release is listed, and there's a note
    with that name, or that says it has none there. A name needs a letter or a digit.
