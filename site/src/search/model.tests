@@ -24,25 +24,42 @@ fn has_word(wording: Wording, typed: Str) -> Bool {
   words.split(text_of(wording)).any(word => is_form_of(word, typed))
 }
 
-test "any two words find just the sections that have both, and each hit shows one of them" {
+// The ids of the sections that one word finds, in each release.
+type Finds = List<List<Text>>
+
+fn finds_of(typed: Str) -> Finds {
+  Release.all.map(release => sections_found_by(typed, release).map(section => section.id))
+}
+
+data Answer { ids: List<Text>, is_partial: Bool }
+
+// What two words should find together, in no particular order.
+fn answer_to(first: Finds, second: Finds, release: Release) -> Answer {
+  at = Int(release)
+  both = Release.all.map(one => first[Int(one)].filter(id => second[Int(one)].has(id)))
+  if not both[at].is_empty() { return Answer { ids: both[at], is_partial: false } }
+
+  either = first[at] + second[at]
+  elsewhere = both.flatten()
+  if elsewhere.is_empty() { return Answer { ids: either, is_partial: true } }
+
+  lacks_one =
+    handbook.sections.any(section => elsewhere.has(section.id) and not section.exists_in(release))
+  ids = either.filter(id => elsewhere.has(id) and not lacks_one)
+  Answer { ids, is_partial: not ids.is_empty() }
+}
+
+test "any two words find the sections that have both, or else one, and each hit shows one" {
   sprig_index = Index(handbook)
   release = Release.all[each(0..6)]
+  finds = Typed.all.map(typed => finds_of(typed.name))
   for first in Typed.all {
     for second in Typed.all {
       results = search.search(sprig_index, "{first.name} {second.name}", release)
       hits = results.chapters.flat_map(chapter => chapter.hits)
-      expected = handbook.sections.filter(section => {
-        section.wording_in(release) is some(wording)
-          and has_word(wording, first.name)
-          and has_word(wording, second.name)
-      })
-
-      if results.is_partial {
-        expect expected.is_empty()
-      } else {
-        expect hits.map(hit => hit.section.id).sorted()
-          == expected.map(section => section.id).sorted()
-      }
+      expected = answer_to(finds[Int(first)], finds[Int(second)], release)
+      expect ids_of(results).sorted() == expected.ids.sorted()
+      expect results.is_partial == expected.is_partial
 
       for hit in hits {
         marks = (hit.heading + (hit.excerpt?.pieces else [])).filter(piece => piece.style.is_match)
@@ -90,11 +107,6 @@ fn sections_found_by(typed: Str, release: Release) -> List<Section> {
   handbook.sections.filter(section => not names_in(section, meant, release).is_empty())
 }
 
-fn has_both(typed: Str, other: Str, release: Release) -> Bool {
-  sections_found_by(typed, release)
-    .any(section => section.wording_in(release) is some(wording) and has_word(wording, other))
-}
-
 // A word from the section that explains the feature, which isn't a part of any name.
 fn word_near(feature: Feature) -> Text {
   home = handbook.find_section(feature.home) else panic("Each feature has a home.")
@@ -107,26 +119,25 @@ fn word_near(feature: Feature) -> Text {
 test "each word of each name, beside another word, finds its features if it finds nothing else" {
   set_time_limit(120s)
   sprig_index = Index(handbook)
-  release = Release.all[each(0..6)]
   for feature in handbook.features {
     other = word_near(feature)
-    candidates = sections_with(other, release)
+    candidates = finds_of(other)
     for typed in Set.of(words_of(feature).filter(word => not words.is_filler(word))) {
       text = "{typed} {other}"
-      meant = features_meant_by(typed, release)
-      found = sections_found_by(typed, release)
-      both = found.filter(section => candidates.has(section))
-      is_partial = both.is_empty() and not Release.all.any(one => has_both(typed, other, one))
-      expected = if is_partial { found + candidates } else { both }
-
-      results = search.search(sprig_index, text, release)
-      expect (text, ids_of(results).sorted())
-        == (text, expected.map(section => section.id).sorted())
-      expect results.notes.map(note => note.feature.id) == meant.map(one => one.id)
-      expect results.is_partial == is_partial
+      found = finds_of(typed)
       asked = Query(sprig_index, text)
-      for hit in hits_of(results) {
-        expect asked.highlights(hit.section, release).names == names_in(hit.section, meant, release)
+      for release in Release.all {
+        meant = features_meant_by(typed, release)
+        expected = answer_to(found, candidates, release)
+
+        results = search.search(sprig_index, text, release)
+        expect (text, release, ids_of(results).sorted()) == (text, release, expected.ids.sorted())
+        expect results.notes.map(note => note.feature.id) == meant.map(one => one.id)
+        expect results.is_partial == expected.is_partial
+        for hit in hits_of(results) {
+          expect asked.highlights(hit.section, release).names
+            == names_in(hit.section, meant, release)
+        }
       }
     }
   }
