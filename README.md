@@ -33,6 +33,14 @@ remembered, and a link to another doesn't replace it. A first visit starts at 3.
   it, and so does its beginning, such as `wif`. A name such as `--dry-run` still means its feature.
 - A section needs every word. If none in any release has them all, those with the most are shown,
   and the page says so. A word that's one slip from a known one gets a "Did you mean".
+- If that leaves your release with no results, though it has every section that the others find,
+  you get those of them that have at least one of the words in your release's wording. So in 3.0,
+  `frost protection` finds "Cold snap protection". They're partial matches, and a line names the
+  releases where more of the words match. The picker's counts, the list of other releases and the
+  advice when nothing matches all follow these results.
+- That doesn't apply if your release lacks even one of those sections, so in 3.0 `phone app` finds
+  nothing. Nor does a section qualify with none of the words, as for `forecast` in 5.0, or with only
+  a part of a name that was typed without spaces, as for `--dry-run` in 1.0.
 - A whole name is recognized in any case, with any separators, and among other words. Typed without
   spaces, it means only that feature.
 - What a part of a name means is a guess. A query that's altogether a part of one, such as `holi`,
@@ -43,7 +51,8 @@ remembered, and a link to another doesn't replace it. A first visit starts at 3.
   features fit, the word stands for each.
 - That rule has limits. It doesn't apply to ignored words, to the words of a whole name that was
   typed, or to another form of the word, such as `holidays`. And one match anywhere in the release
-  turns it off: 5.0 has "away" in other senses, so there `away watering` doesn't find Autopilot.
+  turns it off: 5.0 has "away" in other senses, so there it doesn't stand for Autopilot.
+  `away watering` finds that section only as a partial match, by "watering", and gets no note.
 - A query names a chapter when its words match the title's one for one, in order, leaving out
   ignored words on both sides. That chapter comes first, with its title highlighted, and lists all
   its sections in the release: those that have every word, and then the rest in reading order, with

@@ -50,6 +50,8 @@ test "each count is what picking that release then finds" {
       "going on holiday",
       "snapshot settings",
       "getting started",
+      "frost protection",
+      "rain forecast",
     ),
   )
   promised = tab.texts(css(".caption"))

@@ -50,12 +50,17 @@ test "a hyphenated word means only itself, however it's typed" (
   word = typing_of(parts, hyphens, capitals)
   for text in [word, "plain {word}?", "{word}, plain"] {
     results = search(index, text, release)
-    expect results.sizes() == [0, 0, 1, 1, 1, 1] and not results.is_partial
+    early = if text == word { 0 } else { 1 }
+    expect results.sizes() == [early, early, 1, 1, 1, 1]
     expect spelling.suggest(index, text) is none
-    if release.is_before(:v3) {
-      expect ids_of(results) == []
+    if not release.is_before(:v3) {
+      expect ids_of(results) == ["whole"] and not results.is_partial
+    } else if text == word {
+      expect ids_of(results) == [] and not results.is_partial
     } else {
-      expect ids_of(results) == ["whole"]
+      // Before 3.0, it's only the other word that finds the section.
+      expect ids_of(results) == ["whole"] and results.is_partial
+      expect hits_of(results).flat_map(marks_of) == ["Plain"]
     }
   }
 

@@ -5,6 +5,19 @@ import ../manual/section { Section }
 // The releases in which a section matches.
 pub data Reach { section: Section, releases: List<Release> }
 
+// The releases in which anything matches, oldest first.
+pub fn releases_of(reaches: [Reach]) -> List<Release> {
+  Release.all.filter(release => reaches.any(reach => reach.releases.has(release)))
+}
+
+// Whether nothing matches in this release, though it has every section that matches in another.
+pub fn is_only_reworded(reaches: [Reach], release: Release) -> Bool {
+  reaches.all(reach => {
+    reach.releases.is_empty()
+      or (reach.section.exists_in(release) and not reach.releases.has(release))
+  })
+}
+
 pub type MissReason = added_later(first: Release) | removed(last: Release) | worded_differently
 
 // A section that matches only in other releases, of which `nearest` is the closest.

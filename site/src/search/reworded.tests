@@ -83,6 +83,7 @@ test "a release that has every section found elsewhere lists those with some of 
     )
     anywhere =
       ids_where(drafts, draft => Release.all.any(one => draft.is_listed(drafts, query, one)))
+    best = Release.all.filter(one => drafts.any(draft => draft.is_best(drafts, query, one)))
 
     for at, release in Release.all {
       results = search(index, query.map(word => word.name).join(" "), release)
@@ -91,6 +92,9 @@ test "a release that has every section found elsewhere lists those with some of 
       expect results.answering_releases() == Release.all.filter(one => listed[Int(one)].size > 0)
       expect reach.misses(results.reaches, release).map(miss => miss.section.id)
         == anywhere.filter(id => not listed[at].has(id))
+
+      better: List<Release> = if best.has(release) or listed[at].is_empty() { [] } else { best }
+      expect results.better_releases == better
 
       found = ids_of(results).map(id => drafts[id.to_int() else panic("An id is a position.")])
       ranks =

@@ -14,13 +14,14 @@ pub data Chapter { key title: Text, hits: List<Hit> }
 
 pub fn Chapter.is_named(self) -> Bool { @hits.any(hit => hit.fit.ground != :words) }
 
-// The best hit is the first of the first chapter. `is_partial` says that no section of any release
-// has every word, so these are the ones that have the most.
+// The best hit is the first of the first chapter. `is_partial` says that the hits have only some of
+// the words. If they're here because other releases match more, `better_releases` says which.
 pub data Results {
   chapters: List<Chapter>,
   notes: List<Note>,
   reaches: List<Reach>,
   is_partial: Bool,
+  better_releases: List<Release>,
 }
 
 pub fn Results.size(self) -> Int { @chapters.sum(chapter => chapter.hits.size) }
@@ -30,9 +31,7 @@ pub fn Results.sizes(self) -> List<Int> {
   Release.all.map(release => @reaches.count(reach => reach.releases.has(release)))
 }
 
-pub fn Results.answering_releases(self) -> List<Release> {
-  Release.all.filter(release => @reaches.any(reach => reach.releases.has(release)))
-}
+pub fn Results.answering_releases(self) -> List<Release> { reach.releases_of(@reaches) }
 
 // A typed name that more than one feature has had.
 pub fn Results.shared_name(self) -> Text? {
@@ -59,8 +58,12 @@ spec fn times_listed(chapters: [Chapter], id: Str) -> Int {
   chapters.flat_map(chapter => chapter.hits).count(hit => hit.section.id == id)
 }
 
+spec fn is_reached(reaches: [Reach], section: Section, release: Release) -> Bool {
+  any reach in reaches { reach.section == section and reach.releases.has(release) }
+}
+
 spec fn reaches_of(asked: Query, sections: [Section]) -> [Reach] {
-  sections.map(section => reach_of(asked, section, fewest_missing(asked, sections)))
+  widen(asked, sections.map(section => reach_of(asked, section, fewest_missing(asked, sections))))
 }
 
 pub fn search(index: Index, text: Str, release: Release) -> Results {
@@ -104,15 +107,18 @@ pub fn search(index: Index, text: Str, release: Release) -> Results {
 
   asked = Query(index, text)
   allowance = fewest_missing(asked, index.manual.sections)
-  hits = find_hits(asked, index.manual.sections, release, allowance)
-  reaches = index.manual.sections.map(section => reach_of(asked, section, allowance))
-  prove hits.size == reaches.count(reach => reach.releases.has(release))
+  closest = index.manual.sections.map(section => reach_of(asked, section, allowance))
+  reaches = widen(asked, closest)
+  hits = find_hits(asked, reaches, release)
+  best_releases = reach.releases_of(closest)
+  is_widened = not hits.is_empty() and not best_releases.has(release)
 
   Results {
     chapters: group_by_chapter(hits),
     notes: note.explain(asked.mentions_for(release), release),
     reaches,
-    is_partial: allowance > 0,
+    is_partial: allowance > 0 or is_widened,
+    better_releases: if is_widened { best_releases } else { [] },
   }
 }
 
@@ -139,26 +145,50 @@ fn reach_of(asked: Query, section: Section, allowance: Size) -> Reach {
   Reach { section, releases }
 }
 
-fn find_hits(asked: Query, sections: [Section], release: Release, allowance: Size) -> List<Hit> {
-  claim every hit in result { sections.has(hit.section) and hit.is_word_for_word(release) }
-  claim every section in sections {
-    if close_fit(asked, section, release, allowance) is not none {
-      any hit in result { hit.section == section }
+// A release with none of the closest matches may still have all of their sections, in other words.
+// Its reader needs no other manual, so there one word is enough to find each of them.
+fn widen(asked: Query, closest: [Reach]) -> List<Reach> {
+  reworded = Release.all.filter(release => reach.is_only_reworded(closest, release))
+  closest.map(reach => {
+    if reach.releases.is_empty() { return reach }
+    releases = Release.all.filter(release => {
+      reach.releases.has(release)
+        or (reworded.has(release) and has_some_word(asked, reach.section, release))
+    })
+
+    Reach { section: reach.section, releases }
+  })
+}
+
+fn has_some_word(asked: Query, section: Section, release: Release) -> Bool {
+  asked.fit(section, release) is some(fit) and fit.missing < asked.terms.size
+}
+
+fn find_hits(asked: Query, reaches: [Reach], release: Release) -> List<Hit> {
+  proved require every reach in reaches {
+    if reach.releases.has(release) { reach.section.exists_in(release) }
+  }
+
+  claim every hit in result {
+    is_reached(reaches, hit.section, release) and hit.is_word_for_word(release)
+  }
+
+  claim every reach in reaches {
+    if reach.releases.has(release) {
+      any hit in result { hit.section == reach.section }
     }
   }
 
-  claim result.size
-    == sections.count(section => close_fit(asked, section, release, allowance) is not none)
+  claim result.size == reaches.count(reach => reach.releases.has(release))
   claim every id: Text {
-    result.count(hit => hit.section.id == id) <= sections.count(section => section.id == id)
+    result.count(hit => hit.section.id == id) <= reaches.count(reach => reach.section.id == id)
   }
 
   var hits = List<Hit>()
-  for at, section in sections {
-    invariant hits.size
-      == sections[..at].count(done => close_fit(asked, done, release, allowance) is not none)
-
-    fit = close_fit(asked, section, release, allowance) else continue
+  for reach in reaches {
+    if not reach.releases.has(release) { continue }
+    section = reach.section
+    fit = asked.fit(section, release) else panic("A section only matches where it exists.")
     hits.push(quote(section, release, asked.highlights(section, release), fit))
   }
 

@@ -116,3 +116,14 @@ test "a hyphenated word in a title can be typed whole or in parts" {
   expect outline(in_lines(lines, each("wifi set", "Wi-Fi setup"))) == ["Wi-Fi setup: radio"]
   expect in_lines(lines, "wi fi setup").size() == 2
 }
+
+test "a part of a hyphenated word doesn't find a section that has the whole only in other releases" {
+  lines = ["# A", "## mounting: X", "[1] A north wall.", "[2-] A north-facing wall."]
+  expect in_lines(lines, "north-facing").sizes() == [0, 1, 1, 1, 1, 1]
+  expect outline(in_lines(lines, each("north facing", "north-facing wall"))) == ["A: mounting"]
+}
+
+test "other chapters' sections need every word, even in a release that lacks the named chapter" {
+  lines = ["# Roof vents", "[2-] ## motors: X", "# B", "## snow: The roof", "[2-] Shut the vents."]
+  expect in_lines(lines, "roof vents").sizes() == [0, 2, 2, 2, 2, 2]
+}

@@ -33,6 +33,9 @@ pub view ResultList(
         </label>
       }
     </div>
+    if not results.better_releases.is_empty() {
+      <p>"More of those words match in {numbers_of(results.better_releases)}."</p>
+    }
     if suggestion is some(better) {
       <p class="advice">
         "Did you mean " <button class="link" on.click={on.search(better)}>{better}</button> "?"
@@ -76,12 +79,12 @@ fn summary(results: Results, release: Release) -> Text {
   }
 }
 
+fn numbers_of(releases: [Release]) -> Text { releases.map(release => release.number).join(", ") }
+
 // What to do when there are no results. `others` are the releases that do have some.
 view Advice(others: [Release], release: Release, on.look_in: Release) {
   if release.nearest(others) is some(nearest) {
-    <p class="advice">
-      "There are matches only in {others.map(other => other.number).join(", ")}."
-    </p>
+    <p class="advice">"There are matches only in {numbers_of(others)}."</p>
     <div><button on.click={on.look_in(nearest)}>"Look in the {nearest.number} manual"</button></div>
   } else {
     <p class="advice">
