@@ -109,6 +109,12 @@ pub fn search(index: Index, text: Str, release: Release) -> Results {
   allowance = fewest_missing(asked, index.manual.sections)
   closest = index.manual.sections.map(section => reach_of(asked, section, allowance))
   reaches = widen(asked, closest)
+  prove reaches.map(reach => reach.section) == index.manual.sections
+  prove every id: Text {
+    reaches.count(reach => reach.section.id == id)
+      == index.manual.sections.count(section => section.id == id)
+  }
+
   hits = find_hits(asked, reaches, release)
   best_releases = reach.releases_of(closest)
   is_widened = not hits.is_empty() and not best_releases.has(release)
@@ -149,15 +155,22 @@ fn reach_of(asked: Query, section: Section, allowance: Size) -> Reach {
 // Its reader needs no other manual, so there one word is enough to find each of them.
 fn widen(asked: Query, closest: [Reach]) -> List<Reach> {
   reworded = Release.all.filter(release => reach.is_only_reworded(closest, release))
-  closest.map(reach => {
-    if reach.releases.is_empty() { return reach }
-    releases = Release.all.filter(release => {
-      reach.releases.has(release)
-        or (reworded.has(release) and has_some_word(asked, reach.section, release))
-    })
+  closest.map(reach => widen_to(asked, reach, reworded))
+}
 
-    Reach { section: reach.section, releases }
+fn widen_to(asked: Query, closest: Reach, reworded: [Release]) -> Reach {
+  claim result.section == closest.section
+  claim every release: Release {
+    if closest.releases.has(release) { result.releases.has(release) }
+  }
+
+  if closest.releases.is_empty() { return closest }
+  releases = Release.all.filter(release => {
+    closest.releases.has(release)
+      or (reworded.has(release) and has_some_word(asked, closest.section, release))
   })
+
+  Reach { section: closest.section, releases }
 }
 
 fn has_some_word(asked: Query, section: Section, release: Release) -> Bool {
