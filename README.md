@@ -66,11 +66,12 @@ remembered, and a link to another doesn't replace it. A first visit starts at 3.
 
 ## The rules, and what's proved
 
-The first four are claims on `search`, in site/src/search/search.stet. They're proved for any
+The first five are claims on `search`, in site/src/search/search.stet. They're proved for any
 manual, query and release, provided that the search ends without a panic, which is only tested.
 
 1. **The main results contain only sections that exist in the chosen release,** each once, and
-   under its own chapter. That the manual itself repeats no section is checked as it's read.
+   under its own chapter. None is also in the list of other releases. That the manual itself repeats
+   no section is checked as it's read.
 2. **A renamed feature is found by any name it has had,** or will have. If the query is exactly one
    of its names, every section that has its name in the chosen release is listed, and there's a note
    with that name, or that says it has none there. A name needs a letter or a digit.
@@ -78,7 +79,11 @@ manual, query and release, provided that the search ends without a panic, which 
    It's one unbroken stretch of one paragraph, bullet or example, cuts no word in two, and records
    which ends were cut. Highlighting changes no letter of it, or of the heading.
 4. **The count under each release is the number of results that you get when you pick it.**
-5. **Collapsing loses nothing.** Storing a wording once for several releases gives each its own text
+5. **If your release has every section that the others find, you get those with some of your
+   words,** when it has none of the closest matches itself, and you get nothing else. A release that
+   has some of the closest matches lists just those. Counting the words that a section has, and so
+   choosing the closest matches, is only tested.
+6. **Collapsing loses nothing.** Storing a wording once for several releases gives each its own text
    back, and a section that's called "never changed" is the same in all six.
 
 These are only tested:
@@ -90,8 +95,10 @@ These are only tested:
 - Names in another case, partly typed or among other words, and whether a note says older or later.
 - Matching ordinary words, and each word of each name beside another word. These are compared with a
   slow search that has no index.
-- Hyphenated words and chapters' titles, which are tried on generated manuals and queries.
-- The order, the choice of excerpt, what's highlighted, spelling, and matches in other releases.
+- Hyphenated words, chapters' titles, when results are called partial, and which releases are said to
+  match more of the words. These are tried on generated manuals.
+- The order, the choice of excerpt, what's highlighted, spelling, and the rest of what's said about
+  other releases.
 - Everything that's drawn. Page tests read it back, and use the keys, Back and a phone's screen.
 
 To check it all, run `stet prove --thorough` and `stet test --thorough --scripts`.

@@ -24,6 +24,12 @@ pub type MissReason = added_later(first: Release) | removed(last: Release) | wor
 pub data Miss { section: Section, nearest: Release, reason: MissReason }
 
 pub fn misses(reaches: [Reach], release: Release) -> List<Miss> {
+  claim every miss in result {
+    any reach in reaches {
+      reach.section == miss.section and not reach.releases.has(release)
+    }
+  }
+
   reaches.filter(reach => not reach.releases.has(release)).filter_map(reach => {
     nearest = try release.nearest(reach.releases)
     Miss { section: reach.section, nearest, reason: reason_for(reach.section, release) }

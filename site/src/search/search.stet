@@ -62,11 +62,32 @@ spec fn is_reached(reaches: [Reach], section: Section, release: Release) -> Bool
   any reach in reaches { reach.section == section and reach.releases.has(release) }
 }
 
-spec fn reaches_of(asked: Query, sections: [Section]) -> [Reach] {
-  widen(asked, sections.map(section => reach_of(asked, section, fewest_missing(asked, sections))))
+// Where each section has as many of the words as any section of any release does.
+spec fn closest_of(asked: Query, sections: [Section]) -> [Reach] {
+  sections.map(section => reach_of(asked, section, fewest_missing(asked, sections)))
+}
+
+spec fn is_answer(asked: Query, closest: [Reach], section: Section, release: Release) -> Bool {
+  opaque
+
+  has_its_own = any reach in closest { reach.releases.has(release) }
+  if has_its_own { return is_reached(closest, section, release) }
+
+  lacks_none = every reach in closest {
+    reach.releases.is_empty() or reach.section.exists_in(release)
+  }
+
+  is_found_elsewhere = any reach in closest {
+    reach.section == section and not reach.releases.is_empty()
+  }
+
+  lacks_none and is_found_elsewhere and has_some_word(asked, section, release)
 }
 
 pub fn search(index: Index, text: Str, release: Release) -> Results {
+  spec wanted = Query(index, text)
+  spec best = closest_of(wanted, index.manual.sections)
+
   // The results contain only sections that exist in the chosen release, each under its chapter.
   claim every chapter in result.chapters {
     every hit in chapter.hits {
@@ -84,7 +105,18 @@ pub fn search(index: Index, text: Str, release: Release) -> Results {
   // The count under each release is the number of results that picking it gives: it's right for the
   // chosen one, and what's counted doesn't depend on the choice.
   claim result.size() == result.sizes()[Int(release)]
-  claim result.reaches == reaches_of(Query(index, text), index.manual.sections)
+  claim result.reaches == widen(wanted, best)
+
+  // A release with any of the closest matches lists just those. One that has none, but has all of
+  // their sections, lists those with some of the words.
+  claim every section in index.manual.sections {
+    is_listed(result.chapters, section) == is_answer(wanted, best, section, release)
+  }
+
+  // Nobody is sent to another release for a section that's among their own results.
+  claim every miss in reach.misses(result.reaches, release) {
+    not is_listed(result.chapters, miss.section)
+  }
 
   // A feature is found by any name that it has had, or will have.
   claim every feature in index.manual.features {
@@ -115,6 +147,10 @@ pub fn search(index: Index, text: Str, release: Release) -> Results {
       == index.manual.sections.count(section => section.id == id)
   }
 
+  prove every reach in reaches {
+    reach.releases.has(release) == is_reached(reaches, reach.section, release)
+  }
+
   hits = find_hits(asked, reaches, release)
   best_releases = reach.releases_of(closest)
   is_widened = not hits.is_empty() and not best_releases.has(release)
@@ -128,8 +164,8 @@ pub fn search(index: Index, text: Str, release: Release) -> Results {
   }
 }
 
-// This goes by every release. If only a newer one has the answer, saying so helps more than a list
-// of near misses would.
+// This goes by every release. If only a newer one has the right section, saying so helps more than
+// a list of near misses would.
 fn fewest_missing(asked: Query, sections: [Section]) -> Size {
   fits =
     sections.flat_map(section => Release.all.filter_map(release => asked.fit(section, release)))
@@ -154,6 +190,12 @@ fn reach_of(asked: Query, section: Section, allowance: Size) -> Reach {
 // A release with none of the closest matches may still have all of their sections, in other words.
 // Its reader needs no other manual, so there one word is enough to find each of them.
 fn widen(asked: Query, closest: [Reach]) -> List<Reach> {
+  claim every section: Section {
+    every release: Release {
+      is_reached(result, section, release) == is_answer(asked, closest, section, release)
+    }
+  }
+
   reworded = Release.all.filter(release => reach.is_only_reworded(closest, release))
   closest.map(reach => widen_to(asked, reach, reworded))
 }
@@ -161,7 +203,11 @@ fn widen(asked: Query, closest: [Reach]) -> List<Reach> {
 fn widen_to(asked: Query, closest: Reach, reworded: [Release]) -> Reach {
   claim result.section == closest.section
   claim every release: Release {
-    if closest.releases.has(release) { result.releases.has(release) }
+    result.releases.has(release)
+      == (closest.releases.has(release)
+        or (not closest.releases.is_empty()
+          and reworded.has(release)
+          and has_some_word(asked, closest.section, release)))
   }
 
   if closest.releases.is_empty() { return closest }
