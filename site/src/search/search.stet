@@ -141,6 +141,12 @@ pub fn search(index: Index, text: Str, release: Release) -> Results {
   allowance = fewest_missing(asked, index.manual.sections)
   closest = index.manual.sections.map(section => reach_of(asked, section, allowance))
   reaches = widen(asked, closest)
+  hits = find_hits(asked, reaches, release)
+  best_releases = reach.releases_of(closest)
+  is_widened = not hits.is_empty() and not best_releases.has(release)
+
+  // find_hits goes by the reaches, and these steps tie those to the manual's sections.
+  prove identical(closest, best)
   prove reaches.map(reach => reach.section) == index.manual.sections
   prove every id: Text {
     reaches.count(reach => reach.section.id == id)
@@ -151,9 +157,9 @@ pub fn search(index: Index, text: Str, release: Release) -> Results {
     reach.releases.has(release) == is_reached(reaches, reach.section, release)
   }
 
-  hits = find_hits(asked, reaches, release)
-  best_releases = reach.releases_of(closest)
-  is_widened = not hits.is_empty() and not best_releases.has(release)
+  prove every section in index.manual.sections {
+    is_reached(reaches, section, release) == is_answer(wanted, best, section, release)
+  }
 
   Results {
     chapters: group_by_chapter(hits),
