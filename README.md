@@ -79,10 +79,10 @@ manual, query and release, provided that the search ends without a panic, which 
    It's one unbroken stretch of one paragraph, bullet or example, cuts no word in two, and records
    which ends were cut. Highlighting changes no letter of it, or of the heading.
 4. **The count under each release is the number of results that you get when you pick it.**
-5. **If your release has every section that the others find, you get those with some of your
-   words,** when it has none of the closest matches itself, and you get nothing else. A release that
-   has some of the closest matches lists just those. Counting the words that a section has, and so
-   choosing the closest matches, is only tested.
+5. **Better matches in other releases don't empty your results, if you have every section found
+   elsewhere** and one of them has some of your words. You then get just those that do. A release that
+   has any of the closest matches itself lists just those, and in every other case nothing is listed.
+   Counting the words that a section has, and so choosing the closest matches, is only tested.
 6. **Collapsing loses nothing.** Storing a wording once for several releases gives each its own text
    back, and a section that's called "never changed" is the same in all six.
 
