@@ -12,11 +12,40 @@ pub fn named(release: Release, name: Str, reason: Str = "") -> Naming {
 
 pub fn removed(release: Release, reason: Str) -> Naming { Naming { release, name: none, reason } }
 
-// The history is in order of release. `id` is how the manual's source refers to the feature, and
-// `home` is the id of the section that explains it.
+// `id` is how the manual's source refers to the feature, and `home` is the id of the section that
+// explains it.
 pub data Feature { key id: Text, kind: Kind, home: Text = "", history: List<Naming> }
+  where is_in_order(history)
+
+fn is_in_order(history: [Naming]) -> Bool {
+  claim result == every later in 0..history.size {
+    every earlier in 0..later { Int(history[earlier].release) < Int(history[later].release) }
+  }
+
+  for at in 1..history.size {
+    if not history[at - 1].release.is_before(history[at].release) { return false }
+  }
+
+  true
+}
+
+pub spec fn Feature.has_had(self, name: Str) -> Bool {
+  any naming in @history { naming.name == name }
+}
+
+// Whether this step of the history has been taken by this release, and no later one has.
+pub spec fn Feature.is_in_force(self, naming: Naming, release: Release) -> Bool {
+  Int(naming.release) <= Int(release)
+    and not any other in @history { Int(naming.release) < Int(other.release) <= Int(release) }
+}
 
 pub fn Feature.name_in(self, release: Release) -> Str? {
+  claim every naming in @history {
+    if @is_in_force(naming, release) { result == naming.name }
+  }
+
+  claim if every naming in @history { Int(release) < Int(naming.release) } { result is none }
+
   naming = try @history.last_where(naming => not release.is_before(naming.release))
   try naming.name
 }
@@ -56,4 +85,9 @@ test "a feature has each name from its release until the next change" {
   expect feature.releases_called("dry") == [:v2, :v5]
   runs = feature.history.map(naming => feature.run_of(naming).label())
   expect runs == ["2.0", "3.0–4.0", "5.0", "6.0"]
+}
+
+test "a history has its steps in order, and only one in each release" {
+  expect is_in_order([]) and is_in_order([named(:v1, "dry"), removed(:v2, "")])
+  expect not is_in_order([named(:v1, "dry"), named(:v3, "parched"), removed(each(:v2, :v3), "")])
 }

@@ -7,7 +7,9 @@ import ./words
 pub data Place { name: Text, words: Span }
 
 // A feature that the query names, and each place where it does.
-pub data Mention { feature: Feature, places: List<Place> }
+pub type Mention { pub readonly feature: Feature, pub readonly places: List<Place> }
+  claim not @places.is_empty()
+  claim every place in @places { @feature.has_had(place.name) }
 
 pub fn Mention.covers(self, position: Int) -> Bool {
   @places.any(place => place.words.has(position))
@@ -49,9 +51,13 @@ pub fn find_whole(typed: [Text], features: [Feature]) -> List<Mention> {
     }
   }
 
-  features
-    .map(feature => Mention { feature, places: places_of(feature, typed) })
-    .filter(mention => not mention.places.is_empty())
+  var mentions = List<Mention>()
+  for feature in features {
+    places = places_of(feature, typed)
+    if not places.is_empty() { mentions.push(Mention { feature, places }) }
+  }
+
+  mentions
 }
 
 fn places_of(feature: Feature, typed: [Text]) -> List<Place> {

@@ -21,8 +21,38 @@ pub fn Note.name_now(self) -> Str? {
   }
 }
 
+// Whether what the note says is so. A name that went and came back counts as an old one in between.
+pub spec fn Note.is_true_in(self, release: Release) -> Bool {
+  now = @feature.name_in(release)
+  was_its_name = any other: Release {
+    Int(other) < Int(release) and @feature.name_in(other) == @typed
+  }
+
+  will_be_its_name = any other: Release {
+    Int(other) > Int(release) and @feature.name_in(other) == @typed
+  }
+
+  match @standing {
+    :current => now == @typed
+    :old_name(name) => now == name and name != @typed and was_its_name
+    :future_name(name) => now == name and name != @typed and will_be_its_name and not was_its_name
+    :not_yet(arrives) => Int(release) < Int(arrives)
+      and @feature.name_in(arrives) is not none
+      and every other: Release {
+        if Int(other) < Int(arrives) { @feature.name_in(other) is none }
+      }
+    :removed(last_seen) => Int(last_seen) < Int(release)
+      and @feature.name_in(last_seen) is not none
+      and every other: Release {
+        if Int(last_seen) < Int(other) <= Int(release) { @feature.name_in(other) is none }
+      }
+  }
+}
+
 pub fn Note.new(feature: Feature, typed: Str, release: Release) -> Note {
+  proved require feature.has_had(typed)
   claim result.feature == feature and result.name_now() == feature.name_in(release)
+  claim result.is_true_in(release)
 
   Note { feature, typed, standing: standing_of(feature, typed, release) }
 }
@@ -53,6 +83,7 @@ pub spec fn has_name_of(notes: [Note], feature: Feature, release: Release) -> Bo
 // If two features have had the typed name, the one that has it now comes first.
 pub fn explain(mentions: [Mention], release: Release) -> List<Note> {
   claim every mention in mentions { has_name_of(result, mention.feature, release) }
+  claim every note in result { note.is_true_in(release) }
 
   notes = mentions.map(mention => Note(mention.feature, mention.name(), release))
   notes.sorted_by(note => note.standing != :current)

@@ -18,3 +18,10 @@ test "a name is absent, future, current, old and then gone" {
 test "a name that comes back counts as old in between" {
   expect standings_of("fan")[1..5] == [:current, :old_name("blower"), :old_name("blower"), :current]
 }
+
+test "a feature that comes back was last seen just before each gap" {
+  history = [named(:v1, "fan"), removed(:v2, ""), named(:v4, "blower"), removed(:v6, "")]
+  fan = Feature { id: "fan", kind: :setting, history }
+  expect Release.all.map(release => Note(fan, "blower", release).standing)
+    == [:future_name("fan"), :removed(:v1), :removed(:v1), :current, :current, :removed(:v5)]
+}

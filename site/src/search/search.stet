@@ -132,6 +132,9 @@ pub fn search(index: Index, text: Str, release: Release) -> Results {
     if query.is_ever_called(feature, text) { note.has_name_of(result.notes, feature, release) }
   }
 
+  // A note is right about whether a name is older or later, and when a feature arrives or went.
+  claim every note in result.notes { note.is_true_in(release) }
+
   // Every excerpt is word for word from the section that it points to.
   claim every chapter in result.chapters {
     every hit in chapter.hits { hit.is_word_for_word(release) }
