@@ -12,9 +12,19 @@ pub fn Release.is_before(self, other: Release) -> Bool { Int(self) < Int(other) 
 
 pub fn Release.previous(self) -> Release? { Release.all.get(Int(self) - 1) }
 
-// Finds the candidate that's closest to this release. A tie goes to the newer one, since people
-// upgrade more often than they go back.
+// Whether `chosen` is at least as good a release to send someone to as `other` is. A tie goes to
+// the newer one, since people upgrade more often than they go back.
+pub spec fn Release.prefers(self, chosen: Release, other: Release) -> Bool {
+  (near, far) = ((Int(chosen) - Int(self)).abs(), (Int(other) - Int(self)).abs())
+  near < far or (near == far and Int(chosen) >= Int(other))
+}
+
 pub fn Release.nearest(self, candidates: [Release]) -> Release? {
+  claim (result is none) == candidates.is_empty()
+  claim if result is some(chosen) {
+    candidates.has(chosen) and every other in candidates { @prefers(chosen, other) }
+  }
+
   candidates.min_by(other => ((Int(other) - Int(self)).abs(), -Int(other)))
 }
 

@@ -21,6 +21,13 @@ pub type Section {
   pub readonly chapter: Text,
   pub readonly editions: List<Edition>,
 }
+  // The editions are in order of release, and no two share one.
+  claim every edition in @editions { Int(edition.run.first) <= Int(edition.run.last) }
+  claim every later in 0..@editions.size {
+    every earlier in 0..later {
+      Int(@editions[earlier].run.last) < Int(@editions[later].run.first)
+    }
+  }
 
 // Takes the wording in each release, or none where the section is absent, and collapses each run
 // of equal wordings into one edition.

@@ -4,6 +4,7 @@ import ../manual/section { Section }
 
 // The releases in which a section matches.
 pub data Reach { section: Section, releases: List<Release> }
+  where releases.all(release => section.exists_in(release))
 
 // The releases in which anything matches, oldest first.
 pub fn releases_of(reaches: [Reach]) -> List<Release> {
@@ -23,20 +24,58 @@ pub type MissReason = added_later(first: Release) | removed(last: Release) | wor
 // A section that matches only in other releases, of which `nearest` is the closest.
 pub data Miss { section: Section, nearest: Release, reason: MissReason }
 
+// Whether this is why a reader of `release` can't find the section. One that went and comes back
+// counts as removed in between.
+pub spec fn MissReason.is_true_of(self, section: Section, release: Release) -> Bool {
+  opaque
+
+  match self {
+    :worded_differently => section.exists_in(release)
+    :added_later(first) => Int(release) < Int(first)
+      and section.exists_in(first)
+      and every other: Release {
+        if Int(other) < Int(first) { not section.exists_in(other) }
+      }
+    :removed(last) => Int(last) < Int(release)
+      and section.exists_in(last)
+      and every other: Release {
+        if Int(last) < Int(other) <= Int(release) { not section.exists_in(other) }
+      }
+  }
+}
+
 pub fn misses(reaches: [Reach], release: Release) -> List<Miss> {
   claim every miss in result {
     any reach in reaches {
-      reach.section == miss.section and not reach.releases.has(release)
+      reach.section == miss.section
+        and not reach.releases.has(release)
+        and reach.releases.has(miss.nearest)
+        and every other in reach.releases { release.prefers(miss.nearest, other) }
     }
   }
 
-  reaches.filter(reach => not reach.releases.has(release)).filter_map(reach => {
-    nearest = try release.nearest(reach.releases)
-    Miss { section: reach.section, nearest, reason: reason_for(reach.section, release) }
-  })
+  claim every reach in reaches {
+    if not reach.releases.is_empty() and not reach.releases.has(release) {
+      any miss in result { miss.section == reach.section }
+    }
+  }
+
+  claim every miss in result { miss.reason.is_true_of(miss.section, release) }
+
+  var found = List<Miss>()
+  for reach in reaches {
+    if reach.releases.has(release) { continue }
+    nearest = release.nearest(reach.releases) else continue
+    found.push(Miss { section: reach.section, nearest, reason: reason_for(reach.section, release) })
+  }
+
+  found
 }
 
 fn reason_for(section: Section, release: Release) -> MissReason {
+  proved require not section.editions.is_empty()
+  claim result.is_true_of(section, release)
+
   if section.exists_in(release) { return :worded_differently }
   match section.editions.last_where(edition => edition.run.last.is_before(release)) {
     some(edition) => :removed(edition.run.last)

@@ -118,6 +118,24 @@ pub fn search(index: Index, text: Str, release: Release) -> Results {
     not is_listed(result.chapters, miss.section)
   }
 
+  // The list of other releases has each section that another release lists, and this one doesn't.
+  claim every section in index.manual.sections {
+    every other: Release {
+      if is_answer(wanted, best, section, other) and not is_listed(result.chapters, section) {
+        any miss in reach.misses(result.reaches, release) { miss.section == section }
+      }
+    }
+  }
+
+  // Each leads to the nearest release that does list it, and gives the true reason.
+  claim every miss in reach.misses(result.reaches, release) {
+    is_answer(wanted, best, miss.section, miss.nearest)
+      and miss.reason.is_true_of(miss.section, release)
+      and every other: Release {
+        if is_answer(wanted, best, miss.section, other) { release.prefers(miss.nearest, other) }
+      }
+  }
+
   // A feature is found by any name that it has had, or will have.
   claim every feature in index.manual.features {
     every section in index.manual.sections {
@@ -233,10 +251,6 @@ fn has_some_word(asked: Query, section: Section, release: Release) -> Bool {
 }
 
 fn find_hits(asked: Query, reaches: [Reach], release: Release) -> List<Hit> {
-  proved require every reach in reaches {
-    if reach.releases.has(release) { reach.section.exists_in(release) }
-  }
-
   claim every hit in result {
     is_reached(reaches, hit.section, release) and hit.is_word_for_word(release)
   }
