@@ -6,10 +6,16 @@ pub data Span { start: Size, end: Size }
 
 pub fn Span.has(self, at: Int) -> Bool { @start <= at < @end }
 
+// Whether the text can be cut here: it's long enough, and neither end is inside a character.
+pub fn Span.fits(self, text: Str) -> Bool {
+  @start <= @end <= text.size and text.is_boundary(@start) and text.is_boundary(@end)
+}
+
 pub type BlockKind = paragraph | bullet | example
 
 // `text` is exactly what a reader sees, and `code` is the parts of it that are set as code.
 pub data Block { kind: BlockKind = :paragraph, text: Text, code: List<Span> = [] }
+  where code.all(span => span.fits(text))
 
 pub data Wording { heading: Block, body: List<Block> }
 

@@ -35,6 +35,7 @@ pub spec fn Excerpt.is_quoted_from(self, wording: Wording) -> Bool {
 }
 
 pub fn pick(wording: Wording, highlights: Highlights) -> Excerpt? {
+  claim never panics
   claim (result is none) == wording.body.is_empty()
   claim if result is some(excerpt) { excerpt.is_quoted_from(wording) }
 
@@ -54,6 +55,9 @@ pub fn opening(wording: Wording, highlights: Highlights) -> Excerpt? {
 }
 
 fn cut_around(wording: Wording, position: Size, focus: Size, matches: [Span]) -> Excerpt {
+  proved require position < wording.body.size
+  proved require every span in matches { span.fits(wording.body[position].text) }
+
   block = wording.body[position]
   span = span_around(block.text, focus)
 
@@ -87,7 +91,7 @@ fn busiest_start(text: Str, matches: [Span]) -> Size {
 }
 
 fn span_around(text: Str, focus: Size) -> Span {
-  claim result.start <= result.end <= text.size
+  claim result.fits(text)
   claim is_between_words(text, result.start) and is_between_words(text, result.end)
   claim if focus < text.size { result.has(focus) }
 

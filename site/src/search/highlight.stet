@@ -7,6 +7,8 @@ pub data Highlights { forms: Set<Text> = Set(), names: List<Text> = [] }
 
 // Returns the matches in order of where they start. They may overlap.
 pub fn Highlights.find_in(self, text: Str) -> List<Span> {
+  claim every span in result { span.fits(text) }
+
   var spans = words.find_words(text).filter(word => @forms.has(word.text)).map(word => word.span)
   for word in words.find_hyphenated(text) {
     if @forms.has(word.text) { spans.append(word.parts.map(part => part.span)) }
@@ -35,6 +37,7 @@ pub spec fn has_name(text: Str, name: Str) -> Bool {
 
 pub fn find_name(text: Str, name: Str) -> List<Span> {
   claim result.is_empty() == not has_name(text, name)
+  claim every span in result { span.fits(text) }
 
   var spans = List<Span>()
   for start in 0..text.size {
@@ -63,7 +66,8 @@ fn style_at(at: Int, block: Block, matches: [Span]) -> Style {
 
 // Cuts a part of a block wherever its style changes.
 pub fn cut_pieces(block: Block, part: Span, matches: [Span]) -> List<Piece> {
-  require part.start <= part.end <= block.text.size
+  proved require part.fits(block.text) and every span in matches { span.fits(block.text) }
+  claim never panics
   claim text_of(result) == block.text.bytes[part.start..part.end]
 
   var pieces = List<Piece>(), start = part.start

@@ -12,7 +12,7 @@ pub fn EditionId.new(section: Section, edition: Edition) -> EditionId {
 }
 
 // How often an edition has some word.
-pub data Count { in_heading: Int = 0, in_body: Int = 0 }
+pub data Count { in_heading: Size = 0, in_body: Size = 0 }
 
 // Only a hyphenated word has a `first_part`.
 type Headword { text: Text, first_part: Text = "" }
@@ -86,12 +86,16 @@ pub fn Index.vocabulary(self) -> List<Text> {
 // wi-fi.
 pub fn Index.find_words(self, text: Str) -> List<Word> {
   claim words.letters_of(result.map(word => word.text)) == words.letters_of(words.split(text))
+  claim words.lie_in(result, text)
+  claim never panics
 
   parts = words.find_words(text)
   var found = List<Word>(), start = 0
   while start < parts.size {
     invariant words.letters_of(found.map(word => word.text))
       == words.letters_of(parts[..start].map(part => part.text))
+    invariant words.lie_in(found, text)
+    invariant every word in found { start > 0 and word.span.end <= parts[start - 1].span.end }
 
     end = start + @first_word_size(parts[start..], text)
     found.push(words.join(parts[start..end]))
@@ -103,6 +107,10 @@ pub fn Index.find_words(self, text: Str) -> List<Word> {
 
 // Counts the parts of the longest hyphenated word that these begin with, or 1 if there's none.
 fn Index.first_word_size(self, parts: [Word], text: Str) -> Size {
+  proved require not parts.is_empty() and words.lie_in(parts, text)
+  claim 1 <= result <= parts.size
+  claim never panics
+
   var letters = parts[0].text, size = 1
   for at in 1..parts.size {
     if not parts[at - 1].runs_into(parts[at], text) { break }
@@ -114,13 +122,26 @@ fn Index.first_word_size(self, parts: [Word], text: Str) -> Size {
   size
 }
 
+// Weights only put results in order. Those that reach this tie, so that no sum of them overflows.
+const max_weight = 1_000_000_000_000
+
+pub type Weight = Int where 0 <= it <= max_weight
+
+pub fn add_weight(total: Weight, more: Int) -> Weight {
+  require more >= 0
+
+  total + min(more, max_weight - total)
+}
+
 // How well one typed word fits an edition.
-pub data Score { is_in_heading: Bool = false, weight: Int = 0 }
+pub data Score { is_in_heading: Bool = false, weight: Weight = 0 }
 
 // `forms` are the manual's words that a typed word can stand for.
 pub data Lookup { forms: Set<Text> = Set(), scores: Map<EditionId, Score> = Map() }
 
 pub fn Index.look_up(self, typed: Str) -> Lookup {
+  claim never panics
+
   stem = words.stem(typed)
   is_hyphenated = @hyphenated.has(typed)
   var lookup = Lookup {}
@@ -133,7 +154,7 @@ pub fn Index.look_up(self, typed: Str) -> Lookup {
     for id, count in entry.counts {
       edit score = lookup.scores.get_or_insert(id, Score {})
       score.is_in_heading = score.is_in_heading or count.in_heading > 0
-      score.weight += closeness * (count.in_heading + count.in_body)
+      score.weight = add_weight(score.weight, closeness * (count.in_heading + count.in_body))
     }
   }
 

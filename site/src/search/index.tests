@@ -32,3 +32,8 @@ test "a score says whether the word is in the heading" {
   expect scores.get(EditionId { section: "vents", first: :v1 })?.is_in_heading == true
   expect scores.get(EditionId { section: "wind", first: :v1 })?.is_in_heading == false
 }
+
+test "weights add up until they reach their limit" {
+  expect add_weight(100, 2000) == 2100
+  expect add_weight(max_weight - 1, each(1, 2, Int.max_value())) == max_weight
+}

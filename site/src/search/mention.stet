@@ -21,6 +21,10 @@ pub fn Mention.name(self) -> Text {
   longest?.name else panic("A mention has at least one place.")
 }
 
+pub spec fn Mention.is_within(self, size: Int) -> Bool {
+  every place in @places { place.words.start < place.words.end <= size }
+}
+
 pub spec fn is_mentioned_throughout(mentions: [Mention], feature: Feature, size: Int) -> Bool {
   any mention in mentions {
     mention.feature == feature and has_whole(mention.places, size)
@@ -45,6 +49,7 @@ pub spec fn is_a_name_of(typed: [Text], feature: Feature) -> Bool {
 // Finds whole names. Case and separators don't count, so soilDryLevel can be typed as
 // "soil dry level" or as "soildrylevel".
 pub fn find_whole(typed: [Text], features: [Feature]) -> List<Mention> {
+  claim every mention in result { mention.is_within(typed.size) }
   claim every feature in features {
     if typed.size > 0 and is_a_name_of(typed, feature) {
       is_mentioned_throughout(result, feature, typed.size)

@@ -53,6 +53,7 @@ pub fn Note.new(feature: Feature, typed: Str, release: Release) -> Note {
   proved require feature.has_had(typed)
   claim result.feature == feature and result.name_now() == feature.name_in(release)
   claim result.is_true_in(release)
+  claim never panics
 
   Note { feature, typed, standing: standing_of(feature, typed, release) }
 }

@@ -3,7 +3,7 @@ import ../manual/feature { Feature }
 import ../manual/release { Release }
 import ../manual/section { Section, Span }
 import ./highlight { Highlights }
-import ./index { EditionId, Index, Lookup }
+import ./index { EditionId, Index, Lookup, Weight, add_weight }
 import ./mention { Mention }
 import ./words { Word }
 
@@ -38,6 +38,7 @@ pub spec fn documents(section: Section, feature: Feature, release: Release) -> B
 }
 
 pub fn Query.new(index: Index, text: Str) -> Query {
+  claim never panics
   claim every feature in index.manual.features {
     if is_ever_called(feature, text) {
       every release: Release { result.is_about(feature, release) }
@@ -89,6 +90,10 @@ pub fn Query.mentions_for(self, release: Release) -> [Mention] { @mentions[Int(r
 // Finds the names that were typed with no spaces. Someone who types ventTemp means that setting,
 // and not every section about vents and temperatures, so its words only count toward the order.
 fn identifiers_in(text: Str, found: [Word], mentions: [Mention]) -> List<Span> {
+  proved require words.lie_in(found, text)
+  proved require every mention in mentions { mention.is_within(found.size) }
+  claim never panics
+
   names = mentions.flat_map(mention => mention.places.map(place => place.words))
   names.filter(
     name => not text[found[name.start].span.start..found[name.end - 1].span.end].has(' ')
@@ -136,7 +141,7 @@ pub data Fit {
   missing: Size = 0,
   by_name: Size = 0,
   in_heading: Size = 0,
-  weight: Int = 0,
+  weight: Weight = 0,
 }
 
 // Lower is better. Any match in a heading outranks any number of them in a body.
@@ -145,6 +150,7 @@ pub fn Fit.rank(self) -> (Int, Int, Int, Int, Int) {
 }
 
 pub fn Query.fit(self, section: Section, release: Release) -> Fit? {
+  claim never panics
   claim (result is not none) == section.exists_in(release)
   claim every feature: Feature {
     if @is_about(feature, release) and documents(section, feature, release) { result?.missing == 0 }
@@ -160,13 +166,18 @@ pub fn Query.fit(self, section: Section, release: Release) -> Fit? {
   if is_in_named_chapter and missing > 0 { return Fit { ground: :title } }
 
   scores = @terms.filter_map(term => term.lookup.scores.get(id))
+  var weight: Weight = 0
+  for score in scores { weight = add_weight(weight, score.weight) }
+  for mention in named {
+    weight = add_weight(weight, weight_of(mention, section, release))
+  }
+
   Fit {
     ground: if is_in_named_chapter { :title_and_words } else { :words },
     missing,
     by_name: @terms.size - unnamed.size,
     in_heading: scores.count(score => score.is_in_heading),
-    weight: scores.sum(score => score.weight)
-      + named.sum(mention => weight_of(mention, section, release)),
+    weight,
   }
 }
 

@@ -45,6 +45,8 @@ pub spec fn MissReason.is_true_of(self, section: Section, release: Release) -> B
 }
 
 pub fn misses(reaches: [Reach], release: Release) -> List<Miss> {
+  claim never panics
+  claim terminates
   claim every miss in result {
     any reach in reaches {
       reach.section == miss.section

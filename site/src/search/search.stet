@@ -88,6 +88,10 @@ pub fn search(index: Index, text: Str, release: Release) -> Results {
   spec wanted = Query(index, text)
   spec best = closest_of(wanted, index.manual.sections)
 
+  // Every search comes to an answer, so the claims below leave none out.
+  claim never panics
+  claim terminates
+
   // The results contain only sections that exist in the chosen release, each under its chapter.
   claim every chapter in result.chapters {
     every hit in chapter.hits {

@@ -8,6 +8,9 @@ const least_size = 4
 
 // Returns the query with its unknown words corrected, or none if there's nothing to correct.
 pub fn suggest(index: Index, text: Str) -> Text? {
+  claim never panics
+  claim terminates
+
   typed = index.find_words(text)
   mentions = mention.find_whole(typed.map(word => word.text), index.manual.features)
   var corrected = "", done = 0
@@ -36,7 +39,8 @@ fn correction(index: Index, typed: Str) -> Text? {
 // Capitals are kept because they're what divides an identifier into words.
 fn in_case_of(typed: Str, word: Str) -> Text {
   if typed == typed.upper_ascii() { return word.upper_ascii() }
-  if typed[0] is 'A'..='Z' { word[..1].upper_ascii() + word[1..] } else { word }
+  initial = word.first_chars(1)
+  if typed[0] is 'A'..='Z' { initial.upper_ascii() + word[initial.size..] } else { word }
 }
 
 // Whether one letter was added, dropped or changed, or two neighbors were swapped.

@@ -2,7 +2,14 @@
 import ../manual/section { Span }
 
 // `text` is in lower case, and `span` is where the word was found.
-pub data Word { text: Text, span: Span } where text.size > 0
+pub data Word { text: Text, span: Span } where text.size > 0 and span.start < span.end
+
+// Whether the words lie in the text one after another.
+pub spec fn lie_in(words: [Word], text: Str) -> Bool {
+  (every word in words { word.span.fits(text) }) and every later in 0..words.size {
+    every earlier in 0..later { words[earlier].span.end <= words[later].span.start }
+  }
+}
 
 // What the words spell when they're run together.
 pub spec fn letters_of(words: [Text]) -> [u8] { words.flat_map(word => word.bytes) }
@@ -20,6 +27,8 @@ fn is_hump(text: Str, at: Size) -> Bool {
 }
 
 pub fn find_words(text: Str) -> List<Word> {
+  claim lie_in(result, text)
+
   var found = List<Word>(), start = 0
   for at in 0..=text.size {
     is_gap = at == text.size or not is_in_word(text[at])
@@ -39,6 +48,9 @@ pub fn split(text: Str) -> List<Text> { find_words(text).map(word => word.text) 
 
 // Whether `next` follows with nothing between them, or with just a hyphen between two letters.
 pub fn Word.runs_into(self, next: Word, text: Str) -> Bool {
+  proved require @span.fits(text) and next.span.fits(text) and @span.end <= next.span.start
+  claim never panics
+
   gap = text[@span.end..next.span.start]
   gap == "" or (gap == "-" and not text[@span.end - 1].is_digit() and not next.text[0].is_digit())
 }
@@ -56,6 +68,11 @@ pub fn join(parts: [Word]) -> Word {
 pub data Hyphenated { text: Text, parts: List<Word> }
 
 pub fn find_hyphenated(text: Str) -> List<Hyphenated> {
+  claim never panics
+  claim every word in result {
+    not word.parts.is_empty() and every part in word.parts { part.span.fits(text) }
+  }
+
   if not text.has('-') { return [] }
 
   all = find_words(text)
