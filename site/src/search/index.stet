@@ -2,6 +2,7 @@
 import ../manual/manual { Manual }
 import ../manual/release { Release }
 import ../manual/section { Edition, Section }
+import ./letters { are_words_of, cover, is_read_from, is_separator, words_spell }
 import ./mention
 import ./words { Word }
 
@@ -86,7 +87,7 @@ pub fn Index.vocabulary(self) -> List<Text> {
 // wi-fi.
 pub fn Index.find_words(self, text: Str) -> List<Word> {
   claim words.letters_of(result.map(word => word.text)) == words.letters_of(words.split(text))
-  claim words.lie_in(result, text)
+  claim are_words_of(result, text)
   claim never panics
 
   parts = words.find_words(text)
@@ -94,10 +95,12 @@ pub fn Index.find_words(self, text: Str) -> List<Word> {
   while start < parts.size {
     invariant words.letters_of(found.map(word => word.text))
       == words.letters_of(parts[..start].map(part => part.text))
-    invariant words.lie_in(found, text)
+    invariant words.lie_in(found, text) and every word in found { is_read_from(word, text) }
+    invariant start == 0 or cover(found, text, parts[start - 1].span.end)
     invariant every word in found { start > 0 and word.span.end <= parts[start - 1].span.end }
 
     end = start + @first_word_size(parts[start..], text)
+    proof words_spell(parts, text, start, end, parts[start].span.start, parts[end - 1].span.end)
     found.push(words.join(parts[start..end]))
     start = end
   }
@@ -108,11 +111,18 @@ pub fn Index.find_words(self, text: Str) -> List<Word> {
 // Counts the parts of the longest hyphenated word that these begin with, or 1 if there's none.
 fn Index.first_word_size(self, parts: [Word], text: Str) -> Size {
   proved require not parts.is_empty() and words.lie_in(parts, text)
+  proved require every part in parts { is_read_from(part, text) }
   claim 1 <= result <= parts.size
+  claim every at in parts[0].span.start..parts[result - 1].span.end { not is_separator(text[at]) }
   claim never panics
 
   var letters = parts[0].text, size = 1
   for at in 1..parts.size {
+    invariant 1 <= size <= at
+    invariant every inner in parts[0].span.start..parts[at - 1].span.end {
+      not is_separator(text[inner])
+    }
+
     if not parts[at - 1].runs_into(parts[at], text) { break }
     letters.add(parts[at].text)
     if not @hyphenated.any(word => word.starts_with(letters)) { break }

@@ -1,5 +1,6 @@
 // Cuts text into words. The manual and the query both go through here, so they always agree.
 import ../manual/section { Span }
+import ./letters
 
 // `text` is in lower case, and `span` is where the word was found.
 pub data Word { text: Text, span: Span } where text.size > 0 and span.start < span.end
@@ -27,14 +28,20 @@ fn is_hump(text: Str, at: Size) -> Bool {
 }
 
 pub fn find_words(text: Str) -> List<Word> {
-  claim lie_in(result, text)
+  claim letters.are_words_of(result, text)
 
   var found = List<Word>(), start = 0
-  for at in 0..=text.size {
+  for at in 0..text.size + 1 {
+    invariant start <= at and (at <= text.size or start == at)
+    invariant every inner in start..at { is_in_word(text[inner]) }
+    invariant lie_in(found, text) and letters.cover(found, text, start)
+    invariant every word in found { word.span.end <= start and letters.is_read_from(word, text) }
+
     is_gap = at == text.size or not is_in_word(text[at])
     if not is_gap and not is_hump(text, at) { continue }
 
     if start < at {
+      prove text.bytes[start..at].lower_ascii() == letters.letters_in(text.bytes[start..at])
       found.push(Word { text: text[start..at].lower_ascii(), span: Span { start, end: at } })
     }
 
@@ -44,12 +51,21 @@ pub fn find_words(text: Str) -> List<Word> {
   found
 }
 
-pub fn split(text: Str) -> List<Text> { find_words(text).map(word => word.text) }
+pub fn split(text: Str) -> List<Text> {
+  claim letters_of(result) == letters.letters_in(text)
+
+  found = find_words(text)
+  proof letters.words_spell(found, text, 0, found.size, 0, text.size)
+  found.map(word => word.text)
+}
 
 // Whether `next` follows with nothing between them, or with just a hyphen between two letters.
 pub fn Word.runs_into(self, next: Word, text: Str) -> Bool {
   proved require @span.fits(text) and next.span.fits(text) and @span.end <= next.span.start
   claim never panics
+  claim if result {
+    every at in @span.end..next.span.start { text[at] == '-' }
+  }
 
   gap = text[@span.end..next.span.start]
   gap == "" or (gap == "-" and not text[@span.end - 1].is_digit() and not next.text[0].is_digit())
