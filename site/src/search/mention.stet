@@ -1,6 +1,7 @@
 // Recognizes features in a query, by any name that they've had.
 import ../manual/feature { Feature }
 import ../manual/section { Span }
+import ./letters { letters_in }
 import ./words
 
 // `words` says which of the query's words stand for the name.
@@ -25,34 +26,39 @@ pub spec fn Mention.is_within(self, size: Int) -> Bool {
   every place in @places { place.words.start < place.words.end <= size }
 }
 
-pub spec fn is_mentioned_throughout(mentions: [Mention], feature: Feature, size: Int) -> Bool {
+pub spec fn is_mentioned_at(mentions: [Mention], feature: Feature, span: Span) -> Bool {
   any mention in mentions {
-    mention.feature == feature and has_whole(mention.places, size)
+    mention.feature == feature and has_place(mention.places, span)
   }
 }
 
-pub spec fn has_whole(places: [Place], size: Int) -> Bool {
-  any place in places { place.words.start == 0 and place.words.end == size }
+pub spec fn has_place(places: [Place], span: Span) -> Bool {
+  any place in places { place.words == span }
 }
 
-// Whether `typed` has just the letters of `parts`, wherever it divides them.
-spec fn spells(typed: [Text], parts: [Text]) -> Bool {
-  words.letters_of(typed) == words.letters_of(parts) and every word in typed { word.size > 0 }
+// Whether these of the typed words have just the letters of the name, wherever they divide them.
+pub spec fn spells(typed: [Text], span: Span, name: Str) -> Bool {
+  span.start < span.end <= typed.size
+    and words.letters_of(typed[span.start..span.end]) == letters_in(name)
 }
 
-pub spec fn is_a_name_of(typed: [Text], feature: Feature) -> Bool {
-  any naming in feature.history {
-    naming.name is some(name) and spells(typed, words.split(name))
-  }
+pub spec fn is_a_name_of(typed: [Text], span: Span, feature: Feature) -> Bool {
+  any naming in feature.history { naming.name is some(name) and spells(typed, span, name) }
 }
 
 // Finds whole names. Case and separators don't count, so soilDryLevel can be typed as
 // "soil dry level" or as "soildrylevel".
 pub fn find_whole(typed: [Text], features: [Feature]) -> List<Mention> {
-  claim every mention in result { mention.is_within(typed.size) }
+  claim every mention in result {
+    features.has(mention.feature)
+      and every place in mention.places { spells(typed, place.words, place.name) }
+  }
+
   claim every feature in features {
-    if typed.size > 0 and is_a_name_of(typed, feature) {
-      is_mentioned_throughout(result, feature, typed.size)
+    every span: Span {
+      if not typed.has("") and is_a_name_of(typed, span, feature) {
+        is_mentioned_at(result, feature, span)
+      }
     }
   }
 
@@ -66,7 +72,13 @@ pub fn find_whole(typed: [Text], features: [Feature]) -> List<Mention> {
 }
 
 fn places_of(feature: Feature, typed: [Text]) -> List<Place> {
-  claim if typed.size > 0 and is_a_name_of(typed, feature) { has_whole(result, typed.size) }
+  claim every place in result {
+    feature.has_had(place.name) and spells(typed, place.words, place.name)
+  }
+
+  claim every span: Span {
+    if not typed.has("") and is_a_name_of(typed, span, feature) { has_place(result, span) }
+  }
 
   var places = List<Place>()
   for naming in feature.history {
@@ -77,36 +89,65 @@ fn places_of(feature: Feature, typed: [Text]) -> List<Place> {
 }
 
 fn places_of_name(name: Str, typed: [Text]) -> List<Place> {
-  claim if typed.size > 0 and spells(typed, words.split(name)) { has_whole(result, typed.size) }
+  claim every place in result { place.name == name and spells(typed, place.words, name) }
+  claim every span: Span {
+    if not typed.has("") and spells(typed, span, name) { has_place(result, span) }
+  }
 
   parts = words.split(name)
   var places = List<Place>()
   for start in 0..typed.size {
-    invariant if start > 0 and spells(typed, parts) { has_whole(places, typed.size) }
+    invariant every span: Span {
+      if span.start < start and not typed.has("") and spells(typed, span, name) {
+        has_place(places, span)
+      }
+    }
 
-    if words_spelling(parts, typed[start..]) is some(size) {
-      places.push(Place { name, words: Span { start, end: start + size } })
+    if end_of_spelling(parts, typed, start) is some(end) {
+      places.push(Place { name, words: Span { start, end } })
     }
   }
 
   places
 }
 
-// Returns how many words at the start of `typed` have just the letters of `parts`.
-fn words_spelling(parts: [Text], typed: [Text]) -> Size? {
-  claim if typed.size > 0 and spells(typed, parts) { result == typed.size }
+// Finds where the typed words from `start` on have had just the letters of `parts`.
+fn end_of_spelling(parts: [Text], typed: [Text], start: Size) -> Size? {
+  require start <= typed.size
+  spec wanted = words.letters_of(parts)
+  claim if result is some(end) {
+    start < end <= typed.size and words.letters_of(typed[start..end]) == wanted
+  }
 
-  letters = parts.join("")
-  var rest: Str = letters
-  for at, word in typed {
-    invariant if spells(typed, parts) { rest.bytes == words.letters_of(typed[at..]) }
-    invariant at == 0 or not rest.is_empty()
+  claim every end in start + 1..=typed.size {
+    if not typed.has("") and words.letters_of(typed[start..end]) == wanted { result == end }
+  }
 
-    prove if spells(typed, parts) {
-      rest.bytes[..word.size] == word.bytes and rest.bytes.starts_with(word.bytes)
+  joined = parts.join("")
+  var rest: Str = joined
+  for at in start..typed.size {
+    invariant words.letters_of(typed[start..at]) + rest.bytes == wanted
+    invariant every end in start + 1..=at { words.letters_of(typed[start..end]) != wanted }
+
+    prove every end in at + 1..=typed.size {
+      words.letters_of(typed[start..end])
+        == words.letters_of(typed[start..at])
+          + typed[at].bytes
+          + words.letters_of(typed[at + 1..end])
     }
 
-    rest = try rest.strip_prefix(word)
+    prove every end in at + 1..=typed.size {
+      if words.letters_of(typed[start..end]) == wanted {
+        rest.bytes == typed[at].bytes + words.letters_of(typed[at + 1..end])
+          and rest.bytes.starts_with(typed[at].bytes)
+      }
+    }
+
+    prove every end in at + 2..=typed.size {
+      typed.has("") or words.letters_of(typed[at + 1..end]).size > 0
+    }
+
+    rest = try rest.strip_prefix(typed[at])
     if rest.is_empty() { return at + 1 }
   }
 
@@ -156,10 +197,8 @@ pub fn find_by_word(typed: [Text], positions: [Size], features: [Feature]) -> Li
 // Gives each feature one mention, and so one note. Its whole names come before any guesses.
 pub fn merge(whole: [Mention], guesses: [Mention]) -> List<Mention> {
   claim every feature: Feature {
-    every size: Int {
-      if is_mentioned_throughout(whole, feature, size) {
-        is_mentioned_throughout(result, feature, size)
-      }
+    every span: Span {
+      if is_mentioned_at(whole, feature, span) { is_mentioned_at(result, feature, span) }
     }
   }
 

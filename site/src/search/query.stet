@@ -4,6 +4,7 @@ import ../manual/release { Release }
 import ../manual/section { Section, Span }
 import ./highlight { Highlights }
 import ./index { EditionId, Index, Lookup, Weight, add_weight }
+import ./letters { count_before, is_break, letters_in }
 import ./mention { Mention }
 import ./words { Word }
 
@@ -24,9 +25,37 @@ pub spec fn Query.is_about(self, feature: Feature, release: Release) -> Bool {
   }
 }
 
-// Whether this is the feature's name in any release. A name needs a letter or a digit.
-pub spec fn is_ever_called(feature: Feature, name: Str) -> Bool {
-  words.split(name).size > 0 and any naming in feature.history { naming.name == name }
+// Whether this is the feature's name in any release, in any case and with any separators. A name
+// needs a letter or a digit.
+pub spec fn is_ever_called(feature: Feature, typed: [u8]) -> Bool {
+  letters_in(typed).size > 0 and any naming in feature.history {
+    naming.name is some(name) and letters_in(name) == letters_in(typed)
+  }
+}
+
+// Whether this stretch of the text is such a name, and is set apart from the words around it.
+pub spec fn is_named_at(feature: Feature, text: Str, span: Span) -> Bool {
+  opaque
+
+  span.start <= span.end <= text.size
+    and is_break(text, span.start)
+    and is_break(text, span.end)
+    and is_ever_called(feature, text.bytes[span.start..span.end])
+}
+
+// Which of the words lie in this stretch of their text.
+pub spec fn positions_in(found: [Word], span: Span) -> Span {
+  Span { start: count_before(found, span.start), end: count_before(found, span.end) }
+}
+
+proof fn name_is_spelled(found: [Word], text: Str, feature: Feature, span: Span) {
+  require letters.are_words_of(found, text) and is_named_at(feature, text, span)
+  claim mention.is_a_name_of(found.map(word => word.text), positions_in(found, span), feature)
+
+  positions = positions_in(found, span)
+  letters.break_is_in_gap(found, text, span.start)
+  letters.break_is_in_gap(found, text, span.end)
+  letters.words_spell(found, text, positions.start, positions.end, span.start, span.end)
 }
 
 // Whether the section, as it's written in this release, has the feature's name in this release.
@@ -42,6 +71,16 @@ pub fn Query.new(index: Index, text: Str) -> Query {
   claim every feature in index.manual.features {
     if is_ever_called(feature, text) {
       every release: Release { result.is_about(feature, release) }
+    }
+  }
+
+  claim every feature in index.manual.features {
+    every span: Span {
+      if is_named_at(feature, text, span) {
+        every list in result.mentions {
+          mention.is_mentioned_at(list, feature, positions_in(index.find_words(text), span))
+        }
+      }
     }
   }
 
@@ -70,15 +109,28 @@ pub fn Query.new(index: Index, text: Str) -> Query {
     )
   })
 
+  prove not typed.has("")
+  prove every feature in features {
+    every span: Span {
+      if is_named_at(feature, text, span) {
+        mention.is_mentioned_at(whole, feature, positions_in(found, span))
+      }
+    }
+  } by {
+    name_is_spelled(found, text, feature, span)
+  }
+
   prove every feature in features {
     if is_ever_called(feature, text) {
-      typed.size > 0 and mention.is_mentioned_throughout(whole, feature, typed.size)
+      typed.size > 0 and mention.is_a_name_of(typed, Span { start: 0, end: typed.size }, feature)
     }
   }
 
   prove every feature in features {
     if is_ever_called(feature, text) {
-      every list in mentions { mention.is_mentioned_throughout(list, feature, typed.size) }
+      every list in mentions {
+        mention.is_mentioned_at(list, feature, Span { start: 0, end: typed.size })
+      }
     }
   }
 

@@ -1,6 +1,6 @@
 // The search itself. The page's main rules are claims on `search`.
 import ../manual/release { Release }
-import ../manual/section { Section }
+import ../manual/section { Section, Span }
 import ./excerpt { Excerpt }
 import ./highlight { Highlights, Piece }
 import ./index { Index }
@@ -140,7 +140,8 @@ pub fn search(index: Index, text: Str, release: Release) -> Results {
       }
   }
 
-  // A feature is found by any name that it has had, or will have.
+  // A feature is found by any name that it has had or will have, in any case and with any
+  // separators.
   claim every feature in index.manual.features {
     every section in index.manual.sections {
       if query.is_ever_called(feature, text) and query.documents(section, feature, release) {
@@ -149,9 +150,12 @@ pub fn search(index: Index, text: Str, release: Release) -> Results {
     }
   }
 
-  // It also gets a note, which has its name in the chosen release, or says that it has none there.
+  // Among other words too, it gets a note, which has its name in the chosen release, or says that
+  // it has none there.
   claim every feature in index.manual.features {
-    if query.is_ever_called(feature, text) { note.has_name_of(result.notes, feature, release) }
+    every span: Span {
+      if query.is_named_at(feature, text, span) { note.has_name_of(result.notes, feature, release) }
+    }
   }
 
   // A note is right about whether a name is older or later, and when a feature arrives or went.

@@ -1,6 +1,8 @@
 import ../manual/feature { Feature, named }
 import ../manual/source
 import ../sprig/sprig { handbook }
+import ./helpers { hits_of, marks_of }
+import ./words
 
 // Writes each chapter as its title and the ids of its hits.
 fn outline(results: Results) -> List<Text> {
@@ -92,6 +94,20 @@ test "each of Sprig's names, in each release, leads to its name there, highlight
         expect best.any(
           hit => hit.section.id == feature.home and marked(hit.excerpt?.pieces else []).has(name)
         )
+      }
+    }
+  }
+}
+
+test "so does each name in lower case with spaces, or run together in a question" {
+  index = Index(handbook)
+  release = Release.all[each(0..6)]
+  for feature in handbook.features {
+    name = feature.name_in(release) else continue
+    for parts in feature.history.filter_map(naming => words.split(try naming.name)) {
+      for typed in [parts.join(" "), "What is {parts.join("").upper_ascii()} for?"] {
+        home = hits_of(search(index, typed, release)).filter(hit => hit.section.id == feature.home)
+        expect (typed, home.flat_map(marks_of).has(name)) == (typed, true)
       }
     }
   }
