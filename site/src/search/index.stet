@@ -1,8 +1,10 @@
 // An inverted index of every release. A wording that several releases share is indexed once.
-import ../manual/manual { Manual }
+import ../manual/feature { Feature }
+import ../manual/manual { Manual, id_has_one_section }
 import ../manual/release { Release }
-import ../manual/section { Edition, Section }
+import ../manual/section { Edition, Section, Wording }
 import ./letters { are_words_of, cover, is_read_from, is_separator, words_spell }
+import ./matching
 import ./mention
 import ./words { Word }
 
@@ -26,44 +28,167 @@ fn Headword.is_begun_by(self, typed: Str) -> Bool {
 // A word that's only in a chapter's title has no counts, so it finds no section by itself.
 type Entry { stem: Text, counts: Map<EditionId, Count> = Map() }
 
-pub type Index {
-  pub readonly manual: Manual,
-  pub readonly titles: List<Text> = [],
-  entries: Map<Headword, Entry> = Map(),
-  hyphenated: Set<Text> = Set(),
+spec fn is_counted(entries: Map<Headword, Entry>, word: Headword, id: EditionId) -> Bool {
+  entries.get(word) is some(entry) and entry.counts.has(id)
 }
 
-pub fn Index.new(manual: Manual) -> Index {
-  var index = Index { manual }
-  for section in manual.sections {
-    if not index.titles.has(section.chapter) {
-      index.titles.push(section.chapter)
-      _ = index.learn(section.chapter)
-    }
+spec fn has_words_of(entries: Map<Headword, Entry>, wording: Wording, id: EditionId) -> Bool {
+  every text: Text {
+    if matching.writes_plainly(wording, text) { is_counted(entries, Headword { text }, id) }
+  }
+}
 
-    for edition in section.editions {
-      id = EditionId(section, edition)
-      index.add(id, edition.wording.heading.text, is_heading: true)
-      for block in edition.wording.body { index.add(id, block.text) }
+spec fn is_written_in(manual: Manual, word: Str, id: EditionId) -> Bool {
+  any section in manual.sections {
+    any edition in section.editions {
+      EditionId(section, edition) == id and matching.writes(edition.wording, word)
+    }
+  }
+}
+
+pub type Index {
+  pub readonly manual: Manual,
+  pub readonly titles: List<Text>,
+  entries: Map<Headword, Entry>,
+  hyphenated: Set<Text>,
+}
+  claim is_index_of(@manual, @entries, @hyphenated)
+
+// Every word of every edition is counted, and no edition is counted for a word that it lacks.
+spec fn is_index_of(manual: Manual, entries: Map<Headword, Entry>, hyphenated: Set<Text>) -> Bool {
+  opaque
+
+  is_complete = every section in manual.sections {
+    every edition in section.editions {
+      has_words_of(entries, edition.wording, EditionId(section, edition))
     }
   }
 
-  index
+  is_complete and adds_nothing_to(manual, entries, hyphenated) and have_stems(entries)
 }
 
-fn Index.add(edit self, id: EditionId, text: Str, is_heading: Bool = false) {
-  for word in @learn(text) {
+spec fn adds_nothing_to(
+  manual: Manual,
+  entries: Map<Headword, Entry>,
+  hyphenated: Set<Text>,
+) -> Bool {
+  (every word in hyphenated { matching.is_ever_hyphenated(manual, word) })
+    and every word: Headword {
+      every id: EditionId {
+        if is_counted(entries, word, id) { is_written_in(manual, word.text, id) }
+      }
+    }
+}
+
+spec fn have_stems(entries: Map<Headword, Entry>) -> Bool {
+  every word, entry in entries { entry.stem == words.stem(word.text) }
+}
+
+// An index that has only a part of the manual so far.
+type Builder { entries: Map<Headword, Entry> = Map(), hyphenated: Set<Text> = Set() }
+  claim have_stems(@entries)
+
+pub fn Index.new(manual: Manual) -> Index {
+  claim result.manual == manual
+
+  var builder = Builder {}, titles = List<Text>()
+  for at, section in manual.sections {
+    invariant adds_nothing_to(manual, builder.entries, builder.hyphenated)
+    invariant every done in manual.sections[..at] {
+      every edition in done.editions {
+        has_words_of(builder.entries, edition.wording, EditionId(done, edition))
+      }
+    }
+
+    if not titles.has(section.chapter) {
+      titles.push(section.chapter)
+      _ = builder.learn(section.chapter, manual.features)
+    }
+
+    builder.add_section(section, manual)
+  }
+
+  Builder { entries, hyphenated } = take builder
+  Index { manual, titles, entries, hyphenated }
+}
+
+spec fn Builder.has_all_of(self, earlier: Builder) -> Bool {
+  every word: Headword {
+    every id: EditionId {
+      if is_counted(earlier.entries, word, id) { is_counted(@entries, word, id) }
+    }
+  }
+}
+
+fn Builder.add_section(edit self, section: Section, manual: Manual) {
+  proved require manual.sections.has(section) and adds_nothing_to(manual, @entries, @hyphenated)
+  claim @has_all_of(old self) and adds_nothing_to(manual, @entries, @hyphenated)
+  claim every edition in section.editions {
+    has_words_of(@entries, edition.wording, EditionId(section, edition))
+  }
+
+  for edition in section.editions {
+    @add_wording(EditionId(section, edition), edition.wording, manual.features)
+  }
+}
+
+fn Builder.add_wording(edit self, id: EditionId, wording: Wording, features: [Feature]) {
+  claim @has_all_of(old self) and has_words_of(@entries, wording, id)
+  claim every word in @hyphenated {
+    (old @hyphenated).has(word) or matching.hyphenates(wording, word)
+  }
+
+  claim every word: Headword {
+    every other: EditionId {
+      if is_counted(@entries, word, other) and not is_counted(old @entries, word, other) {
+        other == id and matching.writes(wording, word.text)
+      }
+    }
+  }
+
+  @count(id, @learn(wording.heading.text, features), is_heading: true)
+  for block in wording.body { @count(id, @learn(block.text, features)) }
+}
+
+fn Builder.count(edit self, id: EditionId, headwords: [Headword], is_heading: Bool = false) {
+  claim identical(@hyphenated, old @hyphenated)
+  claim every word: Headword {
+    every other: EditionId {
+      is_counted(@entries, word, other)
+        == (is_counted(old @entries, word, other) or (other == id and headwords.has(word)))
+    }
+  }
+
+  for word in headwords {
     edit count = @entries[word].counts.get_or_insert(id, Count {})
     if is_heading { count.in_heading += 1 } else { count.in_body += 1 }
   }
 }
 
 // Gives each of the text's words an entry, and returns them.
-fn Index.learn(edit self, text: Str) -> List<Headword> {
-  var headwords = words.split(text).map(word => Headword { text: word })
+fn Builder.learn(edit self, text: Str, features: [Feature]) -> List<Headword> {
+  claim every word: Text {
+    if matching.has_plain(text, word) { result.has(Headword { text: word }) }
+  }
+
+  claim every word in result {
+    matching.has_plain(text, word.text) or matching.has_hyphenated(text, word.text)
+  }
+
+  claim every word in @hyphenated {
+    (old @hyphenated).has(word) or matching.has_hyphenated(text, word)
+  }
+
+  claim every word: Headword {
+    every id: EditionId {
+      is_counted(@entries, word, id) == is_counted(old @entries, word, id)
+    }
+  }
+
+  var headwords = words.find_words(text).map(word => Headword { text: word.text })
   for word in words.find_hyphenated(text) {
     // A name such as --dry-run means its feature, and isn't a word of its own.
-    if not mention.find_whole([word.text], @manual.features).is_empty() { continue }
+    if not mention.find_whole([word.text], features).is_empty() { continue }
     @hyphenated.add(word.text)
     headwords.push(Headword { text: word.text, first_part: word.parts[0].text })
   }
@@ -149,23 +274,74 @@ pub data Score { is_in_heading: Bool = false, weight: Weight = 0 }
 // `forms` are the manual's words that a typed word can stand for.
 pub data Lookup { forms: Set<Text> = Set(), scores: Map<EditionId, Score> = Map() }
 
+// Whether it finds each edition that has the typed word, and no other.
+pub spec fn Lookup.is_right_for(self, typed: Str, manual: Manual) -> Bool {
+  opaque
+
+  (every form in @forms { matching.may_stand_for(typed, form) })
+    and every section in manual.sections {
+      every edition in section.editions {
+        @is_right_about(edition.wording, EditionId(section, edition), typed, manual)
+      }
+    }
+}
+
+pub spec fn Lookup.is_right_about(
+  self,
+  wording: Wording,
+  id: EditionId,
+  typed: Str,
+  manual: Manual,
+) -> Bool {
+  misses_none = every word: Text {
+    if matching.writes_plainly(wording, word) and matching.must_stand_for(typed, word, manual) {
+      @scores.has(id) and @forms.has(word)
+    }
+  }
+
+  misses_none and (not @scores.has(id) or any form in @forms { matching.writes(wording, form) })
+}
+
+proof fn id_has_one_wording(manual: Manual, section: Section, edition: Edition, word: Str) {
+  require manual.sections.has(section) and section.editions.has(edition)
+  require is_written_in(manual, word, EditionId(section, edition))
+  claim matching.writes(edition.wording, word)
+
+  prove every other in manual.sections {
+    if other.id == section.id { other == section }
+  } by {
+    id_has_one_section(manual, other, section)
+  }
+}
+
 pub fn Index.look_up(self, typed: Str) -> Lookup {
   claim never panics
+  claim result.is_right_for(typed, @manual)
 
   stem = words.stem(typed)
   is_hyphenated = @hyphenated.has(typed)
   var lookup = Lookup {}
   for word, entry in @entries {
+    invariant every form in lookup.forms { matching.may_stand_for(typed, form) }
+    invariant every id, _ in lookup.scores {
+      any other: Headword {
+        lookup.forms.has(other.text) and is_counted(@entries, other, id)
+      }
+    }
+
+    invariant every other, done in @entries {
+      if not _rest.has(other)
+          and (done.stem == stem or (not is_hyphenated and other.is_begun_by(typed))) {
+        lookup.forms.has(other.text) and every id, _ in done.counts { lookup.scores.has(id) }
+      }
+    }
+
     if entry.stem != stem and (is_hyphenated or not word.is_begun_by(typed)) { continue }
 
     // A word that's only half typed counts for less.
     closeness = if entry.stem == stem { 5 } else { 2 }
     lookup.forms.add(word.text)
-    for id, count in entry.counts {
-      edit score = lookup.scores.get_or_insert(id, Score {})
-      score.is_in_heading = score.is_in_heading or count.in_heading > 0
-      score.weight = add_weight(score.weight, closeness * (count.in_heading + count.in_body))
-    }
+    add_scores(edit lookup.scores, entry.counts, closeness)
   }
 
   // A rare word says more than a common one, and each repeat says less than the one before.
@@ -173,5 +349,41 @@ pub fn Index.look_up(self, typed: Str) -> Lookup {
   spread = lookup.scores.size
   for _, edit score in lookup.scores { score.weight = (2000 * score.weight / spread).isqrt() }
 
+  prove every text: Text {
+    every id: EditionId {
+      if is_counted(@entries, Headword { text }, id)
+          and matching.must_stand_for(typed, text, @manual) {
+        lookup.scores.has(id) and lookup.forms.has(text)
+      }
+    }
+  }
+
+  prove every id, _ in lookup.scores {
+    any form in lookup.forms { is_written_in(@manual, form, id) }
+  }
+
+  prove every section in @manual.sections {
+    every edition in section.editions {
+      every form in lookup.forms {
+        if is_written_in(@manual, form, EditionId(section, edition)) {
+          matching.writes(edition.wording, form)
+        }
+      }
+    }
+  } by {
+    id_has_one_wording(@manual, section, edition, form)
+  }
+
   lookup
+}
+
+fn add_scores(edit scores: Map<EditionId, Score>, counts: Map<EditionId, Count>, closeness: Int) {
+  require 0 <= closeness <= 5
+  claim every id: EditionId { scores.has(id) == ((old scores).has(id) or counts.has(id)) }
+
+  for id, count in counts {
+    edit score = scores.get_or_insert(id, Score {})
+    score.is_in_heading = score.is_in_heading or count.in_heading > 0
+    score.weight = add_weight(score.weight, closeness * (count.in_heading + count.in_body))
+  }
 }

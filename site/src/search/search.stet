@@ -1,4 +1,5 @@
 // The search itself. The page's main rules are claims on `search`.
+import ../manual/manual
 import ../manual/release { Release }
 import ../manual/section { Section, Span }
 import ./excerpt { Excerpt }
@@ -102,9 +103,7 @@ pub fn search(index: Index, text: Str, release: Release) -> Results {
   }
 
   // No section is listed twice.
-  claim every id: Text {
-    times_listed(result.chapters, id) <= index.manual.sections.count(section => section.id == id)
-  }
+  claim every id: Text { times_listed(result.chapters, id) <= 1 }
 
   // The count under each release is the number of results that picking it gives: it's right for the
   // chosen one, and what's counted doesn't depend on the choice.
@@ -181,6 +180,8 @@ pub fn search(index: Index, text: Str, release: Release) -> Results {
     reaches.count(reach => reach.section.id == id)
       == index.manual.sections.count(section => section.id == id)
   }
+
+  proof manual.ids_are_unique(index.manual)
 
   prove every reach in reaches {
     reach.releases.has(release) == is_reached(reaches, reach.section, release)

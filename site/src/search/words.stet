@@ -28,6 +28,8 @@ fn is_hump(text: Str, at: Size) -> Bool {
 }
 
 pub fn find_words(text: Str) -> List<Word> {
+  claim never panics
+  claim terminates
   claim letters.are_words_of(result, text)
 
   var found = List<Word>(), start = 0
@@ -110,6 +112,8 @@ pub fn find_hyphenated(text: Str) -> List<Hyphenated> {
 // Drops common English endings, so that "calibrate" and "calibrating" meet. A stem is only ever
 // compared with another, so it needn't be a word.
 pub fn stem(word: Str) -> Text {
+  claim never panics
+
   if word.size > 4 and word.strip_suffix("ies") is some(start) { return "{start}y" }
 
   var rest = word
