@@ -25,14 +25,28 @@ fn continues_name(text: Str, at: Int) -> Bool {
 
 // Whether the name is here by itself, and not as a part of a longer one.
 fn is_name_at(text: Str, name: Str, at: Size) -> Bool {
+  require at <= text.size
+  claim result == stands_alone_at(text, name, at)
+
   not name.is_empty()
     and not continues_name(text, at - 1)
     and text.bytes[at..].starts_with(name.bytes)
     and not continues_name(text, at + name.size)
 }
 
+spec fn is_name_byte(byte: u8) -> Bool { byte is 'a'..='z' | 'A'..='Z' | '0'..='9' | '_' }
+
+// This says again what is_name_at works out, so that a slip in that can't change the claims too.
+spec fn stands_alone_at(text: Str, name: Str, start: Size) -> Bool {
+  end = start + name.size
+  start < end <= text.size
+    and text.bytes[start..end] == name.bytes
+    and (start == 0 or not is_name_byte(text[start - 1]))
+    and (end == text.size or not is_name_byte(text[end]))
+}
+
 pub spec fn has_name(text: Str, name: Str) -> Bool {
-  any at in 0..text.size { is_name_at(text, name, at) }
+  any at in 0..text.size { stands_alone_at(text, name, at) }
 }
 
 pub fn find_name(text: Str, name: Str) -> List<Span> {
@@ -41,7 +55,7 @@ pub fn find_name(text: Str, name: Str) -> List<Span> {
 
   var spans = List<Span>()
   for start in 0..text.size {
-    invariant spans.is_empty() == every at in 0..start { not is_name_at(text, name, at) }
+    invariant spans.is_empty() == every at in 0..start { not stands_alone_at(text, name, at) }
 
     if is_name_at(text, name, start) { spans.push(Span { start, end: start + name.size }) }
   }

@@ -60,6 +60,8 @@ proof fn name_is_spelled(found: [Word], text: Str, feature: Feature, span: Span)
 
 // Whether the section, as it's written in this release, has the feature's name in this release.
 pub spec fn documents(section: Section, feature: Feature, release: Release) -> Bool {
+  opaque
+
   wording = section.wording_in(release) else return false
   name = feature.name_in(release) else return false
   highlight.has_name(wording.heading.text, name)
@@ -201,18 +203,57 @@ pub fn Fit.rank(self) -> (Int, Int, Int, Int, Int) {
   (Int(@ground), @missing, -@by_name, -@in_heading, -@weight)
 }
 
+// A section has a term by its chapter's title, by a feature that the term stands for, or by itself.
+pub spec fn Query.finds(self, term: Term, section: Section, release: Release) -> Bool {
+  opaque
+
+  edition = section.edition_in(release) else return false
+  is_by_name = any mention in @mentions_for(release) {
+    mention.covers(term.position) and documents(section, mention.feature, release)
+  }
+
+  @chapters.has(section.chapter)
+    or is_by_name
+    or (not term.is_in_identifier and term.lookup.scores.has(EditionId(section, edition)))
+}
+
+pub spec fn Query.count_in(self, section: Section, release: Release) -> Int {
+  opaque
+
+  claim 0 <= result <= @terms.size and (result == 0 or section.exists_in(release))
+
+  @terms.count(term => @finds(term, section, release))
+}
+
 pub fn Query.fit(self, section: Section, release: Release) -> Fit? {
   claim never panics
+  claim if result is some(fit) { fit.missing == @terms.size - @count_in(section, release) }
   claim (result is not none) == section.exists_in(release)
-  claim every feature: Feature {
-    if @is_about(feature, release) and documents(section, feature, release) { result?.missing == 0 }
-  }
 
   id = EditionId(section, try section.edition_in(release))
   named = @mentions_in(section, release)
   unnamed = terms_outside(named, @terms)
   missing = unnamed.count(term => term.is_in_identifier or not term.is_in(id))
   is_in_named_chapter = @chapters.has(section.chapter)
+
+  prove every term in @terms {
+    @finds(term, section, release)
+      == (is_in_named_chapter
+        or named.any(mention => mention.covers(term.position))
+        or not (term.is_in_identifier or not term.is_in(id)))
+  }
+
+  prove if is_in_named_chapter { @count_in(section, release) == @terms.size }
+  prove missing == @terms.count(
+    term => not named.any(mention => mention.covers(term.position))
+      and (term.is_in_identifier or not term.is_in(id))
+  )
+  prove if not is_in_named_chapter {
+    missing == @terms.count(term => not @finds(term, section, release))
+  }
+
+  prove @terms.count(term => not @finds(term, section, release)) + @count_in(section, release)
+    == @terms.size
 
   // These all tie, so they stay in reading order.
   if is_in_named_chapter and missing > 0 { return Fit { ground: :title } }

@@ -6,8 +6,18 @@ import ../manual/section { Section }
 pub data Reach { section: Section, releases: List<Release> }
   where releases.all(release => section.exists_in(release))
 
+pub spec fn size_in(reaches: [Reach], release: Release) -> Int {
+  opaque
+
+  reaches.count(reach => reach.releases.has(release))
+}
+
 // The releases in which anything matches, oldest first.
 pub fn releases_of(reaches: [Reach]) -> List<Release> {
+  claim every release: Release {
+    result.has(release) == any reach in reaches { reach.releases.has(release) }
+  }
+
   Release.all.filter(release => reaches.any(reach => reach.releases.has(release)))
 }
 

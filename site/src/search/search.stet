@@ -2,6 +2,7 @@
 import ../manual/manual
 import ../manual/release { Release }
 import ../manual/section { Section, Span }
+import ./answer { Answers, is_answer }
 import ./excerpt { Excerpt }
 import ./highlight { Highlights, Piece }
 import ./index { Index }
@@ -29,6 +30,9 @@ pub fn Results.size(self) -> Int { @chapters.sum(chapter => chapter.hits.size) }
 
 // How many sections the same query finds in each release.
 pub fn Results.sizes(self) -> List<Int> {
+  claim result.size == Release.all.size
+  claim every release: Release { result[Int(release)] == reach.size_in(@reaches, release) }
+
   Release.all.map(release => @reaches.count(reach => reach.releases.has(release)))
 }
 
@@ -63,31 +67,9 @@ spec fn is_reached(reaches: [Reach], section: Section, release: Release) -> Bool
   any reach in reaches { reach.section == section and reach.releases.has(release) }
 }
 
-// Where each section has as many of the words as any section of any release does.
-spec fn closest_of(asked: Query, sections: [Section]) -> [Reach] {
-  sections.map(section => reach_of(asked, section, fewest_missing(asked, sections)))
-}
-
-spec fn is_answer(asked: Query, closest: [Reach], section: Section, release: Release) -> Bool {
-  opaque
-
-  has_its_own = any reach in closest { reach.releases.has(release) }
-  if has_its_own { return is_reached(closest, section, release) }
-
-  lacks_none = every reach in closest {
-    reach.releases.is_empty() or reach.section.exists_in(release)
-  }
-
-  is_found_elsewhere = any reach in closest {
-    reach.section == section and not reach.releases.is_empty()
-  }
-
-  lacks_none and is_found_elsewhere and has_some_word(asked, section, release)
-}
-
 pub fn search(index: Index, text: Str, release: Release) -> Results {
   spec wanted = Query(index, text)
-  spec best = closest_of(wanted, index.manual.sections)
+  spec all = index.manual.sections
 
   // Every search comes to an answer, so the claims below leave none out.
   claim never panics
@@ -108,12 +90,27 @@ pub fn search(index: Index, text: Str, release: Release) -> Results {
   // The count under each release is the number of results that picking it gives: it's right for the
   // chosen one, and what's counted doesn't depend on the choice.
   claim result.size() == result.sizes()[Int(release)]
-  claim result.reaches == widen(wanted, best)
+  claim every other: Release {
+    result.sizes()[Int(other)] == answer.count_of(wanted, all, other)
+  }
+
+  // The advice when nothing matches names just the releases that do list something.
+  claim every other: Release {
+    result.answering_releases().has(other)
+      == any section in all { is_answer(wanted, all, section, other) }
+  }
 
   // A release with any of the closest matches lists just those. One that has none, but has all of
   // their sections, lists those with some of the words.
   claim every section in index.manual.sections {
-    is_listed(result.chapters, section) == is_answer(wanted, best, section, release)
+    is_listed(result.chapters, section) == is_answer(wanted, all, section, release)
+  }
+
+  // Results are called partial just when they lack some of the words.
+  claim every section in all {
+    if is_listed(result.chapters, section) {
+      result.is_partial == (wanted.count_in(section, release) < wanted.terms.size)
+    }
   }
 
   // Nobody is sent to another release for a section that's among their own results.
@@ -124,7 +121,7 @@ pub fn search(index: Index, text: Str, release: Release) -> Results {
   // The list of other releases has each section that another release lists, and this one doesn't.
   claim every section in index.manual.sections {
     every other: Release {
-      if is_answer(wanted, best, section, other) and not is_listed(result.chapters, section) {
+      if is_answer(wanted, all, section, other) and not is_listed(result.chapters, section) {
         any miss in reach.misses(result.reaches, release) { miss.section == section }
       }
     }
@@ -132,10 +129,10 @@ pub fn search(index: Index, text: Str, release: Release) -> Results {
 
   // Each leads to the nearest release that does list it, and gives the true reason.
   claim every miss in reach.misses(result.reaches, release) {
-    is_answer(wanted, best, miss.section, miss.nearest)
+    is_answer(wanted, all, miss.section, miss.nearest)
       and miss.reason.is_true_of(miss.section, release)
       and every other: Release {
-        if is_answer(wanted, best, miss.section, other) { release.prefers(miss.nearest, other) }
+        if is_answer(wanted, all, miss.section, other) { release.prefers(miss.nearest, other) }
       }
   }
 
@@ -166,97 +163,57 @@ pub fn search(index: Index, text: Str, release: Release) -> Results {
   }
 
   asked = Query(index, text)
-  allowance = fewest_missing(asked, index.manual.sections)
-  closest = index.manual.sections.map(section => reach_of(asked, section, allowance))
-  reaches = widen(asked, closest)
-  hits = find_hits(asked, reaches, release)
-  best_releases = reach.releases_of(closest)
-  is_widened = not hits.is_empty() and not best_releases.has(release)
-
-  // find_hits goes by the reaches, and these steps tie those to the manual's sections.
-  prove identical(closest, best)
-  prove reaches.map(reach => reach.section) == index.manual.sections
-  prove every id: Text {
-    reaches.count(reach => reach.section.id == id)
-      == index.manual.sections.count(section => section.id == id)
-  }
+  Answers { reaches, best_releases, is_partial } = take answer.find(asked, index.manual.sections)
+  chapters = list_chapters(asked, reaches, release)
+  is_widened = not chapters.is_empty() and not best_releases.has(release)
 
   proof manual.ids_are_unique(index.manual)
-
-  prove every reach in reaches {
-    reach.releases.has(release) == is_reached(reaches, reach.section, release)
+  proof answer.counts_are_right(reaches, asked, all)
+  proof answer.misses_are_right(reaches, asked, all, release)
+  proof answer.full_matches_are_answers(asked, all, release)
+  prove every section in all {
+    is_listed(chapters, section) == is_answer(asked, all, section, release)
   }
 
-  prove every section in index.manual.sections {
-    is_reached(reaches, section, release) == is_answer(wanted, best, section, release)
+  prove every id: Text { times_listed(chapters, id) <= 1 }
+  prove every feature in index.manual.features {
+    every section in all {
+      if asked.is_about(feature, release) and query.documents(section, feature, release) {
+        every term in asked.terms { asked.finds(term, section, release) }
+      }
+    }
   }
 
   Results {
-    chapters: group_by_chapter(hits),
+    chapters,
     notes: note.explain(asked.mentions_for(release), release),
     reaches,
-    is_partial: allowance > 0 or is_widened,
+    is_partial: is_partial or is_widened,
     better_releases: if is_widened { best_releases } else { [] },
   }
 }
 
-// This goes by every release. If only a newer one has the right section, saying so helps more than
-// a list of near misses would.
-fn fewest_missing(asked: Query, sections: [Section]) -> Size {
-  fits =
-    sections.flat_map(section => Release.all.filter_map(release => asked.fit(section, release)))
-  fits.map(fit => fit.missing).filter(missing => missing < asked.terms.size).min() else 0
-}
-
-fn close_fit(asked: Query, section: Section, release: Release, allowance: Size) -> Fit? {
-  fit = try asked.fit(section, release)
-  if asked.terms.is_empty() or fit.missing > allowance { none } else { fit }
-}
-
-fn reach_of(asked: Query, section: Section, allowance: Size) -> Reach {
-  claim every release: Release {
-    result.releases.has(release) == (close_fit(asked, section, release, allowance) is not none)
-  }
-
-  releases =
-    Release.all.filter(release => close_fit(asked, section, release, allowance) is not none)
-  Reach { section, releases }
-}
-
-// A release with none of the closest matches may still have all of their sections, in other words.
-// Its reader needs no other manual, so there one word is enough to find each of them.
-fn widen(asked: Query, closest: [Reach]) -> List<Reach> {
-  claim every section: Section {
-    every release: Release {
-      is_reached(result, section, release) == is_answer(asked, closest, section, release)
+fn list_chapters(asked: Query, reaches: [Reach], release: Release) -> List<Chapter> {
+  claim never panics
+  claim every chapter in result {
+    every hit in chapter.hits {
+      is_reached(reaches, hit.section, release)
+        and hit.section.chapter == chapter.title
+        and hit.is_word_for_word(release)
     }
   }
 
-  reworded = Release.all.filter(release => reach.is_only_reworded(closest, release))
-  closest.map(reach => widen_to(asked, reach, reworded))
-}
-
-fn widen_to(asked: Query, closest: Reach, reworded: [Release]) -> Reach {
-  claim result.section == closest.section
-  claim every release: Release {
-    result.releases.has(release)
-      == (closest.releases.has(release)
-        or (not closest.releases.is_empty()
-          and reworded.has(release)
-          and has_some_word(asked, closest.section, release)))
+  claim every section: Section {
+    is_listed(result, section) == is_reached(reaches, section, release)
   }
 
-  if closest.releases.is_empty() { return closest }
-  releases = Release.all.filter(release => {
-    closest.releases.has(release)
-      or (reworded.has(release) and has_some_word(asked, closest.section, release))
-  })
+  claim result.sum(chapter => chapter.hits.size)
+    == reaches.count(reach => reach.releases.has(release))
+  claim every id: Text {
+    times_listed(result, id) <= reaches.count(reach => reach.section.id == id)
+  }
 
-  Reach { section: closest.section, releases }
-}
-
-fn has_some_word(asked: Query, section: Section, release: Release) -> Bool {
-  asked.fit(section, release) is some(fit) and fit.missing < asked.terms.size
+  group_by_chapter(find_hits(asked, reaches, release))
 }
 
 fn find_hits(asked: Query, reaches: [Reach], release: Release) -> List<Hit> {

@@ -1,0 +1,121 @@
+part of answer
+
+// Whether this is how many words the closest matches lack. It's 0 if there are none.
+spec fn is_allowance(asked: Query, sections: [Section], allowance: Size) -> Bool {
+  most = asked.terms.size - allowance
+  is_never_passed = every section in sections {
+    every release: Release { asked.count_in(section, release) <= most }
+  }
+
+  is_met = any section in sections {
+    any release: Release { asked.count_in(section, release) == most }
+  }
+
+  finds_nothing = every section in sections {
+    every release: Release { asked.count_in(section, release) == 0 }
+  }
+
+  is_never_passed and ((most > 0 and is_met) or (allowance == 0 and finds_nothing))
+}
+
+spec fn are_closest(reaches: [Reach], asked: Query, sections: [Section]) -> Bool {
+  reaches.size == sections.size and every at in 0..sections.size {
+    reaches[at].section == sections[at] and every release: Release {
+      reaches[at].releases.has(release) == is_closest(asked, sections, sections[at], release)
+    }
+  }
+}
+
+proof fn allowance_admits_closest(asked: Query, sections: [Section], allowance: Size) {
+  require is_allowance(asked, sections, allowance)
+  claim every section in sections {
+    every release: Release {
+      is_closest(asked, sections, section, release)
+        == (asked.terms.size > 0
+          and asked.count_in(section, release) >= asked.terms.size - allowance)
+    }
+  }
+}
+
+proof fn best_releases_are_right(closest: [Reach], asked: Query, sections: [Section]) {
+  require are_closest(closest, asked, sections)
+  claim every release: Release {
+    (any reach in closest { reach.releases.has(release) })
+      == any section in sections { is_closest(asked, sections, section, release) }
+  }
+}
+
+proof fn widening_gives_answer(
+  closest: [Reach],
+  asked: Query,
+  sections: [Section],
+  at: Size,
+  release: Release,
+) {
+  require are_closest(closest, asked, sections) and at < sections.size
+  claim is_widened(asked, closest, closest[at], release)
+    == is_answer(asked, sections, sections[at], release)
+
+  best_releases_are_right(closest, asked, sections)
+  prove every other in 0..sections.size {
+    if not closest[other].releases.is_empty() {
+      is_closest(asked, sections, sections[other], closest[other].releases[0])
+    }
+  }
+
+  prove every other in 0..sections.size {
+    closest[other].releases.is_empty() != is_ever_closest(asked, sections, sections[other])
+  }
+}
+
+pub proof fn counts_are_right(reaches: [Reach], asked: Query, sections: [Section]) {
+  require are_answers(reaches, asked, sections)
+  claim every release: Release {
+    reach.size_in(reaches, release) == count_of(asked, sections, release)
+  }
+
+  claim every release: Release {
+    (any reach in reaches { reach.releases.has(release) })
+      == any section in sections { is_answer(asked, sections, section, release) }
+  }
+
+  claim every id: Text {
+    reaches.count(reach => reach.section.id == id) == sections.count(section => section.id == id)
+  }
+
+  prove reaches.map(reach => reach.section) == sections
+}
+
+pub proof fn misses_are_right(
+  reaches: [Reach],
+  asked: Query,
+  sections: [Section],
+  release: Release,
+) {
+  require are_answers(reaches, asked, sections)
+  claim every section in sections {
+    every other: Release {
+      if is_answer(asked, sections, section, other)
+          and not is_answer(asked, sections, section, release) {
+        any miss in reach.misses(reaches, release) { miss.section == section }
+      }
+    }
+  }
+
+  claim every miss in reach.misses(reaches, release) {
+    sections.has(miss.section)
+      and not is_answer(asked, sections, miss.section, release)
+      and is_answer(asked, sections, miss.section, miss.nearest)
+      and every other: Release {
+        if is_answer(asked, sections, miss.section, other) { release.prefers(miss.nearest, other) }
+      }
+  }
+}
+
+pub proof fn full_matches_are_answers(asked: Query, sections: [Section], release: Release) {
+  claim every section in sections {
+    if asked.terms.size > 0 and every term in asked.terms { asked.finds(term, section, release) } {
+      is_answer(asked, sections, section, release)
+    }
+  }
+}
