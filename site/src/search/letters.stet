@@ -95,3 +95,40 @@ pub proof fn words_spell(
     letters_join(text.bytes, start, span.end, end)
   }
 }
+
+// Whether the name has these letters in a row, whatever its case and separators.
+pub spec fn is_part_of(part: Str, name: Str) -> Bool {
+  opaque
+
+  letters_in(name).contains(part.bytes)
+}
+
+pub proof fn run_is_part(spelled: [Text], name: Str, start: Size, end: Size, part: Str) {
+  require letters_in(name).starts_with(words.letters_of(spelled)) and start <= end <= spelled.size
+  require words.letters_of(spelled[start..end]).starts_with(part.bytes)
+  claim is_part_of(part, name)
+
+  before = words.letters_of(spelled[..start])
+  prove words.letters_of(spelled)
+    == before + words.letters_of(spelled[start..end]) + words.letters_of(spelled[end..])
+  prove appears_at(letters_in(name), part.bytes, before.size)
+}
+
+pub proof fn beginnings_are_parts(spelled: [Text], name: Str) {
+  require letters_in(name).starts_with(words.letters_of(spelled))
+  claim every word in spelled {
+    every part: Text {
+      if word.bytes.starts_with(part.bytes) { is_part_of(part, name) }
+    }
+  }
+
+  claim every word in spelled { is_part_of(word, name) }
+
+  prove every at in 0..spelled.size {
+    every part: Text {
+      if spelled[at].bytes.starts_with(part.bytes) { is_part_of(part, name) }
+    }
+  } by {
+    run_is_part(spelled, name, at, at + 1, part)
+  }
+}

@@ -1,7 +1,7 @@
 // Recognizes features in a query, by any name that they've had.
 import ../manual/feature { Feature }
 import ../manual/section { Span }
-import ./letters { letters_in }
+import ./letters { is_part_of, letters_in }
 import ./words
 
 // `words` says which of the query's words stand for the name.
@@ -44,6 +44,26 @@ pub spec fn spells(typed: [Text], span: Span, name: Str) -> Bool {
 
 pub spec fn is_a_name_of(typed: [Text], span: Span, feature: Feature) -> Bool {
   any naming in feature.history { naming.name is some(name) and spells(typed, span, name) }
+}
+
+// Whether each word that stands for a name is a part of that name, or else is one to ignore.
+pub spec fn Mention.is_warranted(self, typed: [Text], features: [Feature]) -> Bool {
+  features.has(@feature) and every place in @places { place.is_warranted(typed) }
+}
+
+pub spec fn Place.is_warranted(self, typed: [Text]) -> Bool {
+  opaque
+
+  @words.end <= typed.size and every at in @words.start..@words.end {
+    is_part_of(typed[at], @name) or not words.is_heeded(typed, at)
+  }
+}
+
+pub proof fn spelling_is_warranted(place: Place, typed: [Text]) {
+  require spells(typed, place.words, place.name)
+  claim place.is_warranted(typed)
+
+  letters.beginnings_are_parts(typed[place.words.start..place.words.end], place.name)
 }
 
 // Finds whole names. Case and separators don't count, so soilDryLevel can be typed as
@@ -123,7 +143,7 @@ fn end_of_spelling(parts: [Text], typed: [Text], start: Size) -> Size? {
     if not typed.has("") and words.letters_of(typed[start..end]) == wanted { result == end }
   }
 
-  joined = parts.join("")
+  joined = words.run_together(parts)
   var rest: Str = joined
   for at in start..typed.size {
     invariant words.letters_of(typed[start..at]) + rest.bytes == wanted
@@ -159,6 +179,8 @@ const least_partial_size = 3
 
 // Finds names of which the query is only a part, as "holiday" is of "Holiday mode".
 pub fn find_partial(typed: [Text], features: [Feature]) -> List<Mention> {
+  claim every mention in result { mention.is_warranted(typed, features) }
+
   wanted = typed.filter(word => not words.is_filler(word))
   if wanted.join("").size < least_partial_size { return [] }
 
@@ -170,19 +192,32 @@ pub fn find_partial(typed: [Text], features: [Feature]) -> List<Mention> {
 }
 
 fn begins_words_of(typed: [Text], name: Str) -> Bool {
+  claim if result {
+    every word in typed { is_part_of(word, name) }
+  }
+
   parts = words.split(name)
+  proof letters.beginnings_are_parts(parts, name)
+  prove if letters_in(name).starts_with(words.letters_of(typed)) {
+    every word in typed { is_part_of(word, name) }
+  } by {
+    letters.beginnings_are_parts(typed, name)
+  }
+
   typed.all(word => parts.any(part => part.starts_with(word)))
-    or parts.join("").starts_with(typed.join(""))
+    or words.run_together(parts).starts_with(words.run_together(typed))
 }
 
 // Finds names that have, as a whole word, the typed word at one of these positions.
-pub fn find_by_word(typed: [Text], positions: [Size], features: [Feature]) -> List<Mention> {
+fn find_by_word(typed: [Text], positions: [Size], features: [Feature]) -> List<Mention> {
+  claim every mention in result { mention.is_warranted(typed, features) }
+
   if positions.is_empty() { return [] }
 
   features.filter_map(feature => {
     var places = List<Place>()
     for name in feature.history.filter_map(naming => naming.name) {
-      parts = words.split(name) + words.find_hyphenated(name).map(word => word.text)
+      parts = whole_words_of(name)
       for at in positions {
         if parts.has(typed[at]) {
           places.push(Place { name, words: Span { start: at, end: at + 1 } })
@@ -194,14 +229,34 @@ pub fn find_by_word(typed: [Text], positions: [Size], features: [Feature]) -> Li
   })
 }
 
-// Gives each feature one mention, and so one note. Its whole names come before any guesses.
-pub fn merge(whole: [Mention], guesses: [Mention]) -> List<Mention> {
-  claim every feature: Feature {
+fn whole_words_of(name: Str) -> List<Text> {
+  claim every word in result { is_part_of(word, name) }
+
+  parts = words.split(name)
+  proof letters.beginnings_are_parts(parts, name)
+  parts + words.find_hyphenated(name).map(word => word.text)
+}
+
+pub spec fn has_all_of(mentions: [Mention], others: [Mention]) -> Bool {
+  every feature: Feature {
     every span: Span {
-      if is_mentioned_at(whole, feature, span) { is_mentioned_at(result, feature, span) }
+      if is_mentioned_at(others, feature, span) { is_mentioned_at(mentions, feature, span) }
     }
   }
+}
 
+// Gives each feature one mention, and so one note. Its whole names come before any guesses.
+pub fn add_by_word(
+  whole: [Mention],
+  typed: [Text],
+  positions: [Size],
+  features: [Feature],
+) -> List<Mention> {
+  proved require every mention in whole { mention.is_warranted(typed, features) }
+  claim has_all_of(result, whole)
+  claim every mention in result { mention.is_warranted(typed, features) }
+
+  guesses = find_by_word(typed, positions, features)
   merged = whole.map(mention => {
     same = guesses.filter(guess => guess.feature == mention.feature)
     Mention { ..mention, places: mention.places + same.flat_map(guess => guess.places) }

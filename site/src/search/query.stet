@@ -86,30 +86,26 @@ pub fn Query.new(index: Index, text: Str) -> Query {
     }
   }
 
+  claim every list in result.mentions {
+    every mention in list {
+      mention.is_warranted(index.find_words(text).map(word => word.text), index.manual.features)
+    }
+  }
+
   found = index.find_words(text)
   typed = found.map(word => word.text)
   features = index.manual.features
   whole = mention.find_whole(typed, features)
-  partial = if whole.is_empty() { mention.find_partial(typed, features) } else { [] }
   terms = terms_of(typed, identifiers_in(text, found, whole), index)
   heeded = terms.filter(term => not words.is_filler(typed[term.position]))
-  loose = terms_outside(whole, heeded)
   chapters = index.titles.filter(title => match_title(heeded, title, index))
+  prove every one in whole {
+    every place in one.places { place.is_warranted(typed) }
+  } by {
+    mention.spelling_is_warranted(place, typed)
+  }
 
-  // A part of a name is only a guess, so it's kept for where the words themselves find nothing.
-  // The query is tried as one such part, and failing that word by word.
-  mentions = Release.all.map(release => {
-    editions = index.editions_in(release)
-    if not partial.is_empty() and not editions.any(id => terms.all(term => term.is_in(id))) {
-      return partial
-    }
-
-    unmatched = loose.filter(term => not editions.any(id => term.is_in(id)))
-    mention.merge(
-      whole,
-      mention.find_by_word(typed, unmatched.map(term => term.position), features),
-    )
-  })
+  mentions = add_guesses(whole, typed, terms, heeded, index)
 
   prove not typed.has("")
   prove every feature in features {
@@ -137,6 +133,39 @@ pub fn Query.new(index: Index, text: Str) -> Query {
   }
 
   Query { terms, mentions, chapters }
+}
+
+// A part of a name is only a guess, so it's kept for releases where the words themselves find
+// nothing. The query is tried as one such part, and failing that word by word.
+fn add_guesses(
+  whole: [Mention],
+  typed: [Text],
+  terms: [Term],
+  heeded: [Term],
+  index: Index,
+) -> List<List<Mention>> {
+  proved require every term in heeded { term.position < typed.size }
+  proved require every one in whole { one.is_warranted(typed, index.manual.features) }
+  claim never panics
+  claim result.size == Release.all.size
+  claim every list in result {
+    mention.has_all_of(list, whole)
+      and every one in list { one.is_warranted(typed, index.manual.features) }
+  }
+
+  features = index.manual.features
+  partial = if whole.is_empty() { mention.find_partial(typed, features) } else { [] }
+  loose = terms_outside(whole, heeded)
+
+  Release.all.map(release => {
+    editions = index.editions_in(release)
+    if not partial.is_empty() and not editions.any(id => terms.all(term => term.is_in(id))) {
+      return partial
+    }
+
+    unmatched = loose.filter(term => not editions.any(id => term.is_in(id)))
+    mention.add_by_word(whole, typed, unmatched.map(term => term.position), features)
+  })
 }
 
 pub fn Query.mentions_for(self, release: Release) -> [Mention] { @mentions[Int(release)] }

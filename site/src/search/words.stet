@@ -15,6 +15,12 @@ pub spec fn lie_in(words: [Word], text: Str) -> Bool {
 // What the words spell when they're run together.
 pub spec fn letters_of(words: [Text]) -> [u8] { words.flat_map(word => word.bytes) }
 
+pub fn run_together(words: [Text]) -> Text {
+  claim result.bytes == letters_of(words)
+
+  words.join("")
+}
+
 fn is_upper(byte: u8) -> Bool { byte is 'A'..='Z' }
 
 fn is_lower(byte: u8) -> Bool { byte is 'a'..='z' }
@@ -77,7 +83,7 @@ pub fn join(parts: [Word]) -> Word {
   claim result.text.bytes == letters_of(parts.map(part => part.text))
 
   Word {
-    text: parts.map(part => part.text).join(""),
+    text: run_together(parts.map(part => part.text)),
     span: Span { start: parts[0].span.start, end: parts[parts.size - 1].span.end },
   }
 }
@@ -91,6 +97,8 @@ pub fn find_hyphenated(text: Str) -> List<Hyphenated> {
     not word.parts.is_empty() and every part in word.parts { part.span.fits(text) }
   }
 
+  claim every word in result { letters.is_part_of(word.text, text) }
+
   if not text.has('-') { return [] }
 
   all = find_words(text)
@@ -100,6 +108,8 @@ pub fn find_hyphenated(text: Str) -> List<Hyphenated> {
 
     whole = join(all[start..end])
     if text[whole.span.start..whole.span.end].has('-') {
+      proof letters.words_spell(all, text, 0, all.size, 0, text.size)
+      proof letters.run_is_part(all.map(word => word.text), text, start, end, whole.text)
       found.push(Hyphenated { text: whole.text, parts: all[start..end] })
     }
 
@@ -132,3 +142,8 @@ const fillers: List<Text> = split(
 
 // Whether a word says too little to search for, as most of "how do I calibrate it" does.
 pub fn is_filler(word: Str) -> Bool { fillers.has(word) }
+
+// A filler is only searched for if there's nothing else.
+pub spec fn is_heeded(typed: [Text], at: Size) -> Bool {
+  at < typed.size and (not is_filler(typed[at]) or every word in typed { is_filler(word) })
+}
