@@ -1,8 +1,12 @@
 // What it means for a section to have a typed word. This is only for proofs, and it goes by the
 // manual's own text, with no index.
 import ../manual/manual { Manual }
-import ../manual/section { Wording }
-import ./words
+import ../manual/release { Release }
+import ../manual/section { Section, Span, Wording }
+import ./index { Index }
+import ./letters { is_part_of }
+import ./query { documents, is_ever_called, is_named_at }
+import ./words { Word }
 
 pub spec fn has_plain(text: Str, word: Str) -> Bool {
   opaque
@@ -47,4 +51,103 @@ pub spec fn must_stand_for(typed: Str, word: Str, manual: Manual) -> Bool {
     or (word.bytes.starts_with(typed.bytes)
       and not typed.is_empty()
       and not is_ever_hyphenated(manual, typed))
+}
+
+pub spec fn encloses(span: Span, word: Word) -> Bool {
+  span.start <= word.span.start and word.span.end <= span.end
+}
+
+// Whether the word is inside a name that was typed with no spaces, as Temp is in ventTemp.
+pub spec fn is_in_identifier(word: Word, text: Str, manual: Manual) -> Bool {
+  opaque
+
+  any span: Span { encloses(span, word) and is_identifier(span, text, manual) }
+}
+
+pub spec fn is_identifier(span: Span, text: Str, manual: Manual) -> Bool {
+  if not (span.start <= span.end <= text.size) { return false }
+  typed = text.bytes[span.start..span.end]
+  not typed.has(' ') and any feature in manual.features { is_ever_called(feature, typed) }
+}
+
+// Whether the section has to count as having this word of the query `text`: its wording has the
+// word, or it has this release's name for a feature whose whole name the word was typed in.
+pub spec fn surely_has(
+  index: Index,
+  text: Str,
+  word: Word,
+  section: Section,
+  release: Release,
+) -> Bool {
+  opaque
+
+  wording = section.wording_in(release) else return false
+  is_written = any form: Text {
+    writes_plainly(wording, form) and must_stand_for(word.text, form, index.manual)
+  }
+
+  is_named = any feature in index.manual.features {
+    documents(section, feature, release)
+      and any span: Span { encloses(span, word) and is_named_at(feature, text, span) }
+  }
+
+  is_named or (is_written and not is_in_identifier(word, text, index.manual))
+}
+
+// Whether the section has any claim to the word: by its wording, by its chapter's title, or by a
+// feature that it names, if the word is a part of a name that the feature has had.
+pub spec fn may_have(index: Index, word: Word, section: Section, release: Release) -> Bool {
+  opaque
+
+  wording = section.wording_in(release) else return false
+  is_written = any form: Text { writes(wording, form) and may_stand_for(word.text, form) }
+  is_named = any feature in index.manual.features {
+    documents(section, feature, release)
+      and any name: Text { feature.has_had(name) and is_part_of(word.text, name) }
+  }
+
+  is_written or is_named or is_in_title(index, word.text, section.chapter)
+}
+
+pub spec fn is_in_title(index: Index, typed: Str, title: Str) -> Bool {
+  any form: Text { title_has(index, title, form) and may_stand_for(typed, form) }
+}
+
+pub spec fn title_has(index: Index, title: Str, form: Str) -> Bool {
+  opaque
+
+  has_plain(title, form) or any word in index.find_words(title) { word.text == form }
+}
+
+pub spec fn is_heeded(typed: [Word], word: Word) -> Bool {
+  opaque
+
+  not words.is_filler(word.text) or every other in typed { words.is_filler(other.text) }
+}
+
+pub spec fn surely_has_all(index: Index, text: Str, section: Section, release: Release) -> Bool {
+  opaque
+
+  typed = index.find_words(text)
+  not typed.is_empty() and every word in typed {
+    not is_heeded(typed, word) or surely_has(index, text, word, section, release)
+  }
+}
+
+pub spec fn may_have_all(index: Index, text: Str, section: Section, release: Release) -> Bool {
+  opaque
+
+  typed = index.find_words(text)
+  every word in typed {
+    not is_heeded(typed, word) or may_have(index, word, section, release)
+  }
+}
+
+pub spec fn may_have_any(index: Index, text: Str, section: Section, release: Release) -> Bool {
+  opaque
+
+  typed = index.find_words(text)
+  any word in typed {
+    is_heeded(typed, word) and may_have(index, word, section, release)
+  }
 }

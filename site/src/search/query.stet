@@ -1,12 +1,16 @@
 // What a reader typed, worked out into the words, features and chapters to look for.
 import ../manual/feature { Feature }
+import ../manual/manual { Manual }
 import ../manual/release { Release }
 import ../manual/section { Section, Span }
 import ./highlight { Highlights }
 import ./index { EditionId, Index, Lookup, Weight, add_weight }
 import ./letters { count_before, is_break, letters_in }
+import ./matching
 import ./mention { Mention }
 import ./words { Word }
+
+part proofs/query
 
 // A word to look for, which is at `position` among the words that were typed.
 pub data Term { position: Size, lookup: Lookup, is_in_identifier: Bool }
@@ -17,13 +21,6 @@ fn Term.is_in(self, id: EditionId) -> Bool { @lookup.scores.has(id) }
 // `chapters` are the titles that the query names.
 pub data Query { terms: List<Term>, mentions: List<List<Mention>>, chapters: List<Text> }
   where mentions.size == Release.all.size
-
-// Whether every word of the query stands for this feature.
-pub spec fn Query.is_about(self, feature: Feature, release: Release) -> Bool {
-  @terms.size > 0 and any mention in @mentions_for(release) {
-    mention.feature == feature and every term in @terms { mention.covers(term.position) }
-  }
-}
 
 // Whether this is the feature's name in any release, in any case and with any separators. A name
 // needs a letter or a digit.
@@ -43,21 +40,6 @@ pub spec fn is_named_at(feature: Feature, text: Str, span: Span) -> Bool {
     and is_ever_called(feature, text.bytes[span.start..span.end])
 }
 
-// Which of the words lie in this stretch of their text.
-pub spec fn positions_in(found: [Word], span: Span) -> Span {
-  Span { start: count_before(found, span.start), end: count_before(found, span.end) }
-}
-
-proof fn name_is_spelled(found: [Word], text: Str, feature: Feature, span: Span) {
-  require letters.are_words_of(found, text) and is_named_at(feature, text, span)
-  claim mention.is_a_name_of(found.map(word => word.text), positions_in(found, span), feature)
-
-  positions = positions_in(found, span)
-  letters.break_is_in_gap(found, text, span.start)
-  letters.break_is_in_gap(found, text, span.end)
-  letters.words_spell(found, text, positions.start, positions.end, span.start, span.end)
-}
-
 // Whether the section, as it's written in this release, has the feature's name in this release.
 pub spec fn documents(section: Section, feature: Feature, release: Release) -> Bool {
   opaque
@@ -70,67 +52,26 @@ pub spec fn documents(section: Section, feature: Feature, release: Release) -> B
 
 pub fn Query.new(index: Index, text: Str) -> Query {
   claim never panics
-  claim every feature in index.manual.features {
-    if is_ever_called(feature, text) {
-      every release: Release { result.is_about(feature, release) }
-    }
-  }
-
-  claim every feature in index.manual.features {
-    every span: Span {
-      if is_named_at(feature, text, span) {
-        every list in result.mentions {
-          mention.is_mentioned_at(list, feature, positions_in(index.find_words(text), span))
-        }
-      }
-    }
-  }
-
-  claim every list in result.mentions {
-    every mention in list {
-      mention.is_warranted(index.find_words(text).map(word => word.text), index.manual.features)
-    }
-  }
+  claim terminates
+  claim result.is_reading_of(index, text, index.find_words(text))
 
   found = index.find_words(text)
   typed = found.map(word => word.text)
-  features = index.manual.features
-  whole = mention.find_whole(typed, features)
+  whole = mention.find_whole(typed, index.manual.features)
+  proof whole_names_are_right(whole, found, text, index.manual)
+
   terms = terms_of(typed, identifiers_in(text, found, whole), index)
   heeded = terms.filter(term => not words.is_filler(typed[term.position]))
   chapters = index.titles.filter(title => match_title(heeded, title, index))
-  prove every one in whole {
-    every place in one.places { place.is_warranted(typed) }
-  } by {
-    mention.spelling_is_warranted(place, typed)
-  }
-
   mentions = add_guesses(whole, typed, terms, heeded, index)
 
-  prove not typed.has("")
-  prove every feature in features {
-    every span: Span {
-      if is_named_at(feature, text, span) {
-        mention.is_mentioned_at(whole, feature, positions_in(found, span))
-      }
-    }
-  } by {
-    name_is_spelled(found, text, feature, span)
+  prove every at, word in found {
+    words.is_heeded(typed, at) == matching.is_heeded(found, word)
   }
 
-  prove every feature in features {
-    if is_ever_called(feature, text) {
-      typed.size > 0 and mention.is_a_name_of(typed, Span { start: 0, end: typed.size }, feature)
-    }
-  }
-
-  prove every feature in features {
-    if is_ever_called(feature, text) {
-      every list in mentions {
-        mention.is_mentioned_at(list, feature, Span { start: 0, end: typed.size })
-      }
-    }
-  }
+  prove are_terms_of(terms, found, text, index.manual)
+  prove are_named_by(chapters, terms, index)
+  prove every list in mentions { are_mentions_of(list, found, index.manual) }
 
   Query { terms, mentions, chapters }
 }
@@ -176,6 +117,11 @@ fn identifiers_in(text: Str, found: [Word], mentions: [Mention]) -> List<Span> {
   proved require words.lie_in(found, text)
   proved require every mention in mentions { mention.is_within(found.size) }
   claim never panics
+  claim every name in result {
+    is_unspaced(name, found, text) and any mention in mentions {
+      any place in mention.places { place.words == name }
+    }
+  }
 
   names = mentions.flat_map(mention => mention.places.map(place => place.words))
   names.filter(
@@ -184,15 +130,21 @@ fn identifiers_in(text: Str, found: [Word], mentions: [Mention]) -> List<Span> {
 }
 
 fn terms_of(typed: [Text], identifiers: [Span], index: Index) -> List<Term> {
-  claim result.is_empty() == typed.is_empty()
-  claim every term in result { term.position < typed.size }
+  claim every at in 0..typed.size {
+    if words.is_heeded(typed, at) {
+      any term in result { term.position == at }
+    }
+  }
+
+  claim every term in result {
+    words.is_heeded(typed, term.position)
+      and term.lookup.is_right_for(typed[term.position], index.manual)
+      and term.is_in_identifier == any span in identifiers { span.has(term.position) }
+  }
 
   has_only_fillers = typed.all(word => words.is_filler(word))
   var terms = List<Term>()
   for position, word in typed {
-    invariant terms.is_empty()
-      == every at in 0..position { not has_only_fillers and words.is_filler(typed[at]) }
-
     if has_only_fillers or not words.is_filler(word) {
       is_in_identifier = identifiers.any(span => span.has(position))
       terms.push(Term { position, lookup: index.look_up(word), is_in_identifier })
@@ -204,15 +156,30 @@ fn terms_of(typed: [Text], identifiers: [Span], index: Index) -> List<Term> {
 
 // A hyphenated word in a title can be typed whole, or as its parts.
 fn match_title(terms: [Term], title: Str, index: Index) -> Bool {
-  not terms.is_empty() and [index.find_words(title), words.find_words(title)].any(reading => {
-    wanted = reading.filter(word => not words.is_filler(word.text))
-    if wanted.size != terms.size { return false }
-    for at, term in terms {
-      if not term.lookup.forms.has(wanted[at].text) { return false }
+  claim if result {
+    not terms.is_empty() and every term in terms {
+      any form in term.lookup.forms { matching.title_has(index, title, form) }
     }
+  }
 
-    true
-  })
+  not terms.is_empty()
+    and (match_words(terms, index.find_words(title)) or match_words(terms, words.find_words(title)))
+}
+
+fn match_words(terms: [Term], reading: [Word]) -> Bool {
+  claim if result {
+    every term in terms {
+      any word in reading { term.lookup.forms.has(word.text) }
+    }
+  }
+
+  wanted = reading.filter(word => not words.is_filler(word.text))
+  if wanted.size != terms.size { return false }
+  for at, term in terms {
+    if not term.lookup.forms.has(wanted[at].text) { return false }
+  }
+
+  true
 }
 
 // A section is found by its chapter's title, its own words or both. These are in order of rank.

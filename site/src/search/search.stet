@@ -6,6 +6,7 @@ import ./answer { Answers, is_answer }
 import ./excerpt { Excerpt }
 import ./highlight { Highlights, Piece }
 import ./index { Index }
+import ./matching
 import ./note { Note }
 import ./query { Fit, Query }
 import ./reach { Reach }
@@ -106,6 +107,22 @@ pub fn search(index: Index, text: Str, release: Release) -> Results {
     is_listed(result.chapters, section) == is_answer(wanted, all, section, release)
   }
 
+  // A section that has every word is listed as a full match. A feature's name in this release
+  // counts for the words of any name of it that was typed.
+  claim every section in all {
+    if matching.surely_has_all(index, text, section, release) {
+      is_listed(result.chapters, section) and not result.is_partial
+    }
+  }
+
+  // A section with none of the words is never listed, and one that lacks any is called partial.
+  claim every section in all {
+    if is_listed(result.chapters, section) {
+      matching.may_have_any(index, text, section, release)
+        and (result.is_partial or matching.may_have_all(index, text, section, release))
+    }
+  }
+
   // Results are called partial just when they lack some of the words.
   claim every section in all {
     if is_listed(result.chapters, section) {
@@ -170,18 +187,31 @@ pub fn search(index: Index, text: Str, release: Release) -> Results {
   proof manual.ids_are_unique(index.manual)
   proof answer.counts_are_right(reaches, asked, all)
   proof answer.misses_are_right(reaches, asked, all, release)
-  proof answer.full_matches_are_answers(asked, all, release)
+  proof query.names_are_found(asked, index, text, release)
   prove every section in all {
     is_listed(chapters, section) == is_answer(asked, all, section, release)
   }
 
   prove every id: Text { times_listed(chapters, id) <= 1 }
+  prove every section in all {
+    (not matching.surely_has_all(index, text, section, release)
+        or (is_listed(chapters, section) and not is_partial and not is_widened))
+      and (not is_listed(chapters, section)
+        or (matching.may_have_any(index, text, section, release)
+          and (is_partial or is_widened or matching.may_have_all(index, text, section, release))))
+  } by {
+    query.terms_follow_words(asked, index, text, section, release)
+    answer.answers_follow_counts(asked, all, section, release)
+  }
+
   prove every feature in index.manual.features {
     every section in all {
-      if asked.is_about(feature, release) and query.documents(section, feature, release) {
-        every term in asked.terms { asked.finds(term, section, release) }
+      if query.is_ever_called(feature, text) and query.documents(section, feature, release) {
+        matching.surely_has_all(index, text, section, release)
       }
     }
+  } by {
+    query.whole_name_is_every_word(index, text, feature, section, release)
   }
 
   Results {

@@ -112,10 +112,17 @@ pub proof fn misses_are_right(
   }
 }
 
-pub proof fn full_matches_are_answers(asked: Query, sections: [Section], release: Release) {
-  claim every section in sections {
-    if asked.terms.size > 0 and every term in asked.terms { asked.finds(term, section, release) } {
-      is_answer(asked, sections, section, release)
-    }
-  }
+pub proof fn answers_follow_counts(
+  asked: Query,
+  sections: [Section],
+  section: Section,
+  release: Release,
+) {
+  require sections.has(section)
+
+  spec count = asked.count_in(section, release)
+  claim if count == asked.terms.size and count > 0 { is_answer(asked, sections, section, release) }
+  claim if is_answer(asked, sections, section, release) { count > 0 }
+
+  prove if count == asked.terms.size and count > 0 { is_closest(asked, sections, section, release) }
 }

@@ -1,0 +1,281 @@
+part of query
+
+pub spec fn Query.is_reading_of(self, index: Index, text: Str, found: [Word]) -> Bool {
+  opaque
+
+  are_terms_of(@terms, found, text, index.manual)
+    and are_named_by(@chapters, @terms, index)
+    and every list in @mentions { are_mentions_of(list, found, index.manual) }
+}
+
+spec fn are_terms_of(terms: [Term], found: [Word], text: Str, manual: Manual) -> Bool {
+  has_each = every at, word in found {
+    if matching.is_heeded(found, word) {
+      any term in terms { term.position == at }
+    }
+  }
+
+  has_each and every term in terms { term.is_reading_of(found, text, manual) }
+}
+
+spec fn Term.is_reading_of(self, found: [Word], text: Str, manual: Manual) -> Bool {
+  if @position >= found.size { return false }
+  word = found[@position]
+  matching.is_heeded(found, word)
+    and @lookup.is_right_for(word.text, manual)
+    and (not @is_in_identifier or matching.is_in_identifier(word, text, manual))
+}
+
+spec fn are_named_by(chapters: [Text], terms: [Term], index: Index) -> Bool {
+  every title in chapters {
+    every term in terms {
+      any form in term.lookup.forms { matching.title_has(index, title, form) }
+    }
+  }
+}
+
+spec fn are_mentions_of(mentions: [Mention], found: [Word], manual: Manual) -> Bool {
+  has_each = every feature in manual.features {
+    every span: Span {
+      if mention.is_a_name_of(found.map(word => word.text), span, feature) {
+        mention.is_mentioned_at(mentions, feature, span)
+      }
+    }
+  }
+
+  has_each and every mention in mentions {
+    mention.is_warranted(found.map(word => word.text), manual.features)
+  }
+}
+
+spec fn is_unspaced(name: Span, found: [Word], text: Str) -> Bool {
+  name.start < name.end <= found.size
+    and every at in found[name.start].span.start..found[name.end - 1].span.end {
+      at < text.size and text[at] != ' '
+    }
+}
+
+proof fn whole_names_are_right(whole: [Mention], found: [Word], text: Str, manual: Manual) {
+  require letters.are_words_of(found, text)
+  require every one in whole {
+    manual.features.has(one.feature) and every place in one.places {
+      mention.spells(found.map(word => word.text), place.words, place.name)
+    }
+  }
+
+  claim not found.map(word => word.text).has("")
+  claim every one in whole {
+    one.is_warranted(found.map(word => word.text), manual.features)
+  }
+
+  claim every one in whole {
+    every place in one.places {
+      if is_unspaced(place.words, found, text) {
+        every at in place.words.start..place.words.end {
+          matching.is_in_identifier(found[at], text, manual)
+        }
+      }
+    }
+  } by {
+    unspaced_name_is_identifier(one.feature, place, found, text, manual)
+  }
+
+  prove every one in whole {
+    every place in one.places { place.is_warranted(found.map(word => word.text)) }
+  } by {
+    mention.spelling_is_warranted(place, found.map(word => word.text))
+  }
+}
+
+proof fn unspaced_name_is_identifier(
+  feature: Feature,
+  place: mention.Place,
+  found: [Word],
+  text: Str,
+  manual: Manual,
+) {
+  require letters.are_words_of(found, text)
+    and manual.features.has(feature)
+    and feature.has_had(place.name)
+  require mention.spells(found.map(word => word.text), place.words, place.name)
+    and is_unspaced(place.words, found, text)
+  claim every at in place.words.start..place.words.end {
+    matching.is_in_identifier(found[at], text, manual)
+  }
+
+  (first, last) = (place.words.start, place.words.end)
+  span = Span { start: found[first].span.start, end: found[last - 1].span.end }
+  letters.words_spell(found, text, first, last, span.start, span.end)
+  prove letters_in(text.bytes[span.start..span.end]) == letters_in(place.name)
+  prove letters_in(place.name).size > 0
+  prove matching.is_identifier(span, text, manual)
+}
+
+// Which of the words lie in this stretch of their text.
+spec fn positions_in(found: [Word], span: Span) -> Span {
+  Span { start: count_before(found, span.start), end: count_before(found, span.end) }
+}
+
+proof fn name_is_spelled(found: [Word], text: Str, feature: Feature, span: Span) {
+  require letters.are_words_of(found, text) and is_named_at(feature, text, span)
+  claim mention.is_a_name_of(found.map(word => word.text), positions_in(found, span), feature)
+
+  positions = positions_in(found, span)
+  letters.break_is_in_gap(found, text, span.start)
+  letters.break_is_in_gap(found, text, span.end)
+  letters.words_spell(found, text, positions.start, positions.end, span.start, span.end)
+}
+
+proof fn enclosed_word_is_among(found: [Word], text: Str, span: Span, at: Size) {
+  require words.lie_in(found, text) and at < found.size and matching.encloses(span, found[at])
+  claim positions_in(found, span).has(at)
+}
+
+// A name that's set apart in the query is mentioned.
+pub proof fn names_are_found(asked: Query, index: Index, text: Str, release: Release) {
+  require asked.is_reading_of(index, text, index.find_words(text))
+  claim every feature in index.manual.features {
+    every span: Span {
+      if is_named_at(feature, text, span) {
+        any one in asked.mentions_for(release) { one.feature == feature }
+      }
+    }
+  } by {
+    name_is_spelled(index.find_words(text), text, feature, span)
+  }
+}
+
+pub proof fn whole_name_is_every_word(
+  index: Index,
+  text: Str,
+  feature: Feature,
+  section: Section,
+  release: Release,
+) {
+  require index.manual.features.has(feature)
+    and is_ever_called(feature, text)
+    and documents(section, feature, release)
+  require letters.are_words_of(index.find_words(text), text)
+  claim matching.surely_has_all(index, text, section, release)
+
+  found = index.find_words(text)
+  span = Span { start: 0, end: text.size }
+  prove is_named_at(feature, text, span)
+  name_is_spelled(found, text, feature, span)
+  prove every word in found {
+    matching.encloses(span, word) and matching.surely_has(index, text, word, section, release)
+  }
+}
+
+proof fn sure_word_is_found(
+  asked: Query,
+  index: Index,
+  text: Str,
+  found: [Word],
+  term: Term,
+  section: Section,
+  release: Release,
+) {
+  require letters.are_words_of(found, text) and index.manual.sections.has(section)
+  require term.is_reading_of(found, text, index.manual)
+  require are_mentions_of(asked.mentions_for(release), found, index.manual)
+  require matching.surely_has(index, text, found[term.position], section, release)
+  claim asked.finds(term, section, release)
+
+  prove every feature in index.manual.features {
+    every span: Span {
+      if matching.encloses(span, found[term.position]) and is_named_at(feature, text, span) {
+        any one in asked.mentions_for(release) {
+          one.feature == feature and one.covers(term.position)
+        }
+      }
+    }
+  } by {
+    name_is_spelled(found, text, feature, span)
+    enclosed_word_is_among(found, text, span, term.position)
+  }
+}
+
+proof fn found_word_may_be_there(
+  asked: Query,
+  index: Index,
+  text: Str,
+  found: [Word],
+  term: Term,
+  section: Section,
+  release: Release,
+) {
+  require index.manual.sections.has(section) and asked.terms.has(term)
+  require term.is_reading_of(found, text, index.manual)
+    and are_named_by(asked.chapters, asked.terms, index)
+  require every one in asked.mentions_for(release) {
+    one.is_warranted(found.map(word => word.text), index.manual.features)
+  }
+
+  require asked.finds(term, section, release)
+  claim matching.may_have(index, found[term.position], section, release)
+
+  word = found[term.position]
+  prove words.is_heeded(found.map(one => one.text), term.position)
+  prove if asked.chapters.has(section.chapter) {
+    matching.is_in_title(index, word.text, section.chapter)
+  }
+
+  prove every one in asked.mentions_for(release) {
+    every place in one.places {
+      if place.words.has(term.position) {
+        one.feature.has_had(place.name) and letters.is_part_of(word.text, place.name)
+      }
+    }
+  }
+}
+
+// Ties what the terms find to the words of the query and of the section.
+pub proof fn terms_follow_words(
+  asked: Query,
+  index: Index,
+  text: Str,
+  section: Section,
+  release: Release,
+) {
+  require asked.is_reading_of(index, text, index.find_words(text))
+    and index.manual.sections.has(section)
+
+  spec count = asked.count_in(section, release)
+  claim if matching.surely_has_all(index, text, section, release) {
+    count == asked.terms.size and count > 0
+  }
+
+  claim if count == asked.terms.size { matching.may_have_all(index, text, section, release) }
+  claim if count > 0 { matching.may_have_any(index, text, section, release) }
+
+  found = index.find_words(text)
+  prove are_terms_of(asked.terms, found, text, index.manual)
+  prove are_mentions_of(asked.mentions_for(release), found, index.manual)
+  prove if not found.is_empty() {
+    any word in found { matching.is_heeded(found, word) }
+  } by {
+    prove matching.is_heeded(found, found[0])
+      or any word in found { not words.is_filler(word.text) }
+  }
+
+  prove every term in asked.terms {
+    if matching.surely_has(index, text, found[term.position], section, release) {
+      asked.finds(term, section, release)
+    }
+  } by {
+    sure_word_is_found(asked, index, text, found, term, section, release)
+  }
+
+  prove every term in asked.terms {
+    if asked.finds(term, section, release) {
+      matching.may_have(index, found[term.position], section, release)
+    }
+  } by {
+    found_word_may_be_there(asked, index, text, found, term, section, release)
+  }
+
+  prove (count == asked.terms.size)
+    == every term in asked.terms { asked.finds(term, section, release) }
+  prove (count > 0) == any term in asked.terms { asked.finds(term, section, release) }
+}
