@@ -5,9 +5,30 @@ import ./words
 // What to mark: words in lower case, and the names of features just as they're written.
 pub data Highlights { forms: Set<Text> = Set(), names: List<Text> = [] }
 
+// Whether this stretch of the text is one of the words or names, or a part of a hyphenated one.
+pub spec fn Highlights.match_at(self, text: Str, span: Span) -> Bool {
+  opaque
+
+  is_word = any word in words.find_words(text) { word.span == span and @forms.has(word.text) }
+  is_part = any word in words.find_hyphenated(text) {
+    @forms.has(word.text) and any part in word.parts { part.span == span }
+  }
+
+  is_name = any name in @names {
+    stands_alone_at(text, name, span.start) and span.end == span.start + name.size
+  }
+
+  is_word or is_part or is_name
+}
+
+pub spec fn Highlights.match_in(self, text: Str) -> Bool {
+  any span: Span { @match_at(text, span) }
+}
+
 // Returns the matches in order of where they start. They may overlap.
 pub fn Highlights.find_in(self, text: Str) -> List<Span> {
-  claim every span in result { span.fits(text) }
+  claim every span in result { span.fits(text) and span.start < span.end }
+  claim every span: Span { result.has(span) == @match_at(text, span) }
 
   var spans = words.find_words(text).filter(word => @forms.has(word.text)).map(word => word.span)
   for word in words.find_hyphenated(text) {
@@ -49,13 +70,40 @@ pub spec fn has_name(text: Str, name: Str) -> Bool {
   any at in 0..text.size { stands_alone_at(text, name, at) }
 }
 
+pub proof fn name_is_a_match(highlights: Highlights, text: Str) {
+  claim every name in highlights.names {
+    if has_name(text, name) { highlights.match_in(text) }
+  }
+
+  prove every name in highlights.names {
+    every start in 0..text.size {
+      if stands_alone_at(text, name, start) {
+        highlights.match_at(text, Span { start, end: start + name.size })
+      }
+    }
+  }
+}
+
 pub fn find_name(text: Str, name: Str) -> List<Span> {
   claim result.is_empty() == not has_name(text, name)
+  claim every span: Span {
+    result.has(span)
+      == (stands_alone_at(text, name, span.start) and span.end == span.start + name.size)
+  }
+
   claim every span in result { span.fits(text) }
 
   var spans = List<Span>()
   for start in 0..text.size {
-    invariant spans.is_empty() == every at in 0..start { not stands_alone_at(text, name, at) }
+    invariant every span in spans {
+      stands_alone_at(text, name, span.start) and span.end == span.start + name.size
+    }
+
+    invariant every at in 0..start {
+      if stands_alone_at(text, name, at) {
+        any span in spans { span.start == at }
+      }
+    }
 
     if is_name_at(text, name, start) { spans.push(Span { start, end: start + name.size }) }
   }
@@ -71,6 +119,47 @@ pub data Piece { text: Text, style: Style }
 // What a reader sees when the pieces are drawn one after another.
 pub spec fn text_of(pieces: [Piece]) -> [u8] { pieces.flat_map(piece => piece.text.bytes) }
 
+// Says of each of those bytes whether it's highlighted.
+spec fn marks_of(pieces: [Piece]) -> [Bool] {
+  pieces.flat_map(piece => piece.text.bytes.map(_ => piece.style.is_match))
+}
+
+pub spec fn has_mark(pieces: [Piece]) -> Bool { marks_of(pieces).has(true) }
+
+pub spec fn mark_just(pieces: [Piece], part: Span, matches: [Span]) -> Bool {
+  marks = marks_of(pieces)
+  marks.size == part.end - part.start and every at in part.start..part.end {
+    marks[at - part.start] == any span in matches { span.has(at) }
+  }
+}
+
+// Whether the pieces, which are this part of the text, highlight every match and nothing else.
+pub spec fn Highlights.are_marked_in(self, pieces: [Piece], text: Str, part: Span) -> Bool {
+  opaque
+
+  marks = marks_of(pieces)
+  marks.size == part.end - part.start and every at in part.start..part.end {
+    marks[at - part.start] == any span: Span { @match_at(text, span) and span.has(at) }
+  }
+}
+
+pub proof fn marks_are_matches(
+  highlights: Highlights,
+  pieces: [Piece],
+  text: Str,
+  part: Span,
+  matches: [Span],
+) {
+  require mark_just(pieces, part, matches)
+  require every span: Span { matches.has(span) == highlights.match_at(text, span) }
+  claim highlights.are_marked_in(pieces, text, part)
+  claim every span in matches {
+    if span.start < span.end and part.has(span.start) { has_mark(pieces) }
+  } by {
+    prove marks_of(pieces)[span.start - part.start]
+  }
+}
+
 fn style_at(at: Int, block: Block, matches: [Span]) -> Style {
   Style {
     is_match: matches.any(span => span.has(at)),
@@ -83,11 +172,16 @@ pub fn cut_pieces(block: Block, part: Span, matches: [Span]) -> List<Piece> {
   proved require part.fits(block.text) and every span in matches { span.fits(block.text) }
   claim never panics
   claim text_of(result) == block.text.bytes[part.start..part.end]
+  claim mark_just(result, part, matches)
 
   var pieces = List<Piece>(), start = part.start
   for at in part.start..part.end {
     invariant part.start <= start <= at and (at < part.end or start == at)
     invariant text_of(pieces) == block.text.bytes[part.start..start]
+    invariant mark_just(pieces, Span { start: part.start, end: start }, matches)
+    invariant every inner in start..at {
+      style_at(inner, block, matches).is_match == style_at(at, block, matches).is_match
+    }
 
     style = style_at(at, block, matches)
     if at + 1 == part.end or style_at(at + 1, block, matches) != style {
@@ -101,6 +195,12 @@ pub fn cut_pieces(block: Block, part: Span, matches: [Span]) -> List<Piece> {
 
 pub fn Highlights.mark(self, block: Block) -> List<Piece> {
   claim text_of(result) == block.text.bytes
+  claim @are_marked_in(result, block.text, Span { start: 0, end: block.text.size })
+  claim if @match_in(block.text) { has_mark(result) }
 
-  cut_pieces(block, Span { start: 0, end: block.text.size }, @find_in(block.text))
+  whole = Span { start: 0, end: block.text.size }
+  matches = @find_in(block.text)
+  pieces = cut_pieces(block, whole, matches)
+  proof marks_are_matches(self, pieces, block.text, whole, matches)
+  pieces
 }

@@ -199,17 +199,19 @@ pub fn Fit.rank(self) -> (Int, Int, Int, Int, Int) {
   (Int(@ground), @missing, -@by_name, -@in_heading, -@weight)
 }
 
+spec fn Query.finds_by_name(self, term: Term, section: Section, release: Release) -> Bool {
+  any mention in @mentions_for(release) {
+    mention.covers(term.position) and documents(section, mention.feature, release)
+  }
+}
+
 // A section has a term by its chapter's title, by a feature that the term stands for, or by itself.
 pub spec fn Query.finds(self, term: Term, section: Section, release: Release) -> Bool {
   opaque
 
   edition = section.edition_in(release) else return false
-  is_by_name = any mention in @mentions_for(release) {
-    mention.covers(term.position) and documents(section, mention.feature, release)
-  }
-
   @chapters.has(section.chapter)
-    or is_by_name
+    or @finds_by_name(term, section, release)
     or (not term.is_in_identifier and term.lookup.scores.has(EditionId(section, edition)))
 }
 
@@ -224,6 +226,7 @@ pub spec fn Query.count_in(self, section: Section, release: Release) -> Int {
 pub fn Query.fit(self, section: Section, release: Release) -> Fit? {
   claim never panics
   claim if result is some(fit) { fit.missing == @terms.size - @count_in(section, release) }
+  claim if result is some(fit) { (fit.ground != :words) == @chapters.has(section.chapter) }
   claim (result is not none) == section.exists_in(release)
 
   id = EditionId(section, try section.edition_in(release))
@@ -270,18 +273,64 @@ pub fn Query.fit(self, section: Section, release: Release) -> Fit? {
   }
 }
 
+// A feature that the section names is shown by its name in this release, and any other term by the
+// words that it stands for.
+pub spec fn Query.is_shown_by(
+  self,
+  highlights: Highlights,
+  section: Section,
+  release: Release,
+) -> Bool {
+  opaque
+
+  has_names = every name: Text {
+    highlights.names.has(name) == any mention in @mentions_for(release) {
+      documents(section, mention.feature, release) and mention.feature.name_in(release) == name
+    }
+  }
+
+  has_names and every form: Text {
+    highlights.forms.has(form) == any term in @terms {
+      term.lookup.forms.has(form) and not @finds_by_name(term, section, release)
+    }
+  }
+}
+
 pub fn Query.highlights(self, section: Section, release: Release) -> Highlights {
+  claim @is_shown_by(result, section, release)
+
   named = @mentions_in(section, release)
-  var highlights = Highlights {}
-  for mention in named {
-    if mention.feature.name_in(release) is some(name) { highlights.names.push(name) }
+  unnamed = terms_outside(named, @terms)
+
+  prove every term in @terms { unnamed.has(term) or @finds_by_name(term, section, release) }
+  prove every term in unnamed { not @finds_by_name(term, section, release) }
+  Highlights { forms: forms_of(unnamed), names: names_of(named, release) }
+}
+
+fn forms_of(terms: [Term]) -> Set<Text> {
+  claim every form: Text {
+    result.has(form) == any term in terms { term.lookup.forms.has(form) }
   }
 
-  for term in terms_outside(named, @terms) {
-    for form in term.lookup.forms { highlights.forms.add(form) }
+  var forms = Set<Text>()
+  for term in terms {
+    for form in term.lookup.forms { forms.add(form) }
   }
 
-  highlights
+  forms
+}
+
+fn names_of(mentions: [Mention], release: Release) -> List<Text> {
+  claim every name: Text {
+    result.has(name) == any mention in mentions { mention.feature.name_in(release) == name }
+  }
+
+  var names = List<Text>()
+  for mention in mentions {
+    if mention.feature.name_in(release) is some(name) { names.push(name) }
+  }
+
+  names
 }
 
 fn Query.mentions_in(self, section: Section, release: Release) -> List<Mention> {

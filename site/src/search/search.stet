@@ -54,6 +54,61 @@ spec fn Hit.is_word_for_word(self, release: Release) -> Bool {
   }
 }
 
+// Whether just the matches are highlighted, and the excerpt shows one if the body has any. A
+// section that's listed for its chapter's title may have its opening words instead.
+spec fn Hit.is_marked_by(
+  self,
+  highlights: Highlights,
+  is_by_title: Bool,
+  release: Release,
+) -> Bool {
+  opaque
+
+  wording = @section.wording_in(release) else return false
+  heading = wording.heading.text
+  owes_match = not is_by_title and any block in wording.body { highlights.match_in(block.text) }
+
+  highlights.are_marked_in(@heading, heading, Span { start: 0, end: heading.size })
+    and (highlight.has_mark(@heading) or not highlights.match_in(heading))
+    and match @excerpt {
+      some(excerpt) => excerpt.is_marked_by(highlights, wording)
+        and (not owes_match or excerpt.shows_match(highlights, wording))
+      none => not owes_match
+    }
+}
+
+spec fn Hit.shows_matches_of(self, asked: Query, release: Release) -> Bool {
+  opaque
+
+  any highlights: Highlights {
+    asked.is_shown_by(highlights, @section, release)
+      and @is_marked_by(highlights, asked.chapters.has(@section.chapter), release)
+  }
+}
+
+spec fn Hit.has_mark(self) -> Bool {
+  highlight.has_mark(@heading) or (@excerpt is some(excerpt) and highlight.has_mark(excerpt.pieces))
+}
+
+proof fn hit_shows_why(hit: Hit, asked: Query, index: Index, text: Str, release: Release) {
+  require asked.is_reading_of(index, text, index.find_words(text))
+    and index.manual.sections.has(hit.section)
+  require is_answer(asked, index.manual.sections, hit.section, release)
+    and hit.shows_matches_of(asked, release)
+  claim hit.has_mark() or asked.chapters.has(hit.section.chapter)
+
+  answer.answers_follow_counts(asked, index.manual.sections, hit.section, release)
+  prove every highlights: Highlights {
+    if not asked.chapters.has(hit.section.chapter)
+        and asked.is_shown_by(highlights, hit.section, release)
+        and hit.is_marked_by(highlights, false, release) {
+      hit.has_mark()
+    }
+  } by {
+    query.found_section_has_match(asked, index, text, highlights, hit.section, release)
+  }
+}
+
 spec fn is_listed(chapters: [Chapter], section: Section) -> Bool {
   any chapter in chapters {
     any hit in chapter.hits { hit.section == section }
@@ -179,6 +234,17 @@ pub fn search(index: Index, text: Str, release: Release) -> Results {
     every hit in chapter.hits { hit.is_word_for_word(release) }
   }
 
+  // Every match in a heading or an excerpt is highlighted, and nothing else is. If a section's body
+  // has a match, so does its excerpt, unless the query names its chapter.
+  claim every chapter in result.chapters {
+    every hit in chapter.hits { hit.shows_matches_of(wanted, release) }
+  }
+
+  // No result leaves the reader to guess why it's there.
+  claim every chapter in result.chapters {
+    every hit in chapter.hits { hit.has_mark() or wanted.chapters.has(chapter.title) }
+  }
+
   asked = Query(index, text)
   Answers { reaches, best_releases, is_partial } = take answer.find(asked, index.manual.sections)
   chapters = list_chapters(asked, reaches, release)
@@ -214,6 +280,12 @@ pub fn search(index: Index, text: Str, release: Release) -> Results {
     query.whole_name_is_every_word(index, text, feature, section, release)
   }
 
+  prove every chapter in chapters {
+    every hit in chapter.hits { hit.has_mark() or asked.chapters.has(hit.section.chapter) }
+  } by {
+    hit_shows_why(hit, asked, index, text, release)
+  }
+
   Results {
     chapters,
     notes: note.explain(asked.mentions_for(release), release),
@@ -230,6 +302,7 @@ fn list_chapters(asked: Query, reaches: [Reach], release: Release) -> List<Chapt
       is_reached(reaches, hit.section, release)
         and hit.section.chapter == chapter.title
         and hit.is_word_for_word(release)
+        and hit.shows_matches_of(asked, release)
     }
   }
 
@@ -248,7 +321,9 @@ fn list_chapters(asked: Query, reaches: [Reach], release: Release) -> List<Chapt
 
 fn find_hits(asked: Query, reaches: [Reach], release: Release) -> List<Hit> {
   claim every hit in result {
-    is_reached(reaches, hit.section, release) and hit.is_word_for_word(release)
+    is_reached(reaches, hit.section, release)
+      and hit.is_word_for_word(release)
+      and hit.shows_matches_of(asked, release)
   }
 
   claim every reach in reaches {
@@ -264,19 +339,19 @@ fn find_hits(asked: Query, reaches: [Reach], release: Release) -> List<Hit> {
 
   var hits = List<Hit>()
   for reach in reaches {
-    if not reach.releases.has(release) { continue }
-    section = reach.section
-    fit = asked.fit(section, release) else panic("A section only matches where it exists.")
-    hits.push(quote(section, release, asked.highlights(section, release), fit))
+    if reach.releases.has(release) { hits.push(quote(asked, reach.section, release)) }
   }
 
   hits.sorted_by(hit => hit.fit.rank())
 }
 
-fn quote(section: Section, release: Release, highlights: Highlights, fit: Fit) -> Hit {
+fn quote(asked: Query, section: Section, release: Release) -> Hit {
   proved require section.exists_in(release)
   claim result.section == section and result.is_word_for_word(release)
+  claim result.shows_matches_of(asked, release)
 
+  fit = asked.fit(section, release) else panic("A section only matches where it exists.")
+  highlights = asked.highlights(section, release)
   wording = section.wording_in(release) else panic("Only a section that exists is quoted.")
   Hit {
     section,

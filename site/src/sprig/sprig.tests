@@ -14,3 +14,11 @@ test "each feature's history is in order, and each step changes its name" {
     }
   }
 }
+
+// An excerpt is only empty if the block that it's taken from is.
+test "each wording has a body, and no block of it is blank" {
+  for edition in handbook.sections.flat_map(section => section.editions) {
+    body = edition.wording.body
+    expect not body.is_empty() and not body.any(block => block.text.is_blank())
+  }
+}

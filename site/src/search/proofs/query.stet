@@ -279,3 +279,70 @@ pub proof fn terms_follow_words(
     == every term in asked.terms { asked.finds(term, section, release) }
   prove (count > 0) == any term in asked.terms { asked.finds(term, section, release) }
 }
+
+proof fn form_is_a_match(highlights: Highlights, text: Str) {
+  claim every form in highlights.forms {
+    if matching.has_plain(text, form) or matching.has_hyphenated(text, form) {
+      highlights.match_in(text)
+    }
+  }
+
+  prove every word in words.find_words(text) {
+    if highlights.forms.has(word.text) { highlights.match_at(text, word.span) }
+  }
+
+  prove every word in words.find_hyphenated(text) {
+    if highlights.forms.has(word.text) { highlights.match_at(text, word.parts[0].span) }
+  }
+}
+
+// Unless it's found by its chapter's title, a section that has a term has something to highlight.
+pub proof fn found_section_has_match(
+  asked: Query,
+  index: Index,
+  text: Str,
+  highlights: Highlights,
+  section: Section,
+  release: Release,
+) {
+  require asked.is_reading_of(index, text, index.find_words(text))
+    and index.manual.sections.has(section)
+  require asked.is_shown_by(highlights, section, release)
+  require asked.count_in(section, release) > 0 and not asked.chapters.has(section.chapter)
+  claim section.wording_in(release) is some(wording)
+    and (highlights.match_in(wording.heading.text)
+      or any block in wording.body { highlights.match_in(block.text) })
+
+  wording = section.wording_in(release) else never
+  term = asked.terms.first_where(one => asked.finds(one, section, release)) else never
+  prove term.is_reading_of(index.find_words(text), text, index.manual)
+  if asked.finds_by_name(term, section, release) {
+    named = asked.mentions_for(release).first_where(one => documents(section, one.feature, release))
+      else never
+    now = named.feature.name_in(release) else never
+    prove highlights.names.has(now)
+    prove highlight.has_name(wording.heading.text, now)
+      or any block in wording.body { highlight.has_name(block.text, now) }
+    highlight.name_is_a_match(highlights, wording.heading.text)
+    prove every block in wording.body {
+      every name in highlights.names {
+        if highlight.has_name(block.text, name) { highlights.match_in(block.text) }
+      }
+    } by {
+      highlight.name_is_a_match(highlights, block.text)
+    }
+  } else {
+    prove any form in term.lookup.forms { matching.writes(wording, form) }
+    prove every form in term.lookup.forms { highlights.forms.has(form) }
+    form_is_a_match(highlights, wording.heading.text)
+    prove every block in wording.body {
+      every form in highlights.forms {
+        if matching.has_plain(block.text, form) or matching.has_hyphenated(block.text, form) {
+          highlights.match_in(block.text)
+        }
+      }
+    } by {
+      form_is_a_match(highlights, block.text)
+    }
+  }
+}
