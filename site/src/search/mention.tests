@@ -38,3 +38,7 @@ test "a part of a name can be looked for too" {
   expect partial("setpoint") == ["vent: vent_setpoint", "heat: heating_setpoint"]
   expect partial(each("", "ho", "holiday slugs")) == []
 }
+
+test "three letters are enough to be a part of a name" {
+  expect partial("hol") == ["away: Holiday mode"]
+}

@@ -143,3 +143,11 @@ test "other chapters' sections need every word, even in a release that lacks the
   lines = ["# Roof vents", "[2-] ## motors: X", "# B", "## snow: The roof", "[2-] Shut the vents."]
   expect in_lines(lines, "roof vents").sizes() == [0, 2, 2, 2, 2, 2]
 }
+
+test "a part of a name means its feature in just the releases where no section has all the words" {
+  history = [named(:v1, "coldFrameLid"), named(:v2, "hatch")]
+  lines = ["# A", "## lid: X", `Set {lid}.`, "## cold: Cold", "[3] Frames.", "## frames: Frames"]
+  index = Index(source.parse(lines.join("\n"), [Feature { id: "lid", kind: :setting, history }]))
+  expect outline(search(index, "cold fra", :v2)) == ["A: lid"]
+  expect outline(search(index, "cold fra", :v3)) == ["A: cold"]
+}

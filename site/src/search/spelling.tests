@@ -1,3 +1,4 @@
+import ../manual/source
 import ../sprig/sprig { handbook }
 
 test "each kind of slip is corrected" {
@@ -11,4 +12,9 @@ test "a correction keeps the rest of the query, and its capitals" {
 
 test "known, half-typed, short and hopeless words are left alone" {
   expect suggest(Index(handbook), each("", "webhook", "humi", "drylevel", "tnk", "hmdty")) is none
+}
+
+test "of two corrections, the one in more sections is offered" {
+  index = Index(source.parse("## a: Task\n## b: Tank\n## c: Tank", []))
+  expect suggest(index, "tark") == "tank"
 }

@@ -32,3 +32,7 @@ test "short words and numbers aren't worn down" {
   word = each("bed", "red", "gas", "ring", "6000")
   expect stem(word) == word
 }
+
+test "a hyphen joins two letters, but not a digit to anything" {
+  expect find_hyphenated("Wi-Fi, 12-volt, bed-2, 3-4").map(word => word.text) == ["wifi"]
+}
