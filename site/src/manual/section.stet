@@ -42,6 +42,14 @@ pub fn Section.new(id: Str, chapter: Str, wordings: [Wording?]) -> Section {
 
   // Collapsing never gives a release another one's text, or a section that it doesn't have.
   claim every release: Release { result.wording_in(release) == wordings[Int(release)] }
+  claim every release: Release {
+    result.exists_in(release) == (wordings[Int(release)] is not none)
+  }
+
+  // Every section that's the same in all six releases is collapsed.
+  claim if wordings[0] is not none and every wording in wordings { wording == wordings[0] } {
+    result.never_changed()
+  }
 
   var editions = List<Edition>()
   for at, release in Release.all {

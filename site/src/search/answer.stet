@@ -20,6 +20,10 @@ spec fn is_ever_closest(asked: Query, sections: [Section], section: Section) -> 
   any release: Release { is_closest(asked, sections, section, release) }
 }
 
+pub spec fn has_closest(asked: Query, sections: [Section], release: Release) -> Bool {
+  any section in sections { is_closest(asked, sections, section, release) }
+}
+
 pub spec fn is_answer(
   asked: Query,
   sections: [Section],
@@ -28,8 +32,7 @@ pub spec fn is_answer(
 ) -> Bool {
   opaque
 
-  has_its_own = any other in sections { is_closest(asked, sections, other, release) }
-  if has_its_own { return is_closest(asked, sections, section, release) }
+  if has_closest(asked, sections, release) { return is_closest(asked, sections, section, release) }
 
   lacks_none = every other in sections {
     other.exists_in(release) or not is_ever_closest(asked, sections, other)
@@ -57,8 +60,7 @@ pub fn find(asked: Query, sections: [Section]) -> Answers {
   claim never panics
   claim are_answers(result.reaches, asked, sections)
   claim every release: Release {
-    result.best_releases.has(release)
-      == any section in sections { is_closest(asked, sections, section, release) }
+    result.best_releases.has(release) == has_closest(asked, sections, release)
   }
 
   claim every section in sections {

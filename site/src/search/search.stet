@@ -185,6 +185,14 @@ pub fn search(index: Index, text: Str, release: Release) -> Results {
     }
   }
 
+  // Results that aren't the closest matches come with the releases that have those.
+  claim every other: Release {
+    result.better_releases.has(other)
+      == (not result.chapters.is_empty()
+        and not answer.has_closest(wanted, all, release)
+        and answer.has_closest(wanted, all, other))
+  }
+
   // Nobody is sent to another release for a section that's among their own results.
   claim every miss in reach.misses(result.reaches, release) {
     not is_listed(result.chapters, miss.section)
