@@ -2,6 +2,8 @@
 import ../manual/section { Block, Span }
 import ./words
 
+part proofs/highlight
+
 // What to mark: words in lower case, and the names of features just as they're written.
 pub data Highlights { forms: Set<Text> = Set(), names: List<Text> = [] }
 
@@ -70,20 +72,6 @@ pub spec fn has_name(text: Str, name: Str) -> Bool {
   any at in 0..text.size { stands_alone_at(text, name, at) }
 }
 
-pub proof fn name_is_a_match(highlights: Highlights, text: Str) {
-  claim every name in highlights.names {
-    if has_name(text, name) { highlights.match_in(text) }
-  }
-
-  prove every name in highlights.names {
-    every start in 0..text.size {
-      if stands_alone_at(text, name, start) {
-        highlights.match_at(text, Span { start, end: start + name.size })
-      }
-    }
-  }
-}
-
 pub fn find_name(text: Str, name: Str) -> List<Span> {
   claim result.is_empty() == not has_name(text, name)
   claim every span: Span {
@@ -140,23 +128,6 @@ pub spec fn Highlights.are_marked_in(self, pieces: [Piece], text: Str, part: Spa
   marks = marks_of(pieces)
   marks.size == part.end - part.start and every at in part.start..part.end {
     marks[at - part.start] == any span: Span { @match_at(text, span) and span.has(at) }
-  }
-}
-
-pub proof fn marks_are_matches(
-  highlights: Highlights,
-  pieces: [Piece],
-  text: Str,
-  part: Span,
-  matches: [Span],
-) {
-  require mark_just(pieces, part, matches)
-  require every span: Span { matches.has(span) == highlights.match_at(text, span) }
-  claim highlights.are_marked_in(pieces, text, part)
-  claim every span in matches {
-    if span.start < span.end and part.has(span.start) { has_mark(pieces) }
-  } by {
-    prove marks_of(pieces)[span.start - part.start]
   }
 }
 

@@ -8,6 +8,8 @@ import ./matching
 import ./mention
 import ./words { Word }
 
+part proofs/index
+
 pub data EditionId { section: Text, first: Release }
 
 pub fn EditionId.new(section: Section, edition: Edition) -> EditionId {
@@ -28,61 +30,14 @@ fn Headword.is_begun_by(self, typed: Str) -> Bool {
 // A word that's only in a chapter's title has no counts, so it finds no section by itself.
 type Entry { stem: Text, counts: Map<EditionId, Count> = Map() }
 
-spec fn is_counted(entries: Map<Headword, Entry>, word: Headword, id: EditionId) -> Bool {
-  entries.get(word) is some(entry) and entry.counts.has(id)
-}
-
-spec fn has_words_of(entries: Map<Headword, Entry>, wording: Wording, id: EditionId) -> Bool {
-  every text: Text {
-    if matching.writes_plainly(wording, text) { is_counted(entries, Headword { text }, id) }
-  }
-}
-
-spec fn is_written_in(manual: Manual, word: Str, id: EditionId) -> Bool {
-  any section in manual.sections {
-    any edition in section.editions {
-      EditionId(section, edition) == id and matching.writes(edition.wording, word)
-    }
-  }
-}
-
 pub type Index {
   pub readonly manual: Manual,
   pub readonly titles: List<Text>,
   entries: Map<Headword, Entry>,
   hyphenated: Set<Text>,
 }
+  // Every word of every edition is counted, and no edition is counted for a word that it lacks.
   claim is_index_of(@manual, @entries, @hyphenated)
-
-// Every word of every edition is counted, and no edition is counted for a word that it lacks.
-spec fn is_index_of(manual: Manual, entries: Map<Headword, Entry>, hyphenated: Set<Text>) -> Bool {
-  opaque
-
-  is_complete = every section in manual.sections {
-    every edition in section.editions {
-      has_words_of(entries, edition.wording, EditionId(section, edition))
-    }
-  }
-
-  is_complete and adds_nothing_to(manual, entries, hyphenated) and have_stems(entries)
-}
-
-spec fn adds_nothing_to(
-  manual: Manual,
-  entries: Map<Headword, Entry>,
-  hyphenated: Set<Text>,
-) -> Bool {
-  (every word in hyphenated { matching.is_ever_hyphenated(manual, word) })
-    and every word: Headword {
-      every id: EditionId {
-        if is_counted(entries, word, id) { is_written_in(manual, word.text, id) }
-      }
-    }
-}
-
-spec fn have_stems(entries: Map<Headword, Entry>) -> Bool {
-  every word, entry in entries { entry.stem == words.stem(word.text) }
-}
 
 // An index that has only a part of the manual so far.
 type Builder { entries: Map<Headword, Entry> = Map(), hyphenated: Set<Text> = Set() }
@@ -110,14 +65,6 @@ pub fn Index.new(manual: Manual) -> Index {
 
   Builder { entries, hyphenated } = take builder
   Index { manual, titles, entries, hyphenated }
-}
-
-spec fn Builder.has_all_of(self, earlier: Builder) -> Bool {
-  every word: Headword {
-    every id: EditionId {
-      if is_counted(earlier.entries, word, id) { is_counted(@entries, word, id) }
-    }
-  }
 }
 
 fn Builder.add_section(edit self, section: Section, manual: Manual) {
@@ -300,18 +247,6 @@ pub spec fn Lookup.is_right_about(
   }
 
   misses_none and (not @scores.has(id) or any form in @forms { matching.writes(wording, form) })
-}
-
-proof fn id_has_one_wording(manual: Manual, section: Section, edition: Edition, word: Str) {
-  require manual.sections.has(section) and section.editions.has(edition)
-  require is_written_in(manual, word, EditionId(section, edition))
-  claim matching.writes(edition.wording, word)
-
-  prove every other in manual.sections {
-    if other.id == section.id { other == section }
-  } by {
-    id_has_one_section(manual, other, section)
-  }
 }
 
 pub fn Index.look_up(self, typed: Str) -> Lookup {

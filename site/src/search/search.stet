@@ -11,6 +11,8 @@ import ./note { Note }
 import ./query { Fit, Query }
 import ./reach { Reach }
 
+part proofs/search
+
 pub data Hit { section: Section, heading: List<Piece>, excerpt: Excerpt?, fit: Fit }
 
 pub data Chapter { key title: Text, hits: List<Hit> }
@@ -90,25 +92,6 @@ spec fn Hit.has_mark(self) -> Bool {
   highlight.has_mark(@heading) or (@excerpt is some(excerpt) and highlight.has_mark(excerpt.pieces))
 }
 
-proof fn hit_shows_why(hit: Hit, asked: Query, index: Index, text: Str, release: Release) {
-  require asked.is_reading_of(index, text, index.find_words(text))
-    and index.manual.sections.has(hit.section)
-  require is_answer(asked, index.manual.sections, hit.section, release)
-    and hit.shows_matches_of(asked, release)
-  claim hit.has_mark() or asked.chapters.has(hit.section.chapter)
-
-  answer.answers_follow_counts(asked, index.manual.sections, hit.section, release)
-  prove every highlights: Highlights {
-    if not asked.chapters.has(hit.section.chapter)
-        and asked.is_shown_by(highlights, hit.section, release)
-        and hit.is_marked_by(highlights, false, release) {
-      hit.has_mark()
-    }
-  } by {
-    query.found_section_has_match(asked, index, text, highlights, hit.section, release)
-  }
-}
-
 spec fn is_listed(chapters: [Chapter], section: Section) -> Bool {
   any chapter in chapters {
     any hit in chapter.hits { hit.section == section }
@@ -117,10 +100,6 @@ spec fn is_listed(chapters: [Chapter], section: Section) -> Bool {
 
 spec fn times_listed(chapters: [Chapter], id: Str) -> Int {
   chapters.flat_map(chapter => chapter.hits).count(hit => hit.section.id == id)
-}
-
-spec fn is_reached(reaches: [Reach], section: Section, release: Release) -> Bool {
-  any reach in reaches { reach.section == section and reach.releases.has(release) }
 }
 
 pub fn search(index: Index, text: Str, release: Release) -> Results {
