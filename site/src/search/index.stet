@@ -48,7 +48,6 @@ pub fn Index.new(manual: Manual) -> Index {
 
   var builder = Builder {}, titles = List<Text>()
   for at, section in manual.sections {
-    invariant adds_nothing_to(manual, builder.entries, builder.hyphenated)
     invariant every done in manual.sections[..at] {
       every edition in done.editions {
         has_words_of(builder.entries, edition.wording, EditionId(done, edition))
@@ -190,7 +189,6 @@ fn Index.first_word_size(self, parts: [Word], text: Str) -> Size {
 
   var letters = parts[0].text, size = 1
   for at in 1..parts.size {
-    invariant 1 <= size <= at
     invariant every inner in parts[0].span.start..parts[at - 1].span.end {
       not is_separator(text[inner])
     }

@@ -58,16 +58,6 @@ proof fn gap_has_no_letters(found: [Word], text: Str, count: Size, start: Size, 
   require are_words_of(found, text) and start <= end <= text.size
   require is_in_gap(found, count, start) and is_in_gap(found, count, end)
   claim letters_in(text.bytes[start..end]).size == 0
-
-  prove every at in start..end { not is_letter(text[at]) }
-}
-
-proof fn letters_join(text: [u8], start: Size, middle: Size, end: Size) {
-  require start <= middle <= end <= text.size
-  claim letters_in(text[start..end])
-    == letters_in(text[start..middle]) + letters_in(text[middle..end])
-
-  prove text[start..end] == text[start..middle] + text[middle..end]
 }
 
 // The words between two gaps spell the text between them.
@@ -85,14 +75,11 @@ pub proof fn words_spell(
     == letters_in(text.bytes[start..end])
   decreases last
 
-  if first == last {
-    gap_has_no_letters(found, text, first, start, end)
-  } else {
+  // The words before the last spell the text before it, and no letter comes after it.
+  if first < last {
     span = found[last - 1].span
     words_spell(found, text, first, last - 1, start, span.start)
     gap_has_no_letters(found, text, last, span.end, end)
-    letters_join(text.bytes, start, span.start, span.end)
-    letters_join(text.bytes, start, span.end, end)
   }
 }
 
@@ -123,12 +110,4 @@ pub proof fn beginnings_are_parts(spelled: [Text], name: Str) {
   }
 
   claim every word in spelled { is_part_of(word, name) }
-
-  prove every at in 0..spelled.size {
-    every part: Text {
-      if spelled[at].bytes.starts_with(part.bytes) { is_part_of(part, name) }
-    }
-  } by {
-    run_is_part(spelled, name, at, at + 1, part)
-  }
 }

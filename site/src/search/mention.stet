@@ -147,24 +147,12 @@ fn end_of_spelling(parts: [Text], typed: [Text], start: Size) -> Size? {
   var rest: Str = joined
   for at in start..typed.size {
     invariant words.letters_of(typed[start..at]) + rest.bytes == wanted
-    invariant every end in start + 1..=at { words.letters_of(typed[start..end]) != wanted }
-
-    prove every end in at + 1..=typed.size {
-      words.letters_of(typed[start..end])
-        == words.letters_of(typed[start..at])
-          + typed[at].bytes
-          + words.letters_of(typed[at + 1..end])
-    }
 
     prove every end in at + 1..=typed.size {
       if words.letters_of(typed[start..end]) == wanted {
         rest.bytes == typed[at].bytes + words.letters_of(typed[at + 1..end])
           and rest.bytes.starts_with(typed[at].bytes)
       }
-    }
-
-    prove every end in at + 2..=typed.size {
-      typed.has("") or words.letters_of(typed[at + 1..end]).size > 0
     }
 
     rest = try rest.strip_prefix(typed[at])

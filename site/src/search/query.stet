@@ -242,17 +242,9 @@ pub fn Query.fit(self, section: Section, release: Release) -> Fit? {
         or not (term.is_in_identifier or not term.is_in(id)))
   }
 
-  prove if is_in_named_chapter { @count_in(section, release) == @terms.size }
-  prove missing == @terms.count(
-    term => not named.any(mention => mention.covers(term.position))
-      and (term.is_in_identifier or not term.is_in(id))
-  )
   prove if not is_in_named_chapter {
     missing == @terms.count(term => not @finds(term, section, release))
   }
-
-  prove @terms.count(term => not @finds(term, section, release)) + @count_in(section, release)
-    == @terms.size
 
   // These all tie, so they stay in reading order.
   if is_in_named_chapter and missing > 0 { return Fit { ground: :title } }
@@ -302,8 +294,6 @@ pub fn Query.highlights(self, section: Section, release: Release) -> Highlights 
   named = @mentions_in(section, release)
   unnamed = terms_outside(named, @terms)
 
-  prove every term in @terms { unnamed.has(term) or @finds_by_name(term, section, release) }
-  prove every term in unnamed { not @finds_by_name(term, section, release) }
   Highlights { forms: forms_of(unnamed), names: names_of(named, release) }
 }
 

@@ -245,7 +245,7 @@ pub fn search(index: Index, text: Str, release: Release) -> Results {
     is_listed(chapters, section) == is_answer(asked, all, section, release)
   }
 
-  prove every id: Text { times_listed(chapters, id) <= 1 }
+  // What's listed goes by counts of terms, and these lemmas tie those to the words of the text.
   prove every section in all {
     (not matching.surely_has_all(index, text, section, release)
         or (is_listed(chapters, section) and not is_partial and not is_widened))

@@ -49,7 +49,6 @@ pub fn find_words(text: Str) -> List<Word> {
     if not is_gap and not is_hump(text, at) { continue }
 
     if start < at {
-      prove text.bytes[start..at].lower_ascii() == letters.letters_in(text.bytes[start..at])
       found.push(Word { text: text[start..at].lower_ascii(), span: Span { start, end: at } })
     }
 

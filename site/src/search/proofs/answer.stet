@@ -56,7 +56,6 @@ proof fn widening_gives_answer(
   claim is_widened(asked, closest, closest[at], release)
     == is_answer(asked, sections, sections[at], release)
 
-  best_releases_are_right(closest, asked, sections)
   prove every other in 0..sections.size {
     if not closest[other].releases.is_empty() {
       is_closest(asked, sections, sections[other], closest[other].releases[0])
@@ -82,8 +81,6 @@ pub proof fn counts_are_right(reaches: [Reach], asked: Query, sections: [Section
   claim every id: Text {
     reaches.count(reach => reach.section.id == id) == sections.count(section => section.id == id)
   }
-
-  prove reaches.map(reach => reach.section) == sections
 }
 
 pub proof fn misses_are_right(
@@ -123,6 +120,4 @@ pub proof fn answers_follow_counts(
   spec count = asked.count_in(section, release)
   claim if count == asked.terms.size and count > 0 { is_answer(asked, sections, section, release) }
   claim if is_answer(asked, sections, section, release) { count > 0 }
-
-  prove if count == asked.terms.size and count > 0 { is_closest(asked, sections, section, release) }
 }

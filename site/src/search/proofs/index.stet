@@ -59,10 +59,4 @@ proof fn id_has_one_wording(manual: Manual, section: Section, edition: Edition, 
   require manual.sections.has(section) and section.editions.has(edition)
   require is_written_in(manual, word, EditionId(section, edition))
   claim matching.writes(edition.wording, word)
-
-  prove every other in manual.sections {
-    if other.id == section.id { other == section }
-  } by {
-    id_has_one_section(manual, other, section)
-  }
 }

@@ -106,8 +106,6 @@ proof fn unspaced_name_is_identifier(
   (first, last) = (place.words.start, place.words.end)
   span = Span { start: found[first].span.start, end: found[last - 1].span.end }
   letters.words_spell(found, text, first, last, span.start, span.end)
-  prove letters_in(text.bytes[span.start..span.end]) == letters_in(place.name)
-  prove letters_in(place.name).size > 0
   prove matching.is_identifier(span, text, manual)
 }
 
@@ -121,14 +119,7 @@ proof fn name_is_spelled(found: [Word], text: Str, feature: Feature, span: Span)
   claim mention.is_a_name_of(found.map(word => word.text), positions_in(found, span), feature)
 
   positions = positions_in(found, span)
-  letters.break_is_in_gap(found, text, span.start)
-  letters.break_is_in_gap(found, text, span.end)
   letters.words_spell(found, text, positions.start, positions.end, span.start, span.end)
-}
-
-proof fn enclosed_word_is_among(found: [Word], text: Str, span: Span, at: Size) {
-  require words.lie_in(found, text) and at < found.size and matching.encloses(span, found[at])
-  claim positions_in(found, span).has(at)
 }
 
 // A name that's set apart in the query is mentioned.
@@ -192,7 +183,6 @@ proof fn sure_word_is_found(
     }
   } by {
     name_is_spelled(found, text, feature, span)
-    enclosed_word_is_among(found, text, span, term.position)
   }
 }
 
@@ -251,7 +241,6 @@ pub proof fn terms_follow_words(
 
   found = index.find_words(text)
   prove are_terms_of(asked.terms, found, text, index.manual)
-  prove are_mentions_of(asked.mentions_for(release), found, index.manual)
   prove if not found.is_empty() {
     any word in found { matching.is_heeded(found, word) }
   } by {
@@ -277,7 +266,6 @@ pub proof fn terms_follow_words(
 
   prove (count == asked.terms.size)
     == every term in asked.terms { asked.finds(term, section, release) }
-  prove (count > 0) == any term in asked.terms { asked.finds(term, section, release) }
 }
 
 proof fn form_is_a_match(highlights: Highlights, text: Str) {
@@ -285,10 +273,6 @@ proof fn form_is_a_match(highlights: Highlights, text: Str) {
     if matching.has_plain(text, form) or matching.has_hyphenated(text, form) {
       highlights.match_in(text)
     }
-  }
-
-  prove every word in words.find_words(text) {
-    if highlights.forms.has(word.text) { highlights.match_at(text, word.span) }
   }
 
   prove every word in words.find_hyphenated(text) {

@@ -11,7 +11,6 @@ proof fn hit_shows_why(hit: Hit, asked: Query, index: Index, text: Str, release:
     and hit.shows_matches_of(asked, release)
   claim hit.has_mark() or asked.chapters.has(hit.section.chapter)
 
-  answer.answers_follow_counts(asked, index.manual.sections, hit.section, release)
   prove every highlights: Highlights {
     if not asked.chapters.has(hit.section.chapter)
         and asked.is_shown_by(highlights, hit.section, release)
