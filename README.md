@@ -66,39 +66,71 @@ remembered, and a link to another doesn't replace it. A first visit starts at 3.
 
 ## The rules, and what's proved
 
-The first five are claims on `search`, in site/src/search/search.stet. They're proved for any
-manual, query and release, provided that the search ends without a panic, which is only tested.
+All but the last are claims on `search`, in site/src/search/search.stet. They're proved for any
+manual, query and release.
 
 1. **The main results contain only sections that exist in the chosen release,** each once, and
-   under its own chapter. None is also in the list of other releases. That the manual itself repeats
-   no section is checked as it's read.
-2. **A renamed feature is found by any name it has had,** or will have. If the query is exactly one
-   of its names, every section that has its name in the chosen release is listed, and there's a note
-   with that name, or that says it has none there. A name needs a letter or a digit.
+   under its own chapter.
+2. **A renamed feature is found by any name it has had,** or will have, in any case and with any
+   separators. A name needs a letter or a digit.
+   - If the query is just the name, every section that has the feature's name in the chosen release
+     is listed. Among other words, such a section counts as having the name's words, for rule 5.
+     There the name has to be set apart, by a space or by any mark but a hyphen.
+   - Either way there's a note with the release's name for it, which is the latest that it had been
+     given by then, or one that says it has none. Every note is right about whether its name is an
+     older or a later one, and about when the feature arrives or was removed.
 3. **Every excerpt is word for word from the section it points to,** as the chosen release words it.
-   It's one unbroken stretch of one paragraph, bullet or example, cuts no word in two, and records
-   which ends were cut. Highlighting changes no letter of it, or of the heading.
-4. **The count under each release is the number of results that you get when you pick it.**
-5. **Better matches in other releases don't empty your results, if you have every section found
-   elsewhere** and one of them has some of your words. You then get just those that do. A release that
-   has any of the closest matches itself lists just those, and in every other case nothing is listed.
-   Counting the words that a section has, and so choosing the closest matches, is only tested.
-6. **Collapsing loses nothing.** Storing a wording once for several releases gives each its own text
-   back, and a section that's called "never changed" is the same in all six.
+   - It's one unbroken stretch of one paragraph, bullet or example: all of it, or at least 100
+     bytes. It cuts no word in two, and records which ends were cut.
+   - Every match in it or in the heading is highlighted, nothing else is, and no letter changes. A
+     match is the name of a feature that the query stands for, or a word that one of the other typed
+     words stands for.
+   - Outside a chapter that the query names, every result has something highlighted, and if the
+     body has a match then the excerpt shows one, in full up to 100 bytes.
+4. **The count under each release is the number of results that you get when you pick it.** The
+   advice when nothing matches names just the releases that have some.
+5. **A section with every word is listed, and one with none of them isn't.** One that lacks any is
+   only listed as a partial match. This goes by the section's text, and not by the index.
+   - A section surely has a word if its text has a form of it, or a word that it begins, or by rule
+     2. But a hyphenated word begins no other, and only rule 2 covers the words of a name that's
+     typed without spaces.
+   - It surely lacks a word if neither its text nor its chapter's title has such a word, and it
+     names no feature that has had those letters in a row in one of its names.
+6. **Better matches in other releases don't empty your results, if you have every section found
+   elsewhere** and one of them has some of your words. You then get just those that do, and are told
+   which releases have the closest matches. Those are the sections with as many of the words as any
+   section of any release has. A release that has any of them itself lists just those, and in every
+   other case nothing is listed.
+7. **The list of other releases has just the sections that another release lists and yours
+   doesn't.** Each leads to the nearest release that lists it, or the newer of two, and its reason is
+   true: it first appears in that later release, it was last in that earlier one, or you do have it.
+   A section or a feature that goes and comes back counts as removed in between.
+8. **A search always ends, and never panics.** Nor does working out the list of other releases, or a
+   spelling.
+9. **Collapsing loses nothing.** Storing a wording once for several releases gives each its own text
+   back, and a section is called "never changed" just when it's the same in all six.
+
+The proofs start from an index that has been built, and stop at the values that the page is given.
+They suppose that memory doesn't run out, and that the code which a claim calls returns. That's
+what `stet prove` lists as assumed, for the claim on the index and for adding up the results.
+
+These are checked whenever such a value is made, so a mistake in Sprig's manual stops the build: no
+two sections have one id, a feature's history is in order, and a stretch of code lies in its text.
 
 These are only tested:
 
-- Reading the manual's source, and the helpers that rule 2 shares with the code: splitting words,
-  finding a feature's name in a release, and telling a name from a part of a longer one.
+- Reading the manual's source, that building the index doesn't panic, and that none of Sprig's
+  sections or paragraphs is blank, so that no excerpt is.
+- The helpers that rules 3, 5 and 6 share with the code: which words are forms of one another, which
+  are ignored, and where capitals and hyphens divide or join words. It's proved that cutting a text
+  into words loses no letter, and joins none across a space.
+- What rule 5 leaves open: that a hyphenated word finds its sections, when a part of a name stands
+  for its feature, and when a query names a chapter. Rules 3, 4, 6 and 7 take the code's answers to
+  these as given. They're tried on generated manuals, or against a slow search that has no index.
 - That each of Sprig's names does lead somewhere. A test tries every name in every release that has
   the feature, and expects the section that explains it at the top, with the right name highlighted.
-- Names in another case, partly typed or among other words, and whether a note says older or later.
-- Matching ordinary words, and each word of each name beside another word. These are compared with a
-  slow search that has no index.
-- Hyphenated words, chapters' titles, when results are called partial, and which releases are said to
-  match more of the words. These are tried on generated manuals.
-- The order, the choice of excerpt, what's highlighted, spelling, and the rest of what's said about
-  other releases.
+- The order of results and of notes, which of a feature's names a note is about, which match an
+  excerpt shows, which spelling is offered, and the table of contents.
 - Everything that's drawn. Page tests read it back, and use the keys, Back and a phone's screen.
 
 To check it all, run `stet prove --thorough` and `stet test --thorough --scripts`.
@@ -108,7 +140,8 @@ To check it all, run `stet prove --thorough` and `stet test --thorough --scripts
 | In site/src | What's there |
 |-|-|
 | manual/ | Releases, sections and features, and the reader of the manual's source |
-| search/ | Words, the index, names, ranking and excerpts |
+| search/ | Words, the index, names, ranking and excerpts. letters.stet and matching.stet only define what the claims mean |
+| search/proofs/ | Lemmas, kept out of the way of the code |
 | sprig/ | The manual, in manual.txt, and its features' names. Mentioning a feature in a release that lacks it stops the build |
 | app.stet, keys.stet, views/ | The page. Nothing else has vars or views |
 
