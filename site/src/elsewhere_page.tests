@@ -18,6 +18,18 @@ test "sections from the future are listed apart from the results" {
     == [reworded, "Arrives in 5.0", "Arrives in 5.0", reworded]
 }
 
+test "a section that's worded just as it is in the other release isn't said to differ" {
+  tab = open_tab("/?release=v5&q=reset")
+  expect tab.texts(css("#elsewhere li > *")) == [
+    "Editing the settings file",
+    "You have this section, but it’s the 3.0 wording that matches",
+    "Restarting a stuck controller",
+    "You have this section too, in the same words as 4.0",
+  ]
+  tab.click("Restarting a stuck controller")
+  expect tab.texts(css("dialog [aria-selected=true]")) == ["4.0–6.0 yours"]
+}
+
 test "a section that was removed says when" {
   tab = open_tab("/?release=v6&q=moon")
   expect tab.texts(css("#elsewhere li > *")) == ["Sowing by the Moon calendar", "Removed after 3.0"]
