@@ -34,13 +34,15 @@ pub type MissReason = added_later(first: Release) | removed(last: Release) | wor
 // A section that matches only in other releases, of which `nearest` is the closest.
 pub data Miss { section: Section, nearest: Release, reason: MissReason }
 
-// Whether this is why a reader of `release` can't find the section. One that went and comes back
-// counts as removed in between.
-pub spec fn MissReason.is_true_of(self, section: Section, release: Release) -> Bool {
+// Whether the reason is true for a reader of `release`. A section that went and comes back counts
+// as removed in between.
+pub spec fn Miss.is_true_in(self, release: Release) -> Bool {
   opaque
 
-  match self {
-    :worded_differently => section.exists_in(release)
+  section = @section
+  match @reason {
+    :worded_differently =>
+      section.exists_in(release) and section.wording_in(release) != section.wording_in(@nearest)
     :added_later(first) => Int(release) < Int(first)
       and section.exists_in(first)
       and every other: Release {
@@ -72,22 +74,26 @@ pub fn misses(reaches: [Reach], release: Release) -> List<Miss> {
     }
   }
 
-  claim every miss in result { miss.reason.is_true_of(miss.section, release) }
+  claim every miss in result { miss.is_true_in(release) }
 
   var found = List<Miss>()
   for reach in reaches {
     if reach.releases.has(release) { continue }
     nearest = release.nearest(reach.releases) else continue
-    found.push(Miss { section: reach.section, nearest, reason: reason_for(reach.section, release) })
+    found.push(Miss(reach.section, nearest, release))
   }
 
   found
 }
 
-fn reason_for(section: Section, release: Release) -> MissReason {
-  proved require not section.editions.is_empty()
-  claim result.is_true_of(section, release)
+fn Miss.new(section: Section, nearest: Release, release: Release) -> Miss {
+  proved require section.exists_in(nearest)
+  claim result.section == section and result.nearest == nearest and result.is_true_in(release)
 
+  Miss { section, nearest, reason: reason_for(section, release) }
+}
+
+fn reason_for(section: Section, release: Release) -> MissReason {
   if section.exists_in(release) { return :worded_differently }
   match section.editions.last_where(edition => edition.run.last.is_before(release)) {
     some(edition) => :removed(edition.run.last)

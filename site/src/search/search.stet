@@ -189,7 +189,7 @@ pub fn search(index: Index, text: Str, release: Release) -> Results {
   // Each leads to the nearest release that does list it, and gives the true reason.
   claim every miss in reach.misses(result.reaches, release) {
     is_answer(wanted, all, miss.section, miss.nearest)
-      and miss.reason.is_true_of(miss.section, release)
+      and miss.is_true_in(release)
       and every other: Release {
         if is_answer(wanted, all, miss.section, other) { release.prefers(miss.nearest, other) }
       }
