@@ -103,8 +103,9 @@ manual, query and release.
    other case nothing is listed.
 7. **The list of other releases has just the sections that another release lists and yours
    doesn't.** Each leads to the nearest release that lists it, or the newer of two, and its reason is
-   true: it first appears in that later release, it was last in that earlier one, or you do have it.
-   A section or a feature that goes and comes back counts as removed in between.
+   true: it first appears in that later release, it was last in that earlier one, or you do have it,
+   in the same words or in others. A section or a feature that goes and comes back counts as
+   removed in between.
 8. **A search always ends, and never panics.** Nor does working out the list of other releases, or a
    spelling.
 9. **Collapsing loses nothing.** Storing a wording once for several releases gives each its own text

@@ -29,7 +29,13 @@ pub fn is_only_reworded(reaches: [Reach], release: Release) -> Bool {
   })
 }
 
-pub type MissReason = added_later(first: Release) | removed(last: Release) | worded_differently
+// One wording can match in one release and not in the next, since the rest of a release decides
+// what a word stands for, and whether a partial match is listed.
+pub type MissReason =
+  | added_later(first: Release)
+  | removed(last: Release)
+  | worded_differently
+  | worded_alike
 
 // A section that matches only in other releases, of which `nearest` is the closest.
 pub data Miss { section: Section, nearest: Release, reason: MissReason }
@@ -43,6 +49,8 @@ pub spec fn Miss.is_true_in(self, release: Release) -> Bool {
   match @reason {
     :worded_differently =>
       section.exists_in(release) and section.wording_in(release) != section.wording_in(@nearest)
+    :worded_alike =>
+      section.exists_in(release) and section.wording_in(release) == section.wording_in(@nearest)
     :added_later(first) => Int(release) < Int(first)
       and section.exists_in(first)
       and every other: Release {
@@ -90,11 +98,16 @@ fn Miss.new(section: Section, nearest: Release, release: Release) -> Miss {
   proved require section.exists_in(nearest)
   claim result.section == section and result.nearest == nearest and result.is_true_in(release)
 
-  Miss { section, nearest, reason: reason_for(section, release) }
+  reason: MissReason = match section.wording_in(release) {
+    none => absence_of(section, release)
+    some(own) if section.wording_in(nearest) == own => :worded_alike
+    some(_) => :worded_differently
+  }
+
+  Miss { section, nearest, reason }
 }
 
-fn reason_for(section: Section, release: Release) -> MissReason {
-  if section.exists_in(release) { return :worded_differently }
+fn absence_of(section: Section, release: Release) -> MissReason {
   match section.editions.last_where(edition => edition.run.last.is_before(release)) {
     some(edition) => :removed(edition.run.last)
     none => :added_later(section.editions[0].run.first)

@@ -2,7 +2,7 @@ import ../manual/source
 
 // The section is in 2.0, 3.0 and 5.0, and its wording in 2.0 doesn't match.
 fn advice_in(release: Release) -> List<(Release, MissReason)> {
-  section = source.parse("[2-3,5] ## fans: Fans", []).sections[0]
+  section = source.parse("[2-3,5] ## fans: Fans\n[3-] They spin.", []).sections[0]
   misses([Reach { section, releases: [:v3, :v5] }], release)
     .map(miss => (miss.nearest, miss.reason))
 }

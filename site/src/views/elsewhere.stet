@@ -29,5 +29,6 @@ fn explanation(miss: Miss) -> Text {
     :removed(last) => "Removed after {last.number}"
     :worded_differently =>
       "You have this section, but it’s the {miss.nearest.number} wording that matches"
+    :worded_alike => "You have this section too, in the same words as {miss.nearest.number}"
   }
 }

@@ -39,7 +39,7 @@ pub view Reader(section: Section, asked: Query, release: Release, as_of: Release
       }
     </tabs.Tabs>
     <tabs.Panel id="editions">
-      if not @edition.run.has(release) {
+      if section.wording_in(release) != @edition.wording {
         <p class="alert warning">
           "This is the manual for {@edition.run.label()}. "
           if section.exists_in(release) {
