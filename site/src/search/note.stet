@@ -44,7 +44,7 @@ pub spec fn Note.is_true_in(self, release: Release) -> Bool {
     :removed(last_seen) => Int(last_seen) < Int(release)
       and @feature.name_in(last_seen) is not none
       and every other: Release {
-        if Int(last_seen) < Int(other) <= Int(release) { @feature.name_in(other) is none }
+        if Int(last_seen) < Int(other) { @feature.name_in(other) is none }
       }
   }
 }

@@ -40,8 +40,7 @@ pub type MissReason =
 // A section that matches only in other releases, of which `nearest` is the closest.
 pub data Miss { section: Section, nearest: Release, reason: MissReason }
 
-// Whether the reason is true for a reader of `release`. A section that went and comes back counts
-// as removed in between.
+// Whether the reason is true for a reader of `release`.
 pub spec fn Miss.is_true_in(self, release: Release) -> Bool {
   opaque
 
@@ -59,7 +58,7 @@ pub spec fn Miss.is_true_in(self, release: Release) -> Bool {
     :removed(last) => Int(last) < Int(release)
       and section.exists_in(last)
       and every other: Release {
-        if Int(last) < Int(other) <= Int(release) { not section.exists_in(other) }
+        if Int(last) < Int(other) { not section.exists_in(other) }
       }
   }
 }
