@@ -78,7 +78,7 @@ manual, query and release.
      There the name has to be set apart, by a space or by any mark but a hyphen.
    - Either way there's a note with the release's name for it, which is the latest that it had been
      given by then, or one that says it has none. Every note is right about whether its name is an
-     older or a later one, and about when the feature arrives or was removed.
+     older or a later one, and about when the feature arrives, was removed or comes back.
 3. **Every excerpt is word for word from the section it points to,** as the chosen release words it.
    - It's one unbroken stretch of one paragraph, bullet or example: all of it, or at least 100
      bytes. It cuts no word in two, and records which ends were cut.
@@ -103,9 +103,8 @@ manual, query and release.
    other case nothing is listed.
 7. **The list of other releases has just the sections that another release lists and yours
    doesn't.** Each leads to the nearest release that lists it, or the newer of two, and its reason is
-   true: it first appears in that later release, it was last in that earlier one, or you do have it,
-   in the same words or in others. A section or a feature that goes and comes back counts as
-   removed in between.
+   true: it first appears in that later release, it's in none after that earlier one, it's missing
+   just between those two, or you do have it, in the same words or in others.
 8. **A search always ends, and never panics.** Nor does working out the list of other releases, or a
    spelling.
 9. **Collapsing loses nothing.** Storing a wording once for several releases gives each its own text

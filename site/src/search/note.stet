@@ -10,6 +10,7 @@ pub type Standing =
   | future_name(now: Text)
   | not_yet(arrives: Release)
   | removed(last_seen: Release)
+  | comes_back(last_seen: Release, back: Release)
 
 pub data Note { feature: Feature, typed: Text, standing: Standing }
 
@@ -17,7 +18,7 @@ pub fn Note.name_now(self) -> Str? {
   match @standing {
     :current => @typed
     :old_name(now) | :future_name(now) => now
-    :not_yet(_) | :removed(_) => none
+    :not_yet(_) | :removed(_) | :comes_back(_, _) => none
   }
 }
 
@@ -46,6 +47,12 @@ pub spec fn Note.is_true_in(self, release: Release) -> Bool {
       and every other: Release {
         if Int(last_seen) < Int(other) { @feature.name_in(other) is none }
       }
+    :comes_back(last_seen, back) => Int(last_seen) < Int(release) < Int(back)
+      and @feature.name_in(last_seen) is not none
+      and @feature.name_in(back) is not none
+      and every other: Release {
+        if Int(last_seen) < Int(other) < Int(back) { @feature.name_in(other) is none }
+      }
   }
 }
 
@@ -71,8 +78,14 @@ fn standing_of(feature: Feature, typed: Str, release: Release) -> Standing {
 
 fn absence_of(feature: Feature, release: Release) -> Standing {
   releases = feature.releases()
-  if releases.last_where(other => other.is_before(release)) is some(last) { return :removed(last) }
-  :not_yet(releases.first() else panic("A feature with a name is in some release."))
+  earlier = releases.last_where(other => other.is_before(release))
+  later = releases.first_where(other => release.is_before(other))
+  match (earlier, later) {
+    (none, some(first)) => :not_yet(first)
+    (some(last), none) => :removed(last)
+    (some(last), some(back)) => :comes_back(last, back)
+    (none, none) => panic("A feature with a name is in some release.")
+  }
 }
 
 pub spec fn has_name_of(notes: [Note], feature: Feature, release: Release) -> Bool {

@@ -22,6 +22,7 @@ test "a name that comes back counts as old in between" {
 test "a feature that comes back was last seen just before each gap" {
   history = [named(:v1, "fan"), removed(:v2, ""), named(:v4, "blower"), removed(:v6, "")]
   fan = Feature { id: "fan", kind: :setting, history }
+  gap = Standing.comes_back(:v1, :v4)
   expect Release.all.map(release => Note(fan, "blower", release).standing)
-    == [:future_name("fan"), :removed(:v1), :removed(:v1), :current, :current, :removed(:v5)]
+    == [:future_name("fan"), gap, gap, :current, :current, :removed(:v5)]
 }

@@ -34,6 +34,7 @@ pub fn is_only_reworded(reaches: [Reach], release: Release) -> Bool {
 pub type MissReason =
   | added_later(first: Release)
   | removed(last: Release)
+  | comes_back(last: Release, back: Release)
   | worded_differently
   | worded_alike
 
@@ -59,6 +60,12 @@ pub spec fn Miss.is_true_in(self, release: Release) -> Bool {
       and section.exists_in(last)
       and every other: Release {
         if Int(last) < Int(other) { not section.exists_in(other) }
+      }
+    :comes_back(last, back) => Int(last) < Int(release) < Int(back)
+      and section.exists_in(last)
+      and section.exists_in(back)
+      and every other: Release {
+        if Int(last) < Int(other) < Int(back) { not section.exists_in(other) }
       }
   }
 }
@@ -107,8 +114,10 @@ fn Miss.new(section: Section, nearest: Release, release: Release) -> Miss {
 }
 
 fn absence_of(section: Section, release: Release) -> MissReason {
-  match section.editions.last_where(edition => edition.run.last.is_before(release)) {
-    some(edition) => :removed(edition.run.last)
-    none => :added_later(section.editions[0].run.first)
+  earlier = section.editions.last_where(edition => edition.run.last.is_before(release))
+    else return :added_later(section.editions[0].run.first)
+  match section.editions.first_where(edition => release.is_before(edition.run.first)) {
+    some(later) => :comes_back(earlier.run.last, later.run.first)
+    none => :removed(earlier.run.last)
   }
 }

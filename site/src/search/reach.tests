@@ -11,6 +11,6 @@ test "a section that comes, goes and comes back has a reason and a link for each
   expect advice_in(:v1) == [(:v3, :added_later(:v2))]
   expect advice_in(:v2) == [(:v3, :worded_differently)]
   expect advice_in(each(:v3, :v5)) == []
-  expect advice_in(:v4) == [(:v5, :removed(:v3))]
+  expect advice_in(:v4) == [(:v5, :comes_back(:v3, :v5))]
   expect advice_in(:v6) == [(:v5, :removed(:v5))]
 }

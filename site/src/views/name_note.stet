@@ -34,6 +34,7 @@ fn detail(note: Note) -> Text {
     :future_name(_) => "is a later name for it, used in {runs}."
     :not_yet(arrives) => "is its name in {runs}. It first appears in {arrives.number}."
     :removed(last_seen) => "was its name in {runs}. It was removed after {last_seen.number}."
+    :comes_back(last_seen, back) => "is its name in {runs}. It was removed after {last_seen.number}, and is back in {back.number}."
   }
 }
 
