@@ -58,6 +58,13 @@ test "a name that passed to another command gets a note for each meaning" {
   ]
 }
 
+test "that name gets its warning beside another name of one of its commands" {
+  tab = open_tab("/?release=v3")
+  tab.type("Search", each("sprig wipe or sprig reset", "sprig reset or sprig restart"))
+  expect tab.texts(css(".alert"))
+    == ["Take care: “sprig reset” means different things in different releases."]
+}
+
 test "a name that came back lists both of its runs" {
   tab = open_tab("/?q=frost+guard")
   expect tab.texts(css(".detail"))
