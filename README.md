@@ -129,8 +129,9 @@ These are only tested:
   these as given. They're tried on generated manuals, or against a slow search that has no index.
 - That each of Sprig's names does lead somewhere. A test tries every name in every release that has
   the feature, and expects the section that explains it at the top, with the right name highlighted.
-- The order of results and of notes, which of a feature's names a note is about, which match an
-  excerpt shows, which spelling is offered, and the table of contents.
+- The order of results and of notes, which of a feature's names a note is about, that no note is
+  uncalled for, the warning of a name with two meanings, which match an excerpt shows, which spelling
+  is offered, and the table of contents.
 - Everything that's drawn. Page tests read it back, and use the keys, Back and a phone's screen.
 
 To check it all, run `stet prove --thorough` and `stet test --thorough --scripts`.

@@ -22,6 +22,17 @@ pub fn Mention.name(self) -> Text {
   longest?.name else panic("A mention has at least one place.")
 }
 
+// A typed name that more than one feature has had.
+pub fn shared_name(mentions: [Mention]) -> Text? {
+  names = mentions.flat_map(mention => mention.places.map(place => place.name))
+  names.first_where(name => mentions.count(mention => mention.is_by(name)) > 1)
+}
+
+fn Mention.is_by(self, name: Str) -> Bool {
+  spelled = words.run_together(words.split(name))
+  @places.any(place => words.run_together(words.split(place.name)) == spelled)
+}
+
 pub spec fn Mention.is_within(self, size: Int) -> Bool {
   every place in @places { place.words.start < place.words.end <= size }
 }

@@ -7,6 +7,7 @@ import ./excerpt { Excerpt }
 import ./highlight { Highlights, Piece }
 import ./index { Index }
 import ./matching
+import ./mention
 import ./note { Note }
 import ./query { Fit, Query }
 import ./reach { Reach }
@@ -24,6 +25,7 @@ pub fn Chapter.is_named(self) -> Bool { @hits.any(hit => hit.fit.ground != :word
 pub data Results {
   chapters: List<Chapter>,
   notes: List<Note>,
+  shared_name: Text?,
   reaches: List<Reach>,
   is_partial: Bool,
   better_releases: List<Release>,
@@ -40,12 +42,6 @@ pub fn Results.sizes(self) -> List<Int> {
 }
 
 pub fn Results.answering_releases(self) -> List<Release> { reach.releases_of(@reaches) }
-
-// A typed name that more than one feature has had.
-pub fn Results.shared_name(self) -> Text? {
-  names = @notes.map(note => note.typed)
-  names.first_where(name => names.count(other => other == name) > 1)
-}
 
 // Whether the hit's heading and excerpt are its section's own words in this release.
 spec fn Hit.is_word_for_word(self, release: Release) -> Bool {
@@ -276,6 +272,7 @@ pub fn search(index: Index, text: Str, release: Release) -> Results {
   Results {
     chapters,
     notes: note.explain(asked.mentions_for(release), release),
+    shared_name: mention.shared_name(asked.mentions_for(release)),
     reaches,
     is_partial: is_partial or is_widened,
     better_releases: if is_widened { best_releases } else { [] },

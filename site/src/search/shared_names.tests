@@ -38,7 +38,7 @@ test "a query gets a warning just when it has a name that two features have had"
   shared =
     typed.filter(name => histories.count(history => history.any(step => step.name == name)) > 1)
   text = typed.map(name => name.camel).join(" or ")
-  match search(index_of(histories), text, release).shared_name() {
+  match search(index_of(histories), text, release).shared_name {
     some(warned) => expect shared.any(name => warned == name.camel or warned == name.snake)
     none => expect shared == []
   }

@@ -17,7 +17,7 @@ pub view ResultList(
   live best_id = results.chapters.first()?.hits.first()?.section.id
 
   <div id="results">
-    if results.shared_name() is some(name) {
+    if results.shared_name is some(name) {
       <p class="alert warning">
         "Take care: “{name}” means different things in different releases."
       </p>
