@@ -1,7 +1,7 @@
 import ../manual/feature { Feature, named }
 import ../manual/source
 import ../sprig/sprig { handbook }
-import ./helpers { hits_of, marks_of }
+import ./helpers { hits_of, ids_of, marks_of }
 import ./words
 
 // Writes each chapter as its title and the ids of its hits.
@@ -42,6 +42,18 @@ test "a section needs every word, unless none has them all" {
 test "a query with no words, or with unknown ones, finds nothing" {
   results = search(Index(handbook), each("", " ", "?!", "温室", "zebra", "zebra yak"), :v3)
   expect results.chapters.is_empty() and not results.is_partial
+}
+
+test "a word finds its forms, even where an ending changes its spelling" {
+  for (text, id) in [("use phone app", "phone-app"), ("try webhook", "webhooks")] {
+    results = search(Index(handbook), text, :v5)
+    expect (ids_of(results), results.is_partial) == ([id], false)
+  }
+}
+
+test "a word doesn't find another that only differs by a silent e" {
+  expect in_sprig("notes", :v3) == ["Records and backups: journal"]
+  expect in_sprig("fill", :v3) == ["Troubleshooting: stays-dry"]
 }
 
 test "a section is found only from when it's added until it's removed" {
