@@ -26,6 +26,43 @@ test "the forms of a word share a stem" {
   expect stem("readings") == stem("reading")
   expect stem("batteries") == stem("battery")
   expect stem("tomatoes") == stem("tomato")
+  expect stem("gases") == stem("gas") and stem("hoses") == stem("hose")
+}
+
+// Made-up words of one syllable, each with its forms as English would spell them.
+fn families() -> List<List<Text>> {
+  var found = List<List<Text>>()
+  for onset in ["f", "th", "spr"] {
+    for vowel in ["a", "e", "i", "o", "u"] {
+      for last in ["d", "g", "l", "n", "p", "t"] {
+        root = "{onset}{vowel}{last}"
+        found.push([root, "{root}s", "{root}{last}ed", "{root}{last}ing"])
+        found.push(["{root}e", "{root}es", "{root}ed", "{root}ing"])
+      }
+
+      for (last, plural) in [("ng", "s"), ("w", "s"), ("y", "s"), ("x", "es"), ("ss", "es")] {
+        root = "{onset}{vowel}{last}"
+        found.push([root, "{root}{plural}", "{root}ed", "{root}ing"])
+      }
+    }
+  }
+
+  for root in ["us", "ag", "ic"] { found.push(["{root}e", "{root}es", "{root}ed", "{root}ing"]) }
+  for root in ["dr", "spr"] {
+    found.push(["{root}y", "{root}ies", "{root}ied", "{root}ying"])
+  }
+
+  found
+}
+
+test "short words share a stem just when they're forms of one word" {
+  var owners = Map<Text, Text>()
+  for forms in families() {
+    for form in forms { expect (form, stem(form)) == (form, stem(forms[0])) }
+
+    owner = owners.get_or_insert(stem(forms[0]), forms[0])
+    expect owner == forms[0]
+  }
 }
 
 test "short words and numbers aren't worn down" {
