@@ -27,7 +27,8 @@ remembered, and a link to another doesn't replace it. A first visit starts at 3.
 
 - Identifiers are split into words, so `temp` finds `ventOpenTemp`. A word also matches its other
   forms, and the words that it begins. Words such as "how" and "the" are ignored unless that's all
-  there is. Only A to Z and digits make words.
+  there is. Only A to Z and digits make words. Forms go by regular endings, on words of three
+  letters or more, so `going` doesn't find "go", and `evening` does find "even".
 - A word that any release writes with hyphens between letters also counts as one word. Typed without
   spaces, as `Wi-Fi`, `WiFi` or `wifi`, it means only that word and its forms. Each part still finds
   it, and so does its beginning, such as `wif`. A name such as `--dry-run` still means its feature.

@@ -123,16 +123,33 @@ pub fn find_hyphenated(text: Str) -> List<Hyphenated> {
 pub fn stem(word: Str) -> Text {
   claim never panics
 
-  if word.size > 4 and word.strip_suffix("ies") is some(start) { return "{start}y" }
+  for ending in ["ies", "ied"] {
+    if word.size > 4 and word.strip_suffix(ending) is some(start) { return "{start}y" }
+  }
 
   var rest = word
-  for ending in ["s", "ing", "ed", "e"] {
-    if rest.strip_suffix(ending) is some(start) and start.size >= 3 { rest = start }
+  if word.size > 3 and word.strip_suffix("s") is some(start) { rest = start }
+  for ending in ["ing", "ed", "e"] {
+    start = rest.strip_suffix(ending) else continue
+    if needs_silent_e(start) { return "{start}e" }
+    if start.size >= 3 and start.bytes.find_in(vowels) is not none { rest = start }
   }
 
   is_doubled =
     rest.size > 3 and is_lower(rest[rest.size - 1]) and rest[rest.size - 1] == rest[rest.size - 2]
   if is_doubled { rest[..rest.size - 1] } else { rest }
+}
+
+const vowels = ascii_set("aeiouy")
+
+// These are doubled before an ending, unless the word has a silent e. That leaves out s, for gases.
+const doubling = ascii_set("bcdfgklmnprtvz")
+
+// Whether what's before an ending is a short word without its e. "Noting" is from note, and not
+// from not.
+fn needs_silent_e(start: Str) -> Bool {
+  vowel = start.bytes.find_in(vowels) else return false
+  vowel + 2 == start.size and (doubling.has(start[vowel + 1]) or start == "us")
 }
 
 const fillers: List<Text> = split(
