@@ -14,6 +14,10 @@ test "known, half-typed, short and hopeless words are left alone" {
   expect suggest(Index(handbook), each("", "webhook", "humi", "drylevel", "tnk", "hmdty")) is none
 }
 
+test "the first half of a contraction isn't taken for a slip" {
+  expect suggest(Index(handbook), "valve doesn't close") is none
+}
+
 test "of two corrections, the one in more sections is offered" {
   index = Index(source.parse("## a: Task\n## b: Tank\n## c: Tank", []))
   expect suggest(index, "tark") == "tank"
