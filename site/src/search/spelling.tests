@@ -18,6 +18,15 @@ test "the first half of a contraction isn't taken for a slip" {
   expect suggest(Index(handbook), "valve doesn't close") is none
 }
 
+test "any contraction is kept as it was typed, while the slips around it are corrected" {
+  verb = each("does", "did", "has", "have", "had", "are", "was", "were", "could", "would", "need")
+  index = Index(source.parse("## a: Tank {verb}", []))
+  mark = each("'", "’")
+  for word in ["{verb}n{mark}t", "{verb.upper_ascii()}N{mark}T"] {
+    expect suggest(index, "{word} tnak{mark}s {word}") == "{word} tank{mark}s {word}"
+  }
+}
+
 test "of two corrections, the one in more sections is offered" {
   index = Index(source.parse("## a: Task\n## b: Tank\n## c: Tank", []))
   expect suggest(index, "tark") == "tank"
