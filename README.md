@@ -33,7 +33,8 @@ remembered, and a link to another doesn't replace it. A first visit starts at 3.
   spaces, as `Wi-Fi`, `WiFi` or `wifi`, it means only that word and its forms. Each part still finds
   it, and so does its beginning, such as `wif`. A name such as `--dry-run` still means its feature.
 - A section needs every word. If none in any release has them all, those with the most are shown,
-  and the page says so. A word that's one slip from a known one gets a "Did you mean".
+  and the page says so. An unknown word of four letters or more gets a "Did you mean" if it's one slip
+  from a word of some section.
 - If that leaves your release with no results, though it has every section that the others find,
   you get those of them that have at least one of the words in your release's wording. So in 3.0,
   `frost protection` finds "Cold snap protection". They're partial matches, and a line names the

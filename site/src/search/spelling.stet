@@ -16,6 +16,7 @@ pub fn suggest(index: Index, text: Str) -> Text? {
   var corrected = "", done = 0
   for position, word in typed {
     if mentions.any(mention => mention.covers(position)) { continue }
+    if is_contracted(text, word.span.end) { continue }
     better = correction(index, word.text) else continue
     corrected.add(text[done..word.span.start])
     corrected.add(in_case_of(text[word.span.start..word.span.end], better))
@@ -28,6 +29,11 @@ pub fn suggest(index: Index, text: Str) -> Text? {
   } else {
     corrected + text[done..]
   }
+}
+
+// Whether the word that ends here is only the beginning of one such as "doesn't".
+fn is_contracted(text: Str, end: Size) -> Bool {
+  ["'t", "'T", "’t", "’T"].any(ending => text[end..].starts_with(ending))
 }
 
 fn correction(index: Index, typed: Str) -> Text? {
