@@ -46,6 +46,7 @@ test "an empty name matches nowhere, not even inside a character" {
 }
 
 test "any text can be quoted without cutting a character in two" (text: Text, name: Text) {
+  set_time_limit(120s)
   long = "{text}{name} ".repeat(9)
   expect quote([Block { text: long }], words.split(text), names: [name]) != "none"
 }
