@@ -94,6 +94,14 @@ test "the release that was picked is remembered, and someone else's link doesn't
   expect later.is_checked("2.0 Birch") and later.address() == "/?release=v2"
 }
 
+test "picking the release that a link led to is remembered too" {
+  tab = open_tab("/?release=v6&q=tank")
+  tab.click("6.0 Fig")
+  expect open_tab("/").address() == "/?release=v6"
+  tab.press_in("6.0 Fig", "left")
+  expect open_tab("/").address() == "/?release=v5"
+}
+
 test "two tabs can each stay on a release of their own" {
   (first, second) = (open_tab("/"), open_tab("/"))
   first.click("1.0 Alder")
