@@ -13,7 +13,7 @@ pub view ReleasePicker(chosen: Release, found: [Int], on.pick: Release) {
           name="release"
           aria-label="{release.number} {release.nickname}"
           checked={release == chosen}
-          on.change={on.pick(release)}
+          on.click={on.pick(release)}
         />
         <Plant leaves={Int(release) + 2} is_in_flower={release == Release.all.last()}/>
         <strong>{release.number}</strong>
