@@ -66,6 +66,14 @@ test "a collapsed section opens and closes, and the switch starts them all over"
   }
 }
 
+test "the best result is open, though it was closed in an earlier search" {
+  tab = open_tab("/?q=leaf+button")
+  for _ in 0..2 { tab.click("Never changed: Watering by hand") }
+
+  tab.type("Search", "leaf button hand")
+  expect tab.texts(css(".hit h3")) == ["Watering by hand"] and tab.count(css(".excerpt")) == 1
+}
+
 test "a misspelled name gets a suggestion, which can be taken" {
   tab = open_tab("/?q=moisture_treshold")
   tab.click("moisture_threshold")
