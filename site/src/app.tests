@@ -74,6 +74,19 @@ test "the best result is open, though it was closed in an earlier search" {
   expect tab.texts(css(".hit h3")) == ["Watering by hand"] and tab.count(css(".excerpt")) == 1
 }
 
+test "a section starts over whenever it becomes the best result, or stops being that" {
+  set_time_limit(120s)
+  tab = open_tab("/")
+  button = "Never changed: Watering by hand"
+  for clicks in [1, 2, 0] {
+    for (text, is_best) in [("leaf button hand", true), ("leaf button", false)] {
+      tab.type("Search", text)
+      expect tab.attribute(button, "aria-expanded") == "{is_best}"
+      for _ in 0..clicks { tab.click(button) }
+    }
+  }
+}
+
 test "a misspelled name gets a suggestion, which can be taken" {
   tab = open_tab("/?q=moisture_treshold")
   tab.click("moisture_threshold")
