@@ -56,7 +56,7 @@ pub view ResultList(
           for hit in chapter.hits key hit.section.id {
             // The best match is what the reader came for, so it's open even if it never changed.
             <HitRow
-              key={@collapses}
+              key={(@collapses, hit.section.id == @best_id)}
               hit={hit}
               starts_open={not @collapses or hit.section.id == @best_id}
               release={release}
