@@ -7,6 +7,21 @@ Stet, whose pages are experimental. It has only been tried in Chromium.
     stet run --watch    # serves the page, and prints its address
     stet release        # writes the site to site/dist, to be served at the top of a site
 
+## Open questions
+
+The page follows its rules in each of these, but a reader can come off badly.
+
+1. **Should a word of a name with two meanings always get the warning?** In 5.0, `reset controller`
+   finds only "Erasing everything", with no note, though `sprig reset` used to mean a restart. That's
+   because one match in the release stops a word from standing for a feature.
+2. **Should a whole name list its sections, whatever else is typed?** In 5.0,
+   `ventTemp SMSGatewayURL` finds nothing and offers 4.0, though its note says that 5.0 has the
+   first. `Autopilot ventTemp` leaves out Autopilot's sections. The name with more words wins.
+3. **Should a stray letter or two match every word that they begin?** `e-mail` and `°C` list over
+   half of the manual, and the "ve" of `I've got slugs` finds the vents.
+4. **Is the settings file a renamed feature?** `sprig.ini` became `sprig.toml` in 4.0, and gets no
+   note.
+
 ## Using it
 
 Pick your release and type. You get highlighted excerpts, grouped by chapter.
