@@ -1,10 +1,11 @@
 // What it means for a section to have a typed word. This is only for proofs, and it goes by the
 // manual's own text, with no index.
+import ../manual/feature { Feature }
 import ../manual/manual { Manual }
 import ../manual/release { Release }
 import ../manual/section { Section, Span, Wording }
 import ./index { Index }
-import ./letters { is_part_of }
+import ./letters { is_part_of, letters_in }
 import ./query { documents, is_ever_called, is_named_at }
 import ./words { Word }
 
@@ -68,6 +69,34 @@ pub spec fn is_identifier(span: Span, text: Str, manual: Manual) -> Bool {
   if not (span.start <= span.end <= text.size) { return false }
   typed = text.bytes[span.start..span.end]
   not typed.has(' ') and any feature in manual.features { is_ever_called(feature, typed) }
+}
+
+pub spec fn has_two_meanings(name: Str, features: [Feature]) -> Bool {
+  any one in features {
+    any other in features {
+      one.id != other.id and is_ever_called(one, name.bytes) and is_ever_called(other, name.bytes)
+    }
+  }
+}
+
+// Whether some feature has had this name, which has this word.
+pub spec fn is_name_with(name: Str, word: Str, features: [Feature]) -> Bool {
+  (any feature in features { feature.has_had(name) })
+    and (has_plain(name, word) or has_hyphenated(name, word))
+}
+
+// Whether the typed word is a form of one that's in this name, which has two meanings, and in no
+// other name. It doesn't matter how each feature spells the name.
+pub spec fn gives_away(typed: Str, name: Str, features: [Feature]) -> Bool {
+  opaque
+
+  has_two_meanings(name, features) and any word: Text {
+    words.stem(word) == words.stem(typed)
+      and (any spelling: Text { is_name_with(spelling, word, features) })
+      and every other: Text {
+        if is_name_with(other, word, features) { letters_in(other) == letters_in(name) }
+      }
+  }
 }
 
 // Whether the section has to count as having this word of the query `text`: its wording has the

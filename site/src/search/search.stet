@@ -11,6 +11,7 @@ import ./mention
 import ./note { Note }
 import ./query { Fit, Query }
 import ./reach { Reach }
+import ./words
 
 part proofs/search
 
@@ -206,6 +207,32 @@ pub fn search(index: Index, text: Str, release: Release) -> Results {
   claim every feature in index.manual.features {
     every span: Span {
       if query.is_named_at(feature, text, span) { note.has_name_of(result.notes, feature, release) }
+    }
+  }
+
+  // A name that two features have had is warned of, whatever is typed beside it.
+  claim every one in index.manual.features {
+    every other in index.manual.features {
+      every span: Span {
+        if one.id != other.id
+            and query.is_named_at(one, text, span)
+            and query.is_named_at(other, text, span) {
+          result.shared_name is not none
+        }
+      }
+    }
+  }
+
+  // So is any form of a word that only such a name has, and each of those features gets its note.
+  claim every word in index.find_words(text) {
+    every feature in index.manual.features {
+      every name: Text {
+        if not words.is_filler(word.text)
+            and feature.has_had(name)
+            and matching.gives_away(word.text, name, index.manual.features) {
+          result.shared_name is not none and note.has_name_of(result.notes, feature, release)
+        }
+      }
     }
   }
 
