@@ -11,15 +11,12 @@ Stet, whose pages are experimental. It has only been tried in Chromium.
 
 The page follows its rules in each of these, but a reader can come off badly.
 
-1. **Should a word of a name with two meanings always get the warning?** In 5.0, `reset controller`
-   finds only "Erasing everything", with no note, though `sprig reset` used to mean a restart. That's
-   because one match in the release stops a word from standing for a feature.
-2. **Should a whole name list its sections, whatever else is typed?** In 5.0,
+1. **Should a whole name list its sections, whatever else is typed?** In 5.0,
    `ventTemp SMSGatewayURL` finds nothing and offers 4.0, though its note says that 5.0 has the
    first. `Autopilot ventTemp` leaves out Autopilot's sections. The name with more words wins.
-3. **Should a stray letter or two match every word that they begin?** `e-mail` and `°C` list over
+2. **Should a stray letter or two match every word that they begin?** `e-mail` and `°C` list over
    half of the manual, and the "ve" of `I've got slugs` finds the vents.
-4. **Is the settings file a renamed feature?** `sprig.ini` became `sprig.toml` in 4.0, and gets no
+3. **Is the settings file a renamed feature?** `sprig.ini` became `sprig.toml` in 4.0, and gets no
    note.
 
 ## Using it
@@ -60,7 +57,10 @@ remembered, and a link to another doesn't replace it. A first visit starts at 3.
   a part of a name that was typed without spaces, as for `--dry-run` in 1.0.
 - A whole name is recognized in any case, with any separators, and among other words. Typed without
   spaces, it means only that feature.
-- What a part of a name means is a guess. A query that's altogether a part of one, such as `holi`,
+- A word that's in a name that two features have had, and in no other name, stands for both of them.
+  In Sprig that's just "reset". It does so in any of its forms, in every release and whatever else
+  it matches, and it gets both notes and the "Take care" warning of the whole name.
+- What any other part of a name means is a guess. A query that's altogether a part of one, such as `holi`,
   means that feature in releases where no section has all its words. In any other query, a word
   stands for a feature if it matches no section of the chosen release, and is a whole word of a name
   that the feature has in any release, as in `holiday watering`. Sections with the feature's name

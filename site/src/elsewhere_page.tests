@@ -19,15 +19,15 @@ test "sections from the future are listed apart from the results" {
 }
 
 test "a section that's worded just as it is in the other release isn't said to differ" {
-  tab = open_tab("/?release=v5&q=reset")
+  tab = open_tab("/?release=v5&q=save")
   expect tab.texts(css("#elsewhere li > *")) == [
-    "Editing the settings file",
+    "Backing up your settings",
+    "You have this section too, in the same words as 3.0",
+    "Upgrading to a new release",
     "You have this section, but it’s the 3.0 wording that matches",
-    "Restarting a stuck controller",
-    "You have this section too, in the same words as 4.0",
   ]
-  tab.click("Restarting a stuck controller")
-  expect tab.texts(css("dialog [aria-selected=true]")) == ["4.0–6.0 yours"]
+  tab.click("Backing up your settings")
+  expect tab.texts(css("dialog [aria-selected=true]")) == ["3.0–5.0 yours"]
 }
 
 test "a section that was removed says when" {

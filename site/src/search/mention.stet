@@ -2,6 +2,7 @@
 import ../manual/feature { Feature }
 import ../manual/section { Span }
 import ./letters { is_part_of, letters_in }
+import ./shared_words { SharedWord }
 import ./words
 
 // `words` says which of the query's words stand for the name.
@@ -29,8 +30,8 @@ pub fn shared_name(mentions: [Mention]) -> Text? {
 }
 
 fn Mention.is_by(self, name: Str) -> Bool {
-  spelled = words.run_together(words.split(name))
-  @places.any(place => words.run_together(words.split(place.name)) == spelled)
+  spelled = words.spell(name)
+  @places.any(place => words.spell(place.name) == spelled)
 }
 
 pub spec fn Mention.is_within(self, size: Int) -> Bool {
@@ -208,7 +209,7 @@ fn begins_words_of(typed: [Text], name: Str) -> Bool {
 }
 
 // Finds names that have, as a whole word, the typed word at one of these positions.
-fn find_by_word(typed: [Text], positions: [Size], features: [Feature]) -> List<Mention> {
+pub fn find_by_word(typed: [Text], positions: [Size], features: [Feature]) -> List<Mention> {
   claim every mention in result { mention.is_warranted(typed, features) }
 
   if positions.is_empty() { return [] }
@@ -216,7 +217,7 @@ fn find_by_word(typed: [Text], positions: [Size], features: [Feature]) -> List<M
   features.filter_map(feature => {
     var places = List<Place>()
     for name in feature.history.filter_map(naming => naming.name) {
-      parts = whole_words_of(name)
+      parts = words.whole_words_of(name)
       for at in positions {
         if parts.has(typed[at]) {
           places.push(Place { name, words: Span { start: at, end: at + 1 } })
@@ -228,12 +229,25 @@ fn find_by_word(typed: [Text], positions: [Size], features: [Feature]) -> List<M
   })
 }
 
-fn whole_words_of(name: Str) -> List<Text> {
-  claim every word in result { is_part_of(word, name) }
+// Finds names with two meanings, by any form of a word that no other name has.
+pub fn find_shared(typed: [Text], positions: [Size], features: [Feature]) -> List<Mention> {
+  shared = shared_words.find(features)
+  telling = positions.filter(at => shared.any(word => word.stem == words.stem(typed[at])))
+  if telling.is_empty() { return [] }
 
-  parts = words.split(name)
-  proof letters.beginnings_are_parts(parts, name)
-  parts + words.find_hyphenated(name).map(word => word.text)
+  features.filter_map(feature => {
+    var places = List<Place>()
+    for name in feature.history.filter_map(naming => naming.name) {
+      letters = words.spell(name)
+      for at in telling {
+        if shared.has(SharedWord { stem: words.stem(typed[at]), letters }) {
+          places.push(Place { name, words: Span { start: at, end: at + 1 } })
+        }
+      }
+    }
+
+    if places.is_empty() { none } else { Mention { feature, places } }
+  })
 }
 
 pub spec fn has_all_of(mentions: [Mention], others: [Mention]) -> Bool {
@@ -244,22 +258,14 @@ pub spec fn has_all_of(mentions: [Mention], others: [Mention]) -> Bool {
   }
 }
 
-// Gives each feature one mention, and so one note. Its whole names come before any guesses.
-pub fn add_by_word(
-  whole: [Mention],
-  typed: [Text],
-  positions: [Size],
-  features: [Feature],
-) -> List<Mention> {
-  proved require every mention in whole { mention.is_warranted(typed, features) }
-  claim has_all_of(result, whole)
-  claim every mention in result { mention.is_warranted(typed, features) }
+// Gives each feature one mention, and so one note. Its places in `first` come before the others.
+pub fn merge(first: [Mention], more: [Mention]) -> List<Mention> {
+  claim has_all_of(result, first)
 
-  guesses = find_by_word(typed, positions, features)
-  merged = whole.map(mention => {
-    same = guesses.filter(guess => guess.feature == mention.feature)
-    Mention { ..mention, places: mention.places + same.flat_map(guess => guess.places) }
+  merged = first.map(mention => {
+    same = more.filter(other => other.feature == mention.feature)
+    Mention { ..mention, places: mention.places + same.flat_map(other => other.places) }
   })
 
-  merged + guesses.filter(guess => not whole.any(mention => mention.feature == guess.feature))
+  merged + more.filter(other => not first.any(mention => mention.feature == other.feature))
 }

@@ -84,8 +84,9 @@ fn sections_with(typed: Str, release: Release) -> List<Section> {
   )
 }
 
+// "reset" is the one word that only a name with two meanings has.
 fn features_meant_by(typed: Str, release: Release) -> List<Feature> {
-  if not sections_with(typed, release).is_empty() { return [] }
+  if typed != "reset" and not sections_with(typed, release).is_empty() { return [] }
   handbook.features.filter(feature => words_of(feature).has(typed))
 }
 
@@ -103,8 +104,10 @@ fn names_in(section: Section, features: [Feature], release: Release) -> List<Tex
 
 fn sections_found_by(typed: Str, release: Release) -> List<Section> {
   meant = features_meant_by(typed, release)
-  if meant.is_empty() { return sections_with(typed, release) }
-  handbook.sections.filter(section => not names_in(section, meant, release).is_empty())
+  written = sections_with(typed, release).map(section => section.id)
+  handbook.sections.filter(
+    section => written.has(section.id) or not names_in(section, meant, release).is_empty()
+  )
 }
 
 // A word from the section that explains the feature, which isn't a part of any name.
@@ -132,7 +135,8 @@ test "each word of each name, beside another word, finds its features if it find
 
         results = search.search(sprig_index, text, release)
         expect (text, release, ids_of(results).sorted()) == (text, release, expected.ids.sorted())
-        expect results.notes.map(note => note.feature.id) == meant.map(one => one.id)
+        noted = meant.sorted_by(one => not words.split(one.name_in(release) else "").has(typed))
+        expect results.notes.map(note => note.feature.id) == noted.map(one => one.id)
         expect results.is_partial == expected.is_partial
         for hit in hits_of(results) {
           expect asked.highlights(hit.section, release).names

@@ -77,7 +77,9 @@ pub fn Query.new(index: Index, text: Str) -> Query {
 }
 
 // A part of a name is only a guess, so it's kept for releases where the words themselves find
-// nothing. The query is tried as one such part, and failing that word by word.
+// nothing. The query is tried as one such part, and failing that word by word. But a word that
+// gives away a name with two meanings always stands for both, since taking one for the other can do
+// harm.
 fn add_guesses(
   whole: [Mention],
   typed: [Text],
@@ -95,17 +97,20 @@ fn add_guesses(
   }
 
   features = index.manual.features
+  shared = mention.find_shared(typed, heeded.map(term => term.position), features)
+  certain = mention.merge(whole, shared)
   partial = if whole.is_empty() { mention.find_partial(typed, features) } else { [] }
   loose = terms_outside(whole, heeded)
 
   Release.all.map(release => {
     editions = index.editions_in(release)
     if not partial.is_empty() and not editions.any(id => terms.all(term => term.is_in(id))) {
-      return partial
+      return mention.merge(certain, partial)
     }
 
     unmatched = loose.filter(term => not editions.any(id => term.is_in(id)))
-    mention.add_by_word(whole, typed, unmatched.map(term => term.position), features)
+    guesses = mention.find_by_word(typed, unmatched.map(term => term.position), features)
+    mention.merge(certain, guesses)
   })
 }
 

@@ -66,6 +66,13 @@ pub fn split(text: Str) -> List<Text> {
   found.map(word => word.text)
 }
 
+// What's left of a name if case and separators don't count.
+pub fn spell(name: Str) -> Text {
+  claim result.bytes == letters.letters_in(name)
+
+  run_together(split(name))
+}
+
 // Whether `next` follows with nothing between them, or with just a hyphen between two letters.
 pub fn Word.runs_into(self, next: Word, text: Str) -> Bool {
   proved require @span.fits(text) and next.span.fits(text) and @span.end <= next.span.start
@@ -116,6 +123,14 @@ pub fn find_hyphenated(text: Str) -> List<Hyphenated> {
   }
 
   found
+}
+
+pub fn whole_words_of(name: Str) -> List<Text> {
+  claim every word in result { letters.is_part_of(word, name) }
+
+  parts = split(name)
+  proof letters.beginnings_are_parts(parts, name)
+  parts + find_hyphenated(name).map(word => word.text)
 }
 
 // Drops common English endings, so that "calibrate" and "calibrating" meet. A stem is only ever
