@@ -202,8 +202,18 @@ pub fn search(index: Index, text: Str, release: Release) -> Results {
     }
   }
 
-  // Among other words too, it gets a note, which has its name in the chosen release, or says that
-  // it has none there.
+  // So it is among other words, whatever they are.
+  claim every feature in index.manual.features {
+    every span: Span {
+      every section in all {
+        if query.is_named_at(feature, text, span) and query.documents(section, feature, release) {
+          is_listed(result.chapters, section)
+        }
+      }
+    }
+  }
+
+  // It also gets a note, which has its name in the chosen release, or says that it has none there.
   claim every feature in index.manual.features {
     every span: Span {
       if query.is_named_at(feature, text, span) { note.has_name_of(result.notes, feature, release) }
