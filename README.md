@@ -11,12 +11,9 @@ Stet, whose pages are experimental. It has only been tried in Chromium.
 
 The page follows its rules in each of these, but a reader can come off badly.
 
-1. **Should a whole name list its sections, whatever else is typed?** In 5.0,
-   `ventTemp SMSGatewayURL` finds nothing and offers 4.0, though its note says that 5.0 has the
-   first. `Autopilot ventTemp` leaves out Autopilot's sections. The name with more words wins.
-2. **Should a stray letter or two match every word that they begin?** `e-mail` and `°C` list over
+1. **Should a stray letter or two match every word that they begin?** `e-mail` and `°C` list over
    half of the manual, and the "ve" of `I've got slugs` finds the vents.
-3. **Is the settings file a renamed feature?** `sprig.ini` became `sprig.toml` in 4.0, and gets no
+2. **Is the settings file a renamed feature?** `sprig.ini` became `sprig.toml` in 4.0, and gets no
    note.
 
 ## Using it
@@ -57,6 +54,10 @@ remembered, and a link to another doesn't replace it. A first visit starts at 3.
   a part of a name that was typed without spaces, as for `--dry-run` in 1.0.
 - A whole name is recognized in any case, with any separators, and among other words. Typed without
   spaces, it means only that feature.
+- Every section that has that feature's name in your release is listed, whatever else you type.
+  These are added after the other rules have chosen their results, and displace none. If only some
+  results have every word, the summary says how many. The line about releases where more of the
+  words match appears when you have results, but none is among the closest matches.
 - A word that's in a name that two features have had, and in no other name, stands for both of them.
   In Sprig that's just "reset". It does so in any of its forms, in every release and whatever else
   it matches, and it gets both notes and the "Take care" warning of the whole name.
@@ -75,9 +76,9 @@ remembered, and a link to another doesn't replace it. A first visit starts at 3.
   its sections in the release: those that have every word, and then the rest in reading order, with
   their opening words. They're all full matches, so no spelling is suggested, and other chapters'
   sections need every word.
-- Otherwise, sections with a feature that you named come first, then those with more words in their
-  headings, and then those with more and rarer matches. Each chapter goes where its best result
-  does.
+- Otherwise, sections with more of the words come first, then those with a feature that you named,
+  then those with more words in their headings, and then those with more and rarer matches. Each
+  chapter goes where its best result does.
 - The brief doesn't define "never changed". Here it means present and identical in all six releases.
   The best result starts open even so.
 

@@ -47,6 +47,7 @@ test "the picker counts the results in each release, and shows nicknames when th
 }
 
 test "each count is what picking that release then finds" {
+  set_time_limit(120s)
   tab = open_tab("/")
   tab.type(
     "Search",
@@ -64,6 +65,7 @@ test "each count is what picking that release then finds" {
       "getting started",
       "frost protection",
       "rain forecast",
+      "ventTemp SMSGatewayURL",
     ),
   )
   promised = tab.texts(css(".caption"))

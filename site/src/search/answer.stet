@@ -24,7 +24,8 @@ pub spec fn has_closest(asked: Query, sections: [Section], release: Release) -> 
   any section in sections { is_closest(asked, sections, section, release) }
 }
 
-pub spec fn is_answer(
+// Whether the section is listed for how many of the words it has.
+pub spec fn is_chosen(
   asked: Query,
   sections: [Section],
   section: Section,
@@ -41,6 +42,18 @@ pub spec fn is_answer(
   lacks_none and is_ever_closest(asked, sections, section) and asked.count_in(section, release) > 0
 }
 
+// The sections of a whole name that was typed are listed too, and displace none of the chosen.
+pub spec fn is_answer(
+  asked: Query,
+  sections: [Section],
+  section: Section,
+  release: Release,
+) -> Bool {
+  opaque
+
+  is_chosen(asked, sections, section, release) or asked.has_name_in(section, release)
+}
+
 pub spec fn count_of(asked: Query, sections: [Section], release: Release) -> Int {
   sections.count(section => is_answer(asked, sections, section, release))
 }
@@ -53,23 +66,14 @@ pub spec fn are_answers(reaches: [Reach], asked: Query, sections: [Section]) -> 
   }
 }
 
-// `best_releases` have the closest matches, and `is_partial` says that even those lack some words.
-pub data Answers { reaches: List<Reach>, best_releases: List<Release>, is_partial: Bool }
+// `best_releases` have the closest matches.
+pub data Answers { reaches: List<Reach>, best_releases: List<Release> }
 
 pub fn find(asked: Query, sections: [Section]) -> Answers {
   claim never panics
   claim are_answers(result.reaches, asked, sections)
   claim every release: Release {
     result.best_releases.has(release) == has_closest(asked, sections, release)
-  }
-
-  claim every section in sections {
-    every release: Release {
-      if is_answer(asked, sections, section, release) {
-        (asked.count_in(section, release) < asked.terms.size)
-          == (result.is_partial or not result.best_releases.has(release))
-      }
-    }
   }
 
   allowance = fewest_missing(asked, sections)
@@ -80,7 +84,7 @@ pub fn find(asked: Query, sections: [Section]) -> Answers {
   prove every at in 0..sections.size {
     every release: Release {
       is_widened(asked, closest, closest[at], release)
-        == is_answer(asked, sections, sections[at], release)
+        == is_chosen(asked, sections, sections[at], release)
     }
   } by {
     widening_gives_answer(closest, asked, sections, at, release)
@@ -89,9 +93,8 @@ pub fn find(asked: Query, sections: [Section]) -> Answers {
   proof best_releases_are_right(closest, asked, sections)
 
   Answers {
-    reaches: widen(asked, closest),
+    reaches: widen(asked, closest).map(chosen => add_named(asked, chosen)),
     best_releases: reach.releases_of(closest),
-    is_partial: allowance > 0,
   }
 }
 
@@ -180,6 +183,20 @@ fn widen_to(asked: Query, closest: Reach, reworded: [Release]) -> Reach {
   })
 
   Reach { section: closest.section, releases }
+}
+
+fn add_named(asked: Query, chosen: Reach) -> Reach {
+  claim result.section == chosen.section
+  claim every release: Release {
+    result.releases.has(release)
+      == (chosen.releases.has(release) or asked.has_name_in(chosen.section, release))
+  }
+
+  releases = Release.all.filter(
+    release => chosen.releases.has(release) or asked.has_name_in(chosen.section, release)
+  )
+
+  Reach { section: chosen.section, releases }
 }
 
 fn has_some_word(asked: Query, section: Section, release: Release) -> Bool {

@@ -64,12 +64,12 @@ test "a query lists the chapters that it names first and in full, and finds the 
     results = search(index, text_of(query), release)
     usual = search(untitled, text_of(query), release)
     if not names_any {
-      expect ids_of(results) == ids_of(usual) and results.is_partial == usual.is_partial
+      expect ids_of(results) == ids_of(usual) and results.is_partial() == usual.is_partial()
       expect spelling.suggest(index, text_of(query)) == spelling.suggest(untitled, text_of(query))
       continue
     }
 
-    by_words: List<Text> = if usual.is_partial { [] } else { ids_of(usual) }
+    by_words: List<Text> = if usual.is_partial() { [] } else { ids_of(usual) }
     by_title = listed.filter(id => not by_words.has(id))
     expect ids_of(results).sorted() == (by_words + by_title).sorted()
     expect ids_of(results)[..listed.size].sorted() == listed
@@ -82,7 +82,7 @@ test "a query lists the chapters that it names first and in full, and finds the 
       expect (hit.excerpt?.pieces else []).map(piece => piece.text) == ["opening"]
     }
 
-    expect not results.is_partial and spelling.suggest(index, text_of(query)) is none
+    expect not results.is_partial() and spelling.suggest(index, text_of(query)) is none
     expect results.sizes() == Release.all.map(one => search(index, text_of(query), one).size())
   }
 }

@@ -54,12 +54,12 @@ test "a hyphenated word means only itself, however it's typed" (
     expect results.sizes() == [early, early, 1, 1, 1, 1]
     expect spelling.suggest(index, text) is none
     if not release.is_before(:v3) {
-      expect ids_of(results) == ["whole"] and not results.is_partial
+      expect ids_of(results) == ["whole"] and not results.is_partial()
     } else if text == word {
-      expect ids_of(results) == [] and not results.is_partial
+      expect ids_of(results) == [] and not results.is_partial()
     } else {
       // Before 3.0, it's only the other word that finds the section.
-      expect ids_of(results) == ["whole"] and results.is_partial
+      expect ids_of(results) == ["whole"] and results.is_partial()
       expect hits_of(results).flat_map(marks_of) == ["Plain"]
     }
   }

@@ -6,6 +6,7 @@ import ../manual/release { Release }
 import ../manual/section { Section, Span, Wording }
 import ./index { Index }
 import ./letters { is_part_of, letters_in }
+import ./mention
 import ./query { documents, is_ever_called, is_named_at }
 import ./words { Word }
 
@@ -169,6 +170,18 @@ pub spec fn may_have_all(index: Index, text: Str, section: Section, release: Rel
   typed = index.find_words(text)
   every word in typed {
     not is_heeded(typed, word) or may_have(index, word, section, release)
+  }
+}
+
+// Whether the section has this release's name for a feature, and some of the typed words in a row
+// spell a name that the feature has had.
+pub spec fn has_typed_name(index: Index, text: Str, section: Section, release: Release) -> Bool {
+  opaque
+
+  typed = index.find_words(text).map(word => word.text)
+  any feature in index.manual.features {
+    documents(section, feature, release)
+      and any span: Span { mention.is_a_name_of(typed, span, feature) }
   }
 }
 

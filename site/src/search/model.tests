@@ -41,7 +41,9 @@ fn answer_to(first: Finds, second: Finds, release: Release) -> Answer {
 
   either = first[at] + second[at]
   elsewhere = both.flatten()
-  if elsewhere.is_empty() { return Answer { ids: either, is_partial: true } }
+  if elsewhere.is_empty() {
+    return Answer { ids: either, is_partial: not either.is_empty() }
+  }
 
   lacks_one =
     handbook.sections.any(section => elsewhere.has(section.id) and not section.exists_in(release))
@@ -59,7 +61,7 @@ test "any two words find the sections that have both, or else one, and each hit 
       hits = results.chapters.flat_map(chapter => chapter.hits)
       expected = answer_to(finds[Int(first)], finds[Int(second)], release)
       expect ids_of(results).sorted() == expected.ids.sorted()
-      expect results.is_partial == expected.is_partial
+      expect results.is_partial() == expected.is_partial
 
       for hit in hits {
         marks = (hit.heading + (hit.excerpt?.pieces else [])).filter(piece => piece.style.is_match)
@@ -137,7 +139,7 @@ test "each word of each name, beside another word, finds its features if it find
         expect (text, release, ids_of(results).sorted()) == (text, release, expected.ids.sorted())
         noted = meant.sorted_by(one => not words.split(one.name_in(release) else "").has(typed))
         expect results.notes.map(note => note.feature.id) == noted.map(one => one.id)
-        expect results.is_partial == expected.is_partial
+        expect results.is_partial() == expected.is_partial
         for hit in hits_of(results) {
           expect asked.highlights(hit.section, release).names
             == names_in(hit.section, meant, release)

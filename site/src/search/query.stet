@@ -17,10 +17,15 @@ pub data Term { position: Size, lookup: Lookup, is_in_identifier: Bool }
 
 fn Term.is_in(self, id: EditionId) -> Bool { @lookup.scores.has(id) }
 
-// `mentions` has a list for each release, since what a part of a name means depends on the release.
-// `chapters` are the titles that the query names.
-pub data Query { terms: List<Term>, mentions: List<List<Mention>>, chapters: List<Text> }
-  where mentions.size == Release.all.size
+// `named` are the features whose whole names were typed. `mentions` has those and the rest, in a
+// list for each release, since what a part of a name means depends on the release. `chapters` are
+// the titles that the query names.
+pub data Query {
+  terms: List<Term>,
+  named: List<Feature>,
+  mentions: List<List<Mention>>,
+  chapters: List<Text>,
+} where mentions.size == Release.all.size
 
 // Whether this is the feature's name in any release, in any case and with any separators. A name
 // needs a letter or a digit.
@@ -73,7 +78,7 @@ pub fn Query.new(index: Index, text: Str) -> Query {
   prove are_named_by(chapters, terms, index)
   prove every list in mentions { are_mentions_of(list, found, index.manual) }
 
-  Query { terms, mentions, chapters }
+  Query { terms, named: whole.map(one => one.feature), mentions, chapters }
 }
 
 // A part of a name is only a guess, so it's kept for releases where the words themselves find
@@ -115,6 +120,14 @@ fn add_guesses(
 }
 
 pub fn Query.mentions_for(self, release: Release) -> [Mention] { @mentions[Int(release)] }
+
+// Whether the section has this release's name for a feature whose whole name was typed.
+pub fn Query.has_name_in(self, section: Section, release: Release) -> Bool {
+  claim result == any feature in @named { documents(section, feature, release) }
+  claim if result { section.exists_in(release) }
+
+  @named.any(feature => has_feature(section, feature, release))
+}
 
 // Finds the names that were typed with no spaces. Someone who types ventTemp means that setting,
 // and not every section about vents and temperatures, so its words only count toward the order.

@@ -101,7 +101,7 @@ test "a release that has every section found elsewhere lists those with some of 
         found.map(draft => (-draft.words_matched(query, release), not query.has(draft.heading)))
       expect ranks == ranks.sorted()
       for draft in found {
-        expect results.is_partial == (draft.words_matched(query, release) < query.size)
+        expect results.is_partial() == (draft.words_matched(query, release) < query.size)
       }
     }
   }

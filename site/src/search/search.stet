@@ -17,22 +17,31 @@ part proofs/search
 
 pub data Hit { section: Section, heading: List<Piece>, excerpt: Excerpt?, fit: Fit }
 
+pub fn Hit.has_every_word(self) -> Bool { @fit.missing == 0 }
+
 pub data Chapter { key title: Text, hits: List<Hit> }
 
 pub fn Chapter.is_named(self) -> Bool { @hits.any(hit => hit.fit.ground != :words) }
 
-// The best hit is the first of the first chapter. `is_partial` says that the hits have only some of
-// the words. If they're here because other releases match more, `better_releases` says which.
+// The best hit is the first of the first chapter. If there are hits, but none is among the closest
+// matches, `better_releases` says which releases have those.
 pub data Results {
   chapters: List<Chapter>,
   notes: List<Note>,
   shared_name: Text?,
   reaches: List<Reach>,
-  is_partial: Bool,
   better_releases: List<Release>,
 }
 
 pub fn Results.size(self) -> Int { @chapters.sum(chapter => chapter.hits.size) }
+
+// How many of the hits have every word.
+pub fn Results.full_size(self) -> Int {
+  @chapters.flat_map(chapter => chapter.hits).count(hit => hit.has_every_word())
+}
+
+// Whether there are hits, and each of them lacks some word.
+pub fn Results.is_partial(self) -> Bool { not @chapters.is_empty() and @full_size() == 0 }
 
 // How many sections the same query finds in each release.
 pub fn Results.sizes(self) -> List<Int> {
@@ -132,34 +141,50 @@ pub fn search(index: Index, text: Str, release: Release) -> Results {
       == any section in all { is_answer(wanted, all, section, other) }
   }
 
-  // A release with any of the closest matches lists just those. One that has none, but has all of
-  // their sections, lists those with some of the words.
+  // A release with any of the closest matches lists those. One that has none, but has all of their
+  // sections, lists those with some of the words. All that's added is the sections of a whole name.
   claim every section in index.manual.sections {
     is_listed(result.chapters, section) == is_answer(wanted, all, section, release)
+  }
+
+  claim every section in all {
+    wanted.has_name_in(section, release) == matching.has_typed_name(index, text, section, release)
   }
 
   // A section that has every word is listed as a full match. A feature's name in this release
   // counts for the words of any name of it that was typed.
   claim every section in all {
     if matching.surely_has_all(index, text, section, release) {
-      is_listed(result.chapters, section) and not result.is_partial
+      is_listed(result.chapters, section)
     }
   }
 
-  // A section with none of the words is never listed, and one that lacks any is called partial.
+  claim every chapter in result.chapters {
+    every hit in chapter.hits {
+      if matching.surely_has_all(index, text, hit.section, release) { hit.has_every_word() }
+    }
+  }
+
+  // A section with none of the words is never listed, unless they're ignored words that spell a
+  // name.
   claim every section in all {
     if is_listed(result.chapters, section) {
       matching.may_have_any(index, text, section, release)
-        and (result.is_partial or matching.may_have_all(index, text, section, release))
+        or matching.has_typed_name(index, text, section, release)
     }
   }
 
-  // Results are called partial just when they lack some of the words.
-  claim every section in all {
-    if is_listed(result.chapters, section) {
-      result.is_partial == (wanted.count_in(section, release) < wanted.terms.size)
+  // One that lacks any is never counted as having them all.
+  claim every chapter in result.chapters {
+    every hit in chapter.hits {
+      if hit.has_every_word() { matching.may_have_all(index, text, hit.section, release) }
     }
   }
+
+  // The summary counts just the results that have all the words.
+  claim result.full_size() == result.chapters
+    .flat_map(chapter => chapter.hits)
+    .count(hit => wanted.count_in(hit.section, release) == wanted.terms.size)
 
   // Results that aren't the closest matches come with the releases that have those.
   claim every other: Release {
@@ -266,9 +291,9 @@ pub fn search(index: Index, text: Str, release: Release) -> Results {
   }
 
   asked = Query(index, text)
-  Answers { reaches, best_releases, is_partial } = take answer.find(asked, index.manual.sections)
+  Answers { reaches, best_releases } = take answer.find(asked, index.manual.sections)
   chapters = list_chapters(asked, reaches, release)
-  is_widened = not chapters.is_empty() and not best_releases.has(release)
+  is_outdone = not chapters.is_empty() and not best_releases.has(release)
 
   proof manual.ids_are_unique(index.manual)
   proof answer.counts_are_right(reaches, asked, all)
@@ -280,11 +305,10 @@ pub fn search(index: Index, text: Str, release: Release) -> Results {
 
   // What's listed goes by counts of terms, and these lemmas tie those to the words of the text.
   prove every section in all {
-    (not matching.surely_has_all(index, text, section, release)
-        or (is_listed(chapters, section) and not is_partial and not is_widened))
+    (not matching.surely_has_all(index, text, section, release) or is_listed(chapters, section))
       and (not is_listed(chapters, section)
-        or (matching.may_have_any(index, text, section, release)
-          and (is_partial or is_widened or matching.may_have_all(index, text, section, release))))
+        or matching.may_have_any(index, text, section, release)
+        or asked.has_name_in(section, release))
   } by {
     query.terms_follow_words(asked, index, text, section, release)
     answer.answers_follow_counts(asked, all, section, release)
@@ -311,8 +335,7 @@ pub fn search(index: Index, text: Str, release: Release) -> Results {
     notes: note.explain(asked.mentions_for(release), release),
     shared_name: mention.shared_name(asked.mentions_for(release)),
     reaches,
-    is_partial: is_partial or is_widened,
-    better_releases: if is_widened { best_releases } else { [] },
+    better_releases: if is_outdone { best_releases } else { [] },
   }
 }
 

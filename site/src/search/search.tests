@@ -34,20 +34,20 @@ test "one match in a heading outranks many in a body, and takes its chapter to t
 test "a section needs every word, unless none has them all" {
   lines = ["# A", "## both: X", "Fan and vent.", "## one: X", "Vent only."]
   expect outline(in_lines(lines, "how do I vent the fan?")) == ["A: both"]
-  expect not in_lines(lines, "vent fan").is_partial
+  expect not in_lines(lines, "vent fan").is_partial()
   expect outline(in_lines(lines, "vent fan zebra")) == ["A: both"]
-  expect in_lines(lines, "vent fan zebra").is_partial
+  expect in_lines(lines, "vent fan zebra").is_partial()
 }
 
 test "a query with no words, or with unknown ones, finds nothing" {
   results = search(Index(handbook), each("", " ", "?!", "温室", "zebra", "zebra yak"), :v3)
-  expect results.chapters.is_empty() and not results.is_partial
+  expect results.chapters.is_empty() and not results.is_partial()
 }
 
 test "a word finds its forms, even where an ending changes its spelling" {
   for (text, id) in [("use phone app", "phone-app"), ("try webhook", "webhooks")] {
     results = search(Index(handbook), text, :v5)
-    expect (ids_of(results), results.is_partial) == ([id], false)
+    expect (ids_of(results), results.is_partial()) == ([id], false)
   }
 }
 
@@ -79,8 +79,25 @@ test "the section that explains a setting comes before those that only mention i
 }
 
 test "a name can be mixed with other words, or only partly typed" {
-  expect in_sprig("dryLevel cucumbers", :v5) == ["Watering: dry-beds"]
+  expect in_sprig("dryLevel cucumbers", :v5)
+    == ["Watering: dry-beds", "Troubleshooting: stays-dry", "Getting started: settings-file"]
+  expect search(Index(handbook), "dryLevel cucumbers", :v5).full_size() == 1
   expect in_sprig("holiday", :v5) == ["Watering: away", "Alerts: push"]
+}
+
+test "a name's sections are added to those that a release has in other words, and displace none" {
+  fan = Feature { id: "fan", kind: :setting, history: [named(:v1, "blower")] }
+  lines = ["# A", "## trees: X", "Oak.", "[2-] Elm.", "## fan: X", `Set {fan}.`]
+  results = search(Index(source.parse(lines.join("\n"), [fan])), "oak elm blower", :v1)
+  expect outline(results) == ["A: fan trees"] and results.sizes() == [2, 2, 2, 2, 2, 2]
+  expect results.better_releases == [:v2, :v3, :v4, :v5, :v6]
+}
+
+test "a name that's only ignored words still lists its sections, as partial matches" {
+  to_do = Feature { id: "list", kind: :feature, history: [named(:v1, "To do")] }
+  lines = ["# A", "## list: X", `Open {list}.`, "## trees: X", "Oak."]
+  results = search(Index(source.parse(lines.join("\n"), [to_do])), "oak to do", :v1)
+  expect outline(results) == ["A: trees list"] and results.full_size() == 1
 }
 
 test "a known identifier means just its feature, but its words with spaces are searched for too" {

@@ -72,8 +72,10 @@ fn summary(results: Results, release: Release) -> Text {
   sections = results.size().with_noun("section", "sections")
   if results.size() == 0 {
     "Nothing in the {release.number} manual matches."
-  } else if results.is_partial {
+  } else if results.is_partial() {
     "No section has all of those words. Found {sections} with some of them in Sprig {release.number}."
+  } else if results.full_size() < results.size() {
+    "Found {sections} in Sprig {release.number}, {results.full_size()} with all of those words."
   } else {
     "Found {sections} in Sprig {release.number}."
   }

@@ -54,7 +54,7 @@ proof fn widening_gives_answer(
 ) {
   require are_closest(closest, asked, sections) and at < sections.size
   claim is_widened(asked, closest, closest[at], release)
-    == is_answer(asked, sections, sections[at], release)
+    == is_chosen(asked, sections, sections[at], release)
 
   prove every other in 0..sections.size {
     if not closest[other].releases.is_empty() {
@@ -119,5 +119,7 @@ pub proof fn answers_follow_counts(
 
   spec count = asked.count_in(section, release)
   claim if count == asked.terms.size and count > 0 { is_answer(asked, sections, section, release) }
-  claim if is_answer(asked, sections, section, release) { count > 0 }
+  claim if is_answer(asked, sections, section, release) {
+    count > 0 or asked.has_name_in(section, release)
+  }
 }
