@@ -38,6 +38,10 @@ remembered, and a link to another doesn't replace it. A first visit starts at 3.
   forms, and the words that it begins. Words such as "how" and "the" are ignored unless that's all
   there is. Only A to Z and digits make words. Forms go by regular endings, on words of three
   letters or more, so `going` doesn't find "go", and `evening` does find "even".
+- The endings 've, 'll, 're, 'd and 'm are ignored words when they follow a letter, with a straight or
+  a curly apostrophe. A lone letter straight after ° matches only that letter, and begins no word.
+  Any other short word still matches what it begins, so that results follow each key. So `roof ve`
+  finds the vents, and so does the v of `24 V`.
 - A word that any release writes with hyphens between letters also counts as one word. Typed without
   spaces, as `Wi-Fi`, `WiFi` or `wifi`, it means only that word and its forms. Each part still finds
   it, and so does its beginning, such as `wif`. A name such as `--dry-run` still means its feature.

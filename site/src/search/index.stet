@@ -220,7 +220,7 @@ pub data Score { is_in_heading: Bool = false, weight: Weight = 0 }
 pub data Lookup { forms: Set<Text> = Set(), scores: Map<EditionId, Score> = Map() }
 
 // Whether it finds each edition that has the typed word, and no other.
-pub spec fn Lookup.is_right_for(self, typed: Str, manual: Manual) -> Bool {
+pub spec fn Lookup.is_right_for(self, typed: Word, manual: Manual) -> Bool {
   opaque
 
   (every form in @forms { matching.may_stand_for(typed, form) })
@@ -235,7 +235,7 @@ pub spec fn Lookup.is_right_about(
   self,
   wording: Wording,
   id: EditionId,
-  typed: Str,
+  typed: Word,
   manual: Manual,
 ) -> Bool {
   misses_none = every word: Text {
@@ -247,12 +247,12 @@ pub spec fn Lookup.is_right_about(
   misses_none and (not @scores.has(id) or any form in @forms { matching.writes(wording, form) })
 }
 
-pub fn Index.look_up(self, typed: Str) -> Lookup {
+pub fn Index.look_up(self, typed: Word) -> Lookup {
   claim never panics
   claim result.is_right_for(typed, @manual)
 
-  stem = words.stem(typed)
-  is_hyphenated = @hyphenated.has(typed)
+  stem = words.stem(typed.text)
+  is_whole = typed.role == :unit or @hyphenated.has(typed.text)
   var lookup = Lookup {}
   for word, entry in @entries {
     invariant every form in lookup.forms { matching.may_stand_for(typed, form) }
@@ -264,12 +264,12 @@ pub fn Index.look_up(self, typed: Str) -> Lookup {
 
     invariant every other, done in @entries {
       if not _rest.has(other)
-          and (done.stem == stem or (not is_hyphenated and other.is_begun_by(typed))) {
+          and (done.stem == stem or (not is_whole and other.is_begun_by(typed.text))) {
         lookup.forms.has(other.text) and every id, _ in done.counts { lookup.scores.has(id) }
       }
     }
 
-    if entry.stem != stem and (is_hyphenated or not word.is_begun_by(typed)) { continue }
+    if entry.stem != stem and (is_whole or not word.is_begun_by(typed.text)) { continue }
 
     // A word that's only half typed counts for less.
     closeness = if entry.stem == stem { 5 } else { 2 }

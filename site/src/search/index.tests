@@ -11,14 +11,16 @@ fn sample() -> Index {
   Index(source.parse(lines.join("\n"), []))
 }
 
+fn lookup_of(typed: Str) -> Lookup { sample().look_up(words.find_words(typed)[0]) }
+
 fn editions_with(typed: Str) -> List<Text> {
-  sample().look_up(typed).scores.keys().map(id => "{id.section} {id.first.number}")
+  lookup_of(typed).scores.keys().map(id => "{id.section} {id.first.number}")
 }
 
 test "a word finds its other forms, and the words that it begins" {
-  expect sample().look_up("vent").forms == Set.of(["vents", "vent", "ventilation"])
-  expect sample().look_up("vents").forms == Set.of(["vents", "vent"])
-  expect sample().look_up("ents").forms.is_empty()
+  expect lookup_of("vent").forms == Set.of(["vents", "vent", "ventilation"])
+  expect lookup_of("vents").forms == Set.of(["vents", "vent"])
+  expect lookup_of("ents").forms.is_empty()
 }
 
 test "a word is found inside an identifier, once for each edition" {
@@ -28,7 +30,7 @@ test "a word is found inside an identifier, once for each edition" {
 }
 
 test "a score says whether the word is in the heading" {
-  scores = sample().look_up("vent").scores
+  scores = lookup_of("vent").scores
   expect scores.get(EditionId { section: "vents", first: :v1 })?.is_in_heading == true
   expect scores.get(EditionId { section: "wind", first: :v1 })?.is_in_heading == false
 }

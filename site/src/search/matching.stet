@@ -42,17 +42,19 @@ pub spec fn is_ever_hyphenated(manual: Manual, word: Str) -> Bool {
   }
 }
 
-// A typed word can only stand for its own forms, and for the words that it begins.
-pub spec fn may_stand_for(typed: Str, word: Str) -> Bool {
-  words.stem(word) == words.stem(typed) or word.bytes.starts_with(typed.bytes)
+// A typed word can only stand for its own forms, and for the words that it begins. A unit begins
+// none.
+pub spec fn may_stand_for(typed: Word, word: Str) -> Bool {
+  words.stem(word) == words.stem(typed.text)
+    or (word.bytes.starts_with(typed.text.bytes) and typed.role != :unit)
 }
 
 // It stands for all of those, except that a hyphenated word begins no other.
-pub spec fn must_stand_for(typed: Str, word: Str, manual: Manual) -> Bool {
-  words.stem(word) == words.stem(typed)
-    or (word.bytes.starts_with(typed.bytes)
-      and not typed.is_empty()
-      and not is_ever_hyphenated(manual, typed))
+pub spec fn must_stand_for(typed: Word, word: Str, manual: Manual) -> Bool {
+  words.stem(word) == words.stem(typed.text)
+    or (word.bytes.starts_with(typed.text.bytes)
+      and typed.role != :unit
+      and not is_ever_hyphenated(manual, typed.text))
 }
 
 pub spec fn encloses(span: Span, word: Word) -> Bool {
@@ -113,7 +115,7 @@ pub spec fn surely_has(
 
   wording = section.wording_in(release) else return false
   is_written = any form: Text {
-    writes_plainly(wording, form) and must_stand_for(word.text, form, index.manual)
+    writes_plainly(wording, form) and must_stand_for(word, form, index.manual)
   }
 
   is_named = any feature in index.manual.features {
@@ -130,16 +132,16 @@ pub spec fn may_have(index: Index, word: Word, section: Section, release: Releas
   opaque
 
   wording = section.wording_in(release) else return false
-  is_written = any form: Text { writes(wording, form) and may_stand_for(word.text, form) }
+  is_written = any form: Text { writes(wording, form) and may_stand_for(word, form) }
   is_named = any feature in index.manual.features {
     documents(section, feature, release)
       and any name: Text { feature.has_had(name) and is_part_of(word.text, name) }
   }
 
-  is_written or is_named or is_in_title(index, word.text, section.chapter)
+  is_written or is_named or is_in_title(index, word, section.chapter)
 }
 
-pub spec fn is_in_title(index: Index, typed: Str, title: Str) -> Bool {
+pub spec fn is_in_title(index: Index, typed: Word, title: Str) -> Bool {
   any form: Text { title_has(index, title, form) and may_stand_for(typed, form) }
 }
 
@@ -152,7 +154,7 @@ pub spec fn title_has(index: Index, title: Str, form: Str) -> Bool {
 pub spec fn is_heeded(typed: [Word], word: Word) -> Bool {
   opaque
 
-  not words.is_filler(word.text) or every other in typed { words.is_filler(other.text) }
+  not word.is_ignored() or every other in typed { other.is_ignored() }
 }
 
 pub spec fn surely_has_all(index: Index, text: Str, section: Section, release: Release) -> Bool {

@@ -3,7 +3,7 @@ import ../manual/feature { Feature }
 import ../manual/section { Span }
 import ./letters { is_part_of, letters_in }
 import ./shared_words { SharedWord }
-import ./words
+import ./words { Word }
 
 // `words` says which of the query's words stand for the name.
 pub data Place { name: Text, words: Span }
@@ -58,7 +58,7 @@ pub spec fn is_a_name_of(typed: [Text], span: Span, feature: Feature) -> Bool {
   any naming in feature.history { naming.name is some(name) and spells(typed, span, name) }
 }
 
-// Whether each word that stands for a name is a part of that name, or else is one to ignore.
+// Whether each word that stands for a name is a part of that name.
 pub spec fn Mention.is_warranted(self, typed: [Text], features: [Feature]) -> Bool {
   features.has(@feature) and every place in @places { place.is_warranted(typed) }
 }
@@ -66,9 +66,7 @@ pub spec fn Mention.is_warranted(self, typed: [Text], features: [Feature]) -> Bo
 pub spec fn Place.is_warranted(self, typed: [Text]) -> Bool {
   opaque
 
-  @words.end <= typed.size and every at in @words.start..@words.end {
-    is_part_of(typed[at], @name) or not words.is_heeded(typed, at)
-  }
+  @words.end <= typed.size and every at in @words.start..@words.end { is_part_of(typed[at], @name) }
 }
 
 pub proof fn spelling_is_warranted(place: Place, typed: [Text]) {
@@ -178,25 +176,31 @@ fn end_of_spelling(parts: [Text], typed: [Text], start: Size) -> Size? {
 const least_partial_size = 3
 
 // Finds names of which the query is only a part, as "holiday" is of "Holiday mode".
-pub fn find_partial(typed: [Text], features: [Feature]) -> List<Mention> {
-  claim every mention in result { mention.is_warranted(typed, features) }
+pub fn find_partial(found: [Word], positions: [Size], features: [Feature]) -> List<Mention> {
+  claim every mention in result { mention.is_warranted(found.map(word => word.text), features) }
 
-  wanted = typed.filter(word => not words.is_filler(word))
-  if wanted.join("").size < least_partial_size { return [] }
+  wanted = positions.map(at => found[at])
+  if wanted.map(word => word.text).join("").size < least_partial_size { return [] }
 
   features.filter_map(feature => {
     names = feature.history.filter_map(naming => naming.name)
     name = try names.first_where(name => begins_words_of(wanted, name))
-    Mention { feature, places: [Place { name, words: Span { start: 0, end: typed.size } }] }
+    Mention {
+      feature,
+      places: positions.map(at => Place { name, words: Span { start: at, end: at + 1 } }),
+    }
   })
 }
 
-fn begins_words_of(typed: [Text], name: Str) -> Bool {
+fn begins_words_of(wanted: [Word], name: Str) -> Bool {
   claim if result {
-    every word in typed { is_part_of(word, name) }
+    every word in wanted { is_part_of(word.text, name) }
   }
 
+  typed = wanted.map(word => word.text)
   parts = words.split(name)
+  if wanted.any(word => word.role == :unit and not parts.has(word.text)) { return false }
+
   proof letters.beginnings_are_parts(parts, name)
   prove if letters_in(name).starts_with(words.letters_of(typed)) {
     every word in typed { is_part_of(word, name) }

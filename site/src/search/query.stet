@@ -65,14 +65,10 @@ pub fn Query.new(index: Index, text: Str) -> Query {
   whole = mention.find_whole(typed, index.manual.features)
   proof whole_names_are_right(whole, found, text, index.manual)
 
-  terms = terms_of(typed, identifiers_in(text, found, whole), index)
-  heeded = terms.filter(term => not words.is_filler(typed[term.position]))
+  terms = terms_of(found, identifiers_in(text, found, whole), index)
+  heeded = terms.filter(term => not found[term.position].is_ignored())
   chapters = index.titles.filter(title => match_title(heeded, title, index))
-  mentions = add_guesses(whole, typed, terms, heeded, index)
-
-  prove every at, word in found {
-    words.is_heeded(typed, at) == matching.is_heeded(found, word)
-  }
+  mentions = add_guesses(whole, found, terms, heeded, index)
 
   prove are_terms_of(terms, found, text, index.manual)
   prove are_named_by(chapters, terms, index)
@@ -87,24 +83,29 @@ pub fn Query.new(index: Index, text: Str) -> Query {
 // harm.
 fn add_guesses(
   whole: [Mention],
-  typed: [Text],
+  found: [Word],
   terms: [Term],
   heeded: [Term],
   index: Index,
 ) -> List<List<Mention>> {
-  proved require every term in heeded { term.position < typed.size }
-  proved require every one in whole { one.is_warranted(typed, index.manual.features) }
+  proved require every term in heeded { term.position < found.size }
+  proved require every one in whole {
+    one.is_warranted(found.map(word => word.text), index.manual.features)
+  }
+
   claim never panics
   claim result.size == Release.all.size
   claim every list in result {
-    mention.has_all_of(list, whole)
-      and every one in list { one.is_warranted(typed, index.manual.features) }
+    mention.has_all_of(list, whole) and every one in list {
+      one.is_warranted(found.map(word => word.text), index.manual.features)
+    }
   }
 
   features = index.manual.features
-  shared = mention.find_shared(typed, heeded.map(term => term.position), features)
-  certain = mention.merge(whole, shared)
-  partial = if whole.is_empty() { mention.find_partial(typed, features) } else { [] }
+  typed = found.map(word => word.text)
+  positions = heeded.map(term => term.position)
+  certain = mention.merge(whole, mention.find_shared(typed, positions, features))
+  partial = if whole.is_empty() { mention.find_partial(found, positions, features) } else { [] }
   loose = terms_outside(whole, heeded)
 
   Release.all.map(release => {
@@ -147,23 +148,24 @@ fn identifiers_in(text: Str, found: [Word], mentions: [Mention]) -> List<Span> {
   )
 }
 
-fn terms_of(typed: [Text], identifiers: [Span], index: Index) -> List<Term> {
+fn terms_of(typed: [Word], identifiers: [Span], index: Index) -> List<Term> {
   claim every at in 0..typed.size {
-    if words.is_heeded(typed, at) {
+    if matching.is_heeded(typed, typed[at]) {
       any term in result { term.position == at }
     }
   }
 
   claim every term in result {
-    words.is_heeded(typed, term.position)
+    term.position < typed.size
+      and matching.is_heeded(typed, typed[term.position])
       and term.lookup.is_right_for(typed[term.position], index.manual)
       and term.is_in_identifier == any span in identifiers { span.has(term.position) }
   }
 
-  has_only_fillers = typed.all(word => words.is_filler(word))
+  are_all_ignored = typed.all(word => word.is_ignored())
   var terms = List<Term>()
   for position, word in typed {
-    if has_only_fillers or not words.is_filler(word) {
+    if are_all_ignored or not word.is_ignored() {
       is_in_identifier = identifiers.any(span => span.has(position))
       terms.push(Term { position, lookup: index.look_up(word), is_in_identifier })
     }
@@ -191,7 +193,7 @@ fn match_words(terms: [Term], reading: [Word]) -> Bool {
     }
   }
 
-  wanted = reading.filter(word => not words.is_filler(word.text))
+  wanted = reading.filter(word => not word.is_ignored())
   if wanted.size != terms.size { return false }
   for at, term in terms {
     if not term.lookup.forms.has(wanted[at].text) { return false }

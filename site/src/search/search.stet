@@ -11,7 +11,6 @@ import ./mention
 import ./note { Note }
 import ./query { Fit, Query }
 import ./reach { Reach }
-import ./words
 
 part proofs/search
 
@@ -262,7 +261,7 @@ pub fn search(index: Index, text: Str, release: Release) -> Results {
   claim every word in index.find_words(text) {
     every feature in index.manual.features {
       every name: Text {
-        if not words.is_filler(word.text)
+        if not word.is_ignored()
             and feature.has_had(name)
             and matching.gives_away(word.text, name, index.manual.features) {
           result.shared_name is not none and note.has_name_of(result.notes, feature, release)

@@ -2,6 +2,7 @@
 import ./index { Index }
 import ./mention
 import ./query { Query }
+import ./words { Word }
 
 // A shorter word is one slip away from too many others.
 const least_size = 4
@@ -17,7 +18,7 @@ pub fn suggest(index: Index, text: Str) -> Text? {
   for position, word in typed {
     if mentions.any(mention => mention.covers(position)) { continue }
     if is_contracted(text, word.span.end) { continue }
-    better = correction(index, word.text) else continue
+    better = correction(index, word) else continue
     corrected.add(text[done..word.span.start])
     corrected.add(in_case_of(text[word.span.start..word.span.end], better))
     done = word.span.end
@@ -36,10 +37,10 @@ fn is_contracted(text: Str, end: Size) -> Bool {
   ["'t", "'T", "’t", "’T"].any(ending => text[end..].starts_with(ending))
 }
 
-fn correction(index: Index, typed: Str) -> Text? {
-  if typed.size < least_size or not index.look_up(typed).scores.is_empty() { return none }
-  candidates = index.vocabulary().filter(word => is_one_slip(typed, word))
-  candidates.max_by(word => index.look_up(word).scores.size)
+fn correction(index: Index, typed: Word) -> Text? {
+  if typed.text.size < least_size or not index.look_up(typed).scores.is_empty() { return none }
+  candidates = index.vocabulary().filter(word => is_one_slip(typed.text, word))
+  candidates.max_by(word => index.look_up(Word { ..typed, text: word }).scores.size)
 }
 
 // Capitals are kept because they're what divides an identifier into words.

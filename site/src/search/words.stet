@@ -1,9 +1,13 @@
 // Cuts text into words. The manual and the query both go through here, so they always agree.
+import unicode
 import ../manual/section { Span }
 import ./letters
 
+// What the mark before a word makes of it: the "ve" of I've is an ending, and the C of °C a unit.
+pub type Role = plain | ending | unit
+
 // `text` is in lower case, and `span` is where the word was found.
-pub data Word { text: Text, span: Span } where text.size > 0 and span.start < span.end
+pub data Word { text: Text, span: Span, role: Role } where text.size > 0 and span.start < span.end
 
 // Whether the words lie in the text one after another.
 pub spec fn lie_in(words: [Word], text: Str) -> Bool {
@@ -33,6 +37,21 @@ fn is_hump(text: Str, at: Size) -> Bool {
   not is_upper(text[at - 1]) or (at + 1 < text.size and is_lower(text[at + 1]))
 }
 
+fn role_of(word: Str, before: Str) -> Role {
+  claim never panics
+
+  if word.size > 2 { return :plain }
+  var rest = before
+  match rest.next_back() {
+    some('°') if word.size == 1 and is_lower(word[0]) => :unit
+    some('\'' | '’')
+      if word is "ve" | "ll" | "re" | "d" | "m"
+        and rest.next_back() is some(last)
+        and unicode.is_letter(last) => :ending
+    else => :plain
+  }
+}
+
 pub fn find_words(text: Str) -> List<Word> {
   claim never panics
   claim terminates
@@ -49,7 +68,12 @@ pub fn find_words(text: Str) -> List<Word> {
     if not is_gap and not is_hump(text, at) { continue }
 
     if start < at {
-      found.push(Word { text: text[start..at].lower_ascii(), span: Span { start, end: at } })
+      word = text[start..at].lower_ascii()
+      found.push(Word {
+        text: word,
+        span: Span { start, end: at },
+        role: role_of(word, text[..start]),
+      })
     }
 
     start = if is_gap { at + 1 } else { at }
@@ -91,6 +115,7 @@ pub fn join(parts: [Word]) -> Word {
   Word {
     text: run_together(parts.map(part => part.text)),
     span: Span { start: parts[0].span.start, end: parts[parts.size - 1].span.end },
+    role: if parts.size == 1 { parts[0].role } else { :plain },
   }
 }
 
@@ -174,7 +199,5 @@ const fillers: List<Text> = split(
 // Whether a word says too little to search for, as most of "how do I calibrate it" does.
 pub fn is_filler(word: Str) -> Bool { fillers.has(word) }
 
-// A filler is only searched for if there's nothing else.
-pub spec fn is_heeded(typed: [Text], at: Size) -> Bool {
-  at < typed.size and (not is_filler(typed[at]) or every word in typed { is_filler(word) })
-}
+// Such a word is only searched for if there's nothing else.
+pub fn Word.is_ignored(self) -> Bool { @role == :ending or is_filler(@text) }

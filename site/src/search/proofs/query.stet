@@ -22,7 +22,7 @@ spec fn Term.is_reading_of(self, found: [Word], text: Str, manual: Manual) -> Bo
   if @position >= found.size { return false }
   word = found[@position]
   matching.is_heeded(found, word)
-    and @lookup.is_right_for(word.text, manual)
+    and @lookup.is_right_for(word, manual)
     and (not @is_in_identifier or matching.is_in_identifier(word, text, manual))
 }
 
@@ -206,9 +206,8 @@ proof fn found_word_may_be_there(
   claim matching.may_have(index, found[term.position], section, release)
 
   word = found[term.position]
-  prove words.is_heeded(found.map(one => one.text), term.position)
   prove if asked.chapters.has(section.chapter) {
-    matching.is_in_title(index, word.text, section.chapter)
+    matching.is_in_title(index, word, section.chapter)
   }
 
   prove every one in asked.mentions_for(release) {
@@ -244,8 +243,7 @@ pub proof fn terms_follow_words(
   prove if not found.is_empty() {
     any word in found { matching.is_heeded(found, word) }
   } by {
-    prove matching.is_heeded(found, found[0])
-      or any word in found { not words.is_filler(word.text) }
+    prove matching.is_heeded(found, found[0]) or any word in found { not word.is_ignored() }
   }
 
   prove every term in asked.terms {
