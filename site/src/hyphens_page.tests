@@ -38,6 +38,13 @@ test "a part of a hyphenated word finds it, and only that part is highlighted" {
   expect tab.texts(css(".hit mark")) == [part]
 }
 
+test "a hyphen that the manual doesn't write still makes one word" {
+  tab = open_tab("/?release=v3&q=e-mail")
+  expect tab.texts(css(".hit h3")) == ["Getting alerts by email"]
+  expect tab.texts(role(:status)) == ["Found 1 section in Sprig 3.0."]
+  expect tab.count(css(".advice")) == 0
+}
+
 test "a name with a hyphen still means its feature" {
   tab = open_tab("/?release=v3")
   tab.type("Search", each("--dry-run", "dryrun"))
