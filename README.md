@@ -11,9 +11,7 @@ Stet, whose pages are experimental. It has only been tried in Chromium.
 
 The page follows its rules in each of these, but a reader can come off badly.
 
-1. **Should a stray letter or two match every word that they begin?** `e-mail` and `°C` list over
-   half of the manual, and the "ve" of `I've got slugs` finds the vents.
-2. **Is the settings file a renamed feature?** `sprig.ini` became `sprig.toml` in 4.0, and gets no
+1. **Is the settings file a renamed feature?** `sprig.ini` became `sprig.toml` in 4.0, and gets no
    note.
 
 ## Using it
@@ -45,6 +43,9 @@ remembered, and a link to another doesn't replace it. A first visit starts at 3.
 - A word that any release writes with hyphens between letters also counts as one word. Typed without
   spaces, as `Wi-Fi`, `WiFi` or `wifi`, it means only that word and its forms. Each part still finds
   it, and so does its beginning, such as `wif`. A name such as `--dry-run` still means its feature.
+- Two words with just a hyphen between them mean one word, if joined they spell a word that any
+  release has, so `e-mail` is `email`. No spelling is suggested for them. The words of a whole name
+  are never joined this way, and nor are two numbers, as in `3-5`.
 - A section needs every word. If none in any release has them all, those with the most are shown,
   and the page says so. An unknown word of four letters or more gets a "Did you mean" if it's one slip
   from a word of some section.

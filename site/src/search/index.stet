@@ -155,13 +155,14 @@ pub fn Index.vocabulary(self) -> List<Text> {
 }
 
 // Cuts typed text into words, but keeps whole those that the manual hyphenates, as in WiFi or
-// wi-fi.
+// wi-fi, and those that only the reader does, as in e-mail.
 pub fn Index.find_words(self, text: Str) -> List<Word> {
   claim words.letters_of(result.map(word => word.text)) == words.letters_of(words.split(text))
   claim are_words_of(result, text)
   claim never panics
 
   parts = words.find_words(text)
+  names = if text.has('-') { mention.find_whole(parts.map(part => part.text), @manual.features) } else { [] }
   var found = List<Word>(), start = 0
   while start < parts.size {
     invariant words.letters_of(found.map(word => word.text))
@@ -170,7 +171,15 @@ pub fn Index.find_words(self, text: Str) -> List<Word> {
     invariant start == 0 or cover(found, text, parts[start - 1].span.end)
     invariant every word in found { start > 0 and word.span.end <= parts[start - 1].span.end }
 
-    end = start + @first_word_size(parts[start..], text)
+    var end = start + @first_word_size(parts[start..], text)
+
+    // Joining "pre" to "vent" would lose the name in pre-ventTemp.
+    if end == start + 1
+        and @begins_with_pair(parts[start..], text)
+        and not names.any(name => name.covers(start) or name.covers(start + 1)) {
+      end = start + 2
+    }
+
     proof words_spell(parts, text, start, end, parts[start].span.start, parts[end - 1].span.end)
     found.push(words.join(parts[start..end]))
     start = end
@@ -200,6 +209,25 @@ fn Index.first_word_size(self, parts: [Word], text: Str) -> Size {
   }
 
   size
+}
+
+// Whether the first two have just a hyphen between them, and together spell a word of the manual. A
+// range such as 3-5 spells none, and a word that the manual hyphenates keeps its first part.
+fn Index.begins_with_pair(self, parts: [Word], text: Str) -> Bool {
+  proved require words.lie_in(parts, text)
+  proved require every part in parts { is_read_from(part, text) }
+  claim if result {
+    parts.size >= 2
+      and every at in parts[0].span.start..parts[1].span.end { not is_separator(text[at]) }
+  }
+
+  claim never panics
+
+  [first, second, ..] = parts else return false
+  text[first.span.end..second.span.start] == "-"
+    and not (text[first.span.end - 1].is_digit() and second.text[0].is_digit())
+    and @entries.has(Headword { text: first.text + second.text })
+    and @first_word_size(parts[1..], text) == 1
 }
 
 // Weights only put results in order. Those that reach this tie, so that no sum of them overflows.

@@ -18,6 +18,9 @@ pub fn suggest(index: Index, text: Str) -> Text? {
   for position, word in typed {
     if mentions.any(mention => mention.covers(position)) { continue }
     if is_contracted(text, word.span.end) { continue }
+
+    // A hyphen only joins what the manual spells that way, if only in a chapter's title.
+    if text[word.span.start..word.span.end].has('-') { continue }
     better = correction(index, word) else continue
     corrected.add(text[done..word.span.start])
     corrected.add(in_case_of(text[word.span.start..word.span.end], better))
