@@ -109,3 +109,23 @@ test "a word of a whole name, or of a query that's all one part, stands for no o
   expect tab.texts(css(".headline")) == ["In 2.0, this setting is called ventOpenTemp"]
   expect not tab.texts(css(".hit h3")).has("Heating at night")
 }
+
+test "the settings file's old name finds its new one" {
+  tab = open_tab("/?release=v5&q=sprig.ini")
+  expect tab.texts(css(".hit h3")) == ["Editing the settings file"]
+  expect tab.texts(role(:status)) == ["Found 1 section in Sprig 5.0."]
+  expect tab.texts(css(".hit mark")) == ["sprig.toml"]
+  expect tab.texts(css(".note p")) == [
+    "In 5.0, this file is called sprig.toml",
+    "sprig.ini is an older name for it, used in 1.0–3.0.",
+  ]
+  expect tab.texts(css(".topic")) == ["Editing the settings file"]
+  expect tab.texts(css(".caption")) == List.filled(6, "1 found")
+}
+
+test "the settings file's new name, or a word of it, finds its old one" {
+  tab = open_tab("/?release=v3")
+  tab.type("Search", each("sprig.toml", "toml"))
+  expect tab.texts(css(".hit h3")) == ["Editing the settings file"]
+  expect tab.texts(css(".headline")) == ["In 3.0, this file is called sprig.ini"]
+}
