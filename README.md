@@ -7,19 +7,13 @@ Stet, whose pages are experimental. It has only been tried in Chromium.
     stet run --watch    # serves the page, and prints its address
     stet release        # writes the site to site/dist, to be served at the top of a site
 
-## Open questions
-
-The page follows its rules in each of these, but a reader can come off badly.
-
-1. **Is the settings file a renamed feature?** `sprig.ini` became `sprig.toml` in 4.0, and gets no
-   note.
-
 ## Using it
 
 Pick your release and type. You get highlighted excerpts, grouped by chapter.
 
 - **Names.** Try `cooling_setpoint` in 2.0. A note gives the name in your release, and every other
-  that it has had. `sprig reset` has been the name of two commands, so it gets a warning and two notes.
+  that it has had. The settings file counts too: it's `sprig.ini` up to 3.0, and then `sprig.toml`.
+  `sprig reset` has been the name of two commands, so it gets a warning and two notes.
 - **Other releases.** The picker counts each release's results. Sections that match only in others
   are listed to the side, and never among your results.
 - **Sections that never changed** are collapsed to their headings, in the results and the contents.

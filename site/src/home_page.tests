@@ -35,7 +35,7 @@ test "an example fills in the search" {
 test "the table of names follows each feature across the releases, and searches for any of them" {
   tab = open_tab("/")
   tab.click("Every name in every release")
-  expect tab.count(css("tbody tr:has(button)")) == 27
+  expect tab.count(css("tbody tr:has(button)")) == 28
   expect tab.texts(css("td"))[12..18]
     == ["–", "–", "rainSkipMm", "rain_skip_depth", "rain_skip_depth", "watering.skip_after_rain"]
   expect tab.texts(css(".fresh"))[..4]

@@ -1,7 +1,7 @@
 // Something in the product that has a name, which may change from one release to the next.
 import ./release { Release, Run }
 
-pub type Kind = setting | command | flag | feature
+pub type Kind = setting | command | flag | file | feature
 
 // From `release` on, the feature is called `name`, or is gone if that's none.
 pub data Naming { release: Release, name: Text?, reason: Text = "" }

@@ -162,7 +162,12 @@ pub fn Index.find_words(self, text: Str) -> List<Word> {
   claim never panics
 
   parts = words.find_words(text)
-  names = if text.has('-') { mention.find_whole(parts.map(part => part.text), @manual.features) } else { [] }
+  names = if text.has('-') {
+    mention.find_whole(parts.map(part => part.text), @manual.features)
+  } else {
+    []
+  }
+
   var found = List<Word>(), start = 0
   while start < parts.size {
     invariant words.letters_of(found.map(word => word.text))

@@ -15,8 +15,8 @@ Let each cable hang in a loop below the box, so that condensation falls to the f
 The status light turns from amber to green once the controller has an address.
 
 ## settings-file: Editing the settings file
-[1-3] All settings live in `sprig.ini` on the memory card. Write one to a line, and run {restart} to apply your changes.
-[4-] All settings live in `sprig.toml` on the memory card. Write one to a line. Sprig applies your changes as soon as you save the file.
+[1-3] All settings live in {file} on the memory card. Write one to a line, and run {restart} to apply your changes.
+[4-] All settings live in {file} on the memory card. Write one to a line. Sprig applies your changes as soon as you save the file.
 > {dry} = 35
 > {vent} = 24
 > {heat} = 8

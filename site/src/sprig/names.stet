@@ -1,4 +1,4 @@
-// Every name that Sprig's settings, commands and features have had.
+// Every name that Sprig's settings, commands, files and features have had.
 import ../manual/feature { Feature, named, removed }
 
 pub const features: List<Feature> = [
@@ -216,5 +216,11 @@ pub const features: List<Feature> = [
       named(:v1, "sprig wipe"),
       named(:v5, "sprig reset", reason: "Take care with old scripts: this erases every setting."),
     ],
+  },
+  Feature {
+    id: "file",
+    kind: :file,
+    home: "settings-file",
+    history: [named(:v1, "sprig.ini"), named(:v4, "sprig.toml")],
   },
 ]
