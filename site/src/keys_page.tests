@@ -31,3 +31,11 @@ test "with no results, the keys leave the focus in the field" {
   tab.press(each("down", "up", "enter"))
   expect tab.is_focused("Search")
 }
+
+test "Shift and an arrow leave the focus in the field" {
+  tab = open_tab("/?q=tank")
+  tab.press(each("shift+up", "shift+down"))
+  expect tab.is_focused("Search")
+  tab.press("down")
+  expect tab.is_focused("Drawing from a water tank")
+}
