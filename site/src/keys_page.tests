@@ -39,3 +39,17 @@ test "Shift and an arrow leave the focus in the field" {
   tab.press("down")
   expect tab.is_focused("Drawing from a water tank")
 }
+
+test "the arrows are left to the browser while any modifier is held, in the field or on a result" {
+  tab = open_tab("/?q=tank")
+  for focused in ["Search", "Drawing from a water tank"] {
+    for modifier in ["shift", "ctrl", "alt", "meta", "ctrl+shift"] {
+      for arrow in ["up", "down"] {
+        tab.press("{modifier}+{arrow}")
+        expect (modifier, arrow, tab.is_focused(focused)) == (modifier, arrow, true)
+      }
+    }
+
+    tab.press("down")
+  }
+}
