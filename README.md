@@ -20,6 +20,7 @@ Pick your release and type. You get highlighted excerpts, grouped by chapter.
 - **Reading.** A result opens its whole section, with a tab for each wording that it has had and the
   changes from the one before.
 - **Keys.** `/` or Ctrl+K goes to the field. Enter goes to the best result, and the arrows to the rest.
+  The arrows are left to the browser while Shift, Ctrl, Alt or Meta is held.
 
 The address holds the query, the release and the open section. The release that you pick is
 remembered, and a link to another doesn't replace it. A first visit starts at 3.0.

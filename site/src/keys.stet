@@ -24,8 +24,11 @@ pub fn press(key: KeyEvent) {
   }
 }
 
-// The field comes before the first result and after the last. Elsewhere the arrows are left alone.
+// The field comes before the first result and after the last. Elsewhere the arrows are left alone,
+// and so they are with a modifier, which makes them select text or scroll.
 fn step_through_results(key: KeyEvent, move: list_keys.Move) {
+  if key.shift or key.ctrl or key.alt or key.meta { return }
+
   links = Window.find(result_links, "href")
   current = links.find_where(((_, is_focused)) => is_focused)
   if links.is_empty() or (current is none and not key.in_text_field) { return }
