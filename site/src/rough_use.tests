@@ -36,3 +36,13 @@ test "every screen fits a phone" with test_tabs {
   tab.click("Opening the roof vents")
   expect not tab.overflows_horizontally(css("dialog"))
 }
+
+test "a long suggestion is shown whole on a phone" with test_tabs {
+  tab = open_tab("/?release=v3")
+  tab.resize(390, 800)
+  tab.type("Search", "climate.co2_ceiling_and_watering.longest_run_and_moisture_treshold")
+  expect tab.texts(css(".advice"))
+    == ["Did you mean climate.co2_ceiling_and_watering.longest_run_and_moisture_threshold?"]
+  expect not tab.overflows_horizontally(css("html"))
+  expect not tab.overflows_horizontally(css(".advice button"))
+}
