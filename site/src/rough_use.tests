@@ -46,3 +46,14 @@ test "a long suggestion is shown whole on a phone" with test_tabs {
   expect not tab.overflows_horizontally(css("html"))
   expect not tab.overflows_horizontally(css(".advice button"))
 }
+
+test "nothing that's typed widens a phone's page, wherever it could break" with test_tabs {
+  set_time_limit(120s)
+  tab = open_tab("/?release=v3")
+  tab.resize(340, 700)
+  for filling in ["heater ", "heater_", "Heater", "x", "温室"] {
+    tab.type("Search", "tnak {filling.repeat(40)}")
+    expect tab.count(css(".advice button")) == 1
+    expect (filling, tab.overflows_horizontally(css("html"))) == (filling, false)
+  }
+}
