@@ -52,7 +52,7 @@ test "nothing that's typed widens a phone's page, wherever it could break" with 
   tab = open_tab("/?release=v3")
   tab.resize(340, 700)
   for filling in ["heater ", "heater_", "Heater", "x", "温室"] {
-    tab.type("Search", "tnak {filling.repeat(40)}")
+    tab.visit("/?release=v3&q=tnak+{filling.repeat(40).percent_encode()}")
     expect tab.count(css(".advice button")) == 1
     expect (filling, tab.overflows_horizontally(css("html"))) == (filling, false)
   }

@@ -5,3 +5,6 @@
 
 .summary { display: flex; flex-wrap: wrap; gap: 0.5rem 1rem; align-items: center; justify-content: space-between; }
 label { color: var(--muted-foreground); font-size: 0.85rem; }
+
+/* A suggestion is as long as what was typed, and may have no spaces. It leaves room for the "?". */
+.advice button { max-width: calc(100% - 1em); height: auto; white-space: normal; overflow-wrap: anywhere; text-align: start; }
