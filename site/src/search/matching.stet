@@ -74,18 +74,28 @@ pub spec fn is_identifier(span: Span, text: Str, manual: Manual) -> Bool {
   not typed.has(' ') and any feature in manual.features { is_ever_called(feature, typed) }
 }
 
+pub spec fn has_word(text: Str, word: Str) -> Bool {
+  has_plain(text, word) or has_hyphenated(text, word)
+}
+
+// Whether the feature has had this name, in any case and with any separators.
+pub spec fn has_had_like(feature: Feature, name: Str) -> Bool {
+  any spelling: Text {
+    feature.has_had(spelling) and letters_in(spelling) == letters_in(name)
+  }
+}
+
 pub spec fn has_two_meanings(name: Str, features: [Feature]) -> Bool {
   any one in features {
     any other in features {
-      one.id != other.id and is_ever_called(one, name.bytes) and is_ever_called(other, name.bytes)
+      one.id != other.id and has_had_like(one, name) and has_had_like(other, name)
     }
   }
 }
 
 // Whether some feature has had this name, which has this word.
 pub spec fn is_name_with(name: Str, word: Str, features: [Feature]) -> Bool {
-  (any feature in features { feature.has_had(name) })
-    and (has_plain(name, word) or has_hyphenated(name, word))
+  has_word(name, word) and any feature in features { feature.has_had(name) }
 }
 
 // Whether the typed word is a form of one that's in this name, which has two meanings, and in no
@@ -127,15 +137,18 @@ pub spec fn surely_has(
 }
 
 // Whether the section has any claim to the word: by its wording, by its chapter's title, or by a
-// feature that it names, if the word is a part of a name that the feature has had.
+// feature that it names, if the word is a part of a name that the feature has had or gives one
+// away.
 pub spec fn may_have(index: Index, word: Word, section: Section, release: Release) -> Bool {
   opaque
 
   wording = section.wording_in(release) else return false
   is_written = any form: Text { writes(wording, form) and may_stand_for(word, form) }
   is_named = any feature in index.manual.features {
-    documents(section, feature, release)
-      and any name: Text { feature.has_had(name) and is_part_of(word.text, name) }
+    documents(section, feature, release) and any name: Text {
+      feature.has_had(name)
+        and (is_part_of(word.text, name) or gives_away(word.text, name, index.manual.features))
+    }
   }
 
   is_written or is_named or is_in_title(index, word, section.chapter)

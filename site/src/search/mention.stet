@@ -2,6 +2,7 @@
 import ../manual/feature { Feature }
 import ../manual/section { Span }
 import ./letters { is_part_of, letters_in }
+import ./matching
 import ./shared_words { SharedWord }
 import ./words { Word }
 
@@ -25,11 +26,25 @@ pub fn Mention.name(self) -> Text {
 
 // A typed name that more than one feature has had.
 pub fn shared_name(mentions: [Mention]) -> Text? {
+  claim every one: Feature {
+    every other: Feature {
+      every name: Text {
+        if one != other
+            and is_mentioned_as(mentions, one, name)
+            and is_mentioned_as(mentions, other, name) {
+          result is not none
+        }
+      }
+    }
+  }
+
   names = mentions.flat_map(mention => mention.places.map(place => place.name))
   names.first_where(name => mentions.count(mention => mention.is_by(name)) > 1)
 }
 
 fn Mention.is_by(self, name: Str) -> Bool {
+  claim result == any place in @places { letters_in(place.name) == letters_in(name) }
+
   spelled = words.spell(name)
   @places.any(place => words.spell(place.name) == spelled)
 }
@@ -41,6 +56,13 @@ pub spec fn Mention.is_within(self, size: Int) -> Bool {
 pub spec fn is_mentioned_at(mentions: [Mention], feature: Feature, span: Span) -> Bool {
   any mention in mentions {
     mention.feature == feature and has_place(mention.places, span)
+  }
+}
+
+pub spec fn is_mentioned_as(mentions: [Mention], feature: Feature, name: Str) -> Bool {
+  any mention in mentions {
+    mention.feature == feature
+      and any place in mention.places { letters_in(place.name) == letters_in(name) }
   }
 }
 
@@ -58,20 +80,22 @@ pub spec fn is_a_name_of(typed: [Text], span: Span, feature: Feature) -> Bool {
   any naming in feature.history { naming.name is some(name) and spells(typed, span, name) }
 }
 
-// Whether each word that stands for a name is a part of that name.
+// Whether each word that stands for a name is a part of that name, or gives it away.
 pub spec fn Mention.is_warranted(self, typed: [Text], features: [Feature]) -> Bool {
-  features.has(@feature) and every place in @places { place.is_warranted(typed) }
+  features.has(@feature) and every place in @places { place.is_warranted(typed, features) }
 }
 
-pub spec fn Place.is_warranted(self, typed: [Text]) -> Bool {
+pub spec fn Place.is_warranted(self, typed: [Text], features: [Feature]) -> Bool {
   opaque
 
-  @words.end <= typed.size and every at in @words.start..@words.end { is_part_of(typed[at], @name) }
+  @words.end <= typed.size and every at in @words.start..@words.end {
+    is_part_of(typed[at], @name) or matching.gives_away(typed[at], @name, features)
+  }
 }
 
-pub proof fn spelling_is_warranted(place: Place, typed: [Text]) {
+pub proof fn spelling_is_warranted(place: Place, typed: [Text], features: [Feature]) {
   require spells(typed, place.words, place.name)
-  claim place.is_warranted(typed)
+  claim place.is_warranted(typed, features)
 
   letters.beginnings_are_parts(typed[place.words.start..place.words.end], place.name)
 }
@@ -185,10 +209,10 @@ pub fn find_partial(found: [Word], positions: [Size], features: [Feature]) -> Li
   features.filter_map(feature => {
     names = feature.history.filter_map(naming => naming.name)
     name = try names.first_where(name => begins_words_of(wanted, name))
-    Mention {
-      feature,
-      places: positions.map(at => Place { name, words: Span { start: at, end: at + 1 } }),
-    }
+    places = positions.map(at => Place { name, words: Span { start: at, end: at + 1 } })
+    prove every at in positions { is_part_of(found[at].text, name) }
+    prove every place in places { place.is_warranted(found.map(word => word.text), features) }
+    Mention { feature, places }
   })
 }
 
@@ -235,36 +259,97 @@ pub fn find_by_word(typed: [Text], positions: [Size], features: [Feature]) -> Li
 
 // Finds names with two meanings, by any form of a word that no other name has.
 pub fn find_shared(typed: [Text], positions: [Size], features: [Feature]) -> List<Mention> {
+  proved require every at in positions { at < typed.size }
+  claim every mention in result { mention.is_warranted(typed, features) }
+  claim every at in positions {
+    every feature in features {
+      every name: Text {
+        if matching.has_had_like(feature, name) and matching.gives_away(typed[at], name, features) {
+          is_mentioned_as(result, feature, name)
+        }
+      }
+    }
+  }
+
   shared = shared_words.find(features)
   telling = positions.filter(at => shared.any(word => word.stem == words.stem(typed[at])))
-  if telling.is_empty() { return [] }
+  prove every at in positions {
+    every name: Text {
+      if matching.gives_away(typed[at], name, features) { telling.has(at) }
+    }
+  }
 
-  features.filter_map(feature => {
-    var places = List<Place>()
-    for name in feature.history.filter_map(naming => naming.name) {
-      letters = words.spell(name)
-      for at in telling {
-        if shared.has(SharedWord { stem: words.stem(typed[at]), letters }) {
-          places.push(Place { name, words: Span { start: at, end: at + 1 } })
+  var mentions = List<Mention>()
+  for done, feature in features {
+    invariant every at in telling {
+      every earlier in features[..done] {
+        every name: Text {
+          if matching.has_had_like(earlier, name)
+              and matching.gives_away(typed[at], name, features) {
+            is_mentioned_as(mentions, earlier, name)
+          }
         }
       }
     }
 
-    if places.is_empty() { none } else { Mention { feature, places } }
-  })
+    places = places_given_away(feature, typed, telling, shared, features)
+    if not places.is_empty() { mentions.push(Mention { feature, places }) }
+  }
+
+  mentions
+}
+
+fn places_given_away(
+  feature: Feature,
+  typed: [Text],
+  positions: [Size],
+  shared: [SharedWord],
+  _features: [Feature],
+) -> List<Place> {
+  proved require shared_words.are_all_in(shared, _features)
+    and every at in positions { at < typed.size }
+  claim every place in result {
+    feature.has_had(place.name) and place.is_warranted(typed, _features)
+  }
+
+  claim every at in positions {
+    every name: Text {
+      if matching.has_had_like(feature, name) and matching.gives_away(typed[at], name, _features) {
+        any place in result { letters_in(place.name) == letters_in(name) }
+      }
+    }
+  }
+
+  var places = List<Place>()
+  for at in positions {
+    for naming in feature.history {
+      name = naming.name else continue
+      if shared.has(SharedWord { stem: words.stem(typed[at]), letters: words.spell(name) }) {
+        places.push(Place { name, words: Span { start: at, end: at + 1 } })
+      }
+    }
+  }
+
+  places
 }
 
 pub spec fn has_all_of(mentions: [Mention], others: [Mention]) -> Bool {
-  every feature: Feature {
-    every span: Span {
-      if is_mentioned_at(others, feature, span) { is_mentioned_at(mentions, feature, span) }
+  every other in others {
+    any mention in mentions {
+      mention.feature == other.feature and every place in other.places { mention.places.has(place) }
     }
   }
 }
 
 // Gives each feature one mention, and so one note. Its places in `first` come before the others.
 pub fn merge(first: [Mention], more: [Mention]) -> List<Mention> {
-  claim has_all_of(result, first)
+  claim has_all_of(result, first) and has_all_of(result, more)
+  claim every mention in result {
+    (any source in first + more { source.feature == mention.feature })
+      and every place in mention.places {
+        any source in first + more { source.places.has(place) }
+      }
+  }
 
   merged = first.map(mention => {
     same = more.filter(other => other.feature == mention.feature)

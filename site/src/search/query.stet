@@ -59,6 +59,9 @@ pub fn Query.new(index: Index, text: Str) -> Query {
   claim never panics
   claim terminates
   claim result.is_reading_of(index, text, index.find_words(text))
+  claim every list in result.mentions {
+    has_every_meaning(list, index.find_words(text), index.manual)
+  }
 
   found = index.find_words(text)
   typed = found.map(word => word.text)
@@ -68,35 +71,49 @@ pub fn Query.new(index: Index, text: Str) -> Query {
   terms = terms_of(found, identifiers_in(text, found, whole), index)
   heeded = terms.filter(term => not found[term.position].is_ignored())
   chapters = index.titles.filter(title => match_title(heeded, title, index))
-  mentions = add_guesses(whole, found, terms, heeded, index)
+
+  // A word that gives away a name with two meanings is no guess, since mistaking them can do harm.
+  shared = mention.find_shared(typed, heeded.map(term => term.position), index.manual.features)
+  certain = mention.merge(whole, shared)
+  mentions = add_guesses(whole, certain, found, terms, heeded, index)
 
   prove are_terms_of(terms, found, text, index.manual)
+  prove heeded.is_empty() or any word in found { not word.is_ignored() }
+  prove every term in terms { heeded.is_empty() or not found[term.position].is_ignored() }
   prove are_named_by(chapters, terms, index)
-  prove every list in mentions { are_mentions_of(list, found, index.manual) }
+  proof named_are_spelled(whole, found, index.manual)
+  prove every word in found {
+    word.is_ignored() or any term in heeded { found[term.position] == word }
+  }
+
+  prove every list in mentions {
+    are_mentions_of(list, found, index.manual) and has_every_meaning(list, found, index.manual)
+  } by {
+    mentions_are_right(list, certain, whole, shared, found, index.manual)
+  }
 
   Query { terms, named: whole.map(one => one.feature), mentions, chapters }
 }
 
 // A part of a name is only a guess, so it's kept for releases where the words themselves find
-// nothing. The query is tried as one such part, and failing that word by word. But a word that
-// gives away a name with two meanings always stands for both, since taking one for the other can do
-// harm.
+// nothing. The query is tried as one such part, and failing that word by word.
 fn add_guesses(
   whole: [Mention],
+  certain: [Mention],
   found: [Word],
   terms: [Term],
   heeded: [Term],
   index: Index,
 ) -> List<List<Mention>> {
   proved require every term in heeded { term.position < found.size }
-  proved require every one in whole {
+  proved require every one in certain {
     one.is_warranted(found.map(word => word.text), index.manual.features)
   }
 
   claim never panics
   claim result.size == Release.all.size
   claim every list in result {
-    mention.has_all_of(list, whole) and every one in list {
+    mention.has_all_of(list, certain) and every one in list {
       one.is_warranted(found.map(word => word.text), index.manual.features)
     }
   }
@@ -104,7 +121,6 @@ fn add_guesses(
   features = index.manual.features
   typed = found.map(word => word.text)
   positions = heeded.map(term => term.position)
-  certain = mention.merge(whole, mention.find_shared(typed, positions, features))
   partial = if whole.is_empty() { mention.find_partial(found, positions, features) } else { [] }
   loose = terms_outside(whole, heeded)
 

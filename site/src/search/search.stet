@@ -93,6 +93,10 @@ spec fn Hit.shows_matches_of(self, asked: Query, release: Release) -> Bool {
   }
 }
 
+spec fn Hit.counts_words_of(self, asked: Query, release: Release) -> Bool {
+  @fit.missing == asked.terms.size - asked.count_in(@section, release)
+}
+
 spec fn Hit.has_mark(self) -> Bool {
   highlight.has_mark(@heading) or (@excerpt is some(excerpt) and highlight.has_mark(excerpt.pieces))
 }
@@ -180,10 +184,12 @@ pub fn search(index: Index, text: Str, release: Release) -> Results {
     }
   }
 
-  // The summary counts just the results that have all the words.
-  claim result.full_size() == result.chapters
-    .flat_map(chapter => chapter.hits)
-    .count(hit => wanted.count_in(hit.section, release) == wanted.terms.size)
+  // A result is called partial just when it lacks some of the words.
+  claim every chapter in result.chapters {
+    every hit in chapter.hits {
+      hit.has_every_word() == (wanted.count_in(hit.section, release) == wanted.terms.size)
+    }
+  }
 
   // Results that aren't the closest matches come with the releases that have those.
   claim every other: Release {
@@ -298,6 +304,12 @@ pub fn search(index: Index, text: Str, release: Release) -> Results {
   proof answer.counts_are_right(reaches, asked, all)
   proof answer.misses_are_right(reaches, asked, all, release)
   proof query.names_are_found(asked, index, text, release)
+  proof query.two_meanings_are_warned_of(
+    asked.mentions_for(release),
+    index.find_words(text),
+    text,
+    index.manual,
+  )
   prove every section in all {
     is_listed(chapters, section) == is_answer(asked, all, section, release)
   }
@@ -311,6 +323,15 @@ pub fn search(index: Index, text: Str, release: Release) -> Results {
   } by {
     query.terms_follow_words(asked, index, text, section, release)
     answer.answers_follow_counts(asked, all, section, release)
+  }
+
+  prove every chapter in chapters {
+    every hit in chapter.hits {
+      (hit.has_every_word() or not matching.surely_has_all(index, text, hit.section, release))
+        and (not hit.has_every_word() or matching.may_have_all(index, text, hit.section, release))
+    }
+  } by {
+    query.terms_follow_words(asked, index, text, hit.section, release)
   }
 
   prove every feature in index.manual.features {
@@ -346,6 +367,7 @@ fn list_chapters(asked: Query, reaches: [Reach], release: Release) -> List<Chapt
         and hit.section.chapter == chapter.title
         and hit.is_word_for_word(release)
         and hit.shows_matches_of(asked, release)
+        and hit.counts_words_of(asked, release)
     }
   }
 
@@ -367,6 +389,7 @@ fn find_hits(asked: Query, reaches: [Reach], release: Release) -> List<Hit> {
     is_reached(reaches, hit.section, release)
       and hit.is_word_for_word(release)
       and hit.shows_matches_of(asked, release)
+      and hit.counts_words_of(asked, release)
   }
 
   claim every reach in reaches {
@@ -391,7 +414,7 @@ fn find_hits(asked: Query, reaches: [Reach], release: Release) -> List<Hit> {
 fn quote(asked: Query, section: Section, release: Release) -> Hit {
   proved require section.exists_in(release)
   claim result.section == section and result.is_word_for_word(release)
-  claim result.shows_matches_of(asked, release)
+  claim result.shows_matches_of(asked, release) and result.counts_words_of(asked, release)
 
   fit = asked.fit(section, release) else panic("A section only matches where it exists.")
   highlights = asked.highlights(section, release)

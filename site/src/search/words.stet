@@ -2,6 +2,7 @@
 import unicode
 import ../manual/section { Span }
 import ./letters
+import ./matching
 
 // What the mark before a word makes of it: the "ve" of I've is an ending, and the C of °C a unit.
 pub type Role = plain | ending | unit
@@ -152,6 +153,7 @@ pub fn find_hyphenated(text: Str) -> List<Hyphenated> {
 
 pub fn whole_words_of(name: Str) -> List<Text> {
   claim every word in result { letters.is_part_of(word, name) }
+  claim every word: Text { result.has(word) == matching.has_word(name, word) }
 
   parts = split(name)
   proof letters.beginnings_are_parts(parts, name)

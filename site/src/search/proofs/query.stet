@@ -4,6 +4,7 @@ pub spec fn Query.is_reading_of(self, index: Index, text: Str, found: [Word]) ->
   opaque
 
   are_terms_of(@terms, found, text, index.manual)
+    and are_spelled_in(@named, found, index.manual)
     and are_named_by(@chapters, @terms, index)
     and every list in @mentions { are_mentions_of(list, found, index.manual) }
 }
@@ -34,6 +35,34 @@ spec fn are_named_by(chapters: [Text], terms: [Term], index: Index) -> Bool {
   }
 }
 
+spec fn are_spelled_in(named: [Feature], found: [Word], manual: Manual) -> Bool {
+  every feature: Feature {
+    named.has(feature)
+      == (manual.features.has(feature) and any span: Span {
+        mention.is_a_name_of(found.map(word => word.text), span, feature)
+      })
+  }
+}
+
+// Whether a name that's typed whole, or is given away by a word, stands for each feature that has
+// had it.
+pub spec fn has_every_meaning(mentions: [Mention], found: [Word], manual: Manual) -> Bool {
+  opaque
+
+  every name: Text {
+    is_whole = any span: Span { mention.spells(found.map(word => word.text), span, name) }
+    is_given_away = any word in found {
+      not word.is_ignored() and matching.gives_away(word.text, name, manual.features)
+    }
+
+    every feature in manual.features {
+      if (is_whole or is_given_away) and matching.has_had_like(feature, name) {
+        mention.is_mentioned_as(mentions, feature, name)
+      }
+    }
+  }
+}
+
 spec fn are_mentions_of(mentions: [Mention], found: [Word], manual: Manual) -> Bool {
   has_each = every feature in manual.features {
     every span: Span {
@@ -45,6 +74,74 @@ spec fn are_mentions_of(mentions: [Mention], found: [Word], manual: Manual) -> B
 
   has_each and every mention in mentions {
     mention.is_warranted(found.map(word => word.text), manual.features)
+  }
+}
+
+spec fn are_whole_names(whole: [Mention], typed: [Text], features: [Feature]) -> Bool {
+  has_each = every feature in features {
+    every span: Span {
+      if mention.is_a_name_of(typed, span, feature) {
+        mention.is_mentioned_at(whole, feature, span)
+      }
+    }
+  }
+
+  has_each and every one in whole {
+    features.has(one.feature)
+      and every place in one.places { mention.spells(typed, place.words, place.name) }
+  }
+}
+
+proof fn named_are_spelled(whole: [Mention], found: [Word], manual: Manual) {
+  require are_whole_names(whole, found.map(word => word.text), manual.features)
+  claim are_spelled_in(whole.map(one => one.feature), found, manual)
+
+  prove every one in whole {
+    mention.is_a_name_of(found.map(word => word.text), one.places[0].words, one.feature)
+  }
+}
+
+proof fn mentions_are_right(
+  list: [Mention],
+  certain: [Mention],
+  whole: [Mention],
+  shared: [Mention],
+  found: [Word],
+  manual: Manual,
+) {
+  require are_whole_names(whole, found.map(word => word.text), manual.features)
+  require mention.has_all_of(list, certain)
+    and mention.has_all_of(certain, whole)
+    and mention.has_all_of(certain, shared)
+  require every one in list {
+    one.is_warranted(found.map(word => word.text), manual.features)
+  }
+
+  require every word in found {
+    every feature in manual.features {
+      every name: Text {
+        if not word.is_ignored()
+            and matching.has_had_like(feature, name)
+            and matching.gives_away(word.text, name, manual.features) {
+          mention.is_mentioned_as(shared, feature, name)
+        }
+      }
+    }
+  }
+
+  claim are_mentions_of(list, found, manual) and has_every_meaning(list, found, manual)
+
+  prove mention.has_all_of(list, whole) and mention.has_all_of(list, shared)
+  prove every feature in manual.features {
+    every span: Span {
+      every name: Text {
+        if mention.spells(found.map(word => word.text), span, name)
+            and matching.has_had_like(feature, name) {
+          mention.is_a_name_of(found.map(word => word.text), span, feature)
+            and mention.is_mentioned_as(whole, feature, name)
+        }
+      }
+    }
   }
 }
 
@@ -81,9 +178,11 @@ proof fn whole_names_are_right(whole: [Mention], found: [Word], text: Str, manua
   }
 
   prove every one in whole {
-    every place in one.places { place.is_warranted(found.map(word => word.text)) }
+    every place in one.places {
+      place.is_warranted(found.map(word => word.text), manual.features)
+    }
   } by {
-    mention.spelling_is_warranted(place, found.map(word => word.text))
+    mention.spelling_is_warranted(place, found.map(word => word.text), manual.features)
   }
 }
 
@@ -128,11 +227,50 @@ pub proof fn names_are_found(asked: Query, index: Index, text: Str, release: Rel
   claim every feature in index.manual.features {
     every span: Span {
       if is_named_at(feature, text, span) {
-        any one in asked.mentions_for(release) { one.feature == feature }
+        asked.named.has(feature)
+          and any one in asked.mentions_for(release) { one.feature == feature }
       }
     }
   } by {
     name_is_spelled(index.find_words(text), text, feature, span)
+  }
+
+  claim every section: Section {
+    asked.has_name_in(section, release) == matching.has_typed_name(index, text, section, release)
+  }
+}
+
+pub proof fn two_meanings_are_warned_of(
+  mentions: [Mention],
+  found: [Word],
+  text: Str,
+  manual: Manual,
+) {
+  require letters.are_words_of(found, text) and has_every_meaning(mentions, found, manual)
+  claim every one in manual.features {
+    every other in manual.features {
+      every span: Span {
+        if one.id != other.id and is_named_at(one, text, span) and is_named_at(other, text, span) {
+          mention.shared_name(mentions) is not none
+        }
+      }
+    }
+  } by {
+    name_is_spelled(found, text, one, span)
+    name_is_spelled(found, text, other, span)
+  }
+
+  claim every word in found {
+    every feature in manual.features {
+      every name: Text {
+        if not word.is_ignored()
+            and feature.has_had(name)
+            and matching.gives_away(word.text, name, manual.features) {
+          mention.shared_name(mentions) is not none
+            and any one in mentions { one.feature == feature }
+        }
+      }
+    }
   }
 }
 
@@ -213,7 +351,9 @@ proof fn found_word_may_be_there(
   prove every one in asked.mentions_for(release) {
     every place in one.places {
       if place.words.has(term.position) {
-        one.feature.has_had(place.name) and letters.is_part_of(word.text, place.name)
+        one.feature.has_had(place.name)
+          and (letters.is_part_of(word.text, place.name)
+            or matching.gives_away(word.text, place.name, index.manual.features))
       }
     }
   }
@@ -278,7 +418,8 @@ proof fn form_is_a_match(highlights: Highlights, text: Str) {
   }
 }
 
-// Unless it's found by its chapter's title, a section that has a term has something to highlight.
+// Unless it's found by its chapter's title, a section that has a term or a name has something to
+// highlight.
 pub proof fn found_section_has_match(
   asked: Query,
   index: Index,
@@ -290,17 +431,15 @@ pub proof fn found_section_has_match(
   require asked.is_reading_of(index, text, index.find_words(text))
     and index.manual.sections.has(section)
   require asked.is_shown_by(highlights, section, release)
-  require asked.count_in(section, release) > 0 and not asked.chapters.has(section.chapter)
+  require asked.count_in(section, release) > 0 or asked.has_name_in(section, release)
+  require not asked.chapters.has(section.chapter)
   claim section.wording_in(release) is some(wording)
     and (highlights.match_in(wording.heading.text)
       or any block in wording.body { highlights.match_in(block.text) })
 
   wording = section.wording_in(release) else never
-  term = asked.terms.first_where(one => asked.finds(one, section, release)) else never
-  prove term.is_reading_of(index.find_words(text), text, index.manual)
-  if asked.finds_by_name(term, section, release) {
-    named = asked.mentions_for(release).first_where(one => documents(section, one.feature, release))
-      else never
+  if asked.mentions_for(release).first_where(one => documents(section, one.feature, release))
+      is some(named) {
     now = named.feature.name_in(release) else never
     prove highlights.names.has(now)
     prove highlight.has_name(wording.heading.text, now)
@@ -314,6 +453,9 @@ pub proof fn found_section_has_match(
       highlight.name_is_a_match(highlights, block.text)
     }
   } else {
+    prove not asked.has_name_in(section, release)
+    term = asked.terms.first_where(one => asked.finds(one, section, release)) else never
+    prove term.is_reading_of(index.find_words(text), text, index.manual)
     prove any form in term.lookup.forms { matching.writes(wording, form) }
     prove every form in term.lookup.forms { highlights.forms.has(form) }
     form_is_a_match(highlights, wording.heading.text)
