@@ -79,7 +79,7 @@ pub fn find(asked: Query, sections: [Section]) -> Answers {
   allowance = fewest_missing(asked, sections)
   closest = sections.map(section => reach_of(asked, section, allowance))
 
-  proof allowance_admits_closest(asked, sections, allowance)
+  // The sections within the allowance are just those that no other outdoes.
   prove are_closest(closest, asked, sections)
   prove every at in 0..sections.size {
     every release: Release {

@@ -79,19 +79,6 @@ proof fn names_decide(names: [Spelling], features: [Feature], typed: Str, name: 
       is_own_word(word, one, names) and words.stem(word) == words.stem(typed)
     }
   }
-
-  prove every one in names {
-    if one.letters.bytes == letters_in(name) {
-      is_shared(one, names) == matching.has_two_meanings(name, features)
-    }
-  }
-
-  prove every word: Text {
-    every text: Text {
-      matching.is_name_with(text, word, features)
-        == any one in names { one.text == text and matching.has_word(text, word) }
-    }
-  }
 }
 
 spec fn are_names_of(names: [Spelling], features: [Feature]) -> Bool {

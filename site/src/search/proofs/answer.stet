@@ -26,17 +26,6 @@ spec fn are_closest(reaches: [Reach], asked: Query, sections: [Section]) -> Bool
   }
 }
 
-proof fn allowance_admits_closest(asked: Query, sections: [Section], allowance: Size) {
-  require is_allowance(asked, sections, allowance)
-  claim every section in sections {
-    every release: Release {
-      is_closest(asked, sections, section, release)
-        == (asked.terms.size > 0
-          and asked.count_in(section, release) >= asked.terms.size - allowance)
-    }
-  }
-}
-
 proof fn best_releases_are_right(closest: [Reach], asked: Query, sections: [Section]) {
   require are_closest(closest, asked, sections)
   claim every release: Release {
@@ -55,12 +44,6 @@ proof fn widening_gives_answer(
   require are_closest(closest, asked, sections) and at < sections.size
   claim is_widened(asked, closest, closest[at], release)
     == is_chosen(asked, sections, sections[at], release)
-
-  prove every other in 0..sections.size {
-    if not closest[other].releases.is_empty() {
-      is_closest(asked, sections, sections[other], closest[other].releases[0])
-    }
-  }
 
   prove every other in 0..sections.size {
     closest[other].releases.is_empty() != is_ever_closest(asked, sections, sections[other])

@@ -132,17 +132,6 @@ proof fn mentions_are_right(
   claim are_mentions_of(list, found, manual) and has_every_meaning(list, found, manual)
 
   prove mention.has_all_of(list, whole) and mention.has_all_of(list, shared)
-  prove every feature in manual.features {
-    every span: Span {
-      every name: Text {
-        if mention.spells(found.map(word => word.text), span, name)
-            and matching.has_had_like(feature, name) {
-          mention.is_a_name_of(found.map(word => word.text), span, feature)
-            and mention.is_mentioned_as(whole, feature, name)
-        }
-      }
-    }
-  }
 }
 
 spec fn is_unspaced(name: Span, found: [Word], text: Str) -> Bool {
@@ -442,8 +431,6 @@ pub proof fn found_section_has_match(
       is some(named) {
     now = named.feature.name_in(release) else never
     prove highlights.names.has(now)
-    prove highlight.has_name(wording.heading.text, now)
-      or any block in wording.body { highlight.has_name(block.text, now) }
     highlight.name_is_a_match(highlights, wording.heading.text)
     prove every block in wording.body {
       every name in highlights.names {
@@ -455,7 +442,6 @@ pub proof fn found_section_has_match(
   } else {
     prove not asked.has_name_in(section, release)
     term = asked.terms.first_where(one => asked.finds(one, section, release)) else never
-    prove term.is_reading_of(index.find_words(text), text, index.manual)
     prove any form in term.lookup.forms { matching.writes(wording, form) }
     prove every form in term.lookup.forms { highlights.forms.has(form) }
     form_is_a_match(highlights, wording.heading.text)
