@@ -199,7 +199,8 @@ fn end_of_spelling(parts: [Text], typed: [Text], start: Size) -> Size? {
 // Fewer letters than this would be a part of too many names.
 const least_partial_size = 3
 
-// Finds names of which the query is only a part, as "holiday" is of "Holiday mode".
+// Finds names of which the query is only a part, as "holiday" is of "Holiday mode". Only the words
+// at these positions count.
 pub fn find_partial(found: [Word], positions: [Size], features: [Feature]) -> List<Mention> {
   claim every mention in result { mention.is_warranted(found.map(word => word.text), features) }
 
