@@ -81,6 +81,9 @@ pub fn find_name(text: Str, name: Str) -> List<Span> {
 
   claim every span in result { span.fits(text) }
 
+  // A search asks this of every block in every release, and few have the name.
+  if not text.contains(name) { return [] }
+
   var spans = List<Span>()
   for start in 0..text.size {
     invariant every span in spans {

@@ -80,24 +80,30 @@ pub spec fn is_a_name_of(typed: [Text], span: Span, feature: Feature) -> Bool {
   any naming in feature.history { naming.name is some(name) and spells(typed, span, name) }
 }
 
-// Whether each word that stands for a name is a part of that name, or gives it away.
-pub spec fn Mention.is_warranted(self, typed: [Text], features: [Feature]) -> Bool {
+// Whether each word that stands for a name is a part of that name, gives it away, or else is one to
+// ignore.
+pub spec fn Mention.is_warranted(self, typed: [Word], features: [Feature]) -> Bool {
   features.has(@feature) and every place in @places { place.is_warranted(typed, features) }
 }
 
-pub spec fn Place.is_warranted(self, typed: [Text], features: [Feature]) -> Bool {
+pub spec fn Place.is_warranted(self, typed: [Word], features: [Feature]) -> Bool {
   opaque
 
   @words.end <= typed.size and every at in @words.start..@words.end {
-    is_part_of(typed[at], @name) or matching.gives_away(typed[at], @name, features)
+    is_part_of(typed[at].text, @name)
+      or matching.gives_away(typed[at].text, @name, features)
+      or not matching.is_heeded(typed, typed[at])
   }
 }
 
-pub proof fn spelling_is_warranted(place: Place, typed: [Text], features: [Feature]) {
-  require spells(typed, place.words, place.name)
+pub proof fn spelling_is_warranted(place: Place, typed: [Word], features: [Feature]) {
+  require spells(typed.map(word => word.text), place.words, place.name)
   claim place.is_warranted(typed, features)
 
-  letters.beginnings_are_parts(typed[place.words.start..place.words.end], place.name)
+  letters.beginnings_are_parts(
+    typed.map(word => word.text)[place.words.start..place.words.end],
+    place.name,
+  )
 }
 
 // Finds whole names. Case and separators don't count, so soilDryLevel can be typed as
@@ -199,21 +205,17 @@ fn end_of_spelling(parts: [Text], typed: [Text], start: Size) -> Size? {
 // Fewer letters than this would be a part of too many names.
 const least_partial_size = 3
 
-// Finds names of which the query is only a part, as "holiday" is of "Holiday mode". Only the words
-// at these positions count.
-pub fn find_partial(found: [Word], positions: [Size], features: [Feature]) -> List<Mention> {
-  claim every mention in result { mention.is_warranted(found.map(word => word.text), features) }
+// Finds names of which the query is only a part, as "holiday" is of "Holiday mode".
+pub fn find_partial(typed: [Word], features: [Feature]) -> List<Mention> {
+  claim every mention in result { mention.is_warranted(typed, features) }
 
-  wanted = positions.map(at => found[at])
+  wanted = typed.filter(word => not word.is_ignored())
   if wanted.map(word => word.text).join("").size < least_partial_size { return [] }
 
   features.filter_map(feature => {
     names = feature.history.filter_map(naming => naming.name)
     name = try names.first_where(name => begins_words_of(wanted, name))
-    places = positions.map(at => Place { name, words: Span { start: at, end: at + 1 } })
-    prove every at in positions { is_part_of(found[at].text, name) }
-    prove every place in places { place.is_warranted(found.map(word => word.text), features) }
-    Mention { feature, places }
+    Mention { feature, places: [Place { name, words: Span { start: 0, end: typed.size } }] }
   })
 }
 
@@ -238,7 +240,7 @@ fn begins_words_of(wanted: [Word], name: Str) -> Bool {
 }
 
 // Finds names that have, as a whole word, the typed word at one of these positions.
-pub fn find_by_word(typed: [Text], positions: [Size], features: [Feature]) -> List<Mention> {
+pub fn find_by_word(typed: [Word], positions: [Size], features: [Feature]) -> List<Mention> {
   claim every mention in result { mention.is_warranted(typed, features) }
 
   if positions.is_empty() { return [] }
@@ -248,7 +250,7 @@ pub fn find_by_word(typed: [Text], positions: [Size], features: [Feature]) -> Li
     for name in feature.history.filter_map(naming => naming.name) {
       parts = words.whole_words_of(name)
       for at in positions {
-        if parts.has(typed[at]) {
+        if parts.has(typed[at].text) {
           places.push(Place { name, words: Span { start: at, end: at + 1 } })
         }
       }
@@ -259,13 +261,14 @@ pub fn find_by_word(typed: [Text], positions: [Size], features: [Feature]) -> Li
 }
 
 // Finds names with two meanings, by any form of a word that no other name has.
-pub fn find_shared(typed: [Text], positions: [Size], features: [Feature]) -> List<Mention> {
+pub fn find_shared(typed: [Word], positions: [Size], features: [Feature]) -> List<Mention> {
   proved require every at in positions { at < typed.size }
   claim every mention in result { mention.is_warranted(typed, features) }
   claim every at in positions {
     every feature in features {
       every name: Text {
-        if matching.has_had_like(feature, name) and matching.gives_away(typed[at], name, features) {
+        if matching.has_had_like(feature, name)
+            and matching.gives_away(typed[at].text, name, features) {
           is_mentioned_as(result, feature, name)
         }
       }
@@ -273,10 +276,10 @@ pub fn find_shared(typed: [Text], positions: [Size], features: [Feature]) -> Lis
   }
 
   shared = shared_words.find(features)
-  telling = positions.filter(at => shared.any(word => word.stem == words.stem(typed[at])))
+  telling = positions.filter(at => shared.any(word => word.stem == words.stem(typed[at].text)))
   prove every at in positions {
     every name: Text {
-      if matching.gives_away(typed[at], name, features) { telling.has(at) }
+      if matching.gives_away(typed[at].text, name, features) { telling.has(at) }
     }
   }
 
@@ -286,7 +289,7 @@ pub fn find_shared(typed: [Text], positions: [Size], features: [Feature]) -> Lis
       every earlier in features[..done] {
         every name: Text {
           if matching.has_had_like(earlier, name)
-              and matching.gives_away(typed[at], name, features) {
+              and matching.gives_away(typed[at].text, name, features) {
             is_mentioned_as(mentions, earlier, name)
           }
         }
@@ -302,7 +305,7 @@ pub fn find_shared(typed: [Text], positions: [Size], features: [Feature]) -> Lis
 
 fn places_given_away(
   feature: Feature,
-  typed: [Text],
+  typed: [Word],
   positions: [Size],
   shared: [SharedWord],
   _features: [Feature],
@@ -315,7 +318,8 @@ fn places_given_away(
 
   claim every at in positions {
     every name: Text {
-      if matching.has_had_like(feature, name) and matching.gives_away(typed[at], name, _features) {
+      if matching.has_had_like(feature, name)
+          and matching.gives_away(typed[at].text, name, _features) {
         any place in result { letters_in(place.name) == letters_in(name) }
       }
     }
@@ -325,7 +329,7 @@ fn places_given_away(
   for at in positions {
     for naming in feature.history {
       name = naming.name else continue
-      if shared.has(SharedWord { stem: words.stem(typed[at]), letters: words.spell(name) }) {
+      if shared.has(SharedWord { stem: words.stem(typed[at].text), letters: words.spell(name) }) {
         places.push(Place { name, words: Span { start: at, end: at + 1 } })
       }
     }

@@ -6,11 +6,7 @@ fn describe(mentions: [Mention]) -> List<Text> {
 
 fn whole(query: Str) -> List<Text> { describe(find_whole(words.split(query), features)) }
 
-fn partial(query: Str) -> List<Text> {
-  found = words.find_words(query)
-  heeded = List.filled_by(found.size, at => Size(at)).filter(at => not found[at].is_ignored())
-  describe(find_partial(found, heeded, features))
-}
+fn partial(query: Str) -> List<Text> { describe(find_partial(words.find_words(query), features)) }
 
 test "a name is recognized however it's capitalized or separated" {
   query =

@@ -64,8 +64,7 @@ pub fn Query.new(index: Index, text: Str) -> Query {
   }
 
   found = index.find_words(text)
-  typed = found.map(word => word.text)
-  whole = mention.find_whole(typed, index.manual.features)
+  whole = mention.find_whole(found.map(word => word.text), index.manual.features)
   proof whole_names_are_right(whole, found, text, index.manual)
 
   terms = terms_of(found, identifiers_in(text, found, whole), index)
@@ -73,7 +72,7 @@ pub fn Query.new(index: Index, text: Str) -> Query {
   chapters = index.titles.filter(title => match_title(heeded, title, index))
 
   // A word that gives away a name with two meanings is no guess, since mistaking them can do harm.
-  shared = mention.find_shared(typed, heeded.map(term => term.position), index.manual.features)
+  shared = mention.find_shared(found, heeded.map(term => term.position), index.manual.features)
   certain = mention.merge(whole, shared)
   mentions = add_guesses(whole, certain, found, terms, heeded, index)
 
@@ -106,22 +105,17 @@ fn add_guesses(
   index: Index,
 ) -> List<List<Mention>> {
   proved require every term in heeded { term.position < found.size }
-  proved require every one in certain {
-    one.is_warranted(found.map(word => word.text), index.manual.features)
-  }
+  proved require every one in certain { one.is_warranted(found, index.manual.features) }
 
   claim never panics
   claim result.size == Release.all.size
   claim every list in result {
-    mention.has_all_of(list, certain) and every one in list {
-      one.is_warranted(found.map(word => word.text), index.manual.features)
-    }
+    mention.has_all_of(list, certain)
+      and every one in list { one.is_warranted(found, index.manual.features) }
   }
 
   features = index.manual.features
-  typed = found.map(word => word.text)
-  positions = heeded.map(term => term.position)
-  partial = if whole.is_empty() { mention.find_partial(found, positions, features) } else { [] }
+  partial = if whole.is_empty() { mention.find_partial(found, features) } else { [] }
   loose = terms_outside(whole, heeded)
 
   Release.all.map(release => {
@@ -131,7 +125,7 @@ fn add_guesses(
     }
 
     unmatched = loose.filter(term => not editions.any(id => term.is_in(id)))
-    guesses = mention.find_by_word(typed, unmatched.map(term => term.position), features)
+    guesses = mention.find_by_word(found, unmatched.map(term => term.position), features)
     mention.merge(certain, guesses)
   })
 }

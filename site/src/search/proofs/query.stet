@@ -72,9 +72,7 @@ spec fn are_mentions_of(mentions: [Mention], found: [Word], manual: Manual) -> B
     }
   }
 
-  has_each and every mention in mentions {
-    mention.is_warranted(found.map(word => word.text), manual.features)
-  }
+  has_each and every mention in mentions { mention.is_warranted(found, manual.features) }
 }
 
 spec fn are_whole_names(whole: [Mention], typed: [Text], features: [Feature]) -> Bool {
@@ -113,9 +111,7 @@ proof fn mentions_are_right(
   require mention.has_all_of(list, certain)
     and mention.has_all_of(certain, whole)
     and mention.has_all_of(certain, shared)
-  require every one in list {
-    one.is_warranted(found.map(word => word.text), manual.features)
-  }
+  require every one in list { one.is_warranted(found, manual.features) }
 
   require every word in found {
     every feature in manual.features {
@@ -150,9 +146,7 @@ proof fn whole_names_are_right(whole: [Mention], found: [Word], text: Str, manua
   }
 
   claim not found.map(word => word.text).has("")
-  claim every one in whole {
-    one.is_warranted(found.map(word => word.text), manual.features)
-  }
+  claim every one in whole { one.is_warranted(found, manual.features) }
 
   claim every one in whole {
     every place in one.places {
@@ -167,11 +161,9 @@ proof fn whole_names_are_right(whole: [Mention], found: [Word], text: Str, manua
   }
 
   prove every one in whole {
-    every place in one.places {
-      place.is_warranted(found.map(word => word.text), manual.features)
-    }
+    every place in one.places { place.is_warranted(found, manual.features) }
   } by {
-    mention.spelling_is_warranted(place, found.map(word => word.text), manual.features)
+    mention.spelling_is_warranted(place, found, manual.features)
   }
 }
 
@@ -326,7 +318,7 @@ proof fn found_word_may_be_there(
   require term.is_reading_of(found, text, index.manual)
     and are_named_by(asked.chapters, asked.terms, index)
   require every one in asked.mentions_for(release) {
-    one.is_warranted(found.map(word => word.text), index.manual.features)
+    one.is_warranted(found, index.manual.features)
   }
 
   require asked.finds(term, section, release)
