@@ -31,16 +31,17 @@ remembered, and a link to another doesn't replace it. A first visit starts at 3.
   forms, and the words that it begins. Words such as "how" and "the" are ignored unless that's all
   there is. Only A to Z and digits make words. Forms go by regular endings, on words of three
   letters or more, so `going` doesn't find "go", and `evening` does find "even".
-- The endings 've, 'll, 're, 'd and 'm are ignored words when they follow a letter, with a straight or
-  a curly apostrophe. A lone letter straight after ° matches only that letter, and begins no word.
-  Any other short word still matches what it begins, so that results follow each key. So `roof ve`
-  finds the vents, and so does the v of `24 V`.
+- The endings 've, 'll, 're, 'd and 'm are ignored words when they follow a letter, with a straight
+  or a curly apostrophe. A lone letter straight after ° matches only that letter, and begins no word.
+- Any other short word still matches what it begins, so that results follow each key. That's how
+  `roof ve` finds the vents, but it also lets the o of `o'clock` match every word that starts with one.
 - A word that any release writes with hyphens between letters also counts as one word. Typed without
   spaces, as `Wi-Fi`, `WiFi` or `wifi`, it means only that word and its forms. Each part still finds
   it, and so does its beginning, such as `wif`. A name such as `--dry-run` still means its feature.
 - Two words with just a hyphen between them mean one word, if joined they spell a word that any
   release has, so `e-mail` is `email`. No spelling is suggested for them. The words of a whole name
-  are never joined this way, and nor are two numbers, as in `3-5`.
+  are never joined this way, and nor are two numbers, as in `3-5`. It has to be that very word, so
+  `e-mails` stays two.
 - A section needs every word. If none in any release has them all, those with the most are shown,
   and the page says so. An unknown word of four letters or more gets a "Did you mean" if it's one slip
   from a word of some section.
@@ -61,8 +62,8 @@ remembered, and a link to another doesn't replace it. A first visit starts at 3.
 - A word that's in a name that two features have had, and in no other name, stands for both of them.
   In Sprig that's just "reset". It does so in any of its forms, in every release and whatever else
   it matches, and it gets both notes and the "Take care" warning of the whole name.
-- What any other part of a name means is a guess. A query that's altogether a part of one, such as `holi`,
-  means that feature in releases where no section has all its words. In any other query, a word
+- What any other part of a name means is a guess. A query that's altogether a part of one, such as
+  `holi`, means that feature in releases where no section has all its words. In any other query, a word
   stands for a feature if it matches no section of the chosen release, and is a whole word of a name
   that the feature has in any release, as in `holiday watering`. Sections with the feature's name
   then count as having the word, the name is highlighted, and the feature gets its note. If several
@@ -75,7 +76,7 @@ remembered, and a link to another doesn't replace it. A first visit starts at 3.
   ignored words on both sides. That chapter comes first, with its title highlighted, and lists all
   its sections in the release: those that have every word, and then the rest in reading order, with
   their opening words. They're all full matches, so no spelling is suggested, and other chapters'
-  sections need every word.
+  sections need every word, or a feature whose whole name was typed.
 - Otherwise, sections with more of the words come first, then those with a feature that you named,
   then those with more words in their headings, and then those with more and rarer matches. Each
   chapter goes where its best result does.
@@ -91,12 +92,14 @@ manual, query and release.
    under its own chapter.
 2. **A renamed feature is found by any name it has had,** or will have, in any case and with any
    separators. A name needs a letter or a digit.
-   - If the query is just the name, every section that has the feature's name in the chosen release
-     is listed. Among other words, such a section counts as having the name's words, for rule 5.
-     There the name has to be set apart, by a space or by any mark but a hyphen.
-   - Either way there's a note with the release's name for it, which is the latest that it had been
+   - Whatever is typed beside it, every section that has the feature's name in the chosen release is
+     listed, and counts as having the name's words, for rule 5. The name has to be set apart, by a
+     space or by any mark but a hyphen.
+   - There's a note with the release's name for it, which is the latest that it had been
      given by then, or one that says it has none. Every note is right about whether its name is an
      older or a later one, and about when the feature arrives, was removed or comes back.
+   - A name that two features have had gets a warning. So does any form of a word that only that
+     name has, unless it's an ignored word, and each of the features gets its note.
 3. **Every excerpt is word for word from the section it points to,** as the chosen release words it.
    - It's one unbroken stretch of one paragraph, bullet or example: all of it, or at least 100
      bytes. It cuts no word in two, and records which ends were cut.
@@ -107,18 +110,21 @@ manual, query and release.
      body has a match then the excerpt shows one, in full up to 100 bytes.
 4. **The count under each release is the number of results that you get when you pick it.** The
    advice when nothing matches names just the releases that have some.
-5. **A section with every word is listed, and one with none of them isn't.** One that lacks any is
-   only listed as a partial match. This goes by the section's text, and not by the index.
+5. **A section with every word is listed as a full match, and one that lacks any never is.** One with
+   none of them isn't listed, unless by rule 2, for a name that's all ignored words. This goes by
+   the section's text, and not by the index.
    - A section surely has a word if its text has a form of it, or a word that it begins, or by rule
-     2. But a hyphenated word begins no other, and only rule 2 covers the words of a name that's
-     typed without spaces.
+     2. But a word that the manual hyphenates begins no other, nor does a letter after °, and only
+     rule 2 covers the words of a name that's typed without spaces.
    - It surely lacks a word if neither its text nor its chapter's title has such a word, and it
-     names no feature that has had those letters in a row in one of its names.
+     names no feature that has had those letters in a row in one of its names, or that the word
+     stands for by a name with two meanings.
 6. **Better matches in other releases don't empty your results, if you have every section found
-   elsewhere** and one of them has some of your words. You then get just those that do, and are told
-   which releases have the closest matches. Those are the sections with as many of the words as any
-   section of any release has. A release that has any of them itself lists just those, and in every
-   other case nothing is listed.
+   elsewhere** and one of them has some of your words. You then get those that do. The closest
+   matches are the sections with as many of the words as any section of any release has, and a
+   release that has any of them lists those. Nothing else is listed but the sections of a whole name
+   that was typed. If you have results and none is among the closest, you're told which releases
+   have those.
 7. **The list of other releases has just the sections that another release lists and yours
    doesn't.** Each leads to the nearest release that lists it, or the newer of two, and its reason is
    true: it first appears in that later release, it's in none after that earlier one, it's missing
@@ -130,7 +136,8 @@ manual, query and release.
 
 The proofs start from an index that has been built, and stop at the values that the page is given.
 They suppose that memory doesn't run out, and that the code which a claim calls returns. That's
-what `stet prove` lists as assumed, for the claim on the index and for adding up the results.
+what `stet prove` lists as assumed, for the claims on the index and on the warning, and for adding
+up the results.
 
 These are checked whenever such a value is made, so a mistake in Sprig's manual stops the build: no
 two sections have one id, a feature's history is in order, and a stretch of code lies in its text.
@@ -139,17 +146,19 @@ These are only tested:
 
 - Reading the manual's source, that building the index doesn't panic, and that none of Sprig's
   sections or paragraphs is blank, so that no excerpt is.
-- The helpers that rules 3, 5 and 6 share with the code: which words are forms of one another, which
-  are ignored, and where capitals and hyphens divide or join words. It's proved that cutting a text
-  into words loses no letter, and joins none across a space.
+- The helpers that rules 2, 3, 5 and 6 share with the code: which words are forms of one another,
+  which are ignored, which letter follows a °, and where capitals and hyphens divide or join words.
+  It's proved that cutting a text into words loses no letter, and joins none across a space.
+- That a name is found with a hyphen beside it. A test tries each of Sprig's names with every word of
+  the manual that the hyphen could make.
 - What rule 5 leaves open: that a hyphenated word finds its sections, when a part of a name stands
   for its feature, and when a query names a chapter. Rules 3, 4, 6 and 7 take the code's answers to
   these as given. They're tried on generated manuals, or against a slow search that has no index.
 - That each of Sprig's names does lead somewhere. A test tries every name in every release that has
   the feature, and expects the section that explains it at the top, with the right name highlighted.
-- The order of results and of notes, which of a feature's names a note is about, that no note is
-  uncalled for, the warning of a name with two meanings, which match an excerpt shows, which spelling
-  is offered, and the table of contents.
+- The order of results and of notes, which of a feature's names a note is about, that no note or
+  warning is uncalled for, which name a warning gives, the summary's count of full matches, which
+  match an excerpt shows, which spelling is offered, and the table of contents.
 - Everything that's drawn. Page tests read it back, and use the keys, Back and a phone's screen.
 
 To check it all, run `stet prove --thorough` and `stet test --thorough --scripts`.
