@@ -19,8 +19,8 @@ Pick your release and type. You get highlighted excerpts, grouped by chapter.
 - **Sections that never changed** are collapsed to their headings, in the results and the contents.
 - **Reading.** A result opens its whole section, with a tab for each wording that it has had and the
   changes from the one before.
-- **Keys.** `/` or Ctrl+K goes to the field. Enter goes to the best result, and the arrows to the rest.
-  The arrows are left to the browser while Shift, Ctrl, Alt or Meta is held.
+- **Keys.** `/` or Ctrl+K goes to the field. Enter goes to the best result, and the arrows to the
+  rest. The arrows are left to the browser while Shift, Ctrl, Alt or Meta is held.
 
 The address holds the query, the release and the open section. The release that you pick is
 remembered, and a link to another doesn't replace it. A first visit starts at 3.0.
@@ -34,7 +34,8 @@ remembered, and a link to another doesn't replace it. A first visit starts at 3.
 - The endings 've, 'll, 're, 'd and 'm are ignored words when they follow a letter, with a straight
   or a curly apostrophe. A lone letter straight after ° matches only that letter, and begins no word.
 - Any other short word still matches what it begins, so that results follow each key. That's how
-  `roof ve` finds the vents, but it also lets the o of `o'clock` match every word that starts with one.
+  `roof ve` finds the vents, but it also lets the o of `o'clock` match every word that starts with
+  one.
 - A word that any release writes with hyphens between letters also counts as one word. Typed without
   spaces, as `Wi-Fi`, `WiFi` or `wifi`, it means only that word and its forms. Each part still finds
   it, and so does its beginning, such as `wif`. A name such as `--dry-run` still means its feature.
@@ -63,11 +64,11 @@ remembered, and a link to another doesn't replace it. A first visit starts at 3.
   In Sprig that's just "reset". It does so in any of its forms, in every release and whatever else
   it matches, and it gets both notes and the "Take care" warning of the whole name.
 - What any other part of a name means is a guess. A query that's altogether a part of one, such as
-  `holi`, means that feature in releases where no section has all its words. In any other query, a word
-  stands for a feature if it matches no section of the chosen release, and is a whole word of a name
-  that the feature has in any release, as in `holiday watering`. Sections with the feature's name
-  then count as having the word, the name is highlighted, and the feature gets its note. If several
-  features fit, the word stands for each.
+  `holi`, means that feature in releases where no section has all its words. In any other query, a
+  word stands for a feature if it matches no section of the chosen release, and is a whole word of a
+  name that the feature has in any release, as in `holiday watering`. Sections with the feature's
+  name then count as having the word, the name is highlighted, and the feature gets its note. If
+  several features fit, the word stands for each.
 - That rule has limits. It doesn't apply to ignored words, to the words of a whole name that was
   typed, or to another form of the word, such as `holidays`. And one match anywhere in the release
   turns it off: 5.0 has "away" in other senses, so there it doesn't stand for Autopilot.
