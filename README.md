@@ -19,11 +19,14 @@ Pick your release and type. You get highlighted excerpts, grouped by chapter.
 - **Sections that never changed** are collapsed to their headings, in the results and the contents.
 - **Reading.** A result opens its whole section, with a tab for each wording that it has had and the
   changes from the one before.
-- **Keys.** `/` or Ctrl+K goes to the field. Enter goes to the best result, and the arrows to the
-  rest. The arrows are left to the browser while Shift, Ctrl, Alt or Meta is held.
+- **Translating.** While nothing is searched for, the third tab takes a settings file or a script,
+  and shows it with your release's names, a Copy button and a report.
+- **Keys.** `/` or Ctrl+K goes to the field. From there Enter goes to the best result, and the arrows
+  to the rest. The arrows are left to the browser while Shift, Ctrl, Alt or Meta is held.
 
 The address holds the query, the release and the open section. The release that you pick is
-remembered, and a link to another doesn't replace it. A first visit starts at 3.0.
+remembered, and a link to another doesn't replace it. A first visit starts at 3.0. The text to
+translate and its "Written for" last until a reload, and are never stored or put in the address.
 
 ## How it searches
 
@@ -83,6 +86,56 @@ remembered, and a link to another doesn't replace it. A first visit starts at 3.
   chapter goes where its best result does.
 - The brief doesn't define "never changed". Here it means present and identical in all six releases.
   The best result starts open even so.
+
+## How it translates
+
+- Any name that a setting, command, flag or file has had becomes the picked release's, in quotes and
+  after a line's # too. Names like Autopilot stay. A line whose first mark is # is left alone, and is
+  never reported.
+- A name has to be spelled exactly, but any spaces or tabs may part a command's words, and are kept.
+  It doesn't count if a letter or digit of any script, _ or - touches it, or a dot joins it to one.
+- `sprig reset` means what it did in the "Written for" release. Nothing else depends on that choice.
+- Between `pumpMinutes` and its later names, the value is multiplied or divided by 60. The line must
+  be just the name, = and up to nine digits, with any spaces or tabs and any # comment. That comment
+  may name the setting again, but `# was pumpMinutes = 5` is a second time, in another form.
+
+A line is **held**, by "# " in front and no other change, if it has:
+
+- a feature that the picked release lacks, or `sprig reset` when "Written for" is "Not sure" or 4.0.
+- a pump time that needs converting, but has another form or isn't whole minutes.
+- `lampHours` going to a later name, or the reverse.
+- in 1.0, a bed's heading. That's anything in one pair of square brackets, alone on its line but for
+  a comment, unless it's a shell's test such as `[ -f sprig.ini ]`.
+- a setting under a heading that's held, which would otherwise apply to other beds. That's every
+  heading in 1.0, and elsewhere one like `[cucumbers] # see SMSGatewayURL`. Any line with a setting's
+  name counts, and so does any `name = value` with those spaces.
+
+Lines joined by a backslash, as the very last character, are held together. A comment among them is
+still left alone, and joins the next line if it ends in a backslash too.
+
+Any other line is translated as usual, and **flagged** if:
+
+- it sets a setting that another such line sets too, by any of its names, under the same heading or
+  none. A line sets one if it starts with the name and =. Headings of the same name are the same.
+- it's `name = value`, with those spaces, and no release has the name.
+- it has the word "reset" outside a recognized name, in any case. So `--reset` and `${1:-reset}` are
+  flagged, but not `preset` or `do_reset`.
+
+The **report** has an entry for each line that was held, and then for each that was changed or
+flagged, 100 to a page. An entry links to a feature's section if the picked release has the section,
+even where it lacks the feature, as 1.0 does `--dry-run`.
+
+Its **limits**:
+
+- It refuses more than 100,000 characters, counted as Unicode code points, line breaks included.
+- It reads lines, and knows neither the shell nor TOML. It misses a name that's put together, as in
+  `$SPRIG wipe`, one that's split by quotes or over two lines, and a key such as `start_below` under
+  `[watering]`. Of those it flags only a whole "reset" and an unknown `name = value`. It also renames
+  a word that only happens to be spelled like a name.
+- It converts no value but a pump time, and checks none. It doesn't rename files on your card, or
+  rewrite a file's syntax between `sprig.ini` and `sprig.toml`.
+- A held line is only commented out, which can leave an `if` without its `fi`. And translating back
+  doesn't release it. So read the report before you use the text.
 
 ## The rules, and what's proved
 
