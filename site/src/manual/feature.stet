@@ -3,11 +3,14 @@ import ./release { Release, Run }
 
 pub type Kind = setting | command | flag | file | feature
 
-// From `release` on, the feature is called `name`, or is gone if that's none.
-pub data Naming { release: Release, name: Text?, reason: Text = "" }
+// What a setting's number counts. It's only stated for one whose names differ in that.
+pub type Unit = unstated | minutes | seconds | hours_of_lamps | hours_of_light
 
-pub fn named(release: Release, name: Str, reason: Str = "") -> Naming {
-  Naming { release, name, reason }
+// From `release` on, the feature is called `name`, or is gone if that's none.
+pub data Naming { release: Release, name: Text?, reason: Text = "", unit: Unit = :unstated }
+
+pub fn named(release: Release, name: Str, reason: Str = "", unit: Unit = :unstated) -> Naming {
+  Naming { release, name, reason, unit }
 }
 
 pub fn removed(release: Release, reason: Str) -> Naming { Naming { release, name: none, reason } }

@@ -18,13 +18,14 @@ pub const features: List<Feature> = [
     kind: :setting,
     home: "run-time",
     history: [
-      named(:v1, "pumpMinutes"),
+      named(:v1, "pumpMinutes", unit: :minutes),
       named(
         :v3,
         "maxRunSeconds",
         reason: "It counts seconds instead of minutes, so multiply an older value by 60.",
+        unit: :seconds,
       ),
-      named(:v6, "watering.longest_run"),
+      named(:v6, "watering.longest_run", unit: :seconds),
     ],
   },
   Feature {
@@ -111,9 +112,9 @@ pub const features: List<Feature> = [
     kind: :setting,
     home: "lamps",
     history: [
-      named(:v2, "lampHours"),
-      named(:v3, "dayLength", reason: "Daylight counts toward it, so the lamps run for less time."),
-      named(:v6, "light.photoperiod"),
+      named(:v2, "lampHours", unit: :hours_of_lamps),
+      named(:v3, "dayLength", reason: "Daylight counts toward it, so the lamps run for less time.", unit: :hours_of_light),
+      named(:v6, "light.photoperiod", unit: :hours_of_light),
     ],
   },
   Feature { id: "shade", kind: :setting, home: "shade", history: [named(:v4, "shade_above_lux")] },

@@ -1,0 +1,7 @@
+import ../manual/release { Release }
+import ../sprig/names
+import ./meaning { Job }
+
+pub fn job_in(release: Release, written_for: Release? = none) -> Job {
+  Job { features: names.features, written_for, release }
+}

@@ -1,0 +1,79 @@
+// What a name in someone's text means, and what the picked release calls that.
+import ../manual/feature { Feature, Naming }
+import ../manual/release { Release }
+
+// `written_for` is none if the reader isn't sure.
+pub data Job { features: List<Feature>, written_for: Release?, release: Release }
+
+// The step of a feature's history that gave it the name in the text, and the one that's in force in
+// the picked release. They may be the same.
+pub data Rename { feature: Feature, from: Naming, to: Naming }
+
+pub type Meaning = present(Rename) | missing(Feature) | unsettled
+
+// Every name that people type, once each. Names like Autopilot are only read.
+pub fn Job.names(self) -> List<Text> {
+  var names = List<Text>()
+  for feature in @features {
+    if not feature.is_code() { continue }
+    for naming in feature.history {
+      if naming.name is some(name) and not names.has(name) { names.push(name) }
+    }
+  }
+
+  names
+}
+
+// The settings, commands, flags and files that have had this name.
+pub fn Job.owners_of(self, name: Str) -> List<Feature> {
+  @features.filter(
+    feature => feature.is_code() and feature.history.any(naming => naming.name == name)
+  )
+}
+
+fn Job.feature_meant_by(self, name: Str) -> Feature? {
+  owners = @owners_of(name)
+  if owners is [only] { return only }
+
+  written_for = try @written_for
+  [only] = owners.filter(feature => feature.name_in(written_for) == name) else return none
+  only
+}
+
+pub fn Job.meaning_of(self, name: Str) -> Meaning {
+  feature = @feature_meant_by(name) else return :unsettled
+  if feature.name_in(@release) is none { return :missing(feature) }
+
+  to = feature.history.last_where(naming => not @release.is_before(naming.release))
+    else panic("A name in a release comes from a step that it has taken.")
+  from = feature.history.last_where(naming => naming.name == name)
+    else panic("A feature that's meant by a name has had it.")
+  :present(Rename { feature, from: if to.name == name { to } else { from }, to })
+}
+
+pub fn Rename.old_name(self) -> Str { @from.name else panic("A removal isn't a rename.") }
+
+pub fn Rename.new_name(self) -> Str { @to.name else panic("A removal isn't a rename.") }
+
+// The steps between the two names that have a reason, oldest first, whichever way the rename goes.
+pub fn Rename.reasons(self) -> List<Naming> {
+  (from, to) = (Int(@from.release), Int(@to.release))
+  @feature.history.filter(naming => {
+    min(from, to) < Int(naming.release) <= max(from, to) and not naming.reason.is_empty()
+  })
+}
+
+pub fn Rename.keeps_unit(self) -> Bool { @from.unit == @to.unit }
+
+pub fn Rename.converts_time(self) -> Bool {
+  (@from.unit, @to.unit) is (:minutes, :seconds) | (:seconds, :minutes)
+}
+
+// The same time in the new name's unit, or none if that isn't a whole number.
+pub fn Rename.convert(self, time: Int) -> Int? {
+  match (@from.unit, @to.unit) {
+    (:minutes, :seconds) => time * 60
+    (:seconds, :minutes) if time % 60 == 0 => time / 60
+    else => none
+  }
+}
