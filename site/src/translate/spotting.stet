@@ -1,0 +1,71 @@
+// Finds names in a line of someone's text. Unlike the search, this takes them only as they're
+// spelled.
+import unicode
+import ../manual/section { Span }
+
+pub const blanks = ascii_set(" \t")
+
+pub data Spot { span: Span, name: Text }
+
+fn is_in_word(char: Char) -> Bool { char == '_' or unicode.is_word_char(char) }
+
+pub fn is_in_name(char: Char) -> Bool { char == '-' or is_in_word(char) }
+
+fn first_char(text: Str) -> Char? {
+  var rest = text
+  rest.next_char()
+}
+
+fn last_char(text: Str) -> Char? {
+  var rest = text
+  rest.next_back()
+}
+
+// Whether nothing makes this stretch a part of a longer name, as in my_dryLevel or sprig.ini.bak.
+fn stands_alone(line: Str, span: Span) -> Bool {
+  before = last_char(line[..span.start].trim_suffix("."))
+  after = first_char(line[span.end..].trim_prefix("."))
+  not is_in_name(before else ' ') and not is_in_name(after else ' ')
+}
+
+// Where the name ends, if it's spelled from `start` on. A name is one word, or two for a command.
+fn end_of(name: Str, line: Str, start: Size) -> Size? {
+  if name.get(0) != line[start] { return none }
+
+  (first, second) = name.cut(' ')
+  if not line.bytes[start..].starts_with(first) { return none }
+  gap = start + first.size
+  word = second else return gap
+  next = line.bytes.skip(gap, blanks)
+  if next == gap or not line.bytes[next..].starts_with(word) { return none }
+  next + word.size
+}
+
+fn spot_at(line: Str, start: Size, names: [Text]) -> Spot? {
+  for name in names {
+    span = Span { start, end: end_of(name, line, start) else continue }
+    if stands_alone(line, span) { return Spot { span, name } }
+  }
+
+  none
+}
+
+// Returns them from left to right.
+pub fn find_names(line: Str, names: [Text]) -> List<Spot> {
+  var spots = List<Spot>(), free = 0
+  for start in 0..line.size {
+    if start < free { continue }
+    spot = spot_at(line, start, names) else continue
+    free = spot.span.end
+    spots.push(spot)
+  }
+
+  spots
+}
+
+// Spells `name` with the spaces and tabs that part the words of `written`.
+pub fn spaced_like(written: Str, name: Str) -> Text {
+  (first, some(second)) = name.cut(' ') else return name
+  gap = written.bytes.find_in(blanks) else return name
+  "{first}{written[gap..written.bytes.skip(gap, blanks)]}{second}"
+}
