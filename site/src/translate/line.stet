@@ -1,0 +1,116 @@
+// Translates one line, as far as that can be done without looking at the others.
+import ../manual/section { Span }
+import ../search/highlight { Piece, Style }
+import ../search/note { Note }
+import ./forms
+import ./meaning { Job, Rename }
+import ./spotting { Spot }
+
+pub type Change = renamed(Rename) | converted(rename: Rename, old_time: Int, new_time: Int)
+
+// Puts `text` in place of a stretch of the line. `change` is what the report says of that.
+pub data Edit { span: Span, text: Text, change: Change }
+
+// Why a line can't be translated safely.
+pub type Hold =
+  | missing(Note)
+  | unsettled(name: Text)
+  | other_form(Rename)
+  | not_whole(rename: Rename, seconds: Int)
+  | redefined(Rename)
+
+// `text` is the line as it was typed. Its edits are from left to right, and aren't made if it's
+// held.
+pub data Line {
+  key number: Int,
+  text: Text,
+  spots: List<Spot> = [],
+  edits: List<Edit> = [],
+  holds: List<Hold> = [],
+}
+
+// `names` are the job's, which are listed just once for all of its lines.
+pub fn translate_line(number: Int, text: Str, job: Job, names: [Text]) -> Line {
+  if forms.is_comment(text) { return Line { number, text } }
+
+  spots = spotting.find_names(text, names)
+  var edits = List<Edit>(), holds = List<Hold>()
+  for spot in spots {
+    match verdict_on(spot, spots[0], text, job) {
+      :edits(more) => edits.append(more)
+      :hold(reason) => if not holds.has(reason) { holds.push(reason) }
+    }
+  }
+
+  Line { number, text, spots, edits, holds }
+}
+
+type Verdict = edits(List<Edit>) | hold(Hold)
+
+// `first` is the line's first name, which is the one that it may be setting.
+fn verdict_on(spot: Spot, first: Spot, text: Str, job: Job) -> Verdict {
+  match job.meaning_of(spot.name) {
+    :unsettled => :hold(:unsettled(spot.name))
+    :missing(feature) => :hold(:missing(Note(feature, spot.name, job.release)))
+    :present(rename) if rename.new_name() == spot.name => :edits([])
+    :present(rename) if rename.keeps_unit() =>
+      :edits([respell(spot, text, rename, :renamed(rename))])
+    :present(rename) if rename.converts_time() => verdict_on_time(spot, first, text, rename)
+    :present(rename) => :hold(:redefined(rename))
+  }
+}
+
+// The comment after a time may name the setting again, so long as it doesn't give it another.
+fn verdict_on_time(spot: Spot, first: Spot, text: Str, rename: Rename) -> Verdict {
+  is_set = spot == first
+  is_mention = forms.value_after(text, spot.span.end) is none
+    and rename.feature.history.any(
+      naming => naming.name == first.name and naming.unit == rename.from.unit
+    )
+  if not is_set and not is_mention { return :hold(:other_form(rename)) }
+
+  time = forms.number_set_by(text, first.span) else return :hold(:other_form(rename))
+  new_time = rename.convert(time.value) else return :hold(:not_whole(rename, time.value))
+  change = Change.converted(rename, time.value, new_time)
+  name = respell(spot, text, rename, change)
+  if is_set {
+    :edits([name, Edit { span: time.span, text: "{new_time}", change }])
+  } else {
+    :edits([name])
+  }
+}
+
+fn respell(spot: Spot, text: Str, rename: Rename, change: Change) -> Edit {
+  written = text[spot.span.start..spot.span.end]
+  Edit { span: spot.span, text: spotting.spaced_like(written, rename.new_name()), change }
+}
+
+pub fn Line.is_held(self) -> Bool { not @holds.is_empty() }
+
+pub fn Line.is_changed(self) -> Bool { not @is_held() and not @edits.is_empty() }
+
+fn piece(text: Str, is_new: Bool) -> Piece {
+  Piece { text, style: Style { is_match: is_new, is_code: false } }
+}
+
+// The line as it comes out, with what's new in it highlighted.
+pub fn Line.pieces(self) -> List<Piece> {
+  if @is_held() { return [piece("# ", true), piece(@text, false)] }
+
+  var pieces = List<Piece>(), done = 0
+  for one in @edits {
+    pieces.push(piece(@text[done..one.span.start], false))
+    pieces.push(piece(one.text, true))
+    done = one.span.end
+  }
+
+  pieces.push(piece(@text[done..], false))
+  pieces
+}
+
+pub fn Line.output(self) -> Text {
+  var output = ""
+  for one in @pieces() { output.add(one.text) }
+
+  output
+}
