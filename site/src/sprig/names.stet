@@ -1,5 +1,9 @@
 // Every name that Sprig's settings, commands, files and features have had.
 import ../manual/feature { Feature, named, removed }
+import ../manual/release { Release }
+
+// From this release on, a settings file can have a heading for each bed.
+pub const beds_since = Release.v2
 
 pub const features: List<Feature> = [
   Feature {

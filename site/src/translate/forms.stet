@@ -1,4 +1,6 @@
-// The forms of line that a translation cares about. It knows no more of the shell or TOML than this.
+// The forms of line that a translation cares about. It knows no more of the shell or TOML than
+// this.
+import unicode
 import ../manual/section { Span }
 import ./spotting { blanks }
 
@@ -8,6 +10,19 @@ const most_digits = 9
 pub fn is_comment(line: Str) -> Bool { line.get(line.bytes.skip(0, blanks)) == '#' }
 
 fn is_blank_or_comment(rest: Str) -> Bool { rest.is_blank() or is_comment(rest) }
+
+// Whether the next line is a part of this one.
+pub fn is_continued(line: Str) -> Bool { line.trim_suffix("\r").ends_with("\\") }
+
+// The name of the bed, if this is a heading such as [cucumbers].
+pub fn heading_of(line: Str) -> Str? {
+  (inside, some(rest)) = (try line.trim().strip_prefix("[")).cut(']') else return none
+  if inside.is_blank() or inside.has('[') or not is_blank_or_comment(rest) { return none }
+
+  // A shell's test has a space after its bracket, and then an option, a variable or a comparison.
+  is_test = blanks.has(inside[0]) and (inside.contains(" -") or inside.has('$') or inside.has('='))
+  if is_test { none } else { inside.trim() }
+}
 
 // Where the value starts, if an = follows the name that ends at `end`.
 pub fn value_after(line: Str, end: Size) -> Size? {
@@ -25,4 +40,19 @@ pub fn number_set_by(line: Str, name: Span) -> Number? {
   end = line.bytes.skip(start, digits)
   if end - start > most_digits or not is_blank_or_comment(line[end..]) { return none }
   Number { span: Span { start, end }, value: try line.bytes[start..end].parse_digits(10) }
+}
+
+// A line that starts with a name and =. It `is_spaced` like `name = value`, as a shell's isn't.
+pub data Assignment { name: Str, is_spaced: Bool }
+
+pub fn assignment_of(line: Str) -> Assignment? {
+  start = line.bytes.skip(0, blanks)
+  (name, _) =
+    unicode.split_prefix_where(line[start..], char => char == '.' or spotting.is_in_name(char))
+  if name.is_empty() { return none }
+
+  end = start + name.size
+  value = try value_after(line, end)
+  is_spaced = blanks.has(line[end]) and blanks.has(line[value - 1]) and not line[value..].is_blank()
+  Assignment { name, is_spaced }
 }

@@ -3,5 +3,5 @@ import ../sprig/names
 import ./meaning { Job }
 
 pub fn job_in(release: Release, written_for: Release? = none) -> Job {
-  Job { features: names.features, written_for, release }
+  Job { features: names.features, beds_since: names.beds_since, written_for, release }
 }

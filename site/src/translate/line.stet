@@ -1,4 +1,6 @@
 // Translates one line, as far as that can be done without looking at the others.
+import ../manual/feature { Feature }
+import ../manual/release { Release }
 import ../manual/section { Span }
 import ../search/highlight { Piece, Style }
 import ../search/note { Note }
@@ -18,6 +20,9 @@ pub type Hold =
   | other_form(Rename)
   | not_whole(rename: Rename, seconds: Int)
   | redefined(Rename)
+  | heading(beds_since: Release)
+  | under_heading(number: Int, settings: List<Feature>)
+  | joined(number: Int)
 
 // `text` is the line as it was typed. Its edits are from left to right, and aren't made if it's
 // held.

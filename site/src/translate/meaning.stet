@@ -2,8 +2,14 @@
 import ../manual/feature { Feature, Naming }
 import ../manual/release { Release }
 
-// `written_for` is none if the reader isn't sure.
-pub data Job { features: List<Feature>, written_for: Release?, release: Release }
+// `written_for` is none if the reader isn't sure. `beds_since` is the first release in which a bed
+// can have settings of its own, under a heading.
+pub data Job {
+  features: List<Feature>,
+  beds_since: Release,
+  written_for: Release?,
+  release: Release,
+}
 
 // The step of a feature's history that gave it the name in the text, and the one that's in force in
 // the picked release. They may be the same.
@@ -29,6 +35,10 @@ pub fn Job.owners_of(self, name: Str) -> List<Feature> {
   @features.filter(
     feature => feature.is_code() and feature.history.any(naming => naming.name == name)
   )
+}
+
+pub fn Job.setting_called(self, name: Str) -> Feature? {
+  @owners_of(name).first_where(feature => feature.kind == :setting)
 }
 
 fn Job.feature_meant_by(self, name: Str) -> Feature? {

@@ -1,0 +1,61 @@
+// Translates a settings file or a script to the picked release.
+import ./forms
+import ./line { Line }
+import ./meaning { Job }
+
+pub const most_characters = 100_000
+
+// A text that ends in a line break has an empty last line.
+pub data Translation { lines: List<Line> }
+
+// Returns none if the text is too long.
+pub fn translate(text: Str, job: Job) -> Translation? {
+  if text.char_count() > most_characters { return none }
+
+  names = job.names()
+  parts = text.split('\n').list()
+  var lines = List.filled_by(parts.size, at => line.translate_line(at + 1, parts[at], job, names))
+  hold_by_context(edit lines, job)
+  Translation { lines }
+}
+
+// Holds the lines that are unsafe because of those around them. It goes from the top, so that it
+// knows whether a heading is held by the time it comes to the settings under it.
+fn hold_by_context(edit lines: List<Line>, job: Job) {
+  var heading: Int? = none
+  var first_joined = 0
+  for at in 0..lines.size {
+    if forms.heading_of(lines[at].text) is not none {
+      heading = at
+      if job.release.is_before(job.beds_since) { lines[at].holds.push(:heading(job.beds_since)) }
+    } else if heading is some(above) and lines[above].is_held() {
+      hold_if_setting(edit lines[at], above + 1, job)
+    }
+
+    // What follows the last line break is only a line if there's something in it.
+    is_last = at + 1 == lines.size or (at + 2 == lines.size and lines[at + 1].text.is_empty())
+    if is_last or not forms.is_continued(lines[at].text) {
+      hold_together(edit lines, first_joined, at + 1)
+      first_joined = at + 1
+    }
+  }
+}
+
+// Without its heading, a bed's setting would apply to other beds.
+fn hold_if_setting(edit one: Line, heading_number: Int, job: Job) {
+  settings = one.spots.filter_map(spot => job.setting_called(spot.name))
+  if not settings.is_empty() or forms.assignment_of(one.text)?.is_spaced == true {
+    one.holds.push(:under_heading(heading_number, settings))
+  }
+}
+
+fn hold_together(edit lines: List<Line>, start: Size, end: Size) {
+  cause = lines[start..end].first_where(one => one.is_held())?.number else return
+  for at in start..end {
+    if not lines[at].is_held() and not forms.is_comment(lines[at].text) {
+      lines[at].holds.push(:joined(cause))
+    }
+  }
+}
+
+pub fn Translation.output(self) -> Text { @lines.map(one => one.output()).join("\n") }

@@ -1,0 +1,49 @@
+import ../manual/release { Release }
+import ./helpers { job_in }
+
+fn output_in(release: Release, text: Str) -> Text {
+  (translate(text, job_in(release)) else panic("It's too long.")).output()
+}
+
+test "every line break stays, and so do blank lines" {
+  expect output_in(:v2, "\n\ndryLevel = 1\r\n \nlogDays\n")
+    == "\n\nsoilDryLevel = 1\r\n \nlogDays\n"
+  expect output_in(:v2, "") == ""
+}
+
+test "lines that a final backslash joins are held together, whichever is at fault" {
+  expect output_in(:v1, "a\nb \\\n--dry-run \\\nsprig export\nc")
+    == "a\n# b \\\n# --dry-run \\\n# sprig export\nc"
+  expect output_in(:v1, "a \\\r\n--dry-run\r\n") == "# a \\\r\n# --dry-run\r\n"
+  expect output_in(:v1, "a \\ \n--dry-run") == "a \\ \n# --dry-run"
+  expect output_in(:v2, "a \\\n--dry-run") == "a \\\n--pretend"
+}
+
+test "a comment among joined lines is left alone, and a last backslash adds no line" {
+  expect output_in(:v1, "a \\\n# b \\\n--dry-run") == "# a \\\n# b \\\n# --dry-run"
+  expect output_in(:v1, "--dry-run \\\n# b\nc") == "# --dry-run \\\n# b\nc"
+  expect output_in(:v1, "--dry-run \\\n") == "# --dry-run \\\n"
+  expect output_in(:v1, "--dry-run \\\n\nc") == "# --dry-run \\\n# \nc"
+}
+
+test "1.0 holds a heading and the settings under it, but not what else is there" {
+  text =
+    "logDays = 1\n[a]\n\n# b\nlogDays=2\nventtemp = 3\nDIR=/card\nsprig export\nlogDays \\\n= 4"
+  expect output_in(:v1, text)
+    == "logDays = 1\n# [a]\n\n# b\n# logDays=2\n# venttemp = 3\nDIR=/card\nsprig dump\n# logDays \\\n# = 4"
+  expect output_in(:v2, text) == text
+  expect output_in(:v1, "[ -f sprig.toml ]\nlogDays = 1") == "[ -f sprig.ini ]\nlogDays = 1"
+}
+
+test "a heading that's held for another reason doesn't leave its settings to other beds" {
+  expect output_in(:v5, "[a] # SMSGatewayURL\nlogDays = 1\n[b]\nlogDays = 2")
+    == "# [a] # SMSGatewayURL\n# logDays = 1\n[b]\nhistory_retention = 2"
+  expect output_in(:v5, "SMSGatewayURL = x\\\n[a]\nlogDays = 1")
+    == "# SMSGatewayURL = x\\\n# [a]\n# logDays = 1"
+}
+
+test "the limit is on characters, however many bytes they take" {
+  mark = each("a", "\n", "é", "🌱")
+  expect translate(mark.repeat(100_000), job_in(:v3)) is not none
+  expect translate(mark.repeat(100_001), job_in(:v3)) is none
+}
