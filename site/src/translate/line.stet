@@ -24,6 +24,13 @@ pub type Hold =
   | under_heading(number: Int, settings: List<Feature>)
   | joined(number: Int)
 
+// Why a line that isn't held should still be looked at. A setting is also set on the line `other`,
+// and on `more` besides. `name` has two meanings, and its last `word` is on the line without it.
+pub type Flag =
+  | set_twice(setting: Feature, other: Int, more: Int)
+  | unknown(name: Text)
+  | stray_word(word: Text, name: Text)
+
 // `text` is the line as it was typed. Its edits are from left to right, and aren't made if it's
 // held.
 pub data Line {
@@ -32,6 +39,7 @@ pub data Line {
   spots: List<Spot> = [],
   edits: List<Edit> = [],
   holds: List<Hold> = [],
+  flags: List<Flag> = [],
 }
 
 // `names` are the job's, which are listed just once for all of its lines.
@@ -93,6 +101,8 @@ fn respell(spot: Spot, text: Str, rename: Rename, change: Change) -> Edit {
 pub fn Line.is_held(self) -> Bool { not @holds.is_empty() }
 
 pub fn Line.is_changed(self) -> Bool { not @is_held() and not @edits.is_empty() }
+
+pub fn Line.is_flagged(self) -> Bool { not @flags.is_empty() }
 
 fn piece(text: Str, is_new: Bool) -> Piece {
   Piece { text, style: Style { is_match: is_new, is_code: false } }

@@ -37,6 +37,10 @@ pub fn Job.owners_of(self, name: Str) -> List<Feature> {
   )
 }
 
+pub fn Job.has_had(self, name: Str) -> Bool {
+  @features.any(feature => feature.history.any(naming => naming.name == name))
+}
+
 pub fn Job.setting_called(self, name: Str) -> Feature? {
   @owners_of(name).first_where(feature => feature.kind == :setting)
 }

@@ -63,6 +63,26 @@ pub fn find_names(line: Str, names: [Text]) -> List<Spot> {
   spots
 }
 
+// Whether the line has this word, in any case, outside all the spots. Unlike a name, it counts
+// beside a hyphen or a dot, since a script can well run `sprig ${1:-reset}`.
+pub fn has_stray_word(line: Str, word: Str, spots: [Spot]) -> Bool {
+  var done = 0
+  for spot in spots {
+    if has_word(line[done..spot.span.start], word) { return true }
+    done = spot.span.end
+  }
+
+  has_word(line[done..], word)
+}
+
+fn has_word(text: Str, word: Str) -> Bool {
+  text.lower_ascii().bytes.find_all_bytes(word.lower_ascii()).any(start => {
+    before = last_char(text[..start])
+    after = first_char(text[start + word.size..])
+    not is_in_word(before else ' ') and not is_in_word(after else ' ')
+  })
+}
+
 // Spells `name` with the spaces and tabs that part the words of `written`.
 pub fn spaced_like(written: Str, name: Str) -> Text {
   (first, some(second)) = name.cut(' ') else return name

@@ -1,4 +1,5 @@
 // Translates a settings file or a script to the picked release.
+import ./flags
 import ./forms
 import ./line { Line }
 import ./meaning { Job }
@@ -16,6 +17,7 @@ pub fn translate(text: Str, job: Job) -> Translation? {
   parts = text.split('\n').list()
   var lines = List.filled_by(parts.size, at => line.translate_line(at + 1, parts[at], job, names))
   hold_by_context(edit lines, job)
+  flags.add_to(edit lines, job)
   Translation { lines }
 }
 
