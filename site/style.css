@@ -37,8 +37,9 @@ main.frame { padding-block: 1.75rem 4rem; }
   text-transform: uppercase;
 }
 
-/* A highlight can cut an identifier into several of these, so they have no box of their own. */
-.page :not(pre) > code {
+/* A highlight can cut an identifier into several of these, so they have no box of their own. The
+   translator's box is left out, since its text has to line up with the caret. */
+.page :not(pre) > code:where(:not(.source *)) {
   padding: 0;
   border: 0;
   color: var(--primary-text);

@@ -16,12 +16,17 @@ var listener = shortcuts.Listener()
 pub fn press(key: KeyEvent) {
   if @listener.press(key, @commands) is not none {
     Window.focus("query")
-  } else if key.key == "Enter" and key.in_text_field {
+  } else if key.key == "Enter" and is_in_search_field() {
     key.prevent_default()
     Window.focus_match(result_links, 0)
   } else if list_keys.move_for(key.key, :column) is some(move) and move is :next | :previous {
     step_through_results(key, move)
   }
+}
+
+// The translator's fields have their own use for Enter.
+fn is_in_search_field() -> Bool {
+  Window.find("#query", "id").any(((_, is_focused)) => is_focused)
 }
 
 // The field comes before the first result and after the last. Elsewhere the arrows are left alone,

@@ -117,7 +117,12 @@ pub const features: List<Feature> = [
     home: "lamps",
     history: [
       named(:v2, "lampHours", unit: :hours_of_lamps),
-      named(:v3, "dayLength", reason: "Daylight counts toward it, so the lamps run for less time.", unit: :hours_of_light),
+      named(
+        :v3,
+        "dayLength",
+        reason: "Daylight counts toward it, so the lamps run for less time.",
+        unit: :hours_of_light,
+      ),
       named(:v6, "light.photoperiod", unit: :hours_of_light),
     ],
   },

@@ -1,12 +1,14 @@
-// What the page shows while nothing is typed: searches to try, and the manual to browse.
+// What the page shows while nothing is typed: searches to try, the manual to browse, and the
+// translator.
 import widgets/tabs
 import ../manual/contents
 import ../manual/manual { Manual }
 import ../manual/release { Release }
 import ./contents_list { ContentsList }
 import ./name_table { NameTable }
+import ./translator { Translator }
 
-type Listing = contents | names
+type Listing = contents | names | translator
 
 // Each caption has to be true whichever release is chosen.
 table Example | text: Str          | caption: Str {
@@ -34,6 +36,7 @@ pub view Home(manual: Manual, release: Release, on.search: Text) {
   </div>
   <tabs.Tabs
     id="browse"
+    class="tabs"
     aria-label="Browse"
     items={Listing.all}
     selected={@listing}
@@ -43,6 +46,7 @@ pub view Home(manual: Manual, release: Release, on.search: Text) {
       match item {
         :contents => "Contents of {release.number}"
         :names => "Every name in every release"
+        :translator => "Translate settings or a script"
       }
     }
   </tabs.Tabs>
@@ -57,6 +61,7 @@ pub view Home(manual: Manual, release: Release, on.search: Text) {
         release={release}
         on.search={on.search(value)}
       />
+      :translator => <Translator manual={manual} release={release}/>
     }
   </tabs.Panel>
 }
