@@ -13,7 +13,7 @@
 
 .examples button:hover { box-shadow: 0 0 0 2px var(--primary-text); }
 .examples button code { font-size: 1rem; font-weight: 700; }
-.tabs { flex-wrap: wrap; }
+.tabs { flex-wrap: wrap; row-gap: 0; }
 .listing { margin-top: 1rem; }
 small { color: var(--muted-foreground); font-size: 0.82rem; }
 

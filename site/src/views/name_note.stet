@@ -1,5 +1,5 @@
 // The note above the results, which says what a typed name is in the reader's release.
-import ../manual/feature { Feature }
+import ../manual/feature { Feature, Naming }
 import ../manual/release { Release }
 import ../search/note { Note }
 
@@ -32,10 +32,24 @@ fn detail(note: Note) -> Text {
     :current => "is the right name in {runs}."
     :old_name(_) => "is an older name for it, used in {runs}."
     :future_name(_) => "is a later name for it, used in {runs}."
-    :not_yet(arrives) => "is its name in {runs}. It first appears in {arrives.number}."
-    :removed(last_seen) => "was its name in {runs}. It was removed after {last_seen.number}."
-    :comes_back(last_seen, back) => "is its name in {runs}. It was removed after {last_seen.number}, and is back in {back.number}."
+    :not_yet(_) | :comes_back(_, _) => "is its name in {runs}. {absence(note)}"
+    :removed(_) => "was its name in {runs}. {absence(note)}"
   }
+}
+
+// When a feature that the release lacks arrives or went.
+pub fn absence(note: Note) -> Text {
+  match note.standing {
+    :not_yet(arrives) => "It first appears in {arrives.number}."
+    :removed(last_seen) => "It was removed after {last_seen.number}."
+    :comes_back(last_seen, back) =>
+      "It was removed after {last_seen.number}, and is back in {back.number}."
+    :current | :old_name(_) | :future_name(_) => panic("The release has {note.feature.id}.")
+  }
+}
+
+pub fn warning(name: Str) -> Text {
+  "Take care: “{name}” means different things in different releases."
 }
 
 // Every name that the feature has had, and then the reasons that were given for the changes.
@@ -54,11 +68,15 @@ view Lineage(feature: Feature, release: Release) {
     }
   </ol>
   for naming in feature.history if not naming.reason.is_empty() key naming.release {
-    <p class="reason">
-      <b>
-        if naming.name is none { "Removed" } else { "Renamed" } " in {naming.release.number}. "
-      </b>
-      {naming.reason}
-    </p>
+    <Reason naming={naming}/>
   }
+}
+
+pub view Reason(naming: Naming) {
+  <p class="reason">
+    <b>
+      if naming.name is none { "Removed" } else { "Renamed" } " in {naming.release.number}. "
+    </b>
+    {naming.reason}
+  </p>
 }

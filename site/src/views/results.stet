@@ -18,9 +18,7 @@ pub view ResultList(
 
   <div id="results">
     if results.shared_name is some(name) {
-      <p class="alert warning">
-        "Take care: “{name}” means different things in different releases."
-      </p>
+      <p class="alert warning">{name_note.warning(name)}</p>
     }
     for note in results.notes key note.feature.id {
       <NameNote note={note} topic={manual.topic_of(note.feature, release)} release={release}/>

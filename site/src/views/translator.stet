@@ -8,6 +8,7 @@ import ../sprig/names
 import ../translate/meaning { Job }
 import ../translate/translation { Translation }
 import ./marked { Marked }
+import ./report_list { ReportList }
 
 const example = """
   # Tuned in May
@@ -91,6 +92,9 @@ pub view Translator(manual: Manual, release: Release) {
         }
       </section>
     </div>
+    if not @text.is_empty() and @translated is some(done) {
+      <ReportList lines={done.lines} manual={manual} job={@job}/>
+    }
     <toasts.ToastList/>
   </div>
 }
