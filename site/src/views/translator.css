@@ -20,7 +20,8 @@ pre {
   overflow-wrap: anywhere;
 }
 
-.line { position: relative; min-height: 20px; padding-inline: 4.25rem 0.75rem; }
+/* Blocks would lose their blank lines from a selection. */
+.line { position: relative; display: inline-block; box-sizing: border-box; width: 100%; vertical-align: top; min-height: 20px; padding-inline: 4.25rem 0.75rem; }
 .line::before { content: attr(data-number); position: absolute; inset-inline-start: 0; width: 3.25rem; color: var(--muted-foreground); text-align: end; }
 .held { background: color-mix(in srgb, var(--destructive) 10%, transparent); }
 .flagged { background: color-mix(in srgb, var(--warning) 12%, transparent); }

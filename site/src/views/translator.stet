@@ -111,14 +111,15 @@ fn copy_out(output: Text) {
 view Output(translated: Translation) {
   <pre id="translation" class="panel" role="region" aria-label="Translation" tabindex="0">
     for one in translated.lines row_height 20 {
-      <div
+      <span
         class="line"
         class.held={one.is_held()}
         class.flagged={one.is_flagged()}
         data-number={one.number}
       >
         <Marked pieces={one.pieces()}/>
-      </div>
+        if one.number < translated.lines.size { "\n" }
+      </span>
     }
   </pre>
 }
