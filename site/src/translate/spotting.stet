@@ -21,11 +21,14 @@ fn last_char(text: Str) -> Char? {
   rest.next_back()
 }
 
-// Whether nothing makes this stretch a part of a longer name, as in my_dryLevel or sprig.ini.bak.
-fn stands_alone(line: Str, span: Span) -> Bool {
-  before = last_char(line[..span.start].trim_suffix("."))
-  after = first_char(line[span.end..].trim_prefix("."))
-  not is_in_name(before else ' ') and not is_in_name(after else ' ')
+// Whether a name could start here, and not be the end of a longer one, as in my_dryLevel.
+fn can_start(line: Str, at: Size) -> Bool {
+  line.is_boundary(at) and not is_in_name(last_char(line[..at].trim_suffix(".")) else ' ')
+}
+
+// Whether a name could end here, and not be the start of a longer one, as in sprig.ini.bak.
+fn can_end(line: Str, at: Size) -> Bool {
+  line.is_boundary(at) and not is_in_name(first_char(line[at..].trim_prefix(".")) else ' ')
 }
 
 // Where the name ends, if it's spelled from `start` on. A name is one word, or two for a command.
@@ -42,9 +45,11 @@ fn end_of(name: Str, line: Str, start: Size) -> Size? {
 }
 
 fn spot_at(line: Str, start: Size, names: [Text]) -> Spot? {
+  if not can_start(line, start) { return none }
+
   for name in names {
-    span = Span { start, end: end_of(name, line, start) else continue }
-    if stands_alone(line, span) { return Spot { span, name } }
+    end = end_of(name, line, start) else continue
+    if can_end(line, end) { return Spot { span: Span { start, end }, name } }
   }
 
   none
