@@ -11,7 +11,9 @@ import ./spotting { Spot }
 pub type Change = renamed(Rename) | converted(rename: Rename, old_time: Int, new_time: Int)
 
 pub fn Change.rename(self) -> Rename {
-  match self { :renamed(rename) | :converted(rename, _, _) => rename }
+  match self {
+    :renamed(rename) | :converted(rename, _, _) => rename
+  }
 }
 
 // Puts `text` in place of a stretch of the line. `change` is what the report says of that.

@@ -16,13 +16,18 @@ pub view ReportList(lines: [Line], manual: Manual, job: Job) {
   var wanted_page = 1
   live entries = report.entries_of(lines)
   live page_count = max(@entries.size.ceil_div(page_size), 1)
+
   // The report can shrink under the page that's open.
   live page = min(@wanted_page, @page_count)
 
   <section id="report" aria-label="Report">
     <p role="status">{report.summary_of(lines)}</p>
     if @page_count > 1 {
-      <pagination.Pagination page={@page} page_count={@page_count} on.change={@wanted_page = value}/>
+      <pagination.Pagination
+        page={@page}
+        page_count={@page_count}
+        on.change={@wanted_page = value}
+      />
     }
     if not @entries.is_empty() {
       <ul class="panel">
@@ -48,7 +53,9 @@ view Entry(one: Line, manual: Manual, job: Job) {
       for at, flag in one.flags key at { <WhyFlagged flag={flag} manual={manual} job={job}/> }
       for section in report.links_for(one, manual, job) key section.id {
         <p class="more">
-          <SectionLink id={section.id} as_of={job.release}>{section.heading_in(job.release)}</SectionLink>
+          <SectionLink id={section.id} as_of={job.release}>
+            {section.heading_in(job.release)}
+          </SectionLink>
         </p>
       }
     </div>
@@ -67,7 +74,9 @@ view WhatChanged(change: Change) {
   }
 }
 
-fn duration(count: Int, unit: Unit) -> Text { count.with_noun(unit.name.trim_suffix("s"), unit.name) }
+fn duration(count: Int, unit: Unit) -> Text {
+  count.with_noun(unit.name.trim_suffix("s"), unit.name)
+}
 
 view Reasons(rename: Rename) {
   for naming in rename.reasons() key naming.release { <Reason naming={naming}/> }
@@ -110,7 +119,8 @@ view Absence(note: Note, release: Release) {
     "Sprig {release.number} doesn’t have the {note.feature.kind.name} "
     <code>{note.typed}</code>
     ". {name_note.absence(note)}"
-    if note.feature.history.last_where(naming => not release.is_before(naming.release)) is some(removal) {
+    if note.feature.history.last_where(naming => not release.is_before(naming.release))
+        is some(removal) {
       " {removal.reason}"
     }
   </p>
@@ -118,7 +128,10 @@ view Absence(note: Note, release: Release) {
 
 view Unconverted(rename: Rename, release: Release, children: view()) {
   <p>
-    <code>{rename.old_name()}</code> " is " <code>{rename.new_name()}</code> " in {release.number}, "
+    <code>{rename.old_name()}</code>
+    " is "
+    <code>{rename.new_name()}</code>
+    " in {release.number}, "
     children()
   </p>
   <Reasons rename={rename}/>

@@ -1,0 +1,225 @@
+// Compares the translation with a slow and plain one, which is written from the ticket's words and
+// shares no code with it. That knows Sprig's special names by heart, and only reads ASCII.
+import random
+import ../manual/feature { Feature }
+import ../manual/release { Release }
+import ../sprig/names { features }
+import ../sprig/sprig { handbook }
+import ./helpers { job_in }
+import ./report
+import ./translation
+
+fn is_name_byte(byte: u8?) -> Bool {
+  (byte else ' ') is 'a'..='z' | 'A'..='Z' | '0'..='9' | '_' | '-'
+}
+
+// Cuts a line into whole names, runs of blanks and single marks.
+fn tokens_of(text: Str) -> List<Text> {
+  var tokens = List<Text>(), last_kind = ""
+  for at, byte in text.bytes {
+    is_joint = byte == '.' and is_name_byte(text.get(at - 1)) and is_name_byte(text.get(at + 1))
+    kind = if is_name_byte(byte) or is_joint {
+      "name"
+    } else if byte is ' ' | '\t' {
+      "blank"
+    } else {
+      ""
+    }
+
+    if kind == "" or kind != last_kind { tokens.push("") }
+    tokens[tokens.size - 1].add(text[at..at + 1])
+    last_kind = kind
+  }
+
+  tokens
+}
+
+fn marks_of(text: Str) -> List<Text> { tokens_of(text).filter(token => not token.is_blank()) }
+
+fn feature_called(name: Str) -> Feature? {
+  features.first_where(one => one.kind != :feature and not one.releases_called(name).is_empty())
+}
+
+data Draft {
+  text: Text,
+  output: Text = "",
+  is_held: Bool = false,
+  has_setting: Bool = false,
+  has_reset: Bool = false,
+}
+
+fn draft_of(text: Str, release: Release, written_for: Release?) -> Draft {
+  if text.trim().starts_with("#") { return Draft { text, output: text } }
+
+  var draft = Draft { text }, tokens = tokens_of(text), renamed = Set<Int>()
+  typed = tokens_of(text)
+  for at, token in typed {
+    is_command = token == "sprig" and at + 2 < typed.size and typed[at + 1].is_blank()
+    name = if is_command { "sprig {typed[at + 2]}" } else { token }
+    var feature = feature_called(name) else continue
+    if name == "sprig reset" {
+      if written_for is none or written_for == Release.v4 { draft.is_held = true }
+      is_erase = written_for == Release.v5 or written_for == Release.v6
+      feature =
+        feature_called(if is_erase { "sprig wipe" } else { "sprig restart" }) else panic("?")
+    }
+
+    if feature.kind == :setting { draft.has_setting = true }
+    now = feature.name_in(release) else ""
+    if now == "" or (name == "lampHours") != (now == "lampHours") { draft.is_held = true }
+    if (name == "pumpMinutes") != (now == "pumpMinutes") {
+      time = time_in(text, now == "pumpMinutes")
+      is_first = typed[..at].join("").is_blank()
+      if time is none or (not is_first and typed[at + 1..].join("").trim().starts_with("=")) {
+        draft.is_held = true
+      } else if is_first {
+        place = typed.find(marks_of(text)[2]) else panic("?")
+        tokens[place] = "{time else 0}"
+      }
+    }
+
+    tokens[if is_command { at + 2 } else { at }] = now.trim_prefix("sprig ")
+    if is_command { renamed.add(at + 2) }
+  }
+
+  for at, token in typed {
+    words = token.lower_ascii().split_in(ascii_set("-."))
+    if words.has("reset") and not renamed.has(at) { draft.has_reset = true }
+  }
+
+  Draft { ..draft, output: tokens.join("") }
+}
+
+fn time_in(text: Str, to_minutes: Bool) -> Int? {
+  [name, "=", digits] = marks_of(text.cut('#').0) else return none
+  if feature_called(name)?.id != "run_time" or (name == "pumpMinutes") == to_minutes { return none }
+  value = try digits.bytes.parse_digits(10)
+  if digits.size > 9 or (to_minutes and value % 60 != 0) { return none }
+  if to_minutes { value / 60 } else { value * 60 }
+}
+
+fn bed_of(text: Str) -> Text? {
+  ["[", bed, "]"] = marks_of(text.cut('#').0) else return none
+  if bed.starts_with("-") { none } else { bed }
+}
+
+fn spaced_name_of(text: Str) -> Text? {
+  [name, before, "=", after, _, ..] = tokens_of(text.trim()) else return none
+  if is_name_byte(name[0]) and before.is_blank() and after.is_blank() { name } else { none }
+}
+
+fn setting_set_by(text: Str) -> Text? {
+  [name, "=", ..] = marks_of(text) else return none
+  feature = try feature_called(name)
+  if feature.kind == :setting { feature.id } else { none }
+}
+
+// Each line as it should come out, and whether it's held and whether it's flagged.
+fn model(texts: [Text], release: Release, written_for: Release?) -> List<(Text, Bool, Bool)> {
+  var drafts = texts.map(text => draft_of(text, release, written_for))
+  headings = List.filled_by(
+    texts.size,
+    at => texts[..at + 1].find_last_where(text => bed_of(text) is not none),
+  )
+  for _ in texts {
+    for at, text in texts {
+      is_setting = drafts[at].has_setting or spaced_name_of(text) is not none
+      if bed_of(text) is not none and release == :v1 { drafts[at].is_held = true }
+      if headings[at] is some(above) and drafts[above].is_held and is_setting {
+        drafts[at].is_held = true
+      }
+
+      if text.ends_with("\\")
+          and at + 1 < texts.size
+          and (drafts[at].is_held or drafts[at + 1].is_held) {
+        drafts[at].is_held = true
+        drafts[at + 1].is_held = true
+      }
+    }
+  }
+
+  keys = List.filled_by(texts.size, at => {
+    bed = headings[at].map(above => bed_of(texts[above]) else "") else ""
+    if drafts[at].is_held { none } else { setting_set_by(texts[at]).map(id => "{bed} {id}") }
+  })
+
+  List.filled_by(texts.size, at => {
+    if texts[at].trim().starts_with("#") { return (texts[at], false, false) }
+    if drafts[at].is_held { return ("# {texts[at]}", true, false) }
+    is_twice = keys[at] is not none and keys.count(other => other == keys[at]) > 1
+    is_unknown = spaced_name_of(texts[at]) is some(name)
+      and features.all(one => one.releases_called(name).is_empty())
+    (drafts[at].output, false, is_twice or is_unknown or drafts[at].has_reset)
+  })
+}
+
+const nouns: List<Text> = [
+  "dryLevel", "watering.start_below", "pumpMinutes", "maxRunSeconds", "watering.longest_run",
+  "lampHours", "light.photoperiod", "maxCO2Level", "SMSGatewayURL", "sprig reset", "sprig \twipe",
+  "sprig restart", "sprig.ini", "--dry-run", "Autopilot", "reset", "sprig", "x",
+]
+
+const marks: List<Text> = [" ", " ", "\t", " = ", "=", " # ", ".", "-", "_", "; ", "7", "/"]
+const values: List<Text> = ["0", "10", "90", "0600", "999999960", "1000000020", "2.5", ""]
+
+// A line of one of the forms that the rules tell apart, or a jumble.
+fn any_line(edit rng: random.Rng) -> Text {
+  var text: Text = ["", "", "", "", "", " ", "\t", "# "][rng.below(8)]
+  match rng.below(8) {
+    0 => text.add(["[a]", "[ b ]", "[ -f x ]", ""][rng.below(4)])
+    1..=5 => text.add(
+      "{nouns[rng.below(nouns.size)]}{[" = ", "=", " ="][rng.below(3)]}{values[rng.below(values.size)]}"
+    )
+    else => text.add(nouns[rng.below(nouns.size)])
+  }
+
+  if rng.below(3) == 0 {
+    for _ in 0..=rng.below(3) {
+      text.add("{marks[rng.below(marks.size)]}{nouns[rng.below(nouns.size)]}")
+    }
+  }
+
+  if rng.below(8) == 0 { "{text} \\" } else { text }
+}
+
+test "any text is translated as the plain model has it, and every change is reported" {
+  set_time_limit(120s)
+  release = Release.all[each(0..6)]
+  var rng = random.new(u64(Int(release)))
+  for _ in 0..400 {
+    written_for = Release.all.get(rng.below(7))
+    texts = List.filled_by(1 + rng.below(8), _ => any_line(edit rng))
+    text = texts.join("\n") + "\n"
+    job = job_in(release, written_for)
+    translated = translation.translate(text, job) else panic("It's too long.")
+    expected = model(texts, release, written_for) + [("", false, false)]
+    expect (text, translated.lines.map(one => (one.output(), one.is_held(), one.is_flagged())))
+      == (text, expected)
+    expect translated.output() == expected.map(one => one.0).join("\n")
+
+    entries = report.entries_of(translated.lines)
+    for at, typed in texts {
+      expect entries.any(one => one.number == at + 1) == (expected[at].0 != typed or expected[at].2)
+    }
+
+    expect entries.is_sorted_by(one => (not one.is_held(), one.number))
+    links = entries.flat_map(one => report.links_for(one, handbook, job))
+    expect links.all(section => section.exists_in(release))
+
+    // What comes out is right for the release, so there's nothing more to do to it.
+    again = translation.translate(translated.output(), job_in(release, release))
+    expect again?.output() == translated.output()
+  }
+}
+
+test "so is every name, from each release that has it to every other" {
+  for feature in features.filter(one => one.kind != :feature) {
+    for from in feature.releases() {
+      for to in Release.all {
+        text = "{feature.name_in(from) else ""} = 120"
+        output = translation.translate(text, job_in(to, from))?.output()
+        expect output == model([text], to, from)[0].0
+      }
+    }
+  }
+}
