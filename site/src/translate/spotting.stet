@@ -31,20 +31,80 @@ fn can_end(line: Str, at: Size) -> Bool {
   line.is_boundary(at) and not is_in_name(first_char(line[at..].trim_prefix(".")) else ' ')
 }
 
+// Whether this stretch is just the name, with any spaces or tabs in place of its own space.
+spec fn spells(line: Str, span: Span, name: Str) -> Bool {
+  (first, second) = name.cut(' ')
+  gap = span.start + first.size
+  is_rest_right = if second is some(word) {
+    next = span.end - word.size
+    gap < next < line.size
+      and appears_at(line.bytes, word.bytes, next)
+      and line[next] is not ' ' | '\t'
+      and every at in gap..next { line[at] is ' ' | '\t' }
+  } else {
+    span.end == gap
+  }
+
+  span.end <= line.size
+    and first.size > 0
+    and appears_at(line.bytes, first.bytes, span.start)
+    and is_rest_right
+}
+
+pub spec fn stands_at(line: Str, span: Span, name: Str) -> Bool {
+  opaque
+
+  spells(line, span, name) and can_start(line, span.start) and can_end(line, span.end)
+}
+
+// Whether each spot is one of the names, and none is missed unless it starts inside another.
+pub spec fn are_all_in(spots: [Spot], line: Str, names: [Text]) -> Bool {
+  opaque
+
+  are_real = every spot in spots {
+    names.has(spot.name) and stands_at(line, spot.span, spot.name)
+  }
+
+  are_real and every name in names {
+    every span: Span {
+      if stands_at(line, span, name) {
+        any spot in spots { spot.span.has(span.start) }
+      }
+    }
+  }
+}
+
 // Where the name ends, if it's spelled from `start` on. A name is one word, or two for a command.
 fn end_of(name: Str, line: Str, start: Size) -> Size? {
+  claim every end: Size { (result == end) == spells(line, Span { start, end }, name) }
+  claim if result is some(end) { start < end }
+
   if name.get(0) != line[start] { return none }
 
   (first, second) = name.cut(' ')
-  if not line.bytes[start..].starts_with(first) { return none }
+  if first.is_empty() or not line.bytes[start..].starts_with(first) { return none }
   gap = start + first.size
   word = second else return gap
   next = line.bytes.skip(gap, blanks)
-  if next == gap or not line.bytes[next..].starts_with(word) { return none }
+  if next == gap or next == line.size or not line.bytes[next..].starts_with(word) { return none }
   next + word.size
 }
 
 fn spot_at(line: Str, start: Size, names: [Text]) -> Spot? {
+  claim if result is some(spot) {
+    spot.span.start == start < spot.span.end
+      and names.has(spot.name)
+      and stands_at(line, spot.span, spot.name)
+  }
+
+  claim if result is none {
+    every name in names {
+      every span: Span {
+        if span.start == start { not stands_at(line, span, name) }
+      }
+    }
+  }
+
   if not can_start(line, start) { return none }
 
   for name in names {
@@ -57,8 +117,24 @@ fn spot_at(line: Str, start: Size, names: [Text]) -> Spot? {
 
 // Returns them from left to right.
 pub fn find_names(line: Str, names: [Text]) -> List<Spot> {
+  claim are_all_in(result, line, names)
+
   var spots = List<Spot>(), free = 0
   for start in 0..line.size {
+    invariant every spot in spots {
+      names.has(spot.name) and stands_at(line, spot.span, spot.name)
+    }
+
+    invariant free <= start
+      or (spots.last() is some(last) and last.span.start <= start and last.span.end == free)
+    invariant every name in names {
+      every span: Span {
+        if span.start < start and stands_at(line, span, name) {
+          any spot in spots { spot.span.has(span.start) }
+        }
+      }
+    }
+
     if start < free { continue }
     spot = spot_at(line, start, names) else continue
     free = spot.span.end
