@@ -1,10 +1,13 @@
 // Points out what's doubtful in the lines that aren't held.
+import ./faithful
 import ./forms
 import ./line { Flag, Line }
 import ./meaning { Job }
 import ./spotting
 
 pub fn add_to(edit lines: List<Line>, job: Job) {
+  claim faithful.only_add_remarks(lines, old lines)
+
   shared_names = job.names().filter(name => job.owners_of(name).size > 1)
   repeats = find_repeats(lines, job)
   for edit one in lines {

@@ -16,7 +16,10 @@ pub fn is_continued(line: Str) -> Bool { line.trim_suffix("\r").ends_with("\\") 
 
 // The name of the bed, if this is a heading such as [cucumbers].
 pub fn heading_of(line: Str) -> Str? {
-  (inside, some(rest)) = (try line.trim().strip_prefix("[")).cut(']') else return none
+  claim if is_comment(line) { result is none }
+
+  (inside, some(rest)) =
+    (try line.trim_start_chars(blanks).strip_prefix("[")).cut(']') else return none
   if inside.is_blank() or inside.has('[') or not is_blank_or_comment(rest) { return none }
 
   // A shell's test has a space after its bracket, and then an option, a variable or a comparison.
@@ -34,6 +37,12 @@ pub data Number { span: Span, value: Int }
 
 // The number that this name is set to, if the line has nothing else but spaces and a comment.
 pub fn number_set_by(line: Str, name: Span) -> Number? {
+  claim if result is some(number) {
+    name.end < number.span.start < number.span.end <= line.size
+      and number.span.end - number.span.start <= 9
+      and number.value == value_of_digits(line.bytes[number.span.start..number.span.end], 10)
+  }
+
   if line.bytes.skip(0, blanks) != name.start { return none }
 
   start = try value_after(line, name.end)

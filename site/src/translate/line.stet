@@ -4,6 +4,7 @@ import ../manual/release { Release }
 import ../manual/section { Span }
 import ../search/highlight { Piece, Style }
 import ../search/note { Note }
+import ./faithful
 import ./forms
 import ./meaning { Job, Rename }
 import ./spotting { Spot }
@@ -50,11 +51,21 @@ pub data Line {
 
 // `names` are the job's, which are listed just once for all of its lines.
 pub fn translate_line(number: Int, text: Str, job: Job, names: [Text]) -> Line {
+  claim result.number == number and result.text == text and faithful.is_faithful(result, job, names)
+
   if forms.is_comment(text) { return Line { number, text } }
 
   spots = spotting.find_names(text, names)
   var edits = List<Edit>(), holds = List<Hold>()
-  for spot in spots {
+  for at, spot in spots {
+    invariant not holds.is_empty()
+      or every done in spots[..at] { faithful.is_carried_over(done, edits, text, job) }
+    invariant every made in edits {
+      any one in spots {
+        faithful.renames(made, one, text, job) or faithful.converts(made, one, text, job)
+      }
+    }
+
     match verdict_on(spot, spots[0], text, job) {
       :edits(more) => edits.append(more)
       :hold(reason) => if not holds.has(reason) { holds.push(reason) }
@@ -68,6 +79,12 @@ type Verdict = edits(List<Edit>) | hold(Hold)
 
 // `first` is the line's first name, which is the one that it may be setting.
 fn verdict_on(spot: Spot, first: Spot, text: Str, job: Job) -> Verdict {
+  claim if result is :edits(edits) {
+    faithful.is_carried_over(spot, edits, text, job) and every made in edits {
+      faithful.renames(made, spot, text, job) or faithful.converts(made, spot, text, job)
+    }
+  }
+
   match job.meaning_of(spot.name) {
     :unsettled => :hold(:unsettled(spot.name))
     :missing(feature) => :hold(:missing(Note(feature, spot.name, job.release)))

@@ -1,4 +1,5 @@
 // Translates a settings file or a script to the picked release.
+import ./faithful
 import ./flags
 import ./forms
 import ./line { Line }
@@ -11,6 +12,15 @@ pub data Translation { lines: List<Line> }
 
 // Returns none if the text is too long.
 pub fn translate(text: Str, job: Job) -> Translation? {
+  claim (result is none) == (text.char_count() > 100_000)
+  claim if result is some(Translation { lines }) {
+    lines.size == text.bytes.parts('\n').size and every at, one in lines {
+      one.number == at + 1
+        and one.text.bytes == text.bytes.parts('\n')[at]
+        and faithful.is_faithful(one, job, job.names())
+    }
+  }
+
   if text.char_count() > most_characters { return none }
 
   names = job.names()
@@ -24,9 +34,13 @@ pub fn translate(text: Str, job: Job) -> Translation? {
 // Holds the lines that are unsafe because of those around them. It goes from the top, so that it
 // knows whether a heading is held by the time it comes to the settings under it.
 fn hold_by_context(edit lines: List<Line>, job: Job) {
+  claim faithful.only_add_remarks(lines, old lines)
+
   var heading: Int? = none
   var first_joined = 0
   for at in 0..lines.size {
+    invariant faithful.only_add_remarks(lines, old lines)
+
     if forms.heading_of(lines[at].text) is not none {
       heading = at
       if job.release.is_before(job.beds_since) { lines[at].holds.push(:heading(job.beds_since)) }
@@ -45,6 +59,10 @@ fn hold_by_context(edit lines: List<Line>, job: Job) {
 
 // Without its heading, a bed's setting would apply to other beds.
 fn hold_if_setting(edit one: Line, heading_number: Int, job: Job) {
+  claim faithful.only_adds_remarks(one, old one)
+
+  if forms.is_comment(one.text) { return }
+
   settings = one.spots.filter_map(spot => job.setting_called(spot.name))
   if not settings.is_empty() or forms.assignment_of(one.text)?.is_spaced == true {
     one.holds.push(:under_heading(heading_number, settings))
@@ -52,8 +70,12 @@ fn hold_if_setting(edit one: Line, heading_number: Int, job: Job) {
 }
 
 fn hold_together(edit lines: List<Line>, start: Size, end: Size) {
+  claim faithful.only_add_remarks(lines, old lines)
+
   cause = lines[start..end].first_where(one => one.is_held())?.number else return
   for at in start..end {
+    invariant faithful.only_add_remarks(lines, old lines)
+
     if not lines[at].is_held() and not forms.is_comment(lines[at].text) {
       lines[at].holds.push(:joined(cause))
     }

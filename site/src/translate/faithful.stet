@@ -1,0 +1,80 @@
+// What it means for a line to be translated faithfully. Only claims use this.
+import ./forms { Number }
+import ./line { Edit, Line }
+import ./meaning { Job }
+import ./spotting { Spot }
+
+// A comment is left alone. Any other line is held, or else has just the edits that its names need.
+pub spec fn is_faithful(one: Line, job: Job, names: [Text]) -> Bool {
+  if forms.is_comment(one.text) {
+    one.edits.is_empty() and one.holds.is_empty() and one.flags.is_empty()
+  } else {
+    spotting.are_all_in(one.spots, one.text, names)
+      and (not one.holds.is_empty() or are_needed_edits(one.edits, one.spots, one.text, job))
+  }
+}
+
+pub spec fn are_needed_edits(edits: [Edit], spots: [Spot], text: Str, job: Job) -> Bool {
+  opaque
+
+  are_enough = every spot in spots { is_carried_over(spot, edits, text, job) }
+  are_enough and every made in edits {
+    any spot in spots {
+      renames(made, spot, text, job) or converts(made, spot, text, job)
+    }
+  }
+}
+
+// The name is the picked release's already, or is made so. If that changes the unit, its number is
+// converted too, unless it's given none, and is only named beside one that the line sets.
+pub spec fn is_carried_over(spot: Spot, edits: [Edit], text: Str, job: Job) -> Bool {
+  is_right_already = any feature in job.features {
+    job.means(spot.name, feature) and feature.name_in(job.release) == spot.name
+  }
+
+  is_right_already or any made in edits {
+    renames(made, spot, text, job)
+      and (made.change.rename().from.unit == made.change.rename().to.unit
+        or (made.change is :converted(_, _, _) and forms.value_after(text, spot.span.end) is none)
+        or any other in edits {
+          other.change == made.change and converts(other, spot, text, job)
+        })
+  }
+}
+
+// The edit puts the picked release's name in place of this one, and its change says so.
+pub spec fn renames(made: Edit, spot: Spot, text: Str, job: Job) -> Bool {
+  opaque
+
+  rename = made.change.rename()
+  job.is_right(rename, spot.name)
+    and made.span == spot.span
+    and spot.span.fits(text)
+    and rename.to.name is some(name)
+    and name != spot.name
+    and made.text == spotting.spaced_like(text[spot.span.start..spot.span.end], name)
+}
+
+// The edit puts the same time in the new unit in place of the number that this name is set to, and
+// its change gives both.
+pub spec fn converts(made: Edit, spot: Spot, text: Str, job: Job) -> Bool {
+  opaque
+
+  made.change is :converted(rename, old_time, new_time)
+    and job.is_right(rename, spot.name)
+    and forms.number_set_by(text, spot.span) == Number { span: made.span, value: old_time }
+    and rename.keeps_time(old_time, new_time)
+    and made.text.bytes == signed_decimal(new_time)
+}
+
+// Whether all that was done to the line is to hold or flag it, and not even that to a comment.
+pub spec fn only_adds_remarks(after: Line, before: Line) -> Bool {
+  identical(Line { ..after, holds: before.holds, flags: before.flags }, before)
+    and after.holds.size >= before.holds.size
+    and if forms.is_comment(before.text) { identical(after, before) }
+}
+
+pub spec fn only_add_remarks(after: [Line], before: [Line]) -> Bool {
+  after.size == before.size
+    and every at in 0..after.size { only_adds_remarks(after[at], before[at]) }
+}
