@@ -78,3 +78,32 @@ pub spec fn only_add_remarks(after: [Line], before: [Line]) -> Bool {
   after.size == before.size
     and every at in 0..after.size { only_adds_remarks(after[at], before[at]) }
 }
+
+// From left to right, with none overlapping another.
+pub spec fn are_in_order(edits: [Edit], size: Int) -> Bool {
+  every at, made in edits {
+    made.span.start <= made.span.end <= size
+      and (at == 0 or edits[at - 1].span.end <= made.span.start)
+  }
+}
+
+// The text as far as the end of its last edit, with the edits made.
+pub spec fn edited(text: [u8], edits: [Edit]) -> [u8] {
+  require are_in_order(edits, text.size)
+
+  last = edits.last() else return []
+  earlier = edits[..edits.size - 1]
+  edited(text, earlier) + text[end_of(earlier)..last.span.start] + last.text.bytes
+}
+
+pub spec fn end_of(edits: [Edit]) -> Int { edits.last()?.span.end else 0 }
+
+// Nothing changes in a line but by its edits, or else by the "# " that holds it.
+pub spec fn output_of(one: Line) -> [u8] {
+  text = one.text.bytes
+  if one.holds.is_empty() {
+    edited(text, one.edits) + text[end_of(one.edits)..]
+  } else {
+    "# ".bytes + text
+  }
+}

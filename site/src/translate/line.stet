@@ -18,7 +18,7 @@ pub fn Change.rename(self) -> Rename {
 }
 
 // Puts `text` in place of a stretch of the line. `change` is what the report says of that.
-pub data Edit { span: Span, text: Text, change: Change }
+pub data Edit { span: Span, text: Text, change: Change } where not text.has('\n')
 
 // Why a line can't be translated safely.
 pub type Hold =
@@ -38,8 +38,7 @@ pub type Flag =
   | unknown(name: Text)
   | stray_word(word: Text, name: Text)
 
-// `text` is the line as it was typed. Its edits are from left to right, and aren't made if it's
-// held.
+// `text` is the line as it was typed. Its edits aren't made if it's held.
 pub data Line {
   key number: Int,
   text: Text,
@@ -47,6 +46,20 @@ pub data Line {
   edits: List<Edit> = [],
   holds: List<Hold> = [],
   flags: List<Flag> = [],
+} where not text.has('\n') and are_in_order(edits, text.size)
+
+fn are_in_order(edits: [Edit], size: Size) -> Bool {
+  claim result == faithful.are_in_order(edits, size)
+
+  var done = 0
+  for at, one in edits {
+    invariant done == faithful.end_of(edits[..at]) and faithful.are_in_order(edits[..at], size)
+
+    if not (done <= one.span.start <= one.span.end <= size) { return false }
+    done = one.span.end
+  }
+
+  true
 }
 
 // `names` are the job's, which are listed just once for all of its lines.
@@ -133,10 +146,17 @@ fn piece(text: Str, is_new: Bool) -> Piece {
 
 // The line as it comes out, with what's new in it highlighted.
 pub fn Line.pieces(self) -> List<Piece> {
+  claim highlight.text_of(result) == faithful.output_of(self)
+  claim every one in result { not one.text.has('\n') }
+
   if @is_held() { return [piece("# ", true), piece(@text, false)] }
 
   var pieces = List<Piece>(), done = 0
-  for one in @edits {
+  for at, one in @edits {
+    invariant done == faithful.end_of(@edits[..at])
+    invariant highlight.text_of(pieces) == faithful.edited(@text.bytes, @edits[..at])
+    invariant every made in pieces { not made.text.has('\n') }
+
     pieces.push(piece(@text[done..one.span.start], false))
     pieces.push(piece(one.text, true))
     done = one.span.end
@@ -147,8 +167,15 @@ pub fn Line.pieces(self) -> List<Piece> {
 }
 
 pub fn Line.output(self) -> Text {
+  claim result.bytes == faithful.output_of(self) and not result.has('\n')
+
+  pieces = @pieces()
   var output = ""
-  for one in @pieces() { output.add(one.text) }
+  for at, one in pieces {
+    invariant output.bytes == highlight.text_of(pieces[..at]) and not output.has('\n')
+
+    output.add(one.text)
+  }
 
   output
 }

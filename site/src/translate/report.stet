@@ -2,11 +2,20 @@
 import ../manual/feature { Feature }
 import ../manual/manual { Manual }
 import ../manual/section { Section }
+import ./faithful
 import ./line { Change, Flag, Hold, Line }
 import ./meaning { Job }
 
 // The lines that get an entry: those that are held, and then those that are changed or flagged.
 pub fn entries_of(lines: [Line]) -> List<Line> {
+  claim every one in lines {
+    if faithful.output_of(one) != one.text.bytes { result.has(one) }
+  }
+
+  claim every one: Line {
+    result.has(one) == (lines.has(one) and one.holds.size + one.edits.size + one.flags.size > 0)
+  }
+
   lines.filter(one => one.is_held())
     + lines.filter(one => not one.is_held() and (one.is_changed() or one.is_flagged()))
 }
@@ -20,6 +29,10 @@ pub fn summary_of(lines: [Line]) -> Text {
 
 // What was done to the line, once each.
 pub fn changes_in(one: Line) -> List<Change> {
+  claim every change: Change {
+    result.has(change) == (one.holds.is_empty() and any made in one.edits { made.change == change })
+  }
+
   if one.is_held() { return [] }
 
   var changes = List<Change>()
@@ -32,6 +45,10 @@ pub fn changes_in(one: Line) -> List<Change> {
 
 // The sections that explain what a line's entry is about, if the picked release has them.
 pub fn links_for(one: Line, manual: Manual, job: Job) -> List<Section> {
+  claim every section in result {
+    manual.sections.has(section) and section.exists_in(job.release)
+  }
+
   features = one.holds.flat_map(hold => features_held(hold, job))
     + changes_in(one).map(change => change.rename().feature)
     + one.flags.flat_map(flag => features_flagged(flag, job))

@@ -8,7 +8,7 @@ import ./meaning { Job }
 pub const most_characters = 100_000
 
 // A text that ends in a line break has an empty last line.
-pub data Translation { lines: List<Line> }
+pub data Translation { lines: List<Line> } where not lines.is_empty()
 
 // Returns none if the text is too long.
 pub fn translate(text: Str, job: Job) -> Translation? {
@@ -82,4 +82,21 @@ fn hold_together(edit lines: List<Line>, start: Size, end: Size) {
   }
 }
 
-pub fn Translation.output(self) -> Text { @lines.map(one => one.output()).join("\n") }
+pub fn Translation.output(self) -> Text {
+  claim result.bytes.parts('\n').size == @lines.size
+  claim every at, one in @lines { result.bytes.parts('\n')[at] == faithful.output_of(one) }
+
+  var output = @lines[0].output()
+  for at in 1..@lines.size {
+    invariant output.bytes.parts('\n').size == at
+    invariant every done in 0..at {
+      output.bytes.parts('\n')[done] == faithful.output_of(@lines[done])
+    }
+
+    next = @lines[at].output()
+    proof parts_join(output.bytes, '\n', next.bytes)
+    output.add("\n{next}")
+  }
+
+  output
+}
