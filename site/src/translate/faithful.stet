@@ -107,3 +107,39 @@ pub spec fn output_of(one: Line) -> [u8] {
     "# ".bytes + text
   }
 }
+
+// Half a command is never left to run: the first `count` lines are each held just if a line that's
+// joined to it is. An empty last line is only the end of the text.
+pub spec fn are_held_together(lines: [Line], count: Int) -> Bool {
+  every at in 1..min(count, lines.size) {
+    (one, next) = (lines[at - 1], lines[at])
+    is_joined = forms.is_continued(one.text) and not (at + 1 == lines.size and next.text.is_empty())
+    if is_joined and not forms.is_comment(one.text) and not forms.is_comment(next.text) {
+      one.holds.is_empty() == next.holds.is_empty()
+    }
+  }
+}
+
+pub spec fn is_under(lines: [Line], at: Int, above: Int) -> Bool {
+  0 <= above < at < lines.size
+    and forms.heading_of(lines[above].text) is not none
+    and every between in above + 1..at + 1 { forms.heading_of(lines[between].text) is none }
+}
+
+pub spec fn names_a_setting(one: Line, job: Job) -> Bool {
+  not forms.is_comment(one.text)
+    and any spot in one.spots { job.setting_called(spot.name) is not none }
+}
+
+// One bed's setting is never left to apply to others: a release that has no beds holds their
+// headings, and a held heading's settings are held.
+pub spec fn keep_beds_apart(lines: [Line], job: Job) -> Bool {
+  every at, one in lines {
+    is_unknown = forms.heading_of(one.text) is not none and Int(job.release) < Int(job.beds_since)
+    is_stranded = names_a_setting(one, job) and any above in 0..at {
+      is_under(lines, at, above) and not lines[above].holds.is_empty()
+    }
+
+    if is_unknown or is_stranded { not one.holds.is_empty() }
+  }
+}

@@ -7,6 +7,7 @@ import ./spotting
 
 pub fn add_to(edit lines: List<Line>, job: Job) {
   claim faithful.only_add_remarks(lines, old lines)
+  claim every at, one in lines { one.is_held() == (old lines)[at].is_held() }
 
   shared_names = job.names().filter(name => job.owners_of(name).size > 1)
   repeats = find_repeats(lines, job)

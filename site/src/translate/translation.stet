@@ -21,6 +21,10 @@ pub fn translate(text: Str, job: Job) -> Translation? {
     }
   }
 
+  claim if result is some(Translation { lines }) {
+    faithful.are_held_together(lines, lines.size) and faithful.keep_beds_apart(lines, job)
+  }
+
   if text.char_count() > most_characters { return none }
 
   names = job.names()
@@ -35,11 +39,38 @@ pub fn translate(text: Str, job: Job) -> Translation? {
 // knows whether a heading is held by the time it comes to the settings under it.
 fn hold_by_context(edit lines: List<Line>, job: Job) {
   claim faithful.only_add_remarks(lines, old lines)
+  claim faithful.are_held_together(lines, lines.size) and faithful.keep_beds_apart(lines, job)
 
   var heading: Int? = none
   var first_joined = 0
   for at in 0..lines.size {
     invariant faithful.only_add_remarks(lines, old lines)
+    invariant 0 <= first_joined <= at and (at < lines.size or first_joined == at)
+    invariant faithful.are_held_together(lines, first_joined)
+    invariant first_joined == 0
+      or first_joined == lines.size
+      or not forms.is_continued(lines[first_joined - 1].text)
+      or (first_joined + 1 == lines.size and lines[first_joined].text.is_empty())
+    invariant if heading is some(above) {
+      0 <= above < at and forms.heading_of(lines[above].text) is not none
+    }
+
+    invariant every done in (heading else -1) + 1..at { forms.heading_of(lines[done].text) is none }
+    invariant every done in 0..at {
+      if forms.heading_of(lines[done].text) is not none and job.release.is_before(job.beds_since) {
+        lines[done].is_held()
+      }
+    }
+
+    invariant every done in 0..at {
+      every above in 0..min(done, first_joined) {
+        if faithful.is_under(lines, done, above)
+            and lines[above].is_held()
+            and faithful.names_a_setting(lines[done], job) {
+          lines[done].is_held()
+        }
+      }
+    }
 
     if forms.heading_of(lines[at].text) is not none {
       heading = at
@@ -60,6 +91,7 @@ fn hold_by_context(edit lines: List<Line>, job: Job) {
 // Without its heading, a bed's setting would apply to other beds.
 fn hold_if_setting(edit one: Line, heading_number: Int, job: Job) {
   claim faithful.only_adds_remarks(one, old one)
+  claim if faithful.names_a_setting(one, job) { one.is_held() }
 
   if forms.is_comment(one.text) { return }
 
@@ -71,10 +103,21 @@ fn hold_if_setting(edit one: Line, heading_number: Int, job: Job) {
 
 fn hold_together(edit lines: List<Line>, start: Size, end: Size) {
   claim faithful.only_add_remarks(lines, old lines)
+  claim every at in 0..lines.size {
+    is_dragged = start <= at < end
+      and not forms.is_comment(lines[at].text)
+      and any other in start..end { (old lines)[other].is_held() }
+    lines[at].is_held() == ((old lines)[at].is_held() or is_dragged)
+  }
 
   cause = lines[start..end].first_where(one => one.is_held())?.number else return
   for at in start..end {
     invariant faithful.only_add_remarks(lines, old lines)
+    invariant every done in 0..lines.size {
+      lines[done].is_held()
+        == ((old lines)[done].is_held()
+          or (start <= done < at and not forms.is_comment(lines[done].text)))
+    }
 
     if not lines[at].is_held() and not forms.is_comment(lines[at].text) {
       lines[at].holds.push(:joined(cause))
