@@ -155,7 +155,6 @@ pub fn Line.pieces(self) -> List<Piece> {
   for at, one in @edits {
     invariant done == faithful.end_of(@edits[..at])
     invariant highlight.text_of(pieces) == faithful.edited(@text.bytes, @edits[..at])
-    invariant every made in pieces { not made.text.has('\n') }
 
     pieces.push(piece(@text[done..one.span.start], false))
     pieces.push(piece(one.text, true))
@@ -169,13 +168,8 @@ pub fn Line.pieces(self) -> List<Piece> {
 pub fn Line.output(self) -> Text {
   claim result.bytes == faithful.output_of(self) and not result.has('\n')
 
-  pieces = @pieces()
   var output = ""
-  for at, one in pieces {
-    invariant output.bytes == highlight.text_of(pieces[..at]) and not output.has('\n')
-
-    output.add(one.text)
-  }
+  for one in @pieces() { output.add(one.text) }
 
   output
 }

@@ -121,10 +121,6 @@ pub fn find_names(line: Str, names: [Text]) -> List<Spot> {
 
   var spots = List<Spot>(), free = 0
   for start in 0..line.size {
-    invariant every spot in spots {
-      names.has(spot.name) and stands_at(line, spot.span, spot.name)
-    }
-
     invariant free <= start
       or (spots.last() is some(last) and last.span.start <= start and last.span.end == free)
     invariant every name in names {

@@ -44,7 +44,6 @@ fn hold_by_context(edit lines: List<Line>, job: Job) {
   var heading: Int? = none
   var first_joined = 0
   for at in 0..lines.size {
-    invariant faithful.only_add_remarks(lines, old lines)
     invariant 0 <= first_joined <= at and (at < lines.size or first_joined == at)
     invariant faithful.are_held_together(lines, first_joined)
     invariant first_joined == 0
@@ -112,13 +111,6 @@ fn hold_together(edit lines: List<Line>, start: Size, end: Size) {
 
   cause = lines[start..end].first_where(one => one.is_held())?.number else return
   for at in start..end {
-    invariant faithful.only_add_remarks(lines, old lines)
-    invariant every done in 0..lines.size {
-      lines[done].is_held()
-        == ((old lines)[done].is_held()
-          or (start <= done < at and not forms.is_comment(lines[done].text)))
-    }
-
     if not lines[at].is_held() and not forms.is_comment(lines[at].text) {
       lines[at].holds.push(:joined(cause))
     }
@@ -136,9 +128,7 @@ pub fn Translation.output(self) -> Text {
       output.bytes.parts('\n')[done] == faithful.output_of(@lines[done])
     }
 
-    next = @lines[at].output()
-    proof parts_join(output.bytes, '\n', next.bytes)
-    output.add("\n{next}")
+    output.add("\n{@lines[at].output()}")
   }
 
   output
