@@ -18,8 +18,10 @@ pub fn is_continued(line: Str) -> Bool { line.trim_suffix("\r").ends_with("\\") 
 pub fn heading_of(line: Str) -> Str? {
   claim if is_comment(line) { result is none }
 
-  (inside, some(rest)) =
-    (try line.trim_start_chars(blanks).strip_prefix("[")).cut(']') else return none
+  if is_comment(line) { return none }
+
+  // A pasted text can have a byte order mark or a no-break space, which mustn't hide a heading.
+  (inside, some(rest)) = (try unicode.trim(line).strip_prefix("[")).cut(']') else return none
   if inside.is_blank() or inside.has('[') or not is_blank_or_comment(rest) { return none }
 
   // A shell's test has a space after its bracket, and then an option, a variable or a comparison.

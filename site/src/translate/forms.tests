@@ -2,6 +2,7 @@ test "a heading is alone on its line, but for spaces and a comment" {
   for (text, bed) in [
     ("[cucumbers]", "cucumbers"),
     ("\t[ cucumbers ]  # north side", "cucumbers"),
+    ("\u{feff}[cucumbers]\u{a0}", "cucumbers"),
     ("[cold-frame #2]\r", "cold-frame #2"),
     ("[\"Süße Erbsen\"]", "\"Süße Erbsen\""),
   ] {
