@@ -47,3 +47,18 @@ test "the limit is on characters, however many bytes they take" {
   expect translate(mark.repeat(100_000), job_in(:v3)) is not none
   expect translate(mark.repeat(100_001), job_in(:v3)) is none
 }
+
+test "a name is translated or held whatever is on its line, and no line is lost" (
+  before: Text,
+  after: Text,
+  release: Release,
+) {
+  text = "ventTemp {before} reset{after}[{before}]\n{after} = {before}"
+  output = output_in(release, text)
+  name = [
+    "ventTemp", "ventOpenTemp", "ventOpenTemp", "vent_setpoint", "cooling_setpoint",
+    "climate.cool_above",
+  ][Int(release)]
+  expect output.starts_with("{name} ") or output.starts_with("# ventTemp ")
+  expect output.count("\n") == text.count("\n")
+}
