@@ -21,8 +21,8 @@ Pick your release and type. You get highlighted excerpts, grouped by chapter.
   changes from the one before.
 - **Translating.** While nothing is searched for, the third tab takes a settings file or a script,
   and shows it with your release's names, a Copy button and a report.
-- **Keys.** `/` or Ctrl+K goes to the field. From there Enter goes to the best result, and the arrows
-  to the rest. The arrows are left to the browser while Shift, Ctrl, Alt or Meta is held.
+- **Keys.** `/` or Ctrl+K goes to the field. From there Enter goes to the best result, and the
+  arrows to the rest. The arrows are left to the browser while Shift, Ctrl, Alt or Meta is held.
 
 The address holds the query, the release and the open section. The release that you pick is
 remembered, and a link to another doesn't replace it. A first visit starts at 3.0. The text to
@@ -136,8 +136,12 @@ Its **limits**:
   rewrite a file's syntax between `sprig.ini` and `sprig.toml`.
 - A held line is only commented out, which can leave an `if` without its `fi`. And translating back
   doesn't release it. So read the report before you use the text.
+- A long translation is only drawn near where you've scrolled to, so take it with Copy. At the
+  limit, a key takes about a fifth of a second, and longer if there are tens of thousands of lines.
 
 ## The rules, and what's proved
+
+### The search
 
 All but the last are claims on `search`, in site/src/search/search.stet. They're proved for any
 manual, query and release.
@@ -215,6 +219,42 @@ These are only tested:
   match an excerpt shows, which spelling is offered, and the table of contents.
 - Everything that's drawn. Page tests read it back, and use the keys, Back and a phone's screen.
 
+### The translation
+
+These are claims in site/src/translate, proved for any text, features and releases. faithful.stet
+says what they mean.
+
+1. **On a line that isn't a comment and isn't held, every name is found, and is left as or changed to
+   the picked release's name for the feature that was meant.** That's the only feature that has had
+   the name, or else the only one that had it in the "Written for" release. So `sprig reset` is never
+   taken for the command that it wasn't, or for either if you're not sure. A name that starts inside
+   another isn't covered, but Sprig has none that could.
+2. **A time lasts as long as before.** If a name that's followed by = is changed to one with another
+   unit, its number is converted exactly, between minutes and seconds.
+3. **No line is lost, added or moved.** A comment comes out as it was, and has no entry. A held line
+   only gets "# " in front. In any other, nothing changes but those names and times.
+4. **Every change is reported.** Just the lines that are held, changed or flagged have entries, and
+   a changed line's entry lists each change.
+5. **An entry only links to sections that the picked release has.**
+6. **Two lines that a backslash joins are both held, or neither is,** unless one is a comment. A
+   release without beds holds every heading, and under a held heading, every line that names a
+   setting is held.
+7. **A text is refused just when it has more than 100,000 characters.**
+
+That a line's changes are in order, don't overlap and have no line break is checked whenever one is
+made. The proofs suppose that the code which a claim calls returns.
+
+These are only tested, most of them against a slow translation that shares no code with it:
+
+- The helpers that the claims share with the code: what counts as touching a name, how a command's
+  spaces are kept, and which lines are comments, headings, continued or in the form of a time.
+- That no line is held without cause, that a pump name with no time is held, all the flags, and that
+  a changed name makes no new one with its neighbors.
+- That Sprig's names have the right units, and that a translation doesn't panic.
+- The report's order, counts, reasons and wording, that it has the links that it should, and
+  everything that's drawn or copied, apart from the message for a browser that won't copy.
+- That the text outlasts a search, and is never in the address or in storage.
+
 To check it all, run `stet prove --thorough` and `stet test --thorough --scripts`.
 
 ## The code
@@ -224,14 +264,17 @@ To check it all, run `stet prove --thorough` and `stet test --thorough --scripts
 | manual/ | Releases, sections and features, and the reader of the manual's source |
 | search/ | Words, the index, names, ranking and excerpts. letters.stet and matching.stet only define what the claims mean |
 | search/proofs/ | Lemmas, kept out of the way of the code |
+| translate/ | Finding names in a text, what they mean, held and flagged lines, and the report. faithful.stet only defines what the claims mean |
 | sprig/ | The manual, in manual.txt, and its features' names. Mentioning a feature in a release that lacks it stops the build |
 | app.stet, keys.stet, views/ | The page. Nothing else has vars or views |
 
-The page uses Stet's look, icons, dialog, tabs, shortcuts, list_keys, data_table, code_view and
-diff_view. It leaves out these, which might have fit:
+The page uses Stet's look, icons, dialog, tabs, toasts, shortcuts, list_keys, data_table and its
+pagination, code_view and its field, and diff_view. It leaves out these, which might have fit:
 
 - combobox, since its list would cover results that already follow each key.
 - tree_view, since the contents are ordinary links, with every chapter in view at once.
 - panes, since the drawer for reading works on a phone too.
 - tooltips, since nothing here should need a pointer to be read.
-- code_view within excerpts, since it marks whole lines and an excerpt marks words.
+- code_view within excerpts and for the translation, since it marks whole lines and they mark words.
+- diff_view for the translation, since it shows two texts, and works out for itself what changed.
+- data_table for the report, whose entries are paragraphs in a fixed order.
