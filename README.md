@@ -20,7 +20,8 @@ Pick your release and type. You get highlighted excerpts, grouped by chapter.
 - **Reading.** A result opens its whole section, with a tab for each wording that it has had and the
   changes from the one before.
 - **Translating.** While nothing is searched for, the third tab takes a settings file or a script,
-  and shows it with your release's names, a Copy button and a report.
+  and shows it with your release's names, a Copy button and a report. "Accept changes" puts the
+  changed lines into the box, so that the report lists what's left to do, and "Undo" takes that back.
 - **Keys.** `/` or Ctrl+K goes to the field. From there Enter goes to the best result, and the
   arrows to the rest. The arrows are left to the browser while Shift, Ctrl, Alt or Meta is held.
 
@@ -138,6 +139,29 @@ Its **limits**:
   doesn't release it. So read the report before you use the text.
 - A long translation is only drawn near where you've scrolled to, so take it with Copy. At the
   limit, a key takes about a fifth of a second, and longer if there are tens of thousands of lines.
+
+## Accepting the changes
+
+**Accept changes** is beside the report's first line whenever that counts a changed line. It puts
+the translated form of each changed line into the box, flagged or not, and alters no other. A held
+line stays as you typed it, without the "# ", and stays in the report. If the box would have more
+than 100,000 characters, nothing changes, and a message gives the limit.
+
+The box is then translated again, and accepting mustn't change what `sprig reset` is taken for:
+
+- If an accepted line gets that name, and "Written for" would take it for the other command or for
+  neither, "Written for" becomes the picked release, and a message says so. Otherwise it's left alone.
+- But if a held line has `sprig reset` too, that would change what the held line means. Then "Written
+  for" stays, and so do the lines that would get the name, which are still listed as changed. The
+  rest are accepted, and a message asks you to mend the held line first.
+
+**Undo** takes back the latest acceptance, and gives you the text and the "Written for" that you had.
+It's offered until you use it, edit the text, pick another release or choose another "Written for".
+It outlasts searching, reading, the other tabs and the report's pages, even if Back or a search's
+"Look in the 5.0 manual" changes the release. What it keeps is never stored or put in the address.
+
+Each button hands the focus to the other. If there's then nothing to accept, Undo leaves it on the
+report's first line. To reach them from the box, press Escape and then Tab.
 
 ## The rules, and what's proved
 
