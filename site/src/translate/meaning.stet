@@ -92,7 +92,7 @@ pub fn Job.setting_called(self, name: Str) -> Feature? {
   @owners_of(name).first_where(feature => feature.kind == :setting)
 }
 
-fn Job.feature_meant_by(self, name: Str) -> Feature? {
+pub fn Job.feature_meant_by(self, name: Str) -> Feature? {
   claim if result is some(feature) { @means(name, feature) }
 
   owners = @owners_of(name)
