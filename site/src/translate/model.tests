@@ -5,6 +5,7 @@ import ../manual/feature { Feature }
 import ../manual/release { Release }
 import ../sprig/names { features }
 import ../sprig/sprig { handbook }
+import ./acceptance
 import ./helpers { job_in }
 import ./report
 import ./translation
@@ -219,6 +220,74 @@ test "so is every name, from each release that has it to every other" {
         text = "{feature.name_in(from) else ""} = 120"
         output = translation.translate(text, job_in(to, from))?.output()
         expect output == model([text], to, from)[0].0
+      }
+    }
+  }
+}
+
+fn has_sprig_reset(text: Str) -> Bool {
+  tokens = tokens_of(text).map(token => if token.is_blank() { " " } else { token })
+  not text.trim().starts_with("#") and "|{tokens.join("|")}|".contains("|sprig| |reset|")
+}
+
+fn reset_in(release: Release?) -> Str {
+  match release {
+    some(:v1 | :v2 | :v3) => "restarts"
+    some(:v5 | :v6) => "erases"
+    else => "is unsettled"
+  }
+}
+
+// The box's lines after accepting, and what they're then written for.
+fn model_accepted(
+  texts: [Text],
+  release: Release,
+  written_for: Release?,
+) -> (List<Text>, Release?) {
+  lines = model(texts, release, written_for)
+  is_at_stake = reset_in(release) != reset_in(written_for)
+    and lines.any(one => not one.1 and has_sprig_reset(one.0))
+  is_clash = is_at_stake and lines.any(one => one.1 and has_sprig_reset(one.0.trim_prefix("# ")))
+  accepted = List.filled_by(texts.size, at => {
+    (output, is_held, _) = lines[at]
+    if is_held or (is_clash and has_sprig_reset(output)) { texts[at] } else { output }
+  })
+
+  (accepted, if is_at_stake and not is_clash { release } else { written_for })
+}
+
+const commands: List<Text> = ["sprig reset", "sprig wipe", "sprig restart", "sprig reset lampHours"]
+
+test "any text is accepted as the plain model has it, and still means what it did" {
+  set_time_limit(120s)
+  release = Release.all[each(0..6)]
+  var rng = random.new(u64(Int(release)))
+  for _ in 0..200 {
+    written_for = Release.all.get(rng.below(7))
+    texts = List.filled_by(1 + rng.below(8), _ => {
+      if rng.below(4) == 0 { commands[rng.below(commands.size)] } else { any_line(edit rng) }
+    })
+
+    text = texts.join("\n") + "\n"
+    job = job_in(release, written_for)
+    before = translation.translate(text, job) else panic("It's too long.")
+    accepted = acceptance.accept(before, job) else panic("It would be too long.")
+    (lines, now_for) = model_accepted(texts, release, written_for)
+    expect (text, accepted.draft.text, accepted.draft.written_for)
+      == (text, lines.join("\n") + "\n", now_for)
+
+    // The translation is the same, with the same lines held and flagged, and no more to change.
+    after = translation.translate(accepted.draft.text, job_in(release, now_for))
+      else panic("It's too long.")
+    expect after.lines.map(one => (one.output(), one.is_held(), one.is_flagged()))
+      == before.lines.map(one => (one.output(), one.is_held(), one.is_flagged()))
+    expect after.lines.filter(one => one.is_changed()).map(one => one.number) == accepted.left
+
+    // In 4.0, restarting and erasing each have a name that's never been the other's.
+    for at, typed in texts {
+      (was, now) = (draft_of(typed, :v4, written_for), draft_of(lines[at], :v4, now_for))
+      if commands.has(typed) {
+        expect (was.output, was.is_held) == (now.output, now.is_held)
       }
     }
   }
