@@ -13,6 +13,7 @@ import ./views/home { Home }
 import ./views/masthead { Masthead }
 import ./views/reader { Reader }
 import ./views/results { ResultList }
+import ./views/translator
 
 live sprig_index = Index(handbook)
 
@@ -38,6 +39,7 @@ view Page(
 
   // Only a pick is remembered. Following someone's link says nothing of what the reader runs.
   fn pick(picked: Release) {
+    if picked != @chosen { translator.move_on() }
     @release = picked
     @last_pick.set(picked.name)
   }

@@ -3,8 +3,8 @@ import test_tabs { BrowserTab, TabStorageArea, css, open_tab, role }
 
 with test_tabs
 
-const box = "Settings or script"
-const translate_tab = "Translate settings or a script"
+pub const box = "Settings or script"
+pub const translate_tab = "Translate settings or a script"
 
 const settings = """
   # dryLevel tuned in May
@@ -15,7 +15,7 @@ const settings = """
   SMSGatewayURL = secret
   """
 
-fn open_with(release: Str, text: Str) -> BrowserTab {
+pub fn open_with(release: Str, text: Str) -> BrowserTab {
   tab = open_tab("/?release={release}")
   tab.click(translate_tab)
   tab.paste(box, text)
@@ -23,14 +23,14 @@ fn open_with(release: Str, text: Str) -> BrowserTab {
 }
 
 // What Copy gives, which is also what's shown, though a test reads that without its extra spaces.
-fn copy_from(tab: BrowserTab) -> Text {
+pub fn copy_from(tab: BrowserTab) -> Text {
   tab.click("Copy")
   copied = tab.copied() else panic("Nothing was copied.")
   expect tab.texts(css(".line")).join(" ").words().list() == copied.words().list()
   copied
 }
 
-fn summary_of(tab: BrowserTab) -> Text { tab.texts(css("#report [role=status]")).join("") }
+pub fn summary_of(tab: BrowserTab) -> Text { tab.texts(css("#report [role=status]")).join("") }
 
 fn entries_of(tab: BrowserTab) -> List<Text> { tab.texts(css(".entry")) }
 
@@ -165,7 +165,7 @@ test "a setting that's set twice and an unknown name are flagged, and still tran
   ]
 }
 
-fn is_kept_to_itself(tab: BrowserTab) -> Bool {
+pub fn is_kept_to_itself(tab: BrowserTab) -> Bool {
   areas: List<TabStorageArea> = [:local, :session, :device, :tab, :unsent]
   stored = areas.flat_map(area => tab.stored_keys(area).filter_map(key => tab.stored(area, key)))
   not (stored + [tab.address()]).any(text => text.contains("secret"))

@@ -1,5 +1,6 @@
 #report { display: grid; grid-template-columns: minmax(0, 1fr); gap: 0.75rem; margin-top: 1.5rem; }
 p { margin: 0; }
+.first-line { display: flex; flex-wrap: wrap; gap: 0.75rem 1rem; align-items: center; min-height: 2.5rem; }
 [role="status"] { font: 1.4rem var(--font-heading); }
 
 ul { margin: 0; padding: 0; list-style: none; }

@@ -12,7 +12,8 @@ import ./section_link { SectionLink }
 
 const page_size = 100
 
-pub view ReportList(lines: [Line], manual: Manual, job: Job) {
+// `children` go beside the first line, which gets the focus if one of them goes while it has it.
+pub view ReportList(lines: [Line], manual: Manual, job: Job, children: view()) {
   var wanted_page = 1
   live entries = report.entries_of(lines)
   live page_count = max(@entries.size.ceil_div(page_size), 1)
@@ -21,7 +22,10 @@ pub view ReportList(lines: [Line], manual: Manual, job: Job) {
   live page = min(@wanted_page, @page_count)
 
   <section id="report" aria-label="Report">
-    <p role="status">{report.summary_of(lines)}</p>
+    <div class="first-line" tabindex="-1">
+      <p role="status">{report.summary_of(lines)}</p>
+      children()
+    </div>
     if @page_count > 1 {
       <pagination.Pagination
         page={@page}

@@ -5,6 +5,7 @@ import widgets/toasts
 import ../manual/manual { Manual }
 import ../manual/release { Release }
 import ../sprig/names
+import ../translate/acceptance { Draft }
 import ../translate/meaning { Job }
 import ../translate/translation { Translation }
 import ./marked { Marked }
@@ -19,20 +20,38 @@ const example = """
   SMSGatewayURL = example
   """
 
+// What has to be said about the last press of "Accept changes".
+type Notice = too_long | moved(name: Text, release: Release) | left(name: Text, numbers: List<Int>)
+
 // These outlast the view, which goes during a search. The text may hold passwords, so it's kept
 // nowhere else.
-var text = ""
-var written_for: Release? = none
+var draft = Draft {}
+var notice: Notice? = none
+
+// The reader has edited the text, or made another choice.
+pub fn move_on() { @notice = none }
+
+fn accept_changes(translated: Translation, job: Job) {
+  accepted = acceptance.accept(translated, job) else {
+    @notice = :too_long
+    return
+  }
+
+  @draft = accepted.draft
+  @notice = accepted.name_at_stake.map(name => {
+    if accepted.left.is_empty() { Notice.moved(name, job.release) } else { Notice.left(name, accepted.left) }
+  })
+}
 
 pub view Translator(manual: Manual, release: Release) {
   live job = Job {
     features: manual.features,
     beds_since: names.beds_since,
-    written_for: @written_for,
+    written_for: @draft.written_for,
     release,
   }
 
-  live translated = translation.translate(@text, @job)
+  live translated = translation.translate(@draft.text, @job)
 
   <div id="translator">
     <div class="sides">
@@ -42,8 +61,11 @@ pub view Translator(manual: Manual, release: Release) {
           <label>
             "Written for"
             <select
-              value={@written_for?.name else ""}
-              on.change={@written_for = Release.from_name(value)}
+              value={@draft.written_for?.name else ""}
+              on.change={
+                @draft.written_for = Release.from_name(value)
+                move_on()
+              }
             >
               <option value="">"Not sure"</option>
               for choice in Release.all { <option value={choice.name}>{choice.number}</option> }
@@ -56,27 +78,28 @@ pub view Translator(manual: Manual, release: Release) {
             aria-label="Settings or script"
             autocomplete="off"
             spellcheck="false"
-            value={edit @text}
+            value={edit @draft.text}
+            on.input={move_on()}
           />
         </div>
       </section>
       <section>
         <div class="bar">
           <h2>"For Sprig {release.number}"</h2>
-          if not @text.is_empty() and @translated is some(done) {
+          if not @draft.text.is_empty() and @translated is some(done) {
             <button on.click={await copy_out(done.output())}>
               <Icon name={icons.clipboard_copy}/>"Copy"
             </button>
           }
         </div>
-        if @text.is_empty() {
+        if @draft.text.is_empty() {
           <div class="empty">
             <p>
               "Paste a settings file or a script from any release. It isn’t stored or sent anywhere."
             </p>
             <button
               on.click={
-                @text = example
+                @draft.text = example
                 Window.focus("source")
               }
             >
@@ -92,11 +115,37 @@ pub view Translator(manual: Manual, release: Release) {
         }
       </section>
     </div>
-    if not @text.is_empty() and @translated is some(done) {
-      <ReportList lines={done.lines} manual={manual} job={@job}/>
+    if not @draft.text.is_empty() and @translated is some(done) {
+      <ReportList lines={done.lines} manual={manual} job={@job}>
+        if done.lines.any(one => one.is_changed()) {
+          <button id="accept" class="primary" on.click={accept_changes(done, @job)}>
+            <Icon name={icons.check}/>"Accept changes"
+          </button>
+        }
+        if @notice is some(notice) { <NoticeText notice={notice}/> }
+      </ReportList>
     }
     <toasts.ToastList/>
   </div>
+}
+
+view NoticeText(notice: Notice) {
+  <p class="notice alert {if notice is :too_long { "danger" } else { "warning" }}" role="alert">
+    <span>
+      match notice {
+        :too_long => "Nothing was changed, since your text would have been too long. The limit is {translation.most_characters.with_commas()} characters."
+        :moved(name, release) => {
+          "“Written for” is now {release.number}, so that the accepted " <code>{name}</code> " keeps its meaning."
+        }
+        :left(name, numbers) => {
+          "Line {numbers[0].with_commas()} "
+          if numbers.size == 1 { "wasn’t" } else { "and {(numbers.size - 1).with_noun("other", "others")} weren’t" }
+          " accepted, since a new " <code>{name}</code>
+          " would be confused with the one on a held line. Mend the held line first."
+        }
+      }
+    </span>
+  </p>
 }
 
 fn copy_out(output: Text) {
