@@ -1,6 +1,6 @@
 // Accepting a translation's changes, and undoing that.
 import test_tabs { BrowserTab, css, role }
-import ./translate_page { box, copy_from, open_with, summary_of }
+import ./translate_page { box, copy_from, is_kept_to_itself, open_with, summary_of, translate_tab }
 
 with test_tabs
 
@@ -41,22 +41,24 @@ test "accepting puts the changed lines in the box, and leaves a report of what's
   expect tab.value(box) == accepted and tab.value("Written for") == ""
   expect summary_of(tab) == "Changed 0 lines, held 2, flagged 1."
   expect listed_in(tab) == ["Line 5 Held", "Line 6 Held", "Line 4 Flagged"]
-  expect not tab.is_visible(accept) and alerts_of(tab) == []
+  expect tab.is_visible("Undo") and not tab.is_visible(accept) and alerts_of(tab) == []
 }
 
-test "a mended line can be accepted in its turn" {
+test "a mended line can be accepted in its turn, and Undo takes back only that" {
   tab = open_accepted()
   mended = accepted.replace("venttemp", "ventTemp")
   tab.type(box, mended)
-  expect summary_of(tab) == "Changed 1 line, held 2, flagged 0."
+  expect summary_of(tab) == "Changed 1 line, held 2, flagged 0." and not tab.is_visible("Undo")
   tab.click(accept)
   expect tab.value(box) == accepted.replace("venttemp", "climate.cool_above")
+  tab.click("Undo")
+  expect tab.value(box) == mended and not tab.is_visible("Undo")
 }
 
 test "what's accepted can be translated for another release" {
   tab = open_accepted()
   tab.click("1.0 Alder")
-  expect tab.value(box) == accepted
+  expect tab.value(box) == accepted and not tab.is_visible("Undo")
   expect summary_of(tab) == "Changed 2 lines, held 1, flagged 1."
   tab.click(accept)
   expect tab.value(box) == typed
@@ -94,7 +96,7 @@ test "past the limit nothing changes, and a message gives it" {
   expect alerts_of(tab) == [
     "Nothing was changed, since your text would have been too long. The limit is 100,000 characters.",
   ]
-  expect tab.value(box) == text and tab.is_focused(accept)
+  expect tab.value(box) == text and tab.is_focused(accept) and not tab.is_visible("Undo")
   tab.click("5.0 Elder")
   expect alerts_of(tab) == []
 }
@@ -130,11 +132,122 @@ test "a held sprig reset stays held, and a line that would be confused with it w
   tab.type(box, "sprig wipe\nsprig wipe\nsprig reset")
   expect alerts_of(tab) == []
   tab.click(accept)
-  expect alerts_of(tab) == ["Line 1 and 1 other weren’t {why}"]
+  expect alerts_of(tab) == ["Line 1 and 1 other weren’t {why}"] and not tab.is_visible("Undo")
 
   tab.type("Written for", "2.0")
   expect alerts_of(tab) == []
   tab.click(accept)
   expect tab.value(box) == "sprig reset\nsprig reset\nsprig restart"
   expect listed_in(tab) == [] and tab.value("Written for") == "v6"
+}
+
+test "Undo outlasts reading and searching, and what it keeps is never stored" {
+  tab = open_with("v6", typed)
+  always(
+    () => is_kept_to_itself(tab),
+    () => {
+      tab.click(accept)
+      tab.click("Running grow lamps")
+      tab.click("Close")
+      tab.type("Search", "tank")
+      tab.click("Clear")
+      tab.click(translate_tab)
+      tab.click("Undo")
+    },
+  )
+
+  expect tab.value(box) == typed and not tab.is_visible("Undo")
+  expect summary_of(tab) == "Changed 2 lines, held 2, flagged 1."
+}
+
+test "Undo gives back Written for too" {
+  tab = open_with("v3", "sprig restart\nsprig reset")
+  tab.type("Written for", "5.0")
+  tab.click(accept)
+  expect tab.value(box) == "sprig reset\nsprig wipe" and tab.value("Written for") == "v3"
+  tab.click("Undo")
+  expect tab.value(box) == "sprig restart\nsprig reset" and tab.value("Written for") == "v5"
+  expect alerts_of(tab) == []
+}
+
+test "any edit ends the offer, even one that's taken back" {
+  tab = open_accepted()
+  tab.press_in(box, "left")
+  expect tab.is_visible("Undo")
+  tab.press(each("x", "enter", "tab", "backspace"))
+  expect tab.value(box) != accepted and not tab.is_visible("Undo")
+  tab.type(box, accepted)
+  expect tab.value(box) == accepted and not tab.is_visible("Undo")
+}
+
+test "so does another Written for" {
+  tab = open_accepted()
+  tab.type("Written for", "2.0")
+  expect not tab.is_visible("Undo")
+  tab.type("Written for", "Not sure")
+  expect not tab.is_visible("Undo")
+}
+
+test "so does another release, even during a search, but not a press on the same one or on Copy" {
+  tab = open_accepted()
+  tab.click("6.0 Fig")
+  tab.click("Copy")
+  expect tab.is_visible("Undo")
+  tab.type("Search", "tank")
+  tab.click("1.0 Alder")
+  tab.click("6.0 Fig")
+  tab.click("Clear")
+  tab.click(translate_tab)
+  expect tab.value(box) == accepted and not tab.is_visible("Undo")
+}
+
+test "a press that accepts nothing leaves the offer" {
+  text = "logDays = 1\nsprig wipe\nsprig reset"
+  tab = open_with("v6", text)
+  tab.click(accept)
+  tab.click(accept)
+  tab.click("Undo")
+  expect tab.value(box) == text
+}
+
+// A search that leads to another release isn't a choice in the picker.
+fn open_accepted_and_look_in_v4() -> BrowserTab {
+  tab = open_with("v6", "moisture_threshold = 35")
+  tab.click(accept)
+  tab.type("Search", "SMSGatewayURL")
+  tab.click("Look in the 4.0 manual")
+  tab.click("Clear")
+  tab.click(translate_tab)
+  tab
+}
+
+test "if Undo leaves nothing to accept, the report's first line gets the focus" {
+  tab = open_accepted_and_look_in_v4()
+  tab.press_in("Undo", "enter")
+  expect tab.value(box) == "moisture_threshold = 35" and not tab.is_visible(accept)
+  expect tab.is_focused(css("#report .first-line"))
+}
+
+test "after two acceptances in a row, Undo takes back just the second" {
+  tab = open_accepted_and_look_in_v4()
+  tab.click(accept)
+  tab.click("Undo")
+  expect tab.value(box) == "watering.start_below = 35" and not tab.is_visible("Undo")
+}
+
+test "on a phone, accepting is done and undone from the keyboard, and doesn't widen the page" {
+  set_time_limit(120s)
+  tab = open_with("v6", typed)
+  tab.resize(390, 800)
+  for key in ["escape", "tab", "tab", "tab"] { tab.press(key) }
+  for key in ["enter", "space"] {
+    expect tab.is_focused(accept) and not tab.overflows_horizontally(css("html"))
+    tab.press(key)
+    expect tab.value(box) == accepted
+    expect tab.is_focused("Undo") and not tab.overflows_horizontally(css("html"))
+    tab.press(key)
+    expect tab.value(box) == typed
+  }
+
+  expect tab.is_focused(accept)
 }

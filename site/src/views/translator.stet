@@ -1,6 +1,7 @@
 // The tab in which someone's settings file or script is translated to their release.
 import icons { Icon }
 import extra/code_view
+import extra/undo
 import widgets/toasts
 import ../manual/manual { Manual }
 import ../manual/release { Release }
@@ -26,10 +27,14 @@ type Notice = too_long | moved(name: Text, release: Release) | left(name: Text, 
 // These outlast the view, which goes during a search. The text may hold passwords, so it's kept
 // nowhere else.
 var draft = Draft {}
+var history = undo.History<Draft>.new(max_steps: 1)
 var notice: Notice? = none
 
-// The reader has edited the text, or made another choice.
-pub fn move_on() { @notice = none }
+// Ends the offer of Undo and any notice, as an edit or another choice does.
+pub fn move_on() {
+  @history.clear()
+  @notice = none
+}
 
 fn accept_changes(translated: Translation, job: Job) {
   accepted = acceptance.accept(translated, job) else {
@@ -37,10 +42,20 @@ fn accept_changes(translated: Translation, job: Job) {
     return
   }
 
-  @draft = accepted.draft
+  if accepted.draft != @draft {
+    @history.record(replace(edit @draft, accepted.draft))
+    Window.focus("undo")
+  }
+
   @notice = accepted.name_at_stake.map(name => {
     if accepted.left.is_empty() { Notice.moved(name, job.release) } else { Notice.left(name, accepted.left) }
   })
+}
+
+fn undo_acceptance() {
+  @history.undo(edit @draft)
+  move_on()
+  Window.focus("accept")
 }
 
 pub view Translator(manual: Manual, release: Release) {
@@ -121,6 +136,9 @@ pub view Translator(manual: Manual, release: Release) {
           <button id="accept" class="primary" on.click={accept_changes(done, @job)}>
             <Icon name={icons.check}/>"Accept changes"
           </button>
+        }
+        if @history.can_undo() {
+          <button id="undo" on.click={undo_acceptance()}><Icon name={icons.undo_2}/>"Undo"</button>
         }
         if @notice is some(notice) { <NoticeText notice={notice}/> }
       </ReportList>
