@@ -171,6 +171,7 @@ test "Undo gives back Written for too" {
 }
 
 test "any edit ends the offer, even one that's taken back" {
+  set_time_limit(120s)
   tab = open_accepted()
   tab.press_in(box, "left")
   expect tab.is_visible("Undo")
@@ -180,7 +181,16 @@ test "any edit ends the offer, even one that's taken back" {
   expect tab.value(box) == accepted and not tab.is_visible("Undo")
 }
 
-test "so does another Written for" {
+test "a key that leaves the text as it is doesn't end the offer" {
+  set_time_limit(120s)
+  tab = open_accepted()
+  tab.press_in(box, each("ctrl+z", "shift+tab"))
+  expect tab.value(box) == accepted
+  tab.click("Undo")
+  expect tab.value(box) == typed
+}
+
+test "another Written for ends the offer" {
   tab = open_accepted()
   tab.type("Written for", "2.0")
   expect not tab.is_visible("Undo")

@@ -30,6 +30,9 @@ var draft = Draft {}
 var history = undo.History<Draft>.new(max_steps: 1)
 var notice: Notice? = none
 
+// The text as the last press left it. Ctrl+Z can send the box's input event without changing that.
+var text_after_press = ""
+
 // Ends the offer of Undo and any notice, as an edit or another choice does.
 pub fn move_on() {
   @history.clear()
@@ -39,6 +42,7 @@ pub fn move_on() {
 fn accept_changes(translated: Translation, job: Job) {
   accepted = acceptance.accept(translated, job) else {
     @notice = :too_long
+    @text_after_press = @draft.text
     return
   }
 
@@ -47,8 +51,13 @@ fn accept_changes(translated: Translation, job: Job) {
     Window.focus("undo")
   }
 
+  @text_after_press = @draft.text
   @notice = accepted.name_at_stake.map(name => {
-    if accepted.left.is_empty() { Notice.moved(name, job.release) } else { Notice.left(name, accepted.left) }
+    if accepted.left.is_empty() {
+      Notice.moved(name, job.release)
+    } else {
+      Notice.left(name, accepted.left)
+    }
   })
 }
 
@@ -94,7 +103,7 @@ pub view Translator(manual: Manual, release: Release) {
             autocomplete="off"
             spellcheck="false"
             value={edit @draft.text}
-            on.input={move_on()}
+            on.input={if value != @text_after_press { move_on() }}
           />
         </div>
       </section>
