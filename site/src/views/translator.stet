@@ -162,11 +162,17 @@ view NoticeText(notice: Notice) {
       match notice {
         :too_long => "Nothing was changed, since your text would have been too long. The limit is {translation.most_characters.with_commas()} characters."
         :moved(name, release) => {
-          "“Written for” is now {release.number}, so that the accepted " <code>{name}</code> " keeps its meaning."
+          "“Written for” is now {release.number}, so that the accepted "
+          <code>{name}</code>
+          " keeps its meaning."
         }
         :left(name, numbers) => {
           "Line {numbers[0].with_commas()} "
-          if numbers.size == 1 { "wasn’t" } else { "and {(numbers.size - 1).with_noun("other", "others")} weren’t" }
+          if numbers.size == 1 {
+            "wasn’t"
+          } else {
+            "and {(numbers.size - 1).with_noun("other", "others")} weren’t"
+          }
           " accepted, since a new " <code>{name}</code>
           " would be confused with the one on a held line. Mend the held line first."
         }
