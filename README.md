@@ -160,8 +160,8 @@ It's offered until you use it, edit the text, pick another release or choose ano
 It outlasts searching, reading, the other tabs and the report's pages, even if Back or a search's
 "Look in the 5.0 manual" changes the release. What it keeps is never stored or put in the address.
 
-Each button hands the focus to the other. If there's then nothing to accept, Undo leaves it on the
-report's first line. To reach them from the box, press Escape and then Tab.
+Each button hands the focus to the other, if it changed the box. If there's then nothing to accept,
+Undo leaves it on the report's first line. To reach them from the box, press Escape and then Tab.
 
 ## The rules, and what's proved
 
@@ -279,6 +279,27 @@ These are only tested, most of them against a slow translation that shares no co
   everything that's drawn or copied, apart from the message for a browser that won't copy.
 - That the text outlasts a search, and is never in the address or in storage.
 
+### Accepting
+
+These are claims on `accept`, in site/src/translate/acceptance.stet, proved for any translation that
+it doesn't refuse. They suppose that the code which a claim calls returns.
+
+1. **Accepting alters only changed lines,** each to its translated form. No line is lost, added or
+   moved, and the text stays within 100,000 characters.
+2. **Every changed line is accepted, and "Written for" stays,** unless that choice would mistake a new
+   name. It only ever moves to the picked release.
+3. **An accepted restart never becomes an erase.** Afterward, each name that was put in is taken for
+   the feature that it was put in for, and each name on a line that stayed is taken as it was before.
+
+These are only tested:
+
+- That a text is refused only when it would be too long.
+- Against the slow translation: that a line only waits for a held `sprig reset`, that a name which an
+  accepted line already had keeps its meaning, and that the box then has the same translation, with
+  the same lines held and flagged.
+- By page tests: **that Undo gives back just what you had,** when each button is offered, the
+  messages and the focus.
+
 To check it all, run `stet prove --thorough` and `stet test --thorough --scripts`.
 
 ## The code
@@ -288,12 +309,12 @@ To check it all, run `stet prove --thorough` and `stet test --thorough --scripts
 | manual/ | Releases, sections and features, and the reader of the manual's source |
 | search/ | Words, the index, names, ranking and excerpts. letters.stet and matching.stet only define what the claims mean |
 | search/proofs/ | Lemmas, kept out of the way of the code |
-| translate/ | Finding names in a text, what they mean, held and flagged lines, and the report. faithful.stet only defines what the claims mean |
+| translate/ | Finding names in a text, what they mean, held and flagged lines, the report, and accepting. faithful.stet only defines what the claims mean |
 | sprig/ | The manual, in manual.txt, and its features' names. Mentioning a feature in a release that lacks it stops the build |
 | app.stet, keys.stet, views/ | The page. Nothing else has vars or views |
 
 The page uses Stet's look, icons, dialog, tabs, toasts, shortcuts, list_keys, data_table and its
-pagination, code_view and its field, and diff_view. It leaves out these, which might have fit:
+pagination, code_view and its field, diff_view and undo. It leaves out these, which might have fit:
 
 - combobox, since its list would cover results that already follow each key.
 - tree_view, since the contents are ordinary links, with every chapter in view at once.
@@ -301,4 +322,5 @@ pagination, code_view and its field, and diff_view. It leaves out these, which m
 - tooltips, since nothing here should need a pointer to be read.
 - code_view within excerpts and for the translation, since it marks whole lines and they mark words.
 - diff_view for the translation, since it shows two texts, and works out for itself what changed.
+- a toast for Undo, since the offer has to outlast a search, and belongs beside the report.
 - data_table for the report, whose entries are paragraphs in a fixed order.
