@@ -151,9 +151,9 @@ The box is then translated again, and accepting mustn't change what `sprig reset
 
 - If an accepted line gets that name, and "Written for" would take it for the other command or for
   neither, "Written for" becomes the picked release, and a message says so. Otherwise it's left alone.
-- But if a held line has `sprig reset` too, that would change what the held line means. Then "Written
-  for" stays, and so do the lines that would get the name, which are still listed as changed. The
-  rest are accepted, and a message asks you to mend the held line first.
+- But if a held line has `sprig reset` too, that would change what the held line means. Then
+  "Written for" stays, and so do the lines that would get the name, which are still listed as
+  changed. The rest are accepted, and a message asks you to mend the held line first.
 
 **Undo** takes back the latest acceptance, and gives you the text and the "Written for" that you had.
 It's offered until you use it, edit the text, pick another release or choose another "Written for".
@@ -286,8 +286,8 @@ it doesn't refuse. They suppose that the code which a claim calls returns.
 
 1. **Accepting alters only changed lines,** each to its translated form. No line is lost, added or
    moved, and the text stays within 100,000 characters.
-2. **Every changed line is accepted, and "Written for" stays,** unless that choice would mistake a new
-   name. It only ever moves to the picked release.
+2. **Every changed line is accepted, and "Written for" stays,** unless that choice would mistake a
+   new name. It only ever moves to the picked release.
 3. **An accepted restart never becomes an erase.** Afterward, each name that was put in is taken for
    the feature that it was put in for, and each name on a line that stayed is taken as it was before.
 
