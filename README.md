@@ -165,10 +165,14 @@ Undo leaves it on the report's first line. To reach them from the box, press Esc
 
 ## The rules, and what's proved
 
+The numbered rules are proved of the answers that the page is given. What it then draws, copies or
+puts in the box is only tested. The proofs suppose that memory doesn't run out and, apart from the
+search's rule 8, that the code comes to an answer.
+
 ### The search
 
-All but the last are claims on `search`, in site/src/search/search.stet. They're proved for any
-manual, query and release.
+These are proved for any manual, query and release, once the index has been built. Most are claims
+on `search`, in site/src/search/search.stet.
 
 1. **The main results contain only sections that exist in the chosen release,** each once, and
    under its own chapter.
@@ -177,9 +181,9 @@ manual, query and release.
    - Whatever is typed beside it, every section that has the feature's name in the chosen release is
      listed, and counts as having the name's words, for rule 5. The name has to be set apart, by a
      space or by any mark but a hyphen.
-   - There's a note with the release's name for it, which is the latest that it had been
-     given by then, or one that says it has none. Every note is right about whether its name is an
-     older or a later one, and about when the feature arrives, was removed or comes back.
+   - A note gives the feature's name in the chosen release, or says that it has none there. Every
+     note is right about whether the typed name is an older or a later one, and about when the
+     feature arrives, was removed or comes back.
    - A name that two features have had gets a warning. So does any form of a word that only that
      name has, unless it's an ignored word, and each of the features gets its note.
 3. **Every excerpt is word for word from the section it points to,** as the chosen release words it.
@@ -195,34 +199,30 @@ manual, query and release.
 5. **A section with every word is listed as a full match, and one that lacks any never is.** One with
    none of them isn't listed, unless by rule 2, for a name that's all ignored words. This goes by
    the section's text, and not by the index.
-   - A section surely has a word if its text has a form of it, or a word that it begins, or by rule
-     2. But a word that the manual hyphenates begins no other, nor does a letter after °, and only
-     rule 2 covers the words of a name that's typed without spaces.
-   - It surely lacks a word if neither its text nor its chapter's title has such a word, and it
-     names no feature that has had those letters in a row in one of its names, or that the word
-     stands for by a name with two meanings.
-6. **Better matches in other releases don't empty your results, if you have every section found
-   elsewhere** and one of them has some of your words. You then get those that do. The closest
-   matches are the sections with as many of the words as any section of any release has, and a
-   release that has any of them lists those. Nothing else is listed but the sections of a whole name
-   that was typed. If you have results and none is among the closest, you're told which releases
-   have those.
+   - A section has your word if its text has a form of it, or a longer word that starts with it.
+     Longer words don't count for a word that the manual hyphenates, or for a letter after °. A name
+     that's typed without spaces goes by rule 2 alone.
+   - A section lacks your word if neither its text nor its chapter's title has a form of it or a word
+     that starts with it, and it names no feature that the word could stand for. That's one with
+     those letters in any of its names, or one that the word gets a warning for, as "reset" does.
+6. **You get the closest matches, or else your own wording of them.** The closest matches are the
+   sections with the most of your words, in any release.
+   - If your release has any of them, you get those.
+   - If it has none, but has every one of those sections in some wording, you get the ones that have
+     at least one of your words there.
+   - Nothing else is listed, apart from rule 2's sections.
+   - If you have results and none is among the closest, you're told which releases have those.
 7. **The list of other releases has just the sections that another release lists and yours
-   doesn't.** Each leads to the nearest release that lists it, or the newer of two, and its reason is
-   true: it first appears in that later release, it's in none after that earlier one, it's missing
-   just between those two, or you do have it, in the same words or in others.
+   doesn't.** Each leads to the nearest release that lists it, or the newer of two. What it says is
+   true: when the section arrives, was removed or comes back, or that you do have it, in the same
+   words or in others.
 8. **A search always ends, and never panics.** Nor does working out the list of other releases, or a
    spelling.
 9. **Collapsing loses nothing.** Storing a wording once for several releases gives each its own text
    back, and a section is called "never changed" just when it's the same in all six.
 
-The proofs start from an index that has been built, and stop at the values that the page is given.
-They suppose that memory doesn't run out, and that the code which a claim calls returns. That's
-what `stet prove` lists as assumed, for the claims on the index and on the warning, and for adding
-up the results.
-
-These are checked whenever such a value is made, so a mistake in Sprig's manual stops the build: no
-two sections have one id, a feature's history is in order, and a stretch of code lies in its text.
+Building the page checks Sprig's manual, and stops if two sections have one id, a feature's history
+is out of order, or a stretch of code lies outside its text.
 
 These are only tested:
 
@@ -248,11 +248,14 @@ These are only tested:
 These are claims in site/src/translate, proved for any text, features and releases. faithful.stet
 says what they mean.
 
-1. **On a line that isn't a comment and isn't held, every name is found, and is left as or changed to
-   the picked release's name for the feature that was meant.** That's the only feature that has had
-   the name, or else the only one that had it in the "Written for" release. So `sprig reset` is never
-   taken for the command that it wasn't, or for either if you're not sure. A name that starts inside
-   another isn't covered, but Sprig has none that could.
+They cover only names that are spelled exactly and stand alone, so not `$SPRIG reset`, or a
+`pumpMinutes` straight after `\n`. And they take every such name for Sprig's, even in
+`rsync --dry-run`. It isn't proved that a translated script does what it did.
+
+1. **Every name comes out as the picked release's name for that feature,** except on a comment line
+   or a held line. `sprig reset` is taken for what it was in the "Written for" release, so that has
+   to be right. With "Not sure", its line is held. A name that starts inside another isn't covered,
+   but Sprig has none that could.
 2. **A time lasts as long as before.** If a name that's followed by = is changed to one with another
    unit, its number is converted exactly, between minutes and seconds.
 3. **No line is lost, added or moved.** A comment comes out as it was, and has no entry. A held line
@@ -266,7 +269,7 @@ says what they mean.
 7. **A text is refused just when it has more than 100,000 characters.**
 
 That a line's changes are in order, don't overlap and have no line break is checked whenever one is
-made. The proofs suppose that the code which a claim calls returns.
+made.
 
 These are only tested, most of them against a slow translation that shares no code with it:
 
@@ -282,14 +285,19 @@ These are only tested, most of them against a slow translation that shares no co
 ### Accepting
 
 These are claims on `accept`, in site/src/translate/acceptance.stet, proved for any translation that
-it doesn't refuse. They suppose that the code which a claim calls returns.
+it doesn't refuse.
 
 1. **Accepting alters only changed lines,** each to its translated form. No line is lost, added or
    moved, and the text stays within 100,000 characters.
-2. **Every changed line is accepted, and "Written for" stays,** unless that choice would mistake a
-   new name. It only ever moves to the picked release.
-3. **An accepted restart never becomes an erase.** Afterward, each name that was put in is taken for
-   the feature that it was put in for, and each name on a line that stayed is taken as it was before.
+2. **Every changed line is accepted, and "Written for" stays,** unless a line would get a
+   `sprig reset` that "Written for" would misread. Then that line may wait, or "Written for" may
+   move, but only to the picked release.
+3. **Accepting doesn't turn a restart into an erase.** Straight afterward, each name that was put in
+   means the feature that it was put in for, and each name on a line that stayed means what it did.
+
+Rule 3 doesn't cover comment lines, a flagged "reset", or anything that you type or paste later. If
+"Written for" has moved, it applies to those too, so an old `sprig reset` can then come out as an
+erase with no warning. Check "Written for" before you add or mend such a line.
 
 These are only tested:
 
@@ -297,8 +305,8 @@ These are only tested:
 - Against the slow translation: that a line only waits for a held `sprig reset`, that a name which an
   accepted line already had keeps its meaning, and that the box then has the same translation, with
   the same lines held and flagged.
-- By page tests: **that Undo gives back just what you had,** when each button is offered, the
-  messages and the focus.
+- By page tests: **that Undo gives back just what you had,** that the box and "Written for" get what
+  was accepted, when each button is offered, the messages and the focus.
 
 To check it all, run `stet prove --thorough` and `stet test --thorough --scripts`.
 
