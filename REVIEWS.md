@@ -73,3 +73,78 @@ Each of these follows README.md, but could hurt a user.
 5. **Should a near miss of a name find its feature?** In 5.0, `away` lists "Using heaters safely" and
    "Erasing everything", and not Autopilot. In 3.0, `frost guards` finds nothing, and offers other
    releases for a section that 3.0 has. In 5.0, `CO₂` lists 23 sections, with the right one 15th.
+
+## 2027-01-08, at aeb6d37
+
+A second review, of what the one above didn't try. Two more bugs, and three cases for the owner to
+decide. The first bug damages the user's text. The code is the same, so the findings above stand.
+
+### What I tried
+
+All of it on the built site, in Chromium. I found nothing wrong but what follows.
+
+- Every tab of every section in the drawer, from each release, against a separate reading of
+  manual.txt: the text, the "yours" badge, the warning, and all 59 lists of what changed. Likewise
+  each release's contents and badges, and the table of names.
+- The box as an editor: typing, Tab, deleting and pasting over, with Ctrl+Z and redo afterward.
+- Selecting a translation of up to 200 lines with the mouse, scrolling one of 3,000, a browser that
+  won't copy, and the report's pages while the text changes.
+- About 20 odd files and scripts, with nine-digit times, other line breaks, and text in quotes.
+- Back and Forward around the drawer, queries with & # % and +, two tabs, and a damaged stored
+  release. Screens 320 and 390 wide, and dark mode.
+- About 110 searches by hand, and long ones. The whole manual as a query took 2.5 s, and a settings
+  file of 93,000 characters took 23 s.
+
+### Bugs
+
+1. **Ctrl+Z after "Accept changes" adds text that was deleted earlier to the end of the box.**
+   - Input: in 6.0, paste the first text into the box, select it all, and paste the second over it.
+     Each ends in a line break. Press "Accept changes", and then Ctrl+Z. The focus can stay on "Undo".
+
+     ```
+     dryLevel = 20
+     ventTemp = 30
+     ```
+     ```
+     dryLevel = 35
+     pumpMinutes = 10
+     ```
+   - Right: the box stays as it is, with "Undo" still offered, as it does when nothing was pasted
+     over. Or it goes back to a text that it has had. Undoing shouldn't mix two files.
+   - Seen: the box has the text below, and Copy gives all four settings. "Undo" is gone, and redo
+     doesn't bring it back, so the second text can't be had again as it was typed.
+
+     ```
+     watering.start_below = 35
+     watering.longest_run = 600
+     dryLevel = 20
+     ventTemp = 30
+     ```
+   - Without the final line breaks, line 2 becomes `watering.longest_run = 600dryLevel = 20`, and
+     nothing is held or flagged.
+   - It can turn a restart into an erase. Written for 2.0, paste the lines `sprig save a` and
+     `sprig reset`, paste the line `sprig wipe` over them, accept, and press Ctrl+Z. The old script is
+     added, "Written for" is now 6.0, and its restart comes out as `sprig reset`, with no entry.
+   - Ctrl+Z does the same after "Undo", and after emptying the box and pressing "Try an example". It
+     didn't when I had only corrected a character before accepting.
+2. **A bed's heading with a dash in it is taken for a shell's test, if its brackets have spaces.**
+   - Input: in 1.0, `[ bed 1 - tomatoes ]`, and then `dryLevel = 50`.
+   - Right: both lines are held, as they are for `[ bed 1 tomatoes ]` and `[bed 1 - tomatoes]`.
+     README.md says that anything in one pair of brackets is a heading, unless it's a shell's test.
+   - Seen: "Changed 0 lines, held 0, flagged 0.", and Copy gives both lines as they were, so that
+     bed's value would apply to every bed.
+
+### For the owner to decide
+
+1. **Should the body of an `if` be held when its first line is?** README.md warns that holding "can
+   leave an `if` without its `fi`", which sounds like a script that won't run. But the body does run.
+   In 6.0, the lines `if grep -q SMSGatewayURL sprig.ini; then`, `sprig wipe` and `fi` come out with
+   only the first one held. Given that output and a stand-in for `sprig`, both sh and bash ran the
+   erase with no condition, and only then stopped at `fi`. The report lists line 2 as a change, and
+   doesn't say that it has lost its guard. This is like the && above, but can erase a controller.
+2. **Should a note in a comment switch off a good setting?** In 6.0,
+   `dryLevel = 35 # was 40 before lampHours went up` is held, so the dry level is no longer set. That
+   follows README.md, but the entry speaks only of `lampHours`, which the line doesn't set.
+3. **Should a new text's report start at its first page?** In 6.0, paste 250 lines of `dryLevel = 1`,
+   and go to page 3. Paste `sprig reset` and 250 lines of `ventTemp = 1` over them. The report opens
+   at line 201. Its first line counts the held one, but the entry and its warning are two pages back.
