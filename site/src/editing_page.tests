@@ -1,4 +1,5 @@
 // Editing the box, around the buttons that fill it.
+import random
 import test_tabs { BrowserTab, open_tab }
 import ./translate_page { box, open_with, translate_tab }
 
@@ -74,4 +75,52 @@ test "Ctrl+Z goes past a press that left the box as it was" {
   tab.click(accept)
   tab.press("ctrl+z")
   expect tab.value(box) == "dryLevel = 35"
+}
+
+type Step = paste | key | search | accept | undo | example | step_back | step_forward
+
+const texts: List<Text> = ["sprig wipe", "sprig reset", "# b\nsprig restart", "logDays = 1\n"]
+
+// A button that isn't there is skipped.
+fn take_step(tab: BrowserTab, step: Step, edit rng: random.Rng) {
+  match step {
+    :paste => paste_over(tab, texts[rng.below(texts.size)])
+    :key => tab.press_in(box, ["space", "enter", "tab"][rng.below(3)])
+    :search => {
+      tab.type("Search", "ta")
+      tab.click("Clear")
+      tab.click(translate_tab)
+    }
+    :accept => if tab.is_visible(accept) { tab.click(accept) }
+    :undo => if tab.is_visible("Undo") { tab.click("Undo") }
+    :example => {
+      empty_box(tab)
+      tab.click("Try an example")
+    }
+    :step_back => tab.press("ctrl+z")
+    :step_forward => tab.press("ctrl+shift+z")
+  }
+}
+
+test "whatever came before, Ctrl+Z and redo only give a text that the box has had since a press" {
+  set_time_limit(120s)
+  steps = Step.all[..] + [Step.paste, :accept, :accept, :step_back, :step_back, :step_back]
+  var rng = random.new(u64(each(0..3)))
+  tab = open_with("v6", "dryLevel = 20")
+  var had: List<Text> = ["", "dryLevel = 20"]
+  for _ in 0..80 {
+    step = steps[rng.below(steps.size)]
+    (before, was_offered) = (tab.value(box), tab.is_visible("Undo"))
+    take_step(tab, step, edit rng)
+    now = tab.value(box)
+    match step {
+      :step_back | :step_forward => {
+        expect had.has(now)
+        if now == before { expect tab.is_visible("Undo") == was_offered }
+      }
+      :example => had = [now]
+      :accept | :undo if now != before => had = [now]
+      else => had.push(now)
+    }
+  }
 }
