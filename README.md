@@ -160,6 +160,10 @@ It's offered until you use it, edit the text, pick another release or choose ano
 It outlasts searching, reading, the other tabs and the report's pages, even if Back or a search's
 "Look in the 5.0 manual" changes the release. What it keeps is never stored or put in the address.
 
+**Ctrl+Z** and redo work on what you've typed since "Accept changes", "Undo" or "Try an example" last
+changed the box, and never reach back past that. Straight after such a press they do nothing, and
+Undo is still offered. While the box is shown, they only act on the search field if it has the focus.
+
 Each button hands the focus to the other, if it changed the box. If there's then nothing to accept,
 Undo leaves it on the report's first line. To reach them from the box, press Escape and then Tab.
 
@@ -307,6 +311,8 @@ These are only tested:
   the same lines held and flagged.
 - By page tests: **that Undo gives back just what you had,** that the box and "Written for" get what
   was accepted, when each button is offered, the messages and the focus.
+- By random runs of edits and presses in Chromium: **that Ctrl+Z and redo only give a text that the
+  box has had.**
 
 To check it all, run `stet prove --thorough` and `stet test --thorough --scripts`.
 

@@ -29,6 +29,14 @@ fn is_in_search_field() -> Bool {
   Window.find("#query", "id").any(((_, is_focused)) => is_focused)
 }
 
+// A browser keeps one list of undo steps for all its fields. So once the translator's box has none
+// left, Ctrl+Z would bring back an earlier search, in place of the box.
+pub fn is_stray_undo(input_type: Str) -> Bool {
+  input_type is "historyUndo" | "historyRedo"
+    and not is_in_search_field()
+    and not Window.find("#source", "id").is_empty()
+}
+
 // The field comes before the first result and after the last. Elsewhere the arrows are left alone,
 // and so they are with a modifier, which makes them select text or scroll.
 fn step_through_results(key: KeyEvent, move: list_keys.Move) {

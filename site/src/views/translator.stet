@@ -30,8 +30,14 @@ var draft = Draft {}
 var history = undo.History<Draft>.new(max_steps: 1)
 var notice: Notice? = none
 
-// The text as the last press left it. Ctrl+Z can send the box's input event without changing that.
-var text_after_press = ""
+// The browser's undo steps only fit the text that they were made in. So each time that the page
+// fills the box, it draws a new one, which has none.
+var times_filled = 0
+
+fn fill_box(take next: Draft) {
+  @draft = next
+  @times_filled += 1
+}
 
 // Ends the offer of Undo and any notice, as an edit or another choice does.
 pub fn move_on() {
@@ -42,16 +48,15 @@ pub fn move_on() {
 fn accept_changes(translated: Translation, job: Job) {
   accepted = acceptance.accept(translated, job) else {
     @notice = :too_long
-    @text_after_press = @draft.text
     return
   }
 
   if accepted.draft != @draft {
-    @history.record(replace(edit @draft, accepted.draft))
+    @history.record(@draft)
+    fill_box(accepted.draft)
     Window.focus("undo")
   }
 
-  @text_after_press = @draft.text
   @notice = accepted.name_at_stake.map(name => {
     if accepted.left.is_empty() {
       Notice.moved(name, job.release)
@@ -62,7 +67,9 @@ fn accept_changes(translated: Translation, job: Job) {
 }
 
 fn undo_acceptance() {
-  @history.undo(edit @draft)
+  var earlier = @draft
+  @history.undo(edit earlier)
+  fill_box(earlier)
   move_on()
   Window.focus("accept")
 }
@@ -98,12 +105,13 @@ pub view Translator(manual: Manual, release: Release) {
         </div>
         <div class="source">
           <code_view.CodeField
+            key={@times_filled}
             id="source"
             aria-label="Settings or script"
             autocomplete="off"
             spellcheck="false"
             value={edit @draft.text}
-            on.input={if value != @text_after_press { move_on() }}
+            on.input={move_on()}
           />
         </div>
       </section>
@@ -123,7 +131,7 @@ pub view Translator(manual: Manual, release: Release) {
             </p>
             <button
               on.click={
-                @draft.text = example
+                fill_box(Draft { ..@draft, text: example })
                 Window.focus("source")
               }
             >
