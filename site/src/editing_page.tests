@@ -1,7 +1,7 @@
 // Editing the box, around the buttons that fill it.
 import random
-import test_tabs { BrowserTab, open_tab }
-import ./translate_page { box, open_with, translate_tab }
+import test_tabs { BrowserTab, open_tab, role }
+import ./translate_page { box, copy_from, open_with, summary_of, translate_tab }
 
 with test_tabs
 
@@ -15,6 +15,92 @@ fn paste_over(tab: BrowserTab, text: Str) {
 fn empty_box(tab: BrowserTab) {
   tab.press_in(box, "ctrl+a")
   tab.press("backspace")
+}
+
+fn search_and_return(tab: BrowserTab) {
+  tab.type("Search", "tank")
+  tab.click("Clear")
+  tab.click(translate_tab)
+}
+
+const lapsed = "“Written for” is now “Not sure”, since you’ve edited the text. The page chose 6.0 only for what you accepted."
+
+// The new sprig reset is an erase, so the page moves "Written for" from 2.0 to 6.0.
+fn open_moved(text: Str) -> BrowserTab {
+  tab = open_with("v6", text)
+  tab.type("Written for", "2.0")
+  tab.click(accept)
+  expect tab.value("Written for") == "v6"
+  tab
+}
+
+fn uncomment_reset(tab: BrowserTab) {
+  tab.press_in(box, "ctrl+end")
+  for key in ["home", "delete", "delete"] { tab.press(key) }
+}
+
+test "the next script's restart doesn't erase, and a choice of one's own then lasts" {
+  set_time_limit(120s)
+  tab = open_moved("sprig wipe")
+  paste_over(tab, "# nightly\nsprig reset")
+  expect tab.value("Written for") == "" and tab.texts(role(:alert)) == [lapsed]
+  expect summary_of(tab) == "Changed 0 lines, held 1, flagged 0."
+  expect copy_from(tab) == "# nightly\n# sprig reset"
+  tab.type("Written for", "2.0")
+  expect copy_from(tab) == "# nightly\nsprig restart"
+  tab.press_in(box, "enter")
+  tab.press("x")
+  expect tab.value("Written for") == "v2" and tab.texts(role(:alert)) == []
+}
+
+test "nor does it if the script is the very text that was accepted" {
+  set_time_limit(120s)
+  tab = open_moved("sprig wipe")
+  paste_over(tab, "sprig reset")
+  expect copy_from(tab) == "# sprig reset" and tab.texts(role(:alert)) == [lapsed]
+}
+
+test "the page's Written for outlasts a search and another release, but not an edit after them" {
+  set_time_limit(120s)
+  tab = open_moved("sprig wipe\n# sprig reset")
+  search_and_return(tab)
+  tab.click("5.0 Elder")
+  expect tab.value("Written for") == "v6"
+  uncomment_reset(tab)
+  expect tab.value("Written for") == "" and tab.texts(role(:alert)) == [lapsed]
+  expect summary_of(tab) == "Changed 0 lines, held 2, flagged 0."
+}
+
+test "a choice of one's own that Undo gives back lasts through an edit" {
+  set_time_limit(120s)
+  tab = open_moved("sprig wipe\n# sprig reset")
+  tab.click("Undo")
+  uncomment_reset(tab)
+  expect tab.value("Written for") == "v2" and tab.texts(role(:alert)) == []
+  expect copy_from(tab) == "sprig reset\nsprig restart"
+}
+
+test "accepting again doesn't make the page's choice one's own, and nor does undoing that" {
+  set_time_limit(120s)
+  tab = open_moved("sprig wipe\nsprig save a")
+  tab.click("5.0 Elder")
+  tab.click(accept)
+  if each(false, true) { tab.click("Undo") }
+  expect tab.value("Written for") == "v6"
+  tab.press_in(box, "x")
+  expect tab.value("Written for") == "" and tab.texts(role(:alert)) == [lapsed]
+}
+
+test "the message shows when there's no report, and stays through the next edits" {
+  set_time_limit(120s)
+  tab = open_moved("sprig wipe")
+  empty_box(tab)
+  expect tab.value("Written for") == "" and tab.texts(role(:alert)) == [lapsed]
+  tab.paste(box, "logDays")
+  tab.press("space")
+  expect tab.texts(role(:alert)) == [lapsed]
+  tab.click(accept)
+  expect tab.texts(role(:alert)) == []
 }
 
 test "Ctrl+Z and redo stop at Accept changes and at Undo, and work on what's typed afterward" {
@@ -86,11 +172,7 @@ fn take_step(tab: BrowserTab, step: Step, edit rng: random.Rng) {
   match step {
     :paste => paste_over(tab, texts[rng.below(texts.size)])
     :key => tab.press_in(box, ["space", "enter", "tab"][rng.below(3)])
-    :search => {
-      tab.type("Search", "ta")
-      tab.click("Clear")
-      tab.click(translate_tab)
-    }
+    :search => search_and_return(tab)
     :accept => if tab.is_visible(accept) { tab.click(accept) }
     :undo => if tab.is_visible("Undo") { tab.click("Undo") }
     :example => {
