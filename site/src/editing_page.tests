@@ -163,7 +163,17 @@ test "Ctrl+Z goes past a press that left the box as it was" {
   expect tab.value(box) == "dryLevel = 35"
 }
 
-type Step = paste | key | search | accept | undo | example | step_back | step_forward
+type Step =
+  | paste
+  | key
+  | search
+  | pick
+  | choose
+  | accept
+  | undo
+  | example
+  | step_back
+  | step_forward
 
 const texts: List<Text> = ["sprig wipe", "sprig reset", "# b\nsprig restart", "logDays = 1\n"]
 
@@ -173,6 +183,8 @@ fn take_step(tab: BrowserTab, step: Step, edit rng: random.Rng) {
     :paste => paste_over(tab, texts[rng.below(texts.size)])
     :key => tab.press_in(box, ["space", "enter", "tab"][rng.below(3)])
     :search => search_and_return(tab)
+    :pick => tab.click(["3.0 Cedar", "5.0 Elder", "6.0 Fig"][rng.below(3)])
+    :choose => tab.type("Written for", if tab.value("Written for") == "v2" { "5.0" } else { "2.0" })
     :accept => if tab.is_visible(accept) { tab.click(accept) }
     :undo => if tab.is_visible("Undo") { tab.click("Undo") }
     :example => {
@@ -205,4 +217,36 @@ test "whatever came before, Ctrl+Z and redo only give a text that the box has ha
       else => had.push(now)
     }
   }
+}
+
+test "whatever came before, an edit leaves Written for as one's own choice, or else Not sure" {
+  set_time_limit(120s)
+  steps = Step.all[..] + [Step.paste, :paste, :pick, :accept, :accept, :accept, :accept, :undo]
+  var rng = random.new(u64(each(0..3)))
+  tab = open_with("v6", "sprig wipe")
+  var own = "", own_before_accepting = "", lapses = 0
+  for _ in 0..80 {
+    step = steps[rng.below(steps.size)]
+    (text, shown) = (tab.value(box), tab.value("Written for"))
+    take_step(tab, step, edit rng)
+    (is_altered, now) = (tab.value(box) != text, tab.value("Written for"))
+    if step == :choose {
+      own = now
+    } else if step == :accept and is_altered {
+      own_before_accepting = own
+      if now != shown { own = "" }
+    } else if step == :undo and is_altered {
+      own = own_before_accepting
+    } else if is_altered or step is :paste | :key | :example {
+      expect now == own
+      if now != shown {
+        expect tab.has_text(role(:alert), "“Written for” is now “Not sure”")
+        lapses += 1
+      }
+    } else {
+      expect now == shown
+    }
+  }
+
+  expect lapses > 0
 }
