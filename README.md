@@ -155,6 +155,11 @@ The box is then translated again, and accepting mustn't change what `sprig reset
   "Written for" stays, and so do the lines that would get the name, which are still listed as
   changed. The rest are accepted, and a message asks you to mend the held line first.
 
+A "Written for" that the page chose **lasts only until you edit the text,** even if you pick another
+release or accept again first. Pasting the same text over it is an edit too. It then becomes "Not
+sure", and a message under the box says so until you next choose, pick or accept. A choice of your
+own lasts through any edit. Undo gives back a choice as yours or the page's, whichever it was.
+
 **Undo** takes back the latest acceptance, and gives you the text and the "Written for" that you had.
 It's offered until you use it, edit the text, pick another release or choose another "Written for".
 It outlasts searching, reading, the other tabs and the report's pages, even if Back or a search's
@@ -298,10 +303,11 @@ it doesn't refuse.
    move, but only to the picked release.
 3. **Accepting doesn't turn a restart into an erase.** Straight afterward, each name that was put in
    means the feature that it was put in for, and each name on a line that stayed means what it did.
+4. **A "Written for" that accepting moved is marked as the page's choice,** and stays so through
+   further acceptances. Nothing else is. Ending it at an edit is only tested.
 
-Rule 3 doesn't cover comment lines, a flagged "reset", or anything that you type or paste later. If
-"Written for" has moved, it applies to those too, so an old `sprig reset` can then come out as an
-erase with no warning. Check "Written for" before you add or mend such a line.
+Rule 3 doesn't cover comments, a flagged "reset", or anything that you type or paste later. A
+"Written for" of your own applies to all that you put in the box, so check it for each new script.
 
 These are only tested:
 
@@ -311,8 +317,8 @@ These are only tested:
   the same lines held and flagged.
 - By page tests: **that Undo gives back just what you had,** that the box and "Written for" get what
   was accepted, when each button is offered, the messages and the focus.
-- By random runs of edits and presses in Chromium: **that Ctrl+Z and redo only give a text that the
-  box has had.**
+- By random runs of edits and presses in Chromium: **that after any edit, "Written for" is your own
+  choice or "Not sure",** and **that Ctrl+Z and redo only give a text that the box has had.**
 
 To check it all, run `stet prove --thorough` and `stet test --thorough --scripts`.
 

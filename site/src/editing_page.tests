@@ -221,12 +221,13 @@ test "whatever came before, Ctrl+Z and redo only give a text that the box has ha
 
 test "whatever came before, an edit leaves Written for as one's own choice, or else Not sure" {
   set_time_limit(120s)
-  steps = Step.all[..] + [Step.paste, :paste, :pick, :accept, :accept, :accept, :accept, :undo]
+  steps = Step.all[..] + [Step.paste, :paste, :paste, :pick, :undo]
   var rng = random.new(u64(each(0..3)))
   tab = open_with("v6", "sprig wipe")
   var own = "", own_before_accepting = "", lapses = 0
   for _ in 0..80 {
-    step = steps[rng.below(steps.size)]
+    should_accept = tab.is_visible(accept) and rng.below(4) > 0
+    step = if should_accept { Step.accept } else { steps[rng.below(steps.size)] }
     (text, shown) = (tab.value(box), tab.value("Written for"))
     take_step(tab, step, edit rng)
     (is_altered, now) = (tab.value(box) != text, tab.value("Written for"))

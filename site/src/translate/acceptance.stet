@@ -5,19 +5,20 @@ import ./line { Line }
 import ./meaning { Job }
 import ./translation { Translation }
 
-// What someone has given to be translated.
-pub data Draft { text: Text = "", written_for: Release? = none }
+// What someone has given to be translated. If `is_moved`, it wasn't they who chose `written_for`
+// but `accept`, and it's only right for this very text.
+pub data Draft { text: Text = "", written_for: Release? = none, is_moved: Bool = false }
 
 // `name_at_stake` is a new name that the old "Written for" would have taken for something else.
 // `left` has the numbers of the changed lines that stay as they were typed because of that.
 pub data Acceptance { draft: Draft, name_at_stake: Text?, left: List<Int> }
 
-// Returns none if the text would be too long.
+// Returns none if the text would be too long. `was_moved` is the old draft's `is_moved`.
 //
 // The text will be translated again, and a name that two features have had goes by "Written for".
 // So that moves to the picked release if a new name needs it to. If a line that stays needs it not
 // to, no one choice suits both, and the lines with that new name have to wait.
-pub fn accept(translated: Translation, job: Job) -> Acceptance? {
+pub fn accept(translated: Translation, job: Job, was_moved: Bool) -> Acceptance? {
   // No line is lost or added, and only a changed one is altered, to its translation.
   claim if result is some(Acceptance { draft, .. }) {
     parts = draft.text.bytes.parts('\n')
@@ -39,6 +40,11 @@ pub fn accept(translated: Translation, job: Job) -> Acceptance? {
   claim if result is some(Acceptance { draft, .. }) and draft.written_for != job.written_for {
     draft.written_for == job.release
       and any one in translated.lines { is_changed(one) and not has_clear_names(one, job) }
+  }
+
+  // A choice that accepting made, now or earlier, never passes for the reader's own.
+  claim if result is some(Acceptance { draft, .. }) {
+    draft.is_moved == (was_moved or draft.written_for != job.written_for)
   }
 
   // A restart never becomes an erase. Each new name is taken for the feature that it was put in
@@ -75,7 +81,8 @@ pub fn accept(translated: Translation, job: Job) -> Acceptance? {
 
   text = Translation { lines: kept }.output()
   if text.char_count() > translation.most_characters { return none }
-  Acceptance { draft: Draft { text, written_for: next.written_for }, name_at_stake, left }
+  draft = Draft { text, written_for: next.written_for, is_moved: was_moved or should_move }
+  Acceptance { draft, name_at_stake, left }
 }
 
 // A name that accepting would put in the line, and that `job` wouldn't take for the same feature.

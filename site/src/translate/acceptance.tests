@@ -2,7 +2,7 @@ import ./helpers { job_in }
 
 fn try_in(release: Release, text: Str, written_for: Release? = none) -> Acceptance? {
   job = job_in(release, written_for)
-  accept(translation.translate(text, job) else panic("It's too long."), job)
+  accept(translation.translate(text, job) else panic("It's too long."), job, false)
 }
 
 fn accept_in(release: Release, text: Str, written_for: Release? = none) -> Acceptance {
@@ -29,9 +29,9 @@ test "the limit is on the box's characters, which don't include a held line's #"
 
 test "Written for moves to the picked release if a new sprig reset needs it to" {
   expect accept_in(:v3, "sprig restart\nsprig reset", :v5).draft
-    == Draft { text: "sprig reset\nsprig wipe", written_for: :v3 }
+    == Draft { text: "sprig reset\nsprig wipe", written_for: :v3, is_moved: true }
   expect accept_in(:v6, "sprig wipe\n# sprig reset\nlampHours", each(none, :v2, :v4)).draft
-    == Draft { text: "sprig reset\n# sprig reset\nlampHours", written_for: :v6 }
+    == Draft { text: "sprig reset\n# sprig reset\nlampHours", written_for: :v6, is_moved: true }
 }
 
 test "otherwise it stays" {

@@ -271,7 +271,7 @@ test "any text is accepted as the plain model has it, and still means what it di
     text = texts.join("\n") + "\n"
     job = job_in(release, written_for)
     before = translation.translate(text, job) else panic("It's too long.")
-    accepted = acceptance.accept(before, job) else panic("It would be too long.")
+    accepted = acceptance.accept(before, job, false) else panic("It would be too long.")
     (lines, now_for) = model_accepted(texts, release, written_for)
     expect (text, accepted.draft.text, accepted.draft.written_for)
       == (text, lines.join("\n") + "\n", now_for)

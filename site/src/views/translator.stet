@@ -30,6 +30,10 @@ var draft = Draft {}
 var history = undo.History<Draft>.new(max_steps: 1)
 var notice: Notice? = none
 
+// The page's own "Written for" that an edit has ended. Its message outlasts further edits, or the
+// next key would take it away.
+var lapsed: Release? = none
+
 // The browser's undo steps only fit the text that they were made in. So each time that the page
 // fills the box, it draws a new one, which has none.
 var times_filled = 0
@@ -39,14 +43,32 @@ fn fill_box(take next: Draft) {
   @times_filled += 1
 }
 
-// Ends the offer of Undo and any notice, as an edit or another choice does.
+// Ends the offer of Undo and any message, as another choice does.
 pub fn move_on() {
   @history.clear()
   @notice = none
+  @lapsed = none
+}
+
+fn choose_written_for(release: Release?) {
+  @draft.written_for = release
+  @draft.is_moved = false
+  move_on()
+}
+
+// Pasting the same text counts too, since another script can be spelled just like the accepted one.
+fn note_edit() {
+  @history.clear()
+  @notice = none
+  if @draft.is_moved {
+    @lapsed = @draft.written_for
+    @draft = Draft { text: @draft.text }
+  }
 }
 
 fn accept_changes(translated: Translation, job: Job) {
-  accepted = acceptance.accept(translated, job) else {
+  @lapsed = none
+  accepted = acceptance.accept(translated, job, @draft.is_moved) else {
     @notice = :too_long
     return
   }
@@ -93,10 +115,7 @@ pub view Translator(manual: Manual, release: Release) {
             "Written for"
             <select
               value={@draft.written_for?.name else ""}
-              on.change={
-                @draft.written_for = Release.from_name(value)
-                move_on()
-              }
+              on.change={choose_written_for(Release.from_name(value))}
             >
               <option value="">"Not sure"</option>
               for choice in Release.all { <option value={choice.name}>{choice.number}</option> }
@@ -111,9 +130,14 @@ pub view Translator(manual: Manual, release: Release) {
             autocomplete="off"
             spellcheck="false"
             value={edit @draft.text}
-            on.input={move_on()}
+            on.input={note_edit()}
           />
         </div>
+        if @lapsed is some(lapsed) {
+          <p class="lapsed alert warning" role="alert">
+            "“Written for” is now “Not sure”, since you’ve edited the text. The page chose {lapsed.number} only for what you accepted."
+          </p>
+        }
       </section>
       <section>
         <div class="bar">
