@@ -163,6 +163,25 @@ test "Ctrl+Z goes past a press that left the box as it was" {
   expect tab.value(box) == "dryLevel = 35"
 }
 
+test "Ctrl+Z and redo give back whole files that end in a line break" {
+  set_time_limit(120s)
+  first = "dryLevel = 20\nventTemp = 30\n"
+  second = "dryLevel = 35\npumpMinutes = 10{each("", "\n")}"
+  tab = open_with("v6", first)
+  paste_over(tab, second)
+  for (key, text) in [
+    ("ctrl+z", first),
+    ("ctrl+shift+z", second),
+    ("ctrl+z", first),
+    ("ctrl+z", ""),
+    ("ctrl+shift+z", first),
+    ("ctrl+y", second),
+  ] {
+    tab.press(key)
+    expect tab.value(box) == text
+  }
+}
+
 type Step =
   | paste
   | key
