@@ -167,7 +167,10 @@ It outlasts searching, reading, the other tabs and the report's pages, even if B
 
 **Ctrl+Z** and redo work on what you've typed since "Accept changes", "Undo" or "Try an example" last
 changed the box, and never reach back past that. Straight after such a press they do nothing, and
-Undo is still offered. While the box is shown, they only act on the search field if it has the focus.
+Undo is still offered. The page keeps the last 1,000 steps itself, as whole texts, since the
+browser's can mix two texts. A run of keys is one step. While the box is shown, these keys are the
+box's unless the search field has the focus. Redo is Ctrl+Shift+Z or Ctrl+Y, and isn't in the
+browser's menus.
 
 Each button hands the focus to the other, if it changed the box. If there's then nothing to accept,
 Undo leaves it on the report's first line. To reach them from the box, press Escape and then Tab.
@@ -329,7 +332,7 @@ To check it all, run `stet prove --thorough` and `stet test --thorough --scripts
 | manual/ | Releases, sections and features, and the reader of the manual's source |
 | search/ | Words, the index, names, ranking and excerpts. letters.stet and matching.stet only define what the claims mean |
 | search/proofs/ | Lemmas, kept out of the way of the code |
-| translate/ | Finding names in a text, what they mean, held and flagged lines, the report, and accepting. faithful.stet only defines what the claims mean |
+| translate/ | Finding names in a text, what they mean, held and flagged lines, the report, accepting, and the steps of Ctrl+Z. faithful.stet only defines what the claims mean |
 | sprig/ | The manual, in manual.txt, and its features' names. Mentioning a feature in a release that lacks it stops the build |
 | app.stet, keys.stet, views/ | The page. Nothing else has vars or views |
 

@@ -45,7 +45,7 @@ view Page(
   }
 
   <title>"Sprig {@chosen.number} · Search the Right Manual"</title>
-  <div class="page" on.keydown={keys.press(event)}>
+  <div class="page" on.keydown={keys.press(event)} on.beforeinput={keys.before_input(event)}>
     <Masthead
       text={edit @q}
       release={@chosen}

@@ -150,8 +150,10 @@ test "Ctrl+Z doesn't reach past a press to an earlier search, but still works in
   tab.focus(each("Undo", box))
   for _ in 0..3 { tab.press("ctrl+z") }
   expect tab.value("Search") == "" and tab.value(box) == "watering.start_below = 35"
-  tab.press_in("Search", "ctrl+z")
-  expect tab.value("Search") == "tank"
+  tab.press_in("Search", "space")
+  expect tab.value("Search") == " "
+  tab.press("ctrl+z")
+  expect tab.value("Search") == ""
 }
 
 test "Ctrl+Z goes past a press that left the box as it was" {

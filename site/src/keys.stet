@@ -1,6 +1,9 @@
 // The keyboard: / goes to the search field, and the arrows go from there through the results.
+// Ctrl+Z and redo go to the translator's box.
 import widgets/list_keys
 import widgets/shortcuts
+import ./translate/typing { Direction }
+import ./views/translator
 
 type Shortcut = search
 
@@ -21,20 +24,38 @@ pub fn press(key: KeyEvent) {
     Window.focus_match(result_links, 0)
   } else if list_keys.move_for(key.key, :column) is some(move) and move is :next | :previous {
     step_through_results(key, move)
+  } else if direction_of(key) is some(direction) and is_undo_for_box() {
+    key.prevent_default()
+    translator.step(direction)
   }
+}
+
+fn direction_of(key: KeyEvent) -> Direction? {
+  match try shortcuts.keys_of(key) {
+    "mod+z" => :back
+    "mod+shift+z" => :forward
+    "mod+y" if key.ctrl => :forward
+    else => none
+  }
+}
+
+// Undo from the browser's menus sends no key. Their Redo stays disabled, with nothing undone.
+pub fn before_input(input: TextEvent) {
+  if input.input_type == "historyUndo" and is_undo_for_box() {
+    input.prevent_default()
+    translator.step(:back)
+  }
+}
+
+// A browser keeps one list of steps for all its fields. Left to itself, it could bring back an
+// earlier search in place of the box.
+fn is_undo_for_box() -> Bool {
+  not is_in_search_field() and not Window.find("#source", "id").is_empty()
 }
 
 // The translator's fields have their own use for Enter.
 fn is_in_search_field() -> Bool {
   Window.find("#query", "id").any(((_, is_focused)) => is_focused)
-}
-
-// A browser keeps one list of undo steps for all its fields. So once the translator's box has none
-// left, Ctrl+Z would bring back an earlier search, in place of the box.
-pub fn is_stray_undo(input_type: Str) -> Bool {
-  input_type is "historyUndo" | "historyRedo"
-    and not is_in_search_field()
-    and not Window.find("#source", "id").is_empty()
 }
 
 // The field comes before the first result and after the last. Elsewhere the arrows are left alone,

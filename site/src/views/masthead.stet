@@ -1,7 +1,6 @@
 // The top of the page, where the reader picks a release and types.
 import icons { Icon }
 import widgets/shortcuts
-import ../keys
 import ../manual/release { Release }
 import ./release_picker { ReleasePicker }
 
@@ -25,7 +24,6 @@ pub view Masthead(edit text: Text, release: Release, found: [Int], on.pick: Rele
           spellcheck="false"
           autofocus
           value={edit @text}
-          on.beforeinput={if keys.is_stray_undo(event.input_type) { event.prevent_default() }}
         />
         <span class="wide-only hint"><shortcuts.KeyCaps keys="/"/></span>
         if not @text.is_empty() {

@@ -9,6 +9,7 @@ import ../sprig/names
 import ../translate/acceptance { Draft }
 import ../translate/meaning { Job }
 import ../translate/translation { Translation }
+import ../translate/typing { Direction, Typing }
 import ./marked { Marked }
 import ./report_list { ReportList }
 
@@ -34,13 +35,13 @@ var notice: Notice? = none
 // next key would take it away.
 var lapsed: Release? = none
 
-// The browser's undo steps only fit the text that they were made in. So each time that the page
-// fills the box, it draws a new one, which has none.
-var times_filled = 0
+// This takes the place of the browser's undo, which the box refuses.
+var typed = Typing("")
 
+// Every button that changes the box does so here, where Ctrl+Z then stops.
 fn fill_box(take next: Draft) {
+  @typed = Typing(next.text)
   @draft = next
-  @times_filled += 1
 }
 
 // Ends the offer of Undo and any message, as another choice does.
@@ -58,12 +59,22 @@ fn choose_written_for(release: Release?) {
 
 // Pasting the same text counts too, since another script can be spelled just like the accepted one.
 fn note_edit() {
+  @typed.add(@draft.text)
   @history.clear()
   @notice = none
   if @draft.is_moved {
     @lapsed = @draft.written_for
     @draft = Draft { text: @draft.text }
   }
+}
+
+// Ctrl+Z or redo, which is an edit like any other if there's a step to take.
+pub fn step(direction: Direction) {
+  caret = @typed.step(direction) else return
+  @draft.text = @typed.text
+  note_edit()
+  Window.focus("source")
+  Window.place_caret("source", @draft.text[..caret])
 }
 
 fn accept_changes(translated: Translation, job: Job) {
@@ -124,13 +135,13 @@ pub view Translator(manual: Manual, release: Release) {
         </div>
         <div class="source">
           <code_view.CodeField
-            key={@times_filled}
             id="source"
             aria-label="Settings or script"
             autocomplete="off"
             spellcheck="false"
             value={edit @draft.text}
             on.input={note_edit()}
+            on.beforeinput={if event.input_type.starts_with("history") { event.prevent_default() }}
           />
         </div>
         if @lapsed is some(lapsed) {
