@@ -152,6 +152,32 @@ test "1.0 holds what it lacks, the lines joined to that, and a bed's settings" {
   ]
 }
 
+test "what's below a held check is held, until the check is mended" {
+  rest = "if grep -q SMSGatewayURL sprig.ini; then\n  # start over\n  sprig wipe\nfi\n\necho done"
+  tab = open_with("v6", "sprig save a\n{rest}")
+  expect copy_from(tab) == """
+    sprig snapshot a
+    # if grep -q SMSGatewayURL sprig.ini; then
+      # start over
+    #   sprig wipe
+    # fi
+
+    # echo done
+    """
+  expect summary_of(tab) == "Changed 1 line, held 4, flagged 0."
+  why = "Held It’s below the check on line 2, which is held, so it could run unchecked."
+  expect entries_of(tab)[1..4] == ["Line 4 {why}", "Line 5 {why}", "Line 7 {why}"]
+
+  if each(true, false) {
+    tab.click("Accept changes")
+    expect tab.value(box) == "sprig snapshot a\n{rest}"
+  } else {
+    tab.press_in(box, "ctrl+a")
+    tab.paste(box, "sprig save a\n{rest.replace("SMSGatewayURL", "tomatoes")}")
+    expect summary_of(tab) == "Changed 3 lines, held 0, flagged 0."
+  }
+}
+
 test "a setting that's set twice and an unknown name are flagged, and still translated" {
   rest = "moisture_threshold = 40\nventtemp = 24\nDIR=/card\n[cucumbers]"
   tab = open_with("v4", "dryLevel = 35\n{rest}\nsoilDryLevel = 50")

@@ -1,8 +1,14 @@
 import ../manual/release { Release }
 import ./helpers { job_in }
+import ./report
 
 fn output_in(release: Release, text: Str) -> Text {
   (translate(text, job_in(release)) else panic("It's too long.")).output()
+}
+
+fn summary_in(release: Release, text: Str, written_for: Release? = none) -> Text {
+  translated = translate(text, job_in(release, written_for)) else panic("It's too long.")
+  report.summary_of(translated.lines)
 }
 
 test "every line break stays, and so do blank lines" {
@@ -40,6 +46,37 @@ test "a heading that's held for another reason doesn't leave its settings to oth
     == "# [a] # SMSGatewayURL\n# logDays = 1\n[b]\nhistory_retention = 2"
   expect output_in(:v5, "SMSGatewayURL = x\\\n[a]\nlogDays = 1")
     == "# SMSGatewayURL = x\\\n# [a]\n# logDays = 1"
+}
+
+test "a held line with && or || holds what's below it, and one without doesn't" {
+  check = "sprig upgrade --dry-run"
+  guard = "{check} {each("&&", "|| exit 1")}"
+  expect output_in(:v1, "{guard}\nsprig backup a") == "# {guard}\n# sprig backup a"
+  expect summary_in(:v1, "{guard}\nsprig backup a") == "Changed 0 lines, held 2, flagged 0."
+  expect output_in(:v1, "{check}\nsprig backup a") == "# {check}\nsprig save a"
+  expect summary_in(:v1, "{check}\nsprig backup a") == "Changed 1 line, held 1, flagged 0."
+}
+
+test "so does one whose first word is a shell's check" {
+  indent = each("", " \t", "\u{feff}")
+  for start in ["if ", "elif\t", "else;", "while ", "until ", "for((", "case ", "if("] {
+    expect output_in(:v1, "{indent}{start}--dry-run\nb").ends_with("\n# b")
+  }
+
+  for start in ["iffy ", "If ", "for_all ", "case=", "then ", "echo if ", "a | ", "a & "] {
+    expect output_in(:v1, "{indent}{start} --dry-run\nb").ends_with("\nb")
+  }
+}
+
+test "a line is a guard whatever holds it, and only if it's held" {
+  expect output_in(:v1, "a\nif\\\n--dry-run\nb") == "a\n# if\\\n# --dry-run\n# b"
+  expect output_in(:v1, "[a]\ngrep logDays x &&\nb") == "# [a]\n# grep logDays x &&\n# b"
+  expect output_in(:v1, "if a\n--dry-run\n# b && c\nd") == "if a\n# --dry-run\n# b && c\nd"
+}
+
+test "below a guard, a blank line is only held if a backslash joins it to another" {
+  expect output_in(:v1, "if --dry-run\n \t\na \\\n\nb\n")
+    == "# if --dry-run\n \t\n# a \\\n# \n# b\n"
 }
 
 test "the limit is on characters, however many bytes they take" {
