@@ -143,3 +143,14 @@ pub spec fn keep_beds_apart(lines: [Line], job: Job) -> Bool {
     if is_unknown or is_stranded { not one.holds.is_empty() }
   }
 }
+
+pub spec fn is_guard(one: Line) -> Bool { not one.holds.is_empty() and forms.is_check(one.text) }
+
+// A command never runs without its check: below a guard, each line is held, blank or a comment.
+pub spec fn stop_at_guards(lines: [Line]) -> Bool {
+  every at, one in lines {
+    if any above in 0..at { is_guard(lines[above]) } {
+      not one.holds.is_empty() or forms.is_blank_or_comment(one.text)
+    }
+  }
+}

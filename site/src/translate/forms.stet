@@ -6,13 +6,21 @@ import ./spotting { blanks }
 
 const digits = ascii_set("0123456789")
 const most_digits = 9
+const check_words: List<Text> = ["if", "elif", "else", "while", "until", "for", "case"]
+const word_ends = ascii_set(" \t;&|()<>\\")
 
 pub fn is_comment(line: Str) -> Bool { line.get(line.bytes.skip(0, blanks)) == '#' }
 
-fn is_blank_or_comment(rest: Str) -> Bool { rest.is_blank() or is_comment(rest) }
+pub fn is_blank_or_comment(rest: Str) -> Bool { rest.is_blank() or is_comment(rest) }
 
 // Whether the next line is a part of this one.
 pub fn is_continued(line: Str) -> Bool { line.trim_suffix("\r").ends_with("\\") }
+
+// Whether the line may decide if those below it run. Once it's held, it's called a guard.
+pub fn is_check(line: Str) -> Bool {
+  (first_word, _) = unicode.trim(line).cut_in(word_ends)
+  line.contains("&&") or line.contains("||") or check_words.has(first_word)
+}
 
 // The name of the bed, if this is a heading such as [cucumbers].
 pub fn heading_of(line: Str) -> Str? {

@@ -115,6 +115,12 @@ fn setting_set_by(text: Str) -> Text? {
   if feature.kind == :setting { feature.id } else { none }
 }
 
+fn is_check(text: Str) -> Bool {
+  first = text.replace(";", " ").words().list().first() else return false
+  first is "if" | "elif" | "else" | "while" | "until" | "for" | "case"
+    or (not first.starts_with("#") and (text.contains("&&") or text.contains("||")))
+}
+
 // Each line as it should come out, and whether it's held and whether it's flagged.
 fn model(texts: [Text], release: Release, written_for: Release?) -> List<(Text, Bool, Bool)> {
   var drafts = texts.map(text => draft_of(text, release, written_for))
@@ -128,6 +134,12 @@ fn model(texts: [Text], release: Release, written_for: Release?) -> List<(Text, 
       if bed_of(text) is not none and release == :v1 { drafts[at].is_held = true }
       if headings[at] is some(above) and drafts[above].is_held and is_setting {
         drafts[at].is_held = true
+      }
+
+      for above in 0..at {
+        if drafts[above].is_held and is_check(texts[above]) and not text.is_blank() {
+          drafts[at].is_held = true
+        }
       }
 
       if text.ends_with("\\")
@@ -160,12 +172,20 @@ const nouns: List<Text> = [
   "sprig restart", "sprig.ini", "--dry-run", "Autopilot", "reset", "sprig", "x",
 ]
 
-const marks: List<Text> = [" ", " ", "\t", " = ", "=", " # ", ".", "-", "_", "; ", "7", "/"]
+const marks: List<Text> = [
+  " ", " ", "\t", " = ", "=", " # ", ".", "-", "_", "; ", "7", "/", " && ", "||",
+]
+
+const openings: List<Text> = [
+  "if ", "elif ", "else; ", "while\t", "until ", "for ", "case ", "iffy ",
+]
+
 const values: List<Text> = ["0", "10", "90", "0600", "999999960", "1000000020", "2.5", ""]
 
 // A line of one of the forms that the rules tell apart, or a jumble.
 fn any_line(edit rng: random.Rng) -> Text {
   var text: Text = ["", "", "", "", "", " ", "\t", "# "][rng.below(8)]
+  if rng.below(12) == 0 { text.add(openings[rng.below(openings.size)]) }
   match rng.below(8) {
     0 => text.add(["[a]", "[ b ]", "[ -f x ]", ""][rng.below(4)])
     1..=5 => text.add(

@@ -25,6 +25,8 @@ pub fn translate(text: Str, job: Job) -> Translation? {
     faithful.are_held_together(lines, lines.size) and faithful.keep_beds_apart(lines, job)
   }
 
+  claim if result is some(Translation { lines }) { faithful.stop_at_guards(lines) }
+
   if text.char_count() > most_characters { return none }
 
   names = job.names()
