@@ -114,6 +114,11 @@ A line is **held**, by "# " in front and no other change, if it has:
 Lines joined by a backslash, as the very last character, are held together. A comment among them is
 still left alone, and joins the next line if it ends in a backslash too.
 
+A held line is a **guard** if it has && or ||, even in quotes, or its first word is if, elif, else,
+while, until, for or case. That word ends at a space, a tab, a backslash or one of `;&|()<>`. Every
+line below a guard is held too, to the end of the text, and its entry gives the first guard's line
+number. Comments are left alone, and so are blank lines, unless a backslash joins one to a held line.
+
 Any other line is translated as usual, and **flagged** if:
 
 - it sets a setting that another such line sets too, by any of its names, under the same heading or
@@ -135,8 +140,10 @@ Its **limits**:
   a word that only happens to be spelled like a name.
 - It converts no value but a pump time, and checks none. It doesn't rename files on your card, or
   rewrite a file's syntax between `sprig.ini` and `sprig.toml`.
-- A held line is only commented out, which can leave an `if` without its `fi`. And translating back
-  doesn't release it. So read the report before you use the text.
+- It recognizes no other check as a guard. With `set -e`, or an `if` in the middle of a line, the
+  lines below a held check still run, with nothing to stop them.
+- A held line is only commented out, which can leave an `if` above it without its body or its `fi`.
+  And translating back doesn't release it. So read the report before you use the text.
 - A long translation is only drawn near where you've scrolled to, so take it with Copy. At the
   limit, a key takes about a fifth of a second, and longer if there are tens of thousands of lines.
 
@@ -278,7 +285,8 @@ They cover only names that are spelled exactly and stand alone, so not `$SPRIG r
 6. **Two lines that a backslash joins are both held, or neither is,** unless one is a comment. A
    release without beds holds every heading, and under a held heading, every line that names a
    setting is held.
-7. **A text is refused just when it has more than 100,000 characters.**
+7. **Below a guard, every line is held, blank or a comment.**
+8. **A text is refused just when it has more than 100,000 characters.**
 
 That a line's changes are in order, don't overlap and have no line break is checked whenever one is
 made.
@@ -286,7 +294,7 @@ made.
 These are only tested, most of them against a slow translation that shares no code with it:
 
 - The helpers that the claims share with the code: what counts as touching a name, how a command's
-  spaces are kept, and which lines are comments, headings, continued or in the form of a time.
+  spaces are kept, and which lines are comments, headings, checks, continued or in the form of a time.
 - That no line is held without cause, that a pump name with no time is held, all the flags, and that
   a changed name makes no new one with its neighbors.
 - That Sprig's names have the right units, and that a translation doesn't panic.

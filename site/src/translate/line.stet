@@ -30,6 +30,7 @@ pub type Hold =
   | heading(beds_since: Release)
   | under_heading(number: Int, settings: List<Feature>)
   | joined(number: Int)
+  | guarded(number: Int)
 
 // Why a line that isn't held should still be looked at. A setting is also set on the line `other`,
 // and on `more` besides. `name` has two meanings, and its last `word` is on the line without it.

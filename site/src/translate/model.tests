@@ -218,6 +218,18 @@ test "any text is translated as the plain model has it, and every change is repo
       == (text, expected)
     expect translated.output() == expected.map(one => one.0).join("\n")
 
+    // Just the lines below the first guard point to it, whatever else holds them.
+    var guard: Int? = none
+    for at, typed in texts {
+      is_below = guard is not none and expected[at].1 and not typed.is_blank()
+      pointers = translated.lines[at].holds.filter_map(hold => {
+        if hold is :guarded(number) { some(number) } else { none }
+      })
+
+      expect pointers == if is_below { [guard else 0] } else { [] }
+      if guard is none and expected[at].1 and is_check(typed) { guard = at + 1 }
+    }
+
     entries = report.entries_of(translated.lines)
     for at, typed in texts {
       expect entries.any(one => one.number == at + 1) == (expected[at].0 != typed or expected[at].2)

@@ -63,7 +63,7 @@ fn features_held(hold: Hold, job: Job) -> List<Feature> {
     :unsettled(name) => job.owners_of(name)
     :other_form(rename) | :not_whole(rename, _) | :redefined(rename) => [rename.feature]
     :under_heading(_, settings) => settings
-    :heading(_) | :joined(_) => []
+    :heading(_) | :joined(_) | :guarded(_) => []
   }
 }
 

@@ -42,8 +42,10 @@ pub fn translate(text: Str, job: Job) -> Translation? {
 fn hold_by_context(edit lines: List<Line>, job: Job) {
   claim faithful.only_add_remarks(lines, old lines)
   claim faithful.are_held_together(lines, lines.size) and faithful.keep_beds_apart(lines, job)
+  claim faithful.stop_at_guards(lines)
 
   var heading: Int? = none
+  var guard: Int? = none
   var first_joined = 0
   for at in 0..lines.size {
     invariant 0 <= first_joined <= at and (at < lines.size or first_joined == at)
@@ -73,6 +75,15 @@ fn hold_by_context(edit lines: List<Line>, job: Job) {
       }
     }
 
+    invariant if guard is some(above) { 0 <= above < first_joined }
+    invariant every done in 0..first_joined {
+      if guard is some(above) and above <= done {
+        done == above or lines[done].is_held() or forms.is_blank_or_comment(lines[done].text)
+      } else {
+        not faithful.is_guard(lines[done])
+      }
+    }
+
     if forms.heading_of(lines[at].text) is not none {
       heading = at
       if job.release.is_before(job.beds_since) { lines[at].holds.push(:heading(job.beds_since)) }
@@ -84,6 +95,14 @@ fn hold_by_context(edit lines: List<Line>, job: Job) {
     is_last = at + 1 == lines.size or (at + 2 == lines.size and lines[at + 1].text.is_empty())
     if is_last or not forms.is_continued(lines[at].text) {
       hold_together(edit lines, first_joined, at + 1)
+      if guard is none { guard = find_guard(lines, first_joined, at + 1) }
+      if guard is some(above) {
+        hold_guarded(edit lines, max(first_joined, above + 1), at + 1, above + 1)
+
+        // A blank line may be joined to one of those.
+        hold_together(edit lines, first_joined, at + 1)
+      }
+
       first_joined = at + 1
     }
   }
@@ -99,6 +118,25 @@ fn hold_if_setting(edit one: Line, heading_number: Int, job: Job) {
   settings = one.spots.filter_map(spot => job.setting_called(spot.name))
   if not settings.is_empty() or forms.assignment_of(one.text)?.is_spaced == true {
     one.holds.push(:under_heading(heading_number, settings))
+  }
+}
+
+fn find_guard(lines: [Line], start: Size, end: Size) -> Size? {
+  start + try lines[start..end].find_where(one => one.is_held() and forms.is_check(one.text))
+}
+
+// Without the check above it, a command would run whether it should or not.
+fn hold_guarded(edit lines: List<Line>, start: Size, end: Size, guard_number: Int) {
+  claim faithful.only_add_remarks(lines, old lines)
+  claim every at in 0..lines.size {
+    is_guarded = start <= at < end and not forms.is_blank_or_comment(lines[at].text)
+    lines[at].is_held() == ((old lines)[at].is_held() or is_guarded)
+  }
+
+  for at in start..end {
+    if not forms.is_blank_or_comment(lines[at].text) {
+      lines[at].holds.push(:guarded(guard_number))
+    }
   }
 }
 

@@ -115,6 +115,9 @@ view WhyHeld(hold: Hold, manual: Manual, job: Job) {
       "It’s under the bed’s heading on line {number.with_commas()}, which is held, so it would apply to other beds."
     </p>
     :joined(number) => <p>"A backslash joins it to line {number.with_commas()}, which is held."</p>
+    :guarded(number) => <p>
+      "It’s below the check on line {number.with_commas()}, which is held, so it could run unchecked."
+    </p>
   }
 }
 
