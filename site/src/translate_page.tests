@@ -178,6 +178,24 @@ test "what's below a held check is held, until the check is mended" {
   }
 }
 
+test "a reset in an end comment is flagged and left, and one after any other # is translated" {
+  tab = open_with(
+    "v6",
+    "echo \"job #3\"; sprig reset\necho $#; sprig reset\nsprig save a # then sprig reset",
+  )
+  tab.type("Written for", "2.0")
+  expect copy_from(tab) == """
+    echo "job #3"; sprig restart
+    echo $#; sprig restart
+    sprig snapshot a # then sprig reset
+    """
+  expect summary_of(tab) == "Changed 3 lines, held 0, flagged 1."
+  expect tab.texts(css(".entry .which"))
+    == ["Line 1 Changed", "Line 2 Changed", "Line 3 Changed Flagged"]
+  expect entries_of(tab)[2]
+    .contains("The word “reset” is in a comment here, so it was left as it is. {warning}")
+}
+
 test "a setting that's set twice and an unknown name are flagged, and still translated" {
   rest = "moisture_threshold = 40\nventtemp = 24\nDIR=/card\n[cucumbers]"
   tab = open_with("v4", "dryLevel = 35\n{rest}\nsoilDryLevel = 50")

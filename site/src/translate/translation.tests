@@ -79,6 +79,42 @@ test "below a guard, a blank line is only held if a backslash joins it to anothe
     == "# if --dry-run\n \t\n# a \\\n# \n# b\n"
 }
 
+test "an end comment is left as it was typed, and holds nothing" {
+  text = """
+    dryLevel = 35 # was 40 before lampHours went up
+    watering.longest_run = 600 # was pumpMinutes
+    muteBetween = "22:00-07:00" # see SMSGatewayURL
+    [cucumbers] # see SMSGatewayURL
+    pumpMinutes = 10 # was pumpMinutes = 5
+    """
+  expect output_in(:v6, text) == """
+    watering.start_below = 35 # was 40 before lampHours went up
+    watering.longest_run = 600 # was pumpMinutes
+    quiet_hours = "22:00-07:00" # see SMSGatewayURL
+    [cucumbers] # see SMSGatewayURL
+    watering.longest_run = 600 # was pumpMinutes = 5
+    """
+  expect summary_in(:v6, text) == "Changed 3 lines, held 0, flagged 0."
+}
+
+test "nor does it make a guard or a bed's setting, but its final backslash joins lines" {
+  check = "sprig upgrade --dry-run # a && b"
+  expect output_in(:v1, "{check}\nsprig backup a") == "# {check}\nsprig save a"
+  expect summary_in(:v1, "{check}\nsprig backup a") == "Changed 1 line, held 1, flagged 0."
+  expect output_in(:v1, "[a]\necho # logDays\nb = # c") == "# [a]\necho # logDays\nb = # c"
+  expect output_in(:v1, "a # b \\\n--dry-run") == "# a # b \\\n# --dry-run"
+}
+
+test "it starts at the first # after a space or a tab, outside quotes" {
+  for start in ["a #", "a\t#", `"a #" #`, `'"' #`, `"'" #`, `a\' #`, `'a\' #`, `"a\\" #`, "a# #"] {
+    expect output_in(:v6, "{start} logDays") == "{start} logDays"
+  }
+
+  for start in ["a#", "a $#", `"a #"`, `'a #'`, `"a\" #"`, `"it's #"`, "it's #"] {
+    expect output_in(:v6, "{start} logDays") == "{start} history_retention"
+  }
+}
+
 test "the limit is on characters, however many bytes they take" {
   mark = each("a", "\n", "é", "🌱")
   expect translate(mark.repeat(100_000), job_in(:v3)) is not none
