@@ -37,6 +37,24 @@ fn tokens_of(text: Str) -> List<Text> {
 
 fn marks_of(text: Str) -> List<Text> { tokens_of(text).filter(token => not token.is_blank()) }
 
+// The line before its end comment. It takes a quoted stretch, or an escaped quote, at a stride.
+fn code_in(text: Str) -> Text {
+  var at = 0
+  while at < text.size {
+    rest = text[at..]
+    if rest.starts_with(" #") or rest.starts_with("\t#") { return text[..at + 1] }
+    if rest.starts_with("'") {
+      at += 2 + (rest[1..].find('\'') else return text)
+    } else if rest.starts_with(`"`) {
+      at += 2 + (rest[1..].replace(`\"`, "__").find('"') else return text)
+    } else {
+      at += if rest.starts_with(`\"`) { 2 } else { 1 }
+    }
+  }
+
+  text
+}
+
 fn feature_called(name: Str) -> Feature? {
   features.first_where(one => one.kind != :feature and not one.releases_called(name).is_empty())
 }
@@ -52,8 +70,9 @@ data Draft {
 fn draft_of(text: Str, release: Release, written_for: Release?) -> Draft {
   if text.trim().starts_with("#") { return Draft { text, output: text } }
 
+  code = code_in(text)
   var draft = Draft { text }, tokens = tokens_of(text), renamed = Set<Int>()
-  typed = tokens_of(text)
+  typed = tokens_of(code)
   for at, token in typed {
     is_command = token == "sprig" and at + 2 < typed.size and typed[at + 1].is_blank()
     name = if is_command { "sprig {typed[at + 2]}" } else { token }
@@ -83,7 +102,7 @@ fn draft_of(text: Str, release: Release, written_for: Release?) -> Draft {
     if is_command { renamed.add(at + 2) }
   }
 
-  for at, token in typed {
+  for at, token in tokens_of(text) {
     words = token.lower_ascii().split_in(ascii_set("-."))
     if words.has("reset") and not renamed.has(at) { draft.has_reset = true }
   }
@@ -105,7 +124,7 @@ fn bed_of(text: Str) -> Text? {
 }
 
 fn spaced_name_of(text: Str) -> Text? {
-  [name, before, "=", after, _, ..] = tokens_of(text.trim()) else return none
+  [name, before, "=", after, _, ..] = tokens_of(code_in(text).trim()) else return none
   if is_name_byte(name[0]) and before.is_blank() and after.is_blank() { name } else { none }
 }
 
@@ -116,9 +135,10 @@ fn setting_set_by(text: Str) -> Text? {
 }
 
 fn is_check(text: Str) -> Bool {
-  first = text.replace(";", " ").words().list().first() else return false
+  code = code_in(text)
+  first = code.replace(";", " ").words().list().first() else return false
   first is "if" | "elif" | "else" | "while" | "until" | "for" | "case"
-    or (not first.starts_with("#") and (text.contains("&&") or text.contains("||")))
+    or (not first.starts_with("#") and (code.contains("&&") or code.contains("||")))
 }
 
 // Each line as it should come out, and whether it's held and whether it's flagged.
@@ -173,7 +193,25 @@ const nouns: List<Text> = [
 ]
 
 const marks: List<Text> = [
-  " ", " ", "\t", " = ", "=", " # ", ".", "-", "_", "; ", "7", "/", " && ", "||",
+  " ",
+  " ",
+  "\t",
+  " = ",
+  "=",
+  " # ",
+  ".",
+  "-",
+  "_",
+  "; ",
+  "7",
+  "/",
+  " && ",
+  "||",
+  "#",
+  "\t#",
+  "'",
+  `"`,
+  `\"`,
 ]
 
 const openings: List<Text> = [
@@ -257,8 +295,31 @@ test "so is every name, from each release that has it to every other" {
   }
 }
 
+test "end comments change nothing about a text's translation, but for the flag on a reset" {
+  set_time_limit(120s)
+  release = Release.all[each(0..6)]
+  var rng = random.new(u64(Int(release)))
+  for _ in 0..200 {
+    job = job_in(release, Release.all.get(rng.below(7)))
+    texts = List.filled_by(1 + rng.below(8), _ => any_line(edit rng))
+    comments = texts.map(text => {
+      is_open = text.has('"') or text.has('\'') or text.ends_with("\\") or text.is_blank()
+      if is_open { "" } else { " # {any_line(edit rng).trim_suffix("\\")}" }
+    })
+
+    text = List.filled_by(texts.size, at => texts[at] + comments[at]).join("\n")
+    plain = translation.translate(texts.join("\n"), job) else panic("It's too long.")
+    commented = translation.translate(text, job) else panic("It's too long.")
+    for at, one in commented.lines {
+      was = plain.lines[at]
+      expect (text, one.output(), one.holds) == (text, was.output() + comments[at], was.holds)
+      if not comments[at].contains("reset") { expect one.flags == was.flags }
+    }
+  }
+}
+
 fn has_sprig_reset(text: Str) -> Bool {
-  tokens = tokens_of(text).map(token => if token.is_blank() { " " } else { token })
+  tokens = tokens_of(code_in(text)).map(token => if token.is_blank() { " " } else { token })
   not text.trim().starts_with("#") and "|{tokens.join("|")}|".contains("|sprig| |reset|")
 }
 
