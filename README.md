@@ -90,15 +90,19 @@ translate and its "Written for" last until a reload, and are never stored or put
 
 ## How it translates
 
-- Any name that a setting, command, flag or file has had becomes the picked release's, in quotes and
-  after a line's # too. Names like Autopilot stay. A line whose first mark is # is left alone, and is
-  never reported.
+- Any name that a setting, command, flag or file has had becomes the picked release's, in quotes
+  too. Names like Autopilot stay. A line whose first mark is # is left alone, and is never reported.
+- A line's **end comment** starts at its first # that follows a space or a tab, outside single or
+  double quotes. It's left as typed, and nothing in it holds a line or makes a guard. A "reset" in it
+  is flagged, and a final backslash still joins lines. A quote that isn't closed runs to the end of
+  its line. A backslash escapes a quote, except within single quotes.
 - A name has to be spelled exactly, but any spaces or tabs may part a command's words, and are kept.
   It doesn't count if a letter or digit of any script, _ or - touches it, or a dot joins it to one.
 - `sprig reset` means what it did in the "Written for" release. Nothing else depends on that choice.
 - Between `pumpMinutes` and its later names, the value is multiplied or divided by 60. The line must
-  be just the name, = and up to nine digits, with any spaces or tabs and any # comment. That comment
-  may name the setting again, but `# was pumpMinutes = 5` is a second time, in another form.
+  be just the name, = and up to nine digits, with any spaces or tabs and any comment. A # that
+  touches the number starts no end comment, so names after it count. They may name the setting again,
+  but `10# was pumpMinutes = 5` gives a second time, in another form.
 
 A line is **held**, by "# " in front and no other change, if it has:
 
@@ -108,7 +112,7 @@ A line is **held**, by "# " in front and no other change, if it has:
 - in 1.0, a bed's heading. That's anything in one pair of square brackets, alone on its line but for
   a comment, unless it's a shell's test such as `[ -f sprig.ini ]`.
 - a setting under a heading that's held, which would otherwise apply to other beds. That's every
-  heading in 1.0, and elsewhere one like `[cucumbers] # see SMSGatewayURL`. Any line with a setting's
+  heading in 1.0, and elsewhere one like `[cucumbers]#SMSGatewayURL`. Any line with a setting's
   name counts, and so does any `name = value` with those spaces.
 
 Lines joined by a backslash, as the very last character, are held together. A comment among them is
@@ -124,7 +128,7 @@ Any other line is translated as usual, and **flagged** if:
 - it sets a setting that another such line sets too, by any of its names, under the same heading or
   none. A line sets one if it starts with the name and =. Headings of the same name are the same.
 - it's `name = value`, with those spaces, and no release has the name.
-- it has the word "reset" outside a recognized name, in any case. So `--reset` and `${1:-reset}` are
+- it has the word "reset" in its end comment or outside a recognized name, in any case. So `--reset` and `${1:-reset}` are
   flagged, but not `preset` or `do_reset`.
 
 The **report** has an entry for each line that was held, and then for each that was changed or
@@ -271,14 +275,15 @@ They cover only names that are spelled exactly and stand alone, so not `$SPRIG r
 `pumpMinutes` straight after `\n`. And they take every such name for Sprig's, even in
 `rsync --dry-run`. It isn't proved that a translated script does what it did.
 
-1. **Every name comes out as the picked release's name for that feature,** except on a comment line
-   or a held line. `sprig reset` is taken for what it was in the "Written for" release, so that has
+1. **Every name comes out as the picked release's name for that feature,** except in a comment or
+   on a held line. `sprig reset` is taken for what it was in the "Written for" release, so that has
    to be right. With "Not sure", its line is held. A name that starts inside another isn't covered,
    but Sprig has none that could.
 2. **A time lasts as long as before.** If a name that's followed by = is changed to one with another
    unit, its number is converted exactly, between minutes and seconds.
-3. **No line is lost, added or moved.** A comment comes out as it was, and has no entry. A held line
-   only gets "# " in front. In any other, nothing changes but those names and times.
+3. **No line is lost, added or moved.** A comment line comes out as it was, and has no entry. A held
+   line only gets "# " in front. In any other, nothing changes but those names and times, and nothing
+   at all in its end comment.
 4. **Every change is reported.** Just the lines that are held, changed or flagged have entries, and
    a changed line's entry lists each change.
 5. **An entry only links to sections that the picked release has.**
@@ -294,8 +299,8 @@ made.
 These are only tested, most of them against a slow translation that shares no code with it:
 
 - The helpers that the claims share with the code: what counts as touching a name, how a command's
-  spaces are kept, and which lines are comments, headings, checks, continued or in the form of a time.
-- That no line is held without cause, that a pump name with no time is held, all the flags, and that
+  spaces are kept, where an end comment starts, and which lines are comments, headings, checks, continued or in the form of a time.
+- That no line is held without cause, as for its end comment, that a pump name with no time is held, all the flags, and that
   a changed name makes no new one with its neighbors.
 - That Sprig's names have the right units, and that a translation doesn't panic.
 - The report's order, counts, reasons and wording, that it has the links that it should, and

@@ -4,13 +4,16 @@ import ./line { Edit, Line }
 import ./meaning { Job }
 import ./spotting { Spot }
 
-// A comment is left alone. Any other line is held, or else has just the edits that its names need.
+// A comment is left alone, and so is an end comment. Any other line is held, or else has just the
+// edits that its names need.
 pub spec fn is_faithful(one: Line, job: Job, names: [Text]) -> Bool {
   if forms.is_comment(one.text) {
     one.edits.is_empty() and one.holds.is_empty() and one.flags.is_empty()
   } else {
-    spotting.are_all_in(one.spots, one.text, names)
-      and (not one.holds.is_empty() or are_needed_edits(one.edits, one.spots, one.text, job))
+    code = forms.code_of(one.text)
+    spotting.are_all_in(one.spots, code, names)
+      and (not one.holds.is_empty() or are_needed_edits(one.edits, one.spots, code, job))
+      and every made in one.edits { made.span.end <= code.size }
   }
 }
 

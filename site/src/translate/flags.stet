@@ -22,7 +22,8 @@ pub fn add_to(edit lines: List<Line>, job: Job) {
     for name in shared_names {
       word = name.cut_last(' ').1 else name
       if spotting.has_stray_word(one.text, word, one.spots) {
-        one.flags.push(:stray_word(word, name))
+        is_in_comment = not spotting.has_stray_word(forms.code_of(one.text), word, one.spots)
+        one.flags.push(:stray_word(word, name, is_in_comment))
       }
     }
   }

@@ -8,7 +8,7 @@ fn flags_in(release: Release, text: Str) -> List<Text> {
   translated.lines.flat_map(one => one.flags.map(flag => match flag {
     :set_twice(setting, other, more) => "{one.number}: {setting.id} on {other} +{more}"
     :unknown(name) => "{one.number}: {name}?"
-    :stray_word(word, _) => "{one.number}: {word}!"
+    :stray_word(word, _, _) => "{one.number}: {word}!"
   }))
 }
 

@@ -13,13 +13,38 @@ pub fn is_comment(line: Str) -> Bool { line.get(line.bytes.skip(0, blanks)) == '
 
 pub fn is_blank_or_comment(rest: Str) -> Bool { rest.is_blank() or is_comment(rest) }
 
+// The line as far as its end comment, which starts at the first # after a space or a tab, outside
+// quotes. As in the shell and TOML, a backslash escapes a quote, unless it's within single ones.
+pub fn code_of(line: Str) -> Str {
+  claim line.starts_with(result)
+  claim result == line
+    or (result.size > 0 and line[result.size - 1] is ' ' | '\t' and line[result.size] == '#')
+
+  var quote: u8? = none
+  var is_escaped = false
+  for at, byte in line.bytes {
+    if byte == '#' and quote is none and at > 0 and blanks.has(line[at - 1]) { return line[..at] }
+
+    if quote == byte and not is_escaped {
+      quote = none
+    } else if quote is none and byte is '"' | '\'' and not is_escaped {
+      quote = byte
+    }
+
+    is_escaped = byte == '\\' and not is_escaped and quote != '\''
+  }
+
+  line
+}
+
 // Whether the next line is a part of this one.
 pub fn is_continued(line: Str) -> Bool { line.trim_suffix("\r").ends_with("\\") }
 
 // Whether the line may decide if those below it run. Once it's held, it's called a guard.
 pub fn is_check(line: Str) -> Bool {
-  (first_word, _) = unicode.trim(line).cut_in(word_ends)
-  line.contains("&&") or line.contains("||") or check_words.has(first_word)
+  code = code_of(line)
+  (first_word, _) = unicode.trim(code).cut_in(word_ends)
+  code.contains("&&") or code.contains("||") or check_words.has(first_word)
 }
 
 // The name of the bed, if this is a heading such as [cucumbers].
@@ -72,6 +97,6 @@ pub fn assignment_of(line: Str) -> Assignment? {
 
   end = start + name.size
   value = try value_after(line, end)
-  is_spaced = blanks.has(line[end]) and blanks.has(line[value - 1]) and not line[value..].is_blank()
-  Assignment { name, is_spaced }
+  is_spaced = blanks.has(line[end]) and blanks.has(line[value - 1])
+  Assignment { name, is_spaced: is_spaced and not is_blank_or_comment(line[value..]) }
 }

@@ -37,9 +37,10 @@ pub type Hold =
 pub type Flag =
   | set_twice(setting: Feature, other: Int, more: Int)
   | unknown(name: Text)
-  | stray_word(word: Text, name: Text)
+  | stray_word(word: Text, name: Text, is_in_comment: Bool)
 
-// `text` is the line as it was typed. Its edits aren't made if it's held.
+// `text` is the line as it was typed. Its edits aren't made if it's held, and it has no spots in
+// its end comment.
 pub data Line {
   key number: Int,
   text: Text,
@@ -69,18 +70,19 @@ pub fn translate_line(number: Int, text: Str, job: Job, names: [Text]) -> Line {
 
   if forms.is_comment(text) { return Line { number, text } }
 
-  spots = spotting.find_names(text, names)
+  code = forms.code_of(text)
+  spots = spotting.find_names(code, names)
   var edits = List<Edit>(), holds = List<Hold>()
   for at, spot in spots {
     invariant not holds.is_empty()
-      or every done in spots[..at] { faithful.is_carried_over(done, edits, text, job) }
+      or every done in spots[..at] { faithful.is_carried_over(done, edits, code, job) }
     invariant every made in edits {
       any one in spots {
-        faithful.renames(made, one, text, job) or faithful.converts(made, one, text, job)
+        faithful.renames(made, one, code, job) or faithful.converts(made, one, code, job)
       }
     }
 
-    match verdict_on(spot, spots[0], text, job) {
+    match verdict_on(spot, spots[0], code, job) {
       :edits(more) => edits.append(more)
       :hold(reason) => if not holds.has(reason) { holds.push(reason) }
     }
@@ -110,7 +112,8 @@ fn verdict_on(spot: Spot, first: Spot, text: Str, job: Job) -> Verdict {
   }
 }
 
-// The comment after a time may name the setting again, so long as it doesn't give it another.
+// A # that touches the time starts no end comment. What follows it may name the setting again, so
+// long as it doesn't give it another.
 fn verdict_on_time(spot: Spot, first: Spot, text: Str, rename: Rename) -> Verdict {
   is_set = spot == first
   is_mention = forms.value_after(text, spot.span.end) is none

@@ -9,8 +9,8 @@ fn line_in(release: Release, text: Str, written_for: Release? = none) -> Line {
 fn is_held_in(release: Release, text: Str) -> Bool { line_in(release, text).output() == "# {text}" }
 
 test "every name on a line is changed, and nothing else is" {
-  line = line_in(:v6, "sprig\tsave é && ./sprig   reset # Holiday mode, sprig.ini", :v2)
-  expect line.output() == "sprig\tsnapshot é && ./sprig   restart # Holiday mode, sprig.toml"
+  line = line_in(:v6, "sprig\tsave é && ./sprig   reset; Holiday mode, sprig.ini", :v2)
+  expect line.output() == "sprig\tsnapshot é && ./sprig   restart; Holiday mode, sprig.toml"
   expect line.pieces().filter(one => one.style.is_match).map(one => one.text)
     == ["sprig\tsnapshot", "sprig   restart", "sprig.toml"]
 }
@@ -57,13 +57,13 @@ test "a pump time that needs converting is held if it has another form, or isn't
   expect line_in(:v2, "maxRunSeconds = 90").holds is [:not_whole(_, 90)]
 }
 
-test "a pump time's comment can name the setting, but not give it a second time" {
-  expect line_in(:v3, "pumpMinutes = 2 # pumpMinutes is low").output()
-    == "maxRunSeconds = 120 # maxRunSeconds is low"
-  expect line_in(:v2, "maxRunSeconds = 60 # watering.longest_run").output()
-    == "pumpMinutes = 1 # pumpMinutes"
-  expect is_held_in(:v3, "pumpMinutes = 2 # was pumpMinutes = 5")
-  expect is_held_in(:v3, "{each("dryLevel", "maxRunSeconds")} = 2 # see pumpMinutes")
+test "a # that touches a pump time can name the setting, but not give it a second time" {
+  expect line_in(:v3, "pumpMinutes = 2# pumpMinutes is low").output()
+    == "maxRunSeconds = 120# maxRunSeconds is low"
+  expect line_in(:v2, "maxRunSeconds = 60# watering.longest_run").output()
+    == "pumpMinutes = 1# pumpMinutes"
+  expect is_held_in(:v3, "pumpMinutes = 2# was pumpMinutes = 5")
+  expect is_held_in(:v3, "{each("dryLevel", "maxRunSeconds")} = 2# see pumpMinutes")
 }
 
 test "the lamps' hours are held just when their meaning would change" {

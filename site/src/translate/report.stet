@@ -71,6 +71,6 @@ fn features_flagged(flag: Flag, job: Job) -> List<Feature> {
   match flag {
     :set_twice(setting, _, _) => [setting]
     :unknown(_) => []
-    :stray_word(_, name) => job.owners_of(name)
+    :stray_word(_, name, _) => job.owners_of(name)
   }
 }

@@ -42,8 +42,8 @@ test "1.0 holds a heading and the settings under it, but not what else is there"
 }
 
 test "a heading that's held for another reason doesn't leave its settings to other beds" {
-  expect output_in(:v5, "[a] # SMSGatewayURL\nlogDays = 1\n[b]\nlogDays = 2")
-    == "# [a] # SMSGatewayURL\n# logDays = 1\n[b]\nhistory_retention = 2"
+  expect output_in(:v5, "[a]# SMSGatewayURL\nlogDays = 1\n[b]\nlogDays = 2")
+    == "# [a]# SMSGatewayURL\n# logDays = 1\n[b]\nhistory_retention = 2"
   expect output_in(:v5, "SMSGatewayURL = x\\\n[a]\nlogDays = 1")
     == "# SMSGatewayURL = x\\\n# [a]\n# logDays = 1"
 }

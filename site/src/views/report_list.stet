@@ -151,8 +151,9 @@ view WhyFlagged(flag: Flag, manual: Manual, job: Job) {
       "Line {other.with_commas()} and {more.with_noun("other", "others")} set the same thing."
     </p>
     :unknown(name) => <p>"No release has the name " <code>{name}</code> "."</p>
-    :stray_word(word, name) => {
-      <p>"The word “{word}” isn’t in a recognized name here, so it was left as it is."</p>
+    :stray_word(word, name, is_in_comment) => {
+      place = if is_in_comment { "is in a comment" } else { "isn’t in a recognized name" }
+      <p>"The word “{word}” {place} here, so it was left as it is."</p>
       <Meanings name={name} manual={manual} job={job}/>
     }
   }
