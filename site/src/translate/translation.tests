@@ -41,6 +41,13 @@ test "1.0 holds a heading and the settings under it, but not what else is there"
   expect output_in(:v1, "[ -f sprig.toml ]\nlogDays = 1") == "[ -f sprig.ini ]\nlogDays = 1"
 }
 
+test "a dash between spaces doesn't make a heading a shell's test" {
+  bed = "{each("[ bed 1 - tomatoes ]", "[bed 1 - tomatoes]")}\ndryLevel = 50"
+  expect summary_in(:v1, bed) == "Changed 0 lines, held 2, flagged 0."
+  expect summary_in(:v6, "dryLevel = 35\n{bed}") == "Changed 2 lines, held 0, flagged 0."
+  expect summary_in(:v1, "[ -f sprig.toml ]\ndryLevel = 50") == "Changed 1 line, held 0, flagged 0."
+}
+
 test "a heading that's held for another reason doesn't leave its settings to other beds" {
   expect output_in(:v5, "[a]# SMSGatewayURL\nlogDays = 1\n[b]\nlogDays = 2")
     == "# [a]# SMSGatewayURL\n# logDays = 1\n[b]\nhistory_retention = 2"
