@@ -119,8 +119,11 @@ fn time_in(text: Str, to_minutes: Bool) -> Int? {
 }
 
 fn bed_of(text: Str) -> Text? {
-  ["[", bed, "]"] = marks_of(text.cut('#').0) else return none
-  if bed.starts_with("-") { none } else { bed }
+  match marks_of(text.cut('#').0) {
+    ["[", bed, "]"] if not bed.starts_with("-") => bed
+    ["[", bed, "-", crop, "]"] => "{bed} - {crop}"
+    else => none
+  }
 }
 
 fn spaced_name_of(text: Str) -> Text? {
@@ -225,7 +228,7 @@ fn any_line(edit rng: random.Rng) -> Text {
   var text: Text = ["", "", "", "", "", " ", "\t", "# "][rng.below(8)]
   if rng.below(12) == 0 { text.add(openings[rng.below(openings.size)]) }
   match rng.below(8) {
-    0 => text.add(["[a]", "[ b ]", "[ -f x ]", ""][rng.below(4)])
+    0 => text.add(["[a]", "[ b ]", "[ b - c ]", "[ -f x ]", ""][rng.below(5)])
     1..=5 => text.add(
       "{nouns[rng.below(nouns.size)]}{[" = ", "=", " ="][rng.below(3)]}{values[rng.below(values.size)]}"
     )

@@ -48,6 +48,23 @@ test "a dash between spaces doesn't make a heading a shell's test" {
   expect summary_in(:v1, "[ -f sprig.toml ]\ndryLevel = 50") == "Changed 1 line, held 0, flagged 0."
 }
 
+test "any bed's name in brackets is a heading, and only the shell's own words make a test" {
+  plain: List<Text> = ["bed", "1", "-", "--", "-1", "-(", "1-2", "cold-frame", "a-", "#2", "é", "!"]
+  shell: List<Text> = ["-f", "-L", "-eq", "$a", "=", "!="]
+  words = plain + shell
+  for first in words {
+    for second in words {
+      for third in words {
+        inside = "{first} {second} {third}"
+        is_test = shell.has(first) or shell.has(second) or shell.has(third)
+        expect (inside, output_in(:v1, "[ {inside} ]\nlogDays = 1").ends_with("# logDays = 1"))
+          == (inside, not is_test)
+        expect output_in(:v1, "[{inside}]\nlogDays = 1") == "# [{inside}]\n# logDays = 1"
+      }
+    }
+  }
+}
+
 test "a heading that's held for another reason doesn't leave its settings to other beds" {
   expect output_in(:v5, "[a]# SMSGatewayURL\nlogDays = 1\n[b]\nlogDays = 2")
     == "# [a]# SMSGatewayURL\n# logDays = 1\n[b]\nhistory_retention = 2"
