@@ -109,11 +109,16 @@ A line is **held**, by "# " in front and no other change, if it has:
 - a feature that the picked release lacks, or `sprig reset` when "Written for" is "Not sure" or 4.0.
 - a pump time that needs converting, but has another form or isn't whole minutes.
 - `lampHours` going to a later name, or the reverse.
-- in 1.0, a bed's heading. That's anything in one pair of square brackets, alone on its line but for
-  a comment, unless it's a shell's test such as `[ -f sprig.ini ]`.
+- in 1.0, a bed's heading.
 - a setting under a heading that's held, which would otherwise apply to other beds. That's every
   heading in 1.0, and elsewhere one like `[cucumbers]#SMSGatewayURL`. Any line with a setting's
   name counts, and so does any `name = value` with those spaces.
+
+A **heading** is anything but blanks in one pair of square brackets, alone on its line but for a
+comment, unless it's a shell's test. It's a test if a space or a tab follows its opening bracket, and
+between the brackets it has a $, an =, or a space, a dash and a letter from A to Z in a row, in either
+case. So `[ -f sprig.ini ]` and `[ bed 1 -tomatoes ]` are tests, but `[ bed 1 - tomatoes ]` and
+`[bed -a]` are headings. So is `[cold-frame #2]`, though an end comment starts inside it.
 
 Lines joined by a backslash, as the very last character, are held together. A comment among them is
 still left alone, and joins the next line if it ends in a backslash too.

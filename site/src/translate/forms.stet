@@ -58,7 +58,10 @@ pub fn heading_of(line: Str) -> Str? {
   if inside.is_blank() or inside.has('[') or not is_blank_or_comment(rest) { return none }
 
   // A shell's test has a space after its bracket, and then an option, a variable or a comparison.
-  is_test = blanks.has(inside[0]) and (inside.contains(" -") or inside.has('$') or inside.has('='))
+  has_option = inside.bytes.find_all_bytes(" -")
+    .any(at => { inside.get(at + 2) is some('a'..='z' | 'A'..='Z') })
+
+  is_test = blanks.has(inside[0]) and (has_option or inside.has('$') or inside.has('='))
   if is_test { none } else { inside.trim() }
 }
 
