@@ -58,11 +58,12 @@ pub fn heading_of(line: Str) -> Str? {
   if inside.is_blank() or inside.has('[') or not is_blank_or_comment(rest) { return none }
 
   // A shell's test has a space after its bracket, and then an option, a variable or a comparison.
-  has_option = inside.bytes.find_all_bytes(" -")
-    .any(at => { inside.get(at + 2) is some('a'..='z' | 'A'..='Z') })
-
-  is_test = blanks.has(inside[0]) and (has_option or inside.has('$') or inside.has('='))
+  is_test = blanks.has(inside[0]) and (has_option(inside) or inside.has('$') or inside.has('='))
   if is_test { none } else { inside.trim() }
+}
+
+fn has_option(words: Str) -> Bool {
+  words.bytes.find_all_bytes(" -").any(at => words.get(at + 2) is some('a'..='z' | 'A'..='Z'))
 }
 
 // Where the value starts, if an = follows the name that ends at `end`.
