@@ -93,16 +93,16 @@ translate and its "Written for" last until a reload, and are never stored or put
 - Any name that a setting, command, flag or file has had becomes the picked release's, in quotes
   too. Names like Autopilot stay. A line whose first mark is # is left alone, and is never reported.
 - A line's **end comment** starts at its first # that follows a space or a tab, outside single or
-  double quotes. It's left as typed, and nothing in it holds a line or makes a guard. A "reset" in it
-  is flagged, and a final backslash still joins lines. A quote that isn't closed runs to the end of
-  its line. A backslash escapes a quote, except within single quotes.
+  double quotes. It's left as typed, and nothing in it holds a line or makes a guard. A "reset" in
+  it is flagged, and a final backslash still joins lines. A quote that isn't closed runs to the end
+  of its line. A backslash escapes a quote, except within single quotes.
 - A name has to be spelled exactly, but any spaces or tabs may part a command's words, and are kept.
   It doesn't count if a letter or digit of any script, _ or - touches it, or a dot joins it to one.
 - `sprig reset` means what it did in the "Written for" release. Nothing else depends on that choice.
 - Between `pumpMinutes` and its later names, the value is multiplied or divided by 60. The line must
   be just the name, = and up to nine digits, with any spaces or tabs and any comment. A # that
-  touches the number starts no end comment, so names after it count. They may name the setting again,
-  but `10# was pumpMinutes = 5` gives a second time, in another form.
+  touches the number starts no end comment, so names after it count. They may name the setting
+  again, but `10# was pumpMinutes = 5` gives a second time, in another form.
 
 A line is **held**, by "# " in front and no other change, if it has:
 
@@ -115,10 +115,10 @@ A line is **held**, by "# " in front and no other change, if it has:
   name counts, and so does any `name = value` with those spaces.
 
 A **heading** is anything but blanks in one pair of square brackets, alone on its line but for a
-comment, unless it's a shell's test. It's a test if a space or a tab follows its opening bracket, and
-between the brackets it has a $, an =, or a space, a dash and a letter from A to Z in a row, in either
-case. So `[ -f sprig.ini ]` and `[ bed 1 -tomatoes ]` are tests, but `[ bed 1 - tomatoes ]` and
-`[bed -a]` are headings. So is `[cold-frame #2]`, though an end comment starts inside it.
+comment, unless it's a shell's test. It's a test if a space or a tab follows its opening bracket,
+and between the brackets it has a $, an =, or a space, a dash and a letter from A to Z in a row, in
+either case. So `[ -f sprig.ini ]` and `[ bed 1 -tomatoes ]` are tests, but `[ bed 1 - tomatoes ]`
+and `[bed -a]` are headings. So is `[cold-frame #2]`, though an end comment starts inside it.
 
 Lines joined by a backslash, as the very last character, are held together. A comment among them is
 still left alone, and joins the next line if it ends in a backslash too.
@@ -126,15 +126,16 @@ still left alone, and joins the next line if it ends in a backslash too.
 A held line is a **guard** if it has && or ||, even in quotes, or its first word is if, elif, else,
 while, until, for or case. That word ends at a space, a tab, a backslash or one of `;&|()<>`. Every
 line below a guard is held too, to the end of the text, and its entry gives the first guard's line
-number. Comments are left alone, and so are blank lines, unless a backslash joins one to a held line.
+number. Comments are left alone, and so are blank lines, unless a backslash joins one to a held
+line.
 
 Any other line is translated as usual, and **flagged** if:
 
 - it sets a setting that another such line sets too, by any of its names, under the same heading or
   none. A line sets one if it starts with the name and =. Headings of the same name are the same.
 - it's `name = value`, with those spaces, and no release has the name.
-- it has the word "reset" in its end comment or outside a recognized name, in any case. So `--reset` and `${1:-reset}` are
-  flagged, but not `preset` or `do_reset`.
+- it has the word "reset" in its end comment or outside a recognized name, in any case. So `--reset`
+  and `${1:-reset}` are flagged, but not `preset` or `do_reset`.
 
 The **report** has an entry for each line that was held, and then for each that was changed or
 flagged, 100 to a page. An entry links to a feature's section if the picked release has the section,
@@ -149,12 +150,13 @@ Its **limits**:
   a word that only happens to be spelled like a name.
 - It converts no value but a pump time, and checks none. It doesn't rename files on your card, or
   rewrite a file's syntax between `sprig.ini` and `sprig.toml`.
-- It recognizes no other check as a guard. With `set -e`, or an `if` in the middle of a line, the
-  lines below a held check still run, with nothing to stop them.
+- Other checks, such as `set -e` or an `if` in the middle of a line, aren't recognized. If one of
+  those is held, or a command that it would have checked, the lines below still run.
 - A held line is only commented out, which can leave an `if` above it without its body or its `fi`.
   And translating back doesn't release it. So read the report before you use the text.
 - A long translation is only drawn near where you've scrolled to, so take it with Copy. At the
   limit, a key takes about a fifth of a second, and longer if there are tens of thousands of lines.
+  Ctrl+Z can then take over a second, and each step that it keeps takes up to 200 KB.
 
 ## Accepting the changes
 
@@ -181,9 +183,9 @@ It's offered until you use it, edit the text, pick another release or choose ano
 It outlasts searching, reading, the other tabs and the report's pages, even if Back or a search's
 "Look in the 5.0 manual" changes the release. What it keeps is never stored or put in the address.
 
-**Ctrl+Z** and redo work on what you've typed since "Accept changes", "Undo" or "Try an example" last
-changed the box, and never reach back past that. Straight after such a press they do nothing, and
-Undo is still offered. The page keeps the last 1,000 steps itself, as whole texts, since the
+**Ctrl+Z** and redo work on what you've typed since "Accept changes", "Undo" or "Try an example"
+last changed the box, and never reach back past that. Straight after such a press they do nothing,
+and Undo is still offered. The page keeps the last 1,000 steps itself, as whole texts, since the
 browser's can mix two texts. A run of keys is one step. While the box is shown, these keys are the
 box's unless the search field has the focus. Redo is Ctrl+Shift+Z or Ctrl+Y, and isn't in the
 browser's menus.
@@ -287,15 +289,16 @@ They cover only names that are spelled exactly and stand alone, so not `$SPRIG r
 2. **A time lasts as long as before.** If a name that's followed by = is changed to one with another
    unit, its number is converted exactly, between minutes and seconds.
 3. **No line is lost, added or moved.** A comment line comes out as it was, and has no entry. A held
-   line only gets "# " in front. In any other, nothing changes but those names and times, and nothing
-   at all in its end comment.
+   line only gets "# " in front. In any other, nothing changes but those names and times, and
+   nothing at all in its end comment.
 4. **Every change is reported.** Just the lines that are held, changed or flagged have entries, and
    a changed line's entry lists each change.
 5. **An entry only links to sections that the picked release has.**
 6. **Two lines that a backslash joins are both held, or neither is,** unless one is a comment. A
    release without beds holds every heading, and under a held heading, every line that names a
    setting is held.
-7. **Below a guard, every line is held, blank or a comment.**
+7. **Below a guard, every line is held, blank or a comment.** Which lines have the form of a check,
+   and the line number that an entry gives, are only tested.
 8. **A text is refused just when it has more than 100,000 characters.**
 
 That a line's changes are in order, don't overlap and have no line break is checked whenever one is
@@ -304,9 +307,10 @@ made.
 These are only tested, most of them against a slow translation that shares no code with it:
 
 - The helpers that the claims share with the code: what counts as touching a name, how a command's
-  spaces are kept, where an end comment starts, and which lines are comments, headings, checks, continued or in the form of a time.
-- That no line is held without cause, as for its end comment, that a pump name with no time is held, all the flags, and that
-  a changed name makes no new one with its neighbors.
+  spaces are kept, where an end comment starts, and which lines are comments, headings, continued or
+  in the form of a time.
+- That no line is held without cause, and none for what its end comment says. That a pump name with
+  no time is held, all the flags, and that a changed name makes no new one with its neighbors.
 - That Sprig's names have the right units, and that a translation doesn't panic.
 - The report's order, counts, reasons and wording, that it has the links that it should, and
   everything that's drawn or copied, apart from the message for a browser that won't copy.
