@@ -103,6 +103,21 @@ test "the message shows when there's no report, and stays through the next edits
   expect tab.texts(role(:alert)) == []
 }
 
+test "Ctrl+Z doesn't bring back the page's Written for, and the message lasts until another pick" {
+  set_time_limit(120s)
+  tab = open_moved("sprig wipe")
+  tab.press_in(box, "x")
+  tab.press("ctrl+z")
+  expect tab.value(box) == "sprig reset" and tab.value("Written for") == ""
+  expect not tab.is_visible("Undo") and copy_from(tab) == "# sprig reset"
+  search_and_return(tab)
+  expect tab.texts(role(:alert)) == [lapsed]
+  tab.click("6.0 Fig")
+  expect tab.texts(role(:alert)) == [lapsed]
+  tab.click("5.0 Elder")
+  expect tab.texts(role(:alert)) == []
+}
+
 test "Ctrl+Z and redo stop at Accept changes and at Undo, and work on what's typed afterward" {
   set_time_limit(120s)
   second = "dryLevel = 35\npumpMinutes = 10"
@@ -182,6 +197,33 @@ test "Ctrl+Z and redo give back whole files that end in a line break" {
     tab.press(key)
     expect tab.value(box) == text
   }
+}
+
+test "Ctrl+Z and redo outlast a search, a pick and a choice, and an edit ends redo" {
+  set_time_limit(120s)
+  tab = open_with("v6", "dryLevel = 35")
+  paste_over(tab, "ventTemp = 24")
+  search_and_return(tab)
+  tab.click("5.0 Elder")
+  tab.type("Written for", "2.0")
+  tab.press_in(box, "ctrl+z")
+  expect tab.value(box) == "dryLevel = 35"
+  tab.press("ctrl+y")
+  expect tab.value(box) == "ventTemp = 24"
+  for key in ["ctrl+z", "0", "ctrl+y"] { tab.press(key) }
+
+  expect tab.value(box) == "dryLevel = 350" and tab.value("Written for") == "v2"
+}
+
+test "Ctrl+Z takes back a paste that made the text too long" {
+  set_time_limit(120s)
+  tab = open_with("v6", "dryLevel = 35")
+  tab.paste(box, "x".repeat(100_000))
+  expect tab.texts(role(:alert))
+    == ["That’s too long to translate. The limit is 100,000 characters."]
+  tab.press("ctrl+z")
+  expect tab.value(box) == "dryLevel = 35" and tab.texts(role(:alert)) == []
+  expect summary_of(tab) == "Changed 1 line, held 0, flagged 0."
 }
 
 type Step =

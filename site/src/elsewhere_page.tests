@@ -75,3 +75,18 @@ test "each count is what picking that release then finds" {
     expect tab.texts(css(".caption")) == promised
   }
 }
+
+test "a feature's note and its section's entry agree on when it arrives or was removed" {
+  tab = open_tab("/?release=v3&q=maxCO2Level")
+  expect tab.count(css(".hit")) == 0
+  expect tab.texts(css(".detail")) == ["maxCO2Level is its name in 5.0. It first appears in 5.0."]
+  expect tab.texts(css("#elsewhere li > *"))
+    == ["Enriching the air with carbon dioxide", "Arrives in 5.0"]
+
+  tab.visit("/?release=v5&q=SMSGatewayURL")
+  expect tab.count(css(".hit")) == 0
+  expect tab.texts(css(".detail"))
+    == ["SMSGatewayURL was its name in 1.0–4.0. It was removed after 4.0."]
+  expect tab.texts(css("#elsewhere li > *"))
+    == ["Getting alerts by text message", "Removed after 4.0"]
+}

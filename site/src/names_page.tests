@@ -129,3 +129,15 @@ test "the settings file's new name, or a word of it, finds its old one" {
   expect tab.texts(css(".hit h3")) == ["Editing the settings file"]
   expect tab.texts(css(".headline")) == ["In 3.0, this file is called sprig.ini"]
 }
+
+test "in a release where that name means neither command, each note gives the command's own" {
+  tab = open_tab("/?release=v4&q=sprig+reset")
+  expect tab.texts(css(".alert"))
+    == ["Take care: “sprig reset” means different things in different releases."]
+  expect tab.texts(css(".hit h3")) == ["Restarting a stuck controller", "Erasing everything"]
+  expect tab.texts(css(".headline code")) == ["sprig restart", "sprig wipe"]
+  expect tab.texts(css(".detail")) == [
+    "sprig reset is an older name for it, used in 1.0–3.0.",
+    "sprig reset is a later name for it, used in 5.0–6.0.",
+  ]
+}

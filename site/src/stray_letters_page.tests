@@ -23,3 +23,13 @@ test "any other short word still matches what it begins" {
   expect tab.texts(css(".hit h3")) == ["Opening the roof vents"]
   expect tab.texts(role(:status)) == ["Found 1 section in Sprig 3.0."]
 }
+
+test "an ignored word is searched for only if there's no other" {
+  tab = open_tab("/?release=v3&q=what")
+  expect tab.texts(css(".hit h3"))
+    == ["What Sprig does", "Writing a garden journal", "Cold snap protection"]
+  expect tab.count(css(".note")) == 0 and tab.texts(css(".hit mark")).last() == "whatever"
+  tab.type("Search", "what slugs")
+  expect tab.texts(css(".hit h3")) == ["Slugs in the case"]
+  expect tab.texts(role(:status)) == ["Found 1 section in Sprig 3.0."]
+}

@@ -178,6 +178,41 @@ test "what's below a held check is held, until the check is mended" {
   }
 }
 
+test "below a check, an entry gives the line's own reasons, then its heading, and then the check" {
+  tab = open_with(
+    "v1",
+    """
+      sprig upgrade --dry-run || exit 1
+      [cucumbers]
+      dryLevel = 50
+      if grep -q maxCO2Level sprig.toml; then
+      echo done
+      """,
+  )
+  heading =
+    "It’s under the bed’s heading on line 2, which is held, so it would apply to other beds."
+  check = "It’s below the check on line 1, which is held, so it could run unchecked."
+  expect summary_of(tab) == "Changed 0 lines, held 5, flagged 0."
+  expect entries_of(tab)[1..] == [
+    "Line 2 Held Sprig 1.0 doesn’t have headings for beds. They first appear in 2.0. {check}",
+    "Line 3 Held {heading} {check} Deciding when a bed is dry",
+    "Line 4 Held Sprig 1.0 doesn’t have the setting maxCO2Level. It first appears in 5.0. {heading} {check}",
+    "Line 5 Held {check}",
+  ]
+}
+
+test "a check that's only held by a backslash guards the very line that holds it" {
+  tab = open_with("v1", "sprig backup a && \\\n  sprig upgrade --dry-run\n\necho done")
+  check = "It’s below the check on line 1, which is held, so it could run unchecked."
+  expect summary_of(tab) == "Changed 0 lines, held 3, flagged 0."
+  expect copy_from(tab) == "# sprig backup a && \\\n#   sprig upgrade --dry-run\n\n# echo done"
+  expect entries_of(tab) == [
+    "Line 1 Held A backslash joins it to line 2, which is held.",
+    "Line 2 Held Sprig 1.0 doesn’t have the flag --dry-run. It first appears in 2.0. {check} Upgrading to a new release",
+    "Line 4 Held {check}",
+  ]
+}
+
 test "a reset in an end comment is flagged and left, and one after any other # is translated" {
   tab = open_with(
     "v6",
