@@ -39,7 +39,7 @@ view Page(
 
   // Only a pick is remembered. Following someone's link says nothing of what the reader runs.
   fn pick(picked: Release) {
-    if picked != @chosen { translator.move_on() }
+    if picked != @chosen { translator.note_new_release() }
     @release = picked
     @last_pick.set(picked.name)
   }

@@ -2,9 +2,8 @@
 fn steps_back_from(texts: [Str]) -> List<Text> {
   var typing = Typing(texts[0]), seen = List<Text>()
   for text in texts[1..] { typing.add(text) }
-  while typing.step(:back) is some(caret) {
-    seen.push("{typing.text[..caret]}|{typing.text[caret..]}")
-  }
+  var box: Text = texts[texts.size - 1]
+  while typing.step(:back, edit box) is some(caret) { seen.push("{box[..caret]}|{box[caret..]}") }
 
   seen
 }
@@ -22,26 +21,27 @@ test "a step only gives a text that the box has had, and its opposite takes it b
   first: Text,
   acts: List<Act>,
 ) {
-  var typing = Typing(first), had = [first].list()
+  var typing = Typing(first), box = first, had = [first].list()
   for act in acts {
-    before = copy typing.text
+    before = copy box
     match act {
       :put(text) => had.push(text)
       :key(char) => had.push("{before}{char}")
       :step(direction) => {
-        if typing.step(direction) is none { continue }
-        expect had.has(typing.text) and typing.text != before
-        var undone = copy typing
-        _ = undone.step(if direction == :back { :forward } else { :back })
-        expect undone.text == before
+        if typing.step(direction, edit box) is none { continue }
+        expect had.has(box) and box != before
+        var undoing = copy typing, undone = copy box
+        _ = undoing.step(if direction == :back { :forward } else { :back }, edit undone)
+        expect undone == before
         continue
       }
     }
 
-    typing.add(had[had.size - 1])
-    expect typing.text == had[had.size - 1]
+    box = copy had[had.size - 1]
+    typing.add(box)
+    expect typing.latest == box
   }
 
-  while typing.step(:back) is not none {}
-  expect typing.text == first
+  while typing.step(:back, edit box) is not none {}
+  expect box == first
 }

@@ -8,7 +8,7 @@ h2 { margin: 0; color: var(--primary-text); font: 600 1.3rem var(--font-heading)
 label { display: flex; gap: 0.5rem; align-items: center; width: auto; margin: 0; white-space: nowrap; }
 select { width: auto; }
 .notice { flex-basis: 100%; margin: 0; }
-.lapsed { margin: 0.75rem 0 0; }
+.source + .notice { margin-top: 0.75rem; }
 
 pre {
   box-sizing: border-box;

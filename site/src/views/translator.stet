@@ -1,15 +1,14 @@
 // The tab in which someone's settings file or script is translated to their release.
 import icons { Icon }
 import extra/code_view
-import extra/undo
 import widgets/toasts
 import ../manual/manual { Manual }
 import ../manual/release { Release }
 import ../sprig/names
-import ../translate/acceptance { Draft }
+import ../translate/editor { Editor, Notice }
 import ../translate/meaning { Job }
 import ../translate/translation { Translation }
-import ../translate/typing { Direction, Typing }
+import ../translate/typing { Direction }
 import ./marked { Marked }
 import ./report_list { ReportList }
 
@@ -22,89 +21,32 @@ const example = """
   SMSGatewayURL = example
   """
 
-// What has to be said about the last press of "Accept changes".
-type Notice = too_long | moved(name: Text, release: Release) | left(name: Text, numbers: List<Int>)
-
-// These outlast the view, which goes during a search. The text may hold passwords, so it's kept
+// This outlasts the view, which goes during a search. The text may hold passwords, so it's kept
 // nowhere else.
-var draft = Draft {}
-var history = undo.History<Draft>.new(max_steps: 1)
-var notice: Notice? = none
+var editor = Editor()
+live draft = @editor.draft
 
-// The page's own "Written for" that an edit has ended. Its message outlasts further edits, or the
-// next key would take it away.
-var lapsed: Release? = none
+pub fn note_new_release() { @editor.end_undo_and_notice() }
 
-// This takes the place of the browser's undo, which the box refuses.
-var typed = Typing("")
-
-// Every button that changes the box does so here, where Ctrl+Z then stops.
-fn fill_box(take next: Draft) {
-  @typed = Typing(next.text)
-  @draft = next
-}
-
-// Ends the offer of Undo and any message, as another choice does.
-pub fn move_on() {
-  @history.clear()
-  @notice = none
-  @lapsed = none
-}
-
-fn choose_written_for(release: Release?) {
-  @draft.written_for = release
-  @draft.is_moved = false
-  move_on()
-}
-
-// Pasting the same text counts too, since another script can be spelled just like the accepted one.
-fn note_edit() {
-  @typed.add(@draft.text)
-  @history.clear()
-  @notice = none
-  if @draft.is_moved {
-    @lapsed = @draft.written_for
-    @draft = Draft { text: @draft.text }
-  }
-}
-
-// Ctrl+Z or redo, which is an edit like any other if there's a step to take.
+// This takes the place of the browser's Ctrl+Z and redo, which the box refuses.
 pub fn step(direction: Direction) {
-  caret = @typed.step(direction) else return
-  @draft.text = @typed.text
-  note_edit()
+  caret = @editor.step(direction) else return
   Window.focus("source")
   Window.place_caret("source", @draft.text[..caret])
 }
 
 fn accept_changes(translated: Translation, job: Job) {
-  @lapsed = none
-  accepted = acceptance.accept(translated, job, @draft.is_moved) else {
-    @notice = :too_long
-    return
-  }
-
-  if accepted.draft != @draft {
-    @history.record(@draft)
-    fill_box(accepted.draft)
-    Window.focus("undo")
-  }
-
-  @notice = accepted.name_at_stake.map(name => {
-    if accepted.left.is_empty() {
-      Notice.moved(name, job.release)
-    } else {
-      Notice.left(name, accepted.left)
-    }
-  })
+  if @editor.accept(translated, job) { Window.focus("undo") }
 }
 
 fn undo_acceptance() {
-  var earlier = @draft
-  @history.undo(edit earlier)
-  fill_box(earlier)
-  move_on()
+  @editor.undo_acceptance()
   Window.focus("accept")
+}
+
+fn show_example() {
+  @editor.show_example(example)
+  Window.focus("source")
 }
 
 pub view Translator(manual: Manual, release: Release) {
@@ -126,7 +68,7 @@ pub view Translator(manual: Manual, release: Release) {
             "Written for"
             <select
               value={@draft.written_for?.name else ""}
-              on.change={choose_written_for(Release.from_name(value))}
+              on.change={@editor.choose_written_for(Release.from_name(value))}
             >
               <option value="">"Not sure"</option>
               for choice in Release.all { <option value={choice.name}>{choice.number}</option> }
@@ -139,16 +81,12 @@ pub view Translator(manual: Manual, release: Release) {
             aria-label="Settings or script"
             autocomplete="off"
             spellcheck="false"
-            value={edit @draft.text}
-            on.input={note_edit()}
+            value={edit @editor.draft.text}
+            on.input={@editor.note_edit()}
             on.beforeinput={if event.input_type.starts_with("history") { event.prevent_default() }}
           />
         </div>
-        if @lapsed is some(lapsed) {
-          <p class="lapsed alert warning" role="alert">
-            "“Written for” is now “Not sure”, since you’ve edited the text. The page chose {lapsed.number} only for what you accepted."
-          </p>
-        }
+        if @editor.notice is some(notice) and notice is :lapsed(_) { <NoticeText notice={notice}/> }
       </section>
       <section>
         <div class="bar">
@@ -164,14 +102,7 @@ pub view Translator(manual: Manual, release: Release) {
             <p>
               "Paste a settings file or a script from any release. It isn’t stored or sent anywhere."
             </p>
-            <button
-              on.click={
-                fill_box(Draft { ..@draft, text: example })
-                Window.focus("source")
-              }
-            >
-              "Try an example"
-            </button>
+            <button on.click={show_example()}>"Try an example"</button>
           </div>
         } else if @translated is some(done) {
           <Output translated={done}/>
@@ -189,10 +120,12 @@ pub view Translator(manual: Manual, release: Release) {
             <Icon name={icons.check}/>"Accept changes"
           </button>
         }
-        if @history.can_undo() {
+        if @editor.offers_undo() {
           <button id="undo" on.click={undo_acceptance()}><Icon name={icons.undo_2}/>"Undo"</button>
         }
-        if @notice is some(notice) { <NoticeText notice={notice}/> }
+        if @editor.notice is some(notice) and notice is not :lapsed(_) {
+          <NoticeText notice={notice}/>
+        }
       </ReportList>
     }
     <toasts.ToastList/>
@@ -218,6 +151,10 @@ view NoticeText(notice: Notice) {
           }
           " accepted, since a new " <code>{name}</code>
           " would be confused with the one on a held line. Mend the held line first."
+        }
+        :lapsed(release) => {
+          "“Written for” is now “Not sure”, since you’ve edited the text. "
+          "The page chose {release.number} only for what you accepted."
         }
       }
     </span>
