@@ -1,14 +1,12 @@
 // Odd input, aimless clicking and a small screen.
 import test_tabs { css, open_tab }
 import ./manual/release { Release }
-import ./search/index { Index }
+import ./search/helpers { sprig_index }
 import ./search/query { Query }
 import ./search/search
 import ./search/spelling
 import ./search/words
 import ./sprig/sprig { handbook }
-
-const sprig_index = Index(handbook)
 
 test "a name is recognized whatever is typed around it" (
   before: Text,

@@ -1,7 +1,6 @@
 // Draws a small manual and a query, and works out by hand which chapters the query names.
 import ../manual/release { Release }
-import ../manual/source
-import ./helpers { hits_of, ids_of }
+import ./helpers { hits_of, ids_of, index_of }
 import ./index { Index }
 import ./search { search }
 import ./spelling
@@ -22,15 +21,15 @@ type Drafts = List<Draft> where it.size <= 8
 
 fn text_of(phrase: [Word]) -> Text { phrase.map(word => word.name).join(" ") }
 
-fn index_of(titles: [Str], drafts: [Draft]) -> Index {
-  var text = ""
+fn manual_of(titles: [Str], drafts: [Draft]) -> Index {
+  var lines = List<Text>()
   for at, draft in drafts {
-    text.add("# {titles[if draft.is_in_second { 1 } else { 0 }]}\n")
-    text.add("[{if draft.is_new { 4 } else { 1 }}-] ## {at}: {draft.heading.name}\n")
-    text.add("> opening\n{text_of(draft.body)}\n")
+    lines.push("# {titles[if draft.is_in_second { 1 } else { 0 }]}")
+    lines.push("[{if draft.is_new { 4 } else { 1 }}-] ## {at}: {draft.heading.name}")
+    lines.extend(["> opening", text_of(draft.body)])
   }
 
-  Index(source.parse(text, []))
+  index_of(lines)
 }
 
 fn names(query: [Word], title: [Word]) -> Bool {
@@ -51,8 +50,8 @@ test "a query lists the chapters that it names first and in full, and finds the 
   release: Release,
 ) {
   // The marks keep the two titles apart, whatever their words are.
-  index = index_of(["{text_of(first)}!", "{text_of(second)}?"], drafts)
-  untitled = index_of(["!", "?"], drafts)
+  index = manual_of(["{text_of(first)}!", "{text_of(second)}?"], drafts)
+  untitled = manual_of(["!", "?"], drafts)
   for query in [first, second, other] {
     var listed = List<Text>(), names_any = false
     for at, draft in drafts {

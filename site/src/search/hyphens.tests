@@ -1,7 +1,6 @@
 // Draws a hyphenated word and a way to type it, and searches a manual full of near misses.
 import ../manual/release { Release }
-import ../manual/source
-import ./helpers { hits_of, ids_of, marks_of }
+import ./helpers { hits_of, ids_of, index_of, marks_of }
 import ./index { Index }
 import ./search { search }
 import ./spelling
@@ -21,7 +20,7 @@ fn manual_around(parts: [Text]) -> Index {
     "## longer: Eleven",
     "Plain {parts.join("-")}-like, non-{parts.join("-")}, {parts.join("")}ish.",
   ]
-  Index(source.parse(lines.join("\n"), []))
+  index_of(lines)
 }
 
 // Each bit of `hyphens` keeps a hyphen, and each bit of `capitals` makes a capital.

@@ -1,4 +1,4 @@
-import ../manual/source
+import ./helpers { index_of }
 
 fn sample() -> Index {
   lines = [
@@ -8,7 +8,7 @@ fn sample() -> Index {
     "## wind: Wind",
     "Ventilation stops.",
   ]
-  Index(source.parse(lines.join("\n"), []))
+  index_of(lines)
 }
 
 fn lookup_of(typed: Str) -> Lookup { sample().look_up(words.find_words(typed)[0]) }

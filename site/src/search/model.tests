@@ -3,8 +3,7 @@ import ../manual/feature { Feature }
 import ../manual/release { Release }
 import ../manual/section { Section, Wording }
 import ../sprig/sprig { handbook }
-import ./helpers { hits_of, ids_of }
-import ./index { Index }
+import ./helpers { hits_of, ids_of, marks_of, sprig_index, text_of }
 import ./query { Query }
 import ./search
 import ./words
@@ -14,10 +13,6 @@ type Typed = valve | probes | bed | phone | minute | heater | sun | wireless | t
 
 fn is_form_of(word: Str, typed: Str) -> Bool {
   word.starts_with(typed) or words.stem(word) == words.stem(typed)
-}
-
-fn text_of(wording: Wording) -> Text {
-  "{wording.heading.text} {wording.body.map(block => block.text).join(" ")}"
 }
 
 fn has_word(wording: Wording, typed: Str) -> Bool {
@@ -52,22 +47,20 @@ fn answer_to(first: Finds, second: Finds, release: Release) -> Answer {
 }
 
 test "any two words find the sections that have both, or else one, and each hit shows one" {
-  sprig_index = Index(handbook)
   release = Release.all[each(0..6)]
   finds = Typed.all.map(typed => finds_of(typed.name))
   for first in Typed.all {
     for second in Typed.all {
       results = search.search(sprig_index, "{first.name} {second.name}", release)
-      hits = results.chapters.flat_map(chapter => chapter.hits)
       expected = answer_to(finds[Int(first)], finds[Int(second)], release)
       expect ids_of(results).sorted() == expected.ids.sorted()
       expect results.is_partial() == expected.is_partial
 
-      for hit in hits {
-        marks = (hit.heading + (hit.excerpt?.pieces else [])).filter(piece => piece.style.is_match)
+      for hit in hits_of(results) {
+        marks = marks_of(hit)
         expect not marks.is_empty()
         for mark in marks {
-          expect [first, second].any(typed => is_form_of(mark.text.lower_ascii(), typed.name))
+          expect [first, second].any(typed => is_form_of(mark.lower_ascii(), typed.name))
         }
       }
     }
@@ -123,7 +116,6 @@ fn word_near(feature: Feature) -> Text {
 
 test "each word of each name, beside another word, finds its features if it finds nothing else" {
   set_time_limit(120s)
-  sprig_index = Index(handbook)
   for feature in handbook.features {
     other = word_near(feature)
     candidates = finds_of(other)

@@ -1,13 +1,11 @@
 // Each rule of the order by itself. The section that should win comes last in its manual, so it
 // would lose a tie.
 import ../manual/feature { Feature, named }
-import ../manual/source
-import ./helpers { ids_of }
-import ./index { Index }
+import ./helpers { ids_of, index_of }
 import ./search { search }
 
 fn order_of(text: Str, lines: [Str], features: List<Feature> = []) -> List<Text> {
-  ids_of(search(Index(source.parse(lines.join("\n"), features)), text, :v2))
+  ids_of(search(index_of(lines, features), text, :v2))
 }
 
 fn renamed(id: Str, from: Str, to: Str) -> Feature {

@@ -1,8 +1,7 @@
 // Draws a small manual whose sections come, go and are reworded, and works out by hand what each
 // release should answer.
 import ../manual/release { Release }
-import ../manual/source
-import ./helpers { ids_of }
+import ./helpers { ids_of, index_of }
 import ./index { Index }
 import ./reach
 import ./search { search }
@@ -26,14 +25,14 @@ fn prefix_of(gaps: Gaps) -> Text {
   "[{releases.map(release => "{Int(release) + 1}").join(",")}]"
 }
 
-fn index_of(drafts: [Draft]) -> Index {
-  var text = ""
+fn manual_of(drafts: [Draft]) -> Index {
+  var lines = List<Text>()
   for at, draft in drafts {
-    text.add("{prefix_of(draft.gaps else 0)} ## {at}: {draft.heading.name}\n")
-    for line in draft.body { text.add("{prefix_of(line.gaps)} {line.word.name}\n") }
+    lines.push("{prefix_of(draft.gaps else 0)} ## {at}: {draft.heading.name}")
+    for line in draft.body { lines.push("{prefix_of(line.gaps)} {line.word.name}") }
   }
 
-  Index(source.parse(text, []))
+  index_of(lines)
 }
 
 fn Draft.is_in(self, release: Release) -> Bool { leaves_in(@gaps else 0, release) }
@@ -76,7 +75,7 @@ const queries: List<List<Word>> = [[:oak], [:oak, :elm], [:elm, :fir], [:fir, :o
 test "a release that has every section found elsewhere lists those with some of the words" (
   drafts: Drafts,
 ) {
-  index = index_of(drafts)
+  index = manual_of(drafts)
   for query in queries {
     listed = Release.all.map(
       release => ids_where(drafts, draft => draft.is_listed(drafts, query, release))

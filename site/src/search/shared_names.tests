@@ -17,7 +17,7 @@ type History = List<Step> where 1 <= it.size <= 3
 type Histories = List<History> where it.size <= 3
 type Typed = List<Name> where 1 <= it.size <= 3
 
-fn index_of(histories: [History]) -> Index {
+fn manual_of(histories: [History]) -> Index {
   features = List.filled_by(histories.size, id => {
     history = List.filled_by(histories[id].size, at => {
       step = histories[id][at]
@@ -38,7 +38,7 @@ test "a query gets a warning just when it has a name that two features have had"
   shared =
     typed.filter(name => histories.count(history => history.any(step => step.name == name)) > 1)
   text = typed.map(name => name.camel).join(" or ")
-  match search(index_of(histories), text, release).shared_name {
+  match search(manual_of(histories), text, release).shared_name {
     some(warned) => expect shared.any(name => warned == name.camel or warned == name.snake)
     none => expect shared == []
   }

@@ -1,8 +1,7 @@
 // Draws features whose names overlap, and works out by hand which words have two meanings.
 import ../manual/feature { Feature, named }
 import ../manual/release { Release }
-import ../manual/source
-import ./helpers { ids_of }
+import ./helpers { ids_of, index_of }
 import ./index { Index }
 import ./search { search }
 
@@ -30,16 +29,16 @@ fn Step.text(self) -> Text {
 }
 
 // Each feature has a section of its own. In "plain", every word matches by itself.
-fn index_of(histories: [History]) -> Index {
-  var text = "## plain: {Word.all.map(word => word.name).join(" ")} zinc\n"
+fn manual_of(histories: [History]) -> Index {
+  var lines: List<Text> = ["## plain: {Word.all.map(word => word.name).join(" ")} zinc"]
   var features = List<Feature>()
   for id, steps in histories {
     history = List.filled_by(steps.size, at => named(Release.all[3 * at], steps[at].text()))
     features.push(Feature { id: "{id}", kind: :setting, history })
-    text.add("## {id}: Zinc\nSet \{{id}}.\n")
+    lines.extend(["## {id}: Zinc", "Set \{{id}}."])
   }
 
-  Index(source.parse(text, features))
+  index_of(lines, features)
 }
 
 // The features that have had the only name with this word, if there are several of them.
@@ -66,7 +65,7 @@ test "a word stands for several features, with a warning, just when only their s
     [Step { name: passed_on, separator: false }],
   ]
   for histories in [drawn, drawn + sharing] {
-    index = index_of(histories)
+    index = manual_of(histories)
     for word in Word.all {
       meant = meanings_of(word, histories)
       for text in [word.name, word.other_form, "zinc {word.other_form.upper_ascii()}"] {

@@ -1,7 +1,6 @@
 // Types each stray letter or two at a manual that has a word, a name and a title for it to begin.
 import ../manual/feature { Feature, named }
-import ../manual/source
-import ./helpers { hits_of, ids_of, marks_of }
+import ./helpers { hits_of, ids_of, index_of, marks_of }
 import ./index { Index }
 import ./search { search }
 
@@ -12,7 +11,7 @@ fn manual_around(stray: Str, title: Str = "Oak") -> Index {
     "# Zinc {stray}xyz", "## begun: Birch {stray}xyz", "## whole: Birch {stray}",
     "# Yew", "## other: Birch", `## named: Set {tree}`,
   ]
-  Index(source.parse(lines.join("\n"), [Feature { id: "tree", kind: :setting, history }]))
+  index_of(lines, [Feature { id: "tree", kind: :setting, history }])
 }
 
 test "an ending after a letter and an apostrophe changes no search" {
@@ -52,7 +51,7 @@ test "a lone letter after a degree sign matches only itself, in a section, a tit
 
 test "such a letter can still be a whole word of a name" {
   history = [named(:v1, "maxTempC"), named(:v2, "ceiling")]
-  index = Index(source.parse(`## top: Set {top}`, [Feature { id: "top", kind: :setting, history }]))
+  index = index_of([`## top: Set {top}`], [Feature { id: "top", kind: :setting, history }])
   results = search(index, each("tem °C", "max temp °C"), :v2)
   expect ids_of(results) == ["top"] and not results.is_partial()
 }

@@ -1,19 +1,10 @@
 // Types hyphens where the manual has none.
 import ../manual/feature { Feature, named }
 import ../manual/release { Release }
-import ../manual/source
-import ../sprig/sprig { handbook }
-import ./helpers { ids_of }
-import ./index { Index }
+import ./helpers { ids_of, index_of, sprig_index }
 import ./search { search }
 import ./spelling
 import ./words
-
-const sprig_index = Index(handbook)
-
-fn index_of(lines: [Str], features: List<Feature> = []) -> Index {
-  Index(source.parse(lines.join("\n"), features))
-}
 
 // The words of Sprig's sections and titles that can be cut in two. The two left out are whole
 // names.

@@ -3,12 +3,9 @@ import ../manual/feature { Feature }
 import ../manual/release { Release }
 import ../manual/section { Section }
 import ../sprig/sprig { handbook }
-import ./helpers { ids_of }
-import ./index { Index }
+import ./helpers { ids_of, sprig_index, text_of }
 import ./search { search }
 import ./words
-
-const sprig_index = Index(handbook)
 
 // None of these begins a word of a name, or names a chapter.
 type Word = tomato | password | phone | zebra
@@ -24,17 +21,14 @@ fn typed_of(number: u8) -> Typed {
   Typed { feature, text, size: words.split(text).count(word => not words.is_filler(word)) }
 }
 
-fn text_of(section: Section, release: Release) -> Text {
-  wording = section.wording_in(release) else return ""
-  "{wording.heading.text} {wording.body.map(block => block.text).join(" ")}"
-}
-
 fn Typed.is_in(self, section: Section, release: Release) -> Bool {
-  @feature.name_in(release) is some(name) and text_of(section, release).contains(name)
+  wording = section.wording_in(release) else return false
+  @feature.name_in(release) is some(name) and text_of(wording).contains(name)
 }
 
 fn count_words(names: [Typed], word: Word, section: Section, release: Release) -> Int {
-  has_word = words.split(text_of(section, release)).any(other => other.starts_with(word.name))
+  wording = section.wording_in(release) else return 0
+  has_word = words.split(text_of(wording)).any(other => other.starts_with(word.name))
   names.filter(name => name.is_in(section, release)).sum(name => name.size)
     + if has_word { 1 } else { 0 }
 }
