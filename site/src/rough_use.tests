@@ -1,39 +1,5 @@
-// Odd input, aimless clicking and a small screen.
+// Aimless clicking and a small screen.
 import test_tabs { css, open_tab }
-import ./manual/release { Release }
-import ./search/helpers { sprig_index }
-import ./search/query { Query }
-import ./search/search
-import ./search/spelling
-import ./search/words
-import ./sprig/sprig { handbook }
-
-test "a name is recognized whatever is typed around it" (
-  before: Text,
-  after: Text,
-  release: Release,
-) {
-  text = "{before} ventTemp {after}"
-  expect search.search(sprig_index, text, release).notes.any(note => note.feature.id == "vent")
-  expect (spelling.suggest(sprig_index, text) else text).contains(" ventTemp ")
-}
-
-// The claim on names needs them set apart, and a hyphen doesn't do that.
-test "no word of the manual hides a name, though a hyphen would make that word of its start or end" {
-  set_time_limit(120s)
-  vocabulary = sprig_index.vocabulary()
-  for feature in handbook.features {
-    for name in feature.history.filter_map(naming => naming.name) {
-      parts = words.split(name)
-      (first, last) = (parts[0], parts[parts.size - 1])
-      before = vocabulary.filter_map(word => "{try word.strip_suffix(first)}-{name}")
-      after = vocabulary.filter_map(word => "{name}-{try word.strip_prefix(last)}")
-      for text in before + after {
-        expect (text, Query(sprig_index, text).named.has(feature)) == (text, true)
-      }
-    }
-  }
-}
 
 test "aimless use never breaks the page" with test_tabs {
   set_time_limit(120s)

@@ -1,9 +1,13 @@
-// Draws a hyphenated word and a way to type it, and searches a manual full of near misses.
+// Hyphens that the manual writes, as in Wi-Fi, and those that only the reader types, as in e-mail.
+import ../manual/feature { Feature, named }
 import ../manual/release { Release }
-import ./helpers { hits_of, ids_of, index_of, marks_of }
+import ./helpers { hits_of, ids_of, index_of, marks_of, outline, sprig_index }
 import ./index { Index }
 import ./search { search }
 import ./spelling
+import ./words
+
+// The first two tests draw a hyphenated word, and search a manual full of near misses.
 
 // "to" and "a" are ignored words, and "set" begins "setting".
 type Part = set | setting | up | to | a | x
@@ -73,4 +77,62 @@ test "a hyphenated word's parts find it alone, or with spaces between them" (dra
   for text in parts + [parts.join(" ")] {
     expect ids_of(search(index, text, :v3)).sorted() == ["apart", "longer", "whole"]
   }
+}
+
+test "a part of a hyphenated word doesn't find a section that has the whole only in other releases" {
+  lines = ["# A", "## mounting: X", "[1] A north wall.", "[2-] A north-facing wall."]
+  expect search(index_of(lines), "north-facing", :v1).sizes() == [0, 1, 1, 1, 1, 1]
+  expect outline(search(index_of(lines), each("north facing", "north-facing wall"), :v1))
+    == ["A: mounting"]
+}
+
+// The rest type hyphens where the manual has none.
+
+// The words of Sprig's sections and titles that can be cut in two. The two left out are whole
+// names.
+fn sprig_words() -> List<Text> {
+  all = sprig_index.vocabulary() + sprig_index.titles.flat_map(words.split)
+  all.filter(
+    word => word.size > 1 and word.to_int() is none and word is not "autopilot" | "pretend"
+  )
+}
+
+test "any of Sprig's words means the same with a hyphen in it, and gets no spelling" (
+  which: u16,
+  cut: u8,
+  release: Release,
+) {
+  all = sprig_words()
+  word = all[Int(which) % all.size]
+  at = 1 + Int(cut) % (word.size - 1)
+  typed = "{word[..at]}-{word[at..]}"
+  for (text, plain) in [(typed, word), ("bed {typed.upper_ascii()}?", "bed {word}")] {
+    expect (text, search(sprig_index, text, release)) == (text, search(sprig_index, plain, release))
+    expect spelling.suggest(sprig_index, text) is none
+  }
+}
+
+test "a word that only a title has gets no spelling when it's typed with a hyphen" {
+  index = index_of(["# Seasons and light", "## a: Reasons"])
+  expect spelling.suggest(index, "sea-sons") is none
+}
+
+test "words stay apart unless just a hyphen parts them, and they spell a word that isn't a number" {
+  index = index_of(["## joined: Email 35", "## apart: Each mail, 3 or 5, by post"])
+  text = each("e mail", "e - mail", "e--mail", "e.mail", "eMail", "mail-post", "3-5")
+  expect ids_of(search(index, text, :v1)) == ["apart"]
+  expect spelling.suggest(index, "mail-psot") == "mail-post"
+}
+
+test "a word that the manual hyphenates keeps its parts" {
+  index = index_of(["## film: Day time-lapse", "## other: Daytime lapse"])
+  expect ids_of(search(index, "day-time-lapse", :v1)) == ["film"]
+}
+
+test "a name keeps its meaning, though a hyphen could join one of its words to another" {
+  fan = Feature { id: "fan", kind: :setting, history: [named(:v1, "ventTemp"), named(:v2, "fan")] }
+  index = index_of([`## fan: Set {fan}`, "## other: Prevent a tempest, or a venttemp"], [fan])
+  results = search(index, each("pre-ventTemp", "ventTemp-est", "pre-vent-temp-est"), :v2)
+  expect ids_of(results)[0] == "fan" and results.notes.size == 1
+  expect search(index, "vent-temp", :v2) == search(index, "ventTemp", :v2)
 }

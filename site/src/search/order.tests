@@ -1,7 +1,7 @@
-// Each rule of the order by itself. The section that should win comes last in its manual, so it
-// would lose a tie.
+// Each rule of the order by itself. In a made-up manual, the section that should win comes last, so
+// it would lose a tie.
 import ../manual/feature { Feature, named }
-import ./helpers { ids_of, index_of }
+import ./helpers { ids_of, index_of, outline, outline_in_sprig }
 import ./search { search }
 
 fn order_of(text: Str, lines: [Str], features: List<Feature> = []) -> List<Text> {
@@ -45,4 +45,27 @@ test "of two features that have had a name, the one that has it now wins, even w
 
 test "sections that tie stay in reading order" {
   expect order_of("fan", ["## b: Fans", "## c: Fans", "## a: Fans"]) == ["b", "c", "a"]
+}
+
+test "one match in a heading outranks many in a body, and takes its chapter to the top" {
+  lines = [
+    "# A", "## once: X", "A fan.", "## often: X", "Fan, fan, fan, fans.",
+    "# B", "## body: X", "A fan.", "## heading: Fans", "They spin.", "## neither: X", "No.",
+  ]
+  expect outline(search(index_of(lines), "fan", :v1)) == ["B: heading body", "A: often once"]
+}
+
+test "the section that explains a setting comes before those that only mention it" {
+  expected: List<Text> = [
+    "Watering: dry-beds",
+    "Troubleshooting: stays-dry",
+    "Getting started: settings-file",
+  ]
+  expect outline_in_sprig("dryLevel", :v6) == expected
+  expect outline_in_sprig("watering.start_below", :v1)[0] == "Watering: dry-beds"
+}
+
+test "when two features have had a name, the one that has it now comes first" {
+  expect outline_in_sprig("sprig reset", :v2)[0] == "Troubleshooting: restarting erasing"
+  expect outline_in_sprig("sprig reset", :v6) == ["Troubleshooting: erasing restarting"]
 }

@@ -1,9 +1,28 @@
-// Draws a small manual and a query, and works out by hand which chapters the query names.
+// Searching for a chapter's title.
 import ../manual/release { Release }
-import ./helpers { hits_of, ids_of, index_of }
+import ./helpers { hits_of, ids_of, index_of, outline, outline_in_sprig }
 import ./index { Index }
 import ./search { search }
 import ./spelling
+
+test "a named chapter takes the place of partial matches" {
+  expect outline_in_sprig(each("Records and backups", "record backup"), :v3)
+    == ["Records and backups: history exporting backups upgrading journal"]
+}
+
+test "a hyphenated word in a title can be typed whole or in parts" {
+  lines = ["# Wi-Fi setup", "## radio: X", "# Winter fire setup", "## stove: X"]
+  expect outline(search(index_of(lines), each("wifi set", "Wi-Fi setup"), :v1))
+    == ["Wi-Fi setup: radio"]
+  expect search(index_of(lines), "wi fi setup", :v1).size() == 2
+}
+
+test "other chapters' sections need every word, even in a release that lacks the named chapter" {
+  lines = ["# Roof vents", "[2-] ## motors: X", "# B", "## snow: The roof", "[2-] Shut the vents."]
+  expect search(index_of(lines), "roof vents", :v1).sizes() == [0, 2, 2, 2, 2, 2]
+}
+
+// The rest draws a small manual and a query, and works out by hand which chapters the query names.
 
 table Word | stem: Str {
   fan      | "fan"

@@ -1,4 +1,5 @@
-// Types each stray letter or two at a manual that has a word, a name and a title for it to begin.
+// An apostrophe or a degree sign cuts off a stray letter or two, as in I've and °C. Each is typed
+// at a manual that has a word, a name and a title for it to begin.
 import ../manual/feature { Feature, named }
 import ./helpers { hits_of, ids_of, index_of, marks_of }
 import ./index { Index }

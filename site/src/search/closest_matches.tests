@@ -1,5 +1,5 @@
-// Draws a small manual whose sections come, go and are reworded, and works out by hand what each
-// release should answer.
+// What a release lists when the closest matches are in other releases. This draws a small manual
+// whose sections come, go and are reworded, and works out by hand what each release should answer.
 import ../manual/release { Release }
 import ./helpers { ids_of, index_of }
 import ./index { Index }
