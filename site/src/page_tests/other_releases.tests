@@ -1,6 +1,7 @@
-// What the page says about the releases that weren't chosen.
+// What the page says about the releases that weren't chosen: their sections, and their counts.
 import test_tabs { css, open_tab }
-import ./manual/release { Release }
+import ../manual/release { Release }
+import ./helpers { captions }
 
 with test_tabs
 
@@ -38,10 +39,24 @@ test "a section that was removed says when" {
     == ["No other release has a matching section that you’re missing in 3.0."]
 }
 
+test "a feature's note and its section's entry agree on when it arrives or was removed" {
+  tab = open_tab("/?release=v3&q=maxCO2Level")
+  expect tab.count(css(".hit")) == 0
+  expect tab.texts(css(".detail")) == ["maxCO2Level is its name in 5.0. It first appears in 5.0."]
+  expect tab.texts(css("#elsewhere li > *"))
+    == ["Enriching the air with carbon dioxide", "Arrives in 5.0"]
+
+  tab.visit("/?release=v5&q=SMSGatewayURL")
+  expect tab.count(css(".hit")) == 0
+  expect tab.texts(css(".detail"))
+    == ["SMSGatewayURL was its name in 1.0–4.0. It was removed after 4.0."]
+  expect tab.texts(css("#elsewhere li > *"))
+    == ["Getting alerts by text message", "Removed after 4.0"]
+}
+
 test "the picker counts the results in each release, and shows nicknames when there's no search" {
   tab = open_tab("/?q=phone")
-  expect tab.texts(css(".caption"))
-    == ["1 found", "1 found", "1 found", "1 found", "4 found", "4 found"]
+  expect tab.texts(css(".caption")) == captions([1, 1, 1, 1, 4, 4])
   tab.click("Clear")
   expect tab.texts(css(".caption")) == ["Alder", "Birch", "Cedar", "Damson", "Elder", "Fig"]
 }
@@ -74,19 +89,4 @@ test "each count is what picking that release then finds" {
     expect "{tab.count(css(".hit"))} found" == promised[at]
     expect tab.texts(css(".caption")) == promised
   }
-}
-
-test "a feature's note and its section's entry agree on when it arrives or was removed" {
-  tab = open_tab("/?release=v3&q=maxCO2Level")
-  expect tab.count(css(".hit")) == 0
-  expect tab.texts(css(".detail")) == ["maxCO2Level is its name in 5.0. It first appears in 5.0."]
-  expect tab.texts(css("#elsewhere li > *"))
-    == ["Enriching the air with carbon dioxide", "Arrives in 5.0"]
-
-  tab.visit("/?release=v5&q=SMSGatewayURL")
-  expect tab.count(css(".hit")) == 0
-  expect tab.texts(css(".detail"))
-    == ["SMSGatewayURL was its name in 1.0–4.0. It was removed after 4.0."]
-  expect tab.texts(css("#elsewhere li > *"))
-    == ["Getting alerts by text message", "Removed after 4.0"]
 }

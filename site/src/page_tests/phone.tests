@@ -1,13 +1,10 @@
-// Aimless clicking and a small screen.
-import test_tabs { css, open_tab }
+// The page on a small screen.
+import test_tabs { css, open_tab, role }
+import ./helpers { open_with }
 
-test "aimless use never breaks the page" with test_tabs {
-  set_time_limit(120s)
-  tab = open_tab(each("/", "/?q=sprig+reset", "/?q=vent&section=vents"))
-  tab.run_random_steps(60)
-}
+with test_tabs
 
-test "every screen fits a phone" with test_tabs {
+test "every screen fits a phone" {
   set_time_limit(120s)
   tab = open_tab("/")
   tab.resize(340, 700)
@@ -20,7 +17,7 @@ test "every screen fits a phone" with test_tabs {
   expect not tab.overflows_horizontally(css("dialog"))
 }
 
-test "a long suggestion is shown whole on a phone" with test_tabs {
+test "a long suggestion is shown whole on a phone" {
   tab = open_tab("/?release=v3")
   tab.resize(390, 800)
   tab.type("Search", "climate.co2_ceiling_and_watering.longest_run_and_moisture_treshold")
@@ -30,7 +27,7 @@ test "a long suggestion is shown whole on a phone" with test_tabs {
   expect not tab.overflows_horizontally(css(".advice button"))
 }
 
-test "nothing that's typed widens a phone's page, wherever it could break" with test_tabs {
+test "nothing that's typed widens a phone's page, wherever it could break" {
   set_time_limit(120s)
   tab = open_tab("/?release=v3")
   tab.resize(340, 700)
@@ -39,4 +36,13 @@ test "nothing that's typed widens a phone's page, wherever it could break" with 
     expect tab.count(css(".advice button")) == 1
     expect (filling, tab.overflows_horizontally(css("html"))) == (filling, false)
   }
+}
+
+test "a phone shows all three tabs, and a long line doesn't widen its page" {
+  set_time_limit(120s)
+  tab = open_with("v6", "{"x".repeat(296)} = 1\n{"dryLevel=".repeat(40)}")
+  tab.resize(390, 800)
+  boxes = tab.bounding_boxes(role(:tab))
+  expect boxes.size == 3 and boxes.all(one => one.x >= 0.0 and one.x + one.width <= 390.0)
+  expect not tab.overflows_horizontally(css("html"))
 }

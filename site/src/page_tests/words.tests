@@ -1,5 +1,6 @@
-// Searching for a word that the manual writes with a hyphen.
+// What typed words match: those with hyphens, apostrophes or degree signs, and ignored ones.
 import test_tabs { css, open_tab, role }
+import ./helpers { captions }
 
 with test_tabs
 
@@ -8,7 +9,7 @@ test "Wi-Fi finds just the section that has it, with or without its hyphen" {
   tab.type("Search", each("Wi-Fi", "WiFi", "wifi"))
   expect tab.texts(css(".hit h3")) == ["Joining your network"]
   expect tab.texts(css(".hit mark")) == ["Wi", "Fi"]
-  expect tab.texts(css(".caption")) == [0, 0, 1, 1, 1, 1].map(count => "{count} found")
+  expect tab.texts(css(".caption")) == captions([0, 0, 1, 1, 1, 1])
   tab.click("Joining your network")
   expect tab.texts(css("#section-text mark")) == ["Wi", "Fi"]
 }
@@ -50,4 +51,36 @@ test "a name with a hyphen still means its feature" {
   tab.type("Search", each("--dry-run", "dryrun"))
   expect tab.texts(css(".hit h3")) == ["Upgrading to a new release"]
   expect tab.texts(css(".headline")) == ["In 3.0, this flag is called --pretend"]
+}
+
+// Punctuation can cut a letter or two off a word, and those mustn't match every word they begin.
+test "the end of a contraction is ignored, with either apostrophe" {
+  tab = open_tab("/?release=v3")
+  tab.type("Search", each("I've got slugs", "I’ve got slugs"))
+  expect tab.texts(css(".hit h3")) == ["Slugs in the case"]
+  expect tab.texts(role(:status))
+    == ["No section has all of those words. Found 1 section with some of them in Sprig 3.0."]
+}
+
+test "a letter after a degree sign begins no word" {
+  tab = open_tab("/?release=v3")
+  tab.type("Search", "°C")
+  expect tab.texts(css(".hit h3")) == ["Opening the roof vents", "Cold snap protection"]
+  expect tab.texts(css(".hit mark")) == ["C", "C"]
+}
+
+test "any other short word still matches what it begins" {
+  tab = open_tab("/?release=v3&q=roof+ve")
+  expect tab.texts(css(".hit h3")) == ["Opening the roof vents"]
+  expect tab.texts(role(:status)) == ["Found 1 section in Sprig 3.0."]
+}
+
+test "an ignored word is searched for only if there's no other" {
+  tab = open_tab("/?release=v3&q=what")
+  expect tab.texts(css(".hit h3"))
+    == ["What Sprig does", "Writing a garden journal", "Cold snap protection"]
+  expect tab.count(css(".note")) == 0 and tab.texts(css(".hit mark")).last() == "whatever"
+  tab.type("Search", "what slugs")
+  expect tab.texts(css(".hit h3")) == ["Slugs in the case"]
+  expect tab.texts(role(:status)) == ["Found 1 section in Sprig 3.0."]
 }

@@ -1,5 +1,6 @@
-// What the page says about names that have changed.
+// Searching for a feature's old or future name, whole or in part, and the note that it gets.
 import test_tabs { css, open_tab, role }
+import ./helpers { captions }
 
 with test_tabs
 
@@ -47,24 +48,6 @@ test "a setting that was removed gets a note that says why" {
   ]
 }
 
-test "a name that passed to another command gets a note for each meaning" {
-  tab = open_tab("/?release=v6&q=sprig+reset")
-  expect tab.texts(css(".alert"))
-    == ["Take care: “sprig reset” means different things in different releases."]
-  expect tab.texts(css(".topic")) == ["Erasing everything", "Restarting a stuck controller"]
-  expect tab.texts(css(".headline")) == [
-    "In 6.0, this command is called sprig reset",
-    "In 6.0, this command is called sprig restart",
-  ]
-}
-
-test "that name gets its warning beside another name of one of its commands" {
-  tab = open_tab("/?release=v3")
-  tab.type("Search", each("sprig wipe or sprig reset", "sprig reset or sprig restart"))
-  expect tab.texts(css(".alert"))
-    == ["Take care: “sprig reset” means different things in different releases."]
-}
-
 test "a name that came back lists both of its runs" {
   tab = open_tab("/?q=frost+guard")
   expect tab.texts(css(".detail"))
@@ -78,7 +61,7 @@ test "a word of an old name finds its feature among other words" {
   expect tab.texts(css(".headline")) == ["In 5.0, this feature is called Autopilot"]
   expect tab.texts(css(".detail")) == ["Holiday mode is an older name for it, used in 1.0–2.0."]
   expect tab.texts(css(".hit mark")) == ["Autopilot", "Autopilot", "waters", "water"]
-  expect tab.texts(css(".caption")) == List.filled(6, "1 found")
+  expect tab.texts(css(".caption")) == captions([1, 1, 1, 1, 1, 1])
 }
 
 test "a word of a name counts toward a partial match" {
@@ -93,7 +76,7 @@ test "a word of a later name finds its feature among other words" {
   tab = open_tab("/?release=v2&q=snapshot+settings")
   expect tab.texts(css(".hit h3")) == ["Backing up your settings", "Upgrading to a new release"]
   expect tab.texts(css(".headline")) == ["In 2.0, this command is called sprig save"]
-  expect tab.texts(css(".caption")) == [1, 2, 2, 2, 2, 2].map(count => "{count} found")
+  expect tab.texts(css(".caption")) == captions([1, 2, 2, 2, 2, 2])
 }
 
 test "a feature that's typed whole and in part gets one note, about the whole name" {
@@ -120,7 +103,7 @@ test "the settings file's old name finds its new one" {
     "sprig.ini is an older name for it, used in 1.0–3.0.",
   ]
   expect tab.texts(css(".topic")) == ["Editing the settings file"]
-  expect tab.texts(css(".caption")) == List.filled(6, "1 found")
+  expect tab.texts(css(".caption")) == captions([1, 1, 1, 1, 1, 1])
 }
 
 test "the settings file's new name, or a word of it, finds its old one" {
@@ -130,14 +113,46 @@ test "the settings file's new name, or a word of it, finds its old one" {
   expect tab.texts(css(".headline")) == ["In 3.0, this file is called sprig.ini"]
 }
 
-test "in a release where that name means neither command, each note gives the command's own" {
-  tab = open_tab("/?release=v4&q=sprig+reset")
-  expect tab.texts(css(".alert"))
-    == ["Take care: “sprig reset” means different things in different releases."]
-  expect tab.texts(css(".hit h3")) == ["Restarting a stuck controller", "Erasing everything"]
-  expect tab.texts(css(".headline code")) == ["sprig restart", "sprig wipe"]
-  expect tab.texts(css(".detail")) == [
-    "sprig reset is an older name for it, used in 1.0–3.0.",
-    "sprig reset is a later name for it, used in 5.0–6.0.",
+test "a setting is found beside one that the release lacks" {
+  tab = open_tab("/?release=v5&q=ventTemp+SMSGatewayURL")
+  expect tab.texts(css(".hit h3")) == ["Opening the roof vents", "Editing the settings file"]
+  expect tab.texts(css(".hit mark")) == ["cooling_setpoint", "cooling_setpoint"]
+  expect tab.texts(css(".headline"))
+    == ["In 5.0, this setting is called cooling_setpoint", "Sprig 5.0 doesn’t have this setting"]
+  expect tab.texts(role(:status))
+    == ["No section has all of those words. Found 2 sections with some of them in Sprig 5.0."]
+  expect tab.texts(css("#results > p")) == ["More of those words match in 1.0, 2.0, 3.0, 4.0."]
+  expect tab.texts(css(".caption")) == captions([3, 3, 3, 3, 2, 2])
+  expect tab.texts(css("#elsewhere li > :first-child")) == ["Getting alerts by text message"]
+}
+
+test "two names list the sections of both, and those with more of the words come first" {
+  tab = open_tab("/?release=v5&q=Autopilot+ventTemp")
+  expect tab.texts(css(".hit h3")) == [
+    "Opening the roof vents",
+    "Editing the settings file",
+    "Leaving the greenhouse in Autopilot",
+    "Getting push notifications",
   ]
+  expect tab.texts(role(:status))
+    == ["No section has all of those words. Found 4 sections with some of them in Sprig 5.0."]
+  expect tab.count(css("#results > p")) == 0
+  expect tab.texts(css(".caption")) == captions([3, 3, 3, 3, 4, 4])
+}
+
+test "a line from the settings file finds the section that explains it too" {
+  tab = open_tab("/?release=v2")
+  tab.type("Search", "cooling_setpoint = 35")
+  expect tab.texts(css(".hit h3")) == ["Editing the settings file", "Opening the roof vents"]
+  expect tab.texts(role(:status)) == ["Found 2 sections in Sprig 2.0, 1 with all of those words."]
+  expect tab.count(css("#results > p")) == 0
+  expect tab.texts(css(".caption")) == captions([2, 2, 2, 2, 2, 2])
+}
+
+test "the summary counts the sections that have every word" {
+  tab = open_tab("/?release=v3&q=moisture_threshold+tomatoes")
+  headings = tab.texts(css(".hit h3"))
+  expect headings[0] == "Deciding when a bed is dry"
+  expect headings[1..].sorted() == ["A bed stays dry", "Editing the settings file"]
+  expect tab.texts(role(:status)) == ["Found 3 sections in Sprig 3.0, 1 with all of those words."]
 }

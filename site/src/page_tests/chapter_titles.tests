@@ -1,5 +1,6 @@
 // Searching for a chapter's title.
 import test_tabs { css, open_tab, role }
+import ./helpers { captions }
 
 with test_tabs
 
@@ -18,7 +19,7 @@ test "a chapter's title finds its sections in reading order, collapsed as usual"
   expect tab.texts(css("#results mark")) == ["Troubleshooting"]
   expect tab.texts(role(:status)) == ["Found 7 sections in Sprig 3.0."]
   expect tab.count(css(".advice")) == 0
-  expect tab.texts(css(".caption")) == List.filled(6, "7 found")
+  expect tab.texts(css(".caption")) == captions([7, 7, 7, 7, 7, 7])
   expect tab.texts(css(".excerpt"))[0] == "Steady green means that all is well."
   expect tab.texts(css(".collapsed h3"))
     == ["A valve keeps dripping", "After a power cut", "Slugs in the case"]

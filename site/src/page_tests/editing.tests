@@ -1,26 +1,16 @@
-// Editing the box, around the buttons that fill it.
+// Editing the translator's box: what that does to "Written for", and Ctrl+Z and redo.
 import random
 import test_tabs { BrowserTab, open_tab, role }
-import ./translate_page { box, copy_from, open_with, summary_of, translate_tab }
+import ./helpers {
+  accept, alerts_of, box, copy_from, open_with, paste_over, search_and_return, summary_of,
+  translate_tab,
+}
 
 with test_tabs
-
-const accept = "Accept changes"
-
-fn paste_over(tab: BrowserTab, text: Str) {
-  tab.press_in(box, "ctrl+a")
-  tab.paste(box, text)
-}
 
 fn empty_box(tab: BrowserTab) {
   tab.press_in(box, "ctrl+a")
   tab.press("backspace")
-}
-
-fn search_and_return(tab: BrowserTab) {
-  tab.type("Search", "tank")
-  tab.click("Clear")
-  tab.click(translate_tab)
 }
 
 const lapsed = "“Written for” is now “Not sure”, since you’ve edited the text. The page chose 6.0 only for what you accepted."
@@ -43,21 +33,21 @@ test "the next script's restart doesn't erase, and a choice of one's own then la
   set_time_limit(120s)
   tab = open_moved("sprig wipe")
   paste_over(tab, "# nightly\nsprig reset")
-  expect tab.value("Written for") == "" and tab.texts(role(:alert)) == [lapsed]
+  expect tab.value("Written for") == "" and alerts_of(tab) == [lapsed]
   expect summary_of(tab) == "Changed 0 lines, held 1, flagged 0."
   expect copy_from(tab) == "# nightly\n# sprig reset"
   tab.type("Written for", "2.0")
   expect copy_from(tab) == "# nightly\nsprig restart"
   tab.press_in(box, "enter")
   tab.press("x")
-  expect tab.value("Written for") == "v2" and tab.texts(role(:alert)) == []
+  expect tab.value("Written for") == "v2" and alerts_of(tab) == []
 }
 
 test "nor does it if the script is the very text that was accepted" {
   set_time_limit(120s)
   tab = open_moved("sprig wipe")
   paste_over(tab, "sprig reset")
-  expect copy_from(tab) == "# sprig reset" and tab.texts(role(:alert)) == [lapsed]
+  expect copy_from(tab) == "# sprig reset" and alerts_of(tab) == [lapsed]
 }
 
 test "the page's Written for outlasts a search and another release, but not an edit after them" {
@@ -67,7 +57,7 @@ test "the page's Written for outlasts a search and another release, but not an e
   tab.click("5.0 Elder")
   expect tab.value("Written for") == "v6"
   uncomment_reset(tab)
-  expect tab.value("Written for") == "" and tab.texts(role(:alert)) == [lapsed]
+  expect tab.value("Written for") == "" and alerts_of(tab) == [lapsed]
   expect summary_of(tab) == "Changed 0 lines, held 2, flagged 0."
 }
 
@@ -76,7 +66,7 @@ test "a choice of one's own that Undo gives back lasts through an edit" {
   tab = open_moved("sprig wipe\n# sprig reset")
   tab.click("Undo")
   uncomment_reset(tab)
-  expect tab.value("Written for") == "v2" and tab.texts(role(:alert)) == []
+  expect tab.value("Written for") == "v2" and alerts_of(tab) == []
   expect copy_from(tab) == "sprig reset\nsprig restart"
 }
 
@@ -88,19 +78,19 @@ test "accepting again doesn't make the page's choice one's own, and nor does und
   if each(false, true) { tab.click("Undo") }
   expect tab.value("Written for") == "v6"
   tab.press_in(box, "x")
-  expect tab.value("Written for") == "" and tab.texts(role(:alert)) == [lapsed]
+  expect tab.value("Written for") == "" and alerts_of(tab) == [lapsed]
 }
 
 test "the message shows when there's no report, and stays through the next edits" {
   set_time_limit(120s)
   tab = open_moved("sprig wipe")
   empty_box(tab)
-  expect tab.value("Written for") == "" and tab.texts(role(:alert)) == [lapsed]
+  expect tab.value("Written for") == "" and alerts_of(tab) == [lapsed]
   tab.paste(box, "logDays")
   tab.press("space")
-  expect tab.texts(role(:alert)) == [lapsed]
+  expect alerts_of(tab) == [lapsed]
   tab.click(accept)
-  expect tab.texts(role(:alert)) == []
+  expect alerts_of(tab) == []
 }
 
 test "Ctrl+Z doesn't bring back the page's Written for, and the message lasts until another pick" {
@@ -111,11 +101,11 @@ test "Ctrl+Z doesn't bring back the page's Written for, and the message lasts un
   expect tab.value(box) == "sprig reset" and tab.value("Written for") == ""
   expect not tab.is_visible("Undo") and copy_from(tab) == "# sprig reset"
   search_and_return(tab)
-  expect tab.texts(role(:alert)) == [lapsed]
+  expect alerts_of(tab) == [lapsed]
   tab.click("6.0 Fig")
-  expect tab.texts(role(:alert)) == [lapsed]
+  expect alerts_of(tab) == [lapsed]
   tab.click("5.0 Elder")
-  expect tab.texts(role(:alert)) == []
+  expect alerts_of(tab) == []
 }
 
 test "Ctrl+Z and redo stop at Accept changes and at Undo, and work on what's typed afterward" {
@@ -219,10 +209,9 @@ test "Ctrl+Z takes back a paste that made the text too long" {
   set_time_limit(120s)
   tab = open_with("v6", "dryLevel = 35")
   tab.paste(box, "x".repeat(100_000))
-  expect tab.texts(role(:alert))
-    == ["That’s too long to translate. The limit is 100,000 characters."]
+  expect alerts_of(tab) == ["That’s too long to translate. The limit is 100,000 characters."]
   tab.press("ctrl+z")
-  expect tab.value(box) == "dryLevel = 35" and tab.texts(role(:alert)) == []
+  expect tab.value(box) == "dryLevel = 35" and alerts_of(tab) == []
   expect summary_of(tab) == "Changed 1 line, held 0, flagged 0."
 }
 

@@ -1,9 +1,8 @@
-// Searching for a section that the chosen release has, in words that fit other releases better.
+// Searching for words that no section of the chosen release has all of.
 import test_tabs { css, open_tab, role }
+import ./helpers { captions }
 
 with test_tabs
-
-fn captions(counts: [Int]) -> List<Text> { counts.map(count => "{count} found") }
 
 fn one_partial_match(number: Str) -> List<Text> {
   ["No section has all of those words. Found 1 section with some of them in Sprig {number}."]
@@ -100,4 +99,10 @@ test "a name without spaces still means only its feature, so it takes other word
   expect tab.texts(css(".hit h3")) == ["Upgrading to a new release"]
   expect tab.texts(role(:status)) == one_partial_match("1.0")
   expect tab.texts(css(".headline")) == ["Sprig 1.0 doesn’t have this flag"]
+}
+
+test "the page says when it found only some of the words" {
+  tab = open_tab("/?q=slugs+zebra")
+  expect tab.texts(role(:status))
+    == ["No section has all of those words. Found 1 section with some of them in Sprig 3.0."]
 }

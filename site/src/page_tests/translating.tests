@@ -1,10 +1,11 @@
 // The tab that translates settings and scripts.
-import test_tabs { BrowserTab, TabStorageArea, css, open_tab, role }
+import test_tabs { BrowserTab, css, open_tab }
+import ./helpers {
+  accept, alerts_of, box, copy_from, is_kept_to_itself, open_with, paste_over, search_and_return,
+  summary_of, translate_tab, warning,
+}
 
 with test_tabs
-
-pub const box = "Settings or script"
-pub const translate_tab = "Translate settings or a script"
 
 const settings = """
   # dryLevel tuned in May
@@ -15,26 +16,7 @@ const settings = """
   SMSGatewayURL = secret
   """
 
-pub fn open_with(release: Str, text: Str) -> BrowserTab {
-  tab = open_tab("/?release={release}")
-  tab.click(translate_tab)
-  tab.paste(box, text)
-  tab
-}
-
-// What Copy gives, which is also what's shown, though a test reads that without its extra spaces.
-pub fn copy_from(tab: BrowserTab) -> Text {
-  tab.click("Copy")
-  copied = tab.copied() else panic("Nothing was copied.")
-  expect tab.texts(css(".line")).join(" ").words().list() == copied.words().list()
-  copied
-}
-
-pub fn summary_of(tab: BrowserTab) -> Text { tab.texts(css("#report [role=status]")).join("") }
-
 fn entries_of(tab: BrowserTab) -> List<Text> { tab.texts(css(".entry")) }
-
-const warning = "Take care: “sprig reset” means different things in different releases."
 
 test "a settings file is shown for the picked release, with its changes highlighted" {
   tab = open_with("v5", settings)
@@ -169,11 +151,10 @@ test "what's below a held check is held, until the check is mended" {
   expect entries_of(tab)[1..4] == ["Line 4 {why}", "Line 5 {why}", "Line 7 {why}"]
 
   if each(true, false) {
-    tab.click("Accept changes")
+    tab.click(accept)
     expect tab.value(box) == "sprig snapshot a\n{rest}"
   } else {
-    tab.press_in(box, "ctrl+a")
-    tab.paste(box, "sprig save a\n{rest.replace("SMSGatewayURL", "tomatoes")}")
+    paste_over(tab, "sprig save a\n{rest.replace("SMSGatewayURL", "tomatoes")}")
     expect summary_of(tab) == "Changed 3 lines, held 0, flagged 0."
   }
 }
@@ -244,12 +225,6 @@ test "a setting that's set twice and an unknown name are flagged, and still tran
   ]
 }
 
-pub fn is_kept_to_itself(tab: BrowserTab) -> Bool {
-  areas: List<TabStorageArea> = [:local, :session, :device, :tab, :unsent]
-  stored = areas.flat_map(area => tab.stored_keys(area).filter_map(key => tab.stored(area, key)))
-  not (stored + [tab.address()]).any(text => text.contains("secret"))
-}
-
 test "the text outlasts reading and searching, but is never stored, and goes at a reload" {
   tab = open_with("v5", settings)
   tab.type("Written for", "1.0")
@@ -261,9 +236,7 @@ test "the text outlasts reading and searching, but is never stored, and goes at 
       tab.click("Close")
       expect tab.value(box) == settings and tab.value("Written for") == "v1"
 
-      tab.type("Search", "tank")
-      tab.click("Clear")
-      tab.click(translate_tab)
+      search_and_return(tab)
       expect tab.value(box) == settings and tab.value("Written for") == "v1"
     },
   )
@@ -310,18 +283,8 @@ test "the longest text is translated, and one character more gets just a message
   expect entries_of(tab).size == 100 and tab.texts(css(".entry .which b"))[0] == "Line 101"
   expect tab.has_text(css(".entry"), "Line 1 and 6,248 others set the same thing.")
   tab.press_in(box, "x")
-  expect tab.texts(role(:alert))
-    == ["That’s too long to translate. The limit is 100,000 characters."]
+  expect alerts_of(tab) == ["That’s too long to translate. The limit is 100,000 characters."]
   expect tab.count(css("#translation, #report")) == 0 and not tab.is_visible("Copy")
-}
-
-test "a phone shows all three tabs, and a long line doesn't widen its page" {
-  set_time_limit(120s)
-  tab = open_with("v6", "{"x".repeat(296)} = 1\n{"dryLevel=".repeat(40)}")
-  tab.resize(390, 800)
-  boxes = tab.bounding_boxes(role(:tab))
-  expect boxes.size == 3 and boxes.all(one => one.x >= 0.0 and one.x + one.width <= 390.0)
-  expect not tab.overflows_horizontally(css("html"))
 }
 
 test "a report's last page has what's left, and goes when the report gets shorter" {

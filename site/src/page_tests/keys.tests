@@ -1,3 +1,4 @@
+// Going through the results by keyboard.
 import test_tabs { css, open_tab }
 
 with test_tabs

@@ -1,10 +1,11 @@
 // Accepting a translation's changes, and undoing that.
-import test_tabs { BrowserTab, css, role }
-import ./translate_page { box, copy_from, is_kept_to_itself, open_with, summary_of, translate_tab }
+import test_tabs { BrowserTab, css }
+import ./helpers {
+  accept, alerts_of, box, copy_from, is_kept_to_itself, open_with, search_and_return, summary_of,
+  translate_tab,
+}
 
 with test_tabs
-
-const accept = "Accept changes"
 
 const typed = """
   # set up in May
@@ -31,8 +32,6 @@ fn open_accepted() -> BrowserTab {
 }
 
 fn listed_in(tab: BrowserTab) -> List<Text> { tab.texts(css(".entry .which")) }
-
-fn alerts_of(tab: BrowserTab) -> List<Text> { tab.texts(role(:alert)) }
 
 test "accepting puts the changed lines in the box, and leaves a report of what's still to do" {
   tab = open_with("v6", typed)
@@ -149,9 +148,7 @@ test "Undo outlasts reading and searching, and what it keeps is never stored" {
       tab.click(accept)
       tab.click("Running grow lamps")
       tab.click("Close")
-      tab.type("Search", "tank")
-      tab.click("Clear")
-      tab.click(translate_tab)
+      search_and_return(tab)
       tab.click("Undo")
     },
   )
