@@ -1,8 +1,8 @@
-import ./helpers { job_in }
+import ./helpers { job_in, translation_of }
 
 fn try_in(release: Release, text: Str, written_for: Release? = none) -> Acceptance? {
   job = job_in(release, written_for)
-  accept(translation.translate(text, job) else panic("It's too long."), job, false)
+  accept(translation_of(text, job), job, false)
 }
 
 fn accept_in(release: Release, text: Str, written_for: Release? = none) -> Acceptance {

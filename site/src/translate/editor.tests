@@ -1,4 +1,4 @@
-import ./helpers { job_in }
+import ./helpers { job_in, translation_of }
 
 fn Editor.type_over(edit self, text: Str) {
   @draft.text = text
@@ -7,7 +7,7 @@ fn Editor.type_over(edit self, text: Str) {
 
 fn Editor.accept_in(edit self, release: Release) -> Bool {
   job = job_in(release, @draft.written_for)
-  @accept(translation.translate(@draft.text, job) else panic("It's too long."), job)
+  @accept(translation_of(@draft.text, job), job)
 }
 
 // The new sprig reset is an erase, so accepting moves "Written for" from 2.0 to 6.0.

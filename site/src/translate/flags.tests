@@ -1,10 +1,9 @@
 import ../manual/release { Release }
-import ./helpers { job_in }
-import ./translation
+import ./helpers { job_in, translation_of }
 
 // Each flag in brief, after the number of its line.
 fn flags_in(release: Release, text: Str) -> List<Text> {
-  translated = translation.translate(text, job_in(release, :v2)) else panic("It's too long.")
+  translated = translation_of(text, job_in(release, :v2))
   translated.lines.flat_map(one => one.flags.map(flag => match flag {
     :set_twice(setting, other, more) => "{one.number}: {setting.id} on {other} +{more}"
     :unknown(name) => "{one.number}: {name}?"

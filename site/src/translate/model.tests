@@ -1,4 +1,4 @@
-// Compares the translation with a slow and plain one, which is written from the ticket's words and
+// Compares the translation with a slow and plain one, which is written from README.md's rules and
 // shares no code with it. That knows Sprig's special names by heart, and only reads ASCII.
 import random
 import ../manual/feature { Feature }
@@ -6,7 +6,8 @@ import ../manual/release { Release }
 import ../sprig/names { features }
 import ../sprig/sprig { handbook }
 import ./acceptance
-import ./helpers { job_in }
+import ./helpers { job_in, translation_of }
+import ./line { Line }
 import ./report
 import ./translation
 
@@ -144,8 +145,14 @@ fn is_check(text: Str) -> Bool {
     or (not first.starts_with("#") and (code.contains("&&") or code.contains("||")))
 }
 
-// Each line as it should come out, and whether it's held and whether it's flagged.
-fn model(texts: [Text], release: Release, written_for: Release?) -> List<(Text, Bool, Bool)> {
+// What becomes of one line.
+data Outcome { output: Text, is_held: Bool = false, is_flagged: Bool = false }
+
+fn outcome_of(one: Line) -> Outcome {
+  Outcome { output: one.output(), is_held: one.is_held(), is_flagged: one.is_flagged() }
+}
+
+fn model(texts: [Text], release: Release, written_for: Release?) -> List<Outcome> {
   var drafts = texts.map(text => draft_of(text, release, written_for))
   headings = List.filled_by(
     texts.size,
@@ -180,12 +187,15 @@ fn model(texts: [Text], release: Release, written_for: Release?) -> List<(Text, 
   })
 
   List.filled_by(texts.size, at => {
-    if texts[at].trim().starts_with("#") { return (texts[at], false, false) }
-    if drafts[at].is_held { return ("# {texts[at]}", true, false) }
+    if texts[at].trim().starts_with("#") { return Outcome { output: texts[at] } }
+    if drafts[at].is_held { return Outcome { output: "# {texts[at]}", is_held: true } }
     is_twice = keys[at] is not none and keys.count(other => other == keys[at]) > 1
     is_unknown = spaced_name_of(texts[at]) is some(name)
       and features.all(one => one.releases_called(name).is_empty())
-    (drafts[at].output, false, is_twice or is_unknown or drafts[at].has_reset)
+    Outcome {
+      output: drafts[at].output,
+      is_flagged: is_twice or is_unknown or drafts[at].has_reset,
+    }
   })
 }
 
@@ -253,27 +263,27 @@ test "any text is translated as the plain model has it, and every change is repo
     texts = List.filled_by(1 + rng.below(8), _ => any_line(edit rng))
     text = texts.join("\n") + "\n"
     job = job_in(release, written_for)
-    translated = translation.translate(text, job) else panic("It's too long.")
-    expected = model(texts, release, written_for) + [("", false, false)]
-    expect (text, translated.lines.map(one => (one.output(), one.is_held(), one.is_flagged())))
-      == (text, expected)
-    expect translated.output() == expected.map(one => one.0).join("\n")
+    translated = translation_of(text, job)
+    expected = model(texts, release, written_for) + [Outcome { output: "" }]
+    expect (text, translated.lines.map(outcome_of)) == (text, expected)
+    expect translated.output() == expected.map(one => one.output).join("\n")
 
     // Just the lines below the first guard point to it, whatever else holds them.
     var guard: Int? = none
     for at, typed in texts {
-      is_below = guard is not none and expected[at].1 and not typed.is_blank()
+      is_below = guard is not none and expected[at].is_held and not typed.is_blank()
       pointers = translated.lines[at].holds.filter_map(hold => {
         if hold is :guarded(number) { some(number) } else { none }
       })
 
       expect pointers == if is_below { [guard else 0] } else { [] }
-      if guard is none and expected[at].1 and is_check(typed) { guard = at + 1 }
+      if guard is none and expected[at].is_held and is_check(typed) { guard = at + 1 }
     }
 
     entries = report.entries_of(translated.lines)
     for at, typed in texts {
-      expect entries.any(one => one.number == at + 1) == (expected[at].0 != typed or expected[at].2)
+      expect entries.any(one => one.number == at + 1)
+        == (expected[at].output != typed or expected[at].is_flagged)
     }
 
     expect entries.is_sorted_by(one => (not one.is_held(), one.number))
@@ -292,7 +302,7 @@ test "so is every name, from each release that has it to every other" {
       for to in Release.all {
         text = "{feature.name_in(from) else ""} = 120"
         output = translation.translate(text, job_in(to, from))?.output()
-        expect output == model([text], to, from)[0].0
+        expect output == model([text], to, from)[0].output
       }
     }
   }
@@ -311,8 +321,8 @@ test "end comments change nothing about a text's translation, but for the flag o
     })
 
     text = List.filled_by(texts.size, at => texts[at] + comments[at]).join("\n")
-    plain = translation.translate(texts.join("\n"), job) else panic("It's too long.")
-    commented = translation.translate(text, job) else panic("It's too long.")
+    plain = translation_of(texts.join("\n"), job)
+    commented = translation_of(text, job)
     for at, one in commented.lines {
       was = plain.lines[at]
       expect (text, one.output(), one.holds) == (text, was.output() + comments[at], was.holds)
@@ -342,10 +352,11 @@ fn model_accepted(
 ) -> (List<Text>, Release?) {
   lines = model(texts, release, written_for)
   is_at_stake = reset_in(release) != reset_in(written_for)
-    and lines.any(one => not one.1 and has_sprig_reset(one.0))
-  is_clash = is_at_stake and lines.any(one => one.1 and has_sprig_reset(one.0.trim_prefix("# ")))
+    and lines.any(one => not one.is_held and has_sprig_reset(one.output))
+  is_clash =
+    is_at_stake and lines.any(one => one.is_held and has_sprig_reset(one.output.trim_prefix("# ")))
   accepted = List.filled_by(texts.size, at => {
-    (output, is_held, _) = lines[at]
+    Outcome { output, is_held, .. } = lines[at]
     if is_held or (is_clash and has_sprig_reset(output)) { texts[at] } else { output }
   })
 
@@ -366,17 +377,15 @@ test "any text is accepted as the plain model has it, and still means what it di
 
     text = texts.join("\n") + "\n"
     job = job_in(release, written_for)
-    before = translation.translate(text, job) else panic("It's too long.")
+    before = translation_of(text, job)
     accepted = acceptance.accept(before, job, false) else panic("It would be too long.")
     (lines, now_for) = model_accepted(texts, release, written_for)
     expect (text, accepted.draft.text, accepted.draft.written_for)
       == (text, lines.join("\n") + "\n", now_for)
 
     // The translation is the same, with the same lines held and flagged, and no more to change.
-    after = translation.translate(accepted.draft.text, job_in(release, now_for))
-      else panic("It's too long.")
-    expect after.lines.map(one => (one.output(), one.is_held(), one.is_flagged()))
-      == before.lines.map(one => (one.output(), one.is_held(), one.is_flagged()))
+    after = translation_of(accepted.draft.text, job_in(release, now_for))
+    expect after.lines.map(outcome_of) == before.lines.map(outcome_of)
     expect after.lines.filter(one => one.is_changed()).map(one => one.number) == accepted.left
 
     // In 4.0, restarting and erasing each have a name that's never been the other's.

@@ -1,14 +1,11 @@
 import ../manual/release { Release }
-import ./helpers { job_in }
+import ./helpers { job_in, translation_of }
 import ./report
 
-fn output_in(release: Release, text: Str) -> Text {
-  (translate(text, job_in(release)) else panic("It's too long.")).output()
-}
+fn output_in(release: Release, text: Str) -> Text { translation_of(text, job_in(release)).output() }
 
 fn summary_in(release: Release, text: Str, written_for: Release? = none) -> Text {
-  translated = translate(text, job_in(release, written_for)) else panic("It's too long.")
-  report.summary_of(translated.lines)
+  report.summary_of(translation_of(text, job_in(release, written_for)).lines)
 }
 
 test "every line break stays, and so do blank lines" {
