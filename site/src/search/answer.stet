@@ -1,7 +1,8 @@
 // Decides which sections answer a query, in every release at once.
 import ../manual/release { Release }
 import ../manual/section { Section }
-import ./query { Fit, Query }
+import ./query { Query }
+import ./ranking { Fit }
 import ./reach { Reach }
 
 part proofs/answer
@@ -120,14 +121,14 @@ fn fewest_missing_from(asked: Query, section: Section) -> Size {
 
   var fewest: Size = asked.terms.size
   for release in Release.all {
-    if asked.fit(section, release) is some(fit) { fewest = min(fewest, fit.missing) }
+    if ranking.fit_of(asked, section, release) is some(fit) { fewest = min(fewest, fit.missing) }
   }
 
   fewest
 }
 
 fn close_fit(asked: Query, section: Section, release: Release, allowance: Size) -> Fit? {
-  fit = try asked.fit(section, release)
+  fit = try ranking.fit_of(asked, section, release)
   if asked.terms.is_empty() or fit.missing > allowance { none } else { fit }
 }
 
@@ -202,5 +203,5 @@ fn add_named(asked: Query, chosen: Reach) -> Reach {
 fn has_some_word(asked: Query, section: Section, release: Release) -> Bool {
   claim result == (asked.count_in(section, release) > 0)
 
-  asked.fit(section, release) is some(fit) and fit.missing < asked.terms.size
+  ranking.fit_of(asked, section, release) is some(fit) and fit.missing < asked.terms.size
 }

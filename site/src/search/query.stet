@@ -4,7 +4,7 @@ import ../manual/manual { Manual }
 import ../manual/release { Release }
 import ../manual/section { Section, Span }
 import ./highlight { Highlights }
-import ./index { EditionId, Index, Lookup, Weight, add_weight }
+import ./index { EditionId, Index, Lookup }
 import ./letters { count_before, is_break, letters_in }
 import ./matching
 import ./mention { Mention }
@@ -15,7 +15,7 @@ part proofs/query
 // A word to look for, which is at `position` among the words that were typed.
 pub data Term { position: Size, lookup: Lookup, is_in_identifier: Bool }
 
-fn Term.is_in(self, id: EditionId) -> Bool { @lookup.scores.has(id) }
+pub fn Term.is_in(self, id: EditionId) -> Bool { @lookup.scores.has(id) }
 
 // `named` are the features whose whole names were typed. `mentions` has those and the rest, in a
 // list for each release, since what a part of a name means depends on the release. `chapters` are
@@ -212,23 +212,6 @@ fn match_words(terms: [Term], reading: [Word]) -> Bool {
   true
 }
 
-// A section is found by its chapter's title, its own words or both. These are in order of rank.
-pub type Ground = title_and_words | title | words
-
-// How well a section answers a query. The three sizes count terms.
-pub data Fit {
-  ground: Ground,
-  missing: Size = 0,
-  by_name: Size = 0,
-  in_heading: Size = 0,
-  weight: Weight = 0,
-}
-
-// Lower is better. Any match in a heading outranks any number of them in a body.
-pub fn Fit.rank(self) -> (Int, Int, Int, Int, Int) {
-  (Int(@ground), @missing, -@by_name, -@in_heading, -@weight)
-}
-
 spec fn Query.finds_by_name(self, term: Term, section: Section, release: Release) -> Bool {
   any mention in @mentions_for(release) {
     mention.covers(term.position) and documents(section, mention.feature, release)
@@ -251,48 +234,6 @@ pub spec fn Query.count_in(self, section: Section, release: Release) -> Int {
   claim 0 <= result <= @terms.size and (result == 0 or section.exists_in(release))
 
   @terms.count(term => @finds(term, section, release))
-}
-
-pub fn Query.fit(self, section: Section, release: Release) -> Fit? {
-  claim never panics
-  claim if result is some(fit) { fit.missing == @terms.size - @count_in(section, release) }
-  claim if result is some(fit) { (fit.ground != :words) == @chapters.has(section.chapter) }
-  claim (result is not none) == section.exists_in(release)
-
-  id = EditionId(section, try section.edition_in(release))
-  named = @mentions_in(section, release)
-  unnamed = terms_outside(named, @terms)
-  missing = unnamed.count(term => term.is_in_identifier or not term.is_in(id))
-  is_in_named_chapter = @chapters.has(section.chapter)
-
-  prove every term in @terms {
-    @finds(term, section, release)
-      == (is_in_named_chapter
-        or named.any(mention => mention.covers(term.position))
-        or not (term.is_in_identifier or not term.is_in(id)))
-  }
-
-  prove if not is_in_named_chapter {
-    missing == @terms.count(term => not @finds(term, section, release))
-  }
-
-  // These all tie, so they stay in reading order.
-  if is_in_named_chapter and missing > 0 { return Fit { ground: :title } }
-
-  scores = @terms.filter_map(term => term.lookup.scores.get(id))
-  var weight: Weight = 0
-  for score in scores { weight = add_weight(weight, score.weight) }
-  for mention in named {
-    weight = add_weight(weight, weight_of(mention, section, release))
-  }
-
-  Fit {
-    ground: if is_in_named_chapter { :title_and_words } else { :words },
-    missing,
-    by_name: @terms.size - unnamed.size,
-    in_heading: scores.count(score => score.is_in_heading),
-    weight,
-  }
 }
 
 // A feature that the section names is shown by its name in this release, and any other term by the
@@ -353,11 +294,12 @@ fn names_of(mentions: [Mention], release: Release) -> List<Text> {
   names
 }
 
-fn Query.mentions_in(self, section: Section, release: Release) -> List<Mention> {
+// The mentions of the features that the section has this release's name for.
+pub fn Query.mentions_in(self, section: Section, release: Release) -> List<Mention> {
   @mentions_for(release).filter(mention => has_feature(section, mention.feature, release))
 }
 
-fn terms_outside(mentions: [Mention], terms: [Term]) -> List<Term> {
+pub fn terms_outside(mentions: [Mention], terms: [Term]) -> List<Term> {
   terms.filter(term => not mentions.any(mention => mention.covers(term.position)))
 }
 
@@ -368,11 +310,4 @@ fn has_feature(section: Section, feature: Feature, release: Release) -> Bool {
   name = feature.name_in(release) else return false
   not highlight.find_name(wording.heading.text, name).is_empty()
     or wording.body.any(block => not highlight.find_name(block.text, name).is_empty())
-}
-
-// The section that explains a feature comes before those that only mention it. If two features have
-// had the typed name, the one that has it in this release comes first.
-fn weight_of(mention: Mention, section: Section, release: Release) -> Int {
-  if section.id != mention.feature.home { return 0 }
-  if mention.feature.name_in(release) == mention.name() { 2000 } else { 1000 }
 }

@@ -9,7 +9,8 @@ import ./index { Index }
 import ./matching
 import ./mention
 import ./note { Note }
-import ./query { Fit, Query }
+import ./query { Query }
+import ./ranking { Fit }
 import ./reach { Reach }
 
 part proofs/search
@@ -416,7 +417,8 @@ fn quote(asked: Query, section: Section, release: Release) -> Hit {
   claim result.section == section and result.is_word_for_word(release)
   claim result.shows_matches_of(asked, release) and result.counts_words_of(asked, release)
 
-  fit = asked.fit(section, release) else panic("A section only matches where it exists.")
+  fit = ranking.fit_of(asked, section, release)
+    else panic("A section only matches where it exists.")
   highlights = asked.highlights(section, release)
   wording = section.wording_in(release) else panic("Only a section that exists is quoted.")
   Hit {
