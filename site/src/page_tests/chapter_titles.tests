@@ -25,7 +25,7 @@ test "a chapter's title finds its sections in reading order, collapsed as usual"
     == ["A valve keeps dripping", "After a power cut", "Slugs in the case"]
 }
 
-test "a named chapter has just this release's sections, and other chapters follow it" {
+test "a chapter that's found by its title has just this release's sections, and others follow it" {
   tab = open_tab("/?release=v3&q=getting+started")
   expect tab.texts(css(".hit h3")) == [
     "What Sprig does",

@@ -94,7 +94,7 @@ pub fn find(asked: Query, sections: [Section]) -> Answers {
   proof best_releases_are_right(closest, asked, sections)
 
   Answers {
-    reaches: widen(asked, closest).map(chosen => add_named(asked, chosen)),
+    reaches: widen(asked, closest).map(chosen => add_whole_names(asked, chosen)),
     best_releases: reach.releases_of(closest),
   }
 }
@@ -186,7 +186,7 @@ fn widen_to(asked: Query, closest: Reach, reworded: [Release]) -> Reach {
   Reach { section: closest.section, releases }
 }
 
-fn add_named(asked: Query, chosen: Reach) -> Reach {
+fn add_whole_names(asked: Query, chosen: Reach) -> Reach {
   claim result.section == chosen.section
   claim every release: Release {
     result.releases.has(release)

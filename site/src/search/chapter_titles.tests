@@ -5,7 +5,7 @@ import ./index { Index }
 import ./search { search }
 import ./spelling
 
-test "a named chapter takes the place of partial matches" {
+test "a chapter that's found by its title takes the place of partial matches" {
   expect outline_in_sprig(each("Records and backups", "record backup"), :v3)
     == ["Records and backups: history exporting backups upgrading journal"]
 }
@@ -17,12 +17,12 @@ test "a hyphenated word in a title can be typed whole or in parts" {
   expect search(index_of(lines), "wi fi setup", :v1).size() == 2
 }
 
-test "other chapters' sections need every word, even in a release that lacks the named chapter" {
+test "other chapters' sections need every word, even in a release that lacks the title's chapter" {
   lines = ["# Roof vents", "[2-] ## motors: X", "# B", "## snow: The roof", "[2-] Shut the vents."]
   expect search(index_of(lines), "roof vents", :v1).sizes() == [0, 2, 2, 2, 2, 2]
 }
 
-// The rest draws a small manual and a query, and works out by hand which chapters the query names.
+// The rest draws a small manual and a query, and works out by hand which titles the query matches.
 
 table Word | stem: Str {
   fan      | "fan"
@@ -51,7 +51,7 @@ fn manual_of(titles: [Str], drafts: [Draft]) -> Index {
   index_of(lines)
 }
 
-fn names(query: [Word], title: [Word]) -> Bool {
+fn matches(query: [Word], title: [Word]) -> Bool {
   (typed, wanted) = (query.filter(word => word != :the), title.filter(word => word != :the))
   if typed.is_empty() or typed.size != wanted.size { return false }
   for at, word in wanted {
@@ -61,7 +61,7 @@ fn names(query: [Word], title: [Word]) -> Bool {
   true
 }
 
-test "a query lists the chapters that it names first and in full, and finds the rest as ever" (
+test "a query lists the chapters of its title first and in full, and finds the rest as ever" (
   first: Phrase,
   second: Phrase,
   other: Phrase,
@@ -72,16 +72,16 @@ test "a query lists the chapters that it names first and in full, and finds the 
   index = manual_of(["{text_of(first)}!", "{text_of(second)}?"], drafts)
   untitled = manual_of(["!", "?"], drafts)
   for query in [first, second, other] {
-    var listed = List<Text>(), names_any = false
+    var listed = List<Text>(), matches_any = false
     for at, draft in drafts {
-      if not names(query, if draft.is_in_second { second } else { first }) { continue }
-      names_any = true
+      if not matches(query, if draft.is_in_second { second } else { first }) { continue }
+      matches_any = true
       if not (draft.is_new and release.is_before(:v4)) { listed.push("{at}") }
     }
 
     results = search(index, text_of(query), release)
     usual = search(untitled, text_of(query), release)
-    if not names_any {
+    if not matches_any {
       expect ids_of(results) == ids_of(usual) and results.is_partial() == usual.is_partial()
       expect spelling.suggest(index, text_of(query)) == spelling.suggest(untitled, text_of(query))
       continue

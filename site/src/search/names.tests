@@ -107,7 +107,7 @@ test "no word of the manual hides a name, though a hyphen would make that word o
       before = vocabulary.filter_map(word => "{try word.strip_suffix(first)}-{name}")
       after = vocabulary.filter_map(word => "{name}-{try word.strip_prefix(last)}")
       for text in before + after {
-        expect (text, Query(sprig_index, text).named.has(feature)) == (text, true)
+        expect (text, Query(sprig_index, text).typed_whole.has(feature)) == (text, true)
       }
     }
   }
@@ -116,7 +116,7 @@ test "no word of the manual hides a name, though a hyphen would make that word o
 // The rest draws two of Sprig's names and a word, and reads every section to see what they should
 // find.
 
-// None of these begins a word of a name, or names a chapter.
+// None of these begins a word of a name, or matches a chapter's title.
 type Word = tomato | password | phone | zebra
 
 // A name of the feature, in the form that means nothing else.

@@ -17,12 +17,12 @@ pub data Term { position: Size, lookup: Lookup, is_in_identifier: Bool }
 
 pub fn Term.is_in(self, id: EditionId) -> Bool { @lookup.scores.has(id) }
 
-// `named` are the features whose whole names were typed. `mentions` has those and the rest, in a
-// list for each release, since what a part of a name means depends on the release. `chapters` are
-// the titles that the query names.
+// `typed_whole` are the features whose whole names were typed. `mentions` has those and the rest,
+// in a list for each release, since what a part of a name means depends on the release. `chapters`
+// are the titles that the query matches.
 pub data Query {
   terms: List<Term>,
-  named: List<Feature>,
+  typed_whole: List<Feature>,
   mentions: List<List<Mention>>,
   chapters: List<Text>,
 } where mentions.size == Release.all.size
@@ -63,81 +63,114 @@ pub fn Query.new(index: Index, text: Str) -> Query {
     has_every_meaning(list, index.find_words(text), index.manual)
   }
 
-  found = index.find_words(text)
-  whole = mention.find_whole(found.map(word => word.text), index.manual.features)
-  proof whole_names_are_right(whole, found, text, index.manual)
+  reading = Reading(index, text)
+  proof whole_names_are_spelled(reading.whole_names, reading.words, index.manual)
 
-  terms = terms_of(found, identifiers_in(text, found, whole), index)
-  heeded = terms.filter(term => not found[term.position].is_ignored())
-  chapters = index.titles.filter(title => match_title(heeded, title, index))
-
-  // A word that gives away a name with two meanings is no guess, since mistaking them can do harm.
-  shared = mention.find_shared(found, heeded.map(term => term.position), index.manual.features)
-  certain = mention.merge(whole, shared)
-  mentions = add_guesses(whole, certain, found, terms, heeded, index)
-
-  prove are_terms_of(terms, found, text, index.manual)
-  prove heeded.is_empty() or any word in found { not word.is_ignored() }
-  prove every term in terms { heeded.is_empty() or not found[term.position].is_ignored() }
-  prove are_named_by(chapters, terms, index)
-  proof named_are_spelled(whole, found, index.manual)
-  prove every word in found {
-    word.is_ignored() or any term in heeded { found[term.position] == word }
+  Query {
+    terms: reading.terms,
+    typed_whole: reading.whole_names.map(one => one.feature),
+    mentions: reading.find_mentions(index),
+    chapters: reading.find_chapters(index),
   }
-
-  prove every list in mentions {
-    are_mentions_of(list, found, index.manual) and has_every_meaning(list, found, index.manual)
-  } by {
-    mentions_are_right(list, certain, whole, shared, found, index.manual)
-  }
-
-  Query { terms, named: whole.map(one => one.feature), mentions, chapters }
 }
 
-// A part of a name is only a guess, so it's kept for releases where the words themselves find
-// nothing. The query is tried as one such part, and failing that word by word.
-fn add_guesses(
-  whole: [Mention],
-  certain: [Mention],
-  found: [Word],
-  terms: [Term],
-  heeded: [Term],
-  index: Index,
-) -> List<List<Mention>> {
-  proved require every term in heeded { term.position < found.size }
-  proved require every one in certain { one.is_warranted(found, index.manual.features) }
+// The typed words, the whole names among them, and the terms to look for.
+type Reading { words: List<Word>, whole_names: List<Mention>, terms: List<Term> }
 
+fn Reading.new(index: Index, text: Str) -> Reading {
+  claim never panics
+  claim result.words == index.find_words(text) and result.is_right_for(index.manual)
+  claim are_terms_of(result.terms, result.words, text, index.manual)
+
+  typed = index.find_words(text)
+  whole_names = mention.find_whole(typed.map(word => word.text), index.manual.features)
+  proof whole_names_are_right(whole_names, typed, text, index.manual)
+
+  terms = terms_of(typed, identifiers_in(text, typed, whole_names), index)
+  Reading { words: typed, whole_names, terms }
+}
+
+// The terms that can match a chapter's title, or stand for a feature by themselves. Ignored words
+// can't, even when they're searched for because there's nothing else.
+fn Reading.keywords(self) -> [Term] {
+  if @words.all(word => word.is_ignored()) { [] } else { @terms }
+}
+
+fn Reading.find_chapters(self, index: Index) -> List<Text> {
+  claim are_titles_for(result, @terms, index)
+
+  keywords = @keywords()
+  index.titles.filter(title => match_title(keywords, title, index))
+}
+
+// The features that the query stands for in each release. A word that gives away a name with two
+// meanings is as certain as a whole name, since mistaking them can do harm.
+fn Reading.find_mentions(self, index: Index) -> List<List<Mention>> {
+  proved require @is_right_for(index.manual)
   claim never panics
   claim result.size == Release.all.size
   claim every list in result {
+    are_mentions_of(list, @words, index.manual) and has_every_meaning(list, @words, index.manual)
+  }
+
+  shared = mention.find_shared(@words, positions_of(@keywords()), index.manual.features)
+  certain = mention.merge(@whole_names, shared)
+  prove every one in certain { one.is_warranted(@words, index.manual.features) }
+  mentions = @guess_mentions(index).map(guesses => mention.merge(certain, guesses))
+
+  prove every list in mentions {
     mention.has_all_of(list, certain)
-      and every one in list { one.is_warranted(found, index.manual.features) }
+      and every one in list { one.is_warranted(@words, index.manual.features) }
+  }
+
+  prove every word in @words {
+    word.is_ignored() or any term in @keywords() { @words[term.position] == word }
+  }
+
+  prove every list in mentions {
+    are_mentions_of(list, @words, index.manual) and has_every_meaning(list, @words, index.manual)
+  } by {
+    mentions_are_right(list, certain, @whole_names, shared, @words, index.manual)
+  }
+
+  mentions
+}
+
+// Any other part of a name is only a guess, so it's kept for releases where the words themselves
+// find nothing. The query is tried as one such part, and failing that word by word.
+fn Reading.guess_mentions(self, index: Index) -> List<List<Mention>> {
+  proved require @is_right_for(index.manual)
+  claim never panics
+  claim result.size == Release.all.size
+  claim every list in result {
+    every one in list { one.is_warranted(@words, index.manual.features) }
   }
 
   features = index.manual.features
-  partial = if whole.is_empty() { mention.find_partial(found, features) } else { [] }
-  loose = terms_outside(whole, heeded)
+  partial = if @whole_names.is_empty() { mention.find_partial(@words, features) } else { [] }
+  loose = terms_outside(@whole_names, @keywords())
 
   Release.all.map(release => {
     editions = index.editions_in(release)
-    if not partial.is_empty() and not editions.any(id => terms.all(term => term.is_in(id))) {
-      return mention.merge(certain, partial)
+    if not partial.is_empty() and not editions.any(id => @terms.all(term => term.is_in(id))) {
+      return partial
     }
 
     unmatched = loose.filter(term => not editions.any(id => term.is_in(id)))
-    guesses = mention.find_by_word(found, unmatched.map(term => term.position), features)
-    mention.merge(certain, guesses)
+    mention.find_by_word(@words, positions_of(unmatched), features)
   })
 }
+
+fn positions_of(terms: [Term]) -> List<Size> { terms.map(term => term.position) }
 
 pub fn Query.mentions_for(self, release: Release) -> [Mention] { @mentions[Int(release)] }
 
 // Whether the section has this release's name for a feature whose whole name was typed.
 pub fn Query.has_name_in(self, section: Section, release: Release) -> Bool {
-  claim result == any feature in @named { documents(section, feature, release) }
+  claim result == any feature in @typed_whole { documents(section, feature, release) }
   claim if result { section.exists_in(release) }
 
-  @named.any(feature => has_feature(section, feature, release))
+  @typed_whole.any(feature => has_feature(section, feature, release))
 }
 
 // Finds the names that were typed with no spaces. Someone who types ventTemp means that setting,
@@ -262,10 +295,10 @@ pub spec fn Query.is_shown_by(
 pub fn Query.highlights(self, section: Section, release: Release) -> Highlights {
   claim @is_shown_by(result, section, release)
 
-  named = @mentions_in(section, release)
-  unnamed = terms_outside(named, @terms)
+  mentioned = @mentions_in(section, release)
+  other_terms = terms_outside(mentioned, @terms)
 
-  Highlights { forms: forms_of(unnamed), names: names_of(named, release) }
+  Highlights { forms: forms_of(other_terms), names: names_of(mentioned, release) }
 }
 
 fn forms_of(terms: [Term]) -> Set<Text> {

@@ -71,14 +71,12 @@ pub fn fit_of(asked: Query, section: Section, release: Release) -> Fit? {
   }
 }
 
-// A match of a word that the whole manual has just once weighs 100, and others less (see
-// Index.look_up). A step is ten of those, so that in practice matches only order the sections that
-// are on the same step.
+// One match of a word weighs at most 100 (see Index.look_up). A step is ten of those, so that in
+// practice, matches only order the sections that are on the same step.
 const step_weight = 1000
 
-// The section that explains a feature is a step above those that only mention it. It's two steps if
-// the typed name is the feature's in this release, which decides between two that have had the
-// name.
+// The section that explains a feature weighs a step more than those that only mention it. If two
+// features have had the typed name, the one that has it in this release gets a second step.
 fn weight_of(mention: Mention, section: Section, release: Release) -> Int {
   if section.id != mention.feature.home { return 0 }
   if mention.feature.name_in(release) == mention.name() { 2 * step_weight } else { step_weight }

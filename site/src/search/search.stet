@@ -21,7 +21,7 @@ pub fn Hit.has_every_word(self) -> Bool { @fit.missing == 0 }
 
 pub data Chapter { key title: Text, hits: List<Hit> }
 
-pub fn Chapter.is_named(self) -> Bool { @hits.any(hit => hit.fit.ground != :words) }
+pub fn Chapter.is_found_by_title(self) -> Bool { @hits.any(hit => hit.fit.ground != :words) }
 
 // The best hit is the first of the first chapter. If there are hits, but none is among the closest
 // matches, `better_releases` says which releases have those.
@@ -286,7 +286,7 @@ pub fn search(index: Index, text: Str, release: Release) -> Results {
   }
 
   // Every match in a heading or an excerpt is highlighted, and nothing else is. If a section's body
-  // has a match, so does its excerpt, unless the query names its chapter.
+  // has a match, so does its excerpt, unless the query matches its chapter's title.
   claim every chapter in result.chapters {
     every hit in chapter.hits { hit.shows_matches_of(wanted, release) }
   }

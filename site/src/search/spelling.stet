@@ -27,7 +27,7 @@ pub fn suggest(index: Index, text: Str) -> Text? {
     done = word.span.end
   }
 
-  // A query that names a chapter is spelled well enough.
+  // A query that matches a chapter's title is spelled well enough.
   if done == 0 or not Query(index, text).chapters.is_empty() {
     none
   } else {

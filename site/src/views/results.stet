@@ -48,7 +48,7 @@ pub view ResultList(
     for chapter in results.chapters {
       <section>
         <h2 class="eyebrow">
-          if chapter.is_named() { <mark>{chapter.title}</mark> } else { {chapter.title} }
+          if chapter.is_found_by_title() { <mark>{chapter.title}</mark> } else { {chapter.title} }
         </h2>
         <div class="panel">
           for hit in chapter.hits key hit.section.id {

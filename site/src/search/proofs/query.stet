@@ -4,9 +4,20 @@ pub spec fn Query.is_reading_of(self, index: Index, text: Str, found: [Word]) ->
   opaque
 
   are_terms_of(@terms, found, text, index.manual)
-    and are_spelled_in(@named, found, index.manual)
-    and are_named_by(@chapters, @terms, index)
+    and are_spelled_in(@typed_whole, found, index.manual)
+    and are_titles_for(@chapters, @terms, index)
     and every list in @mentions { are_mentions_of(list, found, index.manual) }
+}
+
+spec fn Reading.is_right_for(self, manual: Manual) -> Bool {
+  has_each = every at, word in @words {
+    word.is_ignored() or any term in @terms { term.position == at }
+  }
+
+  has_each
+    and are_whole_names(@whole_names, @words.map(word => word.text), manual.features)
+    and (every one in @whole_names { one.is_warranted(@words, manual.features) })
+    and every term in @terms { term.position < @words.size }
 }
 
 spec fn are_terms_of(terms: [Term], found: [Word], text: Str, manual: Manual) -> Bool {
@@ -27,7 +38,7 @@ spec fn Term.is_reading_of(self, found: [Word], text: Str, manual: Manual) -> Bo
     and (not @is_in_identifier or matching.is_in_identifier(word, text, manual))
 }
 
-spec fn are_named_by(chapters: [Text], terms: [Term], index: Index) -> Bool {
+spec fn are_titles_for(chapters: [Text], terms: [Term], index: Index) -> Bool {
   every title in chapters {
     every term in terms {
       any form in term.lookup.forms { matching.title_has(index, title, form) }
@@ -35,9 +46,9 @@ spec fn are_named_by(chapters: [Text], terms: [Term], index: Index) -> Bool {
   }
 }
 
-spec fn are_spelled_in(named: [Feature], found: [Word], manual: Manual) -> Bool {
+spec fn are_spelled_in(features: [Feature], found: [Word], manual: Manual) -> Bool {
   every feature: Feature {
-    named.has(feature)
+    features.has(feature)
       == (manual.features.has(feature) and any span: Span {
         mention.is_a_name_of(found.map(word => word.text), span, feature)
       })
@@ -90,7 +101,7 @@ spec fn are_whole_names(whole: [Mention], typed: [Text], features: [Feature]) ->
   }
 }
 
-proof fn named_are_spelled(whole: [Mention], found: [Word], manual: Manual) {
+proof fn whole_names_are_spelled(whole: [Mention], found: [Word], manual: Manual) {
   require are_whole_names(whole, found.map(word => word.text), manual.features)
   claim are_spelled_in(whole.map(one => one.feature), found, manual)
 
@@ -208,7 +219,7 @@ pub proof fn names_are_found(asked: Query, index: Index, text: Str, release: Rel
   claim every feature in index.manual.features {
     every span: Span {
       if is_named_at(feature, text, span) {
-        asked.named.has(feature)
+        asked.typed_whole.has(feature)
           and any one in asked.mentions_for(release) { one.feature == feature }
       }
     }
@@ -316,7 +327,7 @@ proof fn found_word_may_be_there(
 ) {
   require index.manual.sections.has(section) and asked.terms.has(term)
   require term.is_reading_of(found, text, index.manual)
-    and are_named_by(asked.chapters, asked.terms, index)
+    and are_titles_for(asked.chapters, asked.terms, index)
   require every one in asked.mentions_for(release) {
     one.is_warranted(found, index.manual.features)
   }
@@ -420,8 +431,8 @@ pub proof fn found_section_has_match(
 
   wording = section.wording_in(release) else never
   if asked.mentions_for(release).first_where(one => documents(section, one.feature, release))
-      is some(named) {
-    now = named.feature.name_in(release) else never
+      is some(mentioned) {
+    now = mentioned.feature.name_in(release) else never
     prove highlights.names.has(now)
     highlight.name_is_a_match(highlights, wording.heading.text)
     prove every block in wording.body {
