@@ -70,7 +70,7 @@ pub fn Section.edition_in(self, release: Release) -> read Edition? {
 
 // The edition in this release, or failing that in the closest release that has the section.
 pub fn Section.edition_nearest(self, release: Release) -> Edition {
-  nearest = release.nearest(Release.all.filter(other => @exists_in(other))) else release
+  nearest = release.nearest(@releases()) else release
   @edition_in(nearest) else panic("{@id} isn't in any release.")
 }
 
@@ -83,6 +83,10 @@ pub fn Section.heading_in(self, release: Release) -> Str {
 }
 
 pub fn Section.exists_in(self, release: Release) -> Bool { @edition_in(release) is not none }
+
+pub fn Section.releases(self) -> List<Release> {
+  Release.all.filter(release => @exists_in(release))
+}
 
 pub fn Section.never_changed(self) -> Bool {
   claim if result {

@@ -1,16 +1,11 @@
 // What to tell a reader about a name that they typed.
+import ../manual/absence { Absence }
 import ../manual/feature { Feature }
 import ../manual/release { Release }
 import ./mention { Mention }
 
 // How the typed name stands in the reader's release.
-pub type Standing =
-  | current
-  | old_name(now: Text)
-  | future_name(now: Text)
-  | not_yet(arrives: Release)
-  | removed(last_seen: Release)
-  | comes_back(last_seen: Release, back: Release)
+pub type Standing = current | old_name(now: Text) | future_name(now: Text) | absent(Absence)
 
 pub data Note { feature: Feature, typed: Text, standing: Standing }
 
@@ -18,7 +13,7 @@ pub fn Note.name_now(self) -> Str? {
   match @standing {
     :current => @typed
     :old_name(now) | :future_name(now) => now
-    :not_yet(_) | :removed(_) | :comes_back(_, _) => none
+    :absent(_) => none
   }
 }
 
@@ -37,22 +32,7 @@ pub spec fn Note.is_true_in(self, release: Release) -> Bool {
     :current => now == @typed
     :old_name(name) => now == name and name != @typed and was_its_name
     :future_name(name) => now == name and name != @typed and will_be_its_name and not was_its_name
-    :not_yet(arrives) => Int(release) < Int(arrives)
-      and @feature.name_in(arrives) is not none
-      and every other: Release {
-        if Int(other) < Int(arrives) { @feature.name_in(other) is none }
-      }
-    :removed(last_seen) => Int(last_seen) < Int(release)
-      and @feature.name_in(last_seen) is not none
-      and every other: Release {
-        if Int(last_seen) < Int(other) { @feature.name_in(other) is none }
-      }
-    :comes_back(last_seen, back) => Int(last_seen) < Int(release) < Int(back)
-      and @feature.name_in(last_seen) is not none
-      and @feature.name_in(back) is not none
-      and every other: Release {
-        if Int(last_seen) < Int(other) < Int(back) { @feature.name_in(other) is none }
-      }
+    :absent(absence) => absence.is_true_in(release, other => @feature.name_in(other) is not none)
   }
 }
 
@@ -66,25 +46,13 @@ pub fn Note.new(feature: Feature, typed: Str, release: Release) -> Note {
 }
 
 fn standing_of(feature: Feature, typed: Str, release: Release) -> Standing {
-  now = feature.name_in(release) else return absence_of(feature, release)
+  now = feature.name_in(release) else return :absent(Absence(release, feature.releases()))
   if now == typed {
     :current
   } else if feature.releases_called(typed).any(other => other.is_before(release)) {
     :old_name(now)
   } else {
     :future_name(now)
-  }
-}
-
-fn absence_of(feature: Feature, release: Release) -> Standing {
-  releases = feature.releases()
-  earlier = releases.last_where(other => other.is_before(release))
-  later = releases.first_where(other => release.is_before(other))
-  match (earlier, later) {
-    (none, some(first)) => :not_yet(first)
-    (some(last), none) => :removed(last)
-    (some(last), some(back)) => :comes_back(last, back)
-    (none, none) => panic("A feature with a name is in some release.")
   }
 }
 

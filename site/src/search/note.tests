@@ -11,8 +11,10 @@ fn standings_of(typed: Str) -> List<Standing> {
 }
 
 test "a name is absent, future, current, old and then gone" {
-  expect standings_of("blower")
-    == [:not_yet(:v2), :future_name("fan"), :current, :current, :old_name("fan"), :removed(:v5)]
+  expect standings_of("blower") == [
+    :absent(:not_yet(:v2)), :future_name("fan"), :current, :current, :old_name("fan"),
+    :absent(:removed(:v5)),
+  ]
 }
 
 test "a name that comes back counts as old in between" {
@@ -22,7 +24,7 @@ test "a name that comes back counts as old in between" {
 test "a feature that comes back was last seen just before each gap" {
   history = [named(:v1, "fan"), removed(:v2, ""), named(:v4, "blower"), removed(:v6, "")]
   fan = Feature { id: "fan", kind: :setting, history }
-  gap = Standing.comes_back(:v1, :v4)
+  gap = Standing.absent(:comes_back(:v1, :v4))
   expect Release.all.map(release => Note(fan, "blower", release).standing)
-    == [:future_name("fan"), gap, gap, :current, :current, :removed(:v5)]
+    == [:future_name("fan"), gap, gap, :current, :current, :absent(:removed(:v5))]
 }

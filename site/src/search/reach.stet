@@ -1,4 +1,5 @@
 // What a query would find in the releases that the reader didn't choose.
+import ../manual/absence { Absence }
 import ../manual/release { Release }
 import ../manual/section { Section }
 
@@ -31,12 +32,7 @@ pub fn is_only_reworded(reaches: [Reach], release: Release) -> Bool {
 
 // One wording can match in one release and not in the next, since the rest of a release decides
 // what a word stands for, and whether a partial match is listed.
-pub type MissReason =
-  | added_later(first: Release)
-  | removed(last: Release)
-  | comes_back(last: Release, back: Release)
-  | worded_differently
-  | worded_alike
+pub type MissReason = absent(Absence) | worded_differently | worded_alike
 
 // A section that matches only in other releases, of which `nearest` is the closest.
 pub data Miss { section: Section, nearest: Release, reason: MissReason }
@@ -51,22 +47,7 @@ pub spec fn Miss.is_true_in(self, release: Release) -> Bool {
       section.exists_in(release) and section.wording_in(release) != section.wording_in(@nearest)
     :worded_alike =>
       section.exists_in(release) and section.wording_in(release) == section.wording_in(@nearest)
-    :added_later(first) => Int(release) < Int(first)
-      and section.exists_in(first)
-      and every other: Release {
-        if Int(other) < Int(first) { not section.exists_in(other) }
-      }
-    :removed(last) => Int(last) < Int(release)
-      and section.exists_in(last)
-      and every other: Release {
-        if Int(last) < Int(other) { not section.exists_in(other) }
-      }
-    :comes_back(last, back) => Int(last) < Int(release) < Int(back)
-      and section.exists_in(last)
-      and section.exists_in(back)
-      and every other: Release {
-        if Int(last) < Int(other) < Int(back) { not section.exists_in(other) }
-      }
+    :absent(absence) => absence.is_true_in(release, other => section.exists_in(other))
   }
 }
 
@@ -105,19 +86,10 @@ fn Miss.new(section: Section, nearest: Release, release: Release) -> Miss {
   claim result.section == section and result.nearest == nearest and result.is_true_in(release)
 
   reason: MissReason = match section.wording_in(release) {
-    none => absence_of(section, release)
+    none => :absent(Absence(release, section.releases()))
     some(own) if section.wording_in(nearest) == own => :worded_alike
     some(_) => :worded_differently
   }
 
   Miss { section, nearest, reason }
-}
-
-fn absence_of(section: Section, release: Release) -> MissReason {
-  earlier = section.editions.last_where(edition => edition.run.last.is_before(release))
-    else return :added_later(section.editions[0].run.first)
-  match section.editions.first_where(edition => release.is_before(edition.run.first)) {
-    some(later) => :comes_back(earlier.run.last, later.run.first)
-    none => :removed(earlier.run.last)
-  }
 }

@@ -8,9 +8,9 @@ fn advice_in(release: Release) -> List<(Release, MissReason)> {
 }
 
 test "a section that comes, goes and comes back has a reason and a link for each release" {
-  expect advice_in(:v1) == [(:v3, :added_later(:v2))]
+  expect advice_in(:v1) == [(:v3, :absent(:not_yet(:v2)))]
   expect advice_in(:v2) == [(:v3, :worded_differently)]
   expect advice_in(each(:v3, :v5)) == []
-  expect advice_in(:v4) == [(:v5, :comes_back(:v3, :v5))]
-  expect advice_in(:v6) == [(:v5, :removed(:v5))]
+  expect advice_in(:v4) == [(:v5, :absent(:comes_back(:v3, :v5)))]
+  expect advice_in(:v6) == [(:v5, :absent(:removed(:v5)))]
 }

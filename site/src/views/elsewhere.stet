@@ -25,9 +25,9 @@ pub view ElsewhereList(misses: [Miss], release: Release) {
 
 fn explanation(miss: Miss) -> Text {
   match miss.reason {
-    :added_later(first) => "Arrives in {first.number}"
-    :removed(last) => "Removed after {last.number}"
-    :comes_back(last, back) => "Removed after {last.number}, and back in {back.number}"
+    :absent(:not_yet(arrives)) => "Arrives in {arrives.number}"
+    :absent(:removed(last)) => "Removed after {last.number}"
+    :absent(:comes_back(last, back)) => "Removed after {last.number}, and back in {back.number}"
     :worded_differently =>
       "You have this section, but it’s the {miss.nearest.number} wording that matches"
     :worded_alike => "You have this section too, in the same words as {miss.nearest.number}"

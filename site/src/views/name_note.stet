@@ -32,19 +32,19 @@ fn detail(note: Note) -> Text {
     :current => "is the right name in {runs}."
     :old_name(_) => "is an older name for it, used in {runs}."
     :future_name(_) => "is a later name for it, used in {runs}."
-    :not_yet(_) | :comes_back(_, _) => "is its name in {runs}. {absence(note)}"
-    :removed(_) => "was its name in {runs}. {absence(note)}"
+    :absent(:not_yet(_) | :comes_back(_, _)) => "is its name in {runs}. {absence(note)}"
+    :absent(:removed(_)) => "was its name in {runs}. {absence(note)}"
   }
 }
 
 // When a feature that the release lacks arrives or went.
 pub fn absence(note: Note) -> Text {
-  match note.standing {
+  :absent(why) = note.standing else panic("The release has {note.feature.id}.")
+  match why {
     :not_yet(arrives) => "It first appears in {arrives.number}."
     :removed(last_seen) => "It was removed after {last_seen.number}."
     :comes_back(last_seen, back) =>
       "It was removed after {last_seen.number}, and is back in {back.number}."
-    :current | :old_name(_) | :future_name(_) => panic("The release has {note.feature.id}.")
   }
 }
 

@@ -88,7 +88,7 @@ view Reasons(rename: Rename) {
 
 view WhyHeld(hold: Hold, manual: Manual, job: Job) {
   match hold {
-    :missing(note) => <Absence note={note} release={job.release}/>
+    :missing(note) => <Missing note={note} release={job.release}/>
     :unsettled(name) => {
       <Meanings name={name} manual={manual} job={job}/>
       <p>
@@ -121,7 +121,7 @@ view WhyHeld(hold: Hold, manual: Manual, job: Job) {
   }
 }
 
-view Absence(note: Note, release: Release) {
+view Missing(note: Note, release: Release) {
   <p>
     "Sprig {release.number} doesn’t have the {note.feature.kind.name} "
     <code>{note.typed}</code>
