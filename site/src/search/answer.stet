@@ -2,7 +2,7 @@
 import ../manual/release { Release }
 import ../manual/section { Section }
 import ./query { Query }
-import ./ranking { Fit }
+import ./ranking
 import ./reach { Reach }
 
 part proofs/answer
@@ -127,9 +127,10 @@ fn fewest_missing_from(asked: Query, section: Section) -> Size {
   fewest
 }
 
-fn close_fit(asked: Query, section: Section, release: Release, allowance: Size) -> Fit? {
-  fit = try ranking.fit_of(asked, section, release)
-  if asked.terms.is_empty() or fit.missing > allowance { none } else { fit }
+fn is_close(asked: Query, section: Section, release: Release, allowance: Size) -> Bool {
+  not asked.terms.is_empty()
+    and ranking.fit_of(asked, section, release) is some(fit)
+    and fit.missing <= allowance
 }
 
 fn reach_of(asked: Query, section: Section, allowance: Size) -> Reach {
@@ -141,8 +142,7 @@ fn reach_of(asked: Query, section: Section, allowance: Size) -> Reach {
 
   claim result.section == section
 
-  releases =
-    Release.all.filter(release => close_fit(asked, section, release, allowance) is not none)
+  releases = Release.all.filter(release => is_close(asked, section, release, allowance))
   Reach { section, releases }
 }
 
