@@ -2,6 +2,8 @@
 // with the code that does the cutting.
 import ./words { Word }
 
+part proofs/letters
+
 spec fn is_letter(byte: u8) -> Bool { byte is 'a'..='z' | 'A'..='Z' | '0'..='9' }
 
 // What's left of a text if case and separators don't count. A digit counts as a letter.
@@ -49,65 +51,9 @@ pub spec fn count_before(found: [Word], at: Int) -> Size {
   found.find_where(word => word.span.start >= at) else found.size
 }
 
-pub proof fn break_is_in_gap(found: [Word], text: Str, at: Size) {
-  require are_words_of(found, text) and is_break(text, at)
-  claim is_in_gap(found, count_before(found, at), at)
-}
-
-proof fn gap_has_no_letters(found: [Word], text: Str, count: Size, start: Size, end: Size) {
-  require are_words_of(found, text) and start <= end <= text.size
-  require is_in_gap(found, count, start) and is_in_gap(found, count, end)
-  claim letters_in(text.bytes[start..end]).size == 0
-}
-
-// The words between two gaps spell the text between them.
-pub proof fn words_spell(
-  found: [Word],
-  text: Str,
-  first: Size,
-  last: Size,
-  start: Size,
-  end: Size,
-) {
-  require are_words_of(found, text) and start <= end <= text.size and first <= last
-  require is_in_gap(found, first, start) and is_in_gap(found, last, end)
-  claim words.letters_of(found[first..last].map(word => word.text))
-    == letters_in(text.bytes[start..end])
-  decreases last
-
-  // The words before the last spell the text before it, and no letter comes after it.
-  if first < last {
-    span = found[last - 1].span
-    words_spell(found, text, first, last - 1, start, span.start)
-    gap_has_no_letters(found, text, last, span.end, end)
-  }
-}
-
 // Whether the name has these letters in a row, whatever its case and separators.
 pub spec fn is_part_of(part: Str, name: Str) -> Bool {
   opaque
 
   letters_in(name).contains(part.bytes)
-}
-
-pub proof fn run_is_part(spelled: [Text], name: Str, start: Size, end: Size, part: Str) {
-  require letters_in(name).starts_with(words.letters_of(spelled)) and start <= end <= spelled.size
-  require words.letters_of(spelled[start..end]).starts_with(part.bytes)
-  claim is_part_of(part, name)
-
-  before = words.letters_of(spelled[..start])
-  prove words.letters_of(spelled)
-    == before + words.letters_of(spelled[start..end]) + words.letters_of(spelled[end..])
-  prove appears_at(letters_in(name), part.bytes, before.size)
-}
-
-pub proof fn beginnings_are_parts(spelled: [Text], name: Str) {
-  require letters_in(name).starts_with(words.letters_of(spelled))
-  claim every word in spelled {
-    every part: Text {
-      if word.bytes.starts_with(part.bytes) { is_part_of(part, name) }
-    }
-  }
-
-  claim every word in spelled { is_part_of(word, name) }
 }

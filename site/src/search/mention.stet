@@ -6,6 +6,8 @@ import ./matching
 import ./shared_words { SharedWord }
 import ./words { Word }
 
+part proofs/mention
+
 // `words` says which of the query's words stand for the name.
 pub data Place { name: Text, words: Span }
 
@@ -94,16 +96,6 @@ pub spec fn Place.is_warranted(self, typed: [Word], features: [Feature]) -> Bool
       or matching.gives_away(typed[at].text, @name, features)
       or not matching.is_heeded(typed, typed[at])
   }
-}
-
-pub proof fn spelling_is_warranted(place: Place, typed: [Word], features: [Feature]) {
-  require spells(typed.map(word => word.text), place.words, place.name)
-  claim place.is_warranted(typed, features)
-
-  letters.beginnings_are_parts(
-    typed.map(word => word.text)[place.words.start..place.words.end],
-    place.name,
-  )
 }
 
 // Finds whole names. Case and separators don't count, so soilDryLevel can be typed as
