@@ -1,4 +1,5 @@
-// The search itself. The page's main rules are claims on `search`.
+// The search itself. Its rules are claims on `search`, numbered as in README.md. The first three
+// are the brief's.
 import ../manual/manual
 import ../manual/release { Release }
 import ../manual/section { Section, Span }
@@ -116,11 +117,8 @@ pub fn search(index: Index, text: Str, release: Release) -> Results {
   spec wanted = Query(index, text)
   spec all = index.manual.sections
 
-  // Every search comes to an answer, so the claims below leave none out.
-  claim never panics
-  claim terminates
-
-  // The results contain only sections that exist in the chosen release, each under its chapter.
+  // Rule 1. The main results contain only sections that exist in the chosen release, each under its
+  // chapter.
   claim every chapter in result.chapters {
     every hit in chapter.hits {
       index.manual.sections.has(hit.section)
@@ -132,108 +130,8 @@ pub fn search(index: Index, text: Str, release: Release) -> Results {
   // No section is listed twice.
   claim every id: Text { times_listed(result.chapters, id) <= 1 }
 
-  // The count under each release is the number of results that picking it gives: it's right for the
-  // chosen one, and what's counted doesn't depend on the choice.
-  claim result.size() == result.sizes()[Int(release)]
-  claim every other: Release {
-    result.sizes()[Int(other)] == answer.count_of(wanted, all, other)
-  }
-
-  // The advice when nothing matches names just the releases that do list something.
-  claim every other: Release {
-    result.answering_releases().has(other)
-      == any section in all { is_answer(wanted, all, section, other) }
-  }
-
-  // A release with any of the closest matches lists those. One that has none, but has all of their
-  // sections, lists those with some of the words. All that's added is the sections of a whole name.
-  claim every section in index.manual.sections {
-    is_listed(result.chapters, section) == is_answer(wanted, all, section, release)
-  }
-
-  claim every section in all {
-    wanted.has_name_in(section, release) == matching.has_typed_name(index, text, section, release)
-  }
-
-  // A section that has every word is listed as a full match. A feature's name in this release
-  // counts for the words of any name of it that was typed.
-  claim every section in all {
-    if matching.surely_has_all(index, text, section, release) {
-      is_listed(result.chapters, section)
-    }
-  }
-
-  claim every chapter in result.chapters {
-    every hit in chapter.hits {
-      if matching.surely_has_all(index, text, hit.section, release) { hit.has_every_word() }
-    }
-  }
-
-  // A section with none of the words is never listed, unless they're ignored words that spell a
-  // name.
-  claim every section in all {
-    if is_listed(result.chapters, section) {
-      matching.may_have_any(index, text, section, release)
-        or matching.has_typed_name(index, text, section, release)
-    }
-  }
-
-  // One that lacks any is never counted as having them all.
-  claim every chapter in result.chapters {
-    every hit in chapter.hits {
-      if hit.has_every_word() { matching.may_have_all(index, text, hit.section, release) }
-    }
-  }
-
-  // A result is called partial just when it lacks some of the words.
-  claim every chapter in result.chapters {
-    every hit in chapter.hits {
-      hit.has_every_word() == (wanted.count_in(hit.section, release) == wanted.terms.size)
-    }
-  }
-
-  // Results that aren't the closest matches come with the releases that have those.
-  claim every other: Release {
-    result.better_releases.has(other)
-      == (not result.chapters.is_empty()
-        and not answer.has_closest(wanted, all, release)
-        and answer.has_closest(wanted, all, other))
-  }
-
-  // Nobody is sent to another release for a section that's among their own results.
-  claim every miss in reach.misses(result.reaches, release) {
-    not is_listed(result.chapters, miss.section)
-  }
-
-  // The list of other releases has each section that another release lists, and this one doesn't.
-  claim every section in index.manual.sections {
-    every other: Release {
-      if is_answer(wanted, all, section, other) and not is_listed(result.chapters, section) {
-        any miss in reach.misses(result.reaches, release) { miss.section == section }
-      }
-    }
-  }
-
-  // Each leads to the nearest release that does list it, and gives the true reason.
-  claim every miss in reach.misses(result.reaches, release) {
-    is_answer(wanted, all, miss.section, miss.nearest)
-      and miss.is_true_in(release)
-      and every other: Release {
-        if is_answer(wanted, all, miss.section, other) { release.prefers(miss.nearest, other) }
-      }
-  }
-
-  // A feature is found by any name that it has had or will have, in any case and with any
-  // separators.
-  claim every feature in index.manual.features {
-    every section in index.manual.sections {
-      if query.is_ever_called(feature, text) and query.documents(section, feature, release) {
-        is_listed(result.chapters, section)
-      }
-    }
-  }
-
-  // So it is among other words, whatever they are.
+  // Rule 2. A renamed feature is found by any name that it has had or will have, in any case and
+  // with any separators, alone or among other words.
   claim every feature in index.manual.features {
     every span: Span {
       every section in all {
@@ -250,6 +148,9 @@ pub fn search(index: Index, text: Str, release: Release) -> Results {
       if query.is_named_at(feature, text, span) { note.has_name_of(result.notes, feature, release) }
     }
   }
+
+  // A note is right about whether a name is older or later, and when a feature arrives or went.
+  claim every note in result.notes { note.is_true_in(release) }
 
   // A name that two features have had is warned of, whatever is typed beside it.
   claim every one in index.manual.features {
@@ -277,10 +178,7 @@ pub fn search(index: Index, text: Str, release: Release) -> Results {
     }
   }
 
-  // A note is right about whether a name is older or later, and when a feature arrives or went.
-  claim every note in result.notes { note.is_true_in(release) }
-
-  // Every excerpt is word for word from the section that it points to.
+  // Rule 3. Every excerpt is word for word from the section that it points to.
   claim every chapter in result.chapters {
     every hit in chapter.hits { hit.is_word_for_word(release) }
   }
@@ -295,6 +193,102 @@ pub fn search(index: Index, text: Str, release: Release) -> Results {
   claim every chapter in result.chapters {
     every hit in chapter.hits { hit.has_mark() or wanted.chapters.has(chapter.title) }
   }
+
+  // Rule 4. The count under each release is the number of results that picking it gives: it's right
+  // for the chosen one, and what's counted doesn't depend on the choice.
+  claim result.size() == result.sizes()[Int(release)]
+  claim every other: Release {
+    result.sizes()[Int(other)] == answer.count_of(wanted, all, other)
+  }
+
+  // The advice when nothing matches names just the releases that do list something.
+  claim every other: Release {
+    result.answering_releases().has(other)
+      == any section in all { is_answer(wanted, all, section, other) }
+  }
+
+  // Rule 5. A section that has every word is listed as a full match. A feature's name in this
+  // release counts for the words of any name of it that was typed.
+  claim every section in all {
+    if matching.surely_has_all(index, text, section, release) {
+      is_listed(result.chapters, section)
+    }
+  }
+
+  claim every chapter in result.chapters {
+    every hit in chapter.hits {
+      if matching.surely_has_all(index, text, hit.section, release) { hit.has_every_word() }
+    }
+  }
+
+  // One that lacks any is never counted as having them all.
+  claim every chapter in result.chapters {
+    every hit in chapter.hits {
+      if hit.has_every_word() { matching.may_have_all(index, text, hit.section, release) }
+    }
+  }
+
+  // A result is called partial just when it lacks some of the words.
+  claim every chapter in result.chapters {
+    every hit in chapter.hits {
+      hit.has_every_word() == (wanted.count_in(hit.section, release) == wanted.terms.size)
+    }
+  }
+
+  // A section with none of the words is never listed, unless they're ignored words that spell a
+  // name.
+  claim every section in all {
+    if is_listed(result.chapters, section) {
+      matching.may_have_any(index, text, section, release)
+        or matching.has_typed_name(index, text, section, release)
+    }
+  }
+
+  // Rule 6. A release with any of the closest matches lists those. One that has none, but has all
+  // of their sections, lists those with some of the words. All that's added is rule 2's sections.
+  claim every section in index.manual.sections {
+    is_listed(result.chapters, section) == is_answer(wanted, all, section, release)
+  }
+
+  claim every section in all {
+    wanted.has_name_in(section, release) == matching.has_typed_name(index, text, section, release)
+  }
+
+  // Results that aren't the closest matches come with the releases that have those.
+  claim every other: Release {
+    result.better_releases.has(other)
+      == (not result.chapters.is_empty()
+        and not answer.has_closest(wanted, all, release)
+        and answer.has_closest(wanted, all, other))
+  }
+
+  // Rule 7. The list of other releases has each section that another release lists, and this one
+  // doesn't.
+  claim every section in index.manual.sections {
+    every other: Release {
+      if is_answer(wanted, all, section, other) and not is_listed(result.chapters, section) {
+        any miss in reach.misses(result.reaches, release) { miss.section == section }
+      }
+    }
+  }
+
+  // Each leads to the nearest release that does list it, and gives the true reason.
+  claim every miss in reach.misses(result.reaches, release) {
+    is_answer(wanted, all, miss.section, miss.nearest)
+      and miss.is_true_in(release)
+      and every other: Release {
+        if is_answer(wanted, all, miss.section, other) { release.prefers(miss.nearest, other) }
+      }
+  }
+
+  // Nobody is sent to another release for a section that's among their own results.
+  claim every miss in reach.misses(result.reaches, release) {
+    not is_listed(result.chapters, miss.section)
+  }
+
+  // Rule 8. Every search comes to an answer, so the claims above leave none out.
+  claim never panics
+  claim terminates
 
   asked = Query(index, text)
   Answers { reaches, best_releases } = take answer.find(asked, index.manual.sections)
@@ -333,16 +327,6 @@ pub fn search(index: Index, text: Str, release: Release) -> Results {
     }
   } by {
     query.terms_follow_words(asked, index, text, hit.section, release)
-  }
-
-  prove every feature in index.manual.features {
-    every section in all {
-      if query.is_ever_called(feature, text) and query.documents(section, feature, release) {
-        matching.surely_has_all(index, text, section, release)
-      }
-    }
-  } by {
-    query.whole_name_is_every_word(index, text, feature, section, release)
   }
 
   prove every chapter in chapters {

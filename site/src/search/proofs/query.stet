@@ -266,28 +266,6 @@ pub proof fn two_meanings_are_warned_of(
   }
 }
 
-pub proof fn whole_name_is_every_word(
-  index: Index,
-  text: Str,
-  feature: Feature,
-  section: Section,
-  release: Release,
-) {
-  require index.manual.features.has(feature)
-    and is_ever_called(feature, text)
-    and documents(section, feature, release)
-  require letters.are_words_of(index.find_words(text), text)
-  claim matching.surely_has_all(index, text, section, release)
-
-  found = index.find_words(text)
-  span = Span { start: 0, end: text.size }
-  prove is_named_at(feature, text, span)
-  name_is_spelled(found, text, feature, span)
-  prove every word in found {
-    matching.encloses(span, word) and matching.surely_has(index, text, word, section, release)
-  }
-}
-
 proof fn sure_word_is_found(
   asked: Query,
   index: Index,
