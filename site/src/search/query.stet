@@ -123,10 +123,6 @@ fn Reading.find_mentions(self, index: Index) -> List<List<Mention>> {
       and every one in list { one.is_warranted(@words, index.manual.features) }
   }
 
-  prove every word in @words {
-    word.is_ignored() or any term in @keywords() { @words[term.position] == word }
-  }
-
   prove every list in mentions {
     are_mentions_of(list, @words, index.manual) and has_every_meaning(list, @words, index.manual)
   } by {

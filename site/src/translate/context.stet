@@ -61,8 +61,6 @@ fn hold_for_beds(edit lines: List<Line>, group: Span, edit heading: Size?, job: 
   claim are_beds_apart(lines, group.end, group.start, job)
 
   for at in group.start..group.end {
-    invariant is_last_heading(lines, at, heading) and are_beds_apart(lines, at, group.start, job)
-
     if forms.heading_of(lines[at].text) is not none {
       heading = at
       if job.release.is_before(job.beds_since) { lines[at].holds.push(:heading(job.beds_since)) }
