@@ -24,7 +24,10 @@ const example = """
 // This outlasts the view, which goes during a search. The text may hold passwords, so it's kept
 // nowhere else.
 var editor = Editor()
-live draft = @editor.draft
+
+// The translation goes by these, so that no other change to the editor has it worked out again.
+live text = @editor.draft.text
+live written_for = @editor.draft.written_for
 
 pub fn note_new_release() { @editor.end_undo_and_notice() }
 
@@ -32,7 +35,7 @@ pub fn note_new_release() { @editor.end_undo_and_notice() }
 pub fn step(direction: Direction) {
   caret = @editor.step(direction) else return
   Window.focus("source")
-  Window.place_caret("source", @draft.text[..caret])
+  Window.place_caret("source", @text[..caret])
 }
 
 fn accept_changes(translated: Translation, job: Job) {
@@ -53,11 +56,11 @@ pub view Translator(manual: Manual, release: Release) {
   live job = Job {
     features: manual.features,
     beds_since: names.beds_since,
-    written_for: @draft.written_for,
+    written_for: @written_for,
     release,
   }
 
-  live translated = translation.translate(@draft.text, @job)
+  live translated = translation.translate(@text, @job)
 
   <div id="translator">
     <div class="sides">
@@ -67,7 +70,7 @@ pub view Translator(manual: Manual, release: Release) {
           <label>
             "Written for"
             <select
-              value={@draft.written_for?.name else ""}
+              value={@written_for?.name else ""}
               on.change={@editor.choose_written_for(Release.from_name(value))}
             >
               <option value="">"Not sure"</option>
@@ -91,13 +94,13 @@ pub view Translator(manual: Manual, release: Release) {
       <section>
         <div class="bar">
           <h2>"For Sprig {release.number}"</h2>
-          if not @draft.text.is_empty() and @translated is some(done) {
+          if not @text.is_empty() and @translated is some(done) {
             <button on.click={await copy_out(done.output())}>
               <Icon name={icons.clipboard_copy}/>"Copy"
             </button>
           }
         </div>
-        if @draft.text.is_empty() {
+        if @text.is_empty() {
           <div class="empty">
             <p>
               "Paste a settings file or a script from any release. It isn’t stored or sent anywhere."
@@ -113,7 +116,7 @@ pub view Translator(manual: Manual, release: Release) {
         }
       </section>
     </div>
-    if not @draft.text.is_empty() and @translated is some(done) {
+    if not @text.is_empty() and @translated is some(done) {
       <ReportList lines={done.lines} manual={manual} job={@job}>
         if done.lines.any(one => one.is_changed()) {
           <button id="accept" class="primary" on.click={accept_changes(done, @job)}>
