@@ -85,7 +85,13 @@ fn hold_if_setting(edit one: Line, heading_number: Int, job: Job) {
 
 // Half a command is never left to run.
 fn hold_together(edit lines: List<Line>, group: Span) {
-  claim only_holds_in(lines, old lines, group) and is_held_as_one(lines, group)
+  claim faithful.only_add_remarks(lines, old lines) and is_held_as_one(lines, group)
+  claim every at in 0..lines.size {
+    is_dragged = group.has(at)
+      and not forms.is_comment(lines[at].text)
+      and any other in group.start..group.end { (old lines)[other].is_held() }
+    lines[at].is_held() == ((old lines)[at].is_held() or is_dragged)
+  }
 
   cause = first_in(lines, group, one => one.is_held()) else return
   for at in group.start..group.end {
@@ -101,8 +107,16 @@ fn hold_below_guard(edit lines: List<Line>, group: Span, edit guard: Size?) {
   proved require group.start < group.end
     and is_held_as_one(lines, group)
     and is_stopped_at(lines, group.start, guard)
-  claim only_holds_in(lines, old lines, group) and is_held_as_one(lines, group)
+  claim faithful.only_add_remarks(lines, old lines) and is_held_as_one(lines, group)
   claim is_stopped_at(lines, group.end, guard)
+  claim every at in 0..lines.size {
+    is_guarded = group.has(at)
+      and guard is some(above)
+      and above < at
+      and not forms.is_comment(lines[at].text)
+      and any other in group.start..group.end { not forms.is_blank_or_comment(lines[other].text) }
+    lines[at].is_held() == ((old lines)[at].is_held() or is_guarded)
+  }
 
   if guard is none {
     guard = first_in(lines, group, one => one.is_held() and forms.is_check(one.text))
